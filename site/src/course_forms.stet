@@ -1,0 +1,50 @@
+// The form for a course's details.
+import editing { Draft }
+import router
+import ../../share/course_details { CourseDetails }
+import ../../src/courses
+import ./layout { BackLink, Field, Shell }
+
+view NewCourseScreen() at "/new-course" in Shell {
+  var draft = Draft<CourseDetails>.blank()
+
+  <title>"Start a course"</title>
+  <BackLink href="/">"Your courses"</BackLink>
+  <hgroup>
+    <h1>"Start a course"</h1>
+    <p>"You'll be its tutor. You can change all of this later."</p>
+  </hgroup>
+  <form
+    class="card short-form"
+    edits={edit @draft}
+    key={1}
+    on.submit={
+      _ = await Server.courses.start(form)
+      router.push("/")
+    }
+  >
+    <CourseFields draft={edit @draft}/>
+    <footer><button class="primary">"Start the course"</button></footer>
+  </form>
+}
+
+view CourseFields(edit draft: Draft<CourseDetails>) {
+  <Field label="Title" placeholder="Analysis I" value={edit @draft.title} required/>
+  <Field label="Term or group" placeholder="Spring term, Tuesday group" value={edit @draft.term}/>
+  <div class="columns">
+    <Field
+      label="Pass mark, in percent"
+      hint="The share of the term's problems that a student needs credit for."
+      inputmode="numeric"
+      value={edit @draft.pass_percent}
+      required
+    />
+    <Field
+      label="Problems this term"
+      hint="How many you plan to set, over all the sheets."
+      inputmode="numeric"
+      value={edit @draft.planned_problems}
+      required
+    />
+  </div>
+}

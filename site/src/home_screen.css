@@ -1,0 +1,22 @@
+.course-cards {
+  display: grid;
+  grid-template-columns: repeat(auto-fill, minmax(min(17rem, 100%), 1fr));
+  gap: 1rem;
+  padding: 0;
+  list-style: none;
+}
+
+.course-cards > li { margin: 0 }
+
+.course-card {
+  display: flex;
+  flex-direction: column;
+  gap: 0.25rem;
+  height: 100%;
+  min-height: 10rem;
+  text-decoration: none;
+}
+
+.course-card:hover { filter: brightness(1.15) }
+.course-card h2 { font-size: 1.5rem }
+.course-card small { margin-top: auto; color: var(--chalk-yellow) }

@@ -1,0 +1,32 @@
+import test_tabs { css, open_tab }
+import server/scenarios { anonymous }
+import ./account { join_by_form, joined }
+import ./main { play }
+
+test "a newcomer starts a course, and a sign-out clears every tab" with scenarios, test_tabs {
+  play(() => {
+    tab = open_tab("/")
+    join_by_form(tab, "tess")
+    tab.click("Start a course")
+    tab.type("Title", "Analysis I")
+    tab.click("Start the course")
+    tab.visit("/")
+    expect tab.texts(css(".course-card h2")) == ["Analysis I"]
+
+    open_tab("/").click("Sign out")
+    expect tab.is_visible("Sign in") and not tab.is_visible("Analysis I")
+    expect anonymous().send(Server.courses.mine()) fails e and e.kind is :signed_out
+  })
+}
+
+test "a pass mark that isn't a percentage is explained, and the typing stays"
+    with scenarios, test_tabs {
+  play(() => {
+    tab = joined("tess").open_tab("/new-course")
+    tab.type("Title", "Analysis I")
+    tab.type("Pass mark, in percent", each("0", "101"))
+    tab.click("Start the course")
+    expect tab.is_visible("Enter a percentage from 1 to 100.")
+    expect tab.value("Title") == "Analysis I"
+  })
+}
