@@ -1,9 +1,51 @@
 // Who may see and do what. Queries and mutations get their rows from these functions, and don't
 // test the user themselves.
+import calls
 import server/backend { User }
+import ./join_code
 import ./state { Course, State }
 
-// The user's courses and their ids, with the newest first.
-pub fn courses(db: State, user: User) -> List<(Text, Course)> {
-  db.courses.all_with_key(it => it.tutor, user.id).reversed().to_list()
+// What a user is in one course.
+pub type Seat = tutor | student
+
+// An outsider gets the same answer as for a course that doesn't exist.
+pub fn seat(db: State, user: User, course_id: Str) -> Seat {
+  if db.is_tutor(course_id, user.id) { return :tutor }
+  if db.is_student(course_id, user.id) { return :student }
+  fail calls.not_found("That isn't one of your courses.")
+}
+
+// ## Courses
+
+// The ids of the courses that the user teaches or takes, with the newest first.
+pub fn course_ids(db: State, user: User) -> List<Text> {
+  taught = db.courses.all_with_key(it => it.tutor, user.id).keys()
+  taken = db.enrollments.all_with_key(it => it.student, user.id).keys().map(key => key.0)
+  (taught + taken).sorted().reversed()
+}
+
+pub fn course(db: State, user: User, id: Str) -> Course {
+  _ = seat(db, user, id)
+  db.courses.get(id) else panic("a course is never deleted")
+}
+
+pub fn taught_course(db: State, user: User, id: Str) -> Course {
+  if seat(db, user, id) != :tutor { fail calls.forbidden("That's only for the course's tutor.") }
+  course(db, user, id)
+}
+
+// Returns the course that has this code, and its id, if the user may be a student in it.
+pub fn course_to_join(db: State, user: User, code: Str) -> (Text, Course) {
+  (id, found) = db.courses.find(it => it.join_code, join_code.from_typed(code))
+    else fail calls.not_found("No course has that code. Check it with your tutor.")
+
+  if db.is_tutor(id, user.id) {
+    fail calls.forbidden("You're this course's tutor, so you can't join it as a student.")
+  }
+
+  if db.enrollments.get((id, user.id))?.is_removed == true {
+    fail calls.forbidden("The tutor has removed you from this course. Ask them to let you back in.")
+  }
+
+  (id, found)
 }

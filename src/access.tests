@@ -2,6 +2,7 @@ import server/access_test { Customer }
 import server/scenarios { anonymous }
 import server/two_worlds
 import ./account { joined, signed_in }
+import ./classroom { Classroom }
 import ./main { play }
 import ./people { invited }
 
@@ -12,6 +13,8 @@ test "each route keeps users apart" with scenarios {
   access_test.run(play, set_up_users, [
     :shared("/_calls/account/join"),
     :shared("/_calls/reset/*"),
+    // A course's code works for whoever has it.
+    :shared_input("/_calls/enrolling/invitation /_calls/enrolling/join", "typed_code"),
   ])
 }
 
@@ -36,15 +39,17 @@ const only_for_admins = """
   /_calls/people/set_disabled
   """
 
-// This is called for each of two users, on one server. If the test can't make an export work, it
+// This is called for each of two courses, on one server. If the test can't make an export work, it
 // prints a line to add here, and a release waits for that.
 fn set_up_users(name: Str) -> Customer {
-  (user, signed_out, admin) = (joined(name), joined("old-{name}"), signed_in("admin"))
+  room = Classroom(tutor_name: name)
+  student = room.enroll("student-{name}")
+  (signed_out, admin) = (joined("old-{name}"), signed_in("admin"))
   expect signed_out.post("/_calls/sign_out", "").status() == 204
   ((clerk, _), (leaver, leaver_id)) =
     (invited("clerk-{name}", :staff), invited("left-{name}", :staff))
   Customer {
-    people: [user],
+    people: [copy room.tutor, student],
     staff: [copy admin, copy clerk],  // They may see every user's data.
     staff_only: ["/_calls/people/*"],
     refused: [(signed_out, "/_calls/account/my_name"), (clerk, only_for_admins)],

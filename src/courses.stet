@@ -1,23 +1,52 @@
-// Starting a course, and listing a user's own.
+// Starting a course, changing its details, and listing a user's own.
+import calls { Edit }
 import server/backend { Tx, User }
 import ../share/course_details { CourseDetails }
 import ./access
 import ./account
+import ./join_code
 import ./state { Course, State }
 
-pub data ListedCourse { key id: Text, details: CourseDetails, tutor_name: Text }
+pub data ShownCourse { key id: Text, details: CourseDetails, tutor_name: Text, is_tutor: Bool }
 
-export query mine(user: User, db: State) -> List<ListedCourse> {
-  access.courses(db, user).map(((id, course)) => ListedCourse {
+fn shown(db: State, user: User, id: Str) -> ShownCourse {
+  course = access.course(db, user, id)
+  ShownCourse {
     id,
     details: course.details,
     tutor_name: account.name_of(db, course.tutor_id),
-  })
+    is_tutor: access.seat(db, user, id) is :tutor,
+  }
+}
+
+export query mine(user: User, db: State) -> List<ShownCourse> {
+  access.course_ids(db, user).map(id => shown(db, user, id))
+}
+
+export query one(user: User, db: State, course_id: Text) -> ShownCourse {
+  shown(db, user, course_id)
+}
+
+export query settings(user: User, db: State, course_id: Text) -> CourseDetails {
+  access.taught_course(db, user, course_id).details
 }
 
 // Returns the new course's id.
 export mutation start(user: User, edit db: State, edit tx: Tx, details: CourseDetails) -> Text {
   id = tx.new_id()
-  db.courses.insert(id, Course { tutor_id: user.id, details })
+  code = join_code.from_seed(tx.new_id())
+  db.courses.insert(id, Course { tutor_id: user.id, join_code: code, details })
   id
+}
+
+export mutation update(
+  user: User,
+  edit db: State,
+  course_id: Text,
+  change: Edit<CourseDetails>,
+) -> CourseDetails {
+  var course = access.taught_course(db, user, course_id)
+  course.details = change.over(course.details)
+  db.courses.put(course_id, course)
+  course.details
 }

@@ -1,6 +1,7 @@
 import test_tabs { css, open_tab }
 import server/scenarios { anonymous }
 import ./account { join_by_form, joined }
+import ./classroom { Classroom, analysis }
 import ./main { play }
 
 test "a newcomer starts a course, and a sign-out clears every tab" with scenarios, test_tabs {
@@ -28,5 +29,21 @@ test "a pass mark that isn't a percentage is explained, and the typing stays"
     tab.click("Start the course")
     expect tab.is_visible("Enter a percentage from 1 to 100.")
     expect tab.value("Title") == "Analysis I"
+  })
+}
+
+test "only the tutor changes a course's settings" with scenarios, test_tabs {
+  play(() => {
+    room = Classroom()
+    (ann, stranger) = (room.enroll("ann"), joined("mal"))
+    easier = Edit.of(analysis, CourseDetails { ..analysis, pass_percent: 1 })
+    expect ann.send(Server.courses.update(room.id, easier)) fails e and e.kind is :forbidden
+    expect stranger.send(Server.courses.update(room.id, easier)) fails e and e.kind is :not_found
+
+    desk = room.tutor.open_tab("/courses/{room.id}")
+    desk.click("Settings")
+    desk.type("Pass mark, in percent", "70")
+    desk.click("Save")
+    expect ann.send(Server.courses.one(room.id)).details.pass_percent == 70
   })
 }

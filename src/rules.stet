@@ -6,3 +6,11 @@ pub fn only_tutor_changes_course(before: State, after: State, user_id: Str) -> B
   after.courses.all_old_rows(before.courses, course => course.tutor_id == user_id)
     and after.courses.all_new_values(before.courses, course => course.tutor_id, id => id == user_id)
 }
+
+pub fn students_join_for_themselves(before: State, after: State, user_id: Str) -> Bool {
+  after.enrollments.all_changes(before.enrollments, ((course_id, student_id), was, now) => {
+    is_tutor = before.is_tutor(course_id, user_id)
+    if was is none { return student_id == user_id and not is_tutor }
+    is_tutor or was?.is_removed == now?.is_removed
+  })
+}

@@ -11,20 +11,46 @@ import ./rules
 pub type UserName = Text
   where not it.is_blank() and it.char_count() <= 100, "Enter a name of up to 100 characters."
 
-pub data Course { tutor_id: Text, details: CourseDetails }
-pub data CourseIndexes { tutor: store.Index<Text> }
+pub data Course { tutor_id: Text, join_code: Text, details: CourseDetails }
+pub data CourseIndexes { tutor: store.Index<Text>, join_code: store.Index<Text> }
 
 pub CourseIndexes is store.Indexes<Text, Course> {
-  fn add_keys(edit self, _id: Text, course: Course) { @tutor.add(course.tutor_id) }
+  fn add_keys(edit self, _id: Text, course: Course) {
+    @tutor.add(course.tutor_id)
+    @join_code.add_unique(course.join_code)
+  }
+}
+
+// The address lets a tutor tell apart two students who have the same name. A removed student's row
+// stays, so that the code doesn't let them back in.
+pub data Enrollment { email: Text, is_removed: Bool = false }
+pub data EnrollmentIndexes { student: store.Index<Text> }
+
+pub EnrollmentIndexes is store.Indexes<(Text, Text), Enrollment> {
+  fn add_keys(edit self, key: (Text, Text), enrollment: Enrollment) {
+    if not enrollment.is_removed { @student.add(key.1) }
+  }
 }
 
 pub type State {
   // By user id. Show these to others, and not email addresses.
   pub names: store.Table<Text, UserName> = store.Table(),
   pub courses: store.Table<Text, Course, store.InMemory, CourseIndexes> = store.Table(),
+
+  // By course id and student id.
+  pub enrollments: store.Table<(Text, Text), Enrollment, store.InMemory, EnrollmentIndexes> =
+    store.Table(),
 }
 
 pub State is store.Tables
+
+pub fn State.is_tutor(self, course_id: Str, user_id: Str) -> Bool {
+  @courses.get(course_id) is some(course) and course.tutor_id == user_id
+}
+
+pub fn State.is_student(self, course_id: Str, user_id: Str) -> Bool {
+  @enrollments.get((course_id, user_id)) is some(enrollment) and not enrollment.is_removed
+}
 
 pub const database = saved_state.Database<State>.new()
 
@@ -48,7 +74,7 @@ pub State is saved_state.Stored {
   // nothing is saved. state.tests breaks each one on purpose.
   fn rules(before: State, after: State, edit tx: saved_state.Tx) {
     // A new table won't compile until it's listed here. Give it a rule in rules.stet.
-    State { names, courses: _ } = after
+    State { names, courses: _, enrollments: _ } = after
 
     only_own_name = names.all_changes(before.names, (member_id, _, _) => member_id == tx.user_id)
     tx.guard_rule(
@@ -61,5 +87,11 @@ pub State is saved_state.Stored {
       rules.only_tutor_changes_course(before, after, tx.user_id),
     )
     proved require kept_courses
+
+    kept_enrollments = tx.keeps_rule(
+      "students join for themselves, and only the tutor removes or restores them",
+      rules.students_join_for_themselves(before, after, tx.user_id),
+    )
+    proved require kept_enrollments
   }
 }

@@ -2,10 +2,12 @@
 // would notice if a rule were weakened or removed. The same works for a rule that you add.
 
 // Returns whether the rules let `user_id` make this edit, starting from a State in which Tess
-// teaches a course.
+// teaches a course. Ann and Bo take it, and Rex has been removed from it.
 fn is_allowed(user_id: Str, role: Int = 0, make_edit: fn(edit State)) -> Bool {
   var before = State {}
   before.courses.insert("course", course_of("tess"))
+  for student_id in ["ann", "bo"] { enroll(edit before, student_id) }
+  enroll(edit before, "rex", is_removed: true)
   var after = copy before, tx = saved_state.fake_tx(user_id, Moment.epoch(), role)
   make_edit(edit after)
   saved_state.run_rules(before, after, edit tx)
@@ -19,11 +21,29 @@ test "only staff can set someone else's name" {
 }
 
 fn course_of(tutor_id: Str) -> Course {
-  Course { tutor_id, details: CourseDetails { title: "Analysis I" } }
+  Course {
+    tutor_id,
+    join_code: "code of {tutor_id}",
+    details: CourseDetails { title: "Analysis I" },
+  }
 }
 
 test "only its tutor changes a course" {
   expect is_allowed("ann", db => db.courses.put("new", course_of("ann")))
   expect not is_allowed("ann", db => db.courses.put("new", course_of("tess")))
   expect not is_allowed(each("ann", "tess"), db => db.courses.put("course", course_of("ann")))
+}
+
+fn enroll(edit db: State, student_id: Str, is_removed: Bool = false) {
+  db.enrollments.put(("course", student_id), Enrollment { email: "", is_removed })
+}
+
+test "students join for themselves, and only the tutor removes or restores them" {
+  expect is_allowed("cy", db => enroll(edit db, "cy"))
+  expect not is_allowed(each("ann", "tess"), db => enroll(edit db, "cy"))
+  expect not is_allowed("tess", db => enroll(edit db, "tess"))
+  expect is_allowed("tess", db => enroll(edit db, "ann", is_removed: true))
+  expect not is_allowed("bo", db => enroll(edit db, "ann", is_removed: true))
+  expect not is_allowed("rex", db => enroll(edit db, "rex"))
+  expect not is_allowed("rex", db => db.enrollments.remove(("course", "rex")))
 }

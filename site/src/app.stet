@@ -5,9 +5,12 @@ import site
 import ./layout { Layout }
 import ./account_screen
 import ./course_forms
+import ./course_screen
 import ./home_screen
+import ./join_screen
 import ./people_screen
 import ./reset_screens
+import ./students_screen
 import ./welcome { Welcome }
 
 // The page's settings, which an ordinary app leaves as they are.

@@ -1,8 +1,10 @@
-// The form for a course's details.
+// Starting a course, and changing its settings.
 import editing { Draft }
 import router
+import widgets/toasts
 import ../../share/course_details { CourseDetails }
 import ../../src/courses
+import ./course_layout { CourseLayout }
 import ./layout { BackLink, Field, Shell }
 
 view NewCourseScreen() at "/new-course" in Shell {
@@ -19,12 +21,30 @@ view NewCourseScreen() at "/new-course" in Shell {
     edits={edit @draft}
     key={1}
     on.submit={
-      _ = await Server.courses.start(form)
-      router.push("/")
+      id = await Server.courses.start(form)
+      router.push("/courses/{id}")
     }
   >
     <CourseFields draft={edit @draft}/>
     <footer><button class="primary">"Start the course"</button></footer>
+  </form>
+}
+
+view SettingsScreen(course_id: Text) at "/courses/{course_id}/settings" in CourseLayout {
+  live details = await Server.courses.settings(course_id)
+  var draft = Draft.of(@details)
+
+  <form
+    class="card short-form"
+    edits={edit @draft}
+    key={course_id}
+    on.submit={
+      await Server.courses.update(course_id, form)
+      toasts.show("Saved.", kind: :success)
+    }
+  >
+    <CourseFields draft={edit @draft}/>
+    <footer><button class="primary">"Save"</button></footer>
   </form>
 }
 
