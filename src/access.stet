@@ -3,7 +3,7 @@
 import calls
 import server/backend { User }
 import ./join_code
-import ./state { Course, State }
+import ./state { Course, Sheet, State }
 
 // What a user is in one course.
 pub type Seat = tutor | student
@@ -48,4 +48,26 @@ pub fn course_to_join(db: State, user: User, code: Str) -> (Text, Course) {
   }
 
   (id, found)
+}
+
+// ## Sheets
+
+// A course's sheets and their ids, in the order of their classes.
+pub fn sheets(db: State, user: User, course_id: Str) -> List<(Text, Sheet)> {
+  _ = seat(db, user, course_id)
+  in_course = db.sheets.all_with_key(it => it.course, course_id).to_list()
+  in_course.sorted_by(((_, found)) => found.details.class_date)
+}
+
+pub fn sheet(db: State, user: User, id: Str) -> Sheet {
+  missing = calls.not_found("That sheet has been deleted, or isn't in one of your courses.")
+  found = db.sheets.get(id) else fail missing
+  _ = seat(db, user, found.course_id) catch _ { fail missing }
+  found
+}
+
+pub fn taught_sheet(db: State, user: User, id: Str) -> Sheet {
+  found = sheet(db, user, id)
+  _ = taught_course(db, user, found.course_id)
+  found
 }

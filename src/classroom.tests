@@ -1,9 +1,12 @@
 // The class that most scenes begin with. Tess is its tutor.
+import time
 import server/scenarios { TestClient }
 import ../share/course_details { CourseDetails }
+import ../share/sheet_details { Problem, SheetDetails }
 import ./account { joined }
 import ./courses
 import ./enrolling
+import ./sheets
 
 pub data Classroom { tutor: TestClient, id: Text }
 
@@ -22,4 +25,18 @@ pub fn Classroom.enroll(self, name: Str) -> TestClient {
   student = joined(name)
   _ = student.send(Server.enrolling.join(@code()))
   student
+}
+
+// Its class is on that day of March 2027, and its problems' ids and numbers count from 1.
+pub fn sheet_of(title: Str, problem_count: Int, day: Int = 2) -> SheetDetails {
+  SheetDetails {
+    title,
+    class_date: time.Date.of(2027, 3, day) else panic("March has no such day"),
+    problems: List.filled_by(problem_count, i => Problem { id: i + 1, label: "{i + 1}" }),
+  }
+}
+
+// Returns the new sheet's id.
+pub fn Classroom.add_sheet(self, title: Str, problem_count: Int, day: Int = 2) -> Text {
+  @tutor.send(Server.sheets.add(@id, sheet_of(title, problem_count, day: day)))
 }

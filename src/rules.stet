@@ -14,3 +14,12 @@ pub fn students_join_for_themselves(before: State, after: State, user_id: Str) -
     is_tutor or was?.is_removed == now?.is_removed
   })
 }
+
+pub fn only_tutor_changes_sheets(before: State, after: State, user_id: Str) -> Bool {
+  after.sheets.all_old_rows(before.sheets, sheet => before.is_tutor(sheet.course_id, user_id))
+    and after.sheets.all_new_values(
+      before.sheets,
+      sheet => sheet.course_id,
+      id => before.is_tutor(id, user_id),
+    )
+}

@@ -4,6 +4,7 @@ import server/members
 import server/saved_state
 import server/store
 import ../share/course_details { CourseDetails }
+import ../share/sheet_details { SheetDetails }
 import ./roles { Role }
 import ./rules
 
@@ -32,10 +33,18 @@ pub EnrollmentIndexes is store.Indexes<(Text, Text), Enrollment> {
   }
 }
 
+pub data Sheet { course_id: Text, details: SheetDetails }
+pub data SheetIndexes { course: store.Index<Text> }
+
+pub SheetIndexes is store.Indexes<Text, Sheet> {
+  fn add_keys(edit self, _id: Text, sheet: Sheet) { @course.add(sheet.course_id) }
+}
+
 pub type State {
   // By user id. Show these to others, and not email addresses.
   pub names: store.Table<Text, UserName> = store.Table(),
   pub courses: store.Table<Text, Course, store.InMemory, CourseIndexes> = store.Table(),
+  pub sheets: store.Table<Text, Sheet, store.InMemory, SheetIndexes> = store.Table(),
 
   // By course id and student id.
   pub enrollments: store.Table<(Text, Text), Enrollment, store.InMemory, EnrollmentIndexes> =
@@ -74,7 +83,7 @@ pub State is saved_state.Stored {
   // nothing is saved. state.tests breaks each one on purpose.
   fn rules(before: State, after: State, edit tx: saved_state.Tx) {
     // A new table won't compile until it's listed here. Give it a rule in rules.stet.
-    State { names, courses: _, enrollments: _ } = after
+    State { names, courses: _, sheets: _, enrollments: _ } = after
 
     only_own_name = names.all_changes(before.names, (member_id, _, _) => member_id == tx.user_id)
     tx.guard_rule(
@@ -93,5 +102,11 @@ pub State is saved_state.Stored {
       rules.students_join_for_themselves(before, after, tx.user_id),
     )
     proved require kept_enrollments
+
+    kept_sheets = tx.keeps_rule(
+      "only a course's tutor changes its sheets",
+      rules.only_tutor_changes_sheets(before, after, tx.user_id),
+    )
+    proved require kept_sheets
   }
 }

@@ -1,5 +1,6 @@
 // These tests break each rule in `State.rules` on purpose. The mutations never do, so nothing else
-// would notice if a rule were weakened or removed. The same works for a rule that you add.
+// would notice if a rule were weakened or removed.
+import ./classroom { sheet_of }
 
 // Returns whether the rules let `user_id` make this edit, starting from a State in which Tess
 // teaches a course. Ann and Bo take it, and Rex has been removed from it.
@@ -8,6 +9,7 @@ fn is_allowed(user_id: Str, role: Int = 0, make_edit: fn(edit State)) -> Bool {
   before.courses.insert("course", course_of("tess"))
   for student_id in ["ann", "bo"] { enroll(edit before, student_id) }
   enroll(edit before, "rex", is_removed: true)
+  before.sheets.insert("open", sheet_in("course"))
   var after = copy before, tx = saved_state.fake_tx(user_id, Moment.epoch(), role)
   make_edit(edit after)
   saved_state.run_rules(before, after, edit tx)
@@ -46,4 +48,13 @@ test "students join for themselves, and only the tutor removes or restores them"
   expect not is_allowed("bo", db => enroll(edit db, "ann", is_removed: true))
   expect not is_allowed("rex", db => enroll(edit db, "rex"))
   expect not is_allowed("rex", db => db.enrollments.remove(("course", "rex")))
+}
+
+fn sheet_in(course_id: Str) -> Sheet { Sheet { course_id, details: sheet_of("Limits", 3) } }
+
+test "only a course's tutor changes its sheets" {
+  expect is_allowed("tess", db => db.sheets.put("new", sheet_in("course")))
+  expect not is_allowed("ann", db => db.sheets.put("new", sheet_in("course")))
+  expect not is_allowed("ann", db => db.sheets.remove("open"))
+  expect not is_allowed("tess", db => db.sheets.put("open", sheet_in("another course")))
 }

@@ -1,0 +1,59 @@
+// Setting a course's sheets, and reading them.
+import calls { Edit, Seen }
+import time
+import server/backend { Tx, User }
+import ../share/sheet_details { SheetDetails }
+import ./access
+import ./state { Sheet, State }
+
+pub data ShownSheet { id: Text, course_id: Text, details: SheetDetails }
+pub data ListedSheet { key id: Text, title: Text, class_date: time.Date, problem_count: Int }
+
+pub fn ShownSheet.new(id: Str, sheet: Sheet) -> ShownSheet {
+  ShownSheet { id, course_id: sheet.course_id, details: sheet.details }
+}
+
+export query list(user: User, db: State, course_id: Text) -> List<ListedSheet> {
+  access.sheets(db, user, course_id).map(((id, sheet)) => ListedSheet {
+    id,
+    title: sheet.details.title,
+    class_date: sheet.details.class_date,
+    problem_count: sheet.details.problems.size,
+  })
+}
+
+export query one(user: User, db: State, sheet_id: Text) -> ShownSheet {
+  ShownSheet(sheet_id, access.sheet(db, user, sheet_id))
+}
+
+// Returns the new sheet's id.
+export mutation add(
+  user: User,
+  edit db: State,
+  edit tx: Tx,
+  course_id: Text,
+  details: SheetDetails,
+) -> Text {
+  _ = access.taught_course(db, user, course_id)
+  id = tx.new_id()
+  db.sheets.insert(id, Sheet { course_id, details })
+  id
+}
+
+export mutation update(
+  user: User,
+  edit db: State,
+  sheet_id: Text,
+  change: Edit<SheetDetails>,
+) -> SheetDetails {
+  var sheet = access.taught_sheet(db, user, sheet_id)
+  sheet.details = change.over(sheet.details)
+  db.sheets.put(sheet_id, sheet)
+  sheet.details
+}
+
+export mutation delete(user: User, edit db: State, seen: Seen<ShownSheet>) {
+  id = seen.value.id
+  seen.check_unchanged(ShownSheet(id, access.taught_sheet(db, user, id)))
+  db.sheets.remove(id)
+}
