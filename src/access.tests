@@ -44,6 +44,7 @@ const only_for_admins = """
 fn set_up_users(name: Str) -> Customer {
   room = Classroom(tutor_name: name)
   student = room.enroll("student-{name}")
+  _ = room.add_sheet("Sheet of {name}", 3)
   (signed_out, admin) = (joined("old-{name}"), signed_in("admin"))
   expect signed_out.post("/_calls/sign_out", "").status() == 204
   ((clerk, _), (leaver, leaver_id)) =

@@ -7,6 +7,7 @@ import ./access
 import ./state { Sheet, State }
 
 pub data ShownSheet { id: Text, course_id: Text, details: SheetDetails }
+pub data SheetPage { sheet: ShownSheet, course_title: Text, is_tutor: Bool }
 pub data ListedSheet { key id: Text, title: Text, class_date: time.Date, problem_count: Int }
 
 pub fn ShownSheet.new(id: Str, sheet: Sheet) -> ShownSheet {
@@ -22,8 +23,17 @@ export query list(user: User, db: State, course_id: Text) -> List<ListedSheet> {
   })
 }
 
-export query one(user: User, db: State, sheet_id: Text) -> ShownSheet {
-  ShownSheet(sheet_id, access.sheet(db, user, sheet_id))
+export query page(user: User, db: State, sheet_id: Text) -> SheetPage {
+  sheet = access.sheet(db, user, sheet_id)
+  SheetPage {
+    sheet: ShownSheet(sheet_id, sheet),
+    course_title: access.course(db, user, sheet.course_id).details.title,
+    is_tutor: access.seat(db, user, sheet.course_id) is :tutor,
+  }
+}
+
+export query to_edit(user: User, db: State, sheet_id: Text) -> SheetDetails {
+  access.taught_sheet(db, user, sheet_id).details
 }
 
 // Returns the new sheet's id.

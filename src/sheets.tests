@@ -1,3 +1,4 @@
+import test_tabs { css }
 import server/scenarios
 import ../share/sheet_details { Problem, Problems }
 import ./classroom { Classroom, sheet_of }
@@ -17,9 +18,9 @@ test "a student can read a sheet but not change it, and another tutor can do nei
     room = Classroom()
     (ann, other_tutor) = (room.enroll("ann"), Classroom(tutor_name: "mal").tutor)
     id = room.add_sheet("Limits", 3)
-    shown = ann.send(Server.sheets.one(id))
+    shown = ann.send(Server.sheets.page(id)).sheet
     expect shown.details == sheet_of("Limits", 3)
-    expect other_tutor.send(Server.sheets.one(id)) fails e and e.kind is :not_found
+    expect other_tutor.send(Server.sheets.page(id)) fails e and e.kind is :not_found
 
     change = Edit.of(shown.details, sheet_of("Easier", 1))
     for (caller, kind) in [
@@ -37,7 +38,7 @@ test "a sheet isn't overwritten or deleted from a screen that's out of date" wit
   play(() => {
     room = Classroom()
     id = room.add_sheet("Limits", 3)
-    stale = room.tutor.send(Server.sheets.one(id))
+    stale = room.tutor.send(Server.sheets.page(id)).sheet
     _ = room.tutor.send(Server.sheets.update(id, Edit.of(stale.details, sheet_of("Limits", 4))))
 
     overwrite = Server.sheets.update(id, Edit.of(stale.details, sheet_of("Series", 3)))
@@ -53,5 +54,44 @@ test "sheets are listed in the order of their classes" with scenarios {
     _ = room.add_sheet("Series", 2, day: 9)
     _ = room.add_sheet("Limits", 3, day: 2)
     expect room.tutor.send(Server.sheets.list(room.id)).map(it => it.title) == ["Limits", "Series"]
+  })
+}
+
+// ## Through the page
+
+test "a tutor sets the next week's sheet, edits it and deletes it" with scenarios, test_tabs {
+  play(() => {
+    room = Classroom()
+    _ = room.add_sheet("Limits", 2, day: 2)
+    desk = room.tutor.open_tab("/courses/{room.id}")
+    desk.click("New sheet")
+    expect desk.value("Title") == "Sheet 2" and desk.value("Date of the class") == "2027-03-09"
+    desk.click("Add a problem")
+    desk.type("Text in row 3", "Show that e is irrational.")
+    desk.click("Open it for ticking")
+    expect desk.count(css(".problem")) == 3
+    expect desk.is_visible("For the class on Tuesday, March 9, 2027")
+
+    desk.click("Edit")
+    desk.click("Remove row 1")
+    desk.type("Link to the full sheet, if it's elsewhere", "https://example.com/2.pdf")
+    desk.click("Save")
+    expect desk.count(css(".problem")) == 2 and desk.screen().contains("e is irrational")
+    expect desk.attribute("Full sheet", "href") == "https://example.com/2.pdf"
+
+    desk.click("Delete")
+    desk.click("Delete it")
+    expect desk.texts(css(".list a")) == ["Limits"]
+  })
+}
+
+test "two problems with one number are explained" with scenarios, test_tabs {
+  play(() => {
+    room = Classroom()
+    desk = room.tutor.open_tab("/courses/{room.id}/new-sheet")
+    desk.type("Number in row 2", "1")
+    desk.click("Open it for ticking")
+    expect desk.screen().contains("each with a number of its own")
+    expect room.tutor.send(Server.sheets.list(room.id)).is_empty()
   })
 }

@@ -10,6 +10,8 @@ import ./home_screen
 import ./join_screen
 import ./people_screen
 import ./reset_screens
+import ./sheet_forms
+import ./sheet_screen
 import ./students_screen
 import ./welcome { Welcome }
 

@@ -1,0 +1,56 @@
+// One sheet, at an address that the tutor can pass on to the students.
+import calls
+import icons { Icon }
+import locale
+import router
+import widgets/dialog
+import ../../src/sheets { ShownSheet }
+import ./layout { BackLink, Shell }
+
+view SheetScreen(sheet_id: Text) at "/sheets/{sheet_id}" in Shell {
+  live page = await Server.sheets.page(sheet_id)
+  live sheet = @page.sheet
+
+  <title>"{@sheet.details.title} · {@page.course_title}"</title>
+  <BackLink href="/courses/{@sheet.course_id}">{@page.course_title}</BackLink>
+  <header>
+    <hgroup>
+      <h1>{@sheet.details.title}</h1>
+      <p>
+        "For the class on {locale.date(@sheet.details.class_date, :full)}"
+        if @sheet.details.link is some(link) {
+          " · "
+          <a href={safe_href(link)} target="_blank" rel="noreferrer">"Full sheet"</a>
+        }
+      </p>
+    </hgroup>
+    if @page.is_tutor { <OpenSheetButtons sheet={@sheet}/> }
+  </header>
+  <ul class="list">
+    for problem in @sheet.details.problems {
+      <li class="problem">"{problem.label} {problem.statement}"</li>
+    }
+  </ul>
+}
+
+view OpenSheetButtons(sheet: ShownSheet) {
+  live decision = calls.deciding_on(sheet)
+
+  fn delete() {
+    question = "Delete {sheet.details.title}?"
+    if await dialog.confirm(
+      question,
+      detail: "Its ticks go with it.",
+      accept: "Delete it",
+      is_destructive: true,
+    ) {
+      await Server.sheets.delete(@decision.seen)
+      router.replace("/courses/{sheet.course_id}")
+    }
+  }
+
+  <div class="row">
+    <button class="ghost" on.click={await delete()}><Icon name={icons.trash_2}/>"Delete"</button>
+    <a class="button ghost" href="/sheets/{sheet.id}/edit"><Icon name={icons.pencil}/>"Edit"</a>
+  </div>
+}
