@@ -2,6 +2,8 @@
 // test the user themselves.
 import calls
 import server/backend { User }
+import server/private_rows
+import ./entry { Entry }
 import ./join_code
 import ./state { Course, Sheet, State }
 
@@ -70,4 +72,31 @@ pub fn taught_sheet(db: State, user: User, id: Str) -> Sheet {
   found = sheet(db, user, id)
   _ = taught_course(db, user, found.course_id)
   found
+}
+
+pub fn sheet_to_tick(db: State, user: User, id: Str) -> Sheet {
+  found = sheet(db, user, id)
+  if seat(db, user, found.course_id) != :student {
+    fail calls.forbidden("Only students tick problems.")
+  }
+
+  found
+}
+
+// ## Ticks
+
+// A student who has ticked nothing has an empty entry.
+pub fn entry(db: State, user: User, sheet_id: Str, student_id: Str) -> Entry {
+  // Only the tutor sees other people's ticks.
+  claim succeeds
+    == (student_id == user.id
+      or (db.sheets.row(sheet_id) is some(its_sheet)
+        and db.courses.row(its_sheet.course_id)?.tutor_id == user.id))
+
+  if student_id != user.id and not db.is_tutor_for_sheet(sheet_id, user.id) {
+    fail calls.forbidden("Only the tutor sees other people's ticks.")
+  }
+
+  stored = db.entries.get((sheet_id, student_id)) else return Entry {}
+  stored.read(private_rows.read_as(student_id)) else panic("an entry is owned by its student")
 }

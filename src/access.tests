@@ -2,9 +2,10 @@ import server/access_test { Customer }
 import server/scenarios { anonymous }
 import server/two_worlds
 import ./account { joined, signed_in }
-import ./classroom { Classroom }
+import ./classroom { Classroom, tick }
 import ./main { play }
 import ./people { invited }
+import ./ticks
 
 // This fails if a user can see or change what's another's, or use what's only for staff. It finds
 // each export by itself. What the app is meant to share is listed here.
@@ -33,6 +34,20 @@ test "only staff can tell what a member's email address is" with scenarios {
   })
 }
 
+test "only the tutor can tell that Ann has ticked a problem" with scenarios {
+  set_time_limit(5m)
+  two_worlds.run(play, worlds => {
+    room = Classroom()
+    (ann, bo, sheet) = (room.enroll("ann"), room.enroll("bo"), room.add_sheet("Limits", 2))
+    tick(bo, sheet, [1])
+    _ = worlds.secretly(
+      owner: ann,
+      outsiders: [bo, signed_in("admin"), anonymous()],
+      () => ann.post_call(Server.ticks.set(sheet, 1, true)),
+    )
+  })
+}
+
 // List what a lower role may use after `except`, so that a route that's added later is refused too.
 const only_for_admins = """
   /_calls/people/* except /_calls/people/list /_calls/people/invite /_calls/people/withdraw
@@ -44,7 +59,7 @@ const only_for_admins = """
 fn set_up_users(name: Str) -> Customer {
   room = Classroom(tutor_name: name)
   student = room.enroll("student-{name}")
-  _ = room.add_sheet("Sheet of {name}", 3)
+  tick(student, room.add_sheet("Sheet of {name}", 3), [1])
   (signed_out, admin) = (joined("old-{name}"), signed_in("admin"))
   expect signed_out.post("/_calls/sign_out", "").status() == 204
   ((clerk, _), (leaver, leaver_id)) =

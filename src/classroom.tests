@@ -7,6 +7,7 @@ import ./account { joined }
 import ./courses
 import ./enrolling
 import ./sheets
+import ./ticks { OwnProblem }
 
 pub data Classroom { tutor: TestClient, id: Text }
 
@@ -39,4 +40,17 @@ pub fn sheet_of(title: Str, problem_count: Int, day: Int = 2) -> SheetDetails {
 // Returns the new sheet's id.
 pub fn Classroom.add_sheet(self, title: Str, problem_count: Int, day: Int = 2) -> Text {
   @tutor.send(Server.sheets.add(@id, sheet_of(title, problem_count, day: day)))
+}
+
+pub fn tick(student: TestClient, sheet_id: Str, problem_ids: [Int]) {
+  for id in problem_ids { student.send(Server.ticks.set(sheet_id, id, true)) }
+}
+
+pub fn problems_of(student: TestClient, sheet_id: Str) -> List<OwnProblem> {
+  :student(problems) = student.send(Server.sheets.page(sheet_id)).side else panic("not a student")
+  problems
+}
+
+pub fn ticks_of(student: TestClient, sheet_id: Str) -> List<Int> {
+  problems_of(student, sheet_id).filter(own => own.is_ticked).map(own => own.problem.id)
 }

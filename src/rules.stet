@@ -1,5 +1,7 @@
 // The rules that `State.rules` holds every change to. Each compares the State before a change with
 // the State after it, and `user_id` is whoever made it.
+import server/private_rows { Private }
+import ./entry { Entry }
 import ./state { State }
 
 pub fn only_tutor_changes_course(before: State, after: State, user_id: Str) -> Bool {
@@ -22,4 +24,19 @@ pub fn only_tutor_changes_sheets(before: State, after: State, user_id: Str) -> B
       sheet => sheet.course_id,
       id => before.is_tutor(id, user_id),
     )
+}
+
+pub fn students_tick_for_themselves(before: State, after: State, user_id: Str) -> Bool {
+  after.entries.all_changes(before.entries, ((sheet_id, student_id), was, now) => {
+    // A deleted sheet's ticks go with it.
+    sheet = after.sheets.get(sheet_id) else return now is none
+    is_own = student_id == user_id and before.is_student(sheet.course_id, user_id)
+    is_own or inside(was).ticks == inside(now).ticks
+  })
+}
+
+// A missing row counts as an empty one.
+fn inside(row: Private<Entry>?) -> Entry {
+  stored = row else return Entry {}
+  stored.read(private_rows.read_as(stored.owner)) else panic("a row's owner can read it")
 }

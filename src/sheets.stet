@@ -5,9 +5,14 @@ import server/backend { Tx, User }
 import ../share/sheet_details { SheetDetails }
 import ./access
 import ./state { Sheet, State }
+import ./ticks { OwnProblem }
 
 pub data ShownSheet { id: Text, course_id: Text, details: SheetDetails }
-pub data SheetPage { sheet: ShownSheet, course_title: Text, is_tutor: Bool }
+pub data SheetPage { sheet: ShownSheet, course_title: Text, side: Side }
+
+// What the user sees of a sheet, beside what the tutor wrote on it.
+pub type Side = tutor | student(List<OwnProblem>)
+
 pub data ListedSheet { key id: Text, title: Text, class_date: time.Date, problem_count: Int }
 
 pub fn ShownSheet.new(id: Str, sheet: Sheet) -> ShownSheet {
@@ -28,7 +33,10 @@ export query page(user: User, db: State, sheet_id: Text) -> SheetPage {
   SheetPage {
     sheet: ShownSheet(sheet_id, sheet),
     course_title: access.course(db, user, sheet.course_id).details.title,
-    is_tutor: access.seat(db, user, sheet.course_id) is :tutor,
+    side: match access.seat(db, user, sheet.course_id) {
+      :tutor => :tutor
+      :student => :student(ticks.own_problems(db, user, sheet_id))
+    },
   }
 }
 
@@ -66,4 +74,5 @@ export mutation delete(user: User, edit db: State, seen: Seen<ShownSheet>) {
   id = seen.value.id
   seen.check_unchanged(ShownSheet(id, access.taught_sheet(db, user, id)))
   db.sheets.remove(id)
+  _ = db.entries.remove_range(:under(id))
 }

@@ -1,10 +1,12 @@
 // What the server saves, and the rules that it follows. Rows are held in memory, and each change is
 // synced to a log on disk before the reply is sent.
 import server/members
+import server/private_rows { Private }
 import server/saved_state
 import server/store
 import ../share/course_details { CourseDetails }
 import ../share/sheet_details { SheetDetails }
+import ./entry { Entry }
 import ./roles { Role }
 import ./rules
 
@@ -49,6 +51,9 @@ pub type State {
   // By course id and student id.
   pub enrollments: store.Table<(Text, Text), Enrollment, store.InMemory, EnrollmentIndexes> =
     store.Table(),
+
+  // By sheet id and student id. Each is owned by its student, and `access.entry` reads it.
+  pub entries: store.Table<(Text, Text), Private<Entry>> = store.Table(),
 }
 
 pub State is store.Tables
@@ -59,6 +64,14 @@ pub fn State.is_tutor(self, course_id: Str, user_id: Str) -> Bool {
 
 pub fn State.is_student(self, course_id: Str, user_id: Str) -> Bool {
   @enrollments.get((course_id, user_id)) is some(enrollment) and not enrollment.is_removed
+}
+
+pub fn State.is_tutor_for_sheet(self, sheet_id: Str, user_id: Str) -> Bool {
+  @sheets.get(sheet_id) is some(sheet) and @is_tutor(sheet.course_id, user_id)
+}
+
+pub fn State.put_entry(edit self, sheet_id: Str, student_id: Str, take entry: Entry) {
+  @entries.put((sheet_id, student_id), Private(student_id, entry))
 }
 
 pub const database = saved_state.Database<State>.new()
@@ -83,7 +96,7 @@ pub State is saved_state.Stored {
   // nothing is saved. state.tests breaks each one on purpose.
   fn rules(before: State, after: State, edit tx: saved_state.Tx) {
     // A new table won't compile until it's listed here. Give it a rule in rules.stet.
-    State { names, courses: _, sheets: _, enrollments: _ } = after
+    State { names, courses: _, sheets: _, enrollments: _, entries: _ } = after
 
     only_own_name = names.all_changes(before.names, (member_id, _, _) => member_id == tx.user_id)
     tx.guard_rule(
@@ -108,5 +121,11 @@ pub State is saved_state.Stored {
       rules.only_tutor_changes_sheets(before, after, tx.user_id),
     )
     proved require kept_sheets
+
+    kept_own_ticks = tx.keeps_rule(
+      "nobody ticks or unticks for someone else",
+      rules.students_tick_for_themselves(before, after, tx.user_id),
+    )
+    proved require kept_own_ticks
   }
 }

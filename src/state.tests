@@ -10,6 +10,7 @@ fn is_allowed(user_id: Str, role: Int = 0, make_edit: fn(edit State)) -> Bool {
   for student_id in ["ann", "bo"] { enroll(edit before, student_id) }
   enroll(edit before, "rex", is_removed: true)
   before.sheets.insert("open", sheet_in("course"))
+  before.put_entry("open", "ann", Entry { ticks: [1] })
   var after = copy before, tx = saved_state.fake_tx(user_id, Moment.epoch(), role)
   make_edit(edit after)
   saved_state.run_rules(before, after, edit tx)
@@ -57,4 +58,13 @@ test "only a course's tutor changes its sheets" {
   expect not is_allowed("ann", db => db.sheets.put("new", sheet_in("course")))
   expect not is_allowed("ann", db => db.sheets.remove("open"))
   expect not is_allowed("tess", db => db.sheets.put("open", sheet_in("another course")))
+}
+
+test "nobody ticks or unticks for someone else" {
+  ticked = Entry { ticks: [2] }
+  expect is_allowed("ann", db => db.put_entry("open", "ann", ticked))
+  expect not is_allowed(each("bo", "tess"), db => db.put_entry("open", "ann", ticked))
+  expect not is_allowed("tess", db => db.entries.remove(("open", "ann")))
+  outsider = each("rex", "tess", "mal")
+  expect not is_allowed(outsider, db => db.put_entry("open", outsider, ticked))
 }

@@ -6,6 +6,8 @@ import router
 import widgets/dialog
 import ../../src/sheets { ShownSheet }
 import ./layout { BackLink, Shell }
+import ./problem_text { ProblemText }
+import ./tick_list { TickList }
 
 view SheetScreen(sheet_id: Text) at "/sheets/{sheet_id}" in Shell {
   live page = await Server.sheets.page(sheet_id)
@@ -24,13 +26,12 @@ view SheetScreen(sheet_id: Text) at "/sheets/{sheet_id}" in Shell {
         }
       </p>
     </hgroup>
-    if @page.is_tutor { <OpenSheetButtons sheet={@sheet}/> }
+    if @page.side is :tutor { <OpenSheetButtons sheet={@sheet}/> }
   </header>
-  <ul class="list">
-    for problem in @sheet.details.problems {
-      <li class="problem">"{problem.label} {problem.statement}"</li>
-    }
-  </ul>
+  match @page.side {
+    :tutor => for problem in @sheet.details.problems { <ProblemText problem={problem}/> }
+    :student(problems) => <TickList sheet_id={sheet_id} problems={problems}/>
+  }
 }
 
 view OpenSheetButtons(sheet: ShownSheet) {

@@ -1,0 +1,25 @@
+// A student's own ticks.
+import calls
+import server/backend { User }
+import ../share/sheet_details { Problem }
+import ./access
+import ./state { State }
+
+pub data OwnProblem { problem: Problem, is_ticked: Bool }
+
+pub fn own_problems(db: State, user: User, sheet_id: Str) -> List<OwnProblem> {
+  entry = access.entry(db, user, sheet_id, user.id)
+  access.sheet(db, user, sheet_id).details.problems
+    .map(problem => OwnProblem { problem, is_ticked: entry.ticks.has(problem.id) })
+}
+
+// This takes the new value and doesn't toggle, since the student's screen may be out of date.
+export mutation set(user: User, edit db: State, sheet_id: Text, problem_id: Int, is_ticked: Bool) {
+  sheet = access.sheet_to_tick(db, user, sheet_id)
+  if not sheet.details.has_problem(problem_id) {
+    fail calls.invalid("That problem is no longer on the sheet.")
+  }
+
+  entry = access.entry(db, user, sheet_id, user.id)
+  db.put_entry(sheet_id, user.id, entry.with_tick(problem_id, is_ticked))
+}
