@@ -74,10 +74,23 @@ pub fn taught_sheet(db: State, user: User, id: Str) -> Sheet {
   found
 }
 
+pub fn sheet_to_change(db: State, user: User, id: Str) -> Sheet {
+  found = taught_sheet(db, user, id)
+  if found.stage != :open {
+    fail calls.invalid("This sheet has been locked, so it can't change.")
+  }
+
+  found
+}
+
 pub fn sheet_to_tick(db: State, user: User, id: Str) -> Sheet {
   found = sheet(db, user, id)
   if seat(db, user, found.course_id) != :student {
     fail calls.forbidden("Only students tick problems.")
+  }
+
+  if found.stage != :open {
+    fail calls.invalid("This sheet has been locked, so its ticks can't change.")
   }
 
   found

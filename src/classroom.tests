@@ -1,9 +1,11 @@
 // The class that most scenes begin with. Tess is its tutor.
+import calls { ExportCall, Seen }
 import time
 import server/scenarios { TestClient }
 import ../share/course_details { CourseDetails }
 import ../share/sheet_details { Problem, SheetDetails }
 import ./account { joined }
+import ./class
 import ./courses
 import ./enrolling
 import ./sheets
@@ -54,3 +56,9 @@ pub fn problems_of(student: TestClient, sheet_id: Str) -> List<OwnProblem> {
 pub fn ticks_of(student: TestClient, sheet_id: Str) -> List<Int> {
   problems_of(student, sheet_id).filter(own => own.is_ticked).map(own => own.problem.id)
 }
+
+pub fn Classroom.lock_call(self, sheet_id: Str) -> ExportCall<()> {
+  Server.class.lock(Seen.of(@tutor.send(Server.sheets.page(sheet_id)).sheet))
+}
+
+pub fn Classroom.lock(self, sheet_id: Str) { @tutor.send(@lock_call(sheet_id)) }

@@ -35,6 +35,23 @@ pub fn students_tick_for_themselves(before: State, after: State, user_id: Str) -
   })
 }
 
+pub fn locked_sheets_are_fixed(before: State, after: State) -> Bool {
+  after.sheets.all_changes(before.sheets, (_, was, now) => {
+    earlier = was else return true
+    if earlier.stage == :open { return true }
+    now is some(later)
+      and later.stage != :open
+      and later.course_id == earlier.course_id
+      and later.details == earlier.details
+  })
+}
+
+pub fn locked_ticks_are_fixed(before: State, after: State) -> Bool {
+  after.entries.all_changes(before.entries, ((sheet_id, _), was, now) => {
+    before.sheets.get(sheet_id)?.stage == :open or inside(was).ticks == inside(now).ticks
+  })
+}
+
 // A missing row counts as an empty one.
 fn inside(row: Private<Entry>?) -> Entry {
   stored = row else return Entry {}

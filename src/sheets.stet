@@ -2,21 +2,28 @@
 import calls { Edit, Seen }
 import time
 import server/backend { Tx, User }
+import ../share/progress { Stage }
 import ../share/sheet_details { SheetDetails }
 import ./access
 import ./state { Sheet, State }
 import ./ticks { OwnProblem }
 
-pub data ShownSheet { id: Text, course_id: Text, details: SheetDetails }
+pub data ShownSheet { id: Text, course_id: Text, details: SheetDetails, stage: Stage }
 pub data SheetPage { sheet: ShownSheet, course_title: Text, side: Side }
 
 // What the user sees of a sheet, beside what the tutor wrote on it.
 pub type Side = tutor | student(List<OwnProblem>)
 
-pub data ListedSheet { key id: Text, title: Text, class_date: time.Date, problem_count: Int }
+pub data ListedSheet {
+  key id: Text,
+  title: Text,
+  class_date: time.Date,
+  stage: Stage,
+  problem_count: Int,
+}
 
 pub fn ShownSheet.new(id: Str, sheet: Sheet) -> ShownSheet {
-  ShownSheet { id, course_id: sheet.course_id, details: sheet.details }
+  ShownSheet { id, course_id: sheet.course_id, details: sheet.details, stage: sheet.stage }
 }
 
 export query list(user: User, db: State, course_id: Text) -> List<ListedSheet> {
@@ -24,6 +31,7 @@ export query list(user: User, db: State, course_id: Text) -> List<ListedSheet> {
     id,
     title: sheet.details.title,
     class_date: sheet.details.class_date,
+    stage: sheet.stage,
     problem_count: sheet.details.problems.size,
   })
 }
@@ -41,7 +49,7 @@ export query page(user: User, db: State, sheet_id: Text) -> SheetPage {
 }
 
 export query to_edit(user: User, db: State, sheet_id: Text) -> SheetDetails {
-  access.taught_sheet(db, user, sheet_id).details
+  access.sheet_to_change(db, user, sheet_id).details
 }
 
 // Returns the new sheet's id.
@@ -64,7 +72,7 @@ export mutation update(
   sheet_id: Text,
   change: Edit<SheetDetails>,
 ) -> SheetDetails {
-  var sheet = access.taught_sheet(db, user, sheet_id)
+  var sheet = access.sheet_to_change(db, user, sheet_id)
   sheet.details = change.over(sheet.details)
   db.sheets.put(sheet_id, sheet)
   sheet.details
@@ -72,7 +80,7 @@ export mutation update(
 
 export mutation delete(user: User, edit db: State, seen: Seen<ShownSheet>) {
   id = seen.value.id
-  seen.check_unchanged(ShownSheet(id, access.taught_sheet(db, user, id)))
+  seen.check_unchanged(ShownSheet(id, access.sheet_to_change(db, user, id)))
   db.sheets.remove(id)
   _ = db.entries.remove_range(:under(id))
 }

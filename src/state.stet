@@ -5,6 +5,7 @@ import server/private_rows { Private }
 import server/saved_state
 import server/store
 import ../share/course_details { CourseDetails }
+import ../share/progress { Stage }
 import ../share/sheet_details { SheetDetails }
 import ./entry { Entry }
 import ./roles { Role }
@@ -35,7 +36,7 @@ pub EnrollmentIndexes is store.Indexes<(Text, Text), Enrollment> {
   }
 }
 
-pub data Sheet { course_id: Text, details: SheetDetails }
+pub data Sheet { course_id: Text, details: SheetDetails, stage: Stage = :open }
 pub data SheetIndexes { course: store.Index<Text> }
 
 pub SheetIndexes is store.Indexes<Text, Sheet> {
@@ -127,5 +128,17 @@ pub State is saved_state.Stored {
       rules.students_tick_for_themselves(before, after, tx.user_id),
     )
     proved require kept_own_ticks
+
+    kept_locked_sheets = tx.keeps_rule(
+      "a locked sheet is never unlocked, edited or deleted",
+      rules.locked_sheets_are_fixed(before, after),
+    )
+    proved require kept_locked_sheets
+
+    kept_locked_ticks = tx.keeps_rule(
+      "ticks can't change after the sheet is locked",
+      rules.locked_ticks_are_fixed(before, after),
+    )
+    proved require kept_locked_ticks
   }
 }

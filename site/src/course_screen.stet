@@ -3,6 +3,7 @@ import icons { Icon }
 import locale
 import ../../src/courses
 import ../../src/sheets { ListedSheet }
+import ./badges { StageBadge }
 import ./course_layout { CourseLayout }
 
 view CourseScreen(course_id: Text) at "/courses/{course_id}" in CourseLayout {
@@ -33,5 +34,6 @@ view SheetRow(sheet: ListedSheet) {
         "{locale.date(sheet.class_date)} · {sheet.problem_count.with_noun("problem", "problems")}"
       </small>
     </div>
+    <StageBadge stage={sheet.stage}/>
   </li>
 }

@@ -13,8 +13,8 @@ view NewSheetScreen(course_id: Text) at "/courses/{course_id}/new-sheet" in Shel
   live course = await Server.courses.settings(course_id)
   live earlier = await Server.sheets.list(course_id)
   var today = locale.local_date(Clock.now()) else time.date(Clock.now())
-  var suggested = next_sheet(@earlier, @today)
-  var draft = Draft.of(@suggested)
+  var draft =
+    Draft<SheetDetails>.blank().preset((edit new) => new.set(next_sheet(@earlier, @today)))
 
   <title>"New sheet"</title>
   <BackLink href="/courses/{course_id}">{@course.title}</BackLink>

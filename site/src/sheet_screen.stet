@@ -4,7 +4,9 @@ import icons { Icon }
 import locale
 import router
 import widgets/dialog
+import ../../src/class
 import ../../src/sheets { ShownSheet }
+import ./badges { StageBadge }
 import ./layout { BackLink, Shell }
 import ./problem_text { ProblemText }
 import ./tick_list { TickList }
@@ -26,16 +28,31 @@ view SheetScreen(sheet_id: Text) at "/sheets/{sheet_id}" in Shell {
         }
       </p>
     </hgroup>
-    if @page.side is :tutor { <OpenSheetButtons sheet={@sheet}/> }
+    if @page.side is :tutor and @sheet.stage is :open {
+      <OpenSheetButtons sheet={@sheet}/>
+    } else {
+      <StageBadge stage={@sheet.stage}/>
+    }
   </header>
   match @page.side {
     :tutor => for problem in @sheet.details.problems { <ProblemText problem={problem}/> }
-    :student(problems) => <TickList sheet_id={sheet_id} problems={problems}/>
+    :student(problems) => <TickList sheet_id={sheet_id} stage={@sheet.stage} problems={problems}/>
   }
 }
 
 view OpenSheetButtons(sheet: ShownSheet) {
   live decision = calls.deciding_on(sheet)
+
+  fn lock() {
+    var detail = "Nobody will be able to change a tick, and you can't unlock it."
+    if locale.local_date(Clock.now()) is some(today) and today < sheet.details.class_date {
+      detail.add(" Its class isn't until {locale.date(sheet.details.class_date)}.")
+    }
+
+    if await dialog.confirm("Lock {sheet.details.title}?", detail: detail, accept: "Lock it") {
+      await Server.class.lock(@decision.seen)
+    }
+  }
 
   fn delete() {
     question = "Delete {sheet.details.title}?"
@@ -53,5 +70,8 @@ view OpenSheetButtons(sheet: ShownSheet) {
   <div class="row">
     <button class="ghost" on.click={await delete()}><Icon name={icons.trash_2}/>"Delete"</button>
     <a class="button ghost" href="/sheets/{sheet.id}/edit"><Icon name={icons.pencil}/>"Edit"</a>
+    <button class="primary" on.click={await lock()}>
+      <Icon name={icons.lock}/>"Lock the sheet"
+    </button>
   </div>
 }

@@ -1,8 +1,9 @@
 // A sheet as a student sees it.
+import ../../share/progress { Stage }
 import ../../src/ticks { OwnProblem }
 import ./problem_text { ProblemText }
 
-pub view TickList(sheet_id: Text, problems: List<OwnProblem>) {
+pub view TickList(sheet_id: Text, stage: Stage, problems: List<OwnProblem>) {
   live ticked = problems.count(own => own.is_ticked)
 
   <div class="alert">
@@ -14,15 +15,22 @@ pub view TickList(sheet_id: Text, problems: List<OwnProblem>) {
           "Saving…"
         }
       </strong>
-      " Tick only what you could solve at the board. If you're called and found unprepared, you lose every tick on this sheet."
+      if stage is :open {
+        " Tick only what you could solve at the board. If you're called and found unprepared, "
+        "you lose every tick on this sheet."
+      } else {
+        " The sheet is locked, so that can't change."
+      }
     </p>
   </div>
   <div class="stack ticks">
-    for own in problems key own.problem.id { <TickRow sheet_id={sheet_id} own={own}/> }
+    for own in problems key own.problem.id {
+      <TickRow sheet_id={sheet_id} stage={stage} own={own}/>
+    }
   </div>
 }
 
-view TickRow(sheet_id: Text, own: OwnProblem) {
+view TickRow(sheet_id: Text, stage: Stage, own: OwnProblem) {
   live id = own.problem.id
   live saving = Server.ticks.set.pending.last_where(
     call => call.args.sheet_id == sheet_id and call.args.problem_id == @id
@@ -36,6 +44,7 @@ view TickRow(sheet_id: Text, own: OwnProblem) {
       type="checkbox"
       aria-label="Problem {own.problem.label}"
       checked={@is_ticked}
+      disabled={stage != :open}
       on.change={Server.ticks.set(sheet_id, @id, checked)}
     />
     <ProblemText problem={own.problem}/>

@@ -1,0 +1,3 @@
+// How far a sheet has got.
+
+pub type Stage = open | locked
