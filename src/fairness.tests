@@ -1,0 +1,50 @@
+fn after(ann: Size = 0, bo: Size = 0, cy: Size = 0) -> Map<Text, Size> {
+  var turns = Map<Text, Size>()
+  turns["ann"] = ann
+  turns["bo"] = bo
+  turns["cy"] = cy
+  turns
+}
+
+test "a problem goes to whoever has presented least, of those who ticked it" {
+  expect propose([["ann", "bo"]], after(ann: 2, bo: 1, cy: 0)) == ["bo"]
+}
+
+test "a problem that nobody ticked has no presenter" {
+  expect propose([[], ["ann"]], after()) == [none, "ann"]
+  expect propose([], after()).is_empty()
+}
+
+test "the only one who ticked a later problem is spared an earlier one" {
+  expect propose([["ann", "bo"], ["ann"]], after()) == ["bo", "ann"]
+}
+
+test "someone only gets a second problem if they're still behind" {
+  both: List<Text> = ["ann", "bo"]
+  expect propose([both, both], after(bo: 1)) == ["ann", "bo"]
+  expect propose([both, both], after(bo: 2)) == ["ann", "ann"]
+}
+
+test "students who tick everything are never more than a turn apart" (sheet_sizes: List<u8>) {
+  everyone: List<Text> = ["ann", "bo", "cy"]
+  var turns = after()
+  for size in sheet_sizes {
+    for presenter in propose(List.filled(Int(size) % 8, everyone), turns) {
+      turns.get_or_insert(presenter else panic("everyone ticked it"), 0) += 1
+    }
+
+    expect turns.all((_, one) => turns.all((_, other) => one <= other + 1))
+  }
+}
+
+test "it finishes, whoever ticked what" (ticks: List<(Bool, Bool, Bool)>, ann: u8, bo: u8) {
+  candidates = ticks.map(((by_ann, by_bo, by_cy)) => {
+    var students = List<Text>()
+    if by_ann { students.push("ann") }
+    if by_bo { students.push("bo") }
+    if by_cy { students.push("cy") }
+    students
+  })
+
+  expect propose(candidates, after(ann: ann % 4, bo: bo % 4)).size == ticks.size
+}
