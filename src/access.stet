@@ -5,7 +5,7 @@ import server/backend { User }
 import server/private_rows
 import ./entry { Entry }
 import ./join_code
-import ./state { Course, Sheet, State }
+import ./state { Course, Enrollment, Sheet, State }
 
 // What a user is in one course.
 pub type Seat = tutor | student
@@ -52,6 +52,12 @@ pub fn course_to_join(db: State, user: User, code: Str) -> (Text, Course) {
   (id, found)
 }
 
+// Everyone who has joined the course, by id. Only its tutor sees them.
+pub fn enrollments(db: State, user: User, course_id: Str) -> Map<Text, Enrollment> {
+  _ = taught_course(db, user, course_id)
+  Map.of(db.enrollments.all().under(course_id).to_list(), ((key, row)) => (key.1, row))
+}
+
 // ## Sheets
 
 // A course's sheets and their ids, in the order of their classes.
@@ -83,6 +89,14 @@ pub fn sheet_to_change(db: State, user: User, id: Str) -> Sheet {
   found
 }
 
+pub fn sheet_in_class(db: State, user: User, id: Str) -> Sheet {
+  found = taught_sheet(db, user, id)
+  match found.stage {
+    :open => fail calls.invalid("Lock the sheet first.")
+    :locked => found
+  }
+}
+
 pub fn sheet_to_tick(db: State, user: User, id: Str) -> Sheet {
   found = sheet(db, user, id)
   if seat(db, user, found.course_id) != :student {
@@ -112,4 +126,10 @@ pub fn entry(db: State, user: User, sheet_id: Str, student_id: Str) -> Entry {
 
   stored = db.entries.get((sheet_id, student_id)) else return Entry {}
   stored.read(private_rows.read_as(student_id)) else panic("an entry is owned by its student")
+}
+
+// All the entries for a sheet, by student id.
+pub fn entries(db: State, user: User, sheet_id: Str) -> Map<Text, Entry> {
+  _ = taught_sheet(db, user, sheet_id)
+  Map.of(db.entries.keys_in(:under(sheet_id)), ((_, id)) => (id, entry(db, user, sheet_id, id)))
 }

@@ -5,7 +5,8 @@ import server/scenarios { TestClient }
 import ../share/course_details { CourseDetails }
 import ../share/sheet_details { Problem, SheetDetails }
 import ./account { joined }
-import ./class
+import ./board { Board }
+import ./class { Slot }
 import ./courses
 import ./enrolling
 import ./sheets
@@ -62,3 +63,25 @@ pub fn Classroom.lock_call(self, sheet_id: Str) -> ExportCall<()> {
 }
 
 pub fn Classroom.lock(self, sheet_id: Str) { @tutor.send(@lock_call(sheet_id)) }
+
+pub fn Classroom.board(self, sheet_id: Str) -> Board {
+  :tutor(shown) = @tutor.send(Server.sheets.page(sheet_id)).side else panic("not the tutor")
+  shown
+}
+
+// Describes each problem's presenters, as in "ann unprepared, bo called".
+pub fn Classroom.lineup(self, sheet_id: Str) -> List<Text> {
+  @board(sheet_id).problems.map(problem => {
+    problem.presenters.map(it => "{it.student.name} {it.turn.name}").join(", ")
+  })
+}
+
+// The student has to have ticked something on the sheet.
+pub fn Classroom.slot(self, sheet_id: Str, problem_id: Int, name: Str) -> Slot {
+  students = @board(sheet_id).problems.flat_map(problem => {
+    problem.candidates + problem.presenters.map(it => it.student)
+  })
+
+  student_id = students.first_where(it => it.name == name)?.id else panic("not on the board")
+  Slot { sheet_id, problem_id, student_id }
+}

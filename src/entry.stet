@@ -1,7 +1,21 @@
-// One student's part in one sheet.
+// One student's part in one sheet: what they ticked, and their turns at the board.
+import ../share/progress { Turn }
 
-// `ticks` has the ids of problems. It may still have one that the tutor took off the sheet.
-pub data Entry { ticks: List<Int> = [] }
+// Both fields go by the problems' ids. `ticks` may still have one that was taken off the sheet.
+//
+// The `where` says that a presenter is always someone who ticked that problem, and that nobody
+// stays called once their ticks are canceled.
+pub data Entry { ticks: List<Int> = [], turns: Map<Int, Turn> = Map() }
+  where @turns.all((problem_id, _) => @ticks.has(problem_id))
+    and not (includes(@turns, :unprepared) and includes(@turns, :called))
+
+fn includes(turns: Map<Int, Turn>, wanted: Turn) -> Bool { turns.any((_, turn) => turn == wanted) }
+
+pub fn Entry.is_canceled(self) -> Bool { includes(@turns, :unprepared) }
+
+pub fn Entry.may_be_called(self, problem_id: Int) -> Bool {
+  @ticks.has(problem_id) and not @turns.has(problem_id) and not @is_canceled()
+}
 
 pub fn Entry.with_tick(self, problem_id: Int, is_ticked: Bool) -> Entry {
   claim result.ticks.has(problem_id) == is_ticked
@@ -11,5 +25,17 @@ pub fn Entry.with_tick(self, problem_id: Int, is_ticked: Bool) -> Entry {
 
   var ticks = @ticks.filter(id => id != problem_id)
   if is_ticked { ticks.push(problem_id) }
-  Entry { ticks }
+  Entry { ..self, ticks }
+}
+
+pub fn Entry.with_turn(self, problem_id: Int, turn: Turn) -> Entry {
+  var turns = @turns
+  turns[problem_id] = turn
+  Entry { ..self, turns }
+}
+
+pub fn Entry.without_turns(self, is_dropped: fn(Int, Turn) -> Bool) -> Entry {
+  var turns = @turns
+  turns.retain((problem_id, turn) => not is_dropped(problem_id, turn))
+  Entry { ..self, turns }
 }

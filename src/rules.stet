@@ -52,6 +52,23 @@ pub fn locked_ticks_are_fixed(before: State, after: State) -> Bool {
   })
 }
 
+pub fn only_tutor_changes_turns(before: State, after: State, user_id: Str) -> Bool {
+  after.entries.all_changes(before.entries, ((sheet_id, _), was, now) => {
+    sheet = after.sheets.get(sheet_id) else return now is none
+    may_change = sheet.stage != :open and before.is_tutor(sheet.course_id, user_id)
+    may_change or inside(was).turns == inside(now).turns
+  })
+}
+
+pub fn one_presenter_each(before: State, after: State) -> Bool {
+  after.entries.all_changes(before.entries, ((sheet_id, _), _, now) => {
+    inside(now).turns.all((problem_id, _) => {
+      rows = after.entries.all().under(sheet_id).values()
+      rows.count(row => inside(row).turns.get(problem_id) is some(:called | :held_up)) <= 1
+    })
+  })
+}
+
 // A missing row counts as an empty one.
 fn inside(row: Private<Entry>?) -> Entry {
   stored = row else return Entry {}

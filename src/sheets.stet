@@ -5,6 +5,7 @@ import server/backend { Tx, User }
 import ../share/progress { Stage }
 import ../share/sheet_details { SheetDetails }
 import ./access
+import ./board { Board }
 import ./state { Sheet, State }
 import ./ticks { OwnProblem }
 
@@ -12,7 +13,7 @@ pub data ShownSheet { id: Text, course_id: Text, details: SheetDetails, stage: S
 pub data SheetPage { sheet: ShownSheet, course_title: Text, side: Side }
 
 // What the user sees of a sheet, beside what the tutor wrote on it.
-pub type Side = tutor | student(List<OwnProblem>)
+pub type Side = tutor(Board) | student(List<OwnProblem>)
 
 pub data ListedSheet {
   key id: Text,
@@ -42,7 +43,7 @@ export query page(user: User, db: State, sheet_id: Text) -> SheetPage {
     sheet: ShownSheet(sheet_id, sheet),
     course_title: access.course(db, user, sheet.course_id).details.title,
     side: match access.seat(db, user, sheet.course_id) {
-      :tutor => :tutor
+      :tutor => :tutor(Board(db, user, sheet_id))
       :student => :student(ticks.own_problems(db, user, sheet_id))
     },
   }

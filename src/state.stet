@@ -140,5 +140,13 @@ pub State is saved_state.Stored {
       rules.locked_ticks_are_fixed(before, after),
     )
     proved require kept_locked_ticks
+
+    kept_turns = tx.keeps_rule(
+      "only the tutor calls or judges a presenter, and only on a locked sheet",
+      rules.only_tutor_changes_turns(before, after, tx.user_id),
+    )
+    proved require kept_turns
+
+    tx.guard_rule("a problem has one presenter at a time", rules.one_presenter_each(before, after))
   }
 }

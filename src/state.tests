@@ -2,15 +2,24 @@
 // would notice if a rule were weakened or removed.
 import ./classroom { sheet_of }
 
-// Returns whether the rules let `user_id` make this edit, starting from a State in which Tess
-// teaches a course. Ann and Bo take it, and Rex has been removed from it.
+// Tess teaches a course. Ann and Bo take it, and Rex has been removed from it. It has an open sheet
+// and a locked one, and on each of them Ann has ticked the first problem.
+fn sample_state() -> State {
+  var db = State {}
+  db.courses.insert("course", course_of("tess"))
+  for student_id in ["ann", "bo"] { enroll(edit db, student_id) }
+  enroll(edit db, "rex", is_removed: true)
+  for stage in [Stage.open, Stage.locked] {
+    db.sheets.insert(stage.name, Sheet { ..sheet_in("course"), stage })
+    db.put_entry(stage.name, "ann", Entry { ticks: [1] })
+  }
+
+  db
+}
+
+// Returns whether the rules let `user_id` make this edit to the sample.
 fn is_allowed(user_id: Str, role: Int = 0, make_edit: fn(edit State)) -> Bool {
-  var before = State {}
-  before.courses.insert("course", course_of("tess"))
-  for student_id in ["ann", "bo"] { enroll(edit before, student_id) }
-  enroll(edit before, "rex", is_removed: true)
-  before.sheets.insert("open", sheet_in("course"))
-  before.put_entry("open", "ann", Entry { ticks: [1] })
+  before = sample_state()
   var after = copy before, tx = saved_state.fake_tx(user_id, Moment.epoch(), role)
   make_edit(edit after)
   saved_state.run_rules(before, after, edit tx)
@@ -67,4 +76,36 @@ test "nobody ticks or unticks for someone else" {
   expect not is_allowed("tess", db => db.entries.remove(("open", "ann")))
   outsider = each("rex", "tess", "mal")
   expect not is_allowed(outsider, db => db.put_entry("open", outsider, ticked))
+}
+
+test "a locked sheet is never unlocked, edited or deleted" {
+  locked = Sheet { ..sheet_in("course"), stage: :locked }
+  expect is_allowed("tess", db => db.sheets.put("open", locked))
+  expect not is_allowed("tess", db => db.sheets.put("locked", sheet_in("course")))
+  expect not is_allowed("tess", db => db.sheets.remove("locked"))
+  shorter = Sheet { ..locked, details: sheet_of("Limits", 2) }
+  expect not is_allowed("tess", db => db.sheets.put("locked", shorter))
+}
+
+test "ticks can't change after the sheet is locked" {
+  student_id = each("ann", "bo")
+  expect not is_allowed(student_id, db => db.put_entry("locked", student_id, Entry { ticks: [2] }))
+  expect not is_allowed("ann", db => db.entries.remove(("locked", "ann")))
+}
+
+fn called_entry() -> Entry { Entry { ticks: [1] }.with_turn(1, :called) }
+
+test "only the tutor calls or judges a presenter, and only on a locked sheet" {
+  expect is_allowed("tess", db => db.put_entry("locked", "ann", called_entry()))
+  expect not is_allowed("tess", db => db.put_entry("open", "ann", called_entry()))
+  expect not is_allowed(each("ann", "bo"), db => db.put_entry("locked", "ann", called_entry()))
+}
+
+test "a problem has one presenter at a time" {
+  var before = sample_state()
+  before.put_entry("locked", "bo", Entry { ticks: [1] }.with_turn(1, each(:called, :held_up)))
+  var after = copy before, tx = saved_state.fake_tx("tess", Moment.epoch())
+  after.put_entry("locked", "ann", called_entry())
+  saved_state.run_rules(before, after, edit tx)
+  expect tx.broken_rule is some(rule) and "{rule}".contains("one presenter at a time")
 }

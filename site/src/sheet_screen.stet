@@ -28,14 +28,14 @@ view SheetScreen(sheet_id: Text) at "/sheets/{sheet_id}" in Shell {
         }
       </p>
     </hgroup>
-    if @page.side is :tutor and @sheet.stage is :open {
+    if @page.side is :tutor(_) and @sheet.stage is :open {
       <OpenSheetButtons sheet={@sheet}/>
     } else {
       <StageBadge stage={@sheet.stage}/>
     }
   </header>
   match @page.side {
-    :tutor => for problem in @sheet.details.problems { <ProblemText problem={problem}/> }
+    :tutor(_) => for problem in @sheet.details.problems { <ProblemText problem={problem}/> }
     :student(problems) => <TickList sheet_id={sheet_id} stage={@sheet.stage} problems={problems}/>
   }
 }
