@@ -4,7 +4,7 @@ import ../share/progress { Turn }
 import ../share/sheet_details { Problem }
 import ./access
 import ./account
-import ./presenters
+import ./lineup { Lineup }
 import ./state { State }
 
 // `turn_count` is for the whole course.
@@ -23,44 +23,30 @@ pub data BoardProblem {
 pub data Board { student_count: Int, problems: List<BoardProblem> }
 
 pub fn Board.new(db: State, user: User, sheet_id: Str) -> Board {
-  sheet = access.taught_sheet(db, user, sheet_id)
-  turn_counts = presenters.turn_counts(db, user, sheet.course_id)
+  problems = access.taught_sheet(db, user, sheet_id).details.problems
+  lineup = Lineup.load(db, user, sheet_id)
   Board {
-    student_count: access.enrollments(db, user, sheet.course_id)
-      .count((_, it) => not it.is_removed),
-    problems: sheet.details.problems.map(
-      problem => describe(db, user, sheet_id, problem, turn_counts)
-    ),
+    student_count: lineup.enrolled.size,
+    problems: problems.map(problem => BoardProblem(db, lineup, problem)),
   }
 }
 
-fn describe(
-  db: State,
-  user: User,
-  sheet_id: Str,
-  problem: Problem,
-  turn_counts: Map<Text, Size>,
-) -> BoardProblem {
-  course_id = access.taught_sheet(db, user, sheet_id).course_id
-  entries = access.entries(db, user, sheet_id)
-  var called = List<Presenter>()
-  for id, entry in entries {
+fn BoardProblem.new(db: State, lineup: Lineup, problem: Problem) -> BoardProblem {
+  var presenters = List<Presenter>()
+  for id, entry in lineup.entries {
     turn = entry.turns.get(problem.id) else continue
-    called.push(Presenter { student: Student(db, id, turn_counts), turn })
+    presenters.push(Presenter { student: Student(db, lineup, id), turn })
   }
 
+  candidates = lineup.candidates(problem.id).map(id => Student(db, lineup, id))
   BoardProblem {
     problem,
-    tick_count: entries.count(
-      (id, entry) => entry.ticks.has(problem.id) and db.is_student(course_id, id)
-    ),
-    presenters: called.sorted_by(presenter => presenter.turn != :unprepared),
-    candidates: presenters.candidates(db, course_id, entries, problem.id)
-      .map(id => Student(db, id, turn_counts))
-      .sorted_by(student => (student.turn_count, student.name[..])),
+    tick_count: lineup.enrolled.count(id => lineup.entries.get(id)?.ticks.has(problem.id) == true),
+    presenters: presenters.sorted_by(presenter => presenter.turn != :unprepared),
+    candidates: candidates.sorted_by(student => (student.turn_count, student.name[..])),
   }
 }
 
-fn Student.new(db: State, id: Str, turn_counts: Map<Text, Size>) -> Student {
-  Student { id, name: account.name_of(db, id), turn_count: turn_counts.get(id) else 0 }
+fn Student.new(db: State, lineup: Lineup, id: Str) -> Student {
+  Student { id, name: account.name_of(db, id), turn_count: lineup.turn_count(id) }
 }

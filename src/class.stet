@@ -2,7 +2,7 @@
 import calls { Seen }
 import server/backend { Tx, User }
 import ./access
-import ./presenters
+import ./lineup { Lineup }
 import ./sheets { ShownSheet }
 import ./state { State }
 
@@ -15,19 +15,24 @@ export mutation lock(user: User, edit db: State, edit tx: Tx, seen: Seen<ShownSh
   seen.check_unchanged(ShownSheet(sheet_id, sheet))
   sheet.stage = :locked
   db.sheets.put(sheet_id, sheet)
-  presenters.fill_vacancies(edit db, user, sheet_id, tx.new_id())
+
+  var lineup = Lineup.load(db, user, sheet_id)
+  lineup.fill_vacancies(tx.new_id())
+  lineup.save(edit db, user)
 }
 
 // Calls a student of the tutor's choosing, in place of the one who was proposed.
 export mutation call(user: User, edit db: State, slot: Slot) {
-  Slot { sheet_id, problem_id, student_id } = slot
-  sheet = access.sheet_in_class(db, user, sheet_id)
-  entries = access.entries(db, user, sheet_id)
-  if not presenters.candidates(db, sheet.course_id, entries, problem_id).has(student_id) {
-    fail calls.invalid(
-      "Choose another student who ticked that problem, and whose ticks still stand."
-    )
+  var lineup = lineup_in_class(db, user, slot.sheet_id)
+  if not lineup.candidates(slot.problem_id).has(slot.student_id) {
+    fail calls.invalid("Choose another student who ticked that problem, and whose ticks stand.")
   }
 
-  presenters.call(edit db, user, sheet_id, problem_id, student_id)
+  lineup.call(slot.problem_id, slot.student_id)
+  lineup.save(edit db, user)
+}
+
+fn lineup_in_class(db: State, user: User, sheet_id: Str) -> Lineup {
+  _ = access.sheet_in_class(db, user, sheet_id)
+  Lineup.load(db, user, sheet_id)
 }

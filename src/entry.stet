@@ -28,13 +28,13 @@ pub fn Entry.with_tick(self, problem_id: Int, is_ticked: Bool) -> Entry {
   Entry { ..self, ticks }
 }
 
-pub fn Entry.with_turn(self, problem_id: Int, turn: Turn) -> Entry {
+pub fn Entry.with_turn(take self, problem_id: Int, turn: Turn) -> Entry {
   var turns = @turns
   turns[problem_id] = turn
   Entry { ..self, turns }
 }
 
-pub fn Entry.without_turns(self, is_dropped: fn(Int, Turn) -> Bool) -> Entry {
+pub fn Entry.without_turns(take self, is_dropped: fn(Int, Turn) -> Bool) -> Entry {
   var turns = @turns
   turns.retain((problem_id, turn) => not is_dropped(problem_id, turn))
   Entry { ..self, turns }

@@ -69,6 +69,12 @@ pub fn one_presenter_each(before: State, after: State) -> Bool {
   })
 }
 
+pub spec fn have_same_ticks(before: State, after: State) -> Bool {
+  every key: (Text, Text) {
+    inside(before.entries.row(key)).ticks == inside(after.entries.row(key)).ticks
+  }
+}
+
 // A missing row counts as an empty one.
 fn inside(row: Private<Entry>?) -> Entry {
   stored = row else return Entry {}

@@ -1,5 +1,4 @@
 import server/scenarios
-import ./class
 import ./classroom { Classroom, tick }
 import ./main { play }
 
