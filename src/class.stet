@@ -24,11 +24,38 @@ export mutation lock(user: User, edit db: State, edit tx: Tx, seen: Seen<ShownSh
 // Calls a student of the tutor's choosing, in place of the one who was proposed.
 export mutation call(user: User, edit db: State, slot: Slot) {
   var lineup = lineup_in_class(db, user, slot.sheet_id)
+  if lineup.is_presented(slot.problem_id) {
+    fail calls.invalid("That problem has already been presented.")
+  }
+
   if not lineup.candidates(slot.problem_id).has(slot.student_id) {
     fail calls.invalid("Choose another student who ticked that problem, and whose ticks stand.")
   }
 
   lineup.call(slot.problem_id, slot.student_id)
+  lineup.save(edit db, user)
+}
+
+// The slot names the student, so a screen that's out of date can't judge the wrong one.
+export mutation record(user: User, edit db: State, edit tx: Tx, slot: Slot, has_held_up: Bool) {
+  var lineup = lineup_in_class(db, user, slot.sheet_id)
+  if lineup.turn(slot.problem_id, slot.student_id) is not some(:called) {
+    fail calls.invalid("That student isn't waiting to present that problem, so nothing was saved.")
+  }
+
+  lineup.record(slot.problem_id, slot.student_id, has_held_up)
+  lineup.fill_vacancies(tx.new_id())
+  lineup.save(edit db, user)
+}
+
+export mutation undo(user: User, edit db: State, edit tx: Tx, slot: Slot) {
+  var lineup = lineup_in_class(db, user, slot.sheet_id)
+  if lineup.turn(slot.problem_id, slot.student_id) is not some(:held_up | :unprepared) {
+    fail calls.invalid("That has already been undone.")
+  }
+
+  lineup.undo(slot.problem_id, slot.student_id)
+  lineup.fill_vacancies(tx.new_id())
   lineup.save(edit db, user)
 }
 

@@ -1,4 +1,5 @@
-import server/scenarios
+import tasks
+import server/scenarios { TestClient }
 import ./classroom { Classroom, tick }
 import ./main { play }
 
@@ -53,5 +54,91 @@ test "only the tutor calls someone else, who has to have ticked the problem" wit
     expect room.tutor.send(bo_for_2) fails e and e.message.contains("who ticked that problem")
     room.tutor.send(ann_for_1)
     expect room.lineup(sheet) == ["ann called", "ann called"]
+  })
+}
+
+// Returns a locked sheet on which Ann is called for all three problems. Bo ticked the first two.
+fn ann_at_the_board() -> (Classroom, Text, TestClient) {
+  room = Classroom()
+  (ann, bo, sheet) = (room.enroll("ann"), room.enroll("bo"), room.add_sheet("Limits", 3))
+  tick(ann, sheet, [1, 2, 3])
+  tick(bo, sheet, [1, 2])
+  room.lock(sheet)
+  for i, line in room.lineup(sheet) {
+    if line != "ann called" {
+      room.tutor.send(Server.class.call(room.slot(sheet, i + 1, "ann")))
+    }
+  }
+
+  (room, sheet, ann)
+}
+
+test "an unprepared student's problems pass to others, and they can't be called back"
+    with scenarios {
+  play(() => {
+    (room, sheet, _) = ann_at_the_board()
+    room.record(sheet, 1, "ann", has_held_up: false)
+    expect room.lineup(sheet) == ["ann unprepared, bo called", "bo called", ""]
+    expect room.tutor.send(Server.class.call(room.slot(sheet, 3, "ann"))) fails e
+      and e.kind is :invalid
+  })
+}
+
+test "undoing a verdict puts the student back at the board" with scenarios {
+  play(() => {
+    (room, sheet, _) = ann_at_the_board()
+    room.record(sheet, 1, "ann", has_held_up: false)
+    undoing = Server.class.undo(room.slot(sheet, 1, "ann"))
+    room.tutor.send(undoing)
+    expect room.lineup(sheet) == ["ann called", "bo called", "ann called"]
+    expect room.tutor.send(undoing) fails e and e.message == "That has already been undone."
+  })
+}
+
+test "a problem that has been presented isn't given to anyone again" with scenarios {
+  play(() => {
+    (room, sheet, _) = ann_at_the_board()
+    room.record(sheet, 1, "ann", has_held_up: false)
+    room.record(sheet, 1, "bo", has_held_up: true)
+    room.tutor.send(Server.class.undo(room.slot(sheet, 1, "ann")))
+    expect room.lineup(sheet) == ["bo held_up", "bo called", "ann called"]
+    expect room.tutor.send(Server.class.call(room.slot(sheet, 1, "ann"))) fails e
+      and e.message == "That problem has already been presented."
+  })
+}
+
+test "only the tutor gives a verdict, and only on the student who is called" with scenarios {
+  play(() => {
+    (room, sheet, ann) = ann_at_the_board()
+    slot = room.slot(sheet, 1, "ann")
+    expect ann.send(Server.class.record(slot, true)) fails e and e.kind is :forbidden
+    expect room.record(sheet, 1, "bo", has_held_up: false) fails e
+      and e.message.contains("isn't waiting")
+    room.record(sheet, 1, "ann", has_held_up: false)
+    expect ann.send(Server.class.undo(slot)) fails e and e.kind is :forbidden
+  })
+}
+
+test "of two verdicts that are sent at once, one is saved and the other refused" with scenarios {
+  play(() => {
+    (room, sheet, _) = ann_at_the_board()
+    slot = room.slot(sheet, 3, "ann")
+    simulate(only: [], () => {
+      replies = tasks.map_index(2, i => room.tutor.post_call(Server.class.record(slot, i == 0)))
+      expect replies.count(reply => reply.status() == 200) == 1
+      verdict = if replies[0].status() == 200 { "ann held_up" } else { "ann unprepared" }
+      expect room.lineup(sheet)[2] == verdict
+    })
+  })
+}
+
+test "a verdict is saved whole and once, even if the server crashes" with scenarios {
+  play(() => {
+    (room, sheet, _) = ann_at_the_board()
+    verdict = Server.class.record(room.slot(sheet, 1, "ann"), false)
+    same_call = room.tutor.with_header("idempotency-key", "verdict")
+    _ = simulate(() => same_call.post_call(verdict))
+    same_call.send(verdict)
+    expect room.lineup(sheet) == ["ann unprepared, bo called", "bo called", ""]
   })
 }

@@ -85,3 +85,7 @@ pub fn Classroom.slot(self, sheet_id: Str, problem_id: Int, name: Str) -> Slot {
   student_id = students.first_where(it => it.name == name)?.id else panic("not on the board")
   Slot { sheet_id, problem_id, student_id }
 }
+
+pub fn Classroom.record(self, sheet_id: Str, problem_id: Int, name: Str, has_held_up: Bool) {
+  @tutor.send(Server.class.record(@slot(sheet_id, problem_id, name), has_held_up))
+}

@@ -3,6 +3,7 @@
 import random
 import sha256
 import server/backend { User }
+import ../share/progress { Turn }
 import ./access
 import ./entry { Entry }
 import ./fairness
@@ -67,6 +68,14 @@ pub fn Lineup.candidates(self, problem_id: Int) -> List<Text> {
   @enrolled.filter(id => @entries.get(id) is some(entry) and entry.may_be_called(problem_id))
 }
 
+pub fn Lineup.turn(self, problem_id: Int, student_id: Str) -> Turn? {
+  @entries.get(student_id)?.turns.get(problem_id)
+}
+
+pub fn Lineup.is_presented(self, problem_id: Int) -> Bool {
+  @entries.any((_, entry) => entry.turns.get(problem_id) is some(:held_up))
+}
+
 fn Lineup.is_vacant(self, problem_id: Int) -> Bool {
   not @entries.any((_, entry) => entry.turns.get(problem_id) is some(:called | :held_up))
 }
@@ -87,8 +96,28 @@ pub fn Lineup.fill_vacancies(edit self, seed: Str) {
 // The student takes the place of anyone who was waiting to present that problem.
 pub fn Lineup.call(edit self, problem_id: Int, student_id: Str) {
   @stand_down((id, _) => id == problem_id)
-  edit entry = @entries.get(student_id) else panic("a candidate has ticked something")
-  entry = entry.with_turn(problem_id, :called)
+  @set_turn(problem_id, student_id, :called)
+}
+
+// Someone who is found unprepared has no ticks left, so they give up their other problems too.
+pub fn Lineup.record(edit self, problem_id: Int, student_id: Str, has_held_up: Bool) {
+  if not has_held_up { @stand_down((_, id) => id == student_id) }
+  @set_turn(problem_id, student_id, if has_held_up { :held_up } else { :unprepared })
+}
+
+// Takes a verdict back. The student is called again, unless their ticks are still canceled or
+// someone else has presented the problem since.
+pub fn Lineup.undo(edit self, problem_id: Int, student_id: Str) {
+  edit entry = @entries.get(student_id) else panic("a presenter has ticked something")
+  entry = entry.without_turns((id, _) => id == problem_id)
+  if @candidates(problem_id).has(student_id) and not @is_presented(problem_id) {
+    @call(problem_id, student_id)
+  }
+}
+
+fn Lineup.set_turn(edit self, problem_id: Int, student_id: Str, turn: Turn) {
+  edit entry = @entries.get(student_id) else panic("a presenter has ticked something")
+  entry = entry.with_turn(problem_id, turn)
 }
 
 // Withdraws the waiting calls that `is_withdrawn` picks by their problem's id and their student's.
