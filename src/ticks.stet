@@ -1,16 +1,20 @@
 // A student's own ticks.
 import calls
 import server/backend { User }
+import ../share/progress { Turn }
 import ../share/sheet_details { Problem }
 import ./access
 import ./state { State }
 
-pub data OwnProblem { problem: Problem, is_ticked: Bool }
+pub data OwnProblem { problem: Problem, is_ticked: Bool, turn: Turn? }
 
 pub fn own_problems(db: State, user: User, sheet_id: Str) -> List<OwnProblem> {
   entry = access.entry(db, user, sheet_id, user.id)
-  access.sheet(db, user, sheet_id).details.problems
-    .map(problem => OwnProblem { problem, is_ticked: entry.ticks.has(problem.id) })
+  access.sheet(db, user, sheet_id).details.problems.map(problem => OwnProblem {
+    problem,
+    is_ticked: entry.ticks.has(problem.id),
+    turn: entry.turns.get(problem.id),
+  })
 }
 
 // This takes the new value and doesn't toggle, since the student's screen may be out of date.

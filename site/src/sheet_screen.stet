@@ -7,8 +7,8 @@ import widgets/dialog
 import ../../src/class
 import ../../src/sheets { ShownSheet }
 import ./badges { StageBadge }
+import ./board_list { BoardList }
 import ./layout { BackLink, Shell }
-import ./problem_text { ProblemText }
 import ./tick_list { TickList }
 
 view SheetScreen(sheet_id: Text) at "/sheets/{sheet_id}" in Shell {
@@ -35,7 +35,7 @@ view SheetScreen(sheet_id: Text) at "/sheets/{sheet_id}" in Shell {
     }
   </header>
   match @page.side {
-    :tutor(_) => for problem in @sheet.details.problems { <ProblemText problem={problem}/> }
+    :tutor(shown) => <BoardList sheet={@sheet} shown={shown}/>
     :student(problems) => <TickList sheet_id={sheet_id} stage={@sheet.stage} problems={problems}/>
   }
 }

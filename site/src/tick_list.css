@@ -1,6 +1,9 @@
+/* It has a line to itself, so that the boxes stay still while its words change. */
+.tick-count { display: block }
 .ticks { --gap: 0.6rem }
 
 .tick {
+  position: relative;
   display: grid;
   grid-template-columns: auto minmax(0, 1fr);
   align-items: start;
@@ -9,6 +12,7 @@
   padding: 1rem;
 }
 
+.turn { position: absolute; inset-block-start: 1rem; inset-inline-end: 1rem }
 .tick input { width: 1.5rem; height: 1.5rem; margin: 0 }
 
 .ticked {

@@ -1,32 +1,43 @@
 // A sheet as a student sees it.
 import ../../share/progress { Stage }
 import ../../src/ticks { OwnProblem }
+import ./badges { TurnBadge }
 import ./problem_text { ProblemText }
 
 pub view TickList(sheet_id: Text, stage: Stage, problems: List<OwnProblem>) {
-  live ticked = problems.count(own => own.is_ticked)
-
-  <div class="alert">
-    <p>
-      <strong class="tick-count" role="status">
-        if Server.ticks.set.pending.is_empty() {
-          "You've ticked {@ticked} of {problems.size}."
-        } else {
-          "Saving…"
-        }
-      </strong>
-      if stage is :open {
-        " Tick only what you could solve at the board. If you're called and found unprepared, "
-        "you lose every tick on this sheet."
-      } else {
-        " The sheet is locked, so that can't change."
-      }
-    </p>
-  </div>
+  if problems.any(own => own.turn is some(:unprepared)) {
+    <div class="alert danger">
+      <p>
+        <strong>"Your ticks on this sheet are canceled."</strong>
+        " You were found unprepared at the board. Your other sheets aren't affected."
+      </p>
+    </div>
+  } else {
+    <TickCount stage={stage} problems={problems}/>
+  }
   <div class="stack ticks">
     for own in problems key own.problem.id {
       <TickRow sheet_id={sheet_id} stage={stage} own={own}/>
     }
+  </div>
+}
+
+view TickCount(stage: Stage, problems: List<OwnProblem>) {
+  live ticked = problems.count(own => own.is_ticked)
+  live is_saving = not Server.ticks.set.pending.is_empty()
+
+  <div class="alert">
+    <p>
+      <strong class="tick-count" role="status">
+        if @is_saving { "Saving…" } else { "You've ticked {@ticked} of {problems.size}." }
+      </strong>
+      if stage is :open {
+        "Tick only what you could solve at the board. If you're called and found unprepared, "
+        "you lose every tick on this sheet."
+      } else {
+        "The sheet is locked, so that can't change."
+      }
+    </p>
   </div>
 }
 
@@ -48,5 +59,6 @@ view TickRow(sheet_id: Text, stage: Stage, own: OwnProblem) {
       on.change={Server.ticks.set(sheet_id, @id, checked)}
     />
     <ProblemText problem={own.problem}/>
+    if own.turn is some(turn) { <span class="turn"><TurnBadge turn={turn}/></span> }
   </label>
 }

@@ -1,0 +1,109 @@
+// A sheet's problems as the tutor sees them, each with its presenter.
+import avatar { Avatar }
+import icons { Icon }
+import widgets/dialog
+import widgets/menus
+import ../../src/board { Board, BoardProblem, Presenter }
+import ../../src/class { Slot }
+import ../../src/sheets { ShownSheet }
+import ./badges { TurnBadge }
+import ./problem_text { ProblemText }
+
+pub view BoardList(sheet: ShownSheet, shown: Board) {
+  <ul class="board">
+    for item in shown.problems key item.problem.id {
+      <li class="card">
+        <div class="question">
+          <ProblemText problem={item.problem}/>
+          <div class="tally">
+            <small class="muted">"{item.tick_count} of {shown.student_count} ticked"</small>
+            <progress
+              aria-hidden="true"
+              value={item.tick_count}
+              max={max(1, shown.student_count)}
+            ></progress>
+          </div>
+        </div>
+        if sheet.stage != :open { <Presenters sheet={sheet} item={item}/> }
+      </li>
+    }
+  </ul>
+}
+
+view Presenters(sheet: ShownSheet, item: BoardProblem) {
+  for presenter in item.presenters key presenter.student.id {
+    <PresenterRow sheet={sheet} item={item} presenter={presenter}/>
+  }
+  if item.presenters.all(presenter => presenter.turn == :unprepared) {
+    <p class="presenter muted">"There's nobody to call, so this one is yours to show."</p>
+  }
+}
+
+view PresenterRow(sheet: ShownSheet, item: BoardProblem, presenter: Presenter) {
+  live student = presenter.student
+  live slot = Slot { sheet_id: sheet.id, problem_id: item.problem.id, student_id: @student.id }
+  live about = "{@student.name}, problem {item.problem.label}"
+
+  fn record_unprepared() {
+    if await dialog.confirm(
+      "Was {@student.name} unprepared?",
+      detail: "That cancels all their ticks on {sheet.details.title}, and on no other sheet.",
+      accept: "Yes, unprepared",
+      decline: "Go back",
+      is_destructive: true,
+    ) {
+      await Server.class.record(@slot, false)
+    }
+  }
+
+  <div class="presenter row" class.waiting={presenter.turn == :called}>
+    <Avatar name={@student.name}/>
+    <div class="who">
+      <strong>{@student.name}</strong>
+      <small class="muted">
+        if @student.turn_count == 1 {
+          "First turn at the board"
+        } else {
+          "{(@student.turn_count - 1).with_noun("other turn", "other turns")} this term"
+        }
+      </small>
+    </div>
+    <div class="row end">
+      if presenter.turn is :called {
+        <button aria-label="Held up: {@about}" on.click={await Server.class.record(@slot, true)}>
+          <Icon name={icons.check} class="success"/>"Held up"
+        </button>
+        <button aria-label="Unprepared: {@about}" on.click={await record_unprepared()}>
+          <Icon name={icons.x} class="danger"/>"Unprepared"
+        </button>
+        <CandidateMenu slot={@slot} item={item}/>
+      } else {
+        <TurnBadge turn={presenter.turn}/>
+        <button
+          class="ghost small"
+          aria-label="Undo: {@about}"
+          on.click={await Server.class.undo(@slot)}
+        >
+          "Undo"
+        </button>
+      }
+    </div>
+  </div>
+}
+
+view CandidateMenu(slot: Slot, item: BoardProblem) {
+  <menus.Menu
+    class="ghost"
+    aria-label="Someone else for problem {item.problem.label}"
+    disabled={item.candidates.is_empty()}
+  >
+    view label() {
+      <Icon name={icons.users}/><span class="wide-only">"Someone else"</span>
+    }
+    for student in item.candidates {
+      <menus.MenuItem on.click={Server.class.call(Slot { ..slot, student_id: student.id })}>
+        "{student.name} ({student.turn_count.with_noun("turn", "turns")})"
+      </menus.MenuItem>
+    }
+  </menus.Menu>
+}

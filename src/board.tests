@@ -1,0 +1,71 @@
+// A class, through the tutor's page and the students'.
+import test_tabs { css }
+import server/scenarios { becomes_true, wait }
+import ./classroom { Classroom, tick }
+import ./main { play }
+
+test "the tutor watches the ticks come in" with scenarios, test_tabs {
+  play(() => {
+    room = Classroom()
+    (ann, bo, _) = (room.enroll("ann"), room.enroll("bo"), room.enroll("cy"))
+    sheet = room.add_sheet("Limits", 3)
+    desk = room.tutor.open_tab("/sheets/{sheet}")
+    tick(ann, sheet, [1, 3])
+    tick(bo, sheet, [1])
+    wait(2s)
+    expect desk.texts(css(".tally small")) == ["2 of 3 ticked", "0 of 3 ticked", "1 of 3 ticked"]
+    expect desk.count(css(".presenter")) == 0
+  })
+}
+
+test "the tutor runs a class, and each student sees only their own part" with scenarios, test_tabs {
+  play(() => {
+    room = Classroom()
+    (anna, boris) = (room.enroll("anna"), room.enroll("boris"))
+    sheet = room.add_sheet("Limits", 2)
+    tick(anna, sheet, [1, 2])
+    tick(boris, sheet, [1])
+    (desk, tab) = (room.tutor.open_tab("/sheets/{sheet}"), boris.open_tab("/sheets/{sheet}"))
+    desk.click("Lock the sheet")
+    desk.click("Lock it")
+    expect desk.texts(css(".who strong")) == ["boris", "anna"]
+    expect becomes_true(2s, () => tab.texts(css(".tick .badge")) == ["You're up"])
+
+    desk.click("Unprepared: boris, problem 1")
+    desk.click("Go back")
+    expect room.lineup(sheet) == ["boris called", "anna called"]
+    desk.click("Unprepared: boris, problem 1")
+    desk.click("Yes, unprepared")
+    wait(1s)
+    desk.click("Held up: anna, problem 1")
+    expect desk.texts(css(".who strong")) == ["boris", "anna", "anna"]
+    expect desk.texts(css(".who small"))[..2]
+      == ["First turn at the board", "1 other turn this term"]
+    expect desk.texts(css(".presenter .badge")) == ["Unprepared", "Held up"]
+    expect tab.is_visible("Your ticks on this sheet are canceled.")
+    expect not tab.received_text().contains("anna")
+
+    wait(1s)
+    desk.click("Undo: boris, problem 1")
+    expect becomes_true(2s, () => tab.is_visible("You've ticked 1 of 2."))
+  })
+}
+
+test "the tutor picks someone else, from those who ticked the problem" with scenarios, test_tabs {
+  play(() => {
+    room = Classroom()
+    sheet = room.add_sheet("Limits", 4)
+    tick(room.enroll("ann"), sheet, [1, 2, 3])
+    tick(room.enroll("bo"), sheet, [1, 4])
+    tick(room.enroll("cy"), sheet, [1])
+    _ = room.enroll("di")
+    room.lock(sheet)
+
+    desk = room.tutor.open_tab("/sheets/{sheet}")
+    expect desk.is_disabled("Someone else for problem 2")
+    desk.click("Someone else for problem 1")
+    expect desk.texts(css("[role=menuitem]")) == ["bo (1 turn)", "ann (2 turns)"]
+    desk.click("bo (1 turn)")
+    expect desk.texts(css(".who strong")) == ["bo", "ann", "ann", "bo"]
+  })
+}
