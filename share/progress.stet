@@ -1,6 +1,7 @@
 // How far a sheet has got, and how far a student has got with one of its problems.
 
-pub type Stage = open | locked
+// A finished sheet is still locked, and its class is over.
+pub type Stage = open | locked | finished
 
 // A turn at the board.
 pub type Turn = called | held_up | unprepared

@@ -32,6 +32,7 @@ h1, h2, h3 { overflow-wrap: anywhere }
 .account-link { color: inherit }
 .back-link { width: fit-content; color: var(--muted-foreground) }
 .back-link:hover { color: var(--foreground) }
+.badge { font-family: var(--font-sans); letter-spacing: normal }
 .short-form { max-width: 40rem }
 .hint { display: block; margin-top: 0.375rem; color: var(--muted-foreground) }
 

@@ -94,6 +94,7 @@ pub fn sheet_in_class(db: State, user: User, id: Str) -> Sheet {
   match found.stage {
     :open => fail calls.invalid("Lock the sheet first.")
     :locked => found
+    :finished => fail calls.invalid("This class has been finished. Resume it to make a change.")
   }
 }
 

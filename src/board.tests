@@ -69,3 +69,23 @@ test "the tutor picks someone else, from those who ticked the problem" with scen
     expect desk.texts(css(".who strong")) == ["bo", "ann", "ann", "bo"]
   })
 }
+
+test "a problem that the class didn't reach isn't counted as a turn" with scenarios, test_tabs {
+  play(() => {
+    room = Classroom()
+    sheet = room.add_sheet("Limits", 2)
+    tick(room.enroll("ann"), sheet, [1, 2])
+    room.lock(sheet)
+    room.record(sheet, 1, "ann", has_held_up: true)
+
+    desk = room.tutor.open_tab("/sheets/{sheet}")
+    desk.click("Finish class")
+    expect desk.is_visible("Finish with 1 problem not presented?")
+    desk.click("Finish")
+    expect desk.texts(css(".who small")) == ["First turn at the board"]
+    expect desk.is_visible("Not presented.") and not desk.is_visible("Undo: ann, problem 1")
+
+    desk.click("Resume class")
+    expect room.lineup(sheet) == ["ann held_up", "ann called"]
+  })
+}

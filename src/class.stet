@@ -11,13 +11,17 @@ pub data Slot { sheet_id: Text, problem_id: Int, student_id: Text }
 
 export mutation lock(user: User, edit db: State, edit tx: Tx, seen: Seen<ShownSheet>) {
   sheet_id = seen.value.id
-  var sheet = access.sheet_to_change(db, user, sheet_id)
-  seen.check_unchanged(ShownSheet(sheet_id, sheet))
+  seen.check_unchanged(ShownSheet(sheet_id, access.sheet_to_change(db, user, sheet_id)))
+  begin(edit db, user, sheet_id, tx.new_id())
+}
+
+fn begin(edit db: State, user: User, sheet_id: Str, seed: Str) {
+  var sheet = access.taught_sheet(db, user, sheet_id)
   sheet.stage = :locked
   db.sheets.put(sheet_id, sheet)
 
   var lineup = Lineup.load(db, user, sheet_id)
-  lineup.fill_vacancies(tx.new_id())
+  lineup.fill_vacancies(seed)
   lineup.save(edit db, user)
 }
 
@@ -57,6 +61,25 @@ export mutation undo(user: User, edit db: State, edit tx: Tx, slot: Slot) {
   lineup.undo(slot.problem_id, slot.student_id)
   lineup.fill_vacancies(tx.new_id())
   lineup.save(edit db, user)
+}
+
+// Those who weren't reached keep their credit, and it doesn't count as a turn.
+export mutation finish(user: User, edit db: State, sheet_id: Text) {
+  var sheet = access.sheet_in_class(db, user, sheet_id)
+  sheet.stage = :finished
+  db.sheets.put(sheet_id, sheet)
+
+  var lineup = Lineup.load(db, user, sheet_id)
+  lineup.stand_down((_, _) => true)
+  lineup.save(edit db, user)
+}
+
+export mutation resume(user: User, edit db: State, edit tx: Tx, sheet_id: Text) {
+  if access.taught_sheet(db, user, sheet_id).stage != :finished {
+    fail calls.invalid("Only a finished class can be resumed.")
+  }
+
+  begin(edit db, user, sheet_id, tx.new_id())
 }
 
 fn lineup_in_class(db: State, user: User, sheet_id: Str) -> Lineup {

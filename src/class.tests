@@ -2,6 +2,7 @@ import tasks
 import server/scenarios { TestClient }
 import ./classroom { Classroom, tick }
 import ./main { play }
+import ./ticks
 
 test "locking calls someone who ticked each problem, favoring those who presented least"
     with scenarios {
@@ -140,5 +141,30 @@ test "a verdict is saved whole and once, even if the server crashes" with scenar
     _ = simulate(() => same_call.post_call(verdict))
     same_call.send(verdict)
     expect room.lineup(sheet) == ["ann unprepared, bo called", "bo called", ""]
+  })
+}
+
+test "a finished class takes no verdicts or ticks, and resuming it doesn't unlock it"
+    with scenarios {
+  play(() => {
+    (room, sheet, ann) = ann_at_the_board()
+    expect ann.send(Server.class.finish(sheet)) fails e and e.kind is :forbidden
+    room.tutor.send(Server.class.finish(sheet))
+    expect room.record(sheet, 1, "ann", has_held_up: false) fails e
+      and e.message.contains("finished")
+    expect ann.send(Server.ticks.set(sheet, 1, false)) fails e and e.message.contains("locked")
+
+    expect ann.send(Server.class.resume(sheet)) fails e and e.kind is :forbidden
+    room.tutor.send(Server.class.resume(sheet))
+    expect ann.send(Server.ticks.set(sheet, 1, false)) fails e and e.message.contains("locked")
+  })
+}
+
+test "an open sheet can't be locked by finishing or resuming its class" with scenarios {
+  play(() => {
+    room = Classroom()
+    sheet = room.add_sheet("Limits", 1)
+    expect room.tutor.send(Server.class.finish(sheet)) fails e and e.kind is :invalid
+    expect room.tutor.send(Server.class.resume(sheet)) fails e and e.kind is :invalid
   })
 }

@@ -5,6 +5,7 @@ pub view StageBadge(stage: Stage) {
   match stage {
     :open => <span class="badge primary">"Open"</span>
     :locked => <span class="badge warning"><Icon name={icons.lock}/>"Locked"</span>
+    :finished => <span class="badge">"Finished"</span>
   }
 }
 

@@ -35,7 +35,13 @@ view Presenters(sheet: ShownSheet, item: BoardProblem) {
     <PresenterRow sheet={sheet} item={item} presenter={presenter}/>
   }
   if item.presenters.all(presenter => presenter.turn == :unprepared) {
-    <p class="presenter muted">"There's nobody to call, so this one is yours to show."</p>
+    <p class="presenter muted">
+      if sheet.stage is :finished {
+        "Not presented."
+      } else {
+        "There's nobody to call, so this one is yours to show."
+      }
+    </p>
   }
 }
 
@@ -79,13 +85,15 @@ view PresenterRow(sheet: ShownSheet, item: BoardProblem, presenter: Presenter) {
         <CandidateMenu slot={@slot} item={item}/>
       } else {
         <TurnBadge turn={presenter.turn}/>
-        <button
-          class="ghost small"
-          aria-label="Undo: {@about}"
-          on.click={await Server.class.undo(@slot)}
-        >
-          "Undo"
-        </button>
+        if sheet.stage is :locked {
+          <button
+            class="ghost small"
+            aria-label="Undo: {@about}"
+            on.click={await Server.class.undo(@slot)}
+          >
+            "Undo"
+          </button>
+        }
       }
     </div>
   </div>
