@@ -1,0 +1,82 @@
+// How much credit a student has, and how much more they need.
+import ../share/course_details { CourseDetails }
+import ./entry { Entry }
+import ./state { Sheet }
+
+// A sheet, with one student's entry for it.
+pub data Week { sheet: Sheet, entry: Entry }
+
+pub type Outlook = passed | on_track | behind | out_of_reach
+
+// The numbers are counts of problems.
+pub data Standing {
+  credited: Int,
+  locked: Int,  // on the sheets that have been locked so far
+  term_total: Int,
+  required: Int,
+  still_needed: Int,
+  outlook: Outlook,
+}
+
+pub fn Week.ticked(self) -> Int {
+  @sheet.details.problems.count(problem => @entry.ticks.has(problem.id))
+}
+
+pub fn Week.credited(self) -> Int {
+  spec was_unprepared = any _, turn in @entry.turns { turn == :unprepared }
+  claim if @sheet.stage == :open or was_unprepared {
+    result == 0
+  } else {
+    result == @sheet.details.problems.count(problem => @entry.ticks.has(problem.id))
+  }
+
+  // Nobody gets credit for more problems than were set and locked.
+  claim 0 <= result <= @locked()
+
+  if @sheet.stage == :open or @entry.is_canceled() { 0 } else { @ticked() }
+}
+
+fn Week.locked(self) -> Int {
+  if @sheet.stage == :open { 0 } else { @sheet.details.problems.size }
+}
+
+pub fn Standing.new(course: CourseDetails, weeks: [Week]) -> Standing {
+  // Each sheet counts by itself, so being found unprepared on one can't touch another.
+  claim result.credited == weeks.sum(week => week.credited())
+
+  claim result.term_total
+    == max(course.planned_problems, weeks.sum(week => week.sheet.details.problems.size))
+
+  // Earning as many more as it says reaches the pass mark, and one fewer doesn't.
+  spec pass_mark = course.pass_percent * result.term_total
+  claim result.still_needed >= 0 and (result.credited + result.still_needed) * 100 >= pass_mark
+  claim if result.still_needed > 0 {
+    (result.credited + result.still_needed - 1) * 100 < pass_mark
+  }
+
+  // Nobody is told that they've passed when they haven't, or to give up while they still could.
+  claim (result.outlook == :passed) == (result.credited * 100 >= pass_mark)
+  claim if result.outlook == :out_of_reach {
+    (result.credited + result.term_total - result.locked) * 100 < pass_mark
+  }
+
+  credited = weeks.sum(week => week.credited())
+  locked = weeks.sum(week => week.locked())
+  term_total = max(course.planned_problems, weeks.sum(week => week.sheet.details.problems.size))
+  required = (term_total * course.pass_percent).ceil_div(100)
+  still_needed = max(0, required - credited)
+  outlook = outlook_for(
+    has_enough: still_needed == 0,
+    can_get_enough: still_needed <= term_total - locked,
+    is_keeping_pace: credited * 100 >= locked * course.pass_percent,
+  )
+
+  Standing { credited, locked, term_total, required, still_needed, outlook }
+}
+
+table outlook_for(has_enough: Bool, can_get_enough: Bool, is_keeping_pace: Bool) -> Outlook {
+  true  | _     | _     => :passed
+  false | false | _     => :out_of_reach
+  false | true  | true  => :on_track
+  false | true  | false => :behind
+}
