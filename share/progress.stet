@@ -5,3 +5,6 @@ pub type Stage = open | locked | finished
 
 // A turn at the board.
 pub type Turn = called | held_up | unprepared
+
+// What became of a tick, as a screen sums it up.
+pub type Mark = blank | ticked | called | held_up | unprepared | canceled

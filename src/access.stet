@@ -58,6 +58,11 @@ pub fn enrollments(db: State, user: User, course_id: Str) -> Map<Text, Enrollmen
   Map.of(db.enrollments.all().under(course_id).to_list(), ((key, row)) => (key.1, row))
 }
 
+// The ids of those who haven't been removed.
+pub fn student_ids(db: State, user: User, course_id: Str) -> List<Text> {
+  enrollments(db, user, course_id).keys().filter(id => db.is_student(course_id, id))
+}
+
 // ## Sheets
 
 // A course's sheets and their ids, in the order of their classes.

@@ -1,5 +1,5 @@
 // One student's part in one sheet: what they ticked, and their turns at the board.
-import ../share/progress { Turn }
+import ../share/progress { Mark, Turn }
 
 // Both fields go by the problems' ids. `ticks` may still have one that was taken off the sheet.
 //
@@ -15,6 +15,19 @@ pub fn Entry.is_canceled(self) -> Bool { includes(@turns, :unprepared) }
 
 pub fn Entry.may_be_called(self, problem_id: Int) -> Bool {
   @ticks.has(problem_id) and not @turns.has(problem_id) and not @is_canceled()
+}
+
+pub fn Entry.mark(self, problem_id: Int) -> Mark {
+  mark_for(@ticks.has(problem_id), @turns.get(problem_id), @is_canceled())
+}
+
+table mark_for(is_ticked: Bool, turn: Turn?, is_canceled: Bool) -> Mark {
+  false | _                 | _     => :blank
+  true  | some(:unprepared) | _     => :unprepared
+  true  | _                 | true  => :canceled
+  true  | some(:held_up)    | false => :held_up
+  true  | some(:called)     | false => :called
+  true  | none              | false => :ticked
 }
 
 pub fn Entry.with_tick(self, problem_id: Int, is_ticked: Bool) -> Entry {

@@ -20,12 +20,11 @@ pub type Lineup {
 
 pub fn Lineup.load(db: State, user: User, sheet_id: Str) -> Lineup {
   sheet = access.taught_sheet(db, user, sheet_id)
-  joined = access.enrollments(db, user, sheet.course_id).keys()
   Lineup {
     sheet_id,
     problem_ids: sheet.details.problems.map(problem => problem.id),
     entries: access.entries(db, user, sheet_id),
-    enrolled: joined.filter(id => db.is_student(sheet.course_id, id)),
+    enrolled: access.student_ids(db, user, sheet.course_id),
     turns_elsewhere: count_other_turns(db, user, sheet.course_id, sheet_id),
   }
 }

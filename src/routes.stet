@@ -7,6 +7,7 @@ import ./class
 import ./courses
 import ./enrolling
 import ./people
+import ./reports
 import ./reset
 import ./sheets
 import ./state { database }
@@ -26,6 +27,7 @@ pub fn add(edit router: backend.Router) {
   courses.add_routes(edit router)
   enrolling.add_routes(edit router)
   people.add_routes(edit router)
+  reports.add_routes(edit router)
   reset.add_routes(edit router)
   sheets.add_routes(edit router)
   ticks.add_routes(edit router)

@@ -27,14 +27,13 @@ pub fn ShownSheet.new(id: Str, sheet: Sheet) -> ShownSheet {
   ShownSheet { id, course_id: sheet.course_id, details: sheet.details, stage: sheet.stage }
 }
 
+pub fn ListedSheet.new(id: Str, sheet: Sheet) -> ListedSheet {
+  SheetDetails { title, class_date, problems, .. } = sheet.details
+  ListedSheet { id, title, class_date, stage: sheet.stage, problem_count: problems.size }
+}
+
 export query list(user: User, db: State, course_id: Text) -> List<ListedSheet> {
-  access.sheets(db, user, course_id).map(((id, sheet)) => ListedSheet {
-    id,
-    title: sheet.details.title,
-    class_date: sheet.details.class_date,
-    stage: sheet.stage,
-    problem_count: sheet.details.problems.size,
-  })
+  access.sheets(db, user, course_id).map(((id, sheet)) => ListedSheet(id, sheet))
 }
 
 export query page(user: User, db: State, sheet_id: Text) -> SheetPage {

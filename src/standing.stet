@@ -8,10 +8,11 @@ pub data Week { sheet: Sheet, entry: Entry }
 
 pub type Outlook = passed | on_track | behind | out_of_reach
 
-// The numbers are counts of problems.
+// Apart from `percent`, the numbers are counts of problems.
 pub data Standing {
   credited: Int,
-  locked: Int,  // on the sheets that have been locked so far
+  locked: Int,    // on the sheets that have been locked so far
+  percent: Int?,  // of those, rounded down so that a near miss never shows as the pass mark
   term_total: Int,
   required: Int,
   still_needed: Int,
@@ -71,7 +72,8 @@ pub fn Standing.new(course: CourseDetails, weeks: [Week]) -> Standing {
     is_keeping_pace: credited * 100 >= locked * course.pass_percent,
   )
 
-  Standing { credited, locked, term_total, required, still_needed, outlook }
+  percent = if locked > 0 { some(credited * 100 / locked) } else { none }
+  Standing { credited, locked, percent, term_total, required, still_needed, outlook }
 }
 
 table outlook_for(has_enough: Bool, can_get_enough: Bool, is_keeping_pace: Bool) -> Outlook {

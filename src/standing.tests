@@ -13,6 +13,7 @@ test "the pass mark is rounded up to a whole problem" {
   expect Standing(analysis, []) == Standing {
     credited: 0,
     locked: 0,
+    percent: none,
     term_total: 10,
     required: 6,
     still_needed: 6,

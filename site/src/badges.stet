@@ -1,5 +1,6 @@
 import icons { Icon }
 import ../../share/progress { Stage, Turn }
+import ../../src/standing { Outlook }
 
 pub view StageBadge(stage: Stage) {
   match stage {
@@ -14,5 +15,14 @@ pub view TurnBadge(turn: Turn) {
     :called => <span class="badge warning">"You're up"</span>
     :held_up => <span class="badge success">"Held up"</span>
     :unprepared => <span class="badge danger">"Unprepared"</span>
+  }
+}
+
+pub view OutlookBadge(outlook: Outlook) {
+  match outlook {
+    :passed => <span class="badge success"><Icon name={icons.check}/>"Enough to pass"</span>
+    :on_track => <span class="badge primary">"On track"</span>
+    :behind => <span class="badge warning">"Behind"</span>
+    :out_of_reach => <span class="badge danger">"Out of reach"</span>
   }
 }

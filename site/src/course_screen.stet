@@ -1,39 +1,40 @@
-// A course's first screen lists its sheets, with the latest first.
+// A course's first screen. A student sees their term so far, and the tutor sees the sheets.
 import icons { Icon }
-import locale
-import ../../src/courses
-import ../../src/sheets { ListedSheet }
-import ./badges { StageBadge }
+import ../../src/reports { Teaching }
 import ./course_layout { CourseLayout }
+import ./join_screen { CodeBoard }
+import ./report { TermReport }
+import ./sheet_row { SheetRow }
 
 view CourseScreen(course_id: Text) at "/courses/{course_id}" in CourseLayout {
-  live course = await Server.courses.one(course_id)
-  live listed = await Server.sheets.list(course_id)
+  live overview = await Server.reports.overview(course_id)
 
-  <header>
-    <h2>"Sheets"</h2>
-    if @course.is_tutor {
-      <a class="button primary" href="/courses/{course_id}/new-sheet">
-        <Icon name={icons.plus}/>"New sheet"
-      </a>
-    }
-  </header>
-  if @listed.is_empty() {
-    <p class="empty">"There are no sheets yet."</p>
+  match @overview {
+    :tutor(teaching) => <TaughtSheets course_id={course_id} teaching={teaching}/>
+    :student(own) => <TermReport shown={own}/>
   }
-  <ul class="list">
-    for sheet in @listed.reversed() { <SheetRow sheet={sheet}/> }
-  </ul>
 }
 
-view SheetRow(sheet: ListedSheet) {
-  <li>
-    <div>
-      <a href="/sheets/{sheet.id}">{sheet.title}</a>
-      <small>
-        "{locale.date(sheet.class_date)} · {sheet.problem_count.with_noun("problem", "problems")}"
-      </small>
-    </div>
-    <StageBadge stage={sheet.stage}/>
-  </li>
+view TaughtSheets(course_id: Text, teaching: Teaching) {
+  live students = teaching.student_count.with_noun("student", "students")
+
+  if teaching.student_count == 0 {
+    <CodeBoard course_id={course_id} code={teaching.join_code}/>
+  }
+  <header>
+    <h2>"Sheets"</h2>
+    <a class="button primary" href="/courses/{course_id}/new-sheet">
+      <Icon name={icons.plus}/>"New sheet"
+    </a>
+  </header>
+  if teaching.sheets.is_empty() {
+    <p class="empty">"Set the first sheet, and your students can start ticking."</p>
+  }
+  <ul class="list">
+    for taught in teaching.sheets.reversed() key taught.sheet.id {
+      <SheetRow sheet={taught.sheet}>
+        <span class="muted outcome">"{taught.ticker_count} of {@students} ticked"</span>
+      </SheetRow>
+    }
+  </ul>
 }

@@ -1,0 +1,87 @@
+// One student's term so far. They and their tutor see the same thing.
+import ../../src/reports { Report, SheetResult }
+import ../../src/standing { Standing }
+import ./badges { OutlookBadge }
+import ./marks { MarkBox, MarkLegend }
+import ./sheet_row { SheetRow }
+
+pub view TermReport(shown: Report) {
+  <StandingBoard shown={shown}/>
+  <h2>"Sheets"</h2>
+  if shown.results.is_empty() {
+    <p class="empty">"No sheet has been set yet."</p>
+  } else {
+    <ul class="list">
+      for item in shown.results.reversed() key item.sheet.id { <ResultRow item={item}/> }
+    </ul>
+    <MarkLegend/>
+  }
+}
+
+view StandingBoard(shown: Report) {
+  live now = shown.standing
+
+  <div class="chalkboard dark stack">
+    <dl class="figures">
+      <div>
+        <dt>"Credited so far"</dt>
+        <dd class="figure">
+          if @now.percent is some(percent) { "{percent}%" } else { "–" }
+        </dd>
+        <dd>"{@now.credited} of {@now.locked} on locked sheets"</dd>
+      </div>
+      <div>
+        <dt>"More needed to pass"</dt>
+        <dd class="figure">"{@now.still_needed}"</dd>
+        <dd>"with {@now.term_total - @now.locked} still to come"</dd>
+      </div>
+      <div>
+        <dt>"Turns at the board"</dt>
+        <dd class="figure">"{shown.turn_count}"</dd>
+      </div>
+    </dl>
+    <TermBar now={@now}/>
+    <div class="row">
+      <OutlookBadge outlook={@now.outlook}/>
+      <p>
+        "Passing takes {shown.pass_percent}%, which is {@now.required} of the term's {@now.term_total}."
+      </p>
+    </div>
+  </div>
+}
+
+// The bar's length is the whole term, and the line is the pass mark.
+view TermBar(now: Standing) {
+  live scale = 100.0 / F64(now.term_total)
+  live missed = now.locked - now.credited
+
+  <div
+    class="bar"
+    role="img"
+    aria-label="{now.credited} credited and {@missed} missed, of {now.term_total}"
+  >
+    <div class="credited" style.width="{F64(now.credited) * @scale}%"></div>
+    <div class="missed" style.width="{F64(@missed) * @scale}%"></div>
+    <div class="pass-line" style.inset-inline-start="{F64(now.required) * @scale}%">
+      <span>"pass"</span>
+    </div>
+    if @missed > 0 { <span class="missed-label">"{@missed} missed"</span> }
+  </div>
+}
+
+view ResultRow(item: SheetResult) {
+  <SheetRow sheet={item.sheet}>
+    <span class="marks">
+      for (label, mark) in item.marks key label { <MarkBox label={label} mark={mark}/> }
+    </span>
+    <span class="outcome" class.danger={item.is_canceled}>
+      if item.is_canceled {
+        "Ticks canceled"
+      } else if item.sheet.stage is :open {
+        "{item.ticked} of {item.sheet.problem_count} ticked"
+      } else {
+        "{item.credited} of {item.sheet.problem_count} credited"
+      }
+    </span>
+  </SheetRow>
+}

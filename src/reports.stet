@@ -1,0 +1,76 @@
+// A student's term so far, and the first screen of a course.
+import server/backend { User }
+import ../share/progress { Mark }
+import ./access
+import ./sheets { ListedSheet }
+import ./standing { Standing, Week }
+import ./state { State }
+
+pub data SheetResult {
+  sheet: ListedSheet,
+  marks: List<(Text, Mark)>,  // each with its problem's label
+  ticked: Int,
+  credited: Int,
+  is_canceled: Bool,
+}
+
+pub data Report {
+  pass_percent: Int,
+  standing: Standing,
+  turn_count: Int,
+  results: List<SheetResult>,
+}
+
+// `ticker_count` is how many students have ticked something on it.
+pub data TaughtSheet { sheet: ListedSheet, ticker_count: Int }
+pub data Teaching { join_code: Text, student_count: Int, sheets: List<TaughtSheet> }
+
+pub type Overview = tutor(Teaching) | student(Report)
+
+export query overview(user: User, db: State, course_id: Text) -> Overview {
+  match access.seat(db, user, course_id) {
+    :tutor => :tutor(Teaching(db, user, course_id))
+    :student => :student(Report(db, user, course_id, user.id))
+  }
+}
+
+pub fn Report.new(db: State, user: User, course_id: Str, student_id: Str) -> Report {
+  course = access.course(db, user, course_id).details
+  var weeks = List<Week>(), results = List<SheetResult>()
+  for (sheet_id, sheet) in access.sheets(db, user, course_id) {
+    week = Week { sheet, entry: access.entry(db, user, sheet_id, student_id) }
+    results.push(SheetResult(sheet_id, week))
+    weeks.push(week)
+  }
+
+  Report {
+    pass_percent: course.pass_percent,
+    standing: Standing(course, weeks),
+    turn_count: weeks.sum(week => week.entry.turns.size),
+    results,
+  }
+}
+
+fn SheetResult.new(sheet_id: Str, week: Week) -> SheetResult {
+  SheetResult {
+    sheet: ListedSheet(sheet_id, week.sheet),
+    marks: week.sheet.details.problems.map(it => (Text(it.label), week.entry.mark(it.id))),
+    ticked: week.ticked(),
+    credited: week.credited(),
+    is_canceled: week.entry.is_canceled(),
+  }
+}
+
+fn Teaching.new(db: State, user: User, course_id: Str) -> Teaching {
+  student_ids = access.student_ids(db, user, course_id)
+  Teaching {
+    join_code: access.taught_course(db, user, course_id).join_code,
+    student_count: student_ids.size,
+    sheets: access.sheets(db, user, course_id).map(((sheet_id, sheet)) => TaughtSheet {
+      sheet: ListedSheet(sheet_id, sheet),
+      ticker_count: student_ids.count(id => {
+        Week { sheet, entry: access.entry(db, user, sheet_id, id) }.ticked() > 0
+      }),
+    }),
+  }
+}
