@@ -58,6 +58,12 @@ pub fn enrollments(db: State, user: User, course_id: Str) -> Map<Text, Enrollmen
   Map.of(db.enrollments.all().under(course_id).to_list(), ((key, row)) => (key.1, row))
 }
 
+pub fn enrollment(db: State, user: User, course_id: Str, student_id: Str) -> Enrollment {
+  _ = taught_course(db, user, course_id)
+  db.enrollments.get((course_id, student_id))
+    else fail calls.not_found("That student isn't in this course.")
+}
+
 // The ids of those who haven't been removed.
 pub fn student_ids(db: State, user: User, course_id: Str) -> List<Text> {
   enrollments(db, user, course_id).keys().filter(id => db.is_student(course_id, id))

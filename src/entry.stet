@@ -1,5 +1,6 @@
 // One student's part in one sheet: what they ticked, and their turns at the board.
 import ../share/progress { Mark, Turn }
+import ../share/sheet_details { Problem }
 
 // Both fields go by the problems' ids. `ticks` may still have one that was taken off the sheet.
 //
@@ -12,6 +13,10 @@ pub data Entry { ticks: List<Int> = [], turns: Map<Int, Turn> = Map() }
 fn includes(turns: Map<Int, Turn>, wanted: Turn) -> Bool { turns.any((_, turn) => turn == wanted) }
 
 pub fn Entry.is_canceled(self) -> Bool { includes(@turns, :unprepared) }
+
+pub fn Entry.count_ticked(self, problems: [Problem]) -> Int {
+  problems.count(problem => @ticks.has(problem.id))
+}
 
 pub fn Entry.may_be_called(self, problem_id: Int) -> Bool {
   @ticks.has(problem_id) and not @turns.has(problem_id) and not @is_canceled()

@@ -69,7 +69,7 @@ fn Teaching.new(db: State, user: User, course_id: Str) -> Teaching {
     sheets: access.sheets(db, user, course_id).map(((sheet_id, sheet)) => TaughtSheet {
       sheet: ListedSheet(sheet_id, sheet),
       ticker_count: student_ids.count(id => {
-        Week { sheet, entry: access.entry(db, user, sheet_id, id) }.ticked() > 0
+        access.entry(db, user, sheet_id, id).count_ticked(sheet.details.problems) > 0
       }),
     }),
   }

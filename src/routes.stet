@@ -9,6 +9,7 @@ import ./enrolling
 import ./people
 import ./reports
 import ./reset
+import ./roster
 import ./sheets
 import ./state { database }
 import ./ticks
@@ -29,6 +30,7 @@ pub fn add(edit router: backend.Router) {
   people.add_routes(edit router)
   reports.add_routes(edit router)
   reset.add_routes(edit router)
+  roster.add_routes(edit router)
   sheets.add_routes(edit router)
   ticks.add_routes(edit router)
   backend.add_sign_out(edit router, database)

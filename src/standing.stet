@@ -19,9 +19,7 @@ pub data Standing {
   outlook: Outlook,
 }
 
-pub fn Week.ticked(self) -> Int {
-  @sheet.details.problems.count(problem => @entry.ticks.has(problem.id))
-}
+pub fn Week.ticked(self) -> Int { @entry.count_ticked(@sheet.details.problems) }
 
 pub fn Week.credited(self) -> Int {
   spec was_unprepared = any _, turn in @entry.turns { turn == :unprepared }

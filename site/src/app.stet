@@ -12,6 +12,7 @@ import ./people_screen
 import ./reset_screens
 import ./sheet_forms
 import ./sheet_screen
+import ./student_screen
 import ./students_screen
 import ./welcome { Welcome }
 

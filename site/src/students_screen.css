@@ -1,0 +1,1 @@
+.email { display: block; font-weight: 400 }

@@ -1,0 +1,67 @@
+import test_tabs { BrowserTab, css }
+import server/scenarios
+import ./classroom { Classroom, tick, ticks_of }
+import ./courses
+import ./enrolling
+import ./main { play }
+import ./reports { midterm }
+import ./class
+
+fn column(desk: BrowserTab, number: Int) -> List<Text> {
+  desk.texts(css("tbody tr > :nth-child({number})"))
+}
+
+test "the tutor sees where everyone stands, and opens one student's term"
+    with scenarios, test_tabs {
+  play(() => {
+    (room, _, _) = midterm()
+    desk = room.tutor.open_tab("/courses/{room.id}/students")
+    expect desk.texts(css(".row-link")) == ["ann", "bo", "cy"]
+    expect column(desk, 2) == ["66%", "50%", "0%"]
+    expect column(desk, 3) == ["4", "3", "0"]
+    expect column(desk, 4) == ["2", "3", "6"]
+    expect column(desk, 5) == ["1", "1", "0"]
+    expect column(desk, 6) == ["On track", "Behind", "Out of reach"]
+
+    desk.click("bo")
+    expect desk.is_visible("bo@example.com") and desk.texts(css(".figure")) == ["50%", "3", "1"]
+  })
+}
+
+test "a student can't list, open or remove another" with scenarios {
+  play(() => {
+    (room, ann, _) = midterm()
+    expect ann.send(Server.roster.list(room.id)) fails e and e.kind is :forbidden
+    for row in room.tutor.send(Server.roster.list(room.id)) {
+      id = row.member.id
+      expect ann.send(Server.roster.student(room.id, id)) fails e and e.kind is :forbidden
+      expect ann.send(Server.roster.set_removed(room.id, id, true)) fails e and e.kind is :forbidden
+    }
+  })
+}
+
+test "a removed student is shut out and replaced, and comes back with their ticks"
+    with scenarios, test_tabs {
+  play(() => {
+    room = Classroom()
+    (ann, bo) = (room.enroll("ann"), room.enroll("bo"))
+    (locked, open) = (room.add_sheet("Limits", 2), room.add_sheet("Series", 2))
+    tick(ann, locked, [1, 2])
+    tick(bo, locked, [1])
+    room.lock(locked)
+    room.tutor.send(Server.class.call(room.slot(locked, 1, "ann")))
+
+    desk = room.tutor.open_tab("/courses/{room.id}/students")
+    for target in ["ann", "Remove from the course", "Remove them"] { desk.click(target) }
+    expect room.lineup(locked) == ["bo called", ""]
+    expect room.board(locked).problems.map(it => it.tick_count) == [1, 0]
+    expect ann.send(Server.courses.mine()).is_empty()
+    expect tick(ann, open, [1]) fails e and e.kind is :not_found
+    expect ann.send(Server.enrolling.join(room.code())) fails e and e.message.contains("removed")
+
+    desk.click("Students")
+    expect desk.texts(css(".row-link")) == ["bo"] and desk.texts(css(".removed a")) == ["ann"]
+    for target in ["ann", "Let back in"] { desk.click(target) }
+    expect ticks_of(ann, locked) == [1, 2] and room.lineup(locked) == ["bo called", "ann called"]
+  })
+}
