@@ -1,6 +1,6 @@
 // What the tutor sees of a sheet: who ticked each problem, and who presents it.
 import server/backend { User }
-import ../share/progress { Turn }
+import ../share/progress { Mark, Turn }
 import ../share/sheet_details { Problem }
 import ./access
 import ./account
@@ -20,13 +20,18 @@ pub data BoardProblem {
   candidates: List<Student>,
 }
 
-pub data Board { student_count: Int, problems: List<BoardProblem> }
+pub data StudentTicks { id: Text, name: Text, marks: List<(Text, Mark)>, ticked: Int }
+pub data Board { students: List<StudentTicks>, problems: List<BoardProblem> }
 
 pub fn Board.new(db: State, user: User, sheet_id: Str) -> Board {
   problems = access.taught_sheet(db, user, sheet_id).details.problems
   lineup = Lineup.load(db, user, sheet_id)
   Board {
-    student_count: lineup.enrolled.size,
+    students: lineup.enrolled.map(id => {
+      entry = access.entry(db, user, sheet_id, id)
+      name = account.name_of(db, id)
+      StudentTicks { id, name, marks: entry.marks(problems), ticked: entry.count_ticked(problems) }
+    }),
     problems: problems.map(problem => BoardProblem(db, lineup, problem)),
   }
 }

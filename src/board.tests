@@ -1,5 +1,5 @@
 // A class, through the tutor's page and the students'.
-import test_tabs { css }
+import test_tabs { css, in_row }
 import server/scenarios { becomes_true, wait }
 import ./classroom { Classroom, tick }
 import ./main { play }
@@ -15,6 +15,12 @@ test "the tutor watches the ticks come in" with scenarios, test_tabs {
     wait(2s)
     expect desk.texts(css(".tally small")) == ["2 of 3 ticked", "0 of 3 ticked", "1 of 3 ticked"]
     expect desk.count(css(".presenter")) == 0
+
+    desk.click("Who ticked what")
+    expect desk.texts(css("tbody tr > :first-child")) == ["ann", "bo", "cy"]
+    expect desk.texts(css("tbody tr > :nth-child(5)")) == ["2", "1", "0"]
+    expect desk.name_of(in_row("ann", css(":nth-child(4) > .mark"))) == "Problem 3: ticked"
+    expect desk.name_of(in_row("bo", css(":nth-child(4) > .mark"))) == "Problem 3: not ticked"
   })
 }
 

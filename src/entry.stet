@@ -22,8 +22,11 @@ pub fn Entry.may_be_called(self, problem_id: Int) -> Bool {
   @ticks.has(problem_id) and not @turns.has(problem_id) and not @is_canceled()
 }
 
-pub fn Entry.mark(self, problem_id: Int) -> Mark {
-  mark_for(@ticks.has(problem_id), @turns.get(problem_id), @is_canceled())
+// Each problem's label, and its mark.
+pub fn Entry.marks(self, problems: [Problem]) -> List<(Text, Mark)> {
+  problems.map(
+    it => (Text(it.label), mark_for(@ticks.has(it.id), @turns.get(it.id), @is_canceled()))
+  )
 }
 
 table mark_for(is_ticked: Bool, turn: Turn?, is_canceled: Bool) -> Mark {

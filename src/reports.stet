@@ -54,7 +54,7 @@ pub fn Report.new(db: State, user: User, course_id: Str, student_id: Str) -> Rep
 fn SheetResult.new(sheet_id: Str, week: Week) -> SheetResult {
   SheetResult {
     sheet: ListedSheet(sheet_id, week.sheet),
-    marks: week.sheet.details.problems.map(it => (Text(it.label), week.entry.mark(it.id))),
+    marks: week.entry.marks(week.sheet.details.problems),
     ticked: week.ticked(),
     credited: week.credited(),
     is_canceled: week.entry.is_canceled(),

@@ -16,11 +16,11 @@ pub view BoardList(sheet: ShownSheet, shown: Board) {
         <div class="question">
           <ProblemText problem={item.problem}/>
           <div class="tally">
-            <small class="muted">"{item.tick_count} of {shown.student_count} ticked"</small>
+            <small class="muted">"{item.tick_count} of {shown.students.size} ticked"</small>
             <progress
               aria-hidden="true"
               value={item.tick_count}
-              max={max(1, shown.student_count)}
+              max={max(1, shown.students.size)}
             ></progress>
           </div>
         </div>

@@ -1,10 +1,13 @@
 // One sheet, at an address that the tutor can pass on to the students.
 import locale
-import ../../src/sheets
+import widgets/tabs
+import ../../src/board { Board }
+import ../../src/sheets { ShownSheet }
 import ./badges { StageBadge }
 import ./board_list { BoardList }
 import ./layout { BackLink, Shell }
 import ./sheet_buttons { SheetButtons }
+import ./tick_grid { TickGrid }
 import ./tick_list { TickList }
 
 view SheetScreen(sheet_id: Text) at "/sheets/{sheet_id}" in Shell {
@@ -27,7 +30,33 @@ view SheetScreen(sheet_id: Text) at "/sheets/{sheet_id}" in Shell {
     if @page.side is :tutor(shown) { <SheetButtons sheet={@sheet} shown={shown}/> }
   </header>
   match @page.side {
-    :tutor(shown) => <BoardList sheet={@sheet} shown={shown}/>
+    :tutor(shown) => <TutorTabs sheet={@sheet} shown={shown}/>
     :student(problems) => <TickList sheet_id={sheet_id} stage={@sheet.stage} problems={problems}/>
   }
+}
+
+table Tab  | label: Str {
+  problems | "Problems"
+  ticks    | "Who ticked what"
+}
+
+// It opens on the problems, which can be projected in class without showing everyone's ticks.
+view TutorTabs(sheet: ShownSheet, shown: Board) {
+  var selected = Tab.problems
+
+  <tabs.Tabs
+    id="sheet"
+    aria-label="Views of the sheet"
+    items={Tab.all}
+    selected={@selected}
+    on.select={@selected = value}
+  >
+    view label(item) { {item.label} }
+  </tabs.Tabs>
+  <tabs.Panel id="sheet" class="stack">
+    match @selected {
+      :problems => <BoardList sheet={sheet} shown={shown}/>
+      :ticks => <TickGrid shown={shown}/>
+    }
+  </tabs.Panel>
 }

@@ -1,0 +1,52 @@
+// Who ticked what, with a row for each student and a column for each problem.
+import fields
+import extra/data_table { Column }
+import ../../src/board { Board, BoardProblem }
+import ./marks { MarkBox, MarkLegend }
+
+// The table sorts by these fields.
+data Line { id: Text, name: Text, ticked: Int }
+
+Line is fields.Fields
+
+pub view TickGrid(shown: Board) {
+  live lines = shown.students.map(it => Line { id: it.id, name: it.name, ticked: it.ticked })
+  live marks = Map.of(shown.students, it => (it.id, it.marks))
+  live table = data_table.table(
+    @lines,
+    line => line.id,
+    columns(shown.problems),
+    default_sort: "name",
+    is_paged: false,
+  )
+
+  <data_table.Table
+    table={@table}
+    label="Ticks"
+    empty="Nobody has joined yet."
+    cards={false}
+    class="pin-first"
+  >
+    view cell(line, field) {
+      if field.to_int() is some(position) {
+        if @marks.get(line.id)?.get(position) is some((label, mark)) {
+          <MarkBox label={label} mark={mark}/>
+        }
+      } else {
+        "{@table.cell_text(line, field)}"
+      }
+    }
+  </data_table.Table>
+  <MarkLegend/>
+}
+
+// A problem's column is named by the problem's position.
+fn columns(problems: [BoardProblem]) -> List<Column> {
+  var all: List<Column> = [data_table.column("name", "Student")]
+  for position, item in problems {
+    all.push(data_table.column("{position}", item.problem.label, sortable: false, has_data: false))
+  }
+
+  all.push(data_table.column("ticked", "Ticked", numeric: true))
+  all
+}
