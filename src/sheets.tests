@@ -67,7 +67,8 @@ test "a tutor sets the next week's sheet, edits it and deletes it" with scenario
     desk.click("New sheet")
     expect desk.value("Title") == "Sheet 2" and desk.value("Date of the class") == "2027-03-09"
     desk.click("Add a problem")
-    desk.type("Text in row 3", "Show that e is irrational.")
+    desk.type("Text in row 3", `Show that $\sqrt2$ is irrational.`)
+    expect desk.texts(css("msqrt")) == ["2"]
     desk.click("Open it for ticking")
     expect desk.count(css(".problem")) == 3
     expect desk.is_visible("For the class on Tuesday, March 9, 2027")
@@ -76,7 +77,7 @@ test "a tutor sets the next week's sheet, edits it and deletes it" with scenario
     desk.click("Remove row 1")
     desk.type("Link to the full sheet, if it's elsewhere", "https://example.com/2.pdf")
     desk.click("Save")
-    expect desk.count(css(".problem")) == 2 and desk.screen().contains("e is irrational")
+    expect desk.count(css(".problem")) == 2 and desk.texts(css("msqrt")) == ["2"]
     expect desk.attribute("Full sheet", "href") == "https://example.com/2.pdf"
 
     desk.click("Delete")

@@ -8,6 +8,7 @@ import ../../share/sheet_details { Problem, SheetDetails, max_problems }
 import ../../src/courses
 import ../../src/sheets { ListedSheet }
 import ./layout { BackLink, Field, Shell }
+import ./math_text { MathText }
 
 view NewSheetScreen(course_id: Text) at "/courses/{course_id}/new-sheet" in Shell {
   live course = await Server.courses.settings(course_id)
@@ -89,10 +90,11 @@ view SheetFields(edit draft: Draft<SheetDetails>) {
   <hgroup>
     <h2>"Problems"</h2>
     <p>
-      "Each gets one tick, so list 3a and 3b separately if they count separately. The text is optional."
+      "Each gets one tick, so list 3a and 3b separately if they count separately. "
+      "The text is optional, and can have TeX between dollar signs."
     </p>
   </hgroup>
-  for i, _problem in @draft.problems {
+  for i, problem in @draft.problems {
     <div class="problem-fields">
       <div>
         <input aria-label="Number in row {i + 1}" value={edit @draft.problems[i].label} required/>
@@ -103,6 +105,7 @@ view SheetFields(edit draft: Draft<SheetDetails>) {
           rows="1"
           value={edit @draft.problems[i].statement}
         ></textarea>
+        if problem.statement.text().has('$') { <MathText text={problem.statement.text()}/> }
       </div>
       <button
         type="button"

@@ -1,0 +1,39 @@
+// Text with formulas in it, which the browser typesets as MathML.
+import ./tex { Formula }
+
+pub view MathText(text: Str) {
+  <span class="math-text">
+    for i, piece in tex.pieces(text) key i {
+      match piece {
+        :prose(words) => "{words}"
+        :formula(formula) => <math><Math formula={formula}/></math>
+      }
+    }
+  </span>
+}
+
+view Math(formula: Formula) {
+  match formula {
+    :letter(symbol) => <mi>{symbol}</mi>
+    :digit(symbol) => <mn>{symbol}</mn>
+    :operator(symbol) => <mo stretchy="false">{symbol}</mo>
+    :bracket(symbol) => <mo stretchy="true">{symbol}</mo>
+    :function(name) => <mi class="function">{name}</mi>
+    :words(words) => <mtext>{words}</mtext>
+    :row(items) => <mrow>
+      for i, item in items key i { <Math formula={item}/> }
+    </mrow>
+    :root(inner) => <msqrt><Math formula={inner}/></msqrt>
+    :fraction(above, below) => <mfrac><Math formula={above}/><Math formula={below}/></mfrac>
+    :binomial(above, below) => <mrow>
+      <mo>"("</mo>
+      <mfrac linethickness="0"><Math formula={above}/><Math formula={below}/></mfrac>
+      <mo>")"</mo>
+    </mrow>
+    :scripts(base, below, above) => <msubsup>
+      <Math formula={base}/>
+      <Math formula={below}/>
+      <Math formula={above}/>
+    </msubsup>
+  }
+}

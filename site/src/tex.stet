@@ -1,0 +1,120 @@
+// Reads the TeX that's usual on a problem sheet. A formula that has anything else in it is left as
+// it was typed, so that a student never sees a problem with a part missing.
+import ./tex_symbols
+
+pub type Formula =
+  | letter(Text)
+  | digit(Text)
+  | operator(Text)
+  | bracket(Text)  // one that grows to the height of what's beside it
+  | function(Text)
+  | words(Text)
+  | row(List<Formula>)
+  | root(Formula)
+  | fraction(above: Formula, below: Formula)
+  | binomial(above: Formula, below: Formula)
+  | scripts(base: Formula, below: Formula, above: Formula)
+
+pub type Piece = prose(Text) | formula(Formula)
+
+// Splits a problem's text at its dollar signs.
+pub fn pieces(text: Str) -> List<Piece> {
+  parts = text.split('$').list()
+  if parts.size % 2 == 0 { return [:prose(text)] }
+
+  List.filled_by(parts.size, i => if i % 2 == 0 {
+    Piece.prose(parts[i])
+  } else {
+    read_formula(parts[i])
+  })
+}
+
+fn read_formula(source: Str) -> Piece {
+  var reader = Reader { chars: source.chars.list() }
+  :formula(reader.row(until: none) catch _ { return :prose("${source}$") })
+}
+
+type Unreadable {}
+type Reader { chars: List<Char>, position: Size = 0 }
+
+fn Reader.peek(self) -> Char? { @chars.get(@position) }
+
+fn Reader.next(edit self) -> Char {
+  found = @peek() else fail Unreadable {}
+  @position += 1
+  found
+}
+
+fn Reader.run_of(edit self, is_wanted: fn(Char) -> Bool) -> Text {
+  var run = ""
+  while @peek() is some(found) and is_wanted(found) { run.push_char(@next()) }
+  run
+}
+
+// Skips any spaces, and then `wanted` if it's next. None stands for the formula's end.
+fn Reader.eat(edit self, wanted: Char?) -> Bool {
+  _ = @run_of(found => found.is_space())
+  if @peek() != wanted { return false }
+  @position += 1
+  true
+}
+
+fn Reader.row(edit self, until: Char?) -> Formula {
+  var items = List<Formula>()
+  while not @eat(until) { items.push(@atom_with_scripts()) }
+  if items.size == 1 { items.remove(0) } else { :row(items) }
+}
+
+fn Reader.atom_with_scripts(edit self) -> Formula {
+  base = @atom()
+  var below: Formula? = none, above: Formula? = none
+  if @eat('_') { below = @atom() }
+  if @eat('^') { above = @atom() }
+  if below is none and @eat('_') { below = @atom() }
+  if below is none and above is none { return base }
+  :scripts(base, below else :row([]), above else :row([]))
+}
+
+fn Reader.atom(edit self) -> Formula {
+  max_depth 30
+
+  _ = @run_of(found => found.is_space())
+  first = @next()
+  match first {
+    '{' => @row(until: '}')
+    '\\' => @command()
+    '}' | '_' | '^' | '&' => fail Unreadable {}
+    '0'..='9' | '.' => :digit("{first}")
+    '-' => :operator("−")
+    '\'' => :operator("′")
+    '|' | '/' => :words("{first}")
+    'a'..='z' | 'A'..='Z' | 'Α'..='ω' => :letter("{first}")
+    else => :operator("{first}")
+  }
+}
+
+// Reads what follows a backslash.
+fn Reader.command(edit self) -> Formula {
+  var name = @run_of(found => found is 'a'..='z' | 'A'..='Z')
+  if name.is_empty() { name.push_char(@next()) }
+  match name {
+    "frac" | "dfrac" | "tfrac" => :fraction(@atom(), @atom())
+    "binom" => :binomial(@atom(), @atom())
+    "sqrt" => if @eat('[') { fail Unreadable {} } else { :root(@atom()) }
+    "text" => :words(@braced_text().replace(" ", "\u{a0}"))
+    "operatorname" => :function(@braced_text())
+    "mathbb" => :letter(tex_symbols.number_set(@braced_text()) else fail Unreadable {})
+    "left" | "right" => match @atom() {
+      :operator(sign) | :words(sign) => :bracket(sign)
+      else => fail Unreadable {}
+    }
+    else => tex_symbols.named(name) else fail Unreadable {}
+  }
+}
+
+fn Reader.braced_text(edit self) -> Text {
+  if not @eat('{') { return "{@next()}" }
+  text = @run_of(found => found != '}')
+  _ = @next()
+  text
+}
