@@ -6,6 +6,7 @@ import ./account_mail
 import ./class
 import ./courses
 import ./enrolling
+import ./gradebook
 import ./people
 import ./reports
 import ./reset
@@ -27,6 +28,7 @@ pub fn add(edit router: backend.Router) {
   class.add_routes(edit router)
   courses.add_routes(edit router)
   enrolling.add_routes(edit router)
+  gradebook.add_routes(edit router)
   people.add_routes(edit router)
   reports.add_routes(edit router)
   reset.add_routes(edit router)

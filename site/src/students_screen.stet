@@ -1,7 +1,10 @@
 // The tutor's view of where every student stands.
+import browser
 import fields
+import icons { Icon }
 import extra/data_table
 import ../../src/enrolling
+import ../../src/gradebook
 import ../../src/roster { RosterRow }
 import ../../src/standing { Outlook }
 import ./badges { OutlookBadge }
@@ -69,8 +72,16 @@ view RosterTable(course_id: Text, rows: List<RosterRow>) {
     is_paged: false,
   )
 
+  fn download() {
+    results = await Server.gradebook.as_csv(course_id)
+    Files.download(File([results], "results.csv"))
+  }
+
   <div class="row">
     <data_table.Search table={@table} label="Search students"/>
+    <button class="end" on.click={await download()}>
+      <Icon name={icons.download}/>"Download results"
+    </button>
   </div>
   <data_table.Table table={@table} label="Students" empty="Nobody has joined yet.">
     view cell(line, field) {

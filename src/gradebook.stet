@@ -1,0 +1,36 @@
+// A course's results as a spreadsheet, for the tutor to hand in at the end of the term.
+import csv
+import server/backend { User }
+import ./access
+import ./roster { StudentPage }
+import ./state { State }
+
+export query as_csv(user: User, db: State, course_id: Text) -> Text {
+  var file = csv.Writer.for_people(',', [:words, :words])
+  for heading in ["Student", "Email", "Credited", "Required", "Has enough", "Turns"] {
+    file.write_cell(heading)
+  }
+
+  for (_, sheet) in access.sheets(db, user, course_id) { file.write_cell(sheet.details.title) }
+  file.end_row()
+
+  for student_id in access.student_ids(db, user, course_id) {
+    file.write_row(cells(StudentPage(db, user, course_id, student_id)))
+  }
+
+  "\u{feff}{file.take_text()}"  // Excel needs this mark to read it as UTF-8.
+}
+
+fn cells(student: StudentPage) -> List<Text> {
+  StudentPage { member, report } = student
+  summary: List<Text> = [
+    member.name,
+    member.email,
+    "{report.standing.credited}",
+    "{report.standing.required}",
+    if report.standing.outlook is :passed { "yes" } else { "no" },
+    "{report.turn_count}",
+  ]
+
+  summary + report.results.map(item => "{item.credited}")
+}
