@@ -13,6 +13,7 @@
 }
 
 .shell > main { max-width: 64rem }
+.shell > header { padding-inline: max(1rem, 50vw - 29.5rem) }
 h1, h2, h3 { overflow-wrap: anywhere }
 
 /* A chalkboard has the same colors in light and dark mode. */

@@ -33,7 +33,7 @@ test "a student sees their share, and how many more they need" with scenarios, t
     expect tab.texts(css(".figures dd"))
       == ["66%", "4 of 6 on locked sheets", "2", "with 4 still to come", "1"]
     expect tab.is_visible("On track")
-      and tab.is_visible("Passing takes 55%, which is 6 of the term's 10.")
+      and tab.is_visible("Passing takes 55%, which is 6 of the term's 10 problems.")
     expect tab.texts(css(".list a")) == ["Integrals", "Series", "Limits"]
     expect tab.texts(css(".outcome")) == ["1 of 2 ticked", "1 of 3 credited", "3 of 3 credited"]
     for (part, length) in [(".credited", "40"), (".missed", "20"), (".pass-line", "60")] {

@@ -17,7 +17,7 @@ view Math(formula: Formula) {
     :letter(symbol) => <mi>{symbol}</mi>
     :digit(symbol) => <mn>{symbol}</mn>
     :operator(symbol) => <mo stretchy="false">{symbol}</mo>
-    :bracket(symbol) => <mo stretchy="true">{symbol}</mo>
+    :bracket(symbol) => <mo stretchy="true" symmetric="true">{symbol}</mo>
     :function(name) => <mi class="function">{name}</mi>
     :words(words) => <mtext>{words}</mtext>
     :row(items) => <mrow>

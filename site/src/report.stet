@@ -44,7 +44,7 @@ view StandingBoard(shown: Report) {
     <div class="row">
       <OutlookBadge outlook={@now.outlook}/>
       <p>
-        "Passing takes {shown.pass_percent}%, which is {@now.required} of the term's {@now.term_total}."
+        "Passing takes {shown.pass_percent}%, which is {@now.required} of the term's {@now.term_total} problems."
       </p>
     </div>
   </div>

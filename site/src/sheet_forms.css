@@ -1,3 +1,5 @@
+form { max-width: none }
+
 .problem-fields {
   display: grid;
   grid-template-columns: 4rem minmax(0, 1fr) auto;

@@ -57,12 +57,12 @@ fn Line.new(row: RosterRow) -> Line {
 
 view RosterTable(course_id: Text, rows: List<RosterRow>) {
   live columns = [
-    data_table.column("name", "Student", also_shows: ["email"]),
+    data_table.column("name", "Student", width: 280, also_shows: ["email"]),
     data_table.column("percent", "Share so far", numeric: true),
     data_table.column("credited", "Credited", numeric: true),
     data_table.column("still_needed", "Still needs", numeric: true),
     data_table.column("turn_count", "Turns", numeric: true),
-    data_table.column("outlook", "Outlook", searchable: false),
+    data_table.column("outlook", "Outlook", width: 170, searchable: false),
   ]
   live table = data_table.table(
     rows.map(row => Line(row)),

@@ -42,11 +42,19 @@ pub view TickGrid(shown: Board) {
 
 // A problem's column is named by the problem's position.
 fn columns(problems: [BoardProblem]) -> List<Column> {
-  var all: List<Column> = [data_table.column("name", "Student")]
+  var all: List<Column> = [data_table.column("name", "Student", width: 190)]
   for position, item in problems {
-    all.push(data_table.column("{position}", item.problem.label, sortable: false, has_data: false))
+    all.push(
+      data_table.column(
+        "{position}",
+        item.problem.label,
+        sortable: false,
+        width: 52,
+        has_data: false,
+      )
+    )
   }
 
-  all.push(data_table.column("ticked", "Ticked", numeric: true))
+  all.push(data_table.column("ticked", "Ticked", width: 90, numeric: true))
   all
 }

@@ -1,5 +1,6 @@
 /* It has a line to itself, so that the boxes stay still while its words change. */
 .tick-count { display: block }
+.alert p { max-width: none }
 .ticks { --gap: 0.6rem }
 
 .tick {
