@@ -4,7 +4,7 @@ import icons { Icon }
 import locale
 import router
 import time
-import ../../share/sheet_details { Problem, SheetDetails, max_problems }
+import ../../share/sheet_details { Label, Problem, SheetDetails, max_problems }
 import ../../src/courses
 import ../../src/sheets { ListedSheet }
 import ./layout { BackLink, Field, Shell }
@@ -74,7 +74,8 @@ view EditSheetScreen(sheet_id: Text) at "/sheets/{sheet_id}/edit" in Shell {
 view SheetFields(edit draft: Draft<SheetDetails>) {
   // A random id keeps a new problem from getting the ticks of one that was removed.
   fn add_problem() {
-    problem = Problem { id: Random.below(1 << 50), label: "{@draft.problems.size + 1}" }
+    label = next_label(@draft.problems.map(row => row.label.text()))
+    problem = Problem { id: Random.below(1 << 50), label }
     @draft.problems.push(Draft.of(problem))
   }
 
@@ -124,3 +125,14 @@ view SheetFields(edit draft: Draft<SheetDetails>) {
     </button>
   </div>
 }
+
+// After 1, 2a and 2b comes 3.
+fn next_label(labels: [Text]) -> Label {
+  numbers = labels.filter_map(label => label.first_bytes(label.bytes.skip(0, digits)).to_int())
+  next = (numbers.max() else 0).checked_add(1) else 1
+  Label.of("{next}") else "?"
+}
+
+const digits = ascii_set("0123456789")
+
+expect next_label(["1", "2a", "2b"]) == "3" and next_label(["2", "3"]) == "4"

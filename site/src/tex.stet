@@ -19,7 +19,8 @@ pub type Piece = prose(Text) | formula(Formula)
 
 // Splits a problem's text at its dollar signs.
 pub fn pieces(text: Str) -> List<Piece> {
-  parts = text.split('$').list()
+  with_single_signs = text.replace("$$", "$")
+  parts = with_single_signs.split('$').list()
   if parts.size % 2 == 0 { return [:prose(text)] }
 
   List.filled_by(parts.size, i => if i % 2 == 0 {

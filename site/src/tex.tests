@@ -1,6 +1,7 @@
 test "formulas are found between dollar signs" {
   expect pieces(`Let $x \le \pi$.`)
     == [:prose("Let "), :formula(:row([:letter("x"), :operator("≤"), :letter("π")])), :prose(".")]
+  expect pieces("$$x$$") == pieces("$x$")
 }
 
 test "scripts may come in either order, and each takes one symbol or one group" {
