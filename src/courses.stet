@@ -5,9 +5,13 @@ import ../share/course_details { CourseDetails }
 import ./access
 import ./account
 import ./join_code
+import ./sheets { ListedSheet }
 import ./state { Course, State }
 
 pub data ShownCourse { key id: Text, details: CourseDetails, tutor_name: Text, is_tutor: Bool }
+
+// `next_sheet` is the earliest one that's still open for ticking.
+pub data ListedCourse { course: ShownCourse, next_sheet: ListedSheet? }
 
 fn shown(db: State, user: User, id: Str) -> ShownCourse {
   course = access.course(db, user, id)
@@ -19,8 +23,14 @@ fn shown(db: State, user: User, id: Str) -> ShownCourse {
   }
 }
 
-export query mine(user: User, db: State) -> List<ShownCourse> {
-  access.course_ids(db, user).map(id => shown(db, user, id))
+export query mine(user: User, db: State) -> List<ListedCourse> {
+  access.course_ids(db, user).map(id => {
+    listed = access.sheets(db, user, id).map(((sheet_id, sheet)) => ListedSheet(sheet_id, sheet))
+    ListedCourse {
+      course: shown(db, user, id),
+      next_sheet: listed.first_where(it => it.stage == :open),
+    }
+  })
 }
 
 export query one(user: User, db: State, course_id: Text) -> ShownCourse {

@@ -47,3 +47,15 @@ test "only the tutor changes a course's settings" with scenarios, test_tabs {
     expect ann.send(Server.courses.one(room.id)).details.pass_percent == 70
   })
 }
+
+test "a course's card leads to its earliest sheet that's still open" with scenarios, test_tabs {
+  play(() => {
+    room = Classroom()
+    room.lock(room.add_sheet("Limits", 1, day: 2))
+    _ = room.add_sheet("Integrals", 1, day: 16)
+    series = room.add_sheet("Series", 1, day: 9)
+    tab = room.enroll("ann").open_tab("/")
+    tab.click("Series is open for Mar 9")
+    expect tab.address() == "/sheets/{series}"
+  })
+}

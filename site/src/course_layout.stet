@@ -1,6 +1,6 @@
 // Goes around a course's screens. Its tutor has three, and a student has only the first.
 import router
-import ../../src/courses
+import ../../src/courses { ShownCourse }
 import ./layout { BackLink, Shell }
 
 pub view CourseLayout(course_id: Text, children: view()) at "/courses/{course_id}" in Shell {
@@ -11,10 +11,7 @@ pub view CourseLayout(course_id: Text, children: view()) at "/courses/{course_id
   <BackLink href="/">"Your courses"</BackLink>
   <hgroup>
     <h1>{@course.details.title}</h1>
-    <p>
-      if not @course.details.term.is_blank() { "{@course.details.term} · " }
-      if @course.is_tutor { "You're the tutor" } else { "Taught by {@course.tutor_name}" }
-    </p>
+    <CourseByline course={@course}/>
   </hgroup>
   if @course.is_tutor {
     <nav class="sections" aria-label="This course">
@@ -30,4 +27,11 @@ pub view CourseLayout(course_id: Text, children: view()) at "/courses/{course_id
     </nav>
   }
   children()
+}
+
+pub view CourseByline(course: ShownCourse) {
+  <p>
+    if not course.details.term.is_blank() { "{course.details.term} · " }
+    if course.is_tutor { "You're the tutor" } else { "Taught by {course.tutor_name}" }
+  </p>
 }

@@ -7,18 +7,11 @@
   list-style: none;
 }
 
-.course-cards > li { margin: 0 }
-
-.course-card {
-  display: flex;
-  flex-direction: column;
-  gap: 0.25rem;
-  height: 100%;
-  min-height: 10rem;
-  text-decoration: none;
-}
-
+.course-card { position: relative; min-height: 9rem; margin: 0 }
 .course-card:hover { filter: brightness(1.15) }
 .course-card h2 { font: 600 1.6rem / 1.2 var(--font-heading) }
-.course-card p { margin: 0 0 0.75rem }
-.course-card small { margin-top: auto; color: var(--chalk-yellow) }
+.course-card h2 a { color: inherit; text-decoration: none }
+
+/* The whole card leads to the course, apart from the link to its next sheet. */
+.course-card h2 a::after { content: ""; position: absolute; inset: 0 }
+.next-sheet { position: relative; display: inline-block; margin-top: 1rem; color: var(--chalk-yellow) }

@@ -1,6 +1,8 @@
 // The first screen has the user's courses.
 import icons { Icon }
-import ../../src/courses { ShownCourse }
+import locale
+import ../../src/courses { ListedCourse }
+import ./course_layout { CourseByline }
 import ./join_screen { CodeForm }
 import ./layout { Shell }
 
@@ -13,7 +15,7 @@ view HomeScreen() at "/" in Shell {
     <p class="empty">"You aren't in a course yet."</p>
   } else {
     <ul class="course-cards">
-      for course in @my_courses { <CourseCard course={course}/> }
+      for listed in @my_courses key listed.course.id { <CourseCard listed={listed}/> }
     </ul>
   }
   <div class="columns">
@@ -28,14 +30,16 @@ view HomeScreen() at "/" in Shell {
   </div>
 }
 
-view CourseCard(course: ShownCourse) {
-  <li>
-    <a class="course-card chalkboard" href="/courses/{course.id}" aria-label={course.details.title}>
-      <h2>{course.details.title}</h2>
-      <p>{course.details.term}</p>
-      <small>
-        if course.is_tutor { "You're the tutor" } else { "Taught by {course.tutor_name}" }
-      </small>
-    </a>
+view CourseCard(listed: ListedCourse) {
+  live course = listed.course
+
+  <li class="course-card chalkboard">
+    <h2><a href="/courses/{@course.id}">{@course.details.title}</a></h2>
+    <CourseByline course={@course}/>
+    if listed.next_sheet is some(sheet) {
+      <a class="next-sheet" href="/sheets/{sheet.id}">
+        "{sheet.title} is open for {locale.date(sheet.class_date, :month_and_day)}"
+      </a>
+    }
   </li>
 }
