@@ -45,10 +45,14 @@ fn count_other_turns(db: State, user: User, course_id: Str, sheet_id: Str) -> Ma
 
 // This saves the turns alone, so nothing that's done to a lineup can change a tick.
 pub fn Lineup.save(self, edit db: State, user: User) {
-  claim rules.have_same_ticks(old db, db)
+  claim rules.differ_only_in_turns(old db, db, user.id)
+
+  if access.taught_sheet(db, user, @sheet_id).stage == :open {
+    panic("an open sheet has no presenters")
+  }
 
   for student_id, entry in @entries {
-    invariant rules.have_same_ticks(old db, db)
+    invariant rules.differ_only_in_turns(old db, db, user.id)
 
     saved = access.entry(db, user, @sheet_id, student_id)
     if saved.turns != entry.turns {

@@ -4,6 +4,7 @@ import ./access
 import ./account
 import ./lineup { Lineup }
 import ./reports { Report }
+import ./rules
 import ./standing { Standing }
 import ./state { State }
 
@@ -50,8 +51,10 @@ export mutation set_removed(
   enrollment.is_removed = is_removed
   db.enrollments.put((course_id, student_id), enrollment)
 
-  for (sheet_id, _) in access.sheets(db, user, course_id) {
-    if access.taught_sheet(db, user, sheet_id).stage != :locked { continue }
+  for (sheet_id, sheet) in access.sheets(db, user, course_id) {
+    invariant rules.differ_only_in_turns(old db, db, user.id)
+
+    if sheet.stage != :locked { continue }
     var lineup = Lineup.load(db, user, sheet_id)
     if is_removed { lineup.stand_down((_, id) => id == student_id) }
     lineup.fill_vacancies(tx.new_id())

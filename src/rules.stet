@@ -69,9 +69,15 @@ pub fn one_presenter_each(before: State, after: State) -> Bool {
   })
 }
 
-pub spec fn have_same_ticks(before: State, after: State) -> Bool {
+// What the proofs of those rules need to know about a change of presenters.
+pub spec fn differ_only_in_turns(before: State, after: State, tutor_id: Str) -> Bool {
   every key: (Text, Text) {
-    inside(before.entries.row(key)).ticks == inside(after.entries.row(key)).ticks
+    if not identical(before.entries.row(key), after.entries.row(key)) {
+      inside(before.entries.row(key)).ticks == inside(after.entries.row(key)).ticks
+        and before.sheets.row(key.0) is some(sheet)
+        and sheet.stage != :open
+        and before.is_tutor(sheet.course_id, tutor_id)
+    }
   }
 }
 
