@@ -32,7 +32,7 @@ pub fn pieces(text: Str) -> List<Piece> {
 
 fn read_formula(source: Str) -> Piece {
   var reader = Reader { chars: source.chars.list() }
-  :formula(reader.row(until: none) catch _ { return :prose("${source}$") })
+  :formula(reader.row(until: "") catch _ { return :prose("${source}$") })
 }
 
 type Unreadable {}
@@ -52,15 +52,24 @@ fn Reader.run_of(edit self, is_wanted: fn(Char) -> Bool) -> Text {
   run
 }
 
-// Skips any spaces, and then `wanted` if it's next. None stands for the formula's end.
-fn Reader.eat(edit self, wanted: Char?) -> Bool {
+// Skips any spaces, and then `wanted` if it's next. An empty one stands for the formula's end.
+fn Reader.eat(edit self, wanted: Str) -> Bool {
   _ = @run_of(found => found.is_space())
-  if @peek() != wanted { return false }
-  @position += 1
+  if wanted.is_empty() { return @peek() is none }
+  for i, expected in wanted.chars.list() {
+    if @chars.get(@position + i) != expected { return false }
+  }
+
+  // \right isn't the start of \rightarrow.
+  if wanted.starts_with(`\`) and @chars.get(@position + wanted.size) is some('a'..='z') {
+    return false
+  }
+
+  @position += wanted.size
   true
 }
 
-fn Reader.row(edit self, until: Char?) -> Formula {
+fn Reader.row(edit self, until: Str) -> Formula {
   var items = List<Formula>()
   while not @eat(until) { items.push(@atom_with_scripts()) }
   if items.size == 1 { items.remove(0) } else { :row(items) }
@@ -69,9 +78,9 @@ fn Reader.row(edit self, until: Char?) -> Formula {
 fn Reader.atom_with_scripts(edit self) -> Formula {
   base = @atom()
   var below: Formula? = none, above: Formula? = none
-  if @eat('_') { below = @atom() }
-  if @eat('^') { above = @atom() }
-  if below is none and @eat('_') { below = @atom() }
+  if @eat("_") { below = @atom() }
+  if @eat("^") { above = @atom() }
+  if below is none and @eat("_") { below = @atom() }
   if below is none and above is none { return base }
   :scripts(base, below else :row([]), above else :row([]))
 }
@@ -82,7 +91,7 @@ fn Reader.atom(edit self) -> Formula {
   _ = @run_of(found => found.is_space())
   first = @next()
   match first {
-    '{' => @row(until: '}')
+    '{' => @row(until: "}")
     '\\' => @command()
     '}' | '_' | '^' | '&' => fail Unreadable {}
     '0'..='9' | '.' => :digit("{first}")
@@ -101,20 +110,24 @@ fn Reader.command(edit self) -> Formula {
   match name {
     "frac" | "dfrac" | "tfrac" => :fraction(@atom(), @atom())
     "binom" => :binomial(@atom(), @atom())
-    "sqrt" => if @eat('[') { fail Unreadable {} } else { :root(@atom()) }
+    "sqrt" => if @eat("[") { fail Unreadable {} } else { :root(@atom()) }
     "text" => :words(@braced_text().replace(" ", "\u{a0}"))
     "operatorname" => :function(@braced_text())
     "mathbb" => :letter(tex_symbols.number_set(@braced_text()) else fail Unreadable {})
-    "left" | "right" => match @atom() {
-      :operator(sign) | :words(sign) => :bracket(sign)
-      else => fail Unreadable {}
-    }
+    "left" => :row([@bracket(), @row(until: `\right`), @bracket()])
     else => tex_symbols.named(name) else fail Unreadable {}
   }
 }
 
+fn Reader.bracket(edit self) -> Formula {
+  match @atom() {
+    :operator(sign) | :words(sign) => :bracket(sign)
+    else => fail Unreadable {}
+  }
+}
+
 fn Reader.braced_text(edit self) -> Text {
-  if not @eat('{') { return "{@next()}" }
+  if not @eat(`{`) { return "{@next()}" }
   text = @run_of(found => found != '}')
   _ = @next()
   text

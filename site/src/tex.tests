@@ -16,6 +16,12 @@ test "a command's arguments stay in order" {
   expect read_formula(each(`\mathbb{R}`, `\mathbb R`)) == :formula(:letter("ℝ"))
 }
 
+test "a script after a pair of growing brackets is on the whole pair" {
+  pair = Formula.row([:bracket("("), :operator("→"), :bracket(")")])
+  expect read_formula(`\left(\rightarrow\right)^n`)
+    == :formula(:scripts(pair, :row([]), :letter("n")))
+}
+
 test "what can't be read is shown as it was typed" {
   too_deep = "{"\{".repeat(100)}x{"}".repeat(100)}"
   for source in [`\oint f`, `\frac{1}`, `x^`, `x^2^3`, `{x`, `x}`, `\sqrt[3]{x}`, too_deep[..]] {
