@@ -23,7 +23,13 @@ pub data Report {
 
 // `ticker_count` is how many students have ticked something on it.
 pub data TaughtSheet { sheet: ListedSheet, ticker_count: Int }
-pub data Teaching { join_code: Text, student_count: Int, sheets: List<TaughtSheet> }
+
+pub data Teaching {
+  join_code: Text,
+  planned_problems: Int,
+  student_count: Int,
+  sheets: List<TaughtSheet>,
+}
 
 pub type Overview = tutor(Teaching) | student(Report)
 
@@ -62,9 +68,11 @@ fn SheetResult.new(sheet_id: Str, week: Week) -> SheetResult {
 }
 
 fn Teaching.new(db: State, user: User, course_id: Str) -> Teaching {
+  course = access.taught_course(db, user, course_id)
   student_ids = access.student_ids(db, user, course_id)
   Teaching {
-    join_code: access.taught_course(db, user, course_id).join_code,
+    join_code: course.join_code,
+    planned_problems: course.details.planned_problems,
     student_count: student_ids.size,
     sheets: access.sheets(db, user, course_id).map(((sheet_id, sheet)) => TaughtSheet {
       sheet: ListedSheet(sheet_id, sheet),

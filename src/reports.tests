@@ -71,7 +71,9 @@ test "before any sheet is locked, a student has no share yet" with scenarios, te
 test "the tutor sees how many students ticked something on each sheet" with scenarios, test_tabs {
   play(() => {
     (room, _, _) = midterm()
-    expect room.tutor.open_tab("/courses/{room.id}").texts(css(".outcome"))
+    desk = room.tutor.open_tab("/courses/{room.id}")
+    expect desk.is_visible("8 problems set, of 10 planned")
+    expect desk.texts(css(".outcome"))
       == ["1 of 3 students ticked", "2 of 3 students ticked", "2 of 3 students ticked"]
   })
 }

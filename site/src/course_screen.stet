@@ -17,12 +17,18 @@ view CourseScreen(course_id: Text) at "/courses/{course_id}" in CourseLayout {
 
 view TaughtSheets(course_id: Text, teaching: Teaching) {
   live students = teaching.student_count.with_noun("student", "students")
+  live problems_set = teaching.sheets.sum(taught => taught.sheet.problem_count)
 
   if teaching.student_count == 0 {
     <CodeBoard course_id={course_id} code={teaching.join_code}/>
   }
   <header>
-    <h2>"Sheets"</h2>
+    <hgroup>
+      <h2>"Sheets"</h2>
+      <p>
+        "{@problems_set.with_noun("problem", "problems")} set, of {teaching.planned_problems} planned"
+      </p>
+    </hgroup>
     <a class="button primary" href="/courses/{course_id}/new-sheet">
       <Icon name={icons.plus}/>"New sheet"
     </a>

@@ -42,7 +42,10 @@ pub view TickGrid(shown: Board) {
 
 // A problem's column is named by the problem's position.
 fn columns(problems: [BoardProblem]) -> List<Column> {
-  var all: List<Column> = [data_table.column("name", "Student", width: 190)]
+  var all: List<Column> = [
+    data_table.column("name", "Student", width: 200),
+    data_table.column("ticked", "Ticked", width: 84),
+  ]
   for position, item in problems {
     all.push(
       data_table.column(
@@ -55,6 +58,5 @@ fn columns(problems: [BoardProblem]) -> List<Column> {
     )
   }
 
-  all.push(data_table.column("ticked", "Ticked", width: 90, numeric: true))
   all
 }
