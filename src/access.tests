@@ -1,10 +1,13 @@
+import calls { Edit }
 import server/access_test { Customer }
-import server/scenarios { anonymous }
+import server/scenarios { TestClient, anonymous }
 import server/two_worlds
 import ./account { joined, signed_in }
-import ./classroom { Classroom, tick }
+import ./class
+import ./classroom { Classroom, sheet_of, tick }
 import ./main { play }
 import ./people { invited }
+import ./sheets
 import ./ticks
 
 // This fails if a user can see or change what's another's, or use what's only for staff. It finds
@@ -40,11 +43,43 @@ test "only the tutor can tell that Ann has ticked a problem" with scenarios {
     room = Classroom()
     (ann, bo, sheet) = (room.enroll("ann"), room.enroll("bo"), room.add_sheet("Limits", 2))
     tick(bo, sheet, [1])
+    outsiders = [bo, signed_in("admin"), anonymous()]
     _ = worlds.secretly(
       owner: ann,
-      outsiders: [bo, signed_in("admin"), anonymous()],
+      outsiders: outsiders,
       () => ann.post_call(Server.ticks.set(sheet, 1, true)),
     )
+
+    change = Edit.of(sheet_of("Limits", 2), sheet_of("Limits", 1))
+    for outsider in outsiders {
+      expect outsider.send(Server.sheets.update(sheet, change)) fails _
+    }
+  })
+}
+
+test "only the tutor can tell how Ann's presentation went" with scenarios {
+  set_time_limit(5m)
+  two_worlds.run(play, worlds => {
+    room = Classroom()
+    (ann, bo, sheet) = (room.enroll("ann"), room.enroll("bo"), room.add_sheet("Limits", 2))
+    tick(ann, sheet, [1])
+    tick(bo, sheet, [2])
+    room.lock(sheet)
+    slot = room.slot(sheet, 1, "ann")
+    _ = worlds.secretly_either(
+      owner: ann,
+      outsiders: [copy bo],
+      () => room.tutor.post_call(Server.class.record(slot, true)),
+      () => room.tutor.post_call(Server.class.record(slot, false)),
+    )
+
+    for call in [
+      Server.class.call(slot),
+      Server.class.record(slot, true),
+      Server.class.undo(slot),
+    ] {
+      expect bo.send(call) fails e and e.kind is :forbidden
+    }
   })
 }
 
@@ -54,21 +89,48 @@ const only_for_admins = """
   /_calls/people/set_disabled
   """
 
+const only_for_tutors = """
+  /_calls/class/* /_calls/gradebook/* /_calls/roster/* /_calls/sheets/*
+  except /_calls/sheets/list /_calls/sheets/page
+  """
+
 // This is called for each of two courses, on one server. If the test can't make an export work, it
 // prints a line to add here, and a release waits for that.
 fn set_up_users(name: Str) -> Customer {
   room = Classroom(tutor_name: name)
   student = room.enroll("student-{name}")
-  tick(student, room.add_sheet("Sheet of {name}", 3), [1])
   (signed_out, admin) = (joined("old-{name}"), signed_in("admin"))
   expect signed_out.post("/_calls/sign_out", "").status() == 204
   ((clerk, _), (leaver, leaver_id)) =
     (invited("clerk-{name}", :staff), invited("left-{name}", :staff))
+  admin.send(Server.people.invite("new-{name}", "new-{name}@example.com", :member))
+  hold_classes(room, student, name)
   Customer {
-    people: [copy room.tutor, student],
-    staff: [copy admin, copy clerk],  // They may see every user's data.
+    people: [copy room.tutor, copy student],
+    staff: [copy admin, copy clerk],
     staff_only: ["/_calls/people/*"],
-    refused: [(signed_out, "/_calls/account/my_name"), (clerk, only_for_admins)],
+    refused: [
+      (signed_out, "/_calls/account/my_name"),
+      (clerk, only_for_admins),
+      (student, only_for_tutors),
+    ],
     leavers: [(leaver, admin.new_call(Server.people.set_disabled(leaver_id, true)))],
   }
+}
+
+// Leaves a sheet at each stage, and sends each of the tutor's calls once.
+fn hold_classes(room: Classroom, student: TestClient, name: Str) {
+  [open, locked, finished] = ["Open", "Locked", "Finished"].map(
+    stage => room.add_sheet("{stage} for {name}", 2)
+  ) else panic("there are three")
+  for sheet in [open, copy locked, copy finished] { tick(student, sheet, [1, 2]) }
+  room.lock(finished)
+  room.tutor.send(Server.class.finish(finished))
+
+  tick(room.enroll("other-{name}"), locked, [1])
+  room.lock(locked)
+  slot = room.slot(locked, 1, "student-{name}")
+  room.tutor.send(Server.class.call(slot))
+  room.tutor.send(Server.class.record(slot, true))
+  room.tutor.send(Server.class.undo(slot))
 }
