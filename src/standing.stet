@@ -46,6 +46,19 @@ pub fn Standing.new(course: CourseDetails, weeks: [Week]) -> Standing {
   claim result.term_total
     == max(course.planned_problems, weeks.sum(week => week.sheet.details.problems.size))
 
+  claim result.locked == weeks.sum(week => if week.sheet.stage == :open {
+    0
+  } else {
+    week.sheet.details.problems.size
+  })
+
+  // The share is never overstated, and is less than a point short.
+  claim if result.percent is some(share) {
+    share * result.locked <= result.credited * 100 < (share + 1) * result.locked
+  } else {
+    result.locked == 0
+  }
+
   // Earning as many more as it says reaches the pass mark, and one fewer doesn't.
   spec pass_mark = course.pass_percent * result.term_total
   claim result.still_needed >= 0 and (result.credited + result.still_needed) * 100 >= pass_mark

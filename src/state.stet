@@ -59,11 +59,16 @@ pub type State {
 
 pub State is store.Tables
 
+// The rules and the code both call these two, so only their own claims would notice a slip in them.
 pub fn State.is_tutor(self, course_id: Str, user_id: Str) -> Bool {
+  claim result == (@courses.row(course_id)?.tutor_id == user_id)
+
   @courses.get(course_id) is some(course) and course.tutor_id == user_id
 }
 
 pub fn State.is_student(self, course_id: Str, user_id: Str) -> Bool {
+  claim result == (@enrollments.row((course_id, user_id))?.is_removed == false)
+
   @enrollments.get((course_id, user_id)) is some(enrollment) and not enrollment.is_removed
 }
 
