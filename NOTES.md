@@ -37,4 +37,19 @@ The brief is silent on these. Each says what the app does for now.
 - A student who earns as many more as they're told they need has reached the pass mark, and one fewer wouldn't do.
 
 ## Other rules
-None yet.
+- A course has one tutor, and can't be handed over or deleted.
+- A course's code works in either case, and with spaces or hyphens. Replacing it doesn't affect those who have joined.
+- A sheet has 1 to 30 problems, which count equally. Students see it as soon as it's set.
+- A sheet stays open until the tutor locks it, even after its date.
+- While a sheet is open, a reworded or renumbered problem keeps its ticks, and a removed one's stop counting. Deleting the sheet deletes its ticks.
+- TeX between dollar signs is typeset. A formula with a command that the app doesn't know is shown as it was typed.
+- Turns are counted within one course, and include those that a student is still waiting for. Someone who is far behind may get several problems in one class. A tie goes to whoever is getting fewer in the same draw, and is then settled by lot.
+- The tutor can replace a proposed presenter with anyone else whose tick stands.
+- When someone is found unprepared, the app proposes others for that problem and any more that they were waiting for. They lose even a problem that held up earlier on that sheet.
+- The tutor can undo a verdict, which gives back the ticks that it canceled. The student is called for that problem again, unless someone else has presented it since.
+- Finishing a class lets off those who were still waiting. They keep their credit, and it isn't a turn. Resuming it proposes presenters again, and doesn't unlock the ticks.
+- Credit counts from the moment of locking, so it can still be lost during that class.
+- A student's share is out of the problems on locked sheets, including any from before they joined, and is rounded down.
+- The pass mark is a share of the planned problems, or of all that have been set if that's more, and is rounded up. If the term ends with fewer than were planned, the tutor has to lower the plan.
+- A student is "on track" while their share is at least the pass mark, "behind" below it, and "out of reach" once all the remaining problems wouldn't be enough.
+- A removed student can't see the course or rejoin with its code, isn't called, and is left out of the counts and the spreadsheet. The tutor can let them back in, with their ticks.
