@@ -8,7 +8,7 @@ A tutor starts a course, gives out its code and sets a sheet each week. In class
     stet prove          # proves the claims
     stet test           # runs the tests, a few of which need Chromium
 
-It needs no settings. Create an account with the code that the server prints in place of mail, and start a course. To be a student too, join from another browser. Staff and admins only look after accounts, and any admin can demote or disable another.
+That needs no settings. Create an account with the code that `stet run` prints in place of mail, and start a course. A built server does the same with SMTP=log. To be a student too, join from another browser. Staff and admins only look after accounts, and any admin can demote or disable another.
 
 NOTES.md has the rules, and the questions that the brief left open.
 
