@@ -1,8 +1,8 @@
 // The class that most scenes begin with. Tess is its tutor.
-import calls { ExportCall, Seen }
+import calls { Edit, ExportCall, Seen }
 import time
 import server/scenarios { TestClient }
-import ../share/course_details { CourseDetails }
+import ../share/course_details { CourseDetails, PassPercent }
 import ../share/sheet_details { Problem, SheetDetails }
 import ./account { joined }
 import ./board { Board }
@@ -21,6 +21,14 @@ pub fn Classroom.new(tutor_name: Str = "tess") -> Classroom {
   tutor = joined(tutor_name)
   id = tutor.send(Server.courses.start(analysis))
   Classroom { tutor, id }
+}
+
+pub fn Classroom.set_pass_mark(self, pass_percent: PassPercent) {
+  saved = @tutor.send(Server.courses.settings(@id))
+  _ = @tutor.send(Server.courses.update(@id, Edit.of(saved, CourseDetails {
+    ..saved,
+    pass_percent,
+  })))
 }
 
 pub fn Classroom.code(self) -> Text { @tutor.send(Server.enrolling.code(@id)) }

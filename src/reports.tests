@@ -4,10 +4,12 @@ import ./class
 import ./classroom { Classroom, tick }
 import ./main { play }
 
-// Six of the term's ten problems are locked. Ann has credit for four. Bo ticked five, but was found
-// unprepared on the second sheet, which leaves him the three from the first. Cy has ticked nothing.
+// Six of the term's ten problems are locked, and passing takes seven. Ann has credit for four. Bo
+// ticked five, but was found unprepared on the second sheet, which leaves him the three from the
+// first. Cy has ticked nothing.
 pub fn midterm() -> (Classroom, TestClient, TestClient) {
   room = Classroom()
+  room.set_pass_mark(62)
   (ann, bo, _) = (room.enroll("ann"), room.enroll("bo"), room.enroll("cy"))
   limits = room.add_sheet("Limits", 3, day: 2)
   tick(ann, limits, [1, 2, 3])
@@ -31,12 +33,12 @@ test "a student sees their share, and how many more they need" with scenarios, t
     (room, ann, _) = midterm()
     tab = ann.open_tab("/courses/{room.id}")
     expect tab.texts(css(".figures dd"))
-      == ["66%", "4 of 6 on locked sheets", "2", "with 4 still to come", "1"]
+      == ["66%", "4 of 6 on locked sheets", "3", "with 4 still to come", "1"]
     expect tab.is_visible("On track")
-      and tab.is_visible("Passing takes 55%, which is 6 of the term's 10 problems.")
+      and tab.is_visible("Passing takes 62%, which is 7 of the term's 10 problems.")
     expect tab.texts(css(".list a")) == ["Integrals", "Series", "Limits"]
     expect tab.texts(css(".outcome")) == ["1 of 2 ticked", "1 of 3 credited", "3 of 3 credited"]
-    for (part, length) in [(".credited", "40"), (".missed", "20"), (".pass-line", "60")] {
+    for (part, length) in [(".credited", "40"), (".missed", "20"), (".pass-line", "70")] {
       expect tab.attribute(css(part), "style") is some(style) and style.contains(length)
     }
   })
@@ -47,7 +49,8 @@ test "being found unprepared costs that sheet alone, and an undo gives it back"
   play(() => {
     (room, _, bo) = midterm()
     tab = bo.open_tab("/courses/{room.id}")
-    expect tab.texts(css(".figure")) == ["50%", "3", "1"] and tab.is_visible("Behind")
+    expect tab.texts(css(".figure")) == ["50%", "4", "1"] and tab.is_visible("Behind")
+    expect tab.is_visible("with 4 still to come") and tab.is_visible("3 missed")
     expect tab.texts(css(".outcome")) == ["0 of 2 ticked", "Ticks canceled", "3 of 3 credited"]
     expect tab.name_of(css(".marks .mark-unprepared")) == "Problem 2: unprepared"
     expect tab.name_of(css(".marks .mark-canceled")) == "Problem 3: canceled"
@@ -55,7 +58,7 @@ test "being found unprepared costs that sheet alone, and an undo gives it back"
 
     series = copy room.tutor.send(Server.sheets.list(room.id))[1].id
     room.tutor.send(Server.class.undo(room.slot(series, 2, "bo")))
-    expect becomes_true(2s, () => tab.texts(css(".figure"))[..2] == ["83%", "1"])
+    expect becomes_true(2s, () => tab.texts(css(".figure"))[..2] == ["83%", "2"])
   })
 }
 

@@ -19,12 +19,12 @@ test "the tutor sees where everyone stands, and opens one student's term"
     expect desk.texts(css(".row-link")) == ["ann", "bo", "cy"]
     expect column(desk, 2) == ["66%", "50%", "0%"]
     expect column(desk, 3) == ["4", "3", "0"]
-    expect column(desk, 4) == ["2", "3", "6"]
+    expect column(desk, 4) == ["3", "4", "7"]
     expect column(desk, 5) == ["1", "1", "0"]
     expect column(desk, 6) == ["On track", "Behind", "Out of reach"]
 
     desk.click("bo")
-    expect desk.is_visible("bo@example.com") and desk.texts(css(".figure")) == ["50%", "3", "1"]
+    expect desk.is_visible("bo@example.com") and desk.texts(css(".figure")) == ["50%", "4", "1"]
   })
 }
 
