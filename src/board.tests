@@ -18,9 +18,9 @@ test "the tutor watches the ticks come in" with scenarios, test_tabs {
 
     desk.click("Who ticked what")
     expect desk.texts(css("tbody tr > :first-child")) == ["ann", "bo", "cy"]
-    expect desk.texts(css("tbody tr > :nth-child(2)")) == ["2", "1", "0"]
-    expect desk.name_of(in_row("ann", css(":nth-child(5) > .mark"))) == "Problem 3: ticked"
-    expect desk.name_of(in_row("bo", css(":nth-child(5) > .mark"))) == "Problem 3: not ticked"
+    expect desk.texts(css("tbody tr > :nth-child(5)")) == ["2", "1", "0"]
+    expect desk.name_of(in_row("ann", css(":nth-child(4) > .mark"))) == "Problem 3: ticked"
+    expect desk.name_of(in_row("bo", css(":nth-child(4) > .mark"))) == "Problem 3: not ticked"
   })
 }
 
@@ -36,6 +36,7 @@ test "the tutor runs a class, and each student sees only their own part" with sc
     desk.click("Lock it")
     expect desk.texts(css(".who strong")) == ["boris", "anna"]
     expect becomes_true(2s, () => tab.texts(css(".tick .badge")) == ["You're up"])
+    expect tab.has_text(css(".alert"), "you're up for problem 1.")
 
     desk.click("Unprepared: boris, problem 1")
     desk.click("Go back")

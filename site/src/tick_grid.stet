@@ -9,6 +9,8 @@ data Line { id: Text, name: Text, ticked: Int }
 
 Line is fields.Fields
 
+const problem_width = 52
+
 pub view TickGrid(shown: Board) {
   live lines = shown.students.map(it => Line { id: it.id, name: it.name, ticked: it.ticked })
   live marks = Map.of(shown.students, it => (it.id, it.marks))
@@ -26,6 +28,7 @@ pub view TickGrid(shown: Board) {
     empty="Nobody has joined yet."
     cards={false}
     class="pin-first"
+    style.max-width="{360 + problem_width * shown.problems.size}px"
   >
     view cell(line, field) {
       if field.to_int() is some(position) {
@@ -42,21 +45,19 @@ pub view TickGrid(shown: Board) {
 
 // A problem's column is named by the problem's position.
 fn columns(problems: [BoardProblem]) -> List<Column> {
-  var all: List<Column> = [
-    data_table.column("name", "Student", width: 200),
-    data_table.column("ticked", "Ticked", width: 84),
-  ]
+  var all: List<Column> = [data_table.column("name", "Student")]
   for position, item in problems {
     all.push(
       data_table.column(
         "{position}",
         item.problem.label,
         sortable: false,
-        width: 52,
+        width: problem_width,
         has_data: false,
       )
     )
   }
 
+  all.push(data_table.column("ticked", "Ticked", width: 84, numeric: true))
   all
 }

@@ -11,6 +11,7 @@
   gap: 0.5rem 1rem;
   width: auto;
   padding: 1rem;
+  color: var(--foreground);
 }
 
 .turn { position: absolute; inset-block-start: 1rem; inset-inline-end: 1rem }
@@ -20,3 +21,5 @@
   border-color: var(--primary);
   background: color-mix(in oklab, var(--primary) 7%, var(--card));
 }
+
+.canceled .ticked { border-color: var(--border); background: var(--muted) }

@@ -1,11 +1,14 @@
 // A sheet as a student sees it.
+import locale
 import ../../share/progress { Stage }
 import ../../src/ticks { OwnProblem }
 import ./badges { TurnBadge }
 import ./problem_text { ProblemText }
 
 pub view TickList(sheet_id: Text, stage: Stage, problems: List<OwnProblem>) {
-  if problems.any(own => own.turn is some(:unprepared)) {
+  live is_canceled = problems.any(own => own.turn is some(:unprepared))
+
+  if @is_canceled {
     <div class="alert danger">
       <p>
         <strong>"Your ticks on this sheet are canceled."</strong>
@@ -15,7 +18,7 @@ pub view TickList(sheet_id: Text, stage: Stage, problems: List<OwnProblem>) {
   } else {
     <TickCount stage={stage} problems={problems}/>
   }
-  <div class="stack ticks">
+  <div class="stack ticks" class.canceled={@is_canceled}>
     for own in problems key own.problem.id {
       <TickRow sheet_id={sheet_id} stage={stage} own={own}/>
     }
@@ -25,8 +28,10 @@ pub view TickList(sheet_id: Text, stage: Stage, problems: List<OwnProblem>) {
 view TickCount(stage: Stage, problems: List<OwnProblem>) {
   live ticked = problems.count(own => own.is_ticked)
   live is_saving = not Server.ticks.set.pending.is_empty()
+  live called_for =
+    problems.filter(own => own.turn is some(:called)).map(own => "problem {own.problem.label}")
 
-  <div class="alert">
+  <div class="alert" class.warning={not @called_for.is_empty()}>
     <p>
       <strong class="tick-count" role="status">
         if @is_saving { "Saving…" } else { "You've ticked {@ticked} of {problems.size}." }
@@ -34,6 +39,8 @@ view TickCount(stage: Stage, problems: List<OwnProblem>) {
       if stage is :open {
         "Tick only what you could solve at the board. If you're called and found unprepared, "
         "you lose every tick on this sheet."
+      } else if not @called_for.is_empty() {
+        "The sheet is locked, and you're up for {locale.list(@called_for)}."
       } else {
         "The sheet is locked, so that can't change."
       }
