@@ -26,6 +26,7 @@ The brief is silent on these. Each says what the app does for now.
 
 ### Presenting
 - A presenter is always someone who ticked that problem.
+- A turn is for a problem that's on the sheet.
 - Nobody is called to the board before the sheet is locked.
 - A problem has one presenter at a time.
 - The app never proposes someone while another student who could present that problem has had fewer turns.

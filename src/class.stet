@@ -28,6 +28,7 @@ fn begin(edit db: State, user: User, sheet_id: Str, seed: Str) {
 // Calls a student of the tutor's choosing, in place of the one who was proposed.
 export mutation call(user: User, edit db: State, slot: Slot) {
   var lineup = lineup_in_class(db, user, slot.sheet_id)
+  check_on_sheet(lineup, slot.problem_id)
   if lineup.is_presented(slot.problem_id) {
     fail calls.invalid("That problem has already been presented.")
   }
@@ -43,6 +44,7 @@ export mutation call(user: User, edit db: State, slot: Slot) {
 // The slot names the student, so a screen that's out of date can't judge the wrong one.
 export mutation record(user: User, edit db: State, edit tx: Tx, slot: Slot, has_held_up: Bool) {
   var lineup = lineup_in_class(db, user, slot.sheet_id)
+  check_on_sheet(lineup, slot.problem_id)
   if lineup.turn(slot.problem_id, slot.student_id) is not some(:called) {
     fail calls.invalid("That student isn't waiting to present that problem, so nothing was saved.")
   }
@@ -85,4 +87,10 @@ export mutation resume(user: User, edit db: State, edit tx: Tx, sheet_id: Text) 
 fn lineup_in_class(db: State, user: User, sheet_id: Str) -> Lineup {
   _ = access.sheet_in_class(db, user, sheet_id)
   Lineup.load(db, user, sheet_id)
+}
+
+fn check_on_sheet(lineup: Lineup, problem_id: Int) {
+  if not lineup.problem_ids.has(problem_id) {
+    fail calls.invalid("That problem isn't on the sheet.")
+  }
 }

@@ -1,7 +1,10 @@
+import calls { Edit }
 import tasks
 import server/scenarios { TestClient }
-import ./classroom { Classroom, tick }
+import ./classroom { Classroom, sheet_of, tick }
 import ./main { play }
+import ./roster
+import ./sheets
 import ./ticks
 
 test "locking calls someone who ticked each problem, favoring those who presented least"
@@ -55,6 +58,25 @@ test "only the tutor calls someone else, who has to have ticked the problem" wit
     expect room.tutor.send(bo_for_2) fails e and e.message.contains("who ticked that problem")
     room.tutor.send(ann_for_1)
     expect room.lineup(sheet) == ["ann called", "ann called"]
+  })
+}
+
+test "nobody is called or judged for a problem that was taken off the sheet" with scenarios {
+  play(() => {
+    room = Classroom()
+    (ann, sheet) = (room.enroll("ann"), room.add_sheet("Limits", 3))
+    tick(ann, sheet, [1, 3])
+    shortening = Edit.of(sheet_of("Limits", 3), sheet_of("Limits", 2))
+    _ = room.tutor.send(Server.sheets.update(sheet, shortening))
+    room.lock(sheet)
+
+    slot = room.slot(sheet, 3, "ann")
+    for attempt in [Server.class.call(slot), Server.class.record(slot, false)] {
+      expect room.tutor.send(attempt) fails e and e.message == "That problem isn't on the sheet."
+    }
+
+    report = room.tutor.send(Server.roster.student(room.id, slot.student_id)).report
+    expect report.standing.credited == 1 and report.turn_count == 1
   })
 }
 

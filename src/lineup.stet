@@ -12,7 +12,7 @@ import ./state { State }
 
 pub type Lineup {
   sheet_id: Text,
-  problem_ids: List<Int>,
+  pub readonly problem_ids: List<Int>,
   pub readonly entries: Map<Text, Entry>,  // by student id
   pub readonly enrolled: List<Text>,       // the ids of the students who are still in the course
   turns_elsewhere: Map<Text, Size>,        // on the course's other sheets, by student id
@@ -68,6 +68,8 @@ pub fn Lineup.turn_count(self, student_id: Str) -> Size {
 
 // The ids of the students who could be called for a problem.
 pub fn Lineup.candidates(self, problem_id: Int) -> List<Text> {
+  // A student's ticks may include a problem that has since been taken off the sheet.
+  if not @problem_ids.has(problem_id) { return [] }
   @enrolled.filter(id => @entries.get(id) is some(entry) and entry.may_be_called(problem_id))
 }
 

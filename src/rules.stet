@@ -60,6 +60,17 @@ pub fn only_tutor_changes_turns(before: State, after: State, user_id: Str) -> Bo
   })
 }
 
+// This looks only at the turns that change, since an earlier release could save one that breaks it.
+pub fn turns_are_on_the_sheet(before: State, after: State) -> Bool {
+  after.entries.all_changes(before.entries, ((sheet_id, _), was, now) => {
+    earlier = inside(was)
+    inside(now).turns.all((problem_id, turn) => {
+      earlier.turns.get(problem_id) == turn
+        or (after.sheets.get(sheet_id) is some(sheet) and sheet.details.has_problem(problem_id))
+    })
+  })
+}
+
 pub fn one_presenter_each(before: State, after: State) -> Bool {
   after.entries.all_changes(before.entries, ((sheet_id, _), _, now) => {
     inside(now).turns.all((problem_id, _) => {

@@ -151,6 +151,11 @@ pub State is saved_state.Stored {
     )
     proved require kept_turns
 
+    tx.guard_rule(
+      "a turn is for a problem that's on the sheet",
+      rules.turns_are_on_the_sheet(before, after),
+    )
+
     tx.guard_rule("a problem has one presenter at a time", rules.one_presenter_each(before, after))
   }
 }

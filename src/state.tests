@@ -101,6 +101,15 @@ test "only the tutor calls or judges a presenter, and only on a locked sheet" {
   expect not is_allowed(each("ann", "bo"), db => db.put_entry("locked", "ann", called_entry()))
 }
 
+test "a turn is for a problem that's on the sheet" {
+  var before = sample_state()
+  before.put_entry("locked", "ann", Entry { ticks: [1, 4] })
+  var after = copy before, tx = saved_state.fake_tx("tess", Moment.epoch())
+  after.put_entry("locked", "ann", Entry { ticks: [1, 4] }.with_turn(4, :called))
+  saved_state.run_rules(before, after, edit tx)
+  expect tx.broken_rule is some(rule) and "{rule}".contains("on the sheet")
+}
+
 test "a problem has one presenter at a time" {
   var before = sample_state()
   before.put_entry("locked", "bo", Entry { ticks: [1] }.with_turn(1, each(:called, :held_up)))
