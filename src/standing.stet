@@ -59,18 +59,30 @@ pub fn Standing.new(course: CourseDetails, weeks: [Week]) -> Standing {
     result.locked == 0
   }
 
-  // Earning as many more as it says reaches the pass mark, and one fewer doesn't.
+  // `required` is the fewest problems that reach the pass mark, and never more than the term has.
   spec pass_mark = course.pass_percent * result.term_total
+  claim (result.required - 1) * 100 < pass_mark <= result.required * 100
+  claim 1 <= result.required <= result.term_total
+
+  // Earning as many more as it says reaches the pass mark, and one fewer doesn't.
   claim result.still_needed >= 0 and (result.credited + result.still_needed) * 100 >= pass_mark
   claim if result.still_needed > 0 {
     (result.credited + result.still_needed - 1) * 100 < pass_mark
   }
 
-  // Nobody is told that they've passed when they haven't, or to give up while they still could.
+  // A student is told that they've passed just when they have, and to give up just when all the
+  // remaining problems wouldn't do.
   claim (result.outlook == :passed) == (result.credited * 100 >= pass_mark)
-  claim if result.outlook == :out_of_reach {
-    (result.credited + result.term_total - result.locked) * 100 < pass_mark
+  claim (result.outlook == :out_of_reach)
+    == ((result.credited + result.term_total - result.locked) * 100 < pass_mark)
+
+  // Anyone else is behind just when the share that they're shown is under the pass mark.
+  claim if result.outlook is :on_track | :behind {
+    (result.outlook == :behind) == (result.percent is some(share) and share < course.pass_percent)
   }
+
+  // The spreadsheet has these side by side, so they mustn't contradict each other.
+  claim (result.outlook == :passed) == (result.credited >= result.required)
 
   credited = weeks.sum(week => week.credited())
   locked = weeks.sum(week => week.locked())
