@@ -1,12 +1,14 @@
-import calls { Edit }
+import calls { Edit, ExportCall }
 import server/access_test { Customer }
 import server/scenarios { TestClient, anonymous }
 import server/two_worlds
+import ../share/progress { Stage }
 import ./account { joined, signed_in }
-import ./class
+import ./class { Slot }
 import ./classroom { Classroom, sheet_of, tick }
 import ./main { play }
 import ./people { invited }
+import ./roster
 import ./sheets
 import ./ticks
 
@@ -73,13 +75,68 @@ test "only the tutor can tell how Ann's presentation went" with scenarios {
       () => room.tutor.post_call(Server.class.record(slot, false)),
     )
 
-    for call in [
-      Server.class.call(slot),
-      Server.class.record(slot, true),
-      Server.class.undo(slot),
-    ] {
+    for call in tutor_calls(slot) { expect bo.send(call) fails e and e.kind is :forbidden }
+  })
+}
+
+fn tutor_calls(slot: Slot) -> List<ExportCall<()>> {
+  [
+    Server.class.call(slot),
+    Server.class.record(slot, true),
+    Server.class.undo(slot),
+    Server.class.finish(slot.sheet_id),
+    Server.class.resume(slot.sheet_id),
+  ]
+}
+
+// Bo may learn his own turns, so Ann has enough others that he gets problem 1 in both worlds. Her
+// secret is whether she ticked that one too, or problem 4, which nobody else did.
+test "only the tutor can tell what Ann ticked, once the sheet is locked or finished"
+    with scenarios {
+  set_time_limit(10m)
+  stage = each(Stage.locked, Stage.finished)
+  two_worlds.run(play, worlds => {
+    room = Classroom()
+    (ann, bo, sheet) = (room.enroll("ann"), room.enroll("bo"), room.add_sheet("Limits", 4))
+    tick(ann, sheet, [2, 3])
+    tick(bo, sheet, [1])
+    _ = worlds.secretly_either(
+      owner: ann,
+      outsiders: [copy bo],
+      () => ann.post_call(Server.ticks.set(sheet, 1, true)),
+      () => ann.post_call(Server.ticks.set(sheet, 4, true)),
+    )
+
+    room.lock(sheet)
+    expect room.lineup(sheet)[0] == "bo called"
+    room.record(sheet, 2, "ann", has_held_up: true)
+    if stage == :finished { room.tutor.send(Server.class.finish(sheet)) }
+    for call in tutor_calls(room.slot(sheet, 1, "ann")) {
       expect bo.send(call) fails e and e.kind is :forbidden
     }
+  })
+}
+
+// Rex isn't even to learn of his own turn, which he only gets if Ann doesn't tick problem 1.
+test "a removed student can't tell what Ann ticked, at any stage" with scenarios {
+  set_time_limit(10m)
+  stage = each(Stage.open, Stage.locked, Stage.finished)
+  two_worlds.run(play, worlds => {
+    room = Classroom()
+    (ann, rex, sheet) = (room.enroll("ann"), room.enroll("rex"), room.add_sheet("Limits", 2))
+    tick(rex, sheet, [1, 2])
+    _ = worlds.secretly(
+      owner: ann,
+      outsiders: [copy rex],
+      () => ann.post_call(Server.ticks.set(sheet, 1, true)),
+    )
+
+    slot = room.slot(sheet, 1, "rex")
+    if stage != :open { room.lock(sheet) }
+    if stage == :finished { room.tutor.send(Server.class.finish(sheet)) }
+    room.tutor.send(Server.roster.set_removed(room.id, slot.student_id, true))
+    expect tick(rex, sheet, [1]) fails e and e.kind is :not_found
+    for call in tutor_calls(slot) { expect rex.send(call) fails e and e.kind is :not_found }
   })
 }
 
