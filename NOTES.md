@@ -45,6 +45,7 @@ The brief is silent on these. Each says what the app does for now.
 - While a sheet is open, a reworded or renumbered problem keeps its ticks, and a removed one's stop counting. Deleting the sheet deletes its ticks.
 - TeX between dollar signs is typeset. A formula with a command that the app doesn't know is shown as it was typed.
 - Turns are counted within one course, and include those that a student is still waiting for. Someone who is far behind may get several problems in one class. A tie goes to whoever is getting fewer in the same draw, and is then settled by lot.
+- Each sheet has its own draw, which a later one doesn't revisit. If removing a student leaves gaps on several sheets, they're filled in the order of their classes.
 - The tutor can replace a proposed presenter with anyone else whose tick stands.
 - When someone is found unprepared, the app proposes others for that problem and any more that they were waiting for. They lose even a problem that held up earlier on that sheet.
 - The tutor can undo a verdict, which gives back the ticks that it canceled. The student is called for that problem again, unless someone else has presented it since.

@@ -1,0 +1,261 @@
+// Plays a term on the server and on a plain model of NOTES.md, and compares them after each step.
+// The model can't know how lots fall, so it checks each of the server's proposals and adopts it.
+import calls { Edit }
+import random
+import server/scenarios { TestClient }
+import ../share/progress { Stage, Turn }
+import ./class { Slot }
+import ./classroom { Classroom, sheet_of, tick }
+import ./enrolling
+import ./main { play }
+import ./roster
+import ./sheets
+import ./ticks
+
+const names: List<Text> = ["ann", "bo", "cy"]
+const sheet_count = 3
+const problem_ids: List<Int> = [1, 2, 3]
+
+type Action =
+  | tick
+  | untick
+  | leave_out_problem
+  | lock
+  | call
+  | held_up
+  | unprepared
+  | undo
+  | finish
+  | resume
+  | remove
+  | restore
+
+// `sheet` and `student` are positions, and `problem` is an id.
+data Cell { sheet: Int, problem: Int, student: Int }
+data ModelSheet { stage: Stage = :open, left_out: Int? = none }
+
+data Model {
+  sheets: List<ModelSheet> = List.filled(sheet_count, ModelSheet {}),
+  ticks: Set<Cell> = Set(),
+  turns: Map<Cell, Turn> = Map(),
+  removed: Set<Int> = Set(),
+}
+
+// ## The model
+
+fn Cell.shares_problem(self, other: Cell) -> Bool {
+  @sheet == other.sheet and @problem == other.problem
+}
+
+fn Cell.shares_entry(self, other: Cell) -> Bool {
+  @sheet == other.sheet and @student == other.student
+}
+
+fn Model.is_credited(self, cell: Cell) -> Bool {
+  sheet = @sheets[cell.sheet]
+  is_canceled = @turns.any((other, turn) => other.shares_entry(cell) and turn == :unprepared)
+  @ticks.has(cell) and sheet.stage != :open and sheet.left_out != cell.problem and not is_canceled
+}
+
+fn Model.could_present(self, cell: Cell) -> Bool {
+  @sheets[cell.sheet].stage == :locked
+    and @is_credited(cell)
+    and not @removed.has(cell.student)
+    and not @turns.any((other, turn) => other.shares_problem(cell) and turn == :held_up)
+}
+
+fn Model.has_presenter(self, cell: Cell) -> Bool {
+  @turns.any((other, turn) => other.shares_problem(cell) and turn != :unprepared)
+}
+
+fn Model.turn_count(self, student: Int) -> Int {
+  @turns.count((cell, _) => cell.student == student)
+}
+
+fn Model.accepts(self, action: Action, cell: Cell) -> Bool {
+  sheet = @sheets[cell.sheet]
+  match action {
+    :tick | :untick => {
+      sheet.stage == :open and sheet.left_out != cell.problem and not @removed.has(cell.student)
+    }
+    :leave_out_problem | :lock => sheet.stage == :open
+    :call => @could_present(cell) and not @turns.has(cell)
+    :held_up | :unprepared => @turns.get(cell) is some(:called)
+    :undo => sheet.stage == :locked and @turns.get(cell) is some(:held_up | :unprepared)
+    :finish => sheet.stage == :locked
+    :resume => sheet.stage == :finished
+    :remove | :restore => true
+  }
+}
+
+fn Model.apply(edit self, action: Action, cell: Cell) {
+  match action {
+    :tick => _ = @ticks.add(cell)
+    :untick => _ = @ticks.swap_remove(cell)
+    :leave_out_problem => @sheets[cell.sheet].left_out = cell.problem
+    :lock | :resume => @sheets[cell.sheet].stage = :locked
+    :call => {}
+    :held_up => @turns[cell] = :held_up
+    :unprepared => @turns[cell] = :unprepared
+    :undo => _ = @turns.swap_remove(cell)
+    :finish => @sheets[cell.sheet].stage = :finished
+    :remove => _ = @removed.add(cell.student)
+    :restore => _ = @removed.swap_remove(cell.student)
+  }
+
+  if action is :call | :undo and @could_present(cell) {
+    @turns.retain((other, turn) => turn != :called or not other.shares_problem(cell))
+    @turns[cell] = :called
+  }
+
+  // Anyone who can no longer present stops waiting.
+  settled = copy self
+  @turns.retain((other, turn) => turn != :called or settled.could_present(other))
+}
+
+// `shown` is every turn that the server has. Removing a student can leave gaps on several sheets,
+// and each of those has its own draw, in the order of their classes.
+fn Model.adopt_proposals(edit self, shown: Map<Cell, Turn>) {
+  for sheet in 0..sheet_count {
+    @adopt_draw(shown.keys().filter(cell => cell.sheet == sheet and not @turns.has(cell)))
+  }
+
+  expect shown == @turns
+  for cell in @ticks { expect @has_presenter(cell) or not @could_present(cell) }
+}
+
+fn Model.adopt_draw(edit self, proposals: [Cell]) {
+  for cell in proposals {
+    expect @could_present(cell) and not @has_presenter(cell)
+    @turns[cell] = :called
+  }
+
+  for rival in @ticks {
+    if not @could_present(rival) { continue }
+    for chosen in proposals.filter(cell => cell.shares_problem(rival)) {
+      expect @turn_count(chosen.student) - 1 <= @turn_count(rival.student)
+    }
+  }
+}
+
+// ## The server
+
+data Term {
+  room: Classroom,
+  students: List<TestClient>,
+  student_ids: List<Text>,
+  sheet_ids: List<Text>,
+}
+
+fn Term.new() -> Term {
+  room = Classroom()
+  students = names.map(name => room.enroll(name))
+  members = room.tutor.send(Server.roster.list(room.id)).map(row => row.member)
+  student_ids = members.sorted_by(member => member.name).map(member => member.id)
+  sheet_ids = List.filled_by(sheet_count, _ => room.add_sheet("Limits", problem_ids.size))
+
+  // Ann's turns and credit in another course mustn't count in this one.
+  elsewhere = Classroom(tutor_name: "tom")
+  _ = students[0].send(Server.enrolling.join(elsewhere.code()))
+  other_sheet = elsewhere.add_sheet("Groups", problem_ids.size)
+  tick(students[0], other_sheet, problem_ids)
+  elsewhere.lock(other_sheet)
+  Term { room, students, student_ids, sheet_ids }
+}
+
+fn Term.send(self, action: Action, cell: Cell) {
+  (sheet_id, student_id) = (@sheet_ids[cell.sheet], @student_ids[cell.student])
+  slot = Slot { sheet_id, problem_id: cell.problem, student_id }
+  tutor = @room.tutor
+  match action {
+    :tick | :untick => {
+      @students[cell.student].send(Server.ticks.set(sheet_id, cell.problem, action == :tick))
+    }
+    :leave_out_problem => {
+      var details = sheet_of("Limits", problem_ids.size)
+      details.problems = details.problems.filter(problem => problem.id != cell.problem)
+      saved = tutor.send(Server.sheets.page(sheet_id)).sheet.details
+      _ = tutor.send(Server.sheets.update(sheet_id, Edit.of(saved, details)))
+    }
+    :lock => @room.lock(sheet_id)
+    :call => tutor.send(Server.class.call(slot))
+    :held_up | :unprepared => tutor.send(Server.class.record(slot, action == :held_up))
+    :undo => tutor.send(Server.class.undo(slot))
+    :finish => tutor.send(Server.class.finish(sheet_id))
+    :resume => tutor.send(Server.class.resume(sheet_id))
+    :remove | :restore => {
+      tutor.send(Server.roster.set_removed(@room.id, student_id, action == :remove))
+    }
+  }
+}
+
+fn Term.position_of(self, student_id: Text) -> Int {
+  @student_ids.find(student_id) else panic("not one of the course's students")
+}
+
+fn Term.shown_turns(self) -> Map<Cell, Turn> {
+  var turns = Map<Cell, Turn>()
+  for sheet, sheet_id in @sheet_ids {
+    for shown in @room.board(sheet_id).problems {
+      for presenter in shown.presenters {
+        student = @position_of(presenter.student.id)
+        turns[Cell { sheet, problem: shown.problem.id, student }] = presenter.turn
+      }
+    }
+  }
+
+  turns
+}
+
+// ## Comparing them
+
+fn Term.take_step(self, edit model: Model, action: Action, cell: Cell) {
+  if not model.accepts(action, cell) {
+    is_shut_out = action is :tick | :untick and model.removed.has(cell.student)
+    expect @send(action, cell) fails e and e.kind == if is_shut_out { :not_found } else { :invalid }
+    return
+  }
+
+  @send(action, cell)
+  model.apply(action, cell)
+  model.adopt_proposals(@shown_turns())
+  for row in @room.tutor.send(Server.roster.list(@room.id)) {
+    student = @position_of(row.member.id)
+    credited = model.ticks.count(it => it.student == student and model.is_credited(it))
+    expect (row.standing.credited, row.turn_count) == (credited, model.turn_count(student))
+  }
+}
+
+// A drawn list of steps seldom gets far into a class, so this draws a long one from a seed. Each
+// week begins with ticking. After that come any steps, on that sheet or an earlier one.
+test "a term's refusals, proposals, verdicts and credit agree with a plain model" (seed: u64)
+    with scenarios {
+  set_time_limit(5m)
+  play(() => {
+    term = Term()
+    var model = Model {}, dice = random.new(seed), cells = List<Cell>()
+    for sheet in 0..sheet_count {
+      week = problem_ids.flat_map(problem => {
+        List.filled_by(names.size, student => Cell { sheet, problem, student })
+      })
+
+      for cell in week {
+        if dice.below(4) > 0 { term.take_step(edit model, :tick, cell) }
+      }
+
+      for action in [Action.untick, :leave_out_problem, :lock] {
+        if dice.below(3) > 0 {
+          term.take_step(edit model, action, week[dice.below(week.size)])
+        }
+      }
+
+      cells.extend(week)
+      for _ in 0..20 {
+        action = Action.all[dice.below(Action.all.size)]
+        fitting = cells.filter(cell => model.accepts(action, cell))
+        choices = if fitting.is_empty() or dice.below(4) == 0 { cells } else { fitting }
+        term.take_step(edit model, action, choices[dice.below(choices.size)])
+      }
+    }
+  })
+}
