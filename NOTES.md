@@ -31,6 +31,7 @@ The brief is silent on these. Each says what the app does for now.
 - A problem has one presenter at a time.
 - The app never proposes someone while another student who could present that problem has had fewer turns.
 - Nobody whose ticks are canceled is called to the board on that sheet.
+- A removed student is never called, and nobody is left waiting in a finished class.
 
 ### Credit
 - Each tick on a locked sheet earns one problem's credit, whether or not the student was called.

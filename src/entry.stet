@@ -13,6 +13,7 @@ pub data Entry { ticks: List<Int> = [], turns: Map<Int, Turn> = Map() }
 fn includes(turns: Map<Int, Turn>, wanted: Turn) -> Bool { turns.any((_, turn) => turn == wanted) }
 
 pub fn Entry.is_canceled(self) -> Bool { includes(@turns, :unprepared) }
+pub fn Entry.is_waiting(self) -> Bool { includes(@turns, :called) }
 
 pub fn Entry.count_ticked(self, problems: [Problem]) -> Int {
   problems.count(problem => @ticks.has(problem.id))

@@ -18,7 +18,11 @@ import ./routes
 import ./state { database }
 
 // Every query and mutation has to get a student's ticks from `access.entry`.
-claim never uses private_rows.read_as except [access.entry, state.State.rules]
+claim never uses private_rows.read_as except [
+  access.entry,
+  state.State.rules,
+  state.State.invariants,
+]
 
 fn main() {
   system.private_file_modes()  // so that this machine's other users can't read what it saves

@@ -71,15 +71,6 @@ pub fn turns_are_on_the_sheet(before: State, after: State) -> Bool {
   })
 }
 
-pub fn one_presenter_each(before: State, after: State) -> Bool {
-  after.entries.all_changes(before.entries, ((sheet_id, _), _, now) => {
-    inside(now).turns.all((problem_id, _) => {
-      rows = after.entries.all().under(sheet_id).values()
-      rows.count(row => inside(row).turns.get(problem_id) is some(:called | :held_up)) <= 1
-    })
-  })
-}
-
 // What the proofs of those rules need to know about a change of presenters.
 pub spec fn differ_only_in_turns(before: State, after: State, tutor_id: Str) -> Bool {
   every key: (Text, Text) {
@@ -93,7 +84,7 @@ pub spec fn differ_only_in_turns(before: State, after: State, tutor_id: Str) -> 
 }
 
 // A missing row counts as an empty one.
-fn inside(row: Private<Entry>?) -> Entry {
+pub fn inside(row: Private<Entry>?) -> Entry {
   stored = row else return Entry {}
   stored.read(private_rows.read_as(stored.owner)) else panic("a row's owner can read it")
 }

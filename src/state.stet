@@ -8,6 +8,7 @@ import ../share/course_details { CourseDetails }
 import ../share/progress { Stage }
 import ../share/sheet_details { SheetDetails }
 import ./entry { Entry }
+import ./invariants
 import ./roles { Role }
 import ./rules
 
@@ -42,6 +43,8 @@ pub data SheetIndexes { course: store.Index<Text> }
 pub SheetIndexes is store.Indexes<Text, Sheet> {
   fn add_keys(edit self, _id: Text, sheet: Sheet) { @course.add(sheet.course_id) }
 }
+
+pub type EntryKey = (Text, Text)  // a sheet's id and a student's
 
 pub type State {
   // By user id. Show these to others, and not email addresses.
@@ -155,7 +158,28 @@ pub State is saved_state.Stored {
       "a turn is for a problem that's on the sheet",
       rules.turns_are_on_the_sheet(before, after),
     )
+  }
 
-    tx.guard_rule("a problem has one presenter at a time", rules.one_presenter_each(before, after))
+  // These run after every change too. A start also runs them on the rows that another build saved.
+  fn invariants(before: State, after: State, edit checks: saved_state.Checks) {
+    checks.guard_rule(
+      "a problem has one presenter at a time",
+      invariants.one_presenter_each(before, after),
+    )
+
+    checks.guard_rule(
+      "nobody waits to present once they're removed, or their class is finished",
+      invariants.no_stray_calls(before, after),
+    )
+
+    // At a start, `before` is empty. The proof below needs this to know about every row then.
+    checks.guard_rule(
+      "the saved turns are valid",
+      before.entries.size() > 0 or invariants.are_all_rows_valid(after),
+    )
+
+    proved require if invariants.is_valid(before) and checks.have_passed() {
+      invariants.is_valid(after)
+    }
   }
 }

@@ -118,3 +118,36 @@ test "a problem has one presenter at a time" {
   saved_state.run_rules(before, after, edit tx)
   expect tx.broken_rule is some(rule) and "{rule}".contains("one presenter at a time")
 }
+
+// Returns whether Tess is stopped from making this edit while Ann is waiting to present.
+fn leaves_stray_call(make_edit: fn(edit State)) -> Bool {
+  var before = sample_state()
+  before.sheets.insert("finished", Sheet { ..sheet_in("course"), stage: :finished })
+  before.put_entry("finished", "ann", Entry { ticks: [1] })
+  before.put_entry("locked", "ann", called_entry())
+  before.put_entry("locked", "rex", Entry { ticks: [2] })
+  var after = copy before, tx = saved_state.fake_tx("tess", Moment.epoch())
+  make_edit(edit after)
+  saved_state.run_rules(before, after, edit tx)
+  rule = tx.broken_rule else return false
+  expect "{rule}".contains("nobody waits")
+  true
+}
+
+test "a removed student is never called" {
+  rex_called = Entry { ticks: [2] }.with_turn(2, :called)
+  expect leaves_stray_call(db => db.put_entry("locked", "rex", rex_called))
+  expect leaves_stray_call(db => enroll(edit db, "ann", is_removed: true))
+  expect leaves_stray_call(db => db.enrollments.remove(("course", "ann")))
+  expect not leaves_stray_call(db => enroll(edit db, "bo", is_removed: true))
+}
+
+test "nobody is left waiting in a finished class" {
+  finished = Sheet { ..sheet_in("course"), stage: :finished }
+  expect leaves_stray_call(db => db.put_entry("finished", "ann", called_entry()))
+  expect leaves_stray_call(db => db.sheets.put("locked", finished))
+  expect not leaves_stray_call(db => {
+    db.put_entry("locked", "ann", called_entry().with_turn(1, :held_up))
+    db.sheets.put("locked", finished)
+  })
+}
