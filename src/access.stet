@@ -5,6 +5,7 @@ import server/backend { User }
 import server/private_rows
 import ./entry { Entry }
 import ./join_code
+import ./rules
 import ./state { Course, Enrollment, Sheet, State }
 
 // What a user is in one course.
@@ -54,6 +55,10 @@ pub fn course_to_join(db: State, user: User, code: Str) -> (Text, Course) {
 
 // Everyone who has joined the course, by id. Only its tutor sees them.
 pub fn enrollments(db: State, user: User, course_id: Str) -> Map<Text, Enrollment> {
+  claim if succeeds {
+    every id: Text { result.get(id) == db.enrollments.row((course_id, id)) }
+  }
+
   _ = taught_course(db, user, course_id)
   Map.of(db.enrollments.all().under(course_id).to_list(), ((key, row)) => (key.1, row))
 }
@@ -66,6 +71,10 @@ pub fn enrollment(db: State, user: User, course_id: Str, student_id: Str) -> Enr
 
 // The ids of those who haven't been removed.
 pub fn student_ids(db: State, user: User, course_id: Str) -> List<Text> {
+  claim if succeeds {
+    every id: Text { result.has(id) == db.is_student(course_id, id) }
+  }
+
   enrollments(db, user, course_id).keys().filter(id => db.is_student(course_id, id))
 }
 
@@ -73,6 +82,22 @@ pub fn student_ids(db: State, user: User, course_id: Str) -> List<Text> {
 
 // A course's sheets and their ids, in the order of their classes.
 pub fn sheets(db: State, user: User, course_id: Str) -> List<(Text, Sheet)> {
+  claim if succeeds {
+    every (id, found) in result {
+      identical(db.sheets.row(id), some(found)) and found.course_id == course_id
+    }
+  }
+
+  claim if succeeds {
+    every id: Text {
+      if db.sheets.row(id)?.course_id == course_id {
+        any listed in result { listed.0 == id }
+      }
+    }
+  }
+
+  claim if succeeds { result.all_distinct(listed => listed.0) }
+
   _ = seat(db, user, course_id)
   in_course = db.sheets.all_with_key(it => it.course, course_id).to_list()
   in_course.sorted_by(((_, found)) => found.details.class_date)
@@ -131,6 +156,9 @@ pub fn entry(db: State, user: User, sheet_id: Str, student_id: Str) -> Entry {
     == (student_id == user.id
       or (db.sheets.row(sheet_id) is some(its_sheet)
         and db.courses.row(its_sheet.course_id)?.tutor_id == user.id))
+  claim if succeeds {
+    identical(result, rules.inside(db.entries.row((sheet_id, student_id))))
+  }
 
   if student_id != user.id and not db.is_tutor_for_sheet(sheet_id, user.id) {
     fail calls.forbidden("Only the tutor sees other people's ticks.")
@@ -142,6 +170,21 @@ pub fn entry(db: State, user: User, sheet_id: Str, student_id: Str) -> Entry {
 
 // All the entries for a sheet, by student id.
 pub fn entries(db: State, user: User, sheet_id: Str) -> Map<Text, Entry> {
+  claim if succeeds {
+    every id: Text {
+      if result.get(id) is some(found) {
+        identical(found, rules.inside(db.entries.row((sheet_id, id))))
+      } else {
+        db.entries.row((sheet_id, id)) is none
+      }
+    }
+  }
+
   _ = taught_sheet(db, user, sheet_id)
-  Map.of(db.entries.keys_in(:under(sheet_id)), ((_, id)) => (id, entry(db, user, sheet_id, id)))
+  var by_student = Map<Text, Entry>()
+  for (_, id) in db.entries.keys_in(:under(sheet_id)) {
+    by_student[id] = entry(db, user, sheet_id, id)
+  }
+
+  by_student
 }

@@ -12,7 +12,12 @@ pub data Entry { ticks: List<Int> = [], turns: Map<Int, Turn> = Map() }
 
 fn includes(turns: Map<Int, Turn>, wanted: Turn) -> Bool { turns.any((_, turn) => turn == wanted) }
 
-pub fn Entry.is_canceled(self) -> Bool { includes(@turns, :unprepared) }
+pub fn Entry.is_canceled(self) -> Bool {
+  claim result == any problem_id: Int { @turns.get(problem_id) is some(:unprepared) }
+
+  includes(@turns, :unprepared)
+}
+
 pub fn Entry.is_waiting(self) -> Bool { includes(@turns, :called) }
 
 pub fn Entry.count_ticked(self, problems: [Problem]) -> Int {
@@ -51,12 +56,29 @@ pub fn Entry.with_tick(self, problem_id: Int, is_ticked: Bool) -> Entry {
 }
 
 pub fn Entry.with_turn(take self, problem_id: Int, turn: Turn) -> Entry {
+  claim result.turns.size
+    == (old self).turns.size + if (old self).turns.has(problem_id) { 0 } else { 1 }
+  claim identical(result.ticks, (old self).ticks)
+  claim every id: Int {
+    result.turns.get(id) == if id == problem_id { some(turn) } else { (old self).turns.get(id) }
+  }
+
   var turns = @turns
   turns[problem_id] = turn
   Entry { ..self, turns }
 }
 
-pub fn Entry.without_turns(take self, is_dropped: fn(Int, Turn) -> Bool) -> Entry {
+pub fn Entry.without_turns(take self, is_dropped: pure fn(Int, Turn) -> Bool) -> Entry {
+  claim identical(result.ticks, (old self).ticks)
+  claim every id: Int {
+    result.turns.get(id)
+      == if (old self).turns.get(id) is some(turn) and not is_dropped(id, turn) {
+        some(turn)
+      } else {
+        none
+      }
+  }
+
   var turns = @turns
   turns.retain((problem_id, turn) => not is_dropped(problem_id, turn))
   Entry { ..self, turns }

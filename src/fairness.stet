@@ -32,7 +32,7 @@ pub fn propose(candidates: [List<Text>], earlier: Map<Text, Size>) -> List<Text?
   }
 }
 
-spec fn turns_in_all(student: Text, presenters: [Text?], earlier: Map<Text, Size>) -> Int {
+pub spec fn turns_in_all(student: Text, presenters: [Text?], earlier: Map<Text, Size>) -> Int {
   (earlier.get(student) else 0) + presenters.count(presenter => presenter == student)
 }
 

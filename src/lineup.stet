@@ -8,7 +8,7 @@ import ./access
 import ./entry { Entry }
 import ./fairness
 import ./rules
-import ./state { State }
+import ./state { Sheet, State }
 
 pub type Lineup {
   sheet_id: Text,
@@ -17,25 +17,113 @@ pub type Lineup {
   pub readonly enrolled: List<Text>,       // the ids of the students who are still in the course
   turns_elsewhere: Map<Text, Size>,        // on the course's other sheets, by student id
 }
+  claim @problem_ids.all_distinct(id => id)
+  claim every method { @differs_only_in_turns(old self) }
+
+spec fn Lineup.differs_only_in_turns(self, earlier: Lineup) -> Bool {
+  identical(@sheet_id, earlier.sheet_id)
+    and identical(@problem_ids, earlier.problem_ids)
+    and identical(@enrolled, earlier.enrolled)
+    and identical(@turns_elsewhere, earlier.turns_elsewhere)
+    and every id: Text {
+      identical(@entries.get(id)?.ticks, earlier.entries.get(id)?.ticks)
+    }
+}
+
+spec fn Lineup.could_present(self, problem_id: Int, student_id: Text) -> Bool {
+  @problem_ids.has(problem_id)
+    and @enrolled.has(student_id)
+    and @entries.get(student_id)?.ticks.has(problem_id) == true
+    and @turn(problem_id, student_id) is none
+    and every other: Int { @turn(other, student_id) is not some(:unprepared) }
+}
 
 pub fn Lineup.load(db: State, user: User, sheet_id: Str) -> Lineup {
+  claim if succeeds {
+    result.sheet_id == sheet_id and result.fits(db) and result.has_turns_of(db)
+  }
+
+  // The turns that it counts for a student are theirs on each of the course's other sheets.
+  claim if succeeds {
+    db.sheets.row(sheet_id) is some(its_sheet)
+      and if access.sheets(db, user, its_sheet.course_id) returns sheets {
+        every id: Text {
+          (result.turns_elsewhere.get(id) else 0) == other_turns(db, sheets, sheet_id, id)
+        }
+      }
+  }
+
   sheet = access.taught_sheet(db, user, sheet_id)
   Lineup {
     sheet_id,
     problem_ids: sheet.details.problems.map(problem => problem.id),
     entries: access.entries(db, user, sheet_id),
     enrolled: access.student_ids(db, user, sheet.course_id),
-    turns_elsewhere: count_other_turns(db, user, sheet.course_id, sheet_id),
+    turns_elsewhere: count_other_turns(
+      db,
+      user,
+      access.sheets(db, user, sheet.course_id),
+      sheet_id,
+    ),
   }
+}
+
+// It has the saved sheet's problems, students and ticks.
+pub spec fn Lineup.fits(self, db: State) -> Bool {
+  db.sheets.row(@sheet_id) is some(sheet)
+    and (every id: Int { @problem_ids.has(id) == sheet.details.has_problem(id) })
+    and (every id: Text { @enrolled.has(id) == db.is_student(sheet.course_id, id) })
+    and every id: Text {
+      if @entries.get(id) is some(entry) {
+        identical(entry.ticks, rules.inside(db.entries.row((@sheet_id, id))).ticks)
+      } else {
+        db.entries.row((@sheet_id, id)) is none
+      }
+    }
+}
+
+pub spec fn Lineup.has_turns_of(self, db: State) -> Bool {
+  every problem: Int, student: Text {
+    @turn(problem, student) == rules.inside(db.entries.row((@sheet_id, student))).turns.get(problem)
+  }
+}
+
+spec fn other_turns(db: State, sheets: [(Text, Sheet)], sheet_id: Str, student_id: Text) -> Int {
+  sheets.sum(((id, _)) => {
+    if id == sheet_id { 0 } else { rules.inside(db.entries.row((id, student_id))).turns.size }
+  })
 }
 
 // A turn that a student is still waiting for counts, so that locking two sheets in a row doesn't
 // call the same people twice.
-fn count_other_turns(db: State, user: User, course_id: Str, sheet_id: Str) -> Map<Text, Size> {
+fn count_other_turns(
+  db: State,
+  user: User,
+  sheets: [(Text, Sheet)],
+  sheet_id: Str,
+) -> Map<Text, Size> {
+  claim if succeeds {
+    every id: Text {
+      (result.get(id) else 0) == other_turns(db, sheets, sheet_id, id)
+    }
+  }
+
   var counts = Map<Text, Size>()
-  for (other_id, _) in access.sheets(db, user, course_id) {
+  for at, (other_id, _) in sheets {
+    invariant every id: Text {
+      (counts.get(id) else 0) == other_turns(db, sheets[..at], sheet_id, id)
+    }
+
     if other_id == sheet_id { continue }
-    for student_id, entry in access.entries(db, user, other_id) {
+    entries = access.entries(db, user, other_id)
+    spec earlier = counts
+    for student_id, entry in entries {
+      invariant every id: Text {
+        (counts.get(id) else 0)
+          == (earlier.get(id) else 0)
+            + if _rest.has(id) { 0 } else { entries.get(id)?.turns.size else 0 }
+      }
+
       counts.get_or_insert(student_id, 0) += entry.turns.size
     }
   }
@@ -61,13 +149,22 @@ pub fn Lineup.save(self, edit db: State, user: User) {
   }
 }
 
+spec fn Lineup.turns_in_course(self, student_id: Str) -> Int {
+  here = if @entries.get(student_id) is some(entry) { entry.turns.size } else { 0 }
+  here + (@turns_elsewhere.get(student_id) else 0)
+}
+
 // How many turns the student has had in the whole course.
 pub fn Lineup.turn_count(self, student_id: Str) -> Size {
+  claim result == @turns_in_course(student_id)
+
   (@turns_elsewhere.get(student_id) else 0) + (@entries.get(student_id)?.turns.size else 0)
 }
 
 // The ids of the students who could be called for a problem.
 pub fn Lineup.candidates(self, problem_id: Int) -> List<Text> {
+  claim every id: Text { result.has(id) == @could_present(problem_id, id) }
+
   // A student's ticks may include a problem that has since been taken off the sheet.
   if not @problem_ids.has(problem_id) { return [] }
   @enrolled.filter(id => @entries.get(id) is some(entry) and entry.may_be_called(problem_id))
@@ -78,28 +175,127 @@ pub fn Lineup.turn(self, problem_id: Int, student_id: Str) -> Turn? {
 }
 
 pub fn Lineup.is_presented(self, problem_id: Int) -> Bool {
+  claim result == any id: Text { @turn(problem_id, id) is some(:held_up) }
+
   @entries.any((_, entry) => entry.turns.get(problem_id) is some(:held_up))
 }
 
 fn Lineup.is_vacant(self, problem_id: Int) -> Bool {
+  claim result == every id: Text { @turn(problem_id, id) is none | some(:unprepared) }
+
   not @entries.any((_, entry) => entry.turns.get(problem_id) is some(:called | :held_up))
 }
 
 // Calls someone for each problem that has no presenter. `seed` draws the lots that break ties.
 pub fn Lineup.fill_vacancies(edit self, seed: Str) {
-  vacant = @problem_ids.filter(id => @is_vacant(id))
-  var choices = vacant.map(id => @candidates(id))
-  var lots = random.new(sha256.sha256(seed).load_le64(0))
-  for edit students in choices { lots.shuffle(edit students) }
-
-  proposed = fairness.propose(choices, Map.of(@enrolled, id => (id, @turn_count(id))))
-  for i, chosen in proposed {
-    if chosen is some(student_id) { @call(vacant[i], student_id) }
+  // All that it does is call a candidate for a problem that had no presenter, and only one.
+  claim every problem: Int, student: Text {
+    if @turn(problem, student) != (old self).turn(problem, student) {
+      @turn(problem, student) is some(:called)
+        and (old self).could_present(problem, student)
+        and every other: Text {
+          other == student or @turn(problem, other) is none | some(:unprepared)
+        }
+    }
   }
+
+  // No problem is left vacant that someone could have presented.
+  claim every problem: Int, student: Text {
+    if (old self).could_present(problem, student) { not @is_vacant(problem) }
+  }
+
+  // Leaving that problem aside, no other candidate has fewer turns than the one who is called.
+  claim every problem: Int, student: Text, other: Text {
+    if @turn(problem, student) != (old self).turn(problem, student)
+        and (old self).could_present(problem, other) {
+      @turns_in_course(student) - 1 <= @turns_in_course(other)
+    }
+  }
+
+  vacant = @problem_ids.filter(id => @is_vacant(id))
+  choices = @candidates_by_lot(vacant, seed)
+  turn_counts = @turn_counts()
+  proposed = fairness.propose(choices, turn_counts)
+  @call_each(vacant, proposed)
+  prove every id in @enrolled {
+    @turns_in_course(id) == fairness.turns_in_all(id, proposed, turn_counts)
+  }
+
+  prove every i in 0..proposed.size {
+    if proposed[i] is some(chosen) {
+      every other in choices[i] { @turns_in_course(chosen) - 1 <= @turns_in_course(other) }
+    }
+  }
+}
+
+fn Lineup.candidates_by_lot(self, problem_ids: [Int], seed: Str) -> List<List<Text>> {
+  claim result.size == problem_ids.size
+  claim every i in 0..result.size {
+    every id: Text { result[i].has(id) == @could_present(problem_ids[i], id) }
+  }
+
+  var choices = List<List<Text>>(), lots = random.new(sha256.sha256(seed).load_le64(0))
+  for problem_id in problem_ids {
+    var students = @candidates(problem_id)
+    lots.shuffle(edit students)
+    choices.push(students)
+  }
+
+  choices
+}
+
+fn Lineup.turn_counts(self) -> Map<Text, Size> {
+  claim every id in @enrolled { (result.get(id) else 0) == @turns_in_course(id) }
+
+  var counts = Map<Text, Size>()
+  for id in @enrolled { counts[id] = @turn_count(id) }
+  counts
+}
+
+fn Lineup.call_each(edit self, vacant: [Int], presenters: [Text?]) {
+  proved require vacant.size == presenters.size and vacant.all_distinct(id => id)
+  proved require every i in 0..vacant.size {
+    if presenters[i] is some(id) { @could_present(vacant[i], id) }
+  }
+
+  claim @adds_calls_to(old self, vacant, presenters)
+
+  for i, chosen in presenters {
+    invariant @differs_only_in_turns(old self)
+    invariant @adds_calls_to(old self, vacant, presenters[..i])
+
+    if chosen is some(student_id) { @set_turn(vacant[i], student_id, :called) }
+  }
+}
+
+spec fn Lineup.adds_calls_to(self, earlier: Lineup, vacant: [Int], presenters: [Text?]) -> Bool {
+  presenters.size <= vacant.size
+    and (every i in 0..presenters.size {
+      if presenters[i] is some(student) { @turn(vacant[i], student) is some(:called) }
+    })
+    and (every problem: Int, student: Text {
+      @turn(problem, student) == earlier.turn(problem, student)
+        or any i in 0..presenters.size { vacant[i] == problem and presenters[i] == student }
+    })
+    and every student: Text {
+      @turns_in_course(student)
+        == earlier.turns_in_course(student) + presenters.count(presenter => presenter == student)
+    }
 }
 
 // The student takes the place of anyone who was waiting to present that problem.
 pub fn Lineup.call(edit self, problem_id: Int, student_id: Str) {
+  claim every problem: Int, student: Text {
+    @turn(problem, student)
+      == if problem == problem_id and student == student_id {
+        some(Turn.called)
+      } else if problem == problem_id and (old self).turn(problem, student) is some(:called) {
+        none
+      } else {
+        (old self).turn(problem, student)
+      }
+  }
+
   @stand_down((id, _) => id == problem_id)
   @set_turn(problem_id, student_id, :called)
 }
@@ -121,12 +317,36 @@ pub fn Lineup.undo(edit self, problem_id: Int, student_id: Str) {
 }
 
 fn Lineup.set_turn(edit self, problem_id: Int, student_id: Str, turn: Turn) {
+  spec is_new = (old self).turn(problem_id, student_id) is none
+  claim every student: Text {
+    @turns_in_course(student)
+      == (old self).turns_in_course(student) + if student == student_id and is_new { 1 } else { 0 }
+  }
+
+  claim every problem: Int, student: Text {
+    @turn(problem, student)
+      == if problem == problem_id and student == student_id {
+        some(turn)
+      } else {
+        (old self).turn(problem, student)
+      }
+  }
+
   edit entry = @entries.get(student_id) else panic("a presenter has ticked something")
   entry = entry.with_turn(problem_id, turn)
 }
 
 // Withdraws the waiting calls that `is_withdrawn` picks by their problem's id and their student's.
-pub fn Lineup.stand_down(edit self, is_withdrawn: fn(Int, Str) -> Bool) {
+pub fn Lineup.stand_down(edit self, is_withdrawn: pure fn(Int, Str) -> Bool) {
+  claim every problem: Int, student: Text {
+    @turn(problem, student)
+      == if (old self).turn(problem, student) is some(:called) and is_withdrawn(problem, student) {
+        none
+      } else {
+        (old self).turn(problem, student)
+      }
+  }
+
   for student_id, edit entry in @entries {
     entry = entry.without_turns((id, turn) => turn == :called and is_withdrawn(id, student_id))
   }
