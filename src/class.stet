@@ -2,7 +2,9 @@
 import calls { Seen }
 import server/backend { Tx, User }
 import ./access
+import ./invariants
 import ./lineup { Lineup }
+import ./rules
 import ./sheets { ShownSheet }
 import ./state { State }
 
@@ -16,6 +18,9 @@ export mutation lock(user: User, edit db: State, edit tx: Tx, seen: Seen<ShownSh
 }
 
 fn begin(edit db: State, user: User, sheet_id: Str, seed: Str) {
+  claim if succeeds { invariants.stays_valid(old db, db) }
+  claim if succeeds { rules.new_turns_are_on_sheets(old db, db) }
+
   var sheet = access.taught_sheet(db, user, sheet_id)
   sheet.stage = :locked
   db.sheets.put(sheet_id, sheet)
@@ -27,6 +32,9 @@ fn begin(edit db: State, user: User, sheet_id: Str, seed: Str) {
 
 // Calls a student of the tutor's choosing, in place of the one who was proposed.
 export mutation call(user: User, edit db: State, slot: Slot) {
+  claim if succeeds { invariants.stays_valid(old db, db) }
+  claim if succeeds { rules.new_turns_are_on_sheets(old db, db) }
+
   var lineup = lineup_in_class(db, user, slot.sheet_id)
   check_on_sheet(lineup, slot.problem_id)
   if lineup.is_presented(slot.problem_id) {
@@ -43,6 +51,9 @@ export mutation call(user: User, edit db: State, slot: Slot) {
 
 // The slot names the student, so a screen that's out of date can't judge the wrong one.
 export mutation record(user: User, edit db: State, edit tx: Tx, slot: Slot, has_held_up: Bool) {
+  claim if succeeds { invariants.stays_valid(old db, db) }
+  claim if succeeds { rules.new_turns_are_on_sheets(old db, db) }
+
   var lineup = lineup_in_class(db, user, slot.sheet_id)
   check_on_sheet(lineup, slot.problem_id)
   if lineup.turn(slot.problem_id, slot.student_id) is not some(:called) {
@@ -55,6 +66,10 @@ export mutation record(user: User, edit db: State, edit tx: Tx, slot: Slot, has_
 }
 
 export mutation undo(user: User, edit db: State, edit tx: Tx, slot: Slot) {
+  claim if succeeds { rules.differ_only_in_turns(old db, db, user.id) }
+  claim if succeeds { invariants.stays_valid(old db, db) }
+  claim if succeeds { rules.new_turns_are_on_sheets(old db, db) }
+
   var lineup = lineup_in_class(db, user, slot.sheet_id)
   if lineup.turn(slot.problem_id, slot.student_id) is not some(:held_up | :unprepared) {
     fail calls.invalid("That has already been undone.")
@@ -67,6 +82,9 @@ export mutation undo(user: User, edit db: State, edit tx: Tx, slot: Slot) {
 
 // Those who weren't reached keep their credit, and it doesn't count as a turn.
 export mutation finish(user: User, edit db: State, sheet_id: Text) {
+  claim if succeeds { invariants.stays_valid(old db, db) }
+  claim if succeeds { rules.new_turns_are_on_sheets(old db, db) }
+
   var sheet = access.sheet_in_class(db, user, sheet_id)
   sheet.stage = :finished
   db.sheets.put(sheet_id, sheet)

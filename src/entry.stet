@@ -18,7 +18,11 @@ pub fn Entry.is_canceled(self) -> Bool {
   includes(@turns, :unprepared)
 }
 
-pub fn Entry.is_waiting(self) -> Bool { includes(@turns, :called) }
+pub fn Entry.is_waiting(self) -> Bool {
+  claim result == any problem_id: Int { @turns.get(problem_id) is some(:called) }
+
+  includes(@turns, :called)
+}
 
 pub fn Entry.count_ticked(self, problems: [Problem]) -> Int {
   problems.count(problem => @ticks.has(problem.id))
@@ -56,6 +60,11 @@ pub fn Entry.with_tick(self, problem_id: Int, is_ticked: Bool) -> Entry {
 }
 
 pub fn Entry.with_turn(take self, problem_id: Int, turn: Turn) -> Entry {
+  // Each caller has to prove what the `where` would otherwise only find as it runs.
+  proved require @ticks.has(problem_id)
+  proved require if turn == :called { not @is_canceled() }
+  proved require if turn == :unprepared { not @is_waiting() }
+  claim never panics
   claim result.turns.size
     == (old self).turns.size + if (old self).turns.has(problem_id) { 0 } else { 1 }
   claim identical(result.ticks, (old self).ticks)
@@ -69,6 +78,7 @@ pub fn Entry.with_turn(take self, problem_id: Int, turn: Turn) -> Entry {
 }
 
 pub fn Entry.without_turns(take self, is_dropped: pure fn(Int, Turn) -> Bool) -> Entry {
+  claim never panics
   claim identical(result.ticks, (old self).ticks)
   claim every id: Int {
     result.turns.get(id)

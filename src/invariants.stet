@@ -3,9 +3,16 @@
 import ./rules { inside }
 import ./state { EntryKey, State }
 
-pub spec fn is_valid(db: State) -> Bool { has_one_presenter_each(db) and has_no_stray_calls(db) }
+pub spec fn is_valid(db: State) -> Bool {
+  opaque
+  has_one_presenter_each(db) and has_no_stray_calls(db)
+}
 
 pub proof fn new_state_is_valid() { claim is_valid(State {}) }
+
+pub spec fn stays_valid(before: State, after: State) -> Bool {
+  if is_valid(before) { is_valid(after) }
+}
 
 pub fn are_all_rows_valid(db: State) -> Bool {
   claim if result { is_valid(db) }

@@ -7,6 +7,7 @@ import ../share/progress { Turn }
 import ./access
 import ./entry { Entry }
 import ./fairness
+import ./invariants
 import ./rules
 import ./state { Sheet, State }
 
@@ -30,15 +31,40 @@ spec fn Lineup.differs_only_in_turns(self, earlier: Lineup) -> Bool {
     }
 }
 
-spec fn Lineup.could_present(self, problem_id: Int, student_id: Text) -> Bool {
+pub spec fn Lineup.could_present(self, problem_id: Int, student_id: Text) -> Bool {
   @problem_ids.has(problem_id)
     and @enrolled.has(student_id)
     and @entries.get(student_id)?.ticks.has(problem_id) == true
     and @turn(problem_id, student_id) is none
-    and every other: Int { @turn(other, student_id) is not some(:unprepared) }
+    and @has_no_turn(student_id, :unprepared)
+}
+
+pub spec fn Lineup.has_no_turn(self, student_id: Str, turn: Turn) -> Bool {
+  every problem: Int { @turn(problem, student_id) != turn }
+}
+
+pub spec fn Lineup.has_one_presenter_each(self) -> Bool {
+  every problem: Int, one: Text, other: Text {
+    if @turn(problem, one) is some(:called | :held_up)
+        and @turn(problem, other) is some(:called | :held_up) {
+      one == other
+    }
+  }
+}
+
+// Each new turn is for a problem on the sheet, each new call is of a student who is still in the
+// course, and no problem has gained a second presenter.
+pub spec fn Lineup.follows(self, earlier: Lineup) -> Bool {
+  (if earlier.has_one_presenter_each() { @has_one_presenter_each() })
+    and every problem: Int, student: Text {
+      if @turn(problem, student) is some(turn) and earlier.turn(problem, student) != turn {
+        @problem_ids.has(problem) and (turn != :called or @enrolled.has(student))
+      }
+    }
 }
 
 pub fn Lineup.load(db: State, user: User, sheet_id: Str) -> Lineup {
+  claim if succeeds and invariants.has_one_presenter_each(db) { result.has_one_presenter_each() }
   claim if succeeds {
     result.sheet_id == sheet_id and result.fits(db) and result.has_turns_of(db)
   }
@@ -133,7 +159,20 @@ fn count_other_turns(
 
 // This saves the turns alone, so nothing that's done to a lineup can change a tick.
 pub fn Lineup.save(self, edit db: State, user: User) {
+  proved require @fits(db)
+  proved require every problem: Int, student: Text {
+    if @turn(problem, student) is some(turn) and not @problem_ids.has(problem) {
+      rules.inside(db.entries.row((@sheet_id, student))).turns.get(problem) == turn
+    }
+  }
+
   claim rules.differ_only_in_turns(old db, db, user.id)
+  claim rules.differ_only_on_sheet(old db, db, @sheet_id)
+  claim if succeeds { @has_turns_of(db) }
+  claim if succeeds { rules.new_turns_are_on_sheets(old db, db) }
+  claim if succeeds and invariants.has_one_presenter_each(old db) and @has_one_presenter_each() {
+    invariants.has_one_presenter_each(db)
+  }
 
   if access.taught_sheet(db, user, @sheet_id).stage == :open {
     panic("an open sheet has no presenters")
@@ -141,6 +180,14 @@ pub fn Lineup.save(self, edit db: State, user: User) {
 
   for student_id, entry in @entries {
     invariant rules.differ_only_in_turns(old db, db, user.id)
+    invariant rules.differ_only_on_sheet(old db, db, @sheet_id)
+    invariant every id: Text {
+      if @entries.get(id) is some(done) and not _rest.has(id) {
+        rules.inside(db.entries.row((@sheet_id, id))).turns == done.turns
+      } else {
+        identical(db.entries.row((@sheet_id, id)), (old db).entries.row((@sheet_id, id)))
+      }
+    }
 
     saved = access.entry(db, user, @sheet_id, student_id)
     if saved.turns != entry.turns {
@@ -188,6 +235,8 @@ fn Lineup.is_vacant(self, problem_id: Int) -> Bool {
 
 // Calls someone for each problem that has no presenter. `seed` draws the lots that break ties.
 pub fn Lineup.fill_vacancies(edit self, seed: Str) {
+  claim @follows(old self)
+
   // All that it does is call a candidate for a problem that had no presenter, and only one.
   claim every problem: Int, student: Text {
     if @turn(problem, student) != (old self).turn(problem, student) {
@@ -285,6 +334,8 @@ spec fn Lineup.adds_calls_to(self, earlier: Lineup, vacant: [Int], presenters: [
 
 // The student takes the place of anyone who was waiting to present that problem.
 pub fn Lineup.call(edit self, problem_id: Int, student_id: Str) {
+  proved require @could_present(problem_id, student_id) and not @is_presented(problem_id)
+  claim @follows(old self)
   claim every problem: Int, student: Text {
     @turn(problem, student)
       == if problem == problem_id and student == student_id {
@@ -302,6 +353,9 @@ pub fn Lineup.call(edit self, problem_id: Int, student_id: Str) {
 
 // Someone who is found unprepared has no ticks left, so they give up their other problems too.
 pub fn Lineup.record(edit self, problem_id: Int, student_id: Str, has_held_up: Bool) {
+  proved require @problem_ids.has(problem_id) and @turn(problem_id, student_id) is some(:called)
+  claim @follows(old self)
+
   if not has_held_up { @stand_down((_, id) => id == student_id) }
   @set_turn(problem_id, student_id, if has_held_up { :held_up } else { :unprepared })
 }
@@ -309,6 +363,8 @@ pub fn Lineup.record(edit self, problem_id: Int, student_id: Str, has_held_up: B
 // Takes a verdict back. The student is called again, unless their ticks are still canceled or
 // someone else has presented the problem since.
 pub fn Lineup.undo(edit self, problem_id: Int, student_id: Str) {
+  claim @follows(old self)
+
   edit entry = @entries.get(student_id) else panic("a presenter has ticked something")
   entry = entry.without_turns((id, _) => id == problem_id)
   if @candidates(problem_id).has(student_id) and not @is_presented(problem_id) {
@@ -317,6 +373,9 @@ pub fn Lineup.undo(edit self, problem_id: Int, student_id: Str) {
 }
 
 fn Lineup.set_turn(edit self, problem_id: Int, student_id: Str, turn: Turn) {
+  proved require @entries.get(student_id)?.ticks.has(problem_id) == true
+  proved require if turn == :called { @has_no_turn(student_id, :unprepared) }
+  proved require if turn == :unprepared { @has_no_turn(student_id, :called) }
   spec is_new = (old self).turn(problem_id, student_id) is none
   claim every student: Text {
     @turns_in_course(student)
@@ -338,6 +397,7 @@ fn Lineup.set_turn(edit self, problem_id: Int, student_id: Str, turn: Turn) {
 
 // Withdraws the waiting calls that `is_withdrawn` picks by their problem's id and their student's.
 pub fn Lineup.stand_down(edit self, is_withdrawn: pure fn(Int, Str) -> Bool) {
+  claim @follows(old self)
   claim every problem: Int, student: Text {
     @turn(problem, student)
       == if (old self).turn(problem, student) is some(:called) and is_withdrawn(problem, student) {

@@ -2,11 +2,12 @@
 import server/backend { Tx, User }
 import ./access
 import ./account
+import ./invariants
 import ./lineup { Lineup }
 import ./reports { Report }
 import ./rules
 import ./standing { Standing }
-import ./state { State }
+import ./state { EntryKey, State }
 
 pub data Member { key id: Text, name: Text, email: Text, is_removed: Bool }
 pub data RosterRow { member: Member, standing: Standing, turn_count: Int }
@@ -47,17 +48,50 @@ export mutation set_removed(
   student_id: Text,
   is_removed: Bool,
 ) {
+  claim if succeeds { invariants.stays_valid(old db, db) }
+  claim if succeeds { rules.new_turns_are_on_sheets(old db, db) }
+
   var enrollment = access.enrollment(db, user, course_id, student_id)
   enrollment.is_removed = is_removed
   db.enrollments.put((course_id, student_id), enrollment)
 
-  for (sheet_id, sheet) in access.sheets(db, user, course_id) {
+  sheets = access.sheets(db, user, course_id)
+  for at, (sheet_id, sheet) in sheets {
     invariant rules.differ_only_in_turns(old db, db, user.id)
+    invariant rules.new_turns_are_on_sheets(old db, db)
+    invariant if invariants.is_valid(old db) { invariants.has_one_presenter_each(db) }
 
-    if sheet.stage != :locked { continue }
-    var lineup = Lineup.load(db, user, sheet_id)
-    if is_removed { lineup.stand_down((_, id) => id == student_id) }
-    lineup.fill_vacancies(tx.new_id())
-    lineup.save(edit db, user)
+    // A removed student can only still be waiting on a sheet that's yet to come.
+    invariant if invariants.is_valid(old db) {
+      every key: EntryKey {
+        invariants.is_in_order(db, key)
+          or any i in at..sheets.size { sheets[i].0 == key.0 and sheets[i].1.stage == :locked }
+      }
+    }
+
+    if sheet.stage == :locked { redraw(edit db, user, sheet_id, tx.new_id()) }
   }
+}
+
+// Brings a class's presenters into line with who is in the course.
+fn redraw(edit db: State, user: User, sheet_id: Str, seed: Str) {
+  proved require db.sheets.row(sheet_id)?.stage == :locked
+  claim rules.differ_only_in_turns(old db, db, user.id)
+  claim rules.differ_only_on_sheet(old db, db, sheet_id)
+  claim if succeeds { rules.new_turns_are_on_sheets(old db, db) }
+  claim if succeeds and invariants.has_one_presenter_each(old db) {
+    invariants.has_one_presenter_each(db)
+  }
+
+  claim if succeeds {
+    every key: EntryKey {
+      if key.0 == sheet_id { invariants.is_in_order(db, key) }
+    }
+  }
+
+  var lineup = Lineup.load(db, user, sheet_id)
+  enrolled = copy lineup.enrolled
+  lineup.stand_down((_, id) => not enrolled.has(id))
+  lineup.fill_vacancies(seed)
+  lineup.save(edit db, user)
 }

@@ -2,7 +2,7 @@
 // the State after it, and `user_id` is whoever made it.
 import server/private_rows { Private }
 import ./entry { Entry }
-import ./state { State }
+import ./state { EntryKey, State }
 
 pub fn only_tutor_changes_course(before: State, after: State, user_id: Str) -> Bool {
   after.courses.all_old_rows(before.courses, course => course.tutor_id == user_id)
@@ -79,6 +79,21 @@ pub spec fn differ_only_in_turns(before: State, after: State, tutor_id: Str) -> 
         and before.sheets.row(key.0) is some(sheet)
         and sheet.stage != :open
         and before.is_tutor(sheet.course_id, tutor_id)
+    }
+  }
+}
+
+pub spec fn differ_only_on_sheet(before: State, after: State, sheet_id: Str) -> Bool {
+  every key: EntryKey {
+    key.0 == sheet_id or identical(before.entries.row(key), after.entries.row(key))
+  }
+}
+
+pub spec fn new_turns_are_on_sheets(before: State, after: State) -> Bool {
+  every key: EntryKey, problem_id: Int {
+    if inside(after.entries.row(key)).turns.get(problem_id) is some(turn)
+        and inside(before.entries.row(key)).turns.get(problem_id) != turn {
+      after.sheets.row(key.0) is some(sheet) and sheet.details.has_problem(problem_id)
     }
   }
 }

@@ -154,10 +154,16 @@ pub State is saved_state.Stored {
     )
     proved require kept_turns
 
-    tx.guard_rule(
+    kept_on_sheet = tx.keeps_rule(
       "a turn is for a problem that's on the sheet",
       rules.turns_are_on_the_sheet(before, after),
     )
+    proved require kept_on_sheet
+
+    // No change needs the guards below to stop it.
+    if not tx.skips_proof {
+      proved require invariants.stays_valid(before, after)
+    }
   }
 
   // These run after every change too. A start also runs them on the rows that another build saved.
@@ -172,14 +178,11 @@ pub State is saved_state.Stored {
       invariants.no_stray_calls(before, after),
     )
 
-    // At a start, `before` is empty. The proof below needs this to know about every row then.
-    checks.guard_rule(
-      "the saved turns are valid",
-      before.entries.size() > 0 or invariants.are_all_rows_valid(after),
-    )
-
-    proved require if invariants.is_valid(before) and checks.have_passed() {
-      invariants.is_valid(after)
-    }
+    // At a start, `before` is empty. This gives the proof in `rules` the valid rows that it begins
+    // from.
+    is_first = before.entries.size() == 0
+    begins_valid = not is_first or invariants.are_all_rows_valid(after)
+    checks.guard_rule("the saved turns are valid", begins_valid)
+    proved require if is_first and begins_valid { invariants.is_valid(after) }
   }
 }
