@@ -1,15 +1,29 @@
 // What the tutor does in class.
 import calls { Seen }
 import server/backend { Tx, User }
+import ../share/progress { Turn }
 import ./access
 import ./invariants
 import ./lineup { Lineup }
 import ./rules
 import ./sheets { ShownSheet }
-import ./state { State }
+import ./state { EntryKey, State }
+import ./verdicts
 
 // One student at the board, for one problem.
 pub data Slot { sheet_id: Text, problem_id: Int, student_id: Text }
+
+spec fn Slot.key(self) -> EntryKey { (@sheet_id, @student_id) }
+
+// Other sheets are just as they were, and so are all the other verdicts and everyone else's credit.
+spec fn affects_only(slot: Slot, before: State, after: State) -> Bool {
+  identical(before.sheets, after.sheets)
+    and rules.differ_only_on_sheet(before, after, slot.sheet_id)
+    and verdicts.differ_only_at(before, after, slot.key(), slot.problem_id)
+    and every key: EntryKey {
+      if key != slot.key() { verdicts.credit(after, key) == verdicts.credit(before, key) }
+    }
+}
 
 export mutation lock(user: User, edit db: State, edit tx: Tx, seen: Seen<ShownSheet>) {
   sheet_id = seen.value.id
@@ -18,8 +32,7 @@ export mutation lock(user: User, edit db: State, edit tx: Tx, seen: Seen<ShownSh
 }
 
 fn begin(edit db: State, user: User, sheet_id: Str, seed: Str) {
-  claim if succeeds { invariants.stays_valid(old db, db) }
-  claim if succeeds { rules.new_turns_are_on_sheets(old db, db) }
+  claim if succeeds { obeys_rules(old db, db, user, sheet_id) }
 
   var sheet = access.taught_sheet(db, user, sheet_id)
   sheet.stage = :locked
@@ -32,8 +45,7 @@ fn begin(edit db: State, user: User, sheet_id: Str, seed: Str) {
 
 // Calls a student of the tutor's choosing, in place of the one who was proposed.
 export mutation call(user: User, edit db: State, slot: Slot) {
-  claim if succeeds { invariants.stays_valid(old db, db) }
-  claim if succeeds { rules.new_turns_are_on_sheets(old db, db) }
+  claim if succeeds { obeys_rules(old db, db, user, slot.sheet_id) }
 
   var lineup = lineup_in_class(db, user, slot.sheet_id)
   check_on_sheet(lineup, slot.problem_id)
@@ -51,8 +63,15 @@ export mutation call(user: User, edit db: State, slot: Slot) {
 
 // The slot names the student, so a screen that's out of date can't judge the wrong one.
 export mutation record(user: User, edit db: State, edit tx: Tx, slot: Slot, has_held_up: Bool) {
-  claim if succeeds { invariants.stays_valid(old db, db) }
-  claim if succeeds { rules.new_turns_are_on_sheets(old db, db) }
+  spec verdict = if has_held_up { Turn.held_up } else { Turn.unprepared }
+  claim if succeeds { verdicts.saved(db, slot.key(), slot.problem_id) == verdict }
+  claim if succeeds {
+    verdicts.credit(db, slot.key())
+      == if has_held_up { verdicts.credit(old db, slot.key()) } else { 0 }
+  }
+
+  claim if succeeds { affects_only(slot, old db, db) }
+  claim if succeeds { obeys_rules(old db, db, user, slot.sheet_id) }
 
   var lineup = lineup_in_class(db, user, slot.sheet_id)
   check_on_sheet(lineup, slot.problem_id)
@@ -63,27 +82,54 @@ export mutation record(user: User, edit db: State, edit tx: Tx, slot: Slot, has_
   lineup.record(slot.problem_id, slot.student_id, has_held_up)
   lineup.fill_vacancies(tx.new_id())
   lineup.save(edit db, user)
+  proof verdicts.other_credit_stays(old db, db, slot.key(), slot.problem_id)
 }
 
 export mutation undo(user: User, edit db: State, edit tx: Tx, slot: Slot) {
-  claim if succeeds { rules.differ_only_in_turns(old db, db, user.id) }
-  claim if succeeds { invariants.stays_valid(old db, db) }
-  claim if succeeds { rules.new_turns_are_on_sheets(old db, db) }
+  claim if succeeds { verdicts.saved(db, slot.key(), slot.problem_id) is none }
+  claim if succeeds { affects_only(slot, old db, db) }
+  claim if succeeds { obeys_rules(old db, db, user, slot.sheet_id) }
 
-  var lineup = lineup_in_class(db, user, slot.sheet_id)
-  if lineup.turn(slot.problem_id, slot.student_id) is not some(:held_up | :unprepared) {
+  _ = access.sheet_in_class(db, user, slot.sheet_id)
+  take_back_verdict(edit db, user, slot)
+  call_back(edit db, user, slot, tx.new_id())
+  proof verdicts.other_credit_stays(old db, db, slot.key(), slot.problem_id)
+}
+
+fn take_back_verdict(edit db: State, user: User, slot: Slot) {
+  proved require db.sheets.row(slot.sheet_id) is some(sheet)
+    and sheet.stage == :locked
+    and db.is_tutor(sheet.course_id, user.id)
+  claim if succeeds { verdicts.saved(db, slot.key(), slot.problem_id) is none }
+  claim if succeeds {
+    verdicts.differ_only_at(old db, db, slot.key(), slot.problem_id)
+  }
+
+  claim if succeeds { obeys_rules(old db, db, user, slot.sheet_id) }
+
+  entry = access.entry(db, user, slot.sheet_id, slot.student_id)
+  if entry.turns.get(slot.problem_id) is not some(:held_up | :unprepared) {
     fail calls.invalid("That has already been undone.")
   }
 
-  lineup.undo(slot.problem_id, slot.student_id)
-  lineup.fill_vacancies(tx.new_id())
+  undone = entry.without_turns((id, _) => id == slot.problem_id)
+  db.overwrite_entry(slot.sheet_id, slot.student_id, undone)
+  proof invariants.removing_turns_is_safe(old db, db)
+}
+
+fn call_back(edit db: State, user: User, slot: Slot, seed: Str) {
+  claim if succeeds { verdicts.are_unchanged(old db, db) }
+  claim if succeeds { obeys_rules(old db, db, user, slot.sheet_id) }
+
+  var lineup = lineup_in_class(db, user, slot.sheet_id)
+  lineup.call_back(slot.problem_id, slot.student_id)
+  lineup.fill_vacancies(seed)
   lineup.save(edit db, user)
 }
 
 // Those who weren't reached keep their credit, and it doesn't count as a turn.
 export mutation finish(user: User, edit db: State, sheet_id: Text) {
-  claim if succeeds { invariants.stays_valid(old db, db) }
-  claim if succeeds { rules.new_turns_are_on_sheets(old db, db) }
+  claim if succeeds { obeys_rules(old db, db, user, sheet_id) }
 
   var sheet = access.sheet_in_class(db, user, sheet_id)
   sheet.stage = :finished
@@ -111,4 +157,12 @@ fn check_on_sheet(lineup: Lineup, problem_id: Int) {
   if not lineup.problem_ids.has(problem_id) {
     fail calls.invalid("That problem isn't on the sheet.")
   }
+}
+
+// What the proofs in `State.rules` need to know about a change to one sheet's presenters.
+spec fn obeys_rules(before: State, after: State, user: User, sheet_id: Str) -> Bool {
+  rules.differ_only_on_sheet(before, after, sheet_id)
+    and rules.differ_only_in_turns(before, after, user.id)
+    and rules.new_turns_are_on_sheets(before, after)
+    and invariants.stays_valid(before, after)
 }

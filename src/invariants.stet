@@ -14,6 +14,16 @@ pub spec fn stays_valid(before: State, after: State) -> Bool {
   if is_valid(before) { is_valid(after) }
 }
 
+pub proof fn removing_turns_is_safe(before: State, after: State) {
+  require identical(before.sheets, after.sheets), identical(before.enrollments, after.enrollments)
+  require every key: EntryKey, problem_id: Int {
+    if inside(after.entries.row(key)).turns.get(problem_id) is some(turn) {
+      inside(before.entries.row(key)).turns.get(problem_id) == turn
+    }
+  }
+  claim stays_valid(before, after) and rules.new_turns_are_on_sheets(before, after)
+}
+
 pub fn are_all_rows_valid(db: State) -> Bool {
   claim if result { is_valid(db) }
 

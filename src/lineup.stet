@@ -10,6 +10,7 @@ import ./fairness
 import ./invariants
 import ./rules
 import ./state { Sheet, State }
+import ./verdicts
 
 pub type Lineup {
   sheet_id: Text,
@@ -166,6 +167,9 @@ pub fn Lineup.save(self, edit db: State, user: User) {
     }
   }
 
+  proved require every problem: Int, student: Text {
+    if verdicts.saved(db, (@sheet_id, student), problem) is some(verdict) { @turn(problem, student) == verdict }
+  }
   claim rules.differ_only_in_turns(old db, db, user.id)
   claim rules.differ_only_on_sheet(old db, db, @sheet_id)
   claim if succeeds { @has_turns_of(db) }
@@ -219,6 +223,10 @@ pub fn Lineup.candidates(self, problem_id: Int) -> List<Text> {
 
 pub fn Lineup.turn(self, problem_id: Int, student_id: Str) -> Turn? {
   @entries.get(student_id)?.turns.get(problem_id)
+}
+
+pub spec fn Lineup.verdict(self, problem_id: Int, student_id: Str) -> Turn? {
+  verdicts.verdict_of(@turn(problem_id, student_id))
 }
 
 pub fn Lineup.is_presented(self, problem_id: Int) -> Bool {
@@ -355,18 +363,21 @@ pub fn Lineup.call(edit self, problem_id: Int, student_id: Str) {
 pub fn Lineup.record(edit self, problem_id: Int, student_id: Str, has_held_up: Bool) {
   proved require @problem_ids.has(problem_id) and @turn(problem_id, student_id) is some(:called)
   claim @follows(old self)
+  claim @turn(problem_id, student_id) == if has_held_up { Turn.held_up } else { Turn.unprepared }
+  claim every problem: Int, student: Text {
+    (problem == problem_id and student == student_id) or @verdict(problem, student) == (old self).verdict(problem, student)
+  }
 
   if not has_held_up { @stand_down((_, id) => id == student_id) }
   @set_turn(problem_id, student_id, if has_held_up { :held_up } else { :unprepared })
 }
 
-// Takes a verdict back. The student is called again, unless their ticks are still canceled or
+// Calls a student again after their verdict was undone, unless their ticks are still canceled or
 // someone else has presented the problem since.
-pub fn Lineup.undo(edit self, problem_id: Int, student_id: Str) {
+pub fn Lineup.call_back(edit self, problem_id: Int, student_id: Str) {
   claim @follows(old self)
+  claim every problem: Int, student: Text { @verdict(problem, student) == (old self).verdict(problem, student) }
 
-  edit entry = @entries.get(student_id) else panic("a presenter has ticked something")
-  entry = entry.without_turns((id, _) => id == problem_id)
   if @candidates(problem_id).has(student_id) and not @is_presented(problem_id) {
     @call(problem_id, student_id)
   }

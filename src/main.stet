@@ -13,6 +13,7 @@ import server/http
 import server/private_rows
 import server/saved_state
 import ./access
+import ./class
 import ./people
 import ./routes
 import ./state { database }
@@ -23,6 +24,15 @@ claim never uses private_rows.read_as except [
   state.State.rules,
   state.State.invariants,
 ]
+
+// Only an undo takes a verdict away, since `put_entry` has each of its callers prove that they
+// don't.
+claim never uses private_rows.Private.new except [
+  state.State.put_entry,
+  state.State.overwrite_entry,
+]
+
+claim never uses state.State.overwrite_entry except [class.undo]
 
 fn main() {
   system.private_file_modes()  // so that this machine's other users can't read what it saves

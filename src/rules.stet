@@ -76,7 +76,7 @@ pub spec fn differ_only_in_turns(before: State, after: State, tutor_id: Str) -> 
   every key: (Text, Text) {
     if not identical(before.entries.row(key), after.entries.row(key)) {
       inside(before.entries.row(key)).ticks == inside(after.entries.row(key)).ticks
-        and before.sheets.row(key.0) is some(sheet)
+        and after.sheets.row(key.0) is some(sheet)
         and sheet.stage != :open
         and before.is_tutor(sheet.course_id, tutor_id)
     }

@@ -11,6 +11,7 @@ import ./entry { Entry }
 import ./invariants
 import ./roles { Role }
 import ./rules
+import ./verdicts
 
 // A form shows the message that follows each `where`.
 pub type UserName = Text
@@ -80,6 +81,18 @@ pub fn State.is_tutor_for_sheet(self, sheet_id: Str, user_id: Str) -> Bool {
 }
 
 pub fn State.put_entry(edit self, sheet_id: Str, student_id: Str, take entry: Entry) {
+  // It can't remove or replace a verdict.
+  proved require every problem_id: Int {
+    if verdicts.saved(self, (sheet_id, student_id), problem_id) is some(verdict) {
+      entry.turns.get(problem_id) == verdict
+    }
+  }
+
+  @entries.put((sheet_id, student_id), Private(student_id, entry))
+}
+
+// This can, so main.stet claims that only an undo calls it.
+pub fn State.overwrite_entry(edit self, sheet_id: Str, student_id: Str, take entry: Entry) {
   @entries.put((sheet_id, student_id), Private(student_id, entry))
 }
 
@@ -180,9 +193,9 @@ pub State is saved_state.Stored {
 
     // At a start, `before` is empty. This gives the proof in `rules` the valid rows that it begins
     // from.
-    is_first = before.entries.size() == 0
-    begins_valid = not is_first or invariants.are_all_rows_valid(after)
-    checks.guard_rule("the saved turns are valid", begins_valid)
-    proved require if is_first and begins_valid { invariants.is_valid(after) }
+    checks.guard_rule(
+      "the saved turns are valid",
+      before.entries.size() > 0 or invariants.are_all_rows_valid(after),
+    )
   }
 }
