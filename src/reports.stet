@@ -5,6 +5,7 @@ import ./access
 import ./sheets { ListedSheet }
 import ./standing { Standing, Week }
 import ./state { State }
+import ./verdicts
 
 pub data SheetResult {
   sheet: ListedSheet,
@@ -41,9 +42,18 @@ export query overview(user: User, db: State, course_id: Text) -> Overview {
 }
 
 pub fn Report.new(db: State, user: User, course_id: Str, student_id: Str) -> Report {
+  // It adds up that student's own credit on each of the course's sheets.
+  claim if succeeds and access.sheets(db, user, course_id) returns listed {
+    result.standing.credited == listed.sum(((id, _)) => verdicts.credit(db, (id, student_id)))
+  }
+
   course = access.course(db, user, course_id).details
   var weeks = List<Week>(), results = List<SheetResult>()
-  for (sheet_id, sheet) in access.sheets(db, user, course_id) {
+  in_course = access.sheets(db, user, course_id)
+  for at, (sheet_id, sheet) in in_course {
+    invariant weeks.sum(week => week.credited())
+      == in_course[..at].sum(((id, _)) => verdicts.credit(db, (id, student_id)))
+
     week = Week { sheet, entry: access.entry(db, user, sheet_id, student_id) }
     results.push(SheetResult(sheet_id, week))
     weeks.push(week)
