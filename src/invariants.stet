@@ -21,6 +21,7 @@ pub proof fn removing_turns_is_safe(before: State, after: State) {
       inside(before.entries.row(key)).turns.get(problem_id) == turn
     }
   }
+
   claim stays_valid(before, after) and rules.new_turns_are_on_sheets(before, after)
 }
 

@@ -1,5 +1,7 @@
 // Who presents what on one sheet. A mutation loads this, rearranges it and saves it. It has
 // everyone's ticks, so only the tutor can load it.
+part lineup_specs
+
 import random
 import sha256
 import server/backend { User }
@@ -22,48 +24,6 @@ pub type Lineup {
   claim @problem_ids.all_distinct(id => id)
   claim every method { @differs_only_in_turns(old self) }
 
-spec fn Lineup.differs_only_in_turns(self, earlier: Lineup) -> Bool {
-  identical(@sheet_id, earlier.sheet_id)
-    and identical(@problem_ids, earlier.problem_ids)
-    and identical(@enrolled, earlier.enrolled)
-    and identical(@turns_elsewhere, earlier.turns_elsewhere)
-    and every id: Text {
-      identical(@entries.get(id)?.ticks, earlier.entries.get(id)?.ticks)
-    }
-}
-
-pub spec fn Lineup.could_present(self, problem_id: Int, student_id: Text) -> Bool {
-  @problem_ids.has(problem_id)
-    and @enrolled.has(student_id)
-    and @entries.get(student_id)?.ticks.has(problem_id) == true
-    and @turn(problem_id, student_id) is none
-    and @has_no_turn(student_id, :unprepared)
-}
-
-pub spec fn Lineup.has_no_turn(self, student_id: Str, turn: Turn) -> Bool {
-  every problem: Int { @turn(problem, student_id) != turn }
-}
-
-pub spec fn Lineup.has_one_presenter_each(self) -> Bool {
-  every problem: Int, one: Text, other: Text {
-    if @turn(problem, one) is some(:called | :held_up)
-        and @turn(problem, other) is some(:called | :held_up) {
-      one == other
-    }
-  }
-}
-
-// Each new turn is for a problem on the sheet, each new call is of a student who is still in the
-// course, and no problem has gained a second presenter.
-pub spec fn Lineup.follows(self, earlier: Lineup) -> Bool {
-  (if earlier.has_one_presenter_each() { @has_one_presenter_each() })
-    and every problem: Int, student: Text {
-      if @turn(problem, student) is some(turn) and earlier.turn(problem, student) != turn {
-        @problem_ids.has(problem) and (turn != :called or @enrolled.has(student))
-      }
-    }
-}
-
 pub fn Lineup.load(db: State, user: User, sheet_id: Str) -> Lineup {
   claim if succeeds and invariants.has_one_presenter_each(db) { result.has_one_presenter_each() }
   claim if succeeds {
@@ -81,44 +41,14 @@ pub fn Lineup.load(db: State, user: User, sheet_id: Str) -> Lineup {
   }
 
   sheet = access.taught_sheet(db, user, sheet_id)
+  in_course = access.sheets(db, user, sheet.course_id)
   Lineup {
     sheet_id,
     problem_ids: sheet.details.problems.map(problem => problem.id),
     entries: access.entries(db, user, sheet_id),
     enrolled: access.student_ids(db, user, sheet.course_id),
-    turns_elsewhere: count_other_turns(
-      db,
-      user,
-      access.sheets(db, user, sheet.course_id),
-      sheet_id,
-    ),
+    turns_elsewhere: count_other_turns(db, user, in_course, sheet_id),
   }
-}
-
-// It has the saved sheet's problems, students and ticks.
-pub spec fn Lineup.fits(self, db: State) -> Bool {
-  db.sheets.row(@sheet_id) is some(sheet)
-    and (every id: Int { @problem_ids.has(id) == sheet.details.has_problem(id) })
-    and (every id: Text { @enrolled.has(id) == db.is_student(sheet.course_id, id) })
-    and every id: Text {
-      if @entries.get(id) is some(entry) {
-        identical(entry.ticks, rules.inside(db.entries.row((@sheet_id, id))).ticks)
-      } else {
-        db.entries.row((@sheet_id, id)) is none
-      }
-    }
-}
-
-pub spec fn Lineup.has_turns_of(self, db: State) -> Bool {
-  every problem: Int, student: Text {
-    @turn(problem, student) == rules.inside(db.entries.row((@sheet_id, student))).turns.get(problem)
-  }
-}
-
-spec fn other_turns(db: State, sheets: [(Text, Sheet)], sheet_id: Str, student_id: Text) -> Int {
-  sheets.sum(((id, _)) => {
-    if id == sheet_id { 0 } else { rules.inside(db.entries.row((id, student_id))).turns.size }
-  })
 }
 
 // A turn that a student is still waiting for counts, so that locking two sheets in a row doesn't
@@ -168,8 +98,11 @@ pub fn Lineup.save(self, edit db: State, user: User) {
   }
 
   proved require every problem: Int, student: Text {
-    if verdicts.saved(db, (@sheet_id, student), problem) is some(verdict) { @turn(problem, student) == verdict }
+    if verdicts.saved(db, (@sheet_id, student), problem) is some(verdict) {
+      @turn(problem, student) == verdict
+    }
   }
+
   claim rules.differ_only_in_turns(old db, db, user.id)
   claim rules.differ_only_on_sheet(old db, db, @sheet_id)
   claim if succeeds { @has_turns_of(db) }
@@ -200,11 +133,6 @@ pub fn Lineup.save(self, edit db: State, user: User) {
   }
 }
 
-spec fn Lineup.turns_in_course(self, student_id: Str) -> Int {
-  here = if @entries.get(student_id) is some(entry) { entry.turns.size } else { 0 }
-  here + (@turns_elsewhere.get(student_id) else 0)
-}
-
 // How many turns the student has had in the whole course.
 pub fn Lineup.turn_count(self, student_id: Str) -> Size {
   claim result == @turns_in_course(student_id)
@@ -223,10 +151,6 @@ pub fn Lineup.candidates(self, problem_id: Int) -> List<Text> {
 
 pub fn Lineup.turn(self, problem_id: Int, student_id: Str) -> Turn? {
   @entries.get(student_id)?.turns.get(problem_id)
-}
-
-pub spec fn Lineup.verdict(self, problem_id: Int, student_id: Str) -> Turn? {
-  verdicts.verdict_of(@turn(problem_id, student_id))
 }
 
 pub fn Lineup.is_presented(self, problem_id: Int) -> Bool {
@@ -325,21 +249,6 @@ fn Lineup.call_each(edit self, vacant: [Int], presenters: [Text?]) {
   }
 }
 
-spec fn Lineup.adds_calls_to(self, earlier: Lineup, vacant: [Int], presenters: [Text?]) -> Bool {
-  presenters.size <= vacant.size
-    and (every i in 0..presenters.size {
-      if presenters[i] is some(student) { @turn(vacant[i], student) is some(:called) }
-    })
-    and (every problem: Int, student: Text {
-      @turn(problem, student) == earlier.turn(problem, student)
-        or any i in 0..presenters.size { vacant[i] == problem and presenters[i] == student }
-    })
-    and every student: Text {
-      @turns_in_course(student)
-        == earlier.turns_in_course(student) + presenters.count(presenter => presenter == student)
-    }
-}
-
 // The student takes the place of anyone who was waiting to present that problem.
 pub fn Lineup.call(edit self, problem_id: Int, student_id: Str) {
   proved require @could_present(problem_id, student_id) and not @is_presented(problem_id)
@@ -365,7 +274,8 @@ pub fn Lineup.record(edit self, problem_id: Int, student_id: Str, has_held_up: B
   claim @follows(old self)
   claim @turn(problem_id, student_id) == if has_held_up { Turn.held_up } else { Turn.unprepared }
   claim every problem: Int, student: Text {
-    (problem == problem_id and student == student_id) or @verdict(problem, student) == (old self).verdict(problem, student)
+    (problem == problem_id and student == student_id)
+      or @verdict(problem, student) == (old self).verdict(problem, student)
   }
 
   if not has_held_up { @stand_down((_, id) => id == student_id) }
@@ -376,7 +286,9 @@ pub fn Lineup.record(edit self, problem_id: Int, student_id: Str, has_held_up: B
 // someone else has presented the problem since.
 pub fn Lineup.call_back(edit self, problem_id: Int, student_id: Str) {
   claim @follows(old self)
-  claim every problem: Int, student: Text { @verdict(problem, student) == (old self).verdict(problem, student) }
+  claim every problem: Int, student: Text {
+    @verdict(problem, student) == (old self).verdict(problem, student)
+  }
 
   if @candidates(problem_id).has(student_id) and not @is_presented(problem_id) {
     @call(problem_id, student_id)

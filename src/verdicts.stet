@@ -5,7 +5,9 @@ import ./standing { Week }
 import ./state { EntryKey, State }
 
 // A turn that's still to come has no verdict.
-pub spec fn verdict_of(turn: Turn?) -> Turn? { if turn is some(:called) { none } else { turn } }
+pub spec fn verdict_of(turn: Turn?) -> Turn? {
+  if turn is some(:called) { none } else { turn }
+}
 
 pub spec fn saved(db: State, key: EntryKey, problem_id: Int) -> Turn? {
   verdict_of(inside(db.entries.row(key)).turns.get(problem_id))
@@ -15,9 +17,15 @@ pub spec fn are_unchanged(before: State, after: State) -> Bool {
   every key: EntryKey, problem: Int { saved(after, key, problem) == saved(before, key, problem) }
 }
 
-pub spec fn differ_only_at(before: State, after: State, changed: EntryKey, problem_id: Int) -> Bool {
+pub spec fn differ_only_at(
+  before: State,
+  after: State,
+  changed: EntryKey,
+  problem_id: Int,
+) -> Bool {
   every key: EntryKey, problem: Int {
-    (key == changed and problem == problem_id) or saved(after, key, problem) == saved(before, key, problem)
+    (key == changed and problem == problem_id)
+      or saved(after, key, problem) == saved(before, key, problem)
   }
 }
 
@@ -29,9 +37,14 @@ pub spec fn credit(db: State, key: EntryKey) -> Int {
 
 pub proof fn other_credit_stays(before: State, after: State, changed: EntryKey, problem_id: Int) {
   require identical(before.sheets, after.sheets)
-  require every key: EntryKey { inside(before.entries.row(key)).ticks == inside(after.entries.row(key)).ticks }
+  require every key: EntryKey {
+    inside(before.entries.row(key)).ticks == inside(after.entries.row(key)).ticks
+  }
+
   require differ_only_at(before, after, changed, problem_id)
-  claim every key: EntryKey { if key != changed { credit(after, key) == credit(before, key) } } by {
+  claim every key: EntryKey {
+    if key != changed { credit(after, key) == credit(before, key) }
+  } by {
     same_credit(before, after, key)
   }
 }
