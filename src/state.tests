@@ -151,3 +151,30 @@ test "nobody is left waiting in a finished class" {
     db.sheets.put("locked", finished)
   })
 }
+
+// Returns whether a server would start on the sample, if another build had made this edit to it.
+fn would_start(make_edit: fn(edit State)) -> Bool {
+  var db = sample_state()
+  db.put_entry("locked", "ann", called_entry())
+  make_edit(edit db)
+  invariants.are_all_rows_valid(db)
+}
+
+test "a server doesn't start on turns that break an invariant" {
+  expect would_start(_ => {})
+  expect not would_start(db => db.put_entry("locked", "bo", called_entry()))
+  expect not would_start(db => db.put_entry("open", "ann", called_entry()))
+  expect not would_start(db => enroll(edit db, "ann", is_removed: true))
+}
+
+test "a turn that an earlier release saved for a removed problem blocks nothing" {
+  stale = Entry { ticks: [2, 4] }.with_turn(4, each(:called, :held_up))
+  expect would_start(db => db.put_entry("locked", "bo", stale))
+
+  var before = sample_state()
+  before.put_entry("locked", "bo", stale)
+  var after = copy before, tx = saved_state.fake_tx("tess", Moment.epoch())
+  after.put_entry("locked", "bo", stale.with_turn(2, :called))
+  saved_state.run_rules(before, after, edit tx)
+  expect tx.broken_rule is none
+}
