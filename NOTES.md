@@ -8,6 +8,7 @@ The brief is silent on these. Each says what the app does for now.
 - **Does being found unprepared count as having presented?** Yes. It was a turn at the board.
 - **May students see who else is presenting?** No, since that would show them someone else's tick. They do see their own turns, from which they might guess that few others ticked that problem.
 - **What if a presenter is absent?** The tutor decides, and either calls someone else at no cost to them, or records them as unprepared.
+- **Did anyone get a turn for a problem that had been taken off the sheet?** An earlier release accepted that call, though no screen offered it. Such a turn is left as it was saved, and still counts. If it's waiting, it can't be judged, and finishing the class clears it. If it has a verdict, only a direct call of `class/undo` removes that.
 
 ## Rules that always hold
 
@@ -36,6 +37,8 @@ The brief is silent on these. Each says what the app does for now.
 ### Credit
 - Each tick on a locked sheet earns one problem's credit, whether or not the student was called.
 - Being found unprepared cancels that student's ticks for that sheet alone.
+- A verdict or its undoing changes no other sheet, and nobody else's credit.
+- Only an undo takes a verdict away.
 - A student who earns as many more as they're told they need has reached the pass mark, and one fewer wouldn't do.
 
 ## Other rules
@@ -54,5 +57,5 @@ The brief is silent on these. Each says what the app does for now.
 - Credit counts from the moment of locking, so it can still be lost during that class.
 - A student's share is out of the problems on locked sheets, including any from before they joined, and is rounded down.
 - The pass mark is a share of the planned problems, or of all that have been set if that's more, and is rounded up. If the term ends with fewer than were planned, the tutor has to lower the plan.
-- A student is "on track" while their share is at least the pass mark, "behind" below it, and "out of reach" once all the remaining problems wouldn't be enough.
+- A student has passed once they have the required number of problems. Until then they're "on track" while their share is at least the pass mark, "behind" below it, and "out of reach" once all the remaining problems wouldn't be enough.
 - A removed student can't see the course or rejoin with its code, isn't called, and is left out of the counts and the spreadsheet. The tutor can let them back in, with their ticks.
