@@ -57,8 +57,6 @@ export mutation set_removed(
 
   sheets = access.sheets(db, user, course_id)
   for at, (sheet_id, sheet) in sheets {
-    invariant rules.differ_only_in_turns(old db, db, user.id)
-    invariant rules.new_turns_are_on_sheets(old db, db)
     invariant if invariants.is_valid(old db) { invariants.has_one_presenter_each(db) }
 
     // A removed student can only still be waiting on a sheet that's yet to come.

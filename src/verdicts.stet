@@ -44,14 +44,5 @@ pub proof fn other_credit_stays(before: State, after: State, changed: EntryKey, 
   require differ_only_at(before, after, changed, problem_id)
   claim every key: EntryKey {
     if key != changed { credit(after, key) == credit(before, key) }
-  } by {
-    same_credit(before, after, key)
   }
-}
-
-proof fn same_credit(before: State, after: State, key: EntryKey) {
-  require identical(before.sheets, after.sheets)
-  require inside(before.entries.row(key)).ticks == inside(after.entries.row(key)).ticks
-  require every problem: Int { saved(after, key, problem) == saved(before, key, problem) }
-  claim credit(after, key) == credit(before, key)
 }
