@@ -25,6 +25,15 @@ test "someone only gets a second problem if they're still behind" {
   expect propose([both, both], after(bo: 2)) == ["ann", "ann"]
 }
 
+test "nobody gets a second turn while a reshuffle would give someone else their first" {
+  expect propose([["bo", "cy"], ["ann", "bo"], ["ann"]], after()) == ["cy", "bo", "ann"]
+  expect propose([["ann", "bo"], ["ann", "cy"]], after(cy: 1)) == ["bo", "ann"]
+}
+
+test "a tie goes to whoever is getting fewer, even if the other's problem comes later" {
+  expect propose([["ann", "bo"], ["ann"]], after(bo: 1)) == ["bo", "ann"]
+}
+
 test "students who tick everything are never more than a turn apart" (sheet_sizes: List<u8>) {
   everyone: List<Text> = ["ann", "bo", "cy"]
   var turns = after()
