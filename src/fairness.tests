@@ -1,3 +1,5 @@
+import random
+
 fn after(ann: Size = 0, bo: Size = 0, cy: Size = 0) -> Map<Text, Size> {
   var turns = Map<Text, Size>()
   turns["ann"] = ann
@@ -56,4 +58,48 @@ test "it finishes, whoever ticked what" (ticks: List<(Bool, Bool, Bool)>, ann: u
   })
 
   expect propose(candidates, after(ann: ann % 4, bo: bo % 4)).size == ticks.size
+}
+
+// ## Against every other way to give out the problems
+
+fn every_lineup(candidates: [List<Text>]) -> List<List<Text?>> {
+  var lineups: List<List<Text?>> = [[]]
+  for students in candidates {
+    choices: List<Text?> = if students.is_empty() {
+      [none]
+    } else {
+      students.map(it => some(copy it))
+    }
+
+    lineups = lineups.flat_map(lineup => choices.map(choice => lineup + [copy choice]))
+  }
+
+  lineups
+}
+
+// Everyone's turns in the term, and then in this draw, each from the most down. Less is fairer.
+fn burdens(presenters: [Text?], earlier: Map<Text, Size>) -> (List<Int>, List<Int>) {
+  var in_term = List<Int>(), in_draw = List<Int>()
+  for student, turns in earlier {
+    drawn = presenters.count(presenter => presenter == student)
+    in_term.push(turns + drawn)
+    in_draw.push(drawn)
+  }
+
+  (in_term.sorted().reversed(), in_draw.sorted().reversed())
+}
+
+test "no other lineup would share out the turns more evenly" (seed: u64) {
+  var dice = random.new(seed), earlier = Map<Text, Size>()
+  for _ in 0..10 {
+    for student in ["ann", "bo", "cy", "di", "ed"] { earlier[student] = dice.below(3) }
+    candidates = List.filled_by(dice.below(7), _ => {
+      var students = earlier.keys().filter(_ => dice.below(5) < 2)
+      dice.shuffle(edit students)
+      students
+    })
+
+    fairest = every_lineup(candidates).map(lineup => burdens(lineup, earlier)).min()
+    expect burdens(propose(candidates, earlier), earlier) == fairest
+  }
 }
