@@ -30,7 +30,7 @@ The brief is silent on these. Each says what the app does for now.
 - A turn is for a problem that's on the sheet.
 - Nobody is called to the board before the sheet is locked.
 - A problem has one presenter at a time.
-- The app never proposes someone while another student who could present that problem has had fewer turns.
+- The app never proposes someone while another student who could present that problem has fewer turns, counting the draw's other problems.
 - Nobody whose ticks are canceled is called to the board on that sheet.
 - A removed student is never called, and nobody is left waiting in a finished class.
 
@@ -48,7 +48,7 @@ The brief is silent on these. Each says what the app does for now.
 - A sheet stays open until the tutor locks it, even after its date.
 - While a sheet is open, a reworded or renumbered problem keeps its ticks, and a removed one's stop counting. Deleting the sheet deletes its ticks.
 - TeX between dollar signs is typeset. A formula with a command that the app doesn't know is shown as it was typed.
-- Turns are counted within one course, and include those that a student is still waiting for. Someone who is far behind may get several problems in one class. A tie goes to whoever is getting fewer in the same draw, and is then settled by lot.
+- Turns are counted within one course, and include those that a student is still waiting for. A draw gives out its problems together, so as to leave the turns as even as the ticks allow. Someone who is far behind may get several problems in one class. A tie goes to whoever is getting fewer in the same draw, and is then settled by lot.
 - Each sheet has its own draw, which a later one doesn't revisit. If removing a student leaves gaps on several sheets, they're filled in the order of their classes.
 - The tutor can replace a proposed presenter with anyone else whose tick stands.
 - When someone is found unprepared, the app proposes others for that problem and any more that they were waiting for. They lose even a problem that held up earlier on that sheet.
