@@ -81,8 +81,19 @@ def check_calls(tutor, sheet):
     course = {"course_id": sheet["course_id"]}
     student_id = tutor.send("roster/list", **course)[0]["member"]["id"]
     member = {**course, "student_id": student_id}
+    slot = {"sheet_id": sheet["id"], "problem_id": 1, "student_id": student_id}
     calls = [
         ("sheets/list", course),
+        ("sheets/page", {"sheet_id": sheet["id"]}),
+        ("courses/mine", {}),
+        ("reports/overview", course),
+        ("roster/list", course),
+        ("roster/student", member),
+        ("gradebook/as_csv", course),
+        ("class/record", {"slot": slot, "has_held_up": False}),
+        ("class/undo", {"slot": slot}),
+        ("class/finish", {"sheet_id": sheet["id"]}),
+        ("class/resume", {"sheet_id": sheet["id"]}),
         ("roster/set_removed", {**member, "is_removed": True}),
         ("roster/set_removed", {**member, "is_removed": False}),
     ]
