@@ -7,7 +7,7 @@ import ./invariants
 import ./lineup { Lineup }
 import ./rules
 import ./sheets { ShownSheet }
-import ./state { EntryKey, State }
+import ./state { EntryKey, Sheet, State }
 import ./verdicts
 
 // One student at the board, for one problem.
@@ -130,6 +130,13 @@ fn call_back(edit db: State, user: User, slot: Slot, seed: Str) {
 // Those who weren't reached keep their credit, and it doesn't count as a turn.
 export mutation finish(user: User, edit db: State, sheet_id: Text) {
   claim if succeeds { obeys_rules(old db, db, user, sheet_id) }
+  claim if succeeds {
+    (old db).sheets.row(sheet_id) is some(earlier)
+      and identical(db.sheets.row(sheet_id), some(Sheet { ..earlier, stage: :finished }))
+      and every id: Text {
+        id == sheet_id or identical(db.sheets.row(id), (old db).sheets.row(id))
+      }
+  }
 
   var sheet = access.sheet_in_class(db, user, sheet_id)
   sheet.stage = :finished

@@ -11,7 +11,8 @@ import ./entry { Entry }
 import ./fairness
 import ./invariants
 import ./rules
-import ./state { Sheet, State }
+import ./state { State }
+import ./tally { Tally }
 import ./verdicts
 
 pub type Lineup {
@@ -19,7 +20,7 @@ pub type Lineup {
   pub readonly problem_ids: List<Int>,
   pub readonly entries: Map<Text, Entry>,  // by student id
   pub readonly enrolled: List<Text>,       // the ids of the students who are still in the course
-  turns_elsewhere: Map<Text, Size>,        // on the course's other sheets, by student id
+  turns_elsewhere: Tally,                  // on the course's other sheets
 }
   claim @problem_ids.all_distinct(id => id)
   claim every method { @differs_only_in_turns(old self) }
@@ -30,58 +31,52 @@ pub fn Lineup.load(db: State, user: User, sheet_id: Str) -> Lineup {
     result.sheet_id == sheet_id and result.fits(db) and result.has_turns_of(db)
   }
 
-  // The turns that it counts for a student are theirs on each of the course's other sheets.
+  // The turns that it counts for a student are theirs on each of the course's sheets.
   claim if succeeds {
     db.sheets.row(sheet_id) is some(its_sheet)
       and if access.sheets(db, user, its_sheet.course_id) returns sheets {
-        every id: Text {
-          (result.turns_elsewhere.get(id) else 0) == other_turns(db, sheets, sheet_id, id)
-        }
+        every id: Text { result.turns_in_course(id) == tally.total(db, sheets, id) }
       }
   }
 
+  in_course = access.sheets(db, user, access.taught_sheet(db, user, sheet_id).course_id)
+  Lineup.load_with(db, user, sheet_id, Tally(db, user, in_course))
+}
+
+// This reads just the one sheet. Code that goes through many passes each lineup's tally to the
+// next, since counting the whole course for each would hold up every other change on the server.
+pub fn Lineup.load_with(db: State, user: User, sheet_id: Str, in_course: Tally) -> Lineup {
+  claim if succeeds and invariants.has_one_presenter_each(db) { result.has_one_presenter_each() }
+  claim if succeeds {
+    result.sheet_id == sheet_id and result.fits(db) and result.has_turns_of(db)
+  }
+
+  claim if succeeds {
+    every id: Text { result.turns_in_course(id) == in_course.of(id) }
+  }
+
+  claim if succeeds { result.has_counts_of(db) }
+
   sheet = access.taught_sheet(db, user, sheet_id)
-  in_course = access.sheets(db, user, sheet.course_id)
+  entries = access.entries(db, user, sheet_id)
+  var turns_elsewhere = in_course
+  turns_elsewhere.add(entries, sign: -1)
   Lineup {
     sheet_id,
     problem_ids: sheet.details.problems.map(problem => problem.id),
-    entries: access.entries(db, user, sheet_id),
+    entries,
     enrolled: access.student_ids(db, user, sheet.course_id),
-    turns_elsewhere: count_other_turns(db, user, in_course, sheet_id),
+    turns_elsewhere,
   }
 }
 
-// A turn that a student is still waiting for counts, so that locking two sheets in a row doesn't
-// call the same people twice.
-fn count_other_turns(
-  db: State,
-  user: User,
-  sheets: [(Text, Sheet)],
-  sheet_id: Str,
-) -> Map<Text, Size> {
-  claim if succeeds {
-    every id: Text {
-      (result.get(id) else 0) == other_turns(db, sheets, sheet_id, id)
-    }
-  }
+// Everyone's turns in the whole course.
+pub fn Lineup.tally(self) -> Tally {
+  claim every id: Text { result.of(id) == @turns_in_course(id) }
 
-  var counts = Map<Text, Size>()
-  for (other_id, _) in sheets {
-    if other_id == sheet_id { continue }
-    entries = access.entries(db, user, other_id)
-    spec earlier = counts
-    for student_id, entry in entries {
-      invariant every id: Text {
-        (counts.get(id) else 0)
-          == (earlier.get(id) else 0)
-            + if _rest.has(id) { 0 } else { entries.get(id)?.turns.size else 0 }
-      }
-
-      counts.get_or_insert(student_id, 0) += entry.turns.size
-    }
-  }
-
-  counts
+  var in_course = @turns_elsewhere
+  in_course.add(@entries)
+  in_course
 }
 
 // This saves the turns alone, so nothing that's done to a lineup can change a tick.
@@ -102,6 +97,7 @@ pub fn Lineup.save(self, edit db: State, user: User) {
   claim rules.differ_only_in_turns(old db, db, user.id)
   claim rules.differ_only_on_sheet(old db, db, @sheet_id)
   claim if succeeds { @has_turns_of(db) }
+  claim if succeeds { @has_counts_of(db) }
   claim if succeeds { rules.new_turns_are_on_sheets(old db, db) }
   claim if succeeds and invariants.has_one_presenter_each(old db) and @has_one_presenter_each() {
     invariants.has_one_presenter_each(db)
@@ -133,7 +129,7 @@ pub fn Lineup.save(self, edit db: State, user: User) {
 pub fn Lineup.turn_count(self, student_id: Str) -> Size {
   claim result == @turns_in_course(student_id)
 
-  (@turns_elsewhere.get(student_id) else 0) + (@entries.get(student_id)?.turns.size else 0)
+  @turns_elsewhere.of(student_id) + (@entries.get(student_id)?.turns.size else 0)
 }
 
 // The ids of the students who could be called for a problem.

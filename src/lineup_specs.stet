@@ -63,15 +63,15 @@ pub spec fn Lineup.has_turns_of(self, db: State) -> Bool {
   }
 }
 
-spec fn other_turns(db: State, sheets: [(Text, Sheet)], sheet_id: Str, student_id: Text) -> Int {
-  sheets.sum(((id, _)) => {
-    if id == sheet_id { 0 } else { rules.inside(db.entries.row((id, student_id))).turns.size }
-  })
+spec fn Lineup.has_counts_of(self, db: State) -> Bool {
+  every id: Text {
+    @turns_in_course(id) == @turns_elsewhere.of(id) + tally.saved_turns(db, @sheet_id, id)
+  }
 }
 
 spec fn Lineup.turns_in_course(self, student_id: Str) -> Int {
   here = if @entries.get(student_id) is some(entry) { entry.turns.size } else { 0 }
-  here + (@turns_elsewhere.get(student_id) else 0)
+  here + @turns_elsewhere.of(student_id)
 }
 
 pub spec fn Lineup.verdict(self, problem_id: Int, student_id: Str) -> Turn? {

@@ -7,7 +7,8 @@ import ./lineup { Lineup }
 import ./reports { Report }
 import ./rules
 import ./standing { Standing }
-import ./state { EntryKey, State }
+import ./state { EntryKey, Sheet, State }
+import ./tally { Tally }
 
 pub data Member { key id: Text, name: Text, email: Text, is_removed: Bool }
 pub data RosterRow { member: Member, standing: Standing, turn_count: Int }
@@ -56,7 +57,9 @@ export mutation set_removed(
   db.enrollments.put((course_id, student_id), enrollment)
 
   sheets = access.sheets(db, user, course_id)
+  var turns = Tally(db, user, sheets)
   for at, (sheet_id, sheet) in sheets {
+    invariant turns.counts(db, sheets)
     invariant if invariants.is_valid(old db) { invariants.has_one_presenter_each(db) }
 
     // A removed student can only still be waiting on a sheet that's yet to come.
@@ -67,13 +70,29 @@ export mutation set_removed(
       }
     }
 
-    if sheet.stage == :locked { redraw(edit db, user, sheet_id, tx.new_id()) }
+    if sheet.stage == :locked {
+      redraw(edit db, user, sheets, sheet_id, edit turns, tx.new_id())
+    }
   }
 }
 
 // Brings a class's presenters into line with who is in the course.
-fn redraw(edit db: State, user: User, sheet_id: Str, seed: Str) {
+fn redraw(
+  edit db: State,
+  user: User,
+  sheets: [(Text, Sheet)],
+  sheet_id: Str,
+  edit turns: Tally,
+  seed: Str,
+) {
   proved require db.sheets.row(sheet_id)?.stage == :locked
+  proved require sheets.all_distinct(listed => listed.0)
+    and any listed in sheets { listed.0 == sheet_id }
+
+  // Each draw goes by everyone's turns as they stand after the one before.
+  proved require turns.counts(db, sheets)
+  claim if succeeds { turns.counts(db, sheets) }
+
   claim rules.differ_only_in_turns(old db, db, user.id)
   claim rules.differ_only_on_sheet(old db, db, sheet_id)
   claim if succeeds { rules.new_turns_are_on_sheets(old db, db) }
@@ -87,9 +106,11 @@ fn redraw(edit db: State, user: User, sheet_id: Str, seed: Str) {
     }
   }
 
-  var lineup = Lineup.load(db, user, sheet_id)
+  var lineup = Lineup.load_with(db, user, sheet_id, turns)
   enrolled = copy lineup.enrolled
   lineup.stand_down((_, id) => not enrolled.has(id))
   lineup.fill_vacancies(seed)
   lineup.save(edit db, user)
+  turns = lineup.tally()
+  proof tally.one_sheet_changed(old db, db, sheets, sheet_id)
 }
