@@ -3,6 +3,7 @@ import test_tabs { css, in_row }
 import server/scenarios { becomes_true, wait }
 import ./classroom { Classroom, tick }
 import ./main { play }
+import ./class
 
 test "the tutor watches the ticks come in" with scenarios, test_tabs {
   play(() => {
@@ -94,5 +95,24 @@ test "a problem that the class didn't reach isn't counted as a turn" with scenar
 
     desk.click("Resume class")
     expect room.lineup(sheet) == ["ann held_up", "ann called"]
+  })
+}
+
+test "an undo that arrives late doesn't take back a different verdict" with scenarios, test_tabs {
+  play(() => {
+    room = Classroom()
+    sheet = room.add_sheet("Limits", 1)
+    tick(room.enroll("ann"), sheet, [1])
+    room.lock(sheet)
+    room.record(sheet, 1, "ann", has_held_up: true)
+    desk = room.tutor.open_tab("/sheets/{sheet}")
+    desk.set_network(:late_request(20s))
+    desk.click("Undo: ann, problem 1")
+
+    // The tutor gives up on that screen, and corrects the verdict from her phone.
+    room.tutor.send(Server.class.undo(room.slot(sheet, 1, "ann")))
+    room.record(sheet, 1, "ann", has_held_up: false)
+    wait(1m)
+    expect room.lineup(sheet) == ["ann unprepared"]
   })
 }
