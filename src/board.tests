@@ -1,6 +1,7 @@
 // A class, through the tutor's page and the students'.
 import test_tabs { css, in_row }
 import server/scenarios { becomes_true, wait }
+import ../share/progress { Turn }
 import ./classroom { Classroom, tick }
 import ./main { play }
 import ./class
@@ -114,5 +115,40 @@ test "an undo that arrives late doesn't take back a different verdict" with scen
     room.record(sheet, 1, "ann", has_held_up: false)
     wait(1m)
     expect room.lineup(sheet) == ["ann unprepared"]
+  })
+}
+
+test "no press that arrives late changes a verdict that its screen didn't show"
+    with scenarios, test_tabs {
+  presses: List<(Turn, List<Text>)> = [
+    (:called, ["Held up: ann, problem 1"]),
+    (:called, ["Unprepared: ann, problem 1", "Yes, unprepared"]),
+    (:called, ["Someone else for problem 1", "bo (2 turns)"]),
+    (:called, ["Finish class", "Finish"]),
+    (:held_up, ["Undo: ann, problem 1"]),
+    (:unprepared, ["Undo: ann, problem 1"]),
+  ]
+
+  (shown, targets) = presses[each(0..presses.size)]
+  newer = each(Turn.held_up, Turn.unprepared)
+  if newer == shown { return }
+  play(() => {
+    room = Classroom()
+    sheet = room.add_sheet("Limits", 3)
+    tick(room.enroll("ann"), sheet, [1])
+    tick(room.enroll("bo"), sheet, [1, 2, 3])
+    room.lock(sheet)
+    if shown != :called { room.record(sheet, 1, "ann", has_held_up: shown == :held_up) }
+    desk = room.tutor.open_tab("/sheets/{sheet}")
+    desk.set_network(:late_request(20s))
+    for target in targets { desk.click(target) }
+
+    if shown != :called {
+      room.tutor.send(Server.class.undo(room.slot(sheet, 1, "ann")))
+    }
+
+    room.record(sheet, 1, "ann", has_held_up: newer == :held_up)
+    wait(1m)
+    expect room.lineup(sheet)[0].starts_with("ann {newer.name}")
   })
 }
