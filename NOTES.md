@@ -38,7 +38,7 @@ The brief is silent on these. Each says what the app does for now.
 - Each tick on a locked sheet earns one problem's credit, whether or not the student was called.
 - Being found unprepared cancels that student's ticks for that sheet alone.
 - A verdict or its undoing changes no other sheet, and nobody else's credit.
-- Only an undo takes a verdict away.
+- Only an undo takes a verdict away, and it's refused if the verdict isn't the one that the tutor's screen showed.
 - A student who earns as many more as they're told they need has reached the pass mark, and one fewer wouldn't do.
 
 ## Other rules

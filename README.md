@@ -25,7 +25,7 @@ The proofs take the store's library on trust, and are about calls that return, s
 | Nobody is called or judged for a problem that isn't on the sheet | Proved for every mutation. An earlier release could save such a turn, and NOTES.md says what becomes of it |
 | A problem has one presenter at a time, a removed student is never called, and nobody is left waiting in a finished class | Proved to stay true through every mutation. Data that another build saved is checked when the server starts |
 | A draw fills each vacant problem that someone could present, and none of the others who could has fewer turns in the course, leaving that problem aside | Proved of the draw, of finding its candidates and counting their turns in the saved data, and of saving it. That there's a draw whenever a problem falls vacant, that no other lineup would be more even, how ties are settled, and that the choosing ends are only tested |
-| Being found unprepared takes that student's credit for that sheet to zero, and holding up leaves it alone. A verdict or its undoing changes no other sheet, no other verdict and nobody else's credit | Proved of the two mutations |
+| Being found unprepared takes that student's credit for that sheet to zero, and holding up leaves it alone. A verdict or its undoing changes no other sheet, no other verdict and nobody else's credit. An undo of "held up" never removes "unprepared", nor the reverse | Proved of the two mutations |
 | Only an undo removes or replaces a verdict | Proved of every other caller of the function that saves an entry, and the compiler checks that nothing else makes such a row. It wouldn't cover code that copied one saved row over another |
 | A locked sheet earns one credit for each ticked problem that's on it, or none if the student was found unprepared on it. A student's total is the sum over the course's sheets | Proved, from the saved data to the student's report |
 | The share is never overstated, "required" is the fewest problems that reach the pass mark, and "more needed" is exactly enough. Passed, on track, behind and out of reach are each given just when NOTES.md says | Proved of the sums. Giving them the course's settings and its counts of problems, and copying their answers to the roster and the spreadsheet, are only tested |

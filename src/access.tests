@@ -83,7 +83,7 @@ fn tutor_calls(slot: Slot) -> List<ExportCall<()>> {
   [
     Server.class.call(slot),
     Server.class.record(slot, true),
-    Server.class.undo(slot),
+    Server.class.undo(slot, true),
     Server.class.finish(slot.sheet_id),
     Server.class.resume(slot.sheet_id),
   ]
@@ -189,5 +189,5 @@ fn hold_classes(room: Classroom, student: TestClient, name: Str) {
   slot = room.slot(locked, 1, "student-{name}")
   room.tutor.send(Server.class.call(slot))
   room.tutor.send(Server.class.record(slot, true))
-  room.tutor.send(Server.class.undo(slot))
+  room.tutor.send(Server.class.undo(slot, true))
 }

@@ -111,10 +111,11 @@ test "an undo that arrives late doesn't take back a different verdict" with scen
     desk.click("Undo: ann, problem 1")
 
     // The tutor gives up on that screen, and corrects the verdict from her phone.
-    room.tutor.send(Server.class.undo(room.slot(sheet, 1, "ann")))
+    room.tutor.send(Server.class.undo(room.slot(sheet, 1, "ann"), true))
     room.record(sheet, 1, "ann", has_held_up: false)
     wait(1m)
     expect room.lineup(sheet) == ["ann unprepared"]
+    expect desk.screen().contains("nothing was undone")
   })
 }
 
@@ -144,7 +145,7 @@ test "no press that arrives late changes a verdict that its screen didn't show"
     for target in targets { desk.click(target) }
 
     if shown != :called {
-      room.tutor.send(Server.class.undo(room.slot(sheet, 1, "ann")))
+      room.tutor.send(Server.class.undo(room.slot(sheet, 1, "ann"), shown == :held_up))
     }
 
     room.record(sheet, 1, "ann", has_held_up: newer == :held_up)

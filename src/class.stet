@@ -85,18 +85,24 @@ export mutation record(user: User, edit db: State, edit tx: Tx, slot: Slot, has_
   proof verdicts.other_credit_stays(old db, db, slot.key(), slot.problem_id)
 }
 
-export mutation undo(user: User, edit db: State, edit tx: Tx, slot: Slot) {
+// `has_held_up` is the verdict that the tutor saw, so a late call can't take back a different one.
+export mutation undo(user: User, edit db: State, edit tx: Tx, slot: Slot, has_held_up: Bool) {
+  spec verdict = if has_held_up { Turn.held_up } else { Turn.unprepared }
+  claim if succeeds {
+    verdicts.saved(old db, slot.key(), slot.problem_id) == verdict
+  }
+
   claim if succeeds { verdicts.saved(db, slot.key(), slot.problem_id) is none }
   claim if succeeds { affects_only(slot, old db, db) }
   claim if succeeds { obeys_rules(old db, db, user, slot.sheet_id) }
 
   _ = access.sheet_in_class(db, user, slot.sheet_id)
-  take_back_verdict(edit db, user, slot)
+  take_back_verdict(edit db, user, slot, has_held_up)
   call_back(edit db, user, slot, tx.new_id())
   proof verdicts.other_credit_stays(old db, db, slot.key(), slot.problem_id)
 }
 
-fn take_back_verdict(edit db: State, user: User, slot: Slot) {
+fn take_back_verdict(edit db: State, user: User, slot: Slot, has_held_up: Bool) {
   proved require db.sheets.row(slot.sheet_id) is some(sheet)
     and sheet.stage == :locked
     and db.is_tutor(sheet.course_id, user.id)
@@ -108,8 +114,13 @@ fn take_back_verdict(edit db: State, user: User, slot: Slot) {
   claim if succeeds { obeys_rules(old db, db, user, slot.sheet_id) }
 
   entry = access.entry(db, user, slot.sheet_id, slot.student_id)
-  if entry.turns.get(slot.problem_id) is not some(:held_up | :unprepared) {
+  turn = entry.turns.get(slot.problem_id)
+  if turn is not some(:held_up | :unprepared) {
     fail calls.invalid("That has already been undone.")
+  }
+
+  if (turn is some(:held_up)) != has_held_up {
+    fail calls.invalid("That verdict has been changed since, so nothing was undone.")
   }
 
   undone = entry.without_turns((id, _) => id == slot.problem_id)

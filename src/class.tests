@@ -111,7 +111,7 @@ test "undoing a verdict puts the student back at the board" with scenarios {
   play(() => {
     (room, sheet, _) = ann_at_the_board()
     room.record(sheet, 1, "ann", has_held_up: false)
-    undoing = Server.class.undo(room.slot(sheet, 1, "ann"))
+    undoing = Server.class.undo(room.slot(sheet, 1, "ann"), false)
     room.tutor.send(undoing)
     expect room.lineup(sheet) == ["ann called", "bo called", "ann called"]
     expect room.tutor.send(undoing) fails e and e.message == "That has already been undone."
@@ -123,7 +123,7 @@ test "a problem that has been presented isn't given to anyone again" with scenar
     (room, sheet, _) = ann_at_the_board()
     room.record(sheet, 1, "ann", has_held_up: false)
     room.record(sheet, 1, "bo", has_held_up: true)
-    room.tutor.send(Server.class.undo(room.slot(sheet, 1, "ann")))
+    room.tutor.send(Server.class.undo(room.slot(sheet, 1, "ann"), false))
     expect room.lineup(sheet) == ["bo held_up", "bo called", "ann called"]
     expect room.tutor.send(Server.class.call(room.slot(sheet, 1, "ann"))) fails e
       and e.message == "That problem has already been presented."
@@ -138,7 +138,7 @@ test "only the tutor gives a verdict, and only on the student who is called" wit
     expect room.record(sheet, 1, "bo", has_held_up: false) fails e
       and e.message.contains("isn't waiting")
     room.record(sheet, 1, "ann", has_held_up: false)
-    expect ann.send(Server.class.undo(slot)) fails e and e.kind is :forbidden
+    expect ann.send(Server.class.undo(slot, false)) fails e and e.kind is :forbidden
   })
 }
 

@@ -7,7 +7,17 @@ import ./roster
 import ./sheets
 
 type Position = Int where 0 <= it <= 2
-type Step = call | held_up | unprepared | undo | remove | restore | finish | resume
+
+type Step =
+  | call
+  | held_up
+  | unprepared
+  | undo_held_up
+  | undo_unprepared
+  | remove
+  | restore
+  | finish
+  | resume
 
 const ticked: List<List<Int>> = [[1, 2, 3], [1, 2], [1]]
 
@@ -42,7 +52,7 @@ fn take_step(room: Classroom, step: Step, slot: Slot) {
   room.tutor.send(match step {
     :call => Server.class.call(slot)
     :held_up | :unprepared => Server.class.record(slot, step == :held_up)
-    :undo => Server.class.undo(slot)
+    :undo_held_up | :undo_unprepared => Server.class.undo(slot, step == :undo_held_up)
     :remove | :restore => Server.roster.set_removed(room.id, slot.student_id, step == :remove)
     :finish => Server.class.finish(slot.sheet_id)
     :resume => Server.class.resume(slot.sheet_id)

@@ -57,7 +57,7 @@ test "being found unprepared costs that sheet alone, and an undo gives it back"
     expect tab.count(css(".marks .mark-ticked")) == 3
 
     series = copy room.tutor.send(Server.sheets.list(room.id))[1].id
-    room.tutor.send(Server.class.undo(room.slot(series, 2, "bo")))
+    room.tutor.send(Server.class.undo(room.slot(series, 2, "bo"), false))
     expect becomes_true(2s, () => tab.texts(css(".figure"))[..2] == ["83%", "2"])
   })
 }

@@ -24,7 +24,8 @@ type Action =
   | call
   | held_up
   | unprepared
-  | undo
+  | undo_held_up
+  | undo_unprepared
   | finish
   | resume
   | remove
@@ -81,7 +82,8 @@ fn Model.accepts(self, action: Action, cell: Cell) -> Bool {
     :leave_out_problem | :lock => sheet.stage == :open
     :call => @could_present(cell) and not @turns.has(cell)
     :held_up | :unprepared => @turns.get(cell) is some(:called)
-    :undo => sheet.stage == :locked and @turns.get(cell) is some(:held_up | :unprepared)
+    :undo_held_up => sheet.stage == :locked and @turns.get(cell) is some(:held_up)
+    :undo_unprepared => sheet.stage == :locked and @turns.get(cell) is some(:unprepared)
     :finish => sheet.stage == :locked
     :resume => sheet.stage == :finished
     :remove | :restore => true
@@ -97,13 +99,13 @@ fn Model.apply(edit self, action: Action, cell: Cell) {
     :call => {}
     :held_up => @turns[cell] = :held_up
     :unprepared => @turns[cell] = :unprepared
-    :undo => _ = @turns.swap_remove(cell)
+    :undo_held_up | :undo_unprepared => _ = @turns.swap_remove(cell)
     :finish => @sheets[cell.sheet].stage = :finished
     :remove => _ = @removed.add(cell.student)
     :restore => _ = @removed.swap_remove(cell.student)
   }
 
-  if action is :call | :undo and @could_present(cell) {
+  if action is :call | :undo_held_up | :undo_unprepared and @could_present(cell) {
     @turns.retain((other, turn) => turn != :called or not other.shares_problem(cell))
     @turns[cell] = :called
   }
@@ -180,7 +182,7 @@ fn Term.send(self, action: Action, cell: Cell) {
     :lock => @room.lock(sheet_id)
     :call => tutor.send(Server.class.call(slot))
     :held_up | :unprepared => tutor.send(Server.class.record(slot, action == :held_up))
-    :undo => tutor.send(Server.class.undo(slot))
+    :undo_held_up | :undo_unprepared => tutor.send(Server.class.undo(slot, action == :undo_held_up))
     :finish => tutor.send(Server.class.finish(sheet_id))
     :resume => tutor.send(Server.class.resume(sheet_id))
     :remove | :restore => {

@@ -89,7 +89,7 @@ view PresenterRow(sheet: ShownSheet, item: BoardProblem, presenter: Presenter) {
           <button
             class="ghost small"
             aria-label="Undo: {@about}"
-            on.click={await Server.class.undo(@slot)}
+            on.click={await Server.class.undo(@slot, presenter.turn == :held_up)}
           >
             "Undo"
           </button>
