@@ -35,3 +35,9 @@ test "no mix of TeX's parts makes it panic" (choices: List<u8>) {
   parts = [`{`, `}`, `^`, `_`, `\`, ` `, `x`, `é`, `\frac`, `\text`, `\left`, `\sqrt`, `\mathbb`]
   _ = read_formula(choices.map(choice => Text(parts[Int(choice) % parts.size])).join(""))
 }
+
+test "an escaped dollar sign is money, and two formulas may touch" {
+  (x, y) = (Piece.formula(:letter("x")), Piece.formula(:letter("y")))
+  expect pieces(`Bet \$5 on $x$ to win \$20.`) == [:prose("Bet $5 on "), x, :prose(" to win $20.")]
+  expect pieces("$x$$y$ or $x$$y$").has(:prose(" or "))
+}
