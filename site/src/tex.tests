@@ -41,3 +41,28 @@ test "an escaped dollar sign is money, and two formulas may touch" {
   expect pieces(`Bet \$5 on $x$ to win \$20.`) == [:prose("Bet $5 on "), x, :prose(" to win $20.")]
   expect pieces("$x$$y$ or $x$$y$").has(:prose(" or "))
 }
+
+type Part = word | price | inline | displayed
+
+test "any mix of words, prices and formulas is read as it was meant" (parts: List<Part>) {
+  var typed = "", words = "", meant = List<Piece>()
+  for part in parts {
+    match part {
+      :word => {
+        typed.add("café ")
+        words.add("café ")
+      }
+      :price => {
+        typed.add(`\$5`)
+        words.add("$5")
+      }
+      :inline | :displayed => {
+        typed.add(if part == :inline { `$x\$$` } else { `$$x\$$$` })
+        meant.push(:prose(replace(edit words, "")))
+        meant.push(:formula(:row([:letter("x"), :words("$")])))
+      }
+    }
+  }
+
+  expect pieces(typed) == meant + [Piece.prose(words)]
+}
