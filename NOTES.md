@@ -47,7 +47,7 @@ The brief is silent on these. Each says what the app does for now.
 - A sheet has 1 to 30 problems, which count equally. Students see it as soon as it's set.
 - A sheet stays open until the tutor locks it, even after its date.
 - While a sheet is open, a reworded or renumbered problem keeps its ticks, and a removed one's stop counting. Deleting the sheet deletes its ticks.
-- TeX between dollar signs is typeset. A formula with a command that the app doesn't know is shown as it was typed.
+- TeX between dollar signs is typeset, and `\$` is a plain dollar sign. A formula with a command that the app doesn't know is shown as it was typed.
 - Turns are counted within one course, and include those that a student is still waiting for. A draw gives out its problems together, so as to leave the turns as even as the ticks allow. Someone who is far behind may get several problems in one class. A tie goes to whoever is getting fewer in the same draw, and is then settled by lot.
 - Each sheet has its own draw, which a later one doesn't revisit. If removing a student leaves gaps on several sheets, they're filled in the order of their classes.
 - The tutor can replace a proposed presenter with anyone else whose tick stands.

@@ -17,17 +17,36 @@ pub type Formula =
 
 pub type Piece = prose(Text) | formula(Formula)
 
-// Splits a problem's text at its dollar signs.
+// Splits a problem's text at its dollar signs. If one has no partner, it's all left as it was
+// typed.
 pub fn pieces(text: Str) -> List<Piece> {
-  with_single_signs = text.replace("$$", "$")
-  parts = with_single_signs.split('$').list()
-  if parts.size % 2 == 0 { return [:prose(text)] }
+  var found = List<Piece>(), rest = text
+  loop {
+    (words, after_words) = cut_unescaped(rest, "$")
+    found.push(:prose(words.replace(`\$`, "$")))
+    opened = after_words else return found
+    (source, after_formula) = if opened.strip_prefix("$") is some(displayed) {
+      cut_unescaped(displayed, "$$")
+    } else {
+      cut_unescaped(opened, "$")
+    }
 
-  List.filled_by(parts.size, i => if i % 2 == 0 {
-    Piece.prose(parts[i])
-  } else {
-    read_formula(parts[i])
-  })
+    rest = after_formula else return [:prose(text)]
+    found.push(read_formula(source))
+  }
+}
+
+// Like `cut_text`, but passes over whatever follows a backslash.
+fn cut_unescaped(text: Str, sign: Str) -> (Str, Str?) {
+  from text
+
+  var at = 0
+  while at < text.size {
+    if text.bytes[at..].starts_with(sign) { return (text[..at], text[at + sign.size..]) }
+    at += if text[at] == '\\' { 2 } else { 1 }
+  }
+
+  (text, none)
 }
 
 fn read_formula(source: Str) -> Piece {

@@ -30,6 +30,7 @@ pub fn named(name: Str) -> Formula? {
   if functions.words().list().has(name) { return :function(name) }
   match name {
     "|" => :words("‖")
+    "$" => :words("$")
     "," | ";" | " " => :words("\u{2009}")
     "quad" => :words("\u{2003}")
     else => none
