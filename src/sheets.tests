@@ -1,5 +1,5 @@
 import test_tabs { css }
-import server/scenarios
+import server/scenarios { wait }
 import ../share/sheet_details { Problem, Problems }
 import ./classroom { Classroom, sheet_of }
 import ./main { play }
@@ -94,5 +94,17 @@ test "two problems with one number are explained" with scenarios, test_tabs {
     desk.click("Open it for ticking")
     expect desk.screen().contains("each with a number of its own")
     expect room.tutor.send(Server.sheets.list(room.id)).is_empty()
+  })
+}
+
+test "a new sheet that's half written is still there after a reload" with scenarios, test_tabs {
+  play(() => {
+    room = Classroom()
+    desk = room.tutor.open_tab("/courses/{room.id}/new-sheet")
+    desk.type("Text in row 1", "Find the limit.")
+    desk.click("Add a problem")
+    wait(3s)
+    desk.reload()
+    expect desk.value("Text in row 1") == "Find the limit." and desk.is_visible("Remove row 6")
   })
 }
