@@ -108,3 +108,43 @@ test "a new sheet that's half written is still there after a reload" with scenar
     expect desk.value("Text in row 1") == "Find the limit." and desk.is_visible("Remove row 6")
   })
 }
+
+type Interruption = reload | look_elsewhere | close_tab
+
+test "an interrupted sheet is saved as it was written, and its problems keep their ids"
+    with scenarios, test_tabs {
+  play(() => {
+    room = Classroom()
+    id = room.add_sheet("Limits", 2)
+    address: Text = each("/courses/{room.id}/new-sheet", "/sheets/{id}/edit")
+    var desk = room.tutor.open_tab(address)
+    desk.click("Remove row 1")
+    desk.type("Text in row 1", "Find the limit.")
+    desk.click("Add a problem")
+    desk.type("Text in row 2", "Sum the series.")
+    wait(3s)
+    match each(Interruption.reload, :look_elsewhere, :close_tab) {
+      :reload => desk.reload()
+      :look_elsewhere => {
+        desk.click("Your account")
+        desk.back()
+      }
+      :close_tab => {
+        desk.close()
+        desk = room.tutor.open_tab(address)
+      }
+    }
+
+    wait(3s)
+    desk.click(css("footer .primary"))
+    newest = copy room.tutor.send(Server.sheets.list(room.id)).reversed()[0].id
+    saved = room.tutor.send(Server.sheets.to_edit(newest)).problems
+    expect saved.map(it => "{it.label}. {it.statement}")
+      == ["2. Find the limit.", "3. Sum the series."]
+    expect saved[0].id == 2 and saved[1].id != 1
+
+    // What's been saved doesn't come back as next week's sheet.
+    desk.visit("/courses/{room.id}/new-sheet")
+    expect desk.value("Text in row 1") == ""
+  })
+}
