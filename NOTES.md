@@ -45,6 +45,7 @@ The brief is silent on these. Each says what the app does for now.
 - A course has one tutor, and can't be handed over or deleted.
 - A course's code works in either case, and with spaces or hyphens. Replacing it doesn't affect those who have joined.
 - A sheet has 1 to 30 problems, which count equally. Students see it as soon as it's set.
+- A sheet that's half written stays on the tutor's device, for their account, until it's saved or discarded.
 - A sheet stays open until the tutor locks it, even after its date.
 - While a sheet is open, a reworded or renumbered problem keeps its ticks, and a removed one's stop counting. Deleting the sheet deletes its ticks.
 - TeX between dollar signs is typeset, and `\$` is a plain dollar sign. A formula with a command that the app doesn't know is shown as it was typed.

@@ -148,3 +148,23 @@ test "an interrupted sheet is saved as it was written, and its problems keep the
     expect desk.value("Text in row 1") == ""
   })
 }
+
+test "a canceled edit is gone, but one that a lock cut short can still be read"
+    with scenarios, test_tabs {
+  play(() => {
+    room = Classroom()
+    id = room.add_sheet("Limits", 2)
+    desk = room.tutor.open_tab("/sheets/{id}/edit")
+    desk.type("Text in row 1", "Find the limit.")
+    wait(3s)
+    desk.click("Cancel")
+    desk.click("Edit")
+    expect desk.value("Text in row 1") == ""
+
+    desk.type("Text in row 1", "Sum the series.")
+    wait(3s)
+    room.lock(id)
+    wait(3s)
+    expect desk.screen().contains("has been locked") and desk.screen().contains("Sum the series.")
+  })
+}

@@ -1,4 +1,5 @@
 // Setting a new sheet, and editing one.
+import drafts
 import editing { Draft }
 import icons { Icon }
 import locale
@@ -30,6 +31,7 @@ view NewSheetScreen(course_id: Text) at "/courses/{course_id}/new-sheet" in Shel
     }
   >
     <SheetFields draft={edit @draft}/>
+    <drafts.Autosave name="sheet"/>
     <footer><button class="primary">"Open it for ticking"</button></footer>
   </form>
 }
@@ -64,9 +66,18 @@ view EditSheetScreen(sheet_id: Text) at "/sheets/{sheet_id}/edit" in Shell {
     }
   >
     <SheetFields draft={edit @draft}/>
+    <drafts.Autosave name="sheet"/>
     <footer>
       <button class="primary">"Save"</button>
-      <button type="button" on.click={router.push("/sheets/{sheet_id}")}>"Cancel"</button>
+      <button
+        type="button"
+        on.click={
+          form.reset()
+          router.push("/sheets/{sheet_id}")
+        }
+      >
+        "Cancel"
+      </button>
     </footer>
   </form>
 }
