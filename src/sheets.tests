@@ -164,6 +164,7 @@ test "a canceled edit is gone, but one that a lock cut short can still be read"
     desk.type("Text in row 1", "Sum the series.")
     wait(3s)
     room.lock(id)
+    desk.reload()
     wait(3s)
     expect desk.screen().contains("has been locked") and desk.screen().contains("Sum the series.")
   })
