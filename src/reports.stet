@@ -47,6 +47,13 @@ pub fn Report.new(db: State, user: User, course_id: Str, student_id: Str) -> Rep
     result.standing.credited == listed.sum(((id, _)) => verdicts.credit(db, (id, student_id)))
   }
 
+  // Each of its lines has their credit on that sheet.
+  claim if succeeds {
+    every line in result.results {
+      line.credited == verdicts.credit(db, (line.sheet.id, student_id))
+    }
+  }
+
   course = access.course(db, user, course_id).details
   var weeks = List<Week>(), results = List<SheetResult>()
   in_course = access.sheets(db, user, course_id)

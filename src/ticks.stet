@@ -4,6 +4,7 @@ import server/backend { User }
 import ../share/progress { Turn }
 import ../share/sheet_details { Problem }
 import ./access
+import ./rules
 import ./state { State }
 
 pub data OwnProblem { problem: Problem, is_ticked: Bool, turn: Turn? }
@@ -19,6 +20,14 @@ pub fn own_problems(db: State, user: User, sheet_id: Str) -> List<OwnProblem> {
 
 // This takes the new value and doesn't toggle, since the student's screen may be out of date.
 export mutation set(user: User, edit db: State, sheet_id: Text, problem_id: Int, is_ticked: Bool) {
+  // It saves just what the student asked for, and leaves their other ticks alone.
+  claim if succeeds {
+    every id: Int {
+      has_tick(db, user, sheet_id, id)
+        == if id == problem_id { is_ticked } else { has_tick(old db, user, sheet_id, id) }
+    }
+  }
+
   sheet = access.sheet_to_tick(db, user, sheet_id)
   if not sheet.details.has_problem(problem_id) {
     fail calls.invalid("That problem is no longer on the sheet.")
@@ -26,4 +35,8 @@ export mutation set(user: User, edit db: State, sheet_id: Text, problem_id: Int,
 
   entry = access.entry(db, user, sheet_id, user.id)
   db.put_entry(sheet_id, user.id, entry.with_tick(problem_id, is_ticked))
+}
+
+spec fn has_tick(db: State, user: User, sheet_id: Str, problem_id: Int) -> Bool {
+  rules.inside(db.entries.row((sheet_id, user.id))).ticks.has(problem_id)
 }
