@@ -13,7 +13,7 @@ pub fn students_join_for_themselves(before: State, after: State, user_id: Str) -
   after.enrollments.all_changes(before.enrollments, ((course_id, student_id), was, now) => {
     is_tutor = before.is_tutor(course_id, user_id)
     if was is none { return student_id == user_id and not is_tutor }
-    is_tutor or was?.is_removed == now?.is_removed
+    is_tutor or (student_id == user_id and was?.is_removed == now?.is_removed)
   })
 }
 

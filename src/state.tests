@@ -58,6 +58,9 @@ test "students join for themselves, and only the tutor removes or restores them"
   expect not is_allowed("bo", db => enroll(edit db, "ann", is_removed: true))
   expect not is_allowed("rex", db => enroll(edit db, "rex"))
   expect not is_allowed("rex", db => db.enrollments.remove(("course", "rex")))
+  readdressed = Enrollment { email: "new@example.com" }
+  expect is_allowed("ann", db => db.enrollments.put(("course", "ann"), readdressed))
+  expect not is_allowed(each("bo", "mal"), db => db.enrollments.put(("course", "ann"), readdressed))
 }
 
 fn sheet_in(course_id: Str) -> Sheet { Sheet { course_id, details: sheet_of("Limits", 3) } }
