@@ -188,6 +188,8 @@ fn hold_classes(room: Classroom, student: TestClient, name: Str) {
   room.lock(locked)
   slot = room.slot(locked, 1, "student-{name}")
   room.tutor.send(Server.class.call(slot))
-  room.tutor.send(Server.class.record(slot, true))
-  room.tutor.send(Server.class.undo(slot, true))
+  for has_held_up in [true, false] {
+    room.tutor.send(Server.class.record(slot, has_held_up))
+    room.tutor.send(Server.class.undo(slot, has_held_up))
+  }
 }
