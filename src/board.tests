@@ -153,3 +153,14 @@ test "no press that arrives late changes a verdict that its screen didn't show"
     expect room.lineup(sheet)[0].starts_with("ann {newer.name}")
   })
 }
+
+test "a problem's divider spans its card, with or without a presenter" with scenarios, test_tabs {
+  play(() => {
+    room = Classroom()
+    sheet = room.add_sheet("Limits", 2)
+    tick(room.enroll("ann"), sheet, [1])
+    room.lock(sheet)
+    rows = room.tutor.open_tab("/sheets/{sheet}").bounding_boxes(css(".presenter"))
+    expect rows[0].width == rows[1].width
+  })
+}
