@@ -3,7 +3,7 @@
 .question { display: flex; justify-content: space-between; gap: 0.5rem 1.5rem; padding: 1rem }
 .tally { display: grid; flex: none; align-content: start; gap: 0.25rem; width: 7rem }
 .tally progress { width: 100% }
-.presenter { margin: 0; padding: 0.6rem 1rem; border-top: 1px solid var(--border) }
+.presenter { max-width: none; margin: 0; padding: 0.6rem 1rem; border-top: 1px solid var(--border) }
 .waiting { background: color-mix(in oklab, var(--chalk-yellow) 14%, var(--card)) }
 .who { display: grid; flex: 1; min-width: 9rem; overflow-wrap: anywhere }
 
