@@ -3,12 +3,15 @@
 ## Open questions
 The brief is silent on these. Each says what the app does for now.
 
-- **Who may be a tutor?** Anyone with an account may start a course, and is the tutor of that course alone.
-- **What does it take to pass?** The tutor sets a percentage, and says how many problems the term will have. Nobody has to present in order to pass.
+- **Who may be a tutor, and how much may they store?** Settle this before the app goes on the open internet. Anyone may sign up and start a course, and is the tutor of that course alone. There's no quota, so two accounts can fill a 1 GB server with sheets in 20 seconds, after which nobody can tick. A quota would only slow someone who has many addresses. The alternatives are to have staff approve tutors, or to set `anyone_may_join` to false.
+- **What does it take to pass?** The tutor sets a percentage, and says how many problems the term will have. Nobody has to present in order to pass. If the tutor sets more than they planned, a student who was told "enough to pass" or "out of reach" may find that it's no longer so. The alternative is to refuse such a sheet until the plan is raised.
 - **Does being found unprepared count as having presented?** Yes. It was a turn at the board.
-- **May students see who else is presenting?** No, since that would show them someone else's tick. They do see their own turns, from which they might guess that few others ticked that problem.
+- **May students see who else is presenting?** No, since that would show them someone else's tick. They do see their own turns, which can give something away: a student who knows that they're well ahead on turns, and is still proposed, can tell that nobody else could present that problem. And a tutor who projects their screen shows the presenters, the counts of ticks, and in "Someone else" who ticked.
 - **What if a presenter is absent?** The tutor decides, and either calls someone else at no cost to them, or records them as unprepared.
-- **Did anyone get a turn for a problem that had been taken off the sheet?** An earlier release accepted that call, though no screen offered it. Such a turn is left as it was saved, and still counts. If it's waiting, it can't be judged, and finishing the class clears it. If it has a verdict, only a direct call of `class/undo` removes that.
+- **How should the class screen tell apart two students with one name?** It doesn't, so the tutor could hear one and judge the other. Only the right one's own screen says "You're up". The alternative is to show their addresses, as the roster does, on a screen that may be projected.
+- **Should a rewritten problem keep its ticks?** It does, however much it changes, and students aren't told. So someone can be called, and lose the sheet, for a text that they never saw. The form tells the tutor to remove it and add another. The alternative is to clear its ticks at any change, even a typo's.
+- **What if the tutor never finishes a class?** Its waiting calls go on counting as turns, in later draws and in the spreadsheet, and removing a student calls others on it. The alternative is to finish it when the next sheet is locked.
+- **Did anyone get a turn for a problem that had been taken off the sheet?** An earlier release accepted that call, though no screen offered it. Such a turn is left as it was saved, and still counts. If it's waiting, it can't be judged, and finishing the class clears it. If it has a verdict, only a direct call of `class/undo` removes that, and the student's report shows a cancellation that their sheet's screen doesn't.
 
 ## Rules that always hold
 

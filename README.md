@@ -6,7 +6,7 @@ A tutor starts a course, gives out its code and sets a sheet each week. In class
 
     stet run --watch    # serves it at http://127.0.0.1:8081, and needs Node 22.15 or later
     stet prove          # proves the claims
-    stet test           # runs the tests, a few of which need Chromium
+    stet test           # runs the tests, a few of which need Chromium. With --scripts, it needs Python too
 
 That needs no settings. Create an account with the code that `stet run` prints in place of mail, and start a course. A built server does the same with SMTP=log. To be a student too, join from another browser. Staff and admins only look after accounts, and any admin can demote or disable another.
 
@@ -31,11 +31,11 @@ The proofs take the store's library on trust, and are about calls that return, s
 | A locked sheet earns one credit for each ticked problem that's on it, or none if the student was found unprepared on it. A student's total is the sum over the course's sheets | Proved, from the saved data to a report's total and each of its lines. That no line is missing, and that a screen asks for the right student's report, are only tested |
 | The share is never overstated, "required" is the fewest problems that reach the pass mark, and "more needed" is exactly enough. Passed, on track, behind and out of reach are each given just when NOTES.md says | Proved of the sums. Giving them the course's settings and its counts of problems, and copying their answers to the roster and the spreadsheet, are only tested |
 
-Everything else is only tested, including that an outsider can't see a course or join it without its code, that locking a sheet does lock it, and that a valid request is accepted. src/term_model.tests plays drawn terms against a plain model of the rules, and compares every refusal, proposal, verdict and total. Other tests run the real page and server for several people, with stale screens, races, lost replies and crashes.
+Everything else is only tested, including that an outsider can't see a course or join it without its code, that locking a sheet does lock it, and that a valid request is accepted. src/term_model.tests plays drawn terms against a plain model of the rules, and compares every refusal, proposal, verdict and total. src/fairness.tests compares draws with every possible lineup, and test/long_course.py times the built server on 300 sheets. Other tests run the real page and server for several people, with stale screens, races, lost replies and crashes.
 
 ## Reading the code
 - src/state.stet has the saved data, src/rules.stet what every change has to obey, src/invariants.stet what's always true of the turns, and src/access.stet who may see what.
-- src/entry.stet is one student's ticks and turns, src/fairness.stet chooses presenters, src/lineup.stet applies that to a sheet, and src/standing.stet adds up credit.
+- src/entry.stet is one student's ticks and turns, src/tally.stet counts turns, src/fairness.stet chooses presenters, src/lineup.stet applies that to a sheet, and src/standing.stet adds up credit.
 - src/lineup_specs.stet and src/verdicts.stet are only for the proofs.
 - The files that src/routes.stet lists export what the screens in site/src/ call. share/ has the types that both sides use.
 
