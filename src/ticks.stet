@@ -4,6 +4,7 @@ import server/backend { User }
 import ../share/progress { Turn }
 import ../share/sheet_details { Problem }
 import ./access
+import ./invariants
 import ./rules
 import ./state { State }
 
@@ -28,6 +29,8 @@ export mutation set(user: User, edit db: State, sheet_id: Text, problem_id: Int,
     }
   }
 
+  claim if succeeds { invariants.stays_valid(old db, db) }
+
   sheet = access.sheet_to_tick(db, user, sheet_id)
   if not sheet.details.has_problem(problem_id) {
     fail calls.invalid("That problem is no longer on the sheet.")
@@ -35,6 +38,7 @@ export mutation set(user: User, edit db: State, sheet_id: Text, problem_id: Int,
 
   entry = access.entry(db, user, sheet_id, user.id)
   db.put_entry(sheet_id, user.id, entry.with_tick(problem_id, is_ticked))
+  proof invariants.removing_turns_is_safe(old db, db)
 }
 
 spec fn has_tick(db: State, user: User, sheet_id: Str, problem_id: Int) -> Bool {
