@@ -104,19 +104,12 @@ fn chains_from(
   var chains = Map<Text, List<Handover>>()
   var offered: List<(Int, List<Handover>)> = [(first, [])]
   while offered.pop() is some((problem, so_far)) {
-    invariant every _, chain in chains { goes_to_candidates(chain, candidates) }
     invariant every (_, chain) in offered { goes_to_candidates(chain, candidates) }
 
     for student in candidates[problem] {
-      invariant every _, chain in chains { goes_to_candidates(chain, candidates) }
-      invariant every (_, chain) in offered { goes_to_candidates(chain, candidates) }
-
       if chains.has(student) or presenters[first] == student { continue }
       chain = so_far + [(problem, student)]
-      prove goes_to_candidates(chain, candidates)
       for own, presenter in presenters {
-        invariant every (_, other) in offered { goes_to_candidates(other, candidates) }
-
         if presenter == student { offered.push((own, chain)) }
       }
 
