@@ -91,7 +91,7 @@ def check_calls(tutor, sheet):
         ("roster/student", member),
         ("gradebook/as_csv", course),
         ("class/record", {"slot": slot, "has_held_up": False}),
-        ("class/undo", {"slot": slot}),
+        ("class/undo", {"slot": slot, "has_held_up": False}),
         ("class/finish", {"sheet_id": sheet["id"]}),
         ("class/resume", {"sheet_id": sheet["id"]}),
         ("roster/set_removed", {**member, "is_removed": True}),
