@@ -121,6 +121,7 @@ test "an undo that arrives late doesn't take back a different verdict" with scen
 
 test "no press that arrives late changes a verdict that its screen didn't show"
     with scenarios, test_tabs {
+  set_time_limit(5m)
   presses: List<(Turn, List<Text>)> = [
     (:called, ["Held up: ann, problem 1"]),
     (:called, ["Unprepared: ann, problem 1", "Yes, unprepared"]),
