@@ -4,14 +4,9 @@
 The brief is silent on these. Each says what the app does for now.
 
 - **Who may be a tutor, and how much may they store?** Settle this before the app goes on the open internet. Anyone may sign up and start a course, and is the tutor of that course alone. There's no quota, so two accounts can fill a 1 GB server with sheets in 20 seconds, after which nobody can tick. A quota would only slow someone who has many addresses. The alternatives are to have staff approve tutors, or to set `anyone_may_join` to false.
-- **What does it take to pass?** The tutor sets a percentage, and says how many problems the term will have. Nobody has to present in order to pass. If the tutor sets more than they planned, a student who was told "enough to pass" or "out of reach" may find that it's no longer so. The alternative is to refuse such a sheet until the plan is raised.
-- **Does being found unprepared count as having presented?** Yes. It was a turn at the board.
-- **May students see who else is presenting?** No, since that would show them someone else's tick. They do see their own turns, which can give something away: a student who knows that they're well ahead on turns, and is still proposed, can tell that nobody else could present that problem. And a tutor who projects their screen shows the presenters, the counts of ticks, and in "Someone else" who ticked.
-- **What if a presenter is absent?** The tutor decides, and either calls someone else at no cost to them, or records them as unprepared.
 - **How should the class screen tell apart two students with one name?** It doesn't, so the tutor could hear one and judge the other. Only the right one's own screen says "You're up". The alternative is to show their addresses, as the roster does, on a screen that may be projected.
 - **Should a rewritten problem keep its ticks?** It does, however much it changes, and students aren't told. So someone can be called, and lose the sheet, for a text that they never saw. The form tells the tutor to remove it and add another. The alternative is to clear its ticks at any change, even a typo's.
 - **What if the tutor never finishes a class?** Its waiting calls go on counting as turns, in later draws and in the spreadsheet, and removing a student calls others on it. The alternative is to finish it when the next sheet is locked.
-- **Did anyone get a turn for a problem that had been taken off the sheet?** An earlier release accepted that call, though no screen offered it. Such a turn is left as it was saved, and still counts. If it's waiting, it can't be judged, and finishing the class clears it. If it has a verdict, only a direct call of `class/undo` removes that, and the student's report shows a cancellation that their sheet's screen doesn't.
 
 ## Rules that always hold
 
@@ -45,21 +40,25 @@ The brief is silent on these. Each says what the app does for now.
 - A student who earns as many more as they're told they need has reached the pass mark, and one fewer wouldn't do.
 
 ## Other rules
-- A course has one tutor, and can't be handed over or deleted.
-- A course's code works in either case, and with spaces or hyphens. Replacing it doesn't affect those who have joined.
+- A course has one tutor, and can't be handed over or deleted. There's no quota on what a tutor stores.
+- A course's code works in either case, and with spaces or hyphens. Replacing it doesn't affect those who have joined. There's no limit on guessing codes.
 - A sheet has 1 to 30 problems, which count equally. Students see it as soon as it's set.
 - A sheet that's half written stays on the tutor's device, for their account, until it's saved or discarded.
 - A sheet stays open until the tutor locks it, even after its date.
 - While a sheet is open, a reworded or renumbered problem keeps its ticks, and a removed one's stop counting. Deleting the sheet deletes its ticks.
 - TeX between dollar signs is typeset, and `\$` is a plain dollar sign. A formula with a command that the app doesn't know is shown as it was typed.
 - Turns are counted within one course, and include those that a student is still waiting for. A draw gives out its problems together, so as to leave the turns as even as the ticks allow. Someone who is far behind may get several problems in one class. A tie goes to whoever is getting fewer in the same draw, and is then settled by lot.
-- Each sheet has its own draw, which a later one doesn't revisit. If removing a student leaves gaps on several sheets, they're filled in the order of their classes.
+- Each sheet has its own draw, which a later one doesn't revisit. Removing a student redraws one sheet at a time, in the order of their classes.
+- Students see only their own turns. What they can infer from those, or from a projected screen, is accepted.
 - The tutor can replace a proposed presenter with anyone else whose tick stands.
+- The tutor decides about an absent presenter, and either calls someone else at no cost to them, or records them as unprepared.
+- Being found unprepared is a turn.
 - When someone is found unprepared, the app proposes others for that problem and any more that they were waiting for. They lose even a problem that held up earlier on that sheet.
 - The tutor can undo a verdict, which gives back the ticks that it canceled. The student is called for that problem again, unless someone else has presented it since.
 - Finishing a class lets off those who were still waiting. They keep their credit, and it isn't a turn. Resuming it proposes presenters again, and doesn't unlock the ticks.
+- A turn that an earlier release saved for a problem that had been taken off the sheet stays, and still counts. If it's waiting, it can't be judged, and finishing the class clears it. If it has a verdict, only a direct call of `class/undo` removes that, and the student's report shows a cancellation that their sheet's screen doesn't.
 - Credit counts from the moment of locking, so it can still be lost during that class.
 - A student's share is out of the problems on locked sheets, including any from before they joined, and is rounded down.
-- The pass mark is a share of the planned problems, or of all that have been set if that's more, and is rounded up. If the term ends with fewer than were planned, the tutor has to lower the plan.
+- The pass mark is a share of the planned problems, or of all that have been set if that's more, and is rounded up. So setting more problems than planned raises the number required, even for a student who was told "enough to pass". If the term ends with fewer than were planned, the tutor has to lower the plan. Nobody has to present in order to pass.
 - A student has passed once they have the required number of problems. Until then they're "on track" while their share is at least the pass mark, "behind" below it, and "out of reach" once all the remaining problems wouldn't be enough.
 - A removed student can't see the course or rejoin with its code, isn't called, and is left out of the counts and the spreadsheet. The tutor can let them back in, with their ticks.
