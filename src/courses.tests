@@ -20,6 +20,12 @@ test "a newcomer starts a course, and a sign-out clears every tab" with scenario
   })
 }
 
+test "someone who has only signed up can't start a course" with scenarios {
+  play(() => {
+    expect joined("mal").send(Server.courses.start(analysis)) fails e and e.kind is :forbidden
+  })
+}
+
 test "a pass mark that isn't a percentage is explained, and the typing stays"
     with scenarios, test_tabs {
   play(() => {
