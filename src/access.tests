@@ -143,7 +143,7 @@ test "a removed student can't tell what Ann ticked, at any stage" with scenarios
 // List what a lower role may use after `except`, so that a route that's added later is refused too.
 const only_for_admins = """
   /_calls/people/* except /_calls/people/list /_calls/people/invite /_calls/people/withdraw
-  /_calls/people/set_disabled
+  /_calls/people/set_disabled /_calls/people/set_approved
   """
 
 const only_for_tutors = """

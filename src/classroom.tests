@@ -9,6 +9,7 @@ import ./board { Board }
 import ./class { Slot }
 import ./courses
 import ./enrolling
+import ./people { approved }
 import ./sheets
 import ./ticks { OwnProblem }
 
@@ -18,7 +19,7 @@ pub data Classroom { tutor: TestClient, id: Text }
 pub const analysis = CourseDetails { title: "Analysis I", pass_percent: 55, planned_problems: 10 }
 
 pub fn Classroom.new(tutor_name: Str = "tess") -> Classroom {
-  tutor = joined(tutor_name)
+  tutor = approved(tutor_name)
   id = tutor.send(Server.courses.start(analysis))
   Classroom { tutor, id }
 }

@@ -50,6 +50,7 @@ pub type EntryKey = (Text, Text)  // a sheet's id and a student's
 pub type State {
   // By user id. Show these to others, and not email addresses.
   pub names: store.Table<Text, UserName> = store.Table(),
+  pub approvals: store.Table<Text, Bool> = store.Table(),  // by user id, and read by `is_approved`
   pub courses: store.Table<Text, Course, store.InMemory, CourseIndexes> = store.Table(),
   pub sheets: store.Table<Text, Sheet, store.InMemory, SheetIndexes> = store.Table(),
 
@@ -74,6 +75,12 @@ pub fn State.is_student(self, course_id: Str, user_id: Str) -> Bool {
   claim result == (@enrollments.row((course_id, user_id))?.is_removed == false)
 
   @enrollments.get((course_id, user_id)) is some(enrollment) and not enrollment.is_removed
+}
+
+// Whether they may start a course without being staff. A tutor who has no row started their course
+// before that took approval, and is approved until staff say otherwise.
+pub fn State.is_approved(self, user_id: Str) -> Bool {
+  @approvals.get(user_id) else (@courses.count_by(it => it.tutor, user_id) > 0)
 }
 
 pub fn State.is_tutor_for_sheet(self, sheet_id: Str, user_id: Str) -> Bool {
@@ -117,7 +124,7 @@ pub State is saved_state.Stored {
   // nothing is saved. state.tests breaks each one on purpose.
   fn rules(before: State, after: State, edit tx: saved_state.Tx) {
     // A new table won't compile until it's listed here. Give it a rule in rules.stet.
-    State { names, courses: _, sheets: _, enrollments: _, entries: _ } = after
+    State { names, approvals: _, courses: _, sheets: _, enrollments: _, entries: _ } = after
 
     only_own_name = names.all_changes(before.names, (member_id, _, _) => member_id == tx.user_id)
     tx.guard_rule(

@@ -10,7 +10,10 @@ view PeopleScreen() at "/people" in Shell {
 
   <title>"People"</title>
   <BackLink href="/account">"Your account"</BackLink>
-  <h1>"People"</h1>
+  <hgroup>
+    <h1>"People"</h1>
+    <p>"Starting a course takes approval, except for staff and admins."</p>
+  </hgroup>
   <ul class="list">
     for person in @everyone { <PersonRow person={person} is_admin={@is_admin}/> }
   </ul>
@@ -46,8 +49,16 @@ view PersonRow(person: Person, is_admin: Bool) {
       <small>
         {person.role.name}
         if person.is_invited { ", invited" }
+        if person.is_approved { ", approved" }
       </small>
     </div>
+    approval = if person.is_approved { "Withdraw approval" } else { "Approve" }
+    <button
+      aria-label="{approval}: {person.email}"
+      on.click={await Server.people.set_approved(person.id, not person.is_approved)}
+    >
+      {approval}
+    </button>
     if person.may_change {
       for role in Role.all.filter(it => is_admin and it != person.role) key role {
         <button
