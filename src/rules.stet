@@ -4,6 +4,22 @@ import server/private_rows { Private }
 import ./entry { Entry }
 import ./state { EntryKey, State }
 
+pub fn only_approved_start_courses(before: State, after: State, is_staff: Bool) -> Bool {
+  is_staff
+    or after.courses.all_new_values(before.courses, it => it.tutor_id, id => before.is_approved(id))
+}
+
+pub fn only_staff_change_approval(before: State, after: State, is_staff: Bool) -> Bool {
+  is_staff or after.approvals.all_changes(before.approvals, (_, _, _) => false)
+}
+
+// Otherwise a member of staff could keep an approval that nobody gave, after losing their role.
+pub fn courses_leave_approval_alone(before: State, after: State, user_id: Str) -> Bool {
+  after.courses.all_changes(before.courses, (_, was, now) => {
+    was?.tutor_id == now?.tutor_id or after.is_approved(user_id) == before.is_approved(user_id)
+  })
+}
+
 pub fn only_tutor_changes_course(before: State, after: State, user_id: Str) -> Bool {
   after.courses.all_old_rows(before.courses, course => course.tutor_id == user_id)
     and after.courses.all_new_values(before.courses, course => course.tutor_id, id => id == user_id)

@@ -126,11 +126,27 @@ pub State is saved_state.Stored {
     // A new table won't compile until it's listed here. Give it a rule in rules.stet.
     State { names, approvals: _, courses: _, sheets: _, enrollments: _, entries: _ } = after
 
+    is_staff = tx.role >= Role.staff.rank()
     only_own_name = names.all_changes(before.names, (member_id, _, _) => member_id == tx.user_id)
-    tx.guard_rule(
-      "only staff can set someone else's name",
-      only_own_name or tx.role >= Role.staff.rank(),
+    tx.guard_rule("only staff can set someone else's name", only_own_name or is_staff)
+
+    kept_starting = tx.keeps_rule(
+      "only staff, and those whom they've approved, start a course",
+      rules.only_approved_start_courses(before, after, is_staff),
     )
+    proved require kept_starting
+
+    kept_approvals = tx.keeps_rule(
+      "only staff change approval",
+      rules.only_staff_change_approval(before, after, is_staff),
+    )
+    proved require kept_approvals
+
+    kept_tutor_approval = tx.keeps_rule(
+      "starting a course doesn't change its tutor's approval",
+      rules.courses_leave_approval_alone(before, after, tx.user_id),
+    )
+    proved require kept_tutor_approval
 
     kept_courses = tx.keeps_rule(
       "only its tutor changes a course",

@@ -3,9 +3,12 @@
 import ./classroom { sheet_of }
 
 // Tess teaches a course. Ann and Bo take it, and Rex has been removed from it. It has an open sheet
-// and a locked one, and on each of them Ann has ticked the first problem.
+// and a locked one, and on each of them Ann has ticked the first problem. Staff have approved
+// Ann, and withdrawn Rex's approval.
 fn sample_state() -> State {
   var db = State {}
+  db.approvals.insert("ann", true)
+  db.approvals.insert("rex", false)
   db.courses.insert("course", course_of("tess"))
   for student_id in ["ann", "bo"] { enroll(edit db, student_id) }
   enroll(edit db, "rex", is_removed: true)
@@ -38,6 +41,28 @@ fn course_of(tutor_id: Str) -> Course {
     join_code: "code of {tutor_id}",
     details: CourseDetails { title: "Analysis I" },
   }
+}
+
+fn start_course(edit db: State, tutor_id: Str) {
+  db.courses.insert("new", Course { ..course_of(tutor_id), join_code: "new code" })
+}
+
+test "only staff, and those whom they've approved, start a course" {
+  for id in ["ann", "tess"] { expect is_allowed(id, db => start_course(edit db, id)) }
+  for id in ["bo", "rex"] { expect not is_allowed(id, db => start_course(edit db, id)) }
+  expect is_allowed("rex", Role.staff.rank(), db => start_course(edit db, "rex"))
+}
+
+test "only staff change approval" {
+  role = each(Role.member, Role.staff, Role.admin)
+  is_staff = role != :member
+  expect is_allowed("bo", role.rank(), db => db.approvals.put("bo", true)) == is_staff
+  expect is_allowed("ann", role.rank(), db => db.approvals.put("tess", false)) == is_staff
+  expect is_allowed("rex", role.rank(), db => db.approvals.remove("rex")) == is_staff
+}
+
+test "starting a course doesn't change its tutor's approval" {
+  expect not is_allowed("bo", Role.staff.rank(), db => start_course(edit db, "bo"))
 }
 
 test "only its tutor changes a course" {
