@@ -3,7 +3,6 @@
 ## Open questions
 The brief is silent on these. Each says what the app does for now.
 
-- **Who may be a tutor, and how much may they store?** Settle this before the app goes on the open internet. Anyone may sign up and start a course, and is the tutor of that course alone. There's no quota, so two accounts can fill a 1 GB server with sheets in 20 seconds, after which nobody can tick. A quota would only slow someone who has many addresses. The alternatives are to have staff approve tutors, or to set `anyone_may_join` to false.
 - **How should the class screen tell apart two students with one name?** It doesn't, so the tutor could hear one and judge the other. Only the right one's own screen says "You're up". The alternative is to show their addresses, as the roster does, on a screen that may be projected.
 - **Should a rewritten problem keep its ticks?** It does, however much it changes, and students aren't told. So someone can be called, and lose the sheet, for a text that they never saw. The form tells the tutor to remove it and add another. The alternative is to clear its ticks at any change, even a typo's.
 - **What if the tutor never finishes a class?** Its waiting calls go on counting as turns, in later draws and in the spreadsheet, and removing a student calls others on it. The alternative is to finish it when the next sheet is locked.
@@ -12,10 +11,11 @@ The brief is silent on these. Each says what the app does for now.
 
 ### Who may see and do what
 - **A visitor** can only join, sign in or reset a password.
-- **Anyone who is signed in** can start a course, or join one with its code. Without the code they learn nothing of a course.
+- **Anyone who is signed in** can join a course with its code. Without the code they learn nothing of a course.
+- **Only staff, admins and those who are approved** can start a course. Approval gives no view into anyone else's.
 - **A student** sees their course's sheets, and their own ticks, turns and standing. They tick and untick for themselves.
 - **A tutor** sees everything in their own course. Only they change it, set and lock its sheets, call presenters, record how each did, and remove students. They can't be a student in it.
-- **Staff and admins** look after accounts. That gives them no view into any course.
+- **Staff and admins** look after accounts, and only they change approval. That gives them no view into any course.
 
 ### Ticks
 - Nobody ticks or unticks for someone else, not even the tutor.
@@ -40,6 +40,8 @@ The brief is silent on these. Each says what the app does for now.
 - A student who earns as many more as they're told they need has reached the pass mark, and one fewer wouldn't do.
 
 ## Other rules
+- Someone who may not start a course is told to ask the staff. Withdrawing approval only stops new courses.
+- Staff can approve any account, including their own and one that's only invited. Those who were already tutors when approval came in start out approved. Starting a course as staff doesn't make someone approved, so they can't start another once they're demoted.
 - A course has one tutor, and can't be handed over or deleted. There's no quota on what a tutor stores.
 - A course's code works in either case, and with spaces or hyphens. Replacing it doesn't affect those who have joined. There's no limit on guessing codes.
 - A sheet has 1 to 30 problems, which count equally. Students see it as soon as it's set.

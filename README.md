@@ -8,7 +8,11 @@ A tutor starts a course, gives out its code and sets a sheet each week. In class
     stet prove          # proves the claims
     stet test           # runs the tests, a few of which need Chromium. With --scripts, it needs Python too
 
-That needs no settings. Create an account with the code that `stet run` prints in place of mail, and start a course. A built server does the same with SMTP=log. To be a student too, join from another browser. Staff and admins only look after accounts, and any admin can demote or disable another.
+Anyone may sign up and join a course by its code, but only staff, admins and the people whom they've approved may start one. So a new server needs an admin before it can have a tutor. To try it locally:
+
+    ADMIN_EMAIL=admin@example.com ADMIN_PASSWORD=chalk-and-slate stet run --watch
+
+Sign in with those, and you can start a course yourself. To make someone else the first tutor, have them create an account, and press Approve beside their name under Your account, People. `stet run` prints their code in place of mail, as a built server does with SMTP=log. To be a student too, join from another browser. Staff and admins can't see into other people's courses, and any admin can demote or disable another.
 
 NOTES.md has the rules, and the questions that the brief left open.
 
@@ -48,5 +52,5 @@ For a hosting service, run `stet release --verify --target x86_64-linux-gnu` and
 - HOST=0.0.0.0 serves other machines, and PORT is 8080 by default. HOSTS lists the names that people call it by, separated by commas, such as notes.example.com or a router's nas.lan or nas.fritz.box. The server refuses any other, apart from an address or a local name such as localhost.
 - STET_BEHIND_PROXY=https says that a proxy in front of it handles TLS. With no proxy, as on a local network, set it to `none`. Passwords and cookies then travel unencrypted.
 - DATA is the folder that it saves in, which has to be on a disk that lasts. After the first start, set DATA_THERE=1, so that it won't start empty if that disk is missing. Back it up with `out/backup --from FOLDER --to NEW_FOLDER`, and never with cp.
-- ADMIN_EMAIL and ADMIN_PASSWORD add an admin. Use an address that's yours, since its mail can reset the password. If no admin can sign in, a new address adds another.
+- ADMIN_EMAIL and ADMIN_PASSWORD add an admin, who approves the first tutor on People. Use an address that's yours, since its mail can reset the password. If no admin can sign in, a new address adds another.
 - SMTP is the mail relay's HOST:PORT, and SMTP_LOGIN is user:password@HOST if it needs a login. MAIL_FROM is the sender's address, and SITE_URL is where a mail's links lead.

@@ -5,6 +5,7 @@ import server/backend { User }
 import server/private_rows
 import ./entry { Entry }
 import ./join_code
+import ./roles { Role }
 import ./rules
 import ./state { Course, Enrollment, Sheet, State }
 
@@ -19,6 +20,10 @@ pub fn seat(db: State, user: User, course_id: Str) -> Seat {
 }
 
 // ## Courses
+
+pub fn may_start_course(db: State, user: User) -> Bool {
+  user.role >= Role.staff.rank() or db.is_approved(user.id)
+}
 
 // The ids of the courses that the user teaches or takes, with the newest first.
 pub fn course_ids(db: State, user: User) -> List<Text> {

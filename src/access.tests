@@ -7,7 +7,7 @@ import ./account { joined, signed_in }
 import ./class { Slot }
 import ./classroom { Classroom, sheet_of, tick }
 import ./main { play }
-import ./people { invited }
+import ./people { invited, set_approved_by_admin }
 import ./roster
 import ./sheets
 import ./ticks
@@ -30,6 +30,7 @@ test "only staff can tell what a member's email address is" with scenarios {
   set_time_limit(5m)
   two_worlds.run(play, worlds => {
     (admin, (bo, _)) = (signed_in("admin"), invited("bo"))
+    set_approved_by_admin("bo", true)
     _ = worlds.secretly_either(
       owner: admin,
       outsiders: [bo, anonymous()],
@@ -39,11 +40,19 @@ test "only staff can tell what a member's email address is" with scenarios {
   })
 }
 
+// They're approved, so that they can also look for a secret from a course of their own.
+fn enroll_outsider(room: Classroom, name: Str) -> TestClient {
+  student = room.enroll(name)
+  set_approved_by_admin(name, true)
+  student
+}
+
 test "only the tutor can tell that Ann has ticked a problem" with scenarios {
   set_time_limit(5m)
   two_worlds.run(play, worlds => {
     room = Classroom()
-    (ann, bo, sheet) = (room.enroll("ann"), room.enroll("bo"), room.add_sheet("Limits", 2))
+    (ann, bo, sheet) =
+      (room.enroll("ann"), enroll_outsider(room, "bo"), room.add_sheet("Limits", 2))
     tick(bo, sheet, [1])
     outsiders = [bo, signed_in("admin"), anonymous()]
     _ = worlds.secretly(
@@ -63,7 +72,8 @@ test "only the tutor can tell how Ann's presentation went" with scenarios {
   set_time_limit(5m)
   two_worlds.run(play, worlds => {
     room = Classroom()
-    (ann, bo, sheet) = (room.enroll("ann"), room.enroll("bo"), room.add_sheet("Limits", 2))
+    (ann, bo, sheet) =
+      (room.enroll("ann"), enroll_outsider(room, "bo"), room.add_sheet("Limits", 2))
     tick(ann, sheet, [1])
     tick(bo, sheet, [2])
     room.lock(sheet)
@@ -97,7 +107,8 @@ test "only the tutor can tell what Ann ticked, once the sheet is locked or finis
   stage = each(Stage.locked, Stage.finished)
   two_worlds.run(play, worlds => {
     room = Classroom()
-    (ann, bo, sheet) = (room.enroll("ann"), room.enroll("bo"), room.add_sheet("Limits", 4))
+    (ann, bo, sheet) =
+      (room.enroll("ann"), enroll_outsider(room, "bo"), room.add_sheet("Limits", 4))
     tick(ann, sheet, [2, 3])
     tick(bo, sheet, [1])
     _ = worlds.secretly_either(
@@ -123,7 +134,8 @@ test "a removed student can't tell what Ann ticked, at any stage" with scenarios
   stage = each(Stage.open, Stage.locked, Stage.finished)
   two_worlds.run(play, worlds => {
     room = Classroom()
-    (ann, rex, sheet) = (room.enroll("ann"), room.enroll("rex"), room.add_sheet("Limits", 2))
+    (ann, rex, sheet) =
+      (room.enroll("ann"), enroll_outsider(room, "rex"), room.add_sheet("Limits", 2))
     tick(rex, sheet, [1, 2])
     _ = worlds.secretly(
       owner: ann,

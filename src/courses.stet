@@ -2,6 +2,7 @@
 import calls { Edit }
 import server/backend { Tx, User }
 import ../share/course_details { CourseDetails }
+import ../share/joining { ask_the_staff }
 import ./access
 import ./account
 import ./join_code
@@ -41,8 +42,15 @@ export query settings(user: User, db: State, course_id: Text) -> CourseDetails {
   access.taught_course(db, user, course_id).details
 }
 
+export query may_start(user: User, db: State) -> Bool { access.may_start_course(db, user) }
+
 // Returns the new course's id.
 export mutation start(user: User, edit db: State, edit tx: Tx, details: CourseDetails) -> Text {
+  if not access.may_start_course(db, user) { fail calls.forbidden(ask_the_staff) }
+
+  // Staff need no approval, but a tutor who had no row would count as having it.
+  if not db.is_approved(user.id) { db.approvals.put(user.id, false) }
+
   id = tx.new_id()
   code = join_code.from_seed(tx.new_id())
   db.courses.insert(id, Course { tutor_id: user.id, join_code: code, details })

@@ -1,13 +1,20 @@
+import tasks
 import test_tabs { css, open_tab }
-import server/scenarios { anonymous }
-import ./account { join_by_form, joined }
+import server/scenarios { anonymous, wait }
+import ./account { join_by_form, joined, signed_in }
 import ./classroom { Classroom, analysis }
+import ./enrolling
 import ./main { play }
+import ./people { approved, id_of, invited, set_approved_by_admin }
 
-test "a newcomer starts a course, and a sign-out clears every tab" with scenarios, test_tabs {
+test "a newcomer starts a course once approved, and a sign-out clears every tab"
+    with scenarios, test_tabs {
   play(() => {
     tab = open_tab("/")
     join_by_form(tab, "tess")
+    expect tab.is_visible(ask_the_staff) and not tab.is_visible("Start a course")
+    set_approved_by_admin("tess", true)
+    wait(2s)
     tab.click("Start a course")
     tab.type("Title", "Analysis I")
     tab.click("Start the course")
@@ -26,10 +33,71 @@ test "someone who has only signed up can't start a course" with scenarios {
   })
 }
 
+test "approval lets someone start courses, and withdrawing it only stops new ones"
+    with scenarios, test_tabs {
+  play(() => {
+    other = Classroom()
+    mal = other.enroll("mal")
+    tab = mal.open_tab("/new-course")
+    expect tab.is_visible(ask_the_staff) and not tab.is_visible("Title")
+    expect mal.send(Server.courses.start(analysis)) fails e and e.message == ask_the_staff
+
+    set_approved_by_admin("mal", true)
+    room = Classroom { tutor: copy mal, id: mal.send(Server.courses.start(analysis)) }
+    expect mal.send(Server.enrolling.code(other.id)) fails e and e.kind is :forbidden
+
+    set_approved_by_admin("mal", false)
+    room.lock(room.add_sheet("Limits", 1))
+    expect mal.send(Server.courses.start(analysis)) fails e and e.message == ask_the_staff
+  })
+}
+
+test "staff start courses without approval, until they lose their role" with scenarios {
+  play(() => {
+    ((tess, id), admin) = (invited("tess", each(:staff, :admin)), signed_in("admin"))
+    room = Classroom { tutor: copy tess, id: tess.send(Server.courses.start(analysis)) }
+    _ = tess.send(Server.courses.start(analysis))
+    expect admin.send(Server.courses.one(room.id)) fails e and e.kind is :not_found
+
+    admin.send(Server.people.set_role(id, :member))
+    expect tess.send(Server.courses.start(analysis)) fails e and e.message == ask_the_staff
+    room.lock(room.add_sheet("Limits", 1))
+  })
+}
+
+test "a course that races the loss of approval or a role is started or refused, and restores neither"
+    with scenarios {
+  play(() => {
+    is_staff = each(false, true)
+    (tess, admin) =
+      (if is_staff { invited("tess", :staff).0 } else { approved("tess") }, signed_in("admin"))
+    id = id_of(admin, "tess")
+    stopping = if is_staff {
+      Server.people.set_role(id, :member)
+    } else {
+      Server.people.set_approved(id, false)
+    }
+
+    simulate(only: [], () => {
+      statuses = tasks.map_index(2, i => {
+        if i == 0 {
+          tess.post_call(Server.courses.start(analysis)).status()
+        } else {
+          admin.post_call(stopping).status()
+        }
+      })
+
+      expect statuses[0] is 200 | 403 and statuses[1] == 200
+      expect tess.send(Server.courses.mine()).size == if statuses[0] == 200 { 1 } else { 0 }
+      expect not tess.send(Server.courses.may_start())
+    })
+  })
+}
+
 test "a pass mark that isn't a percentage is explained, and the typing stays"
     with scenarios, test_tabs {
   play(() => {
-    tab = joined("tess").open_tab("/new-course")
+    tab = approved("tess").open_tab("/new-course")
     tab.type("Title", "Analysis I")
     tab.type("Pass mark, in percent", each("0", "101"))
     tab.click("Start the course")

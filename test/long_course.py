@@ -1,5 +1,5 @@
 #!/usr/bin/env python3
-"""Times the built server on a course of 300 full sheets, which anyone with an account could set.
+"""Times the built server on a course of 300 full sheets, which any tutor could set.
 
 Changes are saved one at a time, so a slow one holds up every class on the server. Each call is
 compared with listing the course's sheets, so that the machine's speed doesn't matter.

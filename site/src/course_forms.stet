@@ -3,19 +3,28 @@ import editing { Draft }
 import router
 import widgets/toasts
 import ../../share/course_details { CourseDetails }
+import ../../share/joining { ask_the_staff }
 import ../../src/courses
 import ./course_layout { CourseLayout }
 import ./layout { BackLink, Field, Shell }
 
 view NewCourseScreen() at "/new-course" in Shell {
-  var draft = Draft<CourseDetails>.blank()
+  live may_start = await Server.courses.may_start()
 
   <title>"Start a course"</title>
   <BackLink href="/">"Your courses"</BackLink>
   <hgroup>
     <h1>"Start a course"</h1>
-    <p>"You'll be its tutor. You can change all of this later."</p>
+    <p>
+      if @may_start { "You'll be its tutor. You can change all of this later." } else { {ask_the_staff} }
+    </p>
   </hgroup>
+  if @may_start { <NewCourseForm/> }
+}
+
+view NewCourseForm() {
+  var draft = Draft<CourseDetails>.blank()
+
   <form
     class="card short-form"
     edits={edit @draft}

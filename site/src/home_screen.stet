@@ -1,6 +1,7 @@
 // The first screen has the user's courses.
 import icons { Icon }
 import locale
+import ../../share/joining { ask_the_staff }
 import ../../src/courses { ListedCourse }
 import ./course_layout { CourseByline }
 import ./join_screen { CodeForm }
@@ -8,6 +9,7 @@ import ./layout { Shell }
 
 view HomeScreen() at "/" in Shell {
   live my_courses = await Server.courses.mine()
+  live may_start = await Server.courses.may_start()
 
   <title>"Your courses"</title>
   <h1>"Your courses"</h1>
@@ -24,8 +26,17 @@ view HomeScreen() at "/" in Shell {
       <CodeForm/>
     </div>
     <div class="card stack">
-      <hgroup><h2>"Teaching one?"</h2><p>"Set it up, and get a code for your students."</p></hgroup>
-      <div><a class="button" href="/new-course"><Icon name={icons.plus}/>"Start a course"</a></div>
+      <hgroup>
+        <h2>"Teaching one?"</h2>
+        <p>
+          if @may_start { "Set it up, and get a code for your students." } else { {ask_the_staff} }
+        </p>
+      </hgroup>
+      if @may_start {
+        <div>
+          <a class="button" href="/new-course"><Icon name={icons.plus}/>"Start a course"</a>
+        </div>
+      }
     </div>
   </div>
 }
