@@ -10,6 +10,7 @@ import ./class { Slot }
 import ./courses
 import ./enrolling
 import ./people { approved }
+import ./roster
 import ./sheets
 import ./ticks { OwnProblem }
 
@@ -34,8 +35,9 @@ pub fn Classroom.set_pass_mark(self, pass_percent: PassPercent) {
 
 pub fn Classroom.code(self) -> Text { @tutor.send(Server.enrolling.code(@id)) }
 
-pub fn Classroom.enroll(self, name: Str) -> TestClient {
-  student = joined(name)
+// `name` is the start of their address.
+pub fn Classroom.enroll(self, name: Str, shown_as: Str? = none) -> TestClient {
+  student = joined(name, shown_as: shown_as)
   _ = student.send(Server.enrolling.join(@code()))
   student
 }
@@ -93,6 +95,15 @@ pub fn Classroom.slot(self, sheet_id: Str, problem_id: Int, name: Str) -> Slot {
 
   student_id = students.first_where(it => it.name == name)?.id else panic("not on the board")
   Slot { sheet_id, problem_id, student_id }
+}
+
+pub fn Classroom.student_id(self, name: Str) -> Text {
+  members = @tutor.send(Server.roster.list(@id)).map(row => row.member)
+  members.first_where(it => it.email == "{name}@example.com")?.id else panic("not in the course")
+}
+
+pub fn Classroom.remove(self, name: Str) {
+  @tutor.send(Server.roster.set_removed(@id, @student_id(name), true))
 }
 
 pub fn Classroom.record(self, sheet_id: Str, problem_id: Int, name: Str, has_held_up: Bool) {
