@@ -1,5 +1,5 @@
 // Students who share a name, on the tutor's sheet screen.
-import test_tabs { css }
+import test_tabs { BrowserTab, css }
 import server/scenarios { wait }
 import ./class { Slot }
 import ./classroom { Classroom, tick }
@@ -8,7 +8,7 @@ import ./main { play }
 // Makes this student the presenter of problem 1, if the draw didn't.
 fn call_up(room: Classroom, sheet_id: Str, name: Str) {
   student_id = room.student_id(name)
-  if room.board(sheet_id).problems[0].presenters[0].student.id == student_id { return }
+  if room.board(sheet_id).problems[0].presenters.any(it => it.student.id == student_id) { return }
   room.tutor.send(Server.class.call(Slot { sheet_id, problem_id: 1, student_id }))
 }
 
@@ -38,4 +38,75 @@ test "two Anns are shown with their addresses, until one is removed" with scenar
     desk.click("Problems")
     expect desk.is_visible("Held up: Ann Lee, problem 1") and not desk.screen().contains("@")
   })
+}
+
+// Spellings of one name have the same number.
+table Spelling | typed: Str          | number: Int {
+  plain        | "Åsa Lee"           | 1
+  capitals     | "åSA LEE"           | 1
+  spaced       | " Åsa \u{a0}\tLee " | 1
+  decomposed   | "A\u{30a}sa Lee"    | 1
+  run_together | "ÅsaLee"            | 2
+  unaccented   | "Asa Lee"           | 3
+}
+
+// Someone who has `failed_and_left` was found unprepared, so the screen still names them.
+type Part = ticked | only_joined | left | failed_and_left
+
+test "just the current students who share a name get an address, wherever they're named" (
+  first: (Spelling, Part),
+  second: (Spelling, Part),
+  third: (Spelling, Part),
+) with scenarios, test_tabs {
+  set_time_limit(5m)
+  play(() => {
+    room = Classroom()
+    sheet = room.add_sheet("Limits", 1)
+    drawn = [(Spelling.plain, Part.ticked), first, second, third]
+    for i, (spelling, part) in drawn {
+      student = room.enroll("student{i}", shown_as: spelling.typed)
+      if part != :only_joined { tick(student, sheet, [1]) }
+    }
+
+    room.lock(sheet)
+    for i, (_, part) in drawn {
+      if part == :failed_and_left {
+        call_up(room, sheet, "student{i}")
+        slot = Slot { sheet_id: sheet, problem_id: 1, student_id: room.student_id("student{i}") }
+        room.tutor.send(Server.class.record(slot, false))
+      }
+
+      if part is :left | :failed_and_left { room.remove("student{i}") }
+    }
+
+    desk = room.tutor.open_tab("/sheets/{sheet}")
+    current = drawn.filter(((_, part)) => part is :ticked | :only_joined)
+    for i, (spelling, part) in drawn {
+      address: Text = "student{i}@example.com"
+      has_namesake = current.count(((other, _)) => other.number == spelling.number) > 1
+      if part is :left | :failed_and_left or not has_namesake {
+        expect not desk.received_text().contains(address)
+      } else if part == :ticked {
+        check_named_with(desk, room, sheet, "student{i}")
+      }
+    }
+  })
+}
+
+fn check_named_with(desk: BrowserTab, room: Classroom, sheet_id: Str, name: Str) {
+  address: Text = "{name}@example.com"
+  if not desk.has_text(css(".waiting .who"), address) {
+    desk.click("Someone else for problem 1")
+    expect desk.texts(css("[role=menuitem]")).count(item => item.contains(address)) == 1
+    desk.press("escape")
+    call_up(room, sheet_id, name)
+    wait(2s)
+  }
+
+  expect desk.has_text(css(".waiting .who"), address)
+  expect desk.name_of(css(".waiting button", text: "Held up")).contains(address)
+  expect desk.name_of(css(".waiting button", text: "Unprepared")).contains(address)
+  desk.click(css(".waiting button", text: "Unprepared"))
+  expect desk.has_text(css("dialog"), address)
+  desk.click("Go back")
 }
