@@ -3,7 +3,7 @@
 ## Open questions
 The brief is silent on these. Each says what the app does for now.
 
-- **How should the class screen tell apart two students with one name?** It doesn't, so the tutor could hear one and judge the other. Only the right one's own screen says "You're up". The alternative is to show their addresses, as the roster does, on a screen that may be projected.
+- **Should a removed student who has a verdict be told apart from a namesake?** They aren't. The sheet screen still names them beside that verdict, but only current students get an address there, so the tutor could undo the wrong Ann's verdict. The alternative is to label them "removed".
 - **Should a rewritten problem keep its ticks?** It does, however much it changes, and students aren't told. So someone can be called, and lose the sheet, for a text that they never saw. The form tells the tutor to remove it and add another. The alternative is to clear its ticks at any change, even a typo's.
 - **What if the tutor never finishes a class?** Its waiting calls go on counting as turns, in later draws and in the spreadsheet, and removing a student calls others on it. The alternative is to finish it when the next sheet is locked.
 
@@ -52,6 +52,7 @@ The brief is silent on these. Each says what the app does for now.
 - Turns are counted within one course, and include those that a student is still waiting for. A draw gives out its problems together, so as to leave the turns as even as the ticks allow. Someone who is far behind may get several problems in one class. A tie goes to whoever is getting fewer in the same draw, and is then settled by lot.
 - Each sheet has its own draw, which a later one doesn't revisit. Removing a student redraws one sheet at a time, in the order of their classes.
 - Students see only their own turns. What they can infer from those, or from a projected screen, is accepted.
+- Where current students of a course share a name, ignoring case and extra spaces, the tutor's sheet screen shows each one's address wherever it names them. It shows nobody else's, since it may be projected.
 - The tutor can replace a proposed presenter with anyone else whose tick stands.
 - The tutor decides about an absent presenter, and either calls someone else at no cost to them, or records them as unprepared.
 - Being found unprepared is a turn.

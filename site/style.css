@@ -35,6 +35,7 @@ h1, h2, h3 { overflow-wrap: anywhere }
 .back-link:hover { color: var(--foreground) }
 .badge { font-family: var(--font-sans); letter-spacing: normal }
 .short-form { max-width: 40rem }
+.email { display: block; font-weight: 400 }
 .hint { display: block; margin-top: 0.375rem; color: var(--muted-foreground) }
 
 .sign-in { width: 100%; max-width: 24rem; margin-inline: auto }

@@ -1,4 +1,5 @@
 // What the tutor sees of a sheet: who ticked each problem, and who presents it.
+import unicode
 import server/backend { User }
 import ../share/progress { Mark, Turn }
 import ../share/sheet_details { Problem }
@@ -7,8 +8,9 @@ import ./account
 import ./lineup { Lineup }
 import ./state { State }
 
-// `turn_count` is for the whole course.
-pub data Student { key id: Text, name: Text, turn_count: Int }
+// `turn_count` is for the whole course. The screen may be projected, so a student only has an
+// `email` here if it takes that to tell them from another.
+pub data Student { key id: Text, name: Text, email: Text?, turn_count: Int }
 pub data Presenter { student: Student, turn: Turn }
 
 // `presenters` begins with any who were found unprepared. `candidates` are the others who could be
@@ -20,30 +22,55 @@ pub data BoardProblem {
   candidates: List<Student>,
 }
 
-pub data StudentTicks { id: Text, name: Text, marks: List<(Text, Mark)>, ticked: Int }
+pub data StudentTicks { id: Text, name: Text, email: Text?, marks: List<(Text, Mark)>, ticked: Int }
 pub data Board { students: List<StudentTicks>, problems: List<BoardProblem> }
 
 pub fn Board.new(db: State, user: User, sheet_id: Str) -> Board {
-  problems = access.taught_sheet(db, user, sheet_id).details.problems
+  sheet = access.taught_sheet(db, user, sheet_id)
+  problems = sheet.details.problems
+  emails = emails_of_namesakes(db, user, sheet.course_id)
   lineup = Lineup.load(db, user, sheet_id)
   Board {
     students: lineup.enrolled.map(id => {
       entry = access.entry(db, user, sheet_id, id)
-      name = account.name_of(db, id)
-      StudentTicks { id, name, marks: entry.marks(problems), ticked: entry.count_ticked(problems) }
+      StudentTicks {
+        id,
+        name: account.name_of(db, id),
+        email: emails.get(id),
+        marks: entry.marks(problems),
+        ticked: entry.count_ticked(problems),
+      }
     }),
-    problems: problems.map(problem => BoardProblem(db, lineup, problem)),
+    problems: problems.map(problem => BoardProblem(db, lineup, emails, problem)),
   }
 }
 
-fn BoardProblem.new(db: State, lineup: Lineup, problem: Problem) -> BoardProblem {
+// The addresses of the current students who share a name with another, by student id.
+fn emails_of_namesakes(db: State, user: User, course_id: Str) -> Map<Text, Text> {
+  var by_name = Map<Text, List<(Text, Text)>>()
+  for id, enrollment in access.enrollments(db, user, course_id) {
+    if enrollment.is_removed { continue }
+    name = unicode.name_key(unicode.words(account.name_of(db, id)).join(" "))
+    by_name.get_or_insert(name, []).push((id, enrollment.email))
+  }
+
+  namesakes = by_name.values().filter(students => students.size > 1).flat_map(students => students)
+  Map.of(namesakes, ((id, email)) => (id, email))
+}
+
+fn BoardProblem.new(
+  db: State,
+  lineup: Lineup,
+  emails: Map<Text, Text>,
+  problem: Problem,
+) -> BoardProblem {
   var presenters = List<Presenter>()
   for id, entry in lineup.entries {
     turn = entry.turns.get(problem.id) else continue
-    presenters.push(Presenter { student: Student(db, lineup, id), turn })
+    presenters.push(Presenter { student: Student(db, lineup, emails, id), turn })
   }
 
-  candidates = lineup.candidates(problem.id).map(id => Student(db, lineup, id))
+  candidates = lineup.candidates(problem.id).map(id => Student(db, lineup, emails, id))
   BoardProblem {
     problem,
     tick_count: lineup.enrolled.count(id => lineup.entries.get(id)?.ticks.has(problem.id) == true),
@@ -52,6 +79,11 @@ fn BoardProblem.new(db: State, lineup: Lineup, problem: Problem) -> BoardProblem
   }
 }
 
-fn Student.new(db: State, lineup: Lineup, id: Str) -> Student {
-  Student { id, name: account.name_of(db, id), turn_count: lineup.turn_count(id) }
+fn Student.new(db: State, lineup: Lineup, emails: Map<Text, Text>, id: Str) -> Student {
+  Student {
+    id,
+    name: account.name_of(db, id),
+    email: emails.get(id),
+    turn_count: lineup.turn_count(id),
+  }
 }

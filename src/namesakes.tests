@@ -26,7 +26,7 @@ test "two Anns are shown with their addresses, until one is removed" with scenar
     expect desk.has_text(css(".who"), "ann@example.com")
     desk.click("Someone else for problem 1")
     expect desk.texts(css("[role=menuitem]"))
-      == ["Bo (0 turns)", "ann lee, al@example.com (0 turns)"]
+      == ["Bo (0 turns)", "ann lee <al@example.com> (0 turns)"]
     desk.press("escape")
     desk.click("Who ticked what")
     expect desk.texts(css("tbody .email")).sorted() == ["al@example.com", "ann@example.com"]

@@ -3,7 +3,7 @@ import avatar { Avatar }
 import icons { Icon }
 import widgets/dialog
 import widgets/menus
-import ../../src/board { Board, BoardProblem, Presenter }
+import ../../src/board { Board, BoardProblem, Presenter, Student }
 import ../../src/class { Slot }
 import ../../src/sheets { ShownSheet }
 import ./badges { TurnBadge }
@@ -48,11 +48,11 @@ view Presenters(sheet: ShownSheet, item: BoardProblem) {
 view PresenterRow(sheet: ShownSheet, item: BoardProblem, presenter: Presenter) {
   live student = presenter.student
   live slot = Slot { sheet_id: sheet.id, problem_id: item.problem.id, student_id: @student.id }
-  live about = "{@student.name}, problem {item.problem.label}"
+  live about = "{full_name(@student)}, problem {item.problem.label}"
 
   fn record_unprepared() {
     if await dialog.confirm(
-      "Was {@student.name} unprepared?",
+      "Was {full_name(@student)} unprepared?",
       detail: "That cancels all their ticks on {sheet.details.title}, and on no other sheet.",
       accept: "Yes, unprepared",
       decline: "Go back",
@@ -65,7 +65,7 @@ view PresenterRow(sheet: ShownSheet, item: BoardProblem, presenter: Presenter) {
   <div class="presenter row" class.waiting={presenter.turn == :called}>
     <Avatar name={@student.name}/>
     <div class="who">
-      <strong>{@student.name}</strong>
+      <strong>{full_name(@student)}</strong>
       <small class="muted">
         if @student.turn_count == 1 {
           "First turn at the board"
@@ -110,8 +110,12 @@ view CandidateMenu(slot: Slot, item: BoardProblem) {
     }
     for student in item.candidates {
       <menus.MenuItem on.click={Server.class.call(Slot { ..slot, student_id: student.id })}>
-        "{student.name} ({student.turn_count.with_noun("turn", "turns")})"
+        "{full_name(student)} ({student.turn_count.with_noun("turn", "turns")})"
       </menus.MenuItem>
     }
   </menus.Menu>
+}
+
+fn full_name(student: Student) -> Text {
+  if student.email is some(email) { "{student.name} <{email}>" } else { student.name }
 }

@@ -1,1 +1,0 @@
-.email { display: block; font-weight: 400 }
