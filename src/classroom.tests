@@ -3,7 +3,7 @@ import calls { Edit, ExportCall, Seen }
 import time
 import server/scenarios { TestClient }
 import ../share/course_details { CourseDetails, PassPercent }
-import ../share/sheet_details { Problem, SheetDetails }
+import ../share/sheet_details { Problem, SheetDetails, Statement }
 import ./account { joined }
 import ./board { Board }
 import ./class { Slot }
@@ -54,6 +54,21 @@ pub fn sheet_of(title: Str, problem_count: Int, day: Int = 2) -> SheetDetails {
 // Returns the new sheet's id.
 pub fn Classroom.add_sheet(self, title: Str, problem_count: Int, day: Int = 2) -> Text {
   @tutor.send(Server.sheets.add(@id, sheet_of(title, problem_count, day: day)))
+}
+
+pub fn Classroom.edit_sheet(self, sheet_id: Str, make_edit: fn(edit SheetDetails)) {
+  saved = @tutor.send(Server.sheets.page(sheet_id)).sheet.details
+  var edited = copy saved
+  make_edit(edit edited)
+  _ = @tutor.send(Server.sheets.update(sheet_id, Edit.of(saved, edited)))
+}
+
+pub fn Classroom.reword(self, sheet_id: Str, problem_id: Int, statement: Statement) {
+  @edit_sheet(sheet_id, (edit details) => {
+    details.problems = details.problems.map(
+      it => if it.id == problem_id { Problem { ..it, statement } } else { it }
+    )
+  })
 }
 
 pub fn tick(student: TestClient, sheet_id: Str, problem_ids: [Int]) {
