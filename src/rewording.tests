@@ -1,11 +1,13 @@
 // What becomes of a tick when its problem's text changes.
+import random
 import test_tabs { BrowserTab, css }
 import time
 import server/scenarios { wait }
 import ./classroom { Classroom, tick }
 import ./main { play }
 import ./roster
-import ../share/sheet_details { Problem }
+import ./sheets
+import ../share/sheet_details { Problem, Statement }
 
 const mark = "Changed since you ticked it"
 
@@ -49,5 +51,92 @@ test "a tick on a reworded problem is marked, until it's confirmed or the sheet 
     expect tick(ann, sheet, [1]) fails e and e.message.contains("locked")
     rows = room.tutor.send(Server.roster.list(room.id)).sorted_by(row => row.member.name)
     expect rows.map(row => row.standing.credited) == [2, 2, 1]
+  })
+}
+
+// ## Any edits, and any presses
+
+type Change = reword | reword_and_reverse | take_off_and_put_back | renumber | reorder | retitle
+
+// Returns whether that changed the text of the problem that has this id.
+fn make_change(
+  room: Classroom,
+  sheet_id: Str,
+  change: Change,
+  id: Int,
+  statement: Statement,
+) -> Bool {
+  earlier = room.tutor.send(Server.sheets.to_edit(sheet_id)).problems
+  earlier_text = earlier.first_where(it => it.id == id)?.statement else panic("it's on the sheet")
+  match change {
+    :reword => {
+      room.reword(sheet_id, id, statement)
+      return statement != earlier_text
+    }
+    :reword_and_reverse => {
+      room.reword(sheet_id, id, "For a moment.")
+      room.reword(sheet_id, id, earlier_text)
+      return true
+    }
+    :take_off_and_put_back => {
+      room.edit_sheet(sheet_id, (edit it) => {
+        it.problems = earlier.filter(other => other.id != id)
+      })
+
+      restored = earlier.map(it => if it.id == id { Problem { ..it, statement } } else { it })
+      room.edit_sheet(sheet_id, (edit it) => { it.problems = restored })
+      return true
+    }
+    :renumber => room.edit_sheet(sheet_id, (edit it) => {
+      it.problems =
+        earlier.map(other => Problem { ..other, label: if other.label == "1" { "2" } else { "1" } })
+    })
+    :reorder => room.edit_sheet(sheet_id, (edit it) => { it.problems = earlier.reversed() })
+    :retitle => room.edit_sheet(sheet_id, (edit it) => { it.title = "Sheet {id}" })
+  }
+
+  false
+}
+
+// A change that's made while a press is on its way is one that the student's screen didn't show.
+test "a tick is marked just if its text has changed since the student's screen showed it" (
+  seed: u64,
+) with scenarios, test_tabs {
+  set_time_limit(5m)
+  play(() => {
+    room = Classroom()
+    (ann, sheet) = (room.enroll("ann"), room.add_sheet("Limits", 2))
+    (tab, home) = (ann.open_tab("/sheets/{sheet}"), ann.open_tab("/courses/{room.id}"))
+    var dice = random.new(seed), ticked = Set<Int>(), marked = Set<Int>()
+    var shown = room.tutor.send(Server.sheets.to_edit(sheet)).problems
+    for _ in 0..15 {
+      if dice.below(2) == 0 {
+        pressed = copy shown[dice.below(2)]
+        tab.set_network(:late_request(1s))
+        if marked.swap_remove(pressed.id) and dice.below(3) > 0 {
+          tab.click("Confirm problem {pressed.label}")
+        } else {
+          tab.click("Problem {pressed.label}")
+          if not ticked.swap_remove(pressed.id) { ticked.add(pressed.id) }
+        }
+      }
+
+      id = 1 + dice.below(2)
+      statement: Statement = if dice.below(2) == 0 { "Find the limit." } else { "find the limit. " }
+      if make_change(room, sheet, Change.all[dice.below(Change.all.size)], id, statement)
+          and ticked.has(id) {
+        marked.add(id)
+      }
+
+      tab.set_network(:ok)
+      wait(3s)
+      shown = room.tutor.send(Server.sheets.to_edit(sheet)).problems
+      for problem in shown {
+        expect tab.is_checked("Problem {problem.label}") == ticked.has(problem.id)
+      }
+
+      expect marked_rows(tab) == [1, 2].filter(row => marked.has(shown[row - 1].id))
+      expect home.count(css(".alert a")) == min(1, marked.size)
+    }
   })
 }
