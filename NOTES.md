@@ -4,7 +4,6 @@
 The brief is silent on these. Each says what the app does for now.
 
 - **Should a removed student who has a verdict be told apart from a namesake?** They aren't. The sheet screen still names them beside that verdict, but only current students get an address there, so the tutor could undo the wrong Ann's verdict. The alternative is to label them "removed".
-- **Should a rewritten problem keep its ticks?** It does, however much it changes, and students aren't told. So someone can be called, and lose the sheet, for a text that they never saw. The form tells the tutor to remove it and add another. The alternative is to clear its ticks at any change, even a typo's.
 - **What if the tutor never finishes a class?** Its waiting calls go on counting as turns, in later draws and in the spreadsheet, and removing a student calls others on it. The alternative is to finish it when the next sheet is locked.
 
 ## Rules that always hold
@@ -22,6 +21,7 @@ The brief is silent on these. Each says what the app does for now.
 - Ticks can't change after the sheet is locked.
 - A locked sheet is never unlocked, edited or deleted.
 - Only the tutor sees other people's ticks.
+- A tick is never shown as unchanged if its problem's text has changed since the one that its student ticked or confirmed. Only that student and their tutor see the mark, and it's fixed at locking.
 
 ### Presenting
 - A presenter is always someone who ticked that problem.
@@ -48,6 +48,8 @@ The brief is silent on these. Each says what the app does for now.
 - A sheet that's half written stays on the tutor's device, for their account, until it's saved or discarded.
 - A sheet stays open until the tutor locks it, even after its date.
 - While a sheet is open, a reworded or renumbered problem keeps its ticks, and a removed one's stop counting. Deleting the sheet deletes its ticks.
+- A tick is marked "Changed since you ticked it" after any change to its problem's text, even one that's reversed, and if it was made or confirmed from a screen that showed an older text. Taking a problem off and putting it back counts as a change, and no other edit does. Ticks that were saved before marks came in start unmarked.
+- While the sheet is open, the student's course screen links to it, and they clear the mark by confirming the tick or by unticking. Confirming is ticking again, so it also restores a tick that they've removed on another device.
 - TeX between dollar signs is typeset, and `\$` is a plain dollar sign. A formula with a command that the app doesn't know is shown as it was typed.
 - Turns are counted within one course, and include those that a student is still waiting for. A draw gives out its problems together, so as to leave the turns as even as the ticks allow. Someone who is far behind may get several problems in one class. A tie goes to whoever is getting fewer in the same draw, and is then settled by lot.
 - Each sheet has its own draw, which a later one doesn't revisit. Removing a student redraws one sheet at a time, in the order of their classes.

@@ -58,7 +58,7 @@ test "only the tutor can tell that Ann has ticked a problem" with scenarios {
     _ = worlds.secretly(
       owner: ann,
       outsiders: outsiders,
-      () => ann.post_call(Server.ticks.set(sheet, 1, true)),
+      () => ann.post_call(Server.ticks.set(sheet, 1, true, 0)),
     )
 
     change = Edit.of(sheet_of("Limits", 2), sheet_of("Limits", 1))
@@ -114,8 +114,8 @@ test "only the tutor can tell what Ann ticked, once the sheet is locked or finis
     _ = worlds.secretly_either(
       owner: ann,
       outsiders: [copy bo],
-      () => ann.post_call(Server.ticks.set(sheet, 1, true)),
-      () => ann.post_call(Server.ticks.set(sheet, 4, true)),
+      () => ann.post_call(Server.ticks.set(sheet, 1, true, 0)),
+      () => ann.post_call(Server.ticks.set(sheet, 4, true, 0)),
     )
 
     room.lock(sheet)
@@ -140,7 +140,7 @@ test "a removed student can't tell what Ann ticked, at any stage" with scenarios
     _ = worlds.secretly(
       owner: ann,
       outsiders: [copy rex],
-      () => ann.post_call(Server.ticks.set(sheet, 1, true)),
+      () => ann.post_call(Server.ticks.set(sheet, 1, true, 0)),
     )
 
     slot = room.slot(sheet, 1, "rex")

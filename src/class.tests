@@ -174,11 +174,11 @@ test "a finished class takes no verdicts or ticks, and resuming it doesn't unloc
     room.tutor.send(Server.class.finish(sheet))
     expect room.record(sheet, 1, "ann", has_held_up: false) fails e
       and e.message.contains("finished")
-    expect ann.send(Server.ticks.set(sheet, 1, false)) fails e and e.message.contains("locked")
+    expect ann.send(Server.ticks.set(sheet, 1, false, 0)) fails e and e.message.contains("locked")
 
     expect ann.send(Server.class.resume(sheet)) fails e and e.kind is :forbidden
     room.tutor.send(Server.class.resume(sheet))
-    expect ann.send(Server.ticks.set(sheet, 1, false)) fails e and e.message.contains("locked")
+    expect ann.send(Server.ticks.set(sheet, 1, false, 0)) fails e and e.message.contains("locked")
   })
 }
 

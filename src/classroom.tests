@@ -65,14 +65,14 @@ pub fn Classroom.edit_sheet(self, sheet_id: Str, make_edit: fn(edit SheetDetails
 
 pub fn Classroom.reword(self, sheet_id: Str, problem_id: Int, statement: Statement) {
   @edit_sheet(sheet_id, (edit details) => {
-    details.problems = details.problems.map(
-      it => if it.id == problem_id { Problem { ..it, statement } } else { it }
-    )
+    details.problems =
+      details.problems.map(it => if it.id == problem_id { Problem { ..it, statement } } else { it })
   })
 }
 
-pub fn tick(student: TestClient, sheet_id: Str, problem_ids: [Int]) {
-  for id in problem_ids { student.send(Server.ticks.set(sheet_id, id, true)) }
+// `revision` is how often the problems' texts had changed when the student saw them.
+pub fn tick(student: TestClient, sheet_id: Str, problem_ids: [Int], revision: Size = 0) {
+  for id in problem_ids { student.send(Server.ticks.set(sheet_id, id, true, revision)) }
 }
 
 pub fn problems_of(student: TestClient, sheet_id: Str) -> List<OwnProblem> {

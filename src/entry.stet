@@ -1,12 +1,18 @@
 // One student's part in one sheet: what they ticked, and their turns at the board.
 import ../share/progress { Mark, Turn }
 import ../share/sheet_details { Problem }
+import ./state { Sheet }
 
-// Both fields go by the problems' ids. `ticks` may still have one that was taken off the sheet.
+// The fields go by the problems' ids. `ticks` may still have one that was taken off the sheet.
+// `revisions` says which text the student was looking at when they ticked or confirmed each.
 //
 // The `where` says that a presenter is always someone who ticked that problem, and that nobody
 // stays called once their ticks are canceled.
-pub data Entry { ticks: List<Int> = [], turns: Map<Int, Turn> = Map() }
+pub data Entry {
+  ticks: List<Int> = [],
+  turns: Map<Int, Turn> = Map(),
+  revisions: Map<Int, Size> = Map(),
+}
   where @turns.all((problem_id, _) => @ticks.has(problem_id))
     and not (includes(@turns, :unprepared) and includes(@turns, :called))
 
@@ -26,6 +32,13 @@ pub fn Entry.is_waiting(self) -> Bool {
 
 pub fn Entry.count_ticked(self, problems: [Problem]) -> Int {
   problems.count(problem => @ticks.has(problem.id))
+}
+
+pub fn Entry.revision(self, problem_id: Int) -> Size { @revisions.get(problem_id) else 0 }
+
+// Whether the problem's text has changed since the student ticked or confirmed it.
+pub fn Entry.is_changed(self, sheet: Sheet, problem_id: Int) -> Bool {
+  @ticks.has(problem_id) and @revision(problem_id) != sheet.revision(problem_id)
 }
 
 pub fn Entry.may_be_called(self, problem_id: Int) -> Bool {
@@ -48,15 +61,16 @@ table mark_for(is_ticked: Bool, turn: Turn?, is_canceled: Bool) -> Mark {
   true  | none              | false => :ticked
 }
 
-pub fn Entry.with_tick(self, problem_id: Int, is_ticked: Bool) -> Entry {
+pub fn Entry.with_tick(self, problem_id: Int, is_ticked: Bool, revision: Size) -> Entry {
   claim result.ticks.has(problem_id) == is_ticked
   claim every other: Int {
     other == problem_id or result.ticks.has(other) == @ticks.has(other)
   }
 
-  var ticks = @ticks.filter(id => id != problem_id)
+  var ticks = @ticks.filter(id => id != problem_id), revisions = @revisions
   if is_ticked { ticks.push(problem_id) }
-  Entry { ..self, ticks }
+  revisions[problem_id] = revision
+  Entry { ..self, ticks, revisions }
 }
 
 pub fn Entry.with_turn(take self, problem_id: Int, turn: Turn) -> Entry {

@@ -7,7 +7,7 @@ test "no entry can have a turn for a problem that wasn't ticked" {
   turn = each(Turn.called, Turn.held_up, Turn.unprepared)
   entry = Entry { ticks: [1] }.with_turn(1, turn)
   expect tasks.isolated(() => entry.with_turn(2, turn)) fails _
-  expect tasks.isolated(() => entry.with_tick(1, false)) fails _
+  expect tasks.isolated(() => entry.with_tick(1, false, 0)) fails _
 }
 
 test "no entry can be both canceled and called" {

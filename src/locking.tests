@@ -20,7 +20,7 @@ test "nothing on a locked sheet can be changed, even after a restart" with scena
     start([])
 
     expect tick(ann, sheet, [2]) fails e and e.message == too_late
-    expect ann.send(Server.ticks.set(sheet, 1, false)) fails e and e.message == too_late
+    expect ann.send(Server.ticks.set(sheet, 1, false, 0)) fails e and e.message == too_late
     expect tick(room.enroll("bo"), sheet, [1]) fails e and e.message == too_late
     expect ticks_of(ann, sheet) == [1]
 
@@ -56,7 +56,7 @@ test "of the ticks that race the lock, just those that were accepted are kept" w
         if i == 3 {
           room.tutor.post_call(locking)
         } else {
-          students[i].post_call(Server.ticks.set(sheet, 1, true))
+          students[i].post_call(Server.ticks.set(sheet, 1, true, 0))
         }
       })
 

@@ -13,6 +13,7 @@ pub data SheetResult {
   ticked: Int,
   credited: Int,
   is_canceled: Bool,
+  has_changed_tick: Bool,
 }
 
 pub data Report {
@@ -81,6 +82,9 @@ fn SheetResult.new(sheet_id: Str, week: Week) -> SheetResult {
     ticked: week.ticked(),
     credited: week.credited(),
     is_canceled: week.entry.is_canceled(),
+    has_changed_tick: week.sheet.details.problems.any(
+      it => week.entry.is_changed(week.sheet, it.id)
+    ),
   }
 }
 

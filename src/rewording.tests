@@ -1,9 +1,10 @@
 // What becomes of a tick when its problem's text changes.
 import random
+import tasks
 import test_tabs { BrowserTab, css }
 import time
-import server/scenarios { wait }
-import ./classroom { Classroom, tick }
+import server/scenarios { kill, start, wait }
+import ./classroom { Classroom, problems_of, tick, ticks_of }
 import ./main { play }
 import ./roster
 import ./sheets
@@ -31,7 +32,7 @@ test "a tick on a reworded problem is marked, until it's confirmed or the sheet 
       details.class_date = time.Date.of(2027, 3, 3) else panic("March has that day")
     })
 
-    tick(cy, sheet, [1])
+    tick(cy, sheet, [1], revision: 1)
 
     tabs = [ann, bo, cy].map(student => student.open_tab("/sheets/{sheet}"))
     expect tabs.map(tab => marked_rows(tab)) == [[1], [1], []]
@@ -48,9 +49,60 @@ test "a tick on a reworded problem is marked, until it's confirmed or the sheet 
     wait(2s)
     expect tabs.map(tab => marked_rows(tab)) == [[1], [], []]
     expect not tabs[0].is_visible("Confirm problem 1") and homes[0].count(css(".alert")) == 0
-    expect tick(ann, sheet, [1]) fails e and e.message.contains("locked")
+    expect tick(ann, sheet, [1], revision: 1) fails e and e.message.contains("locked")
     rows = room.tutor.send(Server.roster.list(room.id)).sorted_by(row => row.member.name)
     expect rows.map(row => row.standing.credited) == [2, 2, 1]
+  })
+}
+
+test "a tick from a screen that showed the older text is marked, and so is each later change"
+    with scenarios, test_tabs {
+  play(() => {
+    room = Classroom()
+    (ann, sheet) = (room.enroll("ann"), room.add_sheet("Limits", 2))
+    tab = ann.open_tab("/sheets/{sheet}")
+    tab.set_network(:late_request(10s))
+    tab.click("Problem 1")
+    room.reword(sheet, 1, "Find the limit.")
+    tab.set_network(:ok)
+    wait(1m)
+    expect ticks_of(ann, sheet) == [1] and marked_rows(tab) == [1]
+
+    expect tab.is_visible("Find the limit.")
+    tab.click("Confirm problem 1")
+    wait(2s)
+    expect marked_rows(tab).is_empty()
+    room.reword(sheet, 1, "Sum the series.")
+    kill()
+    start([])
+    tab.reload()
+    expect marked_rows(tab) == [1]
+  })
+}
+
+test "a tick can't be for a text that's yet to be written" with scenarios {
+  play(() => {
+    room = Classroom()
+    (ann, sheet) = (room.enroll("ann"), room.add_sheet("Limits", 1))
+    expect tick(ann, sheet, [1], revision: 1) fails e and e.kind is :invalid
+  })
+}
+
+test "a tick that races a rewording is marked, whichever comes first" with scenarios {
+  play(() => {
+    room = Classroom()
+    (students, sheet) = (["ann", "bo"].map(name => room.enroll(name)), room.add_sheet("Limits", 1))
+    simulate(only: [], () => {
+      _ = tasks.map_index(3, i => {
+        if i == 2 {
+          room.reword(sheet, 1, "Find the limit.")
+        } else {
+          tick(students[i], sheet, [1])
+        }
+      })
+
+      for student in students { expect problems_of(student, sheet)[0].is_changed }
+    })
   })
 }
 

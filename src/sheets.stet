@@ -72,8 +72,8 @@ export mutation update(
   sheet_id: Text,
   change: Edit<SheetDetails>,
 ) -> SheetDetails {
-  var sheet = access.sheet_to_change(db, user, sheet_id)
-  sheet.details = change.over(sheet.details)
+  saved = access.sheet_to_change(db, user, sheet_id)
+  sheet = saved.with_details(change.over(saved.details))
   db.sheets.put(sheet_id, sheet)
   sheet.details
 }

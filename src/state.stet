@@ -38,7 +38,30 @@ pub EnrollmentIndexes is store.Indexes<(Text, Text), Enrollment> {
   }
 }
 
-pub data Sheet { course_id: Text, details: SheetDetails, stage: Stage = :open }
+pub data Sheet {
+  course_id: Text,
+  details: SheetDetails,
+  stage: Stage = :open,
+
+  // How often each problem's text has changed, by its id. This isn't in `details`, since those come
+  // from the tutor's browser.
+  revisions: Map<Int, Size> = Map(),
+}
+
+pub fn Sheet.revision(self, problem_id: Int) -> Size { @revisions.get(problem_id) else 0 }
+
+// Taking a problem off counts as a change, since its ticks would return with it.
+pub fn Sheet.with_details(self, details: SheetDetails) -> Sheet {
+  var revisions = @revisions
+  for problem in @details.problems {
+    if not details.problems.any(it => it.id == problem.id and it.statement == problem.statement) {
+      revisions[problem.id] = @revision(problem.id) + 1
+    }
+  }
+
+  Sheet { ..self, details, revisions }
+}
+
 pub data SheetIndexes { course: store.Index<Text> }
 
 pub SheetIndexes is store.Indexes<Text, Sheet> {

@@ -171,7 +171,7 @@ fn Term.send(self, action: Action, cell: Cell) {
   tutor = @room.tutor
   match action {
     :tick | :untick => {
-      @students[cell.student].send(Server.ticks.set(sheet_id, cell.problem, action == :tick))
+      @students[cell.student].send(Server.ticks.set(sheet_id, cell.problem, action == :tick, 0))
     }
     :leave_out_problem => {
       var details = sheet_of("Limits", problem_ids.size)

@@ -8,19 +8,37 @@ import ./invariants
 import ./rules
 import ./state { State }
 
-pub data OwnProblem { problem: Problem, is_ticked: Bool, turn: Turn? }
+// `is_changed` says that its text has changed since the student ticked or confirmed it.
+pub data OwnProblem {
+  problem: Problem,
+  revision: Size,
+  is_ticked: Bool,
+  is_changed: Bool,
+  turn: Turn?,
+}
 
 pub fn own_problems(db: State, user: User, sheet_id: Str) -> List<OwnProblem> {
   entry = access.entry(db, user, sheet_id, user.id)
-  access.sheet(db, user, sheet_id).details.problems.map(problem => OwnProblem {
+  sheet = access.sheet(db, user, sheet_id)
+  sheet.details.problems.map(problem => OwnProblem {
     problem,
+    revision: sheet.revision(problem.id),
     is_ticked: entry.ticks.has(problem.id),
+    is_changed: entry.is_changed(sheet, problem.id),
     turn: entry.turns.get(problem.id),
   })
 }
 
 // This takes the new value and doesn't toggle, since the student's screen may be out of date.
-export mutation set(user: User, edit db: State, sheet_id: Text, problem_id: Int, is_ticked: Bool) {
+// `revision` is that of the text which their screen showed. Ticking again confirms a tick.
+export mutation set(
+  user: User,
+  edit db: State,
+  sheet_id: Text,
+  problem_id: Int,
+  is_ticked: Bool,
+  revision: Size,
+) {
   // It saves just what the student asked for, and leaves their other ticks alone.
   claim if succeeds {
     every id: Int {
@@ -36,8 +54,13 @@ export mutation set(user: User, edit db: State, sheet_id: Text, problem_id: Int,
     fail calls.invalid("That problem is no longer on the sheet.")
   }
 
+  // Otherwise a later change could bring the text up to that revision, and clear the mark.
+  if revision > sheet.revision(problem_id) {
+    fail calls.invalid("That problem's text isn't the one that's saved. Reload the page.")
+  }
+
   entry = access.entry(db, user, sheet_id, user.id)
-  db.put_entry(sheet_id, user.id, entry.with_tick(problem_id, is_ticked))
+  db.put_entry(sheet_id, user.id, entry.with_tick(problem_id, is_ticked, revision))
   proof invariants.removing_turns_is_safe(old db, db)
 }
 

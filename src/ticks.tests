@@ -21,7 +21,7 @@ test "ticks from several devices at once are all kept, even through a restart" w
   play(() => {
     room = Classroom()
     (ann, sheet) = (room.enroll("ann"), room.add_sheet("Limits", 4))
-    _ = tasks.map_index(3, i => ann.post_call(Server.ticks.set(sheet, i + 1, true)))
+    _ = tasks.map_index(3, i => ann.post_call(Server.ticks.set(sheet, i + 1, true, 0)))
     kill()
     start([])
     expect ticks_of(ann, sheet) == [1, 2, 3]

@@ -1,7 +1,7 @@
 // Starts this build on data that an earlier release saved.
 import server/scenarios { TestClient, anonymous, checkpoint, kill, start }
 import ./account { mailed_code, signed_in }
-import ./classroom { Classroom, analysis, ticks_of }
+import ./classroom { Classroom, analysis, problems_of, ticks_of }
 import ./courses
 import ./main { play_on }
 import ./people { set_approved_by_admin }
@@ -34,14 +34,17 @@ test "an earlier release's tutors are approved, until that's withdrawn" with sce
   })
 }
 
-test "an earlier release's course keeps its ticks, turns and credit" with scenarios {
+test "an earlier release's course keeps its ticks, unmarked, and its turns and credit"
+    with scenarios {
   play_on([("data/state.1", journal)], () => {
     (tess, ann) = (returning("tess"), returning("ann"))
     room = Classroom { tutor: copy tess, id: tess.send(Server.courses.mine())[0].course.id }
     [limits, series] =
       tess.send(Server.sheets.list(room.id)).map(it => it.id) else panic("it has two")
     expect room.lineup(limits) == ["ann held_up", "ann called", "bo unprepared"]
-    expect ticks_of(ann, series) == [1]
+    expect ticks_of(ann, series) == [1] and not problems_of(ann, series)[0].is_changed
+    room.reword(series, 1, "Sum the series.")
+    expect problems_of(ann, series)[0].is_changed
     rows = tess.send(Server.roster.list(room.id))
     expect rows.map(it => (it.standing.credited, it.turn_count)) == [(2, 2), (0, 1)]
   })

@@ -16,7 +16,11 @@ view NewCourseScreen() at "/new-course" in Shell {
   <hgroup>
     <h1>"Start a course"</h1>
     <p>
-      if @may_start { "You'll be its tutor. You can change all of this later." } else { {ask_the_staff} }
+      if @may_start {
+        "You'll be its tutor. You can change all of this later."
+      } else {
+        {ask_the_staff}
+      }
     </p>
   </hgroup>
   if @may_start { <NewCourseForm/> }

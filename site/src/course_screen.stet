@@ -1,6 +1,6 @@
 // A course's first screen. A student sees their term so far, and the tutor sees the sheets.
 import icons { Icon }
-import ../../src/reports { Teaching }
+import ../../src/reports { Report, Teaching }
 import ./course_layout { CourseLayout }
 import ./join_screen { CodeBoard }
 import ./report { TermReport }
@@ -11,7 +11,24 @@ view CourseScreen(course_id: Text) at "/courses/{course_id}" in CourseLayout {
 
   match @overview {
     :tutor(teaching) => <TaughtSheets course_id={course_id} teaching={teaching}/>
-    :student(own) => <TermReport shown={own}/>
+    :student(own) => {
+      <ChangedSheets own={own}/>
+      <TermReport shown={own}/>
+    }
+  }
+}
+
+view ChangedSheets(own: Report) {
+  for item in own.results key item.sheet.id {
+    if item.has_changed_tick and item.sheet.stage is :open {
+      <div class="alert warning">
+        <p>
+          "A problem on "
+          <a href="/sheets/{item.sheet.id}">{item.sheet.title}</a>
+          " has changed since you ticked it."
+        </p>
+      </div>
+    }
   }
 }
 

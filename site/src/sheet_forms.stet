@@ -54,7 +54,10 @@ view EditSheetScreen(sheet_id: Text) at "/sheets/{sheet_id}/edit" in Shell {
   <title>"Edit {@details.title}"</title>
   <hgroup>
     <h1>"Edit {@details.title}"</h1>
-    <p>"A reworded problem keeps its ticks. To set a different one, remove it and add another."</p>
+    <p>
+      "A reworded problem keeps its ticks, which are marked as changed. "
+      "To set a different one, remove it and add another."
+    </p>
   </hgroup>
   <form
     class="card"

@@ -12,7 +12,8 @@ Line is fields.Fields
 const problem_width = 52
 
 pub view TickGrid(shown: Board) {
-  live lines = shown.students.map(it => Line { id: it.id, name: it.name, email: it.email, ticked: it.ticked })
+  live lines =
+    shown.students.map(it => Line { id: it.id, name: it.name, email: it.email, ticked: it.ticked })
   live marks = Map.of(shown.students, it => (it.id, it.marks))
   live table = data_table.table(
     @lines,
@@ -37,7 +38,9 @@ pub view TickGrid(shown: Board) {
         }
       } else {
         "{@table.cell_text(line, field)}"
-        if field == "name" and line.email is some(email) { <small class="muted email">{email}</small> }
+        if field == "name" and line.email is some(email) {
+          <small class="muted email">{email}</small>
+        }
       }
     }
   </data_table.Table>

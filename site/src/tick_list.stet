@@ -56,16 +56,37 @@ view TickRow(sheet_id: Text, stage: Stage, own: OwnProblem) {
 
   // The box shows what's being saved. If the server refuses, it goes back.
   live is_ticked = @saving?.args.is_ticked else own.is_ticked
+  live is_changed = if @saving is some(call) {
+    @is_ticked and call.args.revision != own.revision
+  } else {
+    own.is_changed
+  }
 
-  <label class="card tick" class.ticked={@is_ticked}>
-    <input
-      type="checkbox"
-      aria-label="Problem {own.problem.label}"
-      checked={@is_ticked}
-      disabled={stage != :open}
-      on.change={Server.ticks.set(sheet_id, @id, checked)}
-    />
-    <ProblemText problem={own.problem}/>
-    if own.turn is some(turn) { <span class="turn"><TurnBadge turn={turn}/></span> }
-  </label>
+  <div>
+    <label class="card tick" class.ticked={@is_ticked}>
+      <input
+        type="checkbox"
+        aria-label="Problem {own.problem.label}"
+        checked={@is_ticked}
+        disabled={stage != :open}
+        on.change={Server.ticks.set(sheet_id, @id, checked, own.revision)}
+      />
+      <ProblemText problem={own.problem}/>
+      if own.turn is some(turn) { <span class="turn"><TurnBadge turn={turn}/></span> }
+    </label>
+    if @is_changed {
+      <div class="row changed">
+        <span class="badge warning">"Changed since you ticked it"</span>
+        if stage is :open {
+          <button
+            class="small"
+            aria-label="Confirm problem {own.problem.label}"
+            on.click={Server.ticks.set(sheet_id, @id, true, own.revision)}
+          >
+            "Confirm"
+          </button>
+        }
+      </div>
+    }
+  </div>
 }
