@@ -68,6 +68,22 @@ test "only the tutor can tell that Ann has ticked a problem" with scenarios {
   })
 }
 
+test "only the tutor can tell whether Ann's tick is marked as changed" with scenarios {
+  set_time_limit(5m)
+  two_worlds.run(play, worlds => {
+    room = Classroom()
+    (ann, bo, sheet) =
+      (room.enroll("ann"), enroll_outsider(room, "bo"), room.add_sheet("Limits", 1))
+    for student in [copy ann, copy bo] { tick(student, sheet, [1]) }
+    room.reword(sheet, 1, "Find the limit.")
+    _ = worlds.secretly(
+      owner: ann,
+      outsiders: [bo, signed_in("admin")],
+      () => ann.post_call(Server.ticks.set(sheet, 1, true, 1)),
+    )
+  })
+}
+
 test "only the tutor can tell how Ann's presentation went" with scenarios {
   set_time_limit(5m)
   two_worlds.run(play, worlds => {

@@ -6,7 +6,7 @@ import ../share/sheet_details { Problem }
 import ./access
 import ./account
 import ./lineup { Lineup }
-import ./state { State }
+import ./state { Sheet, State }
 
 // `turn_count` is for the whole course. The screen may be projected, so a student only has an
 // `email` here if it takes that to tell them from another.
@@ -20,6 +20,7 @@ pub data BoardProblem {
   tick_count: Int,
   presenters: List<Presenter>,
   candidates: List<Student>,
+  changed_for: List<Text>,  // the ids of those who ticked an older text
 }
 
 pub data StudentTicks { id: Text, name: Text, email: Text?, marks: List<(Text, Mark)>, ticked: Int }
@@ -41,7 +42,7 @@ pub fn Board.new(db: State, user: User, sheet_id: Str) -> Board {
         ticked: entry.count_ticked(problems),
       }
     }),
-    problems: problems.map(problem => BoardProblem(db, lineup, emails, problem)),
+    problems: problems.map(problem => BoardProblem(db, lineup, emails, sheet, problem)),
   }
 }
 
@@ -62,6 +63,7 @@ fn BoardProblem.new(
   db: State,
   lineup: Lineup,
   emails: Map<Text, Text>,
+  sheet: Sheet,
   problem: Problem,
 ) -> BoardProblem {
   var presenters = List<Presenter>()
@@ -76,6 +78,8 @@ fn BoardProblem.new(
     tick_count: lineup.enrolled.count(id => lineup.entries.get(id)?.ticks.has(problem.id) == true),
     presenters: presenters.sorted_by(presenter => presenter.turn != :unprepared),
     candidates: candidates.sorted_by(student => (student.turn_count, student.name[..])),
+    changed_for: lineup.entries.keys()
+      .filter(id => lineup.entries.get(id)?.is_changed(sheet, problem.id) == true),
   }
 }
 

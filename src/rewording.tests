@@ -50,8 +50,32 @@ test "a tick on a reworded problem is marked, until it's confirmed or the sheet 
     expect tabs.map(tab => marked_rows(tab)) == [[1], [], []]
     expect not tabs[0].is_visible("Confirm problem 1") and homes[0].count(css(".alert")) == 0
     expect tick(ann, sheet, [1], revision: 1) fails e and e.message.contains("locked")
+    expect room.board(sheet).problems.map(it => it.changed_for) == [[room.student_id("ann")], []]
     rows = room.tutor.send(Server.roster.list(room.id)).sorted_by(row => row.member.name)
     expect rows.map(row => row.standing.credited) == [2, 2, 1]
+  })
+}
+
+test "the tutor sees the mark beside a presenter and in Someone else, and it doesn't sway the draw"
+    with scenarios, test_tabs {
+  play(() => {
+    room = Classroom()
+    (ann, bo, sheet) = (room.enroll("ann"), room.enroll("bo"), room.add_sheet("Limits", 2))
+    tick(ann, sheet, [1])
+    tick(bo, sheet, [1, 2])
+    room.reword(sheet, 1, "Find the limit.")
+    tick(bo, sheet, [1], revision: 1)
+    room.lock(sheet)
+
+    desk = room.tutor.open_tab("/sheets/{sheet}")
+    expect room.lineup(sheet) == ["ann called", "bo called"]
+    expect desk.texts(css(".who")).map(who => who.contains("Changed since they ticked it"))
+      == [true, false]
+    desk.click("Someone else for problem 1")
+    desk.click("bo (1 turn)")
+    expect desk.count(css(".who .badge")) == 0
+    desk.click("Someone else for problem 1")
+    expect desk.texts(css("[role=menuitem]")) == ["ann (0 turns) Changed since they ticked it"]
   })
 }
 

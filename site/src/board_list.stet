@@ -73,6 +73,7 @@ view PresenterRow(sheet: ShownSheet, item: BoardProblem, presenter: Presenter) {
           "{(@student.turn_count - 1).with_noun("other turn", "other turns")} this term"
         }
       </small>
+      if item.changed_for.has(@student.id) { <ChangedBadge/> }
     </div>
     <div class="row end">
       if presenter.turn is :called {
@@ -111,9 +112,14 @@ view CandidateMenu(slot: Slot, item: BoardProblem) {
     for student in item.candidates {
       <menus.MenuItem on.click={Server.class.call(Slot { ..slot, student_id: student.id })}>
         "{full_name(student)} ({student.turn_count.with_noun("turn", "turns")})"
+        if item.changed_for.has(student.id) { " " <ChangedBadge/> }
       </menus.MenuItem>
     }
   </menus.Menu>
+}
+
+view ChangedBadge() {
+  <span class="badge warning changed">"Changed since they ticked it"</span>
 }
 
 fn full_name(student: Student) -> Text {
