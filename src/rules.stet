@@ -47,7 +47,7 @@ pub fn students_tick_for_themselves(before: State, after: State, user_id: Str) -
     // A deleted sheet's ticks go with it.
     sheet = after.sheets.get(sheet_id) else return now is none
     is_own = student_id == user_id and before.is_student(sheet.course_id, user_id)
-    is_own or inside(was).ticks == inside(now).ticks
+    is_own or has_same_ticks(inside(was), inside(now))
   })
 }
 
@@ -59,12 +59,44 @@ pub fn locked_sheets_are_fixed(before: State, after: State) -> Bool {
       and later.stage != :open
       and later.course_id == earlier.course_id
       and later.details == earlier.details
+      and later.revisions == earlier.revisions
   })
 }
 
 pub fn locked_ticks_are_fixed(before: State, after: State) -> Bool {
   after.entries.all_changes(before.entries, ((sheet_id, _), was, now) => {
-    before.sheets.get(sheet_id)?.stage == :open or inside(was).ticks == inside(now).ticks
+    before.sheets.get(sheet_id)?.stage == :open or has_same_ticks(inside(was), inside(now))
+  })
+}
+
+// That includes which text each was for, so these rules cover confirming a tick too.
+fn has_same_ticks(was: Entry, now: Entry) -> Bool {
+  was.ticks == now.ticks and was.revisions == now.revisions
+}
+
+// A revision never goes back, so a tick that it has left behind stays marked.
+pub fn each_text_has_its_own_revision(before: State, after: State) -> Bool {
+  after.sheets.all_changes(before.sheets, (_, was, now) => {
+    earlier = was else return true
+    later = now else return true
+    earlier.revisions.all((id, revision) => later.revision(id) >= revision)
+      and earlier.details.problems.all(problem => {
+        later.revision(problem.id) > earlier.revision(problem.id)
+          or later.details.problems.any(
+            it => it.id == problem.id and it.statement == problem.statement
+          )
+      })
+  })
+}
+
+pub fn ticks_are_for_saved_texts(before: State, after: State) -> Bool {
+  after.entries.all_changes(before.entries, ((sheet_id, _), was, now) => {
+    sheet = after.sheets.get(sheet_id) else return now is none
+    (earlier, later) = (inside(was), inside(now))
+    earlier.revisions == later.revisions
+      or later.revisions.all(
+        (id, revision) => revision == earlier.revision(id) or revision <= sheet.revision(id)
+      )
   })
 }
 
@@ -92,6 +124,10 @@ pub spec fn differ_only_in_turns(before: State, after: State, tutor_id: Str) -> 
   every key: (Text, Text) {
     if not identical(before.entries.row(key), after.entries.row(key)) {
       inside(before.entries.row(key)).ticks == inside(after.entries.row(key)).ticks
+        and identical(
+          inside(before.entries.row(key)).revisions,
+          inside(after.entries.row(key)).revisions,
+        )
         and after.sheets.row(key.0) is some(sheet)
         and sheet.stage != :open
         and before.is_tutor(sheet.course_id, tutor_id)

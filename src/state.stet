@@ -52,6 +52,16 @@ pub fn Sheet.revision(self, problem_id: Int) -> Size { @revisions.get(problem_id
 
 // Taking a problem off counts as a change, since its ticks would return with it.
 pub fn Sheet.with_details(self, details: SheetDetails) -> Sheet {
+  // A problem's revision goes up just if its text changes, whatever else about the sheet does.
+  claim every id: Int {
+    spec is_changed = any was in @details.problems {
+      was.id == id
+        and every now in details.problems { now.id != id or now.statement != was.statement }
+    }
+
+    result.revision(id) == @revision(id) + if is_changed { 1 } else { 0 }
+  }
+
   var revisions = @revisions
   for problem in @details.problems {
     if not details.problems.any(it => it.id == problem.id and it.statement == problem.statement) {
@@ -206,6 +216,18 @@ pub State is saved_state.Stored {
       rules.locked_ticks_are_fixed(before, after),
     )
     proved require kept_locked_ticks
+
+    kept_revisions = tx.keeps_rule(
+      "a change to a problem's text raises its revision, and nothing lowers one",
+      rules.each_text_has_its_own_revision(before, after),
+    )
+    proved require kept_revisions
+
+    kept_saved_texts = tx.keeps_rule(
+      "a tick is never for a text that's yet to be written",
+      rules.ticks_are_for_saved_texts(before, after),
+    )
+    proved require kept_saved_texts
 
     kept_turns = tx.keeps_rule(
       "only the tutor calls or judges a presenter, and only on a locked sheet",

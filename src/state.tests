@@ -1,5 +1,6 @@
 // These tests break each rule in `State.rules` on purpose. The mutations never do, so nothing else
 // would notice if a rule were weakened or removed.
+import ../share/sheet_details { Problem }
 import ./classroom { sheet_of }
 
 // Tess teaches a course. Ann and Bo take it, and Rex has been removed from it. It has an open sheet
@@ -119,6 +120,51 @@ test "ticks can't change after the sheet is locked" {
   student_id = each("ann", "bo")
   expect not is_allowed(student_id, db => db.put_entry("locked", student_id, Entry { ticks: [2] }))
   expect not is_allowed("ann", db => db.entries.remove(("locked", "ann")))
+}
+
+test "a change to a problem's text raises its revision, and nothing lowers one" {
+  var details = sheet_of("Limits", 3)
+  details.problems = each(
+    [Problem { id: 1, label: "1", statement: "Find the limit." }],
+    [Problem { id: 2, label: "1" }],
+  )
+  expect is_allowed("tess", db => db.sheets.put("open", sheet_in("course").with_details(details)))
+  expect not is_allowed("tess", db => db.sheets.put("open", Sheet {
+    ..sheet_in("course"),
+    details,
+  }))
+
+  expect not is_allowed_once_reworded("tess", db => db.sheets.put("open", sheet_in("course")))
+}
+
+// Like `is_allowed`, but on each sheet the first problem has changed since Ann ticked it.
+fn is_allowed_once_reworded(user_id: Str, make_edit: fn(edit State)) -> Bool {
+  var before = sample_state()
+  for id in ["open", "locked"] {
+    _ = before.sheets.update(id, sheet => { sheet.revisions[1] = 1 })
+  }
+
+  var after = copy before, tx = saved_state.fake_tx(user_id, Moment.epoch())
+  make_edit(edit after)
+  saved_state.run_rules(before, after, edit tx)
+  tx.broken_rule is none
+}
+
+fn confirm(edit db: State, sheet_id: Str, revision: Size) {
+  db.put_entry(sheet_id, "ann", Entry {}.with_tick(1, true, revision))
+}
+
+test "only its student confirms a tick, and never for a text that's yet to be written" {
+  expect is_allowed_once_reworded("ann", db => confirm(edit db, "open", 1))
+  expect not is_allowed_once_reworded("ann", db => confirm(edit db, "open", 2))
+  expect not is_allowed_once_reworded(each("bo", "tess"), db => confirm(edit db, "open", 1))
+}
+
+test "marks are fixed at locking" {
+  expect not is_allowed_once_reworded("ann", db => confirm(edit db, "locked", 1))
+  expect not is_allowed("tess", db => {
+    _ = db.sheets.update("locked", sheet => { sheet.revisions[1] = 1 })
+  })
 }
 
 fn called_entry() -> Entry { Entry { ticks: [1] }.with_turn(1, :called) }

@@ -18,6 +18,12 @@ pub data OwnProblem {
 }
 
 pub fn own_problems(db: State, user: User, sheet_id: Str) -> List<OwnProblem> {
+  claim if succeeds {
+    every own in result {
+      own.is_changed == is_marked(db, user, sheet_id, own.problem.id)
+    }
+  }
+
   entry = access.entry(db, user, sheet_id, user.id)
   sheet = access.sheet(db, user, sheet_id)
   sheet.details.problems.map(problem => OwnProblem {
@@ -47,6 +53,18 @@ export mutation set(
     }
   }
 
+  // The tick is marked just if their screen showed an older text, and their other marks stay.
+  claim if succeeds and db.sheets.row(sheet_id) is some(its_sheet) {
+    every id: Int {
+      is_marked(db, user, sheet_id, id)
+        == if id == problem_id {
+          is_ticked and revision < its_sheet.revision(id)
+        } else {
+          is_marked(old db, user, sheet_id, id)
+        }
+    }
+  }
+
   claim if succeeds { invariants.stays_valid(old db, db) }
 
   sheet = access.sheet_to_tick(db, user, sheet_id)
@@ -66,4 +84,9 @@ export mutation set(
 
 spec fn has_tick(db: State, user: User, sheet_id: Str, problem_id: Int) -> Bool {
   rules.inside(db.entries.row((sheet_id, user.id))).ticks.has(problem_id)
+}
+
+spec fn is_marked(db: State, user: User, sheet_id: Str, problem_id: Int) -> Bool {
+  db.sheets.row(sheet_id) is some(sheet)
+    and rules.inside(db.entries.row((sheet_id, user.id))).is_changed(sheet, problem_id)
 }
