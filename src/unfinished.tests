@@ -1,8 +1,11 @@
 // Locking a sheet while other classes of its course still have someone waiting.
 import test_tabs { css }
-import server/scenarios
+import server/scenarios { TestClient }
 import ../share/progress { Stage }
-import ./classroom { Classroom, tick }
+import ./class
+import ./classroom { Classroom, analysis, tick }
+import ./courses
+import ./enrolling
 import ./main { play }
 import ./roster
 import ./sheets
@@ -39,5 +42,64 @@ test "finishing a forgotten class at the next lock keeps its waiting calls out o
     expect stages(room) == [:finished, :locked]
     expect room.lineup(second).sorted() == ["ann called", "bo called"]
     expect results(room) == [(4, 1), (2, 1)]
+  })
+}
+
+type Fate = open | unticked | waiting | half_presented | presented | finished | resumed
+
+table Choice      | button: Str {
+  finish_and_lock | "Finish and lock"
+  leave_running   | "Lock and leave running"
+  cancel          | "Cancel"
+}
+
+// Returns a sheet of two problems, which only Ann may have ticked.
+fn sheet_with_fate(room: Classroom, ann: TestClient, fate: Fate, day: Int) -> Text {
+  sheet = room.add_sheet("Sheet {day}", 2, day: day)
+  if fate != :unticked { tick(ann, sheet, [1, 2]) }
+  if fate != :open { room.lock(sheet) }
+  if fate is :half_presented | :presented { room.record(sheet, 1, "ann", has_held_up: true) }
+  if fate == :presented { room.record(sheet, 2, "ann", has_held_up: true) }
+  if fate is :finished | :resumed { room.tutor.send(Server.class.finish(sheet)) }
+  if fate == :resumed { room.tutor.send(Server.class.resume(sheet)) }
+  sheet
+}
+
+test "no lock counts a waiting call that the tutor wasn't asked about, or ends any other class" (
+  earlier: Fate,
+  later: Fate,
+  choice: Choice,
+) with scenarios, test_tabs {
+  set_time_limit(5m)
+  play(() => {
+    room = Classroom()
+    ann = room.enroll("ann")
+    others = [sheet_with_fate(room, ann, earlier, 2), sheet_with_fate(room, ann, later, 16)]
+    sheet = room.add_sheet("This week", 1, day: 9)
+
+    // The tutor has left a class running in another course too.
+    elsewhere = Classroom { ..room, id: room.tutor.send(Server.courses.start(analysis)) }
+    _ = ann.send(Server.enrolling.join(elsewhere.code()))
+    _ = sheet_with_fate(elsewhere, ann, :waiting, 3)
+
+    var expected_stages = stages(room), expected_lineups = others.map(id => room.lineup(id))
+    var named = List<Text>()
+    for i, fate in [earlier, later] {
+      if fate is not :waiting | :half_presented | :resumed { continue }
+      named.push(if i == 0 { "Sheet 2, Mar 2, 2027" } else { "Sheet 16, Mar 16, 2027" })
+      if choice == :finish_and_lock {
+        expected_stages[i * 2] = :finished
+        expected_lineups[i] = expected_lineups[i].map(line => line.replace("ann called", ""))
+      }
+    }
+
+    desk = room.tutor.open_tab("/sheets/{sheet}")
+    desk.click("Lock the sheet")
+    expect desk.texts(css("dialog li")) == named
+    desk.click(if named.is_empty() and choice != :cancel { "Lock it" } else { choice.button })
+
+    if choice != :cancel { expected_stages[1] = :locked }
+    expect stages(room) == expected_stages and others.map(id => room.lineup(id)) == expected_lineups
+    expect stages(elsewhere) == [:locked] and desk.count(css("dialog")) == 0
   })
 }
