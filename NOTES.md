@@ -4,7 +4,6 @@
 The brief is silent on these. Each says what the app does for now.
 
 - **Should a removed student who has a verdict be told apart from a namesake?** They aren't. The sheet screen still names them beside that verdict, but only current students get an address there, so the tutor could undo the wrong Ann's verdict. The alternative is to label them "removed".
-- **What if the tutor never finishes a class?** Its waiting calls go on counting as turns, in later draws and in the spreadsheet, and removing a student calls others on it. The alternative is to finish it when the next sheet is locked.
 
 ## Rules that always hold
 
@@ -62,6 +61,7 @@ The brief is silent on these. Each says what the app does for now.
 - When someone is found unprepared, the app proposes others for that problem and any more that they were waiting for. They lose even a problem that held up earlier on that sheet.
 - The tutor can undo a verdict, which gives back the ticks that it canceled. The student is called for that problem again, unless someone else has presented it since.
 - Finishing a class lets off those who were still waiting. They keep their credit, and it isn't a turn. Resuming it proposes presenters again, and doesn't unlock the ticks.
+- If other classes of the course have someone waiting, a lock's confirmation names them. The tutor can finish them and lock, lock and leave them running, or cancel. Finishing comes before the new draw, covers only the classes that were named, and skips one that has been finished meanwhile. If the lock is refused, nothing is finished.
 - A turn that an earlier release saved for a problem that had been taken off the sheet stays, and still counts. If it's waiting, it can't be judged, and finishing the class clears it. If it has a verdict, only a direct call of `class/undo` removes that, and the student's report shows a cancellation that their sheet's screen doesn't.
 - Credit counts from the moment of locking, so it can still be lost during that class.
 - A student's share is out of the problems on locked sheets, including any from before they joined, and is rounded down.

@@ -6,8 +6,9 @@ import ./access
 import ./invariants
 import ./lineup { Lineup }
 import ./rules
-import ./sheets { ShownSheet }
+import ./sheets { ListedSheet, ShownSheet }
 import ./state { EntryKey, Sheet, State }
+import ./tally { Tally }
 import ./verdicts
 
 // One student at the board, for one problem.
@@ -25,10 +26,37 @@ spec fn affects_only(slot: Slot, before: State, after: State) -> Bool {
     }
 }
 
-export mutation lock(user: User, edit db: State, edit tx: Tx, seen: Seen<ShownSheet>) {
+// The course's other classes that have someone waiting, which would count as turns in this open
+// sheet's draw.
+export query unfinished(user: User, db: State, sheet_id: Text) -> List<ListedSheet> {
+  course_id = access.sheet_to_change(db, user, sheet_id).course_id
+  access.sheets(db, user, course_id)
+    .filter(((id, _)) => access.entries(db, user, id).any((_, entry) => entry.is_waiting()))
+    .map(((id, sheet)) => ListedSheet(id, sheet))
+}
+
+// `finishing` has the ids of the classes that the tutor chose to finish before the draw.
+export mutation lock(
+  user: User,
+  edit db: State,
+  edit tx: Tx,
+  seen: Seen<ShownSheet>,
+  finishing: List<Text>,
+) {
   sheet_id = seen.value.id
-  seen.check_unchanged(ShownSheet(sheet_id, access.sheet_to_change(db, user, sheet_id)))
+  sheet = access.sheet_to_change(db, user, sheet_id)
+  seen.check_unchanged(ShownSheet(sheet_id, sheet))
+  finish_each(edit db, user, sheet.course_id, Set.of(finishing))
   begin(edit db, user, sheet_id, tx.new_id())
+}
+
+// This skips any class that has been finished meanwhile.
+fn finish_each(edit db: State, user: User, course_id: Str, sheet_ids: Set<Text>) {
+  for id in sheet_ids {
+    sheet = access.taught_sheet(db, user, id)
+    if sheet.course_id != course_id { fail calls.invalid("That class is in another course.") }
+    if sheet.stage != :finished { end(edit db, user, id) }
+  }
 }
 
 fn begin(edit db: State, user: User, sheet_id: Str, seed: Str) {
@@ -138,8 +166,10 @@ fn call_back(edit db: State, user: User, slot: Slot, seed: Str) {
   lineup.save(edit db, user)
 }
 
+export mutation finish(user: User, edit db: State, sheet_id: Text) { end(edit db, user, sheet_id) }
+
 // Those who weren't reached keep their credit, and it doesn't count as a turn.
-export mutation finish(user: User, edit db: State, sheet_id: Text) {
+fn end(edit db: State, user: User, sheet_id: Text) {
   claim if succeeds { obeys_rules(old db, db, user, sheet_id) }
   claim if succeeds {
     (old db).sheets.row(sheet_id) is some(earlier)
@@ -153,7 +183,9 @@ export mutation finish(user: User, edit db: State, sheet_id: Text) {
   sheet.stage = :finished
   db.sheets.put(sheet_id, sheet)
 
-  var lineup = Lineup.load(db, user, sheet_id)
+  // Nobody is drawn, so this needn't count the course's turns, which a lock would do for each
+  // class.
+  var lineup = Lineup.load_with(db, user, sheet_id, Tally(db, user, [(sheet_id, sheet)]))
   lineup.stand_down((_, _) => true)
   lineup.save(edit db, user)
 }

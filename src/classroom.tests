@@ -84,8 +84,8 @@ pub fn ticks_of(student: TestClient, sheet_id: Str) -> List<Int> {
   problems_of(student, sheet_id).filter(own => own.is_ticked).map(own => own.problem.id)
 }
 
-pub fn Classroom.lock_call(self, sheet_id: Str) -> ExportCall<()> {
-  Server.class.lock(Seen.of(@tutor.send(Server.sheets.page(sheet_id)).sheet))
+pub fn Classroom.lock_call(self, sheet_id: Str, finishing: List<Text> = []) -> ExportCall<()> {
+  Server.class.lock(Seen.of(@tutor.send(Server.sheets.page(sheet_id)).sheet), finishing)
 }
 
 pub fn Classroom.lock(self, sheet_id: Str) { @tutor.send(@lock_call(sheet_id)) }

@@ -38,7 +38,7 @@ test "a sheet stays open until the tutor locks it, whatever its date" with scena
     room = Classroom()
     (ann, sheet) = (room.enroll("ann"), room.add_sheet("Limits", 3, day: 1))
     seen = Seen.of(ann.send(Server.sheets.page(sheet)).sheet)
-    expect ann.send(Server.class.lock(seen)) fails e and e.kind is :forbidden
+    expect ann.send(Server.class.lock(seen, [])) fails e and e.kind is :forbidden
     wait(25h)
     tick(ann, sheet, [3])
     expect ticks_of(ann, sheet) == [3]

@@ -1,6 +1,8 @@
 // Locking a sheet while other classes of its course still have someone waiting.
+import calls { CallErrorKind }
+import tasks
 import test_tabs { css }
-import server/scenarios { TestClient }
+import server/scenarios { TestClient, wait }
 import ../share/progress { Stage }
 import ./class
 import ./classroom { Classroom, analysis, tick }
@@ -42,6 +44,106 @@ test "finishing a forgotten class at the next lock keeps its waiting calls out o
     expect stages(room) == [:finished, :locked]
     expect room.lineup(second).sorted() == ["ann called", "bo called"]
     expect results(room) == [(4, 1), (2, 1)]
+  })
+}
+
+test "a class that's left running still counts in the draw" with scenarios, test_tabs {
+  play(() => {
+    (room, _, second) = two_weeks()
+    desk = room.tutor.open_tab("/sheets/{second}")
+    desk.click("Lock the sheet")
+    desk.click("Lock and leave running")
+    expect stages(room) == [:locked, :locked] and room.lineup(second) == ["bo called", "bo called"]
+    expect results(room) == [(4, 2), (2, 2)]
+  })
+}
+
+// The edit either reaches the screen first, or only the server knows of it.
+test "a lock that's refused finishes nothing" with scenarios, test_tabs {
+  play(() => {
+    (room, first, second) = two_weeks()
+    desk = room.tutor.open_tab("/sheets/{second}")
+    desk.click("Lock the sheet")
+    if each(false, true) {
+      room.reword(second, 1, "Find the limit.")
+      wait(2s)
+      desk.click("Finish and lock")
+    } else {
+      desk.set_network(:late_request(1s))
+      desk.click("Finish and lock")
+      room.reword(second, 1, "Find the limit.")
+    }
+
+    wait(3s)
+    expect desk.screen().contains("changed")
+    expect stages(room) == [:locked, :open] and room.lineup(first) == ["ann called", "ann called"]
+
+    for target in ["Lock the sheet", "Finish and lock"] { desk.click(target) }
+    expect stages(room) == [:finished, :locked]
+  })
+}
+
+test "a lock finishes only the classes that it named, and skips one that's finished meanwhile"
+    with scenarios, test_tabs {
+  play(() => {
+    room = Classroom()
+    ann = room.enroll("ann")
+    [first, _, third, sheet] = [(Fate.waiting, 1), (:waiting, 2), (:open, 3), (:open, 4)].map(
+      ((fate, day)) => sheet_with_fate(room, ann, fate, day)
+    ) else panic("there are four")
+    desk = room.tutor.open_tab("/sheets/{sheet}")
+    desk.click("Lock the sheet")
+    room.tutor.send(Server.class.finish(first))
+    room.lock(third)
+    wait(2s)
+    expect desk.texts(css("dialog li")) == ["Sheet 1, Mar 1, 2027", "Sheet 2, Mar 2, 2027"]
+    desk.click("Finish and lock")
+    expect stages(room) == [:finished, :finished, :locked, :locked]
+    expect room.lineup(third) == ["ann called", "ann called"]
+  })
+}
+
+test "a lock can't finish an open sheet, or a class in another course" with scenarios {
+  play(() => {
+    (room, first, second) = two_weeks()
+    own = Classroom { ..room, id: room.tutor.send(Server.courses.start(analysis)) }
+    toms = Classroom(tutor_name: "tom")
+    for (elsewhere, kind) in [(own, CallErrorKind.invalid), (toms, CallErrorKind.not_found)] {
+      other = elsewhere.add_sheet("Groups", 1)
+      elsewhere.lock(other)
+      expect room.tutor.send(room.lock_call(second, [first, other])) fails e and e.kind == kind
+      expect stages(elsewhere) == [:locked]
+    }
+
+    expect room.tutor.send(room.lock_call(second, [first, second])) fails e and e.kind is :invalid
+    expect stages(room) == [:locked, :open] and room.lineup(first) == ["ann called", "ann called"]
+  })
+}
+
+test "finishing and locking are saved together, even if the server crashes" with scenarios {
+  play(() => {
+    (room, first, second) = two_weeks()
+    locking = room.lock_call(second, [first])
+    _ = simulate(() => room.tutor.post_call(locking))
+    expect (stages(room), results(room)) is ([:locked, :open], [(2, 2), (0, 0)])
+      | ([:finished, :locked], [(4, 1), (2, 1)])
+  })
+}
+
+test "a lock goes through if it races a verdict on its class, and Finish class" with scenarios {
+  play(() => {
+    (room, first, second) = two_weeks()
+    sent = [
+      room.lock_call(second, [first]),
+      Server.class.record(room.slot(first, 1, "ann"), true),
+      Server.class.finish(first),
+    ]
+
+    simulate(only: [], () => {
+      statuses = tasks.map_index(3, i => room.tutor.post_call(sent[i]).status())
+      expect statuses[0] == 200 and stages(room) == [:finished, :locked]
+      expect room.lineup(first) == [if statuses[1] == 200 { "ann held_up" } else { "" }, ""]
+    })
   })
 }
 

@@ -73,7 +73,7 @@ def set_course(tutor, student):
         sheet_id = tutor.send("sheets/add", course_id=course_id, details=details)
         student.send("ticks/set", sheet_id=sheet_id, problem_id=1, is_ticked=True, revision=0)
         sheet = {"id": sheet_id, "course_id": course_id, "details": details, "stage": "open"}
-        tutor.send("class/lock", seen=sheet)
+        tutor.send("class/lock", seen=sheet, finishing=[])
     return sheet
 
 

@@ -1,0 +1,2 @@
+/* This leaves room for its three buttons on one line. */
+dialog { width: 32rem }
