@@ -6,6 +6,7 @@
 .presenter { max-width: none; margin: 0; padding: 0.6rem 1rem; border-top: 1px solid var(--border) }
 .waiting { background: color-mix(in oklab, var(--chalk-yellow) 14%, var(--card)) }
 .who { display: grid; flex: 1; min-width: 9rem; overflow-wrap: anywhere }
+.candidate { padding-block: 0.25rem; white-space: normal; overflow-wrap: anywhere }
 .who .changed { justify-self: start; margin-top: 0.25rem }
 
 @media (max-width: 40rem) {

@@ -111,8 +111,10 @@ view CandidateMenu(slot: Slot, item: BoardProblem) {
     }
     for student in item.candidates {
       <menus.MenuItem on.click={Server.class.call(Slot { ..slot, student_id: student.id })}>
-        "{full_name(student)} ({student.turn_count.with_noun("turn", "turns")})"
-        if item.changed_for.has(student.id) { " " <ChangedBadge/> }
+        <span class="candidate">
+          "{full_name(student)} ({student.turn_count.with_noun("turn", "turns")})"
+          if item.changed_for.has(student.id) { " " <ChangedBadge/> }
+        </span>
       </menus.MenuItem>
     }
   </menus.Menu>
