@@ -1,15 +1,14 @@
 // Plays a term on the server and on a plain model of NOTES.md, and compares them after each step.
 // The model can't know how lots fall, so it checks each of the server's proposals and adopts it.
-import calls { Edit }
 import random
 import server/scenarios { TestClient }
 import ../share/progress { Stage, Turn }
+import ../share/sheet_details { Problem }
 import ./class { Slot }
-import ./classroom { Classroom, sheet_of, tick }
+import ./classroom { Classroom, problems_of, sheet_of, tick }
 import ./enrolling
 import ./main { play }
 import ./roster
-import ./sheets
 import ./ticks
 
 const names: List<Text> = ["ann", "bo", "cy"]
@@ -19,8 +18,11 @@ const problem_ids: List<Int> = [1, 2, 3]
 type Action =
   | tick
   | untick
+  | stale_tick
+  | reword
   | leave_out_problem
   | lock
+  | finish_others_and_lock
   | call
   | held_up
   | unprepared
@@ -33,11 +35,12 @@ type Action =
 
 // `sheet` and `student` are positions, and `problem` is an id.
 data Cell { sheet: Int, problem: Int, student: Int }
-data ModelSheet { stage: Stage = :open, left_out: Int? = none }
+data ModelSheet { stage: Stage = :open, left_out: Int? = none, reworded: Set<Int> = Set() }
 
 data Model {
   sheets: List<ModelSheet> = List.filled(sheet_count, ModelSheet {}),
   ticks: Set<Cell> = Set(),
+  marked: Set<Cell> = Set(),
   turns: Map<Cell, Turn> = Map(),
   removed: Set<Int> = Set(),
 }
@@ -76,10 +79,10 @@ fn Model.turn_count(self, student: Int) -> Int {
 fn Model.accepts(self, action: Action, cell: Cell) -> Bool {
   sheet = @sheets[cell.sheet]
   match action {
-    :tick | :untick => {
+    :tick | :untick | :stale_tick => {
       sheet.stage == :open and sheet.left_out != cell.problem and not @removed.has(cell.student)
     }
-    :leave_out_problem | :lock => sheet.stage == :open
+    :reword | :leave_out_problem | :lock | :finish_others_and_lock => sheet.stage == :open
     :call => @could_present(cell) and not @turns.has(cell)
     :held_up | :unprepared => @turns.get(cell) is some(:called)
     :undo_held_up => sheet.stage == :locked and @turns.get(cell) is some(:held_up)
@@ -90,11 +93,34 @@ fn Model.accepts(self, action: Action, cell: Cell) -> Bool {
   }
 }
 
+fn Model.change_text(edit self, cell: Cell) {
+  @sheets[cell.sheet].reworded.add(cell.problem)
+  for other in @ticks {
+    if other.shares_problem(cell) { @marked.add(other) }
+  }
+}
+
 fn Model.apply(edit self, action: Action, cell: Cell) {
   match action {
-    :tick => _ = @ticks.add(cell)
-    :untick => _ = @ticks.swap_remove(cell)
-    :leave_out_problem => @sheets[cell.sheet].left_out = cell.problem
+    :tick | :untick | :stale_tick => {
+      if action == :untick { _ = @ticks.swap_remove(cell) } else { @ticks.add(cell) }
+      _ = @marked.swap_remove(cell)
+      if action == :stale_tick and @sheets[cell.sheet].reworded.has(cell.problem) {
+        @marked.add(cell)
+      }
+    }
+    :reword => @change_text(cell)
+    :leave_out_problem => {
+      @change_text(cell)
+      @sheets[cell.sheet].left_out = cell.problem
+    }
+    :finish_others_and_lock => {
+      for waiting, turn in @turns {
+        if turn == :called { @sheets[waiting.sheet].stage = :finished }
+      }
+
+      @sheets[cell.sheet].stage = :locked
+    }
     :lock | :resume => @sheets[cell.sheet].stage = :locked
     :call => {}
     :held_up => @turns[cell] = :held_up
@@ -171,15 +197,32 @@ fn Term.send(self, action: Action, cell: Cell) {
   tutor = @room.tutor
   match action {
     :tick | :untick => {
-      @students[cell.student].send(Server.ticks.set(sheet_id, cell.problem, action == :tick, 0))
+      student = @students[cell.student]
+      shown = problems_of(student, sheet_id).first_where(own => own.problem.id == cell.problem)
+      student.send(
+        Server.ticks.set(sheet_id, cell.problem, action == :tick, shown?.revision else 0)
+      )
     }
-    :leave_out_problem => {
-      var details = sheet_of("Limits", problem_ids.size)
-      details.problems = details.problems.filter(problem => problem.id != cell.problem)
-      saved = tutor.send(Server.sheets.page(sheet_id)).sheet.details
-      _ = tutor.send(Server.sheets.update(sheet_id, Edit.of(saved, details)))
-    }
+    // This comes from a screen that shows the sheet as it was set.
+    :stale_tick => tick(@students[cell.student], sheet_id, [cell.problem])
+    :reword => @room.edit_sheet(sheet_id, (edit details) => {
+      details.problems = details.problems.map(it => if it.id == cell.problem {
+        Problem { ..it, statement: "{it.statement}x" }
+      } else {
+        it
+      })
+    })
+    :leave_out_problem => @room.edit_sheet(sheet_id, (edit details) => {
+      all = sheet_of("Limits", problem_ids.size).problems
+      details.problems = all.filter(it => it.id != cell.problem).map(original => {
+        details.problems.first_where(it => it.id == original.id) else original
+      })
+    })
     :lock => @room.lock(sheet_id)
+    :finish_others_and_lock => {
+      named = tutor.send(Server.class.unfinished(sheet_id)).map(it => it.id)
+      tutor.send(@room.lock_call(sheet_id, named))
+    }
     :call => tutor.send(Server.class.call(slot))
     :held_up | :unprepared => tutor.send(Server.class.record(slot, action == :held_up))
     :undo_held_up | :undo_unprepared => tutor.send(Server.class.undo(slot, action == :undo_held_up))
@@ -213,7 +256,7 @@ fn Term.shown_turns(self) -> Map<Cell, Turn> {
 
 fn Term.take_step(self, edit model: Model, action: Action, cell: Cell) {
   if not model.accepts(action, cell) {
-    is_shut_out = action is :tick | :untick and model.removed.has(cell.student)
+    is_shut_out = action is :tick | :untick | :stale_tick and model.removed.has(cell.student)
     expect @send(action, cell) fails e and e.kind == if is_shut_out { :not_found } else { :invalid }
     return
   }
@@ -221,6 +264,13 @@ fn Term.take_step(self, edit model: Model, action: Action, cell: Cell) {
   @send(action, cell)
   model.apply(action, cell)
   model.adopt_proposals(@shown_turns())
+  for shown in @room.board(@sheet_ids[cell.sheet]).problems {
+    for student, id in @student_ids {
+      is_marked = model.marked.has(Cell { ..cell, problem: shown.problem.id, student })
+      expect shown.changed_for.has(id) == is_marked
+    }
+  }
+
   for row in @room.tutor.send(Server.roster.list(@room.id)) {
     student = @position_of(row.member.id)
     credited = model.ticks.count(it => it.student == student and model.is_credited(it))
@@ -230,7 +280,7 @@ fn Term.take_step(self, edit model: Model, action: Action, cell: Cell) {
 
 // A drawn list of steps seldom gets far into a class, so this draws a long one from a seed. Each
 // week begins with ticking. After that come any steps, on that sheet or an earlier one.
-test "a term's refusals, proposals, verdicts and credit agree with a plain model" (seed: u64)
+test "a term's refusals, proposals, verdicts, marks and credit agree with a plain model" (seed: u64)
     with scenarios {
   set_time_limit(5m)
   play(() => {
@@ -245,7 +295,8 @@ test "a term's refusals, proposals, verdicts and credit agree with a plain model
         if dice.below(4) > 0 { term.take_step(edit model, :tick, cell) }
       }
 
-      for action in [Action.untick, :leave_out_problem, :lock] {
+      locking = if dice.below(2) == 0 { Action.lock } else { :finish_others_and_lock }
+      for action in [Action.reword, :tick, :stale_tick, :untick, :leave_out_problem, locking] {
         if dice.below(3) > 0 {
           term.take_step(edit model, action, week[dice.below(week.size)])
         }
