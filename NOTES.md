@@ -61,7 +61,7 @@ The brief is silent on these. Each says what the app does for now.
 - When someone is found unprepared, the app proposes others for that problem and any more that they were waiting for. They lose even a problem that held up earlier on that sheet.
 - The tutor can undo a verdict, which gives back the ticks that it canceled. The student is called for that problem again, unless someone else has presented it since.
 - Finishing a class lets off those who were still waiting. They keep their credit, and it isn't a turn. Resuming it proposes presenters again, and doesn't unlock the ticks.
-- If other classes of the course have someone waiting, a lock's confirmation names them. The tutor can finish them and lock, lock and leave them running, or cancel. Finishing comes before the new draw, covers only the classes that were named, and skips one that has been finished meanwhile. If the lock is refused, nothing is finished.
+- If other classes of the course have someone waiting, a lock's confirmation names them. The tutor can finish them and lock, lock and leave them running, or cancel. Finishing comes before the new draw, covers only the classes that were named, and skips one that has been finished meanwhile. If the lock is refused, nothing is finished. The store refuses one that would finish over 64 MB of sheets, which is about 280 of the very longest.
 - A turn that an earlier release saved for a problem that had been taken off the sheet stays, and still counts. If it's waiting, it can't be judged, and finishing the class clears it. If it has a verdict, only a direct call of `class/undo` removes that, and the student's report shows a cancellation that their sheet's screen doesn't.
 - Credit counts from the moment of locking, so it can still be lost during that class.
 - A student's share is out of the problems on locked sheets, including any from before they joined, and is rounded down.

@@ -102,10 +102,19 @@ def check_calls(tutor, sheet):
         tutor.send(export, **arguments)
         return tutor.seconds
 
+    def time_a_lock():
+        """It finishes a third of the classes, since a change can't write over 64 MB."""
+        newest = {**sheet, "id": tutor.send("sheets/add", **course, details=sheet["details"])}
+        named = tutor.send("class/unfinished", sheet_id=newest["id"])
+        finishing = [named[i]["id"] for i in range(SHEET_COUNT // 3)]
+        return [tutor.seconds, seconds_for("class/lock", {"seen": newest, "finishing": finishing})]
+
     # Each round leaves the course as it was. The best of three leaves out a busy machine's pauses.
     rounds = [[seconds_for(*call) for call in calls] for _ in range(3)]
-    best = [min(times) for times in zip(*rounds)]
-    for (export, _), seconds in zip(calls, best):
+    locks = [time_a_lock() for _ in range(3)]
+    best = [min(times) for times in [*zip(*rounds), *zip(*locks)]]
+    exports = [export for export, _ in calls] + ["class/unfinished", "class/lock"]
+    for export, seconds in zip(exports, best):
         print(f"{export}: {seconds:.3f} s, or {seconds / best[0]:.0f} listings")
     assert max(best) <= MAX_LISTINGS * best[0], f"a call took over {MAX_LISTINGS} listings"
 
