@@ -1,7 +1,7 @@
 // What the tutor does in class.
 import calls { Seen }
 import server/backend { Tx, User }
-import ../share/progress { Turn }
+import ../share/progress { Stage, Turn }
 import ./access
 import ./invariants
 import ./lineup { Lineup }
@@ -43,6 +43,21 @@ export mutation lock(
   seen: Seen<ShownSheet>,
   finishing: List<Text>,
 ) {
+  // It finishes the classes that were chosen, and no other sheet's stage or turns change.
+  claim if succeeds {
+    every id: Text {
+      if finishing.has(id) {
+        db.sheets.row(id)?.stage == :finished
+      } else {
+        id == seen.value.id or is_untouched(old db, db, id)
+      }
+    }
+  }
+
+  claim if succeeds { db.sheets.row(seen.value.id)?.stage == :locked }
+  claim if succeeds { verdicts.are_unchanged(old db, db) }
+  claim if succeeds { obeys_rules_on_each(old db, db, user) }
+
   sheet_id = seen.value.id
   sheet = access.sheet_to_change(db, user, sheet_id)
   seen.check_unchanged(ShownSheet(sheet_id, sheet))
@@ -52,7 +67,30 @@ export mutation lock(
 
 // This skips any class that has been finished meanwhile.
 fn finish_each(edit db: State, user: User, course_id: Str, sheet_ids: Set<Text>) {
+  claim if succeeds {
+    obeys_rules_on_each(old db, db, user) and verdicts.are_unchanged(old db, db)
+  }
+
+  claim if succeeds {
+    every id: Text {
+      if sheet_ids.has(id) {
+        db.sheets.row(id)?.stage == :finished and (old db).sheets.row(id)?.stage != :open
+      } else {
+        is_untouched(old db, db, id)
+      }
+    }
+  }
+
   for id in sheet_ids {
+    invariant obeys_rules_on_each(old db, db, user) and verdicts.are_unchanged(old db, db)
+    invariant every other: Text {
+      if sheet_ids.has(other) and not _rest.has(other) {
+        db.sheets.row(other)?.stage == :finished and (old db).sheets.row(other)?.stage != :open
+      } else {
+        is_untouched(old db, db, other)
+      }
+    }
+
     sheet = access.taught_sheet(db, user, id)
     if sheet.course_id != course_id { fail calls.invalid("That class is in another course.") }
     if sheet.stage != :finished { end(edit db, user, id) }
@@ -60,7 +98,9 @@ fn finish_each(edit db: State, user: User, course_id: Str, sheet_ids: Set<Text>)
 }
 
 fn begin(edit db: State, user: User, sheet_id: Str, seed: Str) {
+  claim if succeeds { verdicts.are_unchanged(old db, db) }
   claim if succeeds { obeys_rules(old db, db, user, sheet_id) }
+  claim if succeeds { has_new_stage(old db, db, sheet_id, :locked) }
 
   var sheet = access.taught_sheet(db, user, sheet_id)
   sheet.stage = :locked
@@ -170,14 +210,9 @@ export mutation finish(user: User, edit db: State, sheet_id: Text) { end(edit db
 
 // Those who weren't reached keep their credit, and it doesn't count as a turn.
 fn end(edit db: State, user: User, sheet_id: Text) {
+  claim if succeeds { verdicts.are_unchanged(old db, db) }
   claim if succeeds { obeys_rules(old db, db, user, sheet_id) }
-  claim if succeeds {
-    (old db).sheets.row(sheet_id) is some(earlier)
-      and identical(db.sheets.row(sheet_id), some(Sheet { ..earlier, stage: :finished }))
-      and every id: Text {
-        id == sheet_id or identical(db.sheets.row(id), (old db).sheets.row(id))
-      }
-  }
+  claim if succeeds { has_new_stage(old db, db, sheet_id, :finished) }
 
   var sheet = access.sheet_in_class(db, user, sheet_id)
   sheet.stage = :finished
@@ -215,4 +250,33 @@ spec fn obeys_rules(before: State, after: State, user: User, sheet_id: Str) -> B
     and rules.differ_only_in_turns(before, after, user.id)
     and rules.new_turns_are_on_sheets(before, after)
     and invariants.stays_valid(before, after)
+}
+
+spec fn is_untouched(before: State, after: State, sheet_id: Text) -> Bool {
+  identical(before.sheets.row(sheet_id), after.sheets.row(sheet_id)) and every student_id: Text {
+    identical(before.entries.row((sheet_id, student_id)), after.entries.row((sheet_id, student_id)))
+  }
+}
+
+spec fn has_new_stage(before: State, after: State, sheet_id: Text, stage: Stage) -> Bool {
+  before.sheets.row(sheet_id) is some(earlier)
+    and identical(after.sheets.row(sheet_id), some(Sheet { ..earlier, stage }))
+    and every id: Text {
+      id == sheet_id or identical(after.sheets.row(id), before.sheets.row(id))
+    }
+}
+
+// The same as `obeys_rules`, for locking or finishing any number of the user's sheets.
+spec fn obeys_rules_on_each(before: State, after: State, user: User) -> Bool {
+  rules.differ_only_in_turns(before, after, user.id)
+    and rules.new_turns_are_on_sheets(before, after)
+    and invariants.stays_valid(before, after)
+    and every id: Text {
+      identical(after.sheets.row(id), before.sheets.row(id))
+        or (before.sheets.row(id) is some(earlier)
+          and after.sheets.row(id) is some(later)
+          and before.is_tutor(earlier.course_id, user.id)
+          and later.stage != :open
+          and identical(later, Sheet { ..earlier, stage: later.stage }))
+    }
 }
