@@ -121,6 +121,12 @@ pub fn Lineup.save(self, edit db: State, user: User) {
     saved = access.entry(db, user, @sheet_id, student_id)
     if saved.turns != entry.turns {
       db.put_entry(@sheet_id, student_id, Entry { ..saved, turns: entry.turns })
+      prove identical(
+        rules.inside(db.entries.row((@sheet_id, student_id))).revisions,
+        rules.inside((old db).entries.row((@sheet_id, student_id))).revisions,
+      )
+      prove rules.inside(db.entries.row((@sheet_id, student_id))).ticks
+        == rules.inside((old db).entries.row((@sheet_id, student_id))).ticks
     }
   }
 }
