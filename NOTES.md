@@ -47,7 +47,7 @@ The brief is silent on these. Each says what the app does for now.
 - A sheet that's half written stays on the tutor's device, for their account, until it's saved or discarded.
 - A sheet stays open until the tutor locks it, even after its date.
 - While a sheet is open, a reworded or renumbered problem keeps its ticks, and a removed one's stop counting. Deleting the sheet deletes its ticks.
-- A tick is marked "Changed since you ticked it" after any change to its problem's text, even one that's reversed, and if it was made or confirmed from a screen that showed an older text. Taking a problem off and putting it back counts as a change, and no other edit does. Ticks that were saved before marks came in start unmarked.
+- A tick is marked "Changed since you ticked it" after any change to its problem's text, even one that's reversed, and if it was made or confirmed from a screen that showed an older text. Taking a problem off and putting it back counts as such a change. Nothing else about the sheet does. Ticks that were saved before marks came in start unmarked.
 - While the sheet is open, the student's course screen links to it, and they clear the mark by confirming the tick or by unticking. Confirming is ticking again, so it also restores a tick that they've removed on another device.
 - The tutor sees the mark, as "Changed since they ticked it", beside a presenter and in "Someone else". It affects neither credit nor the draw.
 - TeX between dollar signs is typeset, and `\$` is a plain dollar sign. A formula with a command that the app doesn't know is shown as it was typed.

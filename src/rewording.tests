@@ -3,7 +3,7 @@ import random
 import tasks
 import test_tabs { BrowserTab, css }
 import time
-import server/scenarios { kill, start, wait }
+import server/scenarios { becomes_true, kill, start, wait }
 import ./classroom { Classroom, problems_of, tick, ticks_of }
 import ./main { play }
 import ./roster
@@ -100,6 +100,21 @@ test "a tick from a screen that showed the older text is marked, and so is each 
     kill()
     start([])
     tab.reload()
+    expect marked_rows(tab) == [1]
+  })
+}
+
+test "a slow tick is marked as soon as its screen shows the newer text" with scenarios, test_tabs {
+  play(() => {
+    room = Classroom()
+    (ann, sheet) = (room.enroll("ann"), room.add_sheet("Limits", 2))
+    tab = ann.open_tab("/sheets/{sheet}")
+    tab.set_network(:late_request(20s))
+    tab.click("Problem 1")
+    room.reword(sheet, 1, "Find the limit.")
+    expect becomes_true(1m, () => tab.is_visible("Find the limit."))
+    expect tab.is_checked("Problem 1") and marked_rows(tab) == [1]
+    wait(1m)  // by when the first try has arrived too
     expect marked_rows(tab) == [1]
   })
 }
