@@ -21,10 +21,10 @@ The proofs take the store's library on trust, and are about calls that return, s
 
 | Rule | How we know |
 |-|-|
-| Nobody starts a course without being staff, an admin or approved. Only staff and admins change approval, and starting a course doesn't | Proved for every mutation, and that approval is saved as it was asked for. That an earlier release's tutors count as approved, and its students don't, is only tested |
+| Nobody starts a course without being staff, an admin or approved. Only staff and admins change approval, and starting a course doesn't | Proved for every mutation. So is that approval is saved as it was asked for, and that only a tutor can have it without staff's say. That an earlier release's tutors do have it is only tested |
 | Ticks and their marks can't change after the sheet is locked, and a locked sheet is never unlocked, edited or deleted | Proved for every mutation |
 | A tick or an untick that's accepted is saved as it was asked for, and leaves the student's other ticks on that sheet alone | Proved of the mutation |
-| Each change to a problem's text gives it a new revision, and no other edit does, apart from taking it off. A tick or a confirmation is marked just if it names an older revision, and can't name a later one | Proved of the edit and of the tick, as far as the list that the student is sent. That no change skips or lowers a revision, or saves a tick for a later one, is proved for every mutation. That the page names the revision that it showed, the tutor's view of the marks and the course screen's notice are only tested |
+| Each change to a problem's text gives it a new revision, and no other edit does, apart from taking it off. A tick or a confirmation is marked just if it names an older revision, and can't name a later one | Proved of the function that applies an edit, and of the tick, as far as the list that the student is sent. No mutation can change a text without raising its revision, lower one, or save a tick for a later one, which is proved too. That the page names the revision that it showed, the tutor's view of the marks and the course screen's notice are only tested |
 | Nobody ticks, confirms or unticks for someone else, though deleting an open sheet deletes its ticks | Proved for every mutation |
 | Only a course's tutor changes it and its sheets, removes or restores students, and calls or judges presenters. Nobody is called on an open sheet | Proved for every mutation |
 | Only the tutor sees other people's ticks | Proved of the one function that reads them, and the compiler checks that queries have no other way in. That nothing else gives a tick or a verdict away, such as a count or whether a student has an entry at all, is only tested: on open, locked and finished sheets, against a classmate and a removed student. A student's own turns do depend on what others ticked |

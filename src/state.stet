@@ -113,6 +113,13 @@ pub fn State.is_student(self, course_id: Str, user_id: Str) -> Bool {
 // Whether they may start a course without being staff. A tutor who has no row started their course
 // before that took approval, and is approved until staff say otherwise.
 pub fn State.is_approved(self, user_id: Str) -> Bool {
+  // The rules call this too, so only its own claim would notice if it let a stranger in.
+  claim if result {
+    @approvals.row(user_id) == true
+      or (@approvals.row(user_id) is none
+        and any id: Text { @courses.row(id)?.tutor_id == user_id })
+  }
+
   @approvals.get(user_id) else (@courses.count_by(it => it.tutor, user_id) > 0)
 }
 
