@@ -24,6 +24,8 @@ view Math(formula: Formula) {
       for i, item in items key i { <Math formula={item}/> }
     </mrow>
     :root(inner) => <msqrt><Math formula={inner}/></msqrt>
+    :nth_root(index, inner) => <mroot><Math formula={inner}/><Math formula={index}/></mroot>
+    :overline(inner) => <mrow class="overline"><Math formula={inner}/></mrow>
     :fraction(above, below) => <mfrac><Math formula={above}/><Math formula={below}/></mfrac>
     :binomial(above, below) => <mrow>
       <mo>"("</mo>
@@ -35,5 +37,12 @@ view Math(formula: Formula) {
       <Math formula={below}/>
       <Math formula={above}/>
     </msubsup>
+    :grid(rows, is_centered) => <mtable class.flush={not is_centered}>
+      for i, cells in rows key i {
+        <mtr>
+          for j, cell in cells key j { <mtd><Math formula={cell}/></mtd> }
+        </mtr>
+      }
+    </mtable>
   }
 }

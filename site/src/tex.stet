@@ -11,9 +11,12 @@ pub type Formula =
   | words(Text)
   | row(List<Formula>)
   | root(Formula)
+  | nth_root(index: Formula, inner: Formula)
+  | overline(Formula)
   | fraction(above: Formula, below: Formula)
   | binomial(above: Formula, below: Formula)
   | scripts(base: Formula, below: Formula, above: Formula)
+  | grid(rows: List<List<Formula>>, is_centered: Bool)
 
 pub type Piece = prose(Text) | formula(Formula)
 
@@ -79,10 +82,9 @@ fn Reader.eat(edit self, wanted: Str) -> Bool {
     if @chars.get(@position + i) != expected { return false }
   }
 
-  // \right isn't the start of \rightarrow.
-  if wanted.starts_with(`\`) and @chars.get(@position + wanted.size) is some('a'..='z') {
-    return false
-  }
+  // \right isn't the start of \rightarrow, but a letter may follow the \\ that ends a row.
+  is_word = wanted.starts_with(`\`) and wanted != `\\`
+  if is_word and @chars.get(@position + wanted.size) is some('a'..='z') { return false }
 
   @position += wanted.size
   true
@@ -91,6 +93,10 @@ fn Reader.eat(edit self, wanted: Str) -> Bool {
 fn Reader.row(edit self, until: Str) -> Formula {
   var items = List<Formula>()
   while not @eat(until) { items.push(@atom_with_scripts()) }
+  joined(items)
+}
+
+fn joined(take items: List<Formula>) -> Formula {
   if items.size == 1 { items.remove(0) } else { :row(items) }
 }
 
@@ -129,13 +135,50 @@ fn Reader.command(edit self) -> Formula {
   match name {
     "frac" | "dfrac" | "tfrac" => :fraction(@atom(), @atom())
     "binom" => :binomial(@atom(), @atom())
-    "sqrt" => if @eat("[") { fail Unreadable {} } else { :root(@atom()) }
+    "sqrt" => if @eat("[") { :nth_root(@row(until: "]"), @atom()) } else { :root(@atom()) }
+    "overline" => :overline(@atom())
+    "pmod" => :row([:words("\u{2002}(mod\u{a0}"), @atom(), :words(")")])
+    "begin" => @environment(@braced_text())
     "text" => :words(@braced_text().replace(" ", "\u{a0}"))
     "operatorname" => :function(@braced_text())
     "mathbb" => :letter(tex_symbols.number_set(@braced_text()) else fail Unreadable {})
     "left" => :row([@bracket(), @row(until: `\right`), @bracket()])
     else => tex_symbols.named(name) else fail Unreadable {}
   }
+}
+
+// Reads what follows \begin{name}.
+fn Reader.environment(edit self, name: Str) -> Formula {
+  rows = @grid_rows()
+  if @braced_text() != name { fail Unreadable {} }
+  match name {
+    "pmatrix" => :row([:bracket("("), :grid(rows, true), :bracket(")")])
+    "bmatrix" => :row([:bracket("["), :grid(rows, true), :bracket("]")])
+    "vmatrix" => :row([:bracket("|"), :grid(rows, true), :bracket("|")])
+    "cases" => :row([:bracket(`{`), :grid(rows, false)])
+    else => fail Unreadable {}
+  }
+}
+
+// Reads up to an \end, and past it.
+fn Reader.grid_rows(edit self) -> List<List<Formula>> {
+  var rows = List<List<Formula>>(), cells = List<Formula>(), items = List<Formula>()
+  while not @eat(`\end`) {
+    if @eat("&") {
+      cells.push(joined(replace(edit items, [])))
+    } else if @eat(`\\`) {
+      // The length in \\[2pt] would be taken for part of the next row.
+      if @peek() == '[' { fail Unreadable {} }
+      cells.push(joined(replace(edit items, [])))
+      rows.push(replace(edit cells, []))
+    } else {
+      items.push(@atom_with_scripts())
+    }
+  }
+
+  // A \\ after the last row doesn't begin another.
+  if not cells.is_empty() or not items.is_empty() { rows.push(cells + [joined(items)]) }
+  rows
 }
 
 fn Reader.bracket(edit self) -> Formula {

@@ -22,9 +22,50 @@ test "a script after a pair of growing brackets is on the whole pair" {
     == :formula(:scripts(pair, :row([]), :letter("n")))
 }
 
+test "a bar, a modulus and a root's index each take one symbol or one group" {
+  (n, z) = (Formula.letter("n"), Formula.letter("z"))
+  expect read_formula(each(`\overline{z}n`, `\overline zn`)) == :formula(:row([:overline(z), n]))
+  expect read_formula(`\sqrt[3]{n}`) == :formula(:nth_root(:digit("3"), n))
+  expect read_formula(`\sqrt[nz]n`) == :formula(:nth_root(:row([n, z]), n))
+  expect read_formula(`\pmod{n}`) is :formula(:row([_, modulus, _])) and modulus == n
+}
+
+// Returns each row's cells. A cell's text is its letter, or else blank.
+fn letters_in(source: Str) -> List<List<Text>> {
+  :formula(:row([_, :grid(rows, _), ..])) = read_formula(source) else panic("not a matrix")
+  rows.map(cells => cells.map(cell => if cell is :letter(symbol) { symbol } else { "" }))
+}
+
+test "a matrix keeps its rows and columns, however it's spaced" {
+  body = each(`a&b\\c&d`, `a & b \\ c & d \\`, "\n  a & b \\\\\n  c & d\n")
+  name = each("pmatrix", "bmatrix", "vmatrix", "cases")
+  expect letters_in("\\begin\{{name}}{body}\\end\{{name}}") == [["a", "b"], ["c", "d"]]
+}
+
+test "a matrix may have empty cells, short rows, a power and another matrix inside it" {
+  expect letters_in(`\begin{pmatrix}&a\\b\\c&\end{pmatrix}`) == [["", "a"], ["b"], ["c", ""]]
+  expect letters_in(`\begin{bmatrix}a&\begin{vmatrix}b\\c\end{vmatrix}\end{bmatrix}`) == [["a", ""]]
+  expect read_formula(`\begin{pmatrix}a\end{pmatrix}^n`) is :formula(:scripts(:row(_), _, _))
+}
+
+test "a matrix that can't be read is shown as it was typed" {
+  source = each(
+    `\begin{pmatrix}1&2\\3&4`,
+    `\begin{pmatrix}1&2\end{bmatrix}`,
+    `\begin{pmatrix}1&2\end{pmatrix`,
+    `\begin{array}1&2\end{array}`,
+    `\begin{pmatrix}{1&2}\end{pmatrix}`,
+    `\begin{pmatrix}1\\[2pt]2\end{pmatrix}`,
+    `1\\2`,
+    `1\end{pmatrix}`,
+  )
+
+  expect read_formula(source) == :prose("${source}$")
+}
+
 test "what can't be read is shown as it was typed" {
   too_deep = "{"\{".repeat(100)}x{"}".repeat(100)}"
-  for source in [`\oint f`, `\frac{1}`, `x^`, `x^2^3`, `{x`, `x}`, `\sqrt[3]{x}`, too_deep[..]] {
+  for source in [`\oint f`, `\frac{1}`, `x^`, `x^2^3`, `{x`, `x}`, `\sqrt[3{x}`, too_deep[..]] {
     expect read_formula(source) == :prose("${source}$")
   }
 
@@ -32,7 +73,11 @@ test "what can't be read is shown as it was typed" {
 }
 
 test "no mix of TeX's parts makes it panic" (choices: List<u8>) {
-  parts = [`{`, `}`, `^`, `_`, `\`, ` `, `x`, `é`, `\frac`, `\text`, `\left`, `\sqrt`, `\mathbb`]
+  parts = [
+    `{`, `}`, `^`, `_`, `\`, ` `, `x`, `é`, `\frac`, `\text`, `\left`, `\sqrt`, `\mathbb`, `[`, `]`,
+    `&`, `\\`, `\begin`, `\begin{cases}`, `\end{cases}`, `\overline`, `\pmod`,
+  ]
+
   _ = read_formula(choices.map(choice => Text(parts[Int(choice) % parts.size])).join(""))
 }
 
