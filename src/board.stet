@@ -10,7 +10,7 @@ import ./state { Sheet, State }
 
 // `turn_count` is for the whole course. The screen may be projected, so a student only has an
 // `email` here if it takes that to tell them from another.
-pub data Student { key id: Text, name: Text, email: Text?, turn_count: Int }
+pub data Student { key id: Text, name: Text, email: Text?, turn_count: Int, is_removed: Bool = false }
 pub data Presenter { student: Student, turn: Turn }
 
 // `presenters` begins with any who were found unprepared. `candidates` are the others who could be
@@ -69,7 +69,8 @@ fn BoardProblem.new(
   var presenters = List<Presenter>()
   for id, entry in lineup.entries {
     turn = entry.turns.get(problem.id) else continue
-    presenters.push(Presenter { student: Student(db, lineup, emails, id), turn })
+    student = Student { ..Student(db, lineup, emails, id), is_removed: not lineup.enrolled.has(id) }
+    presenters.push(Presenter { student, turn })
   }
 
   candidates = lineup.candidates(problem.id).map(id => Student(db, lineup, emails, id))

@@ -4,6 +4,7 @@ import server/scenarios { wait }
 import ./class { Slot }
 import ./classroom { Classroom, tick }
 import ./main { play }
+import ./roster
 
 // Makes this student the presenter of problem 1, if the draw didn't.
 fn call_up(room: Classroom, sheet_id: Str, name: Str) {
@@ -37,6 +38,30 @@ test "two Anns are shown with their addresses, until one is removed" with scenar
     expect desk.is_visible("Ann Lee") and not desk.screen().contains("@")
     desk.click("Problems")
     expect desk.is_visible("Held up: Ann Lee, problem 1") and not desk.screen().contains("@")
+  })
+}
+
+test "a removed Ann's verdict is labeled, so that it isn't taken for her namesake's"
+    with scenarios, test_tabs {
+  play(() => {
+    room = Classroom()
+    sheet = room.add_sheet("Limits", 2)
+    for i, name in ["ann", "al"] { tick(room.enroll(name, shown_as: "Ann"), sheet, [i + 1]) }
+    room.lock(sheet)
+    for i, name in ["ann", "al"] {
+      slot = Slot { sheet_id: sheet, problem_id: i + 1, student_id: room.student_id(name) }
+      room.tutor.send(Server.class.record(slot, true))
+    }
+
+    room.remove("al")
+    desk = room.tutor.open_tab("/sheets/{sheet}")
+    expect desk.texts(css(".who strong")) == ["Ann", "Ann (removed)"]
+    expect desk.is_visible("Undo: Ann (removed), problem 2")
+    expect not desk.received_text().contains("al@example.com")
+
+    room.tutor.send(Server.roster.set_removed(room.id, room.student_id("al"), false))
+    wait(2s)
+    expect desk.texts(css(".who strong")) == ["Ann <ann@example.com>", "Ann <al@example.com>"]
   })
 }
 

@@ -125,5 +125,6 @@ view ChangedBadge() {
 }
 
 fn full_name(student: Student) -> Text {
+  if student.is_removed { return "{student.name} (removed)" }
   if student.email is some(email) { "{student.name} <{email}>" } else { student.name }
 }
