@@ -3,6 +3,9 @@
 // A finished sheet is still locked, and its class is over.
 pub type Stage = open | locked | finished
 
+// Whether a student came to a sheet's class.
+pub type Attendance = present | absent | excused
+
 // A turn at the board.
 pub type Turn = called | held_up | unprepared
 

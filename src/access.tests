@@ -175,7 +175,7 @@ const only_for_admins = """
   """
 
 const only_for_tutors = """
-  /_calls/class/* /_calls/gradebook/* /_calls/roster/* /_calls/sheets/*
+  /_calls/attendance/* /_calls/class/* /_calls/gradebook/* /_calls/roster/* /_calls/sheets/*
   except /_calls/sheets/list /_calls/sheets/page
   """
 
@@ -220,4 +220,6 @@ fn hold_classes(room: Classroom, student: TestClient, name: Str) {
     room.tutor.send(Server.class.record(slot, has_held_up))
     room.tutor.send(Server.class.undo(slot, has_held_up))
   }
+
+  room.mark(finished, "other-{name}", :excused)
 }

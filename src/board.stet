@@ -1,7 +1,7 @@
 // What the tutor sees of a sheet: who ticked each problem, and who presents it.
 import unicode
 import server/backend { User }
-import ../share/progress { Mark, Turn }
+import ../share/progress { Attendance, Mark, Turn }
 import ../share/sheet_details { Problem }
 import ./access
 import ./account
@@ -23,7 +23,7 @@ pub data BoardProblem {
   changed_for: List<Text>,  // the ids of those who ticked an older text
 }
 
-pub data StudentTicks { id: Text, name: Text, email: Text?, marks: List<(Text, Mark)>, ticked: Int }
+pub data StudentTicks { id: Text, name: Text, email: Text?, marks: List<(Text, Mark)>, ticked: Int, attendance: Attendance }
 pub data Board { students: List<StudentTicks>, problems: List<BoardProblem> }
 
 pub fn Board.new(db: State, user: User, sheet_id: Str) -> Board {
@@ -40,6 +40,7 @@ pub fn Board.new(db: State, user: User, sheet_id: Str) -> Board {
         email: emails.get(id),
         marks: entry.marks(problems),
         ticked: entry.count_ticked(problems),
+        attendance: entry.attendance,
       }
     }),
     problems: problems.map(problem => BoardProblem(db, lineup, emails, sheet, problem)),

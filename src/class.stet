@@ -122,7 +122,9 @@ export mutation call(user: User, edit db: State, slot: Slot) {
   }
 
   if not lineup.candidates(slot.problem_id).has(slot.student_id) {
-    fail calls.invalid("Choose another student who ticked that problem, and whose ticks stand.")
+    fail calls.invalid(
+      "Choose another student who ticked that problem, is present, and whose ticks stand."
+    )
   }
 
   lineup.call(slot.problem_id, slot.student_id)

@@ -3,8 +3,10 @@ import calls { Edit, ExportCall, Seen }
 import time
 import server/scenarios { TestClient }
 import ../share/course_details { CourseDetails, PassPercent }
+import ../share/progress { Attendance }
 import ../share/sheet_details { Problem, SheetDetails, Statement }
 import ./account { joined }
+import ./attendance { Shown }
 import ./board { Board }
 import ./class { Slot }
 import ./courses
@@ -123,4 +125,15 @@ pub fn Classroom.remove(self, name: Str) {
 
 pub fn Classroom.record(self, sheet_id: Str, problem_id: Int, name: Str, has_held_up: Bool) {
   @tutor.send(Server.class.record(@slot(sheet_id, problem_id, name), has_held_up))
+}
+
+// What the tutor's screen would show now. The student mustn't have been removed.
+pub fn Classroom.shown(self, sheet_id: Str, name: Str) -> Shown {
+  student_id = @student_id(name)
+  student = @board(sheet_id).students.first_where(it => it.id == student_id) else panic("removed")
+  Shown { sheet_id, student_id, attendance: student.attendance }
+}
+
+pub fn Classroom.mark(self, sheet_id: Str, name: Str, wanted: Attendance) {
+  @tutor.send(Server.attendance.set(@shown(sheet_id, name), wanted))
 }

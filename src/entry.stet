@@ -1,20 +1,23 @@
-// One student's part in one sheet: what they ticked, and their turns at the board.
-import ../share/progress { Mark, Turn }
+// One student's part in one sheet: what they ticked, whether they came, and their turns at the
+// board.
+import ../share/progress { Attendance, Mark, Turn }
 import ../share/sheet_details { Problem }
 import ./state { Sheet }
 
 // The fields go by the problems' ids. `ticks` may still have one that was taken off the sheet.
 // `revisions` says which text the student was looking at when they ticked or confirmed each.
 //
-// The `where` says that a presenter is always someone who ticked that problem, and that nobody
-// stays called once their ticks are canceled.
+// The `where` says that a presenter is always someone who ticked that problem and is present, and
+// that nobody stays called once their ticks are canceled.
 pub data Entry {
   ticks: List<Int> = [],
   turns: Map<Int, Turn> = Map(),
   revisions: Map<Int, Size> = Map(),
+  attendance: Attendance = :present,
 }
   where @turns.all((problem_id, _) => @ticks.has(problem_id))
     and not (includes(@turns, :unprepared) and includes(@turns, :called))
+    and (@attendance == :present or @turns.is_empty())
 
 fn includes(turns: Map<Int, Turn>, wanted: Turn) -> Bool { turns.any((_, turn) => turn == wanted) }
 
@@ -30,6 +33,8 @@ pub fn Entry.is_waiting(self) -> Bool {
   includes(@turns, :called)
 }
 
+pub fn Entry.has_verdict(self) -> Bool { includes(@turns, :held_up) or @is_canceled() }
+
 pub fn Entry.count_ticked(self, problems: [Problem]) -> Int {
   problems.count(problem => @ticks.has(problem.id))
 }
@@ -42,7 +47,10 @@ pub fn Entry.is_changed(self, sheet: Sheet, problem_id: Int) -> Bool {
 }
 
 pub fn Entry.may_be_called(self, problem_id: Int) -> Bool {
-  @ticks.has(problem_id) and not @turns.has(problem_id) and not @is_canceled()
+  @attendance == :present
+    and @ticks.has(problem_id)
+    and not @turns.has(problem_id)
+    and not @is_canceled()
 }
 
 // Each problem's label, and its mark.
@@ -73,9 +81,16 @@ pub fn Entry.with_tick(self, problem_id: Int, is_ticked: Bool, revision: Size) -
   Entry { ..self, ticks, revisions }
 }
 
+// Someone who isn't there is let off whatever they were waiting for.
+pub fn Entry.with_attendance(self, attendance: Attendance) -> Entry {
+  proved require attendance == :present or not @has_verdict()
+
+  Entry { ..self, attendance, turns: if attendance == :present { @turns } else { Map() } }
+}
+
 pub fn Entry.with_turn(take self, problem_id: Int, turn: Turn) -> Entry {
   // Each caller has to prove what the `where` would otherwise only find as it runs.
-  proved require @ticks.has(problem_id)
+  proved require @ticks.has(problem_id) and @attendance == :present
   proved require if turn == :called { not @is_canceled() }
   proved require if turn == :unprepared { not @is_waiting() }
   claim never panics

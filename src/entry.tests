@@ -15,3 +15,10 @@ test "no entry can be both canceled and called" {
   entry = Entry { ticks: [1, 2] }.with_turn(1, :unprepared)
   expect tasks.isolated(() => entry.with_turn(2, :called)) fails _
 }
+
+test "no entry can have a turn while its student is absent or excused" {
+  sim.allow_panics(1)
+  entry = Entry { ticks: [1], attendance: each(:absent, :excused) }
+  turn = each(Turn.called, Turn.held_up, Turn.unprepared)
+  expect tasks.isolated(() => entry.with_turn(1, turn)) fails _
+}

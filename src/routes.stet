@@ -3,6 +3,7 @@ import server/backend
 import server/http
 import ./account
 import ./account_mail
+import ./attendance
 import ./class
 import ./courses
 import ./enrolling
@@ -25,6 +26,7 @@ pub fn config() -> http.Config {
 // A file's add_routes serves its queries and mutations.
 pub fn add(edit router: backend.Router) {
   account.add_routes(edit router)
+  attendance.add_routes(edit router)
   class.add_routes(edit router)
   courses.add_routes(edit router)
   enrolling.add_routes(edit router)

@@ -100,6 +100,14 @@ pub fn ticks_are_for_saved_texts(before: State, after: State) -> Bool {
   })
 }
 
+pub fn only_tutor_changes_attendance(before: State, after: State, user_id: Str) -> Bool {
+  after.entries.all_changes(before.entries, ((sheet_id, _), was, now) => {
+    // A deleted sheet's attendance goes with it.
+    sheet = after.sheets.get(sheet_id) else return now is none
+    inside(was).attendance == inside(now).attendance or before.is_tutor(sheet.course_id, user_id)
+  })
+}
+
 pub fn only_tutor_changes_turns(before: State, after: State, user_id: Str) -> Bool {
   after.entries.all_changes(before.entries, ((sheet_id, _), was, now) => {
     sheet = after.sheets.get(sheet_id) else return now is none

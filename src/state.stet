@@ -236,6 +236,12 @@ pub State is saved_state.Stored {
     )
     proved require kept_saved_texts
 
+    kept_attendance = tx.keeps_rule(
+      "only a course's tutor changes attendance",
+      rules.only_tutor_changes_attendance(before, after, tx.user_id),
+    )
+    proved require kept_attendance
+
     kept_turns = tx.keeps_rule(
       "only the tutor calls or judges a presenter, and only on a locked sheet",
       rules.only_tutor_changes_turns(before, after, tx.user_id),

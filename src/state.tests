@@ -167,6 +167,22 @@ test "marks are fixed at locking" {
   })
 }
 
+test "only a course's tutor changes attendance" {
+  (sheet_id, user_id) = (each("open", "locked"), each("tess", "ann", "bo", "mal"))
+  excused = Entry { ticks: [1], attendance: :excused }
+  expect is_allowed(user_id, Role.admin.rank(), db => db.put_entry(sheet_id, "ann", excused))
+    == (user_id == "tess")
+}
+
+test "a student can't clear an absence by dropping their entry" {
+  var before = sample_state()
+  before.put_entry("open", "bo", Entry { attendance: :absent })
+  var after = copy before, tx = saved_state.fake_tx("bo", Moment.epoch())
+  after.entries.remove(("open", "bo"))
+  saved_state.run_rules(before, after, edit tx)
+  expect tx.broken_rule is some(rule) and "{rule}".contains("attendance")
+}
+
 fn called_entry() -> Entry { Entry { ticks: [1] }.with_turn(1, :called) }
 
 test "only the tutor calls or judges a presenter, and only on a locked sheet" {

@@ -48,7 +48,7 @@ view OpenSheetButtons(sheet: ShownSheet) {
     question = "Delete {sheet.details.title}?"
     if await dialog.confirm(
       question,
-      detail: "Its ticks go with it.",
+      detail: "Its ticks and attendance go with it.",
       accept: "Delete it",
       is_destructive: true,
     ) {

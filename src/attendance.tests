@@ -1,0 +1,176 @@
+import calls { Seen }
+import tasks
+import server/scenarios { TestClient }
+import ./account { signed_in }
+import ./class { Slot }
+import ./classroom { Classroom, tick, ticks_of }
+import ./main { play }
+import ./roster
+import ./sheets
+import ./ticks
+
+fn candidates(room: Classroom, sheet_id: Str) -> List<List<Text>> {
+  room.board(sheet_id).problems.map(problem => problem.candidates.map(it => it.name))
+}
+
+test "an absent student can tick but isn't called, and displaces no one when she's back"
+    with scenarios {
+  play(() => {
+    room = Classroom()
+    (ann, bo, sheet) = (room.enroll("ann"), room.enroll("bo"), room.add_sheet("Limits", 2))
+    for student in [copy ann, bo] { tick(student, sheet, [1, 2]) }
+    room.mark(sheet, "ann", :absent)
+    ann.send(Server.ticks.set(sheet, 1, false, 0))
+    expect ticks_of(ann, sheet) == [2]
+    tick(ann, sheet, [1])
+
+    room.lock(sheet)
+    expect room.lineup(sheet) == ["bo called", "bo called"]
+    expect candidates(room, sheet) == [[], []]
+    slot = Slot { sheet_id: sheet, problem_id: 1, student_id: room.student_id("ann") }
+    expect room.tutor.send(Server.class.call(slot)) fails e and e.kind is :invalid
+
+    room.mark(sheet, "ann", :present)
+    expect room.lineup(sheet) == ["bo called", "bo called"]
+    expect candidates(room, sheet) == [["ann"], ["ann"]]
+  })
+}
+
+// Ann is waiting for problems 1 and 2, and Bo for 3. He ticked 1 too.
+pub fn ann_is_waiting() -> (Classroom, Text, TestClient, TestClient) {
+  room = Classroom()
+  (ann, bo, sheet) = (room.enroll("ann"), room.enroll("bo"), room.add_sheet("Limits", 3))
+  tick(ann, sheet, [1, 2])
+  tick(bo, sheet, [1, 3])
+  room.lock(sheet)
+  if room.lineup(sheet)[0] != "ann called" {
+    room.tutor.send(Server.class.call(room.slot(sheet, 1, "ann")))
+  }
+
+  (room, sheet, ann, bo)
+}
+
+test "a presenter who isn't there is let off, and comes back to what has nobody" with scenarios {
+  play(() => {
+    (room, sheet, _, _) = ann_is_waiting()
+    room.mark(sheet, "ann", each(:absent, :excused))
+    expect room.lineup(sheet) == ["bo called", "", "bo called"]
+    room.mark(sheet, "ann", :present)
+    expect room.lineup(sheet) == ["bo called", "ann called", "bo called"]
+  })
+}
+
+test "nobody is called in a finished class, and resuming it leaves out who is away" with scenarios {
+  play(() => {
+    (room, sheet, _, _) = ann_is_waiting()
+    room.tutor.send(Server.class.finish(sheet))
+    for name in ["ann", "bo"] { room.mark(sheet, name, :excused) }
+    room.mark(sheet, "bo", :present)
+    expect room.lineup(sheet) == ["", "", ""]
+    room.tutor.send(Server.class.resume(sheet))
+    expect room.lineup(sheet) == ["bo called", "", "bo called"]
+  })
+}
+
+test "someone with a verdict can't be marked away until it's undone" with scenarios {
+  play(() => {
+    (room, sheet, _, _) = ann_is_waiting()
+    room.record(sheet, 1, "ann", has_held_up: false)
+    room.record(sheet, 3, "bo", has_held_up: true)
+    for name in ["ann", "bo"] {
+      for wanted in [Attendance.absent, :excused] {
+        expect room.mark(sheet, name, wanted) fails e and e.message.contains("Undo it before")
+      }
+    }
+
+    expect room.lineup(sheet) == ["ann unprepared, bo called", "", "bo held_up"]
+    room.tutor.send(Server.class.undo(room.slot(sheet, 1, "ann"), false))
+    room.mark(sheet, "ann", :excused)
+    expect room.lineup(sheet) == ["bo called", "", "bo held_up"]
+
+    room.tutor.send(Server.class.finish(sheet))
+    expect room.mark(sheet, "bo", :absent) fails e and e.message.contains("Resume the class")
+  })
+}
+
+test "a change is accepted just if the screen showed the attendance that's saved" with scenarios {
+  play(() => {
+    (room, sheet, _, _) = ann_is_waiting()
+    for saved in Attendance.all {
+      for attendance in Attendance.all {
+        for wanted in Attendance.all {
+          room.mark(sheet, "ann", saved)
+          call = Server.attendance.set(Shown { ..room.shown(sheet, "ann"), attendance }, wanted)
+          expect (room.tutor.post_call(call).status() == 200) == (attendance == saved)
+          expect room.shown(sheet, "ann").attendance
+            == if attendance == saved { wanted } else { saved }
+        }
+      }
+    }
+  })
+}
+
+test "only the tutor takes attendance, and only of the course's students" with scenarios {
+  play(() => {
+    (room, sheet, ann, bo) = ann_is_waiting()
+    room.mark(sheet, "ann", :excused)
+    shown = room.shown(sheet, "ann")
+
+    // A wrong guess gets the same answer as the right one.
+    for attendance in Attendance.all {
+      call = Server.attendance.set(Shown { ..shown, attendance }, :present)
+      for student in [copy ann, copy bo] {
+        expect student.send(call) fails e and e.kind is :forbidden
+      }
+
+      expect signed_in("admin").send(call) fails e and e.kind is :not_found
+    }
+
+    expect room.shown(sheet, "ann").attendance == :excused
+    stranger = Shown { sheet_id: sheet, student_id: "mal", attendance: :present }
+    expect room.tutor.send(Server.attendance.set(stranger, :absent)) fails e
+      and e.kind is :not_found
+  })
+}
+
+test "a sheet that has attendance can be deleted, and then takes no more" with scenarios {
+  play(() => {
+    room = Classroom()
+    (ann, sheet) = (room.enroll("ann"), room.add_sheet("Limits", 1))
+    room.mark(sheet, "ann", :excused)
+    late = Server.attendance.set(room.shown(sheet, "ann"), :absent)
+    room.tutor.send(Server.sheets.delete(Seen.of(ann.send(Server.sheets.page(sheet)).sheet)))
+    expect room.tutor.send(late) fails e and e.kind is :not_found
+  })
+}
+
+test "of an absence, an excuse and a verdict that are sent at once, just one is saved"
+    with scenarios {
+  play(() => {
+    (room, sheet, _, _) = ann_is_waiting()
+    racing = [
+      Server.attendance.set(room.shown(sheet, "ann"), :absent),
+      Server.attendance.set(room.shown(sheet, "ann"), :excused),
+      Server.class.record(room.slot(sheet, 2, "ann"), true),
+    ]
+
+    simulate(only: [], () => {
+      statuses = tasks.map_index(3, i => room.tutor.post_call(racing[i]).status())
+      expect statuses.count(status => status == 200) == 1 and statuses.all(status => status < 500)
+      winner = statuses.find(200) else panic("one was saved")
+      expect room.shown(sheet, "ann").attendance == [Attendance.absent, :excused, :present][winner]
+      expect room.lineup(sheet)[1] == if winner == 2 { "ann held_up" } else { "" }
+    })
+  })
+}
+
+test "an absence and its draw are saved together, even if the server crashes" with scenarios {
+  play(() => {
+    (room, sheet, _, _) = ann_is_waiting()
+    absence = Server.attendance.set(room.shown(sheet, "ann"), :absent)
+    same_call = room.tutor.with_header("idempotency-key", "absence")
+    _ = simulate(() => same_call.post_call(absence))
+    same_call.send(absence)
+    expect room.lineup(sheet) == ["bo called", "", "bo called"]
+  })
+}
