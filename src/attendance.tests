@@ -13,6 +13,11 @@ fn candidates(room: Classroom, sheet_id: Str) -> List<List<Text>> {
   room.board(sheet_id).problems.map(problem => problem.candidates.map(it => it.name))
 }
 
+pub fn credit_and_turns(room: Classroom, name: Str) -> (Int, Int) {
+  report = room.report(name)
+  (report.standing.credited, report.turn_count)
+}
+
 test "an absent student can tick but isn't called, and displaces no one when she's back"
     with scenarios {
   play(() => {
@@ -29,8 +34,10 @@ test "an absent student can tick but isn't called, and displaces no one when she
     expect candidates(room, sheet) == [[], []]
     slot = Slot { sheet_id: sheet, problem_id: 1, student_id: room.student_id("ann") }
     expect room.tutor.send(Server.class.call(slot)) fails e and e.kind is :invalid
+    expect credit_and_turns(room, "ann") == (0, 0) and room.report("ann").standing.locked == 2
 
     room.mark(sheet, "ann", :present)
+    expect credit_and_turns(room, "ann") == (2, 0)
     expect room.lineup(sheet) == ["bo called", "bo called"]
     expect candidates(room, sheet) == [["ann"], ["ann"]]
   })
@@ -55,7 +62,9 @@ test "a presenter who isn't there is let off, and comes back to what has nobody"
     (room, sheet, _, _) = ann_is_waiting()
     room.mark(sheet, "ann", each(:absent, :excused))
     expect room.lineup(sheet) == ["bo called", "", "bo called"]
+    expect credit_and_turns(room, "ann") == (0, 0)
     room.mark(sheet, "ann", :present)
+    expect credit_and_turns(room, "ann") == (2, 1)
     expect room.lineup(sheet) == ["bo called", "ann called", "bo called"]
   })
 }
@@ -87,6 +96,7 @@ test "someone with a verdict can't be marked away until it's undone" with scenar
     room.tutor.send(Server.class.undo(room.slot(sheet, 1, "ann"), false))
     room.mark(sheet, "ann", :excused)
     expect room.lineup(sheet) == ["bo called", "", "bo held_up"]
+    expect credit_and_turns(room, "ann") == (0, 0)
 
     room.tutor.send(Server.class.finish(sheet))
     expect room.mark(sheet, "bo", :absent) fails e and e.message.contains("Resume the class")

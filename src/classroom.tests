@@ -12,6 +12,7 @@ import ./class { Slot }
 import ./courses
 import ./enrolling
 import ./people { approved }
+import ./reports { Report }
 import ./roster
 import ./sheets
 import ./ticks { OwnProblem }
@@ -136,4 +137,8 @@ pub fn Classroom.shown(self, sheet_id: Str, name: Str) -> Shown {
 
 pub fn Classroom.mark(self, sheet_id: Str, name: Str, wanted: Attendance) {
   @tutor.send(Server.attendance.set(@shown(sheet_id, name), wanted))
+}
+
+pub fn Classroom.report(self, name: Str) -> Report {
+  @tutor.send(Server.roster.student(@id, @student_id(name))).report
 }

@@ -27,10 +27,12 @@ fn cells(student: StudentPage) -> List<Text> {
     member.name,
     member.email,
     "{report.standing.credited}",
-    "{report.standing.required}",
+    number_or_empty(report.standing.required),
     if report.standing.outlook is :passed { "yes" } else { "no" },
     "{report.turn_count}",
   ]
 
   summary + report.results.map(item => "{item.credited}")
 }
+
+fn number_or_empty(number: Int?) -> Text { number.map(it => "{it}") else "" }

@@ -1,8 +1,11 @@
+import calls { Edit }
 import test_tabs { css }
-import server/scenarios { TestClient, becomes_true }
+import server/scenarios { TestClient, becomes_true, wait }
+import ../share/course_details { CourseDetails }
 import ./class
 import ./classroom { Classroom, tick }
 import ./main { play }
+import ./courses
 
 // Six of the term's ten problems are locked, and passing takes seven. Ann has credit for four. Bo
 // ticked five, but was found unprepared on the second sheet, which leaves him the three from the
@@ -78,5 +81,79 @@ test "the tutor sees how many students ticked something on each sheet" with scen
     expect desk.is_visible("8 problems set, of 10 planned")
     expect desk.texts(css(".outcome"))
       == ["1 of 3 students ticked", "2 of 3 students ticked", "2 of 3 students ticked"]
+  })
+}
+
+// The pass mark is 60% of 20 problems. Weeks 1 to 3 have four each, and Ann, Bo and Cy each ticked
+// three on each. Ann was absent from Week 2, and Bo excused. Returns those three students.
+pub fn three_weeks() -> (Classroom, List<TestClient>) {
+  room = Classroom()
+  settings = CourseDetails { ..classroom.analysis, pass_percent: 60, planned_problems: 20 }
+  _ = room.tutor.send(Server.courses.update(room.id, Edit.of(classroom.analysis, settings)))
+  students = ["ann", "bo", "cy"].map(name => room.enroll(name))
+  for week in 1..=3 {
+    sheet = room.add_sheet("Week {week}", 4, day: week)
+    for student in students { tick(student, sheet, [1, 2, 3]) }
+    room.lock(sheet)
+    room.tutor.send(Server.class.finish(sheet))
+  }
+
+  second = copy room.tutor.send(Server.sheets.list(room.id))[1].id
+  room.mark(second, "ann", :absent)
+  room.mark(second, "bo", :excused)
+  expect room.lineup(second) == ["", "", "", ""]
+  (room, students)
+}
+
+test "an absence counts against a student, and an excuse shortens their term"
+    with scenarios, test_tabs {
+  play(() => {
+    (room, students) = three_weeks()
+    [ann, bo, cy] = students.map(it => it.open_tab("/courses/{room.id}")) else panic("not three")
+    expect ann.texts(css(".figures dd"))
+      == ["50%", "6 of 12 on locked sheets", "6", "with 8 still to come", "0"]
+    expect ann.is_visible("Behind") and ann.screen().contains("12 of the term's 20 problems")
+
+    expect bo.texts(css(".figures dd"))
+      == ["75%", "6 of 8 on locked sheets", "4", "with 8 still to come", "0"]
+    expect bo.is_visible("On track") and bo.screen().contains("10 of the term's 16 problems")
+    expect bo.is_visible("4 problems were excused, and left out of these figures.")
+    for (part, length) in [(".credited", "37.5"), (".missed", "12.5"), (".pass-line", "62.5")] {
+      expect bo.attribute(css(part), "style") is some(style) and style.contains(length)
+    }
+
+    expect cy.texts(css(".figures dd"))[1..3] == ["9 of 12 on locked sheets", "3"]
+    expect cy.screen().contains("12 of the term's 20") and not cy.screen().contains("excused")
+  })
+}
+
+test "a latecomer who is excused from every sheet ends up not assessed" with scenarios, test_tabs {
+  play(() => {
+    (room, _) = three_weeks()
+    tab = room.enroll("di").open_tab("/courses/{room.id}")
+    expect tab.is_visible("Out of reach")
+
+    for sheet in room.tutor.send(Server.sheets.list(room.id)) {
+      room.mark(sheet.id, "di", :excused)
+    }
+
+    fourth = room.add_sheet("Week 4", 4, day: 4)
+    for wanted in [progress.Attendance.present, :excused] {
+      room.mark(fourth, "di", wanted)
+      wait(2s)
+      expect tab.texts(css(".figure")) == ["–", "5", "0"] and tab.is_visible("On track")
+      expect tab.screen().contains("5 of the term's 8 problems")
+    }
+
+    room.lock(fourth)
+    wait(2s)
+    expect tab.texts(css(".figure"))[1] == "3" and tab.screen().contains("3 of the term's 4")
+
+    fifth = room.add_sheet("Week 5", 4, day: 5)
+    room.lock(fifth)
+    room.mark(fifth, "di", :excused)
+    wait(2s)
+    expect tab.texts(css(".figure")) == ["–", "–", "0"] and tab.is_visible("Not assessed")
+    expect tab.count(css(".bar")) == 0 and tab.screen().contains("20 problems were excused")
   })
 }

@@ -14,6 +14,7 @@ test "the pass mark is rounded up to a whole problem" {
     credited: 0,
     locked: 0,
     percent: none,
+    excused: 0,
     term_total: 10,
     required: 6,
     still_needed: 6,
@@ -23,7 +24,7 @@ test "the pass mark is rounded up to a whole problem" {
 
 test "a tick earns nothing while its sheet is open, or if its problem was taken off" {
   standing = Standing(analysis, [week_of(:locked, [1, 2, 99]), week_of(:open, [1, 2, 3])])
-  expect (standing.credited, standing.locked, standing.still_needed) == (2, 4, 4)
+  expect (standing.credited, standing.locked, standing.still_needed) == (2, 4, some(4))
 }
 
 test "being found unprepared cancels even a problem that held up, but no other sheet" {
@@ -35,7 +36,7 @@ test "being found unprepared cancels even a problem that held up, but no other s
 
 test "the term grows if more problems are set than were planned" {
   standing = Standing(analysis, List.filled(3, week_of(:finished, [1, 2])))
-  expect (standing.term_total, standing.required, standing.outlook) == (12, 7, :out_of_reach)
+  expect (standing.term_total, standing.required, standing.outlook) == (12, some(7), :out_of_reach)
 }
 
 fn outlook_after(ticks: [List<Int>]) -> Outlook {
@@ -51,4 +52,25 @@ test "the outlook turns at each of its limits" {
 
   half = CourseDetails { ..analysis, pass_percent: 50 }
   expect Standing(half, [week_of(:finished, [1, 2])]).outlook == :on_track
+}
+
+fn week_as(attendance: Attendance, stage: Stage) -> Week {
+  Week { ..week_of(stage, []), entry: Entry { ticks: [1, 2, 3], attendance } }
+}
+
+test "attendance on an open sheet changes no figure" {
+  expect Standing(analysis, [week_as(each(:absent, :excused), :open)])
+    == Standing(analysis, [week_as(:present, :open)])
+}
+
+test "excused problems come off a term that has outgrown its plan, even below the plan" {
+  weeks = [week_as(:excused, :locked), week_as(:absent, :finished), week_as(:present, :finished)]
+  standing = Standing(analysis, weeks)
+  expect (standing.credited, standing.locked, standing.excused) == (3, 8, 4)
+  expect (standing.term_total, standing.required) == (8, some(5))
+}
+
+test "someone who ticks everything and never comes doesn't pass" {
+  (attendance, outlook) = each((Attendance.absent, Outlook.out_of_reach), (:excused, :not_assessed))
+  expect Standing(analysis, List.filled(3, week_as(attendance, :finished))).outlook == outlook
 }

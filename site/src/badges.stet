@@ -24,5 +24,6 @@ pub view OutlookBadge(outlook: Outlook) {
     :on_track => <span class="badge primary">"On track"</span>
     :behind => <span class="badge warning">"Behind"</span>
     :out_of_reach => <span class="badge danger">"Out of reach"</span>
+    :not_assessed => <span class="badge">"Not assessed"</span>
   }
 }

@@ -32,7 +32,9 @@ view StandingBoard(shown: Report) {
       </div>
       <div>
         <dt>"More needed to pass"</dt>
-        <dd class="figure">"{@now.still_needed}"</dd>
+        <dd class="figure">
+          if @now.still_needed is some(more) { "{more}" } else { "–" }
+        </dd>
         <dd>"with {@now.term_total - @now.locked} still to come"</dd>
       </div>
       <div>
@@ -40,18 +42,27 @@ view StandingBoard(shown: Report) {
         <dd class="figure">"{shown.turn_count}"</dd>
       </div>
     </dl>
-    <TermBar now={@now}/>
+    if @now.required is some(required) { <TermBar now={@now} required={required}/> }
     <div class="row">
       <OutlookBadge outlook={@now.outlook}/>
       <p>
-        "Passing takes {shown.pass_percent}%, which is {@now.required} of the term's {@now.term_total} problems."
+        if @now.required is some(required) {
+          "Passing takes {shown.pass_percent}%, which is {required} of the term's {@now.term_total} problems."
+        } else {
+          "None of the term's problems is left to count, so there's no pass or fail."
+        }
       </p>
     </div>
+    if @now.excused > 0 {
+      <p>
+        "{@now.excused.with_noun("problem was", "problems were")} excused, and left out of these figures."
+      </p>
+    }
   </div>
 }
 
 // The bar's length is the whole term, and the line is the pass mark.
-view TermBar(now: Standing) {
+view TermBar(now: Standing, required: Int) {
   live scale = 100.0 / F64(now.term_total)
   live missed = now.locked - now.credited
 
@@ -62,7 +73,7 @@ view TermBar(now: Standing) {
   >
     <div class="credited" style.width="{F64(now.credited) * @scale}%"></div>
     <div class="missed" style.width="{F64(@missed) * @scale}%"></div>
-    <div class="pass-line" style.inset-inline-start="{F64(now.required) * @scale}%">
+    <div class="pass-line" style.inset-inline-start="{F64(required) * @scale}%">
       <span>"pass"</span>
     </div>
     if @missed > 0 { <span class="missed-label">"{@missed} missed"</span> }

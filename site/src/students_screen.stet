@@ -35,7 +35,7 @@ data Line {
   email: Text,
   percent: Int?,
   credited: Int,
-  still_needed: Int,
+  still_needed: Int?,
   turn_count: Int,
   outlook: Outlook,
 }
@@ -91,6 +91,7 @@ view RosterTable(course_id: Text, rows: List<RosterRow>) {
           <small class="muted email">{line.email}</small>
         }
         "percent" => if line.percent is some(percent) { "{percent}%" } else { "–" }
+        "still_needed" => if line.still_needed is some(more) { "{more}" } else { "–" }
         "outlook" => <OutlookBadge outlook={line.outlook}/>
         else => "{@table.cell_text(line, field)}"
       }
