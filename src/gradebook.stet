@@ -2,15 +2,17 @@
 import csv
 import server/backend { User }
 import ./access
+import ./reports { SheetResult }
 import ./roster { StudentPage }
 import ./state { State }
 
+const headings: List<Text> = [
+  "Student", "Email", "Credited", "Required", "Has enough", "Turns", "Share", "Absent", "Excused",
+]
+
 export query as_csv(user: User, db: State, course_id: Text) -> Text {
   var file = csv.Writer.for_people(',', [:words, :words])
-  for heading in ["Student", "Email", "Credited", "Required", "Has enough", "Turns"] {
-    file.write_cell(heading)
-  }
-
+  for heading in headings { file.write_cell(heading) }
   for (_, sheet) in access.sheets(db, user, course_id) { file.write_cell(sheet.details.title) }
   file.end_row()
 
@@ -30,9 +32,17 @@ fn cells(student: StudentPage) -> List<Text> {
     number_or_empty(report.standing.required),
     if report.standing.outlook is :passed { "yes" } else { "no" },
     "{report.turn_count}",
+    number_or_empty(report.standing.percent),
+    "{report.absent_count}",
+    "{report.excused_count}",
   ]
 
-  summary + report.results.map(item => "{item.credited}")
+  summary + report.results.map(item => sheet_cell(item))
+}
+
+fn sheet_cell(item: SheetResult) -> Text {
+  if item.sheet.stage != :open and item.attendance != :present { return item.attendance.name }
+  if item.is_canceled { "canceled" } else { "{item.credited}" }
 }
 
 fn number_or_empty(number: Int?) -> Text { number.map(it => "{it}") else "" }

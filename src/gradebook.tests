@@ -1,7 +1,11 @@
 import test_tabs
 import server/scenarios
+import ./attendance { ann_is_waiting }
+import ./class
+import ./classroom { Classroom }
 import ./main { play }
-import ./reports { midterm }
+import ./reports { midterm, three_weeks }
+import ./sheets
 
 test "only the tutor can download the results" with scenarios, test_tabs {
   play(() => {
@@ -12,10 +16,47 @@ test "only the tutor can download the results" with scenarios, test_tabs {
     desk = room.tutor.open_tab("/courses/{room.id}/students")
     desk.click("Download results")
     expect desk.downloads()[0].text().replace("\"", "").replace("\u{feff}", "").lines() == [
-      "Student,Email,Credited,Required,Has enough,Turns,Limits,Series,Integrals",
-      "ann,ann@example.com,4,4,yes,1,3,1,0",
-      "bo,bo@example.com,3,4,no,1,3,0,0",
-      "cy,cy@example.com,0,4,no,0,0,0,0",
+      "Student,Email,Credited,Required,Has enough,Turns,Share,Absent,Excused,Limits,Series,Integrals",
+      "ann,ann@example.com,4,4,yes,1,66,0,0,3,1,0",
+      "bo,bo@example.com,3,4,no,1,50,0,0,3,canceled,0",
+      "cy,cy@example.com,0,4,no,0,0,0,0,0,0,0",
     ]
+  })
+}
+
+// Each student's row, from Credited on.
+fn rows_of(room: Classroom) -> List<Text> {
+  lines = room.tutor.send(Server.gradebook.as_csv(room.id)).replace("\"", "").lines()
+  lines[1..].map(line => line.split(',').list()[2..].join(","))
+}
+
+test "the spreadsheet has each student's share, and the locked sheets that they missed"
+    with scenarios {
+  play(() => {
+    (room, _) = three_weeks()
+    expect rows_of(room)
+      == ["6,12,no,0,50,1,0,3,absent,3", "6,10,no,0,75,0,1,3,excused,3", "9,12,no,0,75,0,0,3,3,3"]
+
+    _ = room.enroll("di")
+    later = [4, 5].map(week => room.add_sheet("Week {week}", 4, day: week))
+    for sheet in room.tutor.send(Server.sheets.list(room.id)) {
+      room.mark(sheet.id, "di", :excused)
+    }
+
+    expect rows_of(room)[3] == "0,5,no,0,,0,3,excused,excused,excused,0,0"
+    for sheet in later { room.lock(sheet) }
+    expect rows_of(room)[3] == "0,,no,0,,0,5,excused,excused,excused,excused,excused"
+  })
+}
+
+test "a canceled sheet reads as excused once its verdict is undone and she's excused"
+    with scenarios {
+  play(() => {
+    (room, sheet, _, _) = ann_is_waiting()
+    room.record(sheet, 1, "ann", has_held_up: false)
+    expect rows_of(room)[0] == "0,6,no,1,0,0,0,canceled"
+    room.tutor.send(Server.class.undo(room.slot(sheet, 1, "ann"), false))
+    room.mark(sheet, "ann", :excused)
+    expect rows_of(room)[0] == "0,4,no,0,,0,1,excused"
   })
 }

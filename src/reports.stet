@@ -1,6 +1,6 @@
 // A student's term so far, and the first screen of a course.
 import server/backend { User }
-import ../share/progress { Mark }
+import ../share/progress { Attendance, Mark }
 import ./access
 import ./sheets { ListedSheet }
 import ./standing { Standing, Week }
@@ -14,12 +14,15 @@ pub data SheetResult {
   credited: Int,
   is_canceled: Bool,
   has_changed_tick: Bool,
+  attendance: Attendance,
 }
 
 pub data Report {
   pass_percent: Int,
   standing: Standing,
   turn_count: Int,
+  absent_count: Int,   // of locked sheets
+  excused_count: Int,  // of locked sheets
   results: List<SheetResult>,
 }
 
@@ -71,6 +74,8 @@ pub fn Report.new(db: State, user: User, course_id: Str, student_id: Str) -> Rep
     pass_percent: course.pass_percent,
     standing: Standing(course, weeks),
     turn_count: weeks.sum(week => week.entry.turns.size),
+    absent_count: weeks.count(week => week.counts_as(:absent)),
+    excused_count: weeks.count(week => week.counts_as(:excused)),
     results,
   }
 }
@@ -85,6 +90,7 @@ fn SheetResult.new(sheet_id: Str, week: Week) -> SheetResult {
     has_changed_tick: week.sheet.details.problems.any(
       it => week.entry.is_changed(week.sheet, it.id)
     ),
+    attendance: week.entry.attendance,
   }
 }
 

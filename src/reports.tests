@@ -2,6 +2,7 @@ import calls { Edit }
 import test_tabs { css }
 import server/scenarios { TestClient, becomes_true, wait }
 import ../share/course_details { CourseDetails }
+import ../share/progress { Attendance }
 import ./class
 import ./classroom { Classroom, tick }
 import ./main { play }
@@ -138,7 +139,7 @@ test "a latecomer who is excused from every sheet ends up not assessed" with sce
     }
 
     fourth = room.add_sheet("Week 4", 4, day: 4)
-    for wanted in [progress.Attendance.present, :excused] {
+    for wanted in [Attendance.present, :excused] {
       room.mark(fourth, "di", wanted)
       wait(2s)
       expect tab.texts(css(".figure")) == ["–", "5", "0"] and tab.is_visible("On track")

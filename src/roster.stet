@@ -11,7 +11,15 @@ import ./state { EntryKey, Sheet, State }
 import ./tally { Tally }
 
 pub data Member { key id: Text, name: Text, email: Text, is_removed: Bool }
-pub data RosterRow { member: Member, standing: Standing, turn_count: Int }
+
+pub data RosterRow {
+  member: Member,
+  standing: Standing,
+  turn_count: Int,
+  absent_count: Int,
+  excused_count: Int,
+}
+
 pub data StudentPage { member: Member, report: Report }
 
 pub fn StudentPage.new(db: State, user: User, course_id: Str, student_id: Str) -> StudentPage {
@@ -32,7 +40,8 @@ pub fn StudentPage.new(db: State, user: User, course_id: Str, student_id: Str) -
 export query list(user: User, db: State, course_id: Text) -> List<RosterRow> {
   access.enrollments(db, user, course_id).keys().map(student_id => {
     StudentPage { member, report } = StudentPage(db, user, course_id, student_id)
-    RosterRow { member, standing: report.standing, turn_count: report.turn_count }
+    Report { standing, turn_count, absent_count, excused_count, .. } = report
+    RosterRow { member, standing, turn_count, absent_count, excused_count }
   })
 }
 

@@ -1,11 +1,12 @@
 import test_tabs { BrowserTab, css }
-import server/scenarios
+import server/scenarios { wait }
 import ./classroom { Classroom, tick, ticks_of }
 import ./courses
 import ./enrolling
 import ./main { play }
-import ./reports { midterm }
+import ./reports { midterm, three_weeks }
 import ./class
+import ./sheets
 
 fn column(desk: BrowserTab, number: Int) -> List<Text> {
   desk.texts(css("tbody tr > :nth-child({number})"))
@@ -21,10 +22,35 @@ test "the tutor sees where everyone stands, and opens one student's term"
     expect column(desk, 3) == ["4", "3", "0"]
     expect column(desk, 4) == ["3", "4", "7"]
     expect column(desk, 5) == ["1", "1", "0"]
-    expect column(desk, 6) == ["On track", "Behind", "Out of reach"]
+    expect column(desk, 8) == ["On track", "Behind", "Out of reach"]
 
     desk.click("bo")
     expect desk.is_visible("bo@example.com") and desk.texts(css(".figure")) == ["50%", "4", "1"]
+  })
+}
+
+test "the list counts the locked sheets that each student missed" with scenarios, test_tabs {
+  play(() => {
+    (room, _) = three_weeks()
+    _ = room.enroll("di")
+    for week in 4..=5 { room.lock(room.add_sheet("Week {week}", 4, day: week)) }
+    for sheet in room.tutor.send(Server.sheets.list(room.id)) {
+      room.mark(sheet.id, "di", :excused)
+    }
+
+    room.mark(room.add_sheet("Still open", 1, day: 6), "cy", each(:absent, :excused))
+
+    // That sheet is one more than was planned, and gives Di a term again.
+    desk = room.tutor.open_tab("/courses/{room.id}/students")
+    expect desk.texts(css("thead th"))[5..7] == ["Absent", "Excused"]
+    expect column(desk, 6) == ["1", "0", "0", "0"] and column(desk, 7) == ["0", "1", "0", "5"]
+    expect column(desk, 4)[3] == "1" and column(desk, 8)[3] == "On track"
+
+    last = copy room.tutor.send(Server.sheets.list(room.id))[5].id
+    room.mark(last, "di", :excused)
+    room.lock(last)
+    wait(2s)
+    expect column(desk, 4)[3] == "–" and column(desk, 8)[3] == "Not assessed"
   })
 }
 

@@ -37,6 +37,8 @@ data Line {
   credited: Int,
   still_needed: Int?,
   turn_count: Int,
+  absent_count: Int,
+  excused_count: Int,
   outlook: Outlook,
 }
 
@@ -51,6 +53,8 @@ fn Line.new(row: RosterRow) -> Line {
     credited: row.standing.credited,
     still_needed: row.standing.still_needed,
     turn_count: row.turn_count,
+    absent_count: row.absent_count,
+    excused_count: row.excused_count,
     outlook: row.standing.outlook,
   }
 }
@@ -62,6 +66,8 @@ view RosterTable(course_id: Text, rows: List<RosterRow>) {
     data_table.column("credited", "Credited", numeric: true),
     data_table.column("still_needed", "Still needs", numeric: true),
     data_table.column("turn_count", "Turns", numeric: true),
+    data_table.column("absent_count", "Absent", numeric: true),
+    data_table.column("excused_count", "Excused", numeric: true),
     data_table.column("outlook", "Outlook", width: 170, searchable: false),
   ]
   live table = data_table.table(
