@@ -61,14 +61,14 @@ fn Line.new(row: RosterRow) -> Line {
 
 view RosterTable(course_id: Text, rows: List<RosterRow>) {
   live columns = [
-    data_table.column("name", "Student", width: 280, also_shows: ["email"]),
-    data_table.column("percent", "Share so far", numeric: true),
-    data_table.column("credited", "Credited", numeric: true),
-    data_table.column("still_needed", "Still needs", numeric: true),
-    data_table.column("turn_count", "Turns", numeric: true),
-    data_table.column("absent_count", "Absent", numeric: true),
-    data_table.column("excused_count", "Excused", numeric: true),
-    data_table.column("outlook", "Outlook", width: 170, searchable: false),
+    data_table.column("name", "Student", width: 206, also_shows: ["email"]),
+    data_table.column("percent", "Share", width: 84, numeric: true),
+    data_table.column("credited", "Credited", width: 100, numeric: true),
+    data_table.column("still_needed", "Still needs", width: 112, numeric: true),
+    data_table.column("turn_count", "Turns", width: 82, numeric: true),
+    data_table.column("absent_count", "Absent", width: 90, numeric: true),
+    data_table.column("excused_count", "Excused", width: 100, numeric: true),
+    data_table.column("outlook", "Outlook", width: 186, searchable: false),
   ]
   live table = data_table.table(
     rows.map(row => Line(row)),
