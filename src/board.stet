@@ -10,7 +10,14 @@ import ./state { Sheet, State }
 
 // `turn_count` is for the whole course. The screen may be projected, so a student only has an
 // `email` here if it takes that to tell them from another.
-pub data Student { key id: Text, name: Text, email: Text?, turn_count: Int, is_removed: Bool = false }
+pub data Student {
+  key id: Text,
+  name: Text,
+  email: Text?,
+  turn_count: Int,
+  is_removed: Bool = false,
+}
+
 pub data Presenter { student: Student, turn: Turn }
 
 // `presenters` begins with any who were found unprepared. `candidates` are the others who could be
@@ -23,7 +30,15 @@ pub data BoardProblem {
   changed_for: List<Text>,  // the ids of those who ticked an older text
 }
 
-pub data StudentTicks { id: Text, name: Text, email: Text?, marks: List<(Text, Mark)>, ticked: Int, attendance: Attendance }
+pub data StudentTicks {
+  id: Text,
+  name: Text,
+  email: Text?,
+  marks: List<(Text, Mark)>,
+  ticked: Int,
+  attendance: Attendance,
+}
+
 pub data Board { students: List<StudentTicks>, problems: List<BoardProblem> }
 
 pub fn Board.new(db: State, user: User, sheet_id: Str) -> Board {

@@ -3,6 +3,7 @@ import avatar { Avatar }
 import icons { Icon }
 import widgets/dialog
 import widgets/menus
+import ../../src/attendance { Shown }
 import ../../src/board { Board, BoardProblem, Presenter, Student }
 import ../../src/class { Slot }
 import ../../src/sheets { ShownSheet }
@@ -62,6 +63,12 @@ view PresenterRow(sheet: ShownSheet, item: BoardProblem, presenter: Presenter) {
     }
   }
 
+  // Whoever is shown waiting is shown as present.
+  fn mark_absent() {
+    shown = Shown { sheet_id: sheet.id, student_id: @student.id, attendance: :present }
+    await Server.attendance.set(shown, :absent)
+  }
+
   <div class="presenter row" class.waiting={presenter.turn == :called}>
     <Avatar name={@student.name}/>
     <div class="who">
@@ -82,6 +89,9 @@ view PresenterRow(sheet: ShownSheet, item: BoardProblem, presenter: Presenter) {
         </button>
         <button aria-label="Unprepared: {@about}" on.click={await record_unprepared()}>
           <Icon name={icons.x} class="danger"/>"Unprepared"
+        </button>
+        <button class="ghost" aria-label="Not here: {@about}" on.click={await mark_absent()}>
+          <Icon name={icons.user_x}/>"Not here"
         </button>
         <CandidateMenu slot={@slot} item={item}/>
       } else {
@@ -107,7 +117,7 @@ view CandidateMenu(slot: Slot, item: BoardProblem) {
     disabled={item.candidates.is_empty()}
   >
     view label() {
-      <Icon name={icons.users}/><span class="wide-only">"Someone else"</span>
+      <Icon name={icons.users}/>"Someone else"
     }
     for student in item.candidates {
       <menus.MenuItem on.click={Server.class.call(Slot { ..slot, student_id: student.id })}>

@@ -3,6 +3,7 @@ import locale
 import widgets/tabs
 import ../../src/board { Board }
 import ../../src/sheets { ShownSheet }
+import ./attendance_list { AttendanceList }
 import ./badges { StageBadge }
 import ./board_list { BoardList }
 import ./layout { BackLink, Shell }
@@ -38,9 +39,11 @@ view SheetScreen(sheet_id: Text) at "/sheets/{sheet_id}" in Shell {
 table Tab  | label: Str {
   problems | "Problems"
   ticks    | "Who ticked what"
+  attendance | "Attendance"
 }
 
-// It opens on the problems, which can be projected in class without showing everyone's ticks.
+// It opens on the problems, which can be projected in class without showing everyone's ticks
+// or attendance.
 view TutorTabs(sheet: ShownSheet, shown: Board) {
   var selected = Tab.problems
 
@@ -57,6 +60,7 @@ view TutorTabs(sheet: ShownSheet, shown: Board) {
     match @selected {
       :problems => <BoardList sheet={sheet} shown={shown}/>
       :ticks => <TickGrid shown={shown}/>
+      :attendance => <AttendanceList sheet_id={sheet.id} shown={shown}/>
     }
   </tabs.Panel>
 }
