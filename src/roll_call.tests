@@ -1,9 +1,11 @@
 // Attendance, through the tutor's page and the students'.
 import test_tabs { BrowserTab, css }
 import server/scenarios { wait }
+import ../share/progress { Attendance }
 import ./attendance { ann_is_waiting, credit_and_turns }
-import ./classroom { Classroom }
+import ./classroom { Classroom, ticks_of }
 import ./main { play }
+import ./reports { three_weeks }
 
 fn pressed(desk: BrowserTab) -> List<Text> { desk.texts(css(".attendance [aria-pressed=true]")) }
 
@@ -104,6 +106,58 @@ test "Not here says why it can't mark someone who has already presented" with sc
     desk.click("Not here: ann, problem 2")
     expect desk.screen().contains("They have a verdict on this sheet.")
     expect room.lineup(sheet) == ["ann held_up", "ann called", "bo called"]
+  })
+}
+
+test "a student sees her own attendance on a sheet, and can tick it while it's open"
+    with scenarios, test_tabs {
+  (kind, effect) = each(
+    (Attendance.present, "ticks earn credit, unless they're canceled."),
+    (:absent, "ticks earn nothing, and its problems still count as missed."),
+    (:excused, "ticks earn nothing, and its problems come off the share and the term's total."),
+  )
+
+  play(() => {
+    room = Classroom()
+    (ann, sheet) = (room.enroll("ann"), room.add_sheet("Limits", 2))
+    room.mark(sheet, "ann", kind)
+    tab = ann.open_tab("/sheets/{sheet}")
+    notice = css(".attendance-notice")
+    expect tab.texts(notice)
+      == ["You're marked {kind.name}. Once this sheet is locked, its {effect}"]
+    tab.click("Problem 2")
+    wait(1s)
+    room.lock(sheet)
+    wait(2s)
+    expect tab.texts(notice) == ["You're marked {kind.name}. This sheet's {effect}"]
+    expect ticks_of(ann, sheet) == [2]
+  })
+}
+
+test "a student's course screen has their attendance on each sheet" with scenarios, test_tabs {
+  play(() => {
+    (room, students) = three_weeks()
+    [ann, bo, cy] = students.map(it => it.open_tab("/courses/{room.id}")) else panic("not three")
+    expect ann.texts(css(".own-attendance")) == ["Present", "Absent", "Present"]
+    expect ann.texts(css(".outcome"))[1] == "0 of 4 credited"
+    expect ann.has_text(css(".meaning"), "still count as missed")
+    expect bo.texts(css(".own-attendance")) == ["Present", "Excused", "Present"]
+    expect bo.texts(css(".outcome"))[1] == "Not counted"
+    expect bo.has_text(css(".meaning"), "come off the share")
+    expect cy.count(css(".meaning")) == 0 and ann.count(css(".attendance button")) == 0
+  })
+}
+
+test "the tutor corrects attendance from a student's page, on a phone" with scenarios, test_tabs {
+  play(() => {
+    (room, _) = three_weeks()
+    _ = room.add_sheet("Week 4", 4, day: 4)
+    phone = room.tutor.open_tab("/courses/{room.id}/students/{room.student_id("ann")}")
+    expect fits_a_phone(phone, ".attendance button")
+    expect pressed(phone) == ["Present", "Present", "Absent", "Present"]
+    for target in ["Excused: Week 1", "Present: Week 2", "Absent: Week 4"] { phone.click(target) }
+    expect pressed(phone) == ["Absent", "Present", "Present", "Excused"]
+    expect phone.texts(css(".figure")) == ["75%", "4", "0"]
   })
 }
 

@@ -2,7 +2,7 @@
 import calls { Edit, Seen }
 import time
 import server/backend { Tx, User }
-import ../share/progress { Stage }
+import ../share/progress { Attendance, Stage }
 import ../share/sheet_details { SheetDetails }
 import ./access
 import ./board { Board }
@@ -13,7 +13,7 @@ pub data ShownSheet { id: Text, course_id: Text, details: SheetDetails, stage: S
 pub data SheetPage { sheet: ShownSheet, course_title: Text, side: Side }
 
 // What the user sees of a sheet, beside what the tutor wrote on it.
-pub type Side = tutor(Board) | student(List<OwnProblem>)
+pub type Side = tutor(Board) | student(problems: List<OwnProblem>, attendance: Attendance)
 
 pub data ListedSheet {
   key id: Text,
@@ -43,7 +43,10 @@ export query page(user: User, db: State, sheet_id: Text) -> SheetPage {
     course_title: access.course(db, user, sheet.course_id).details.title,
     side: match access.seat(db, user, sheet.course_id) {
       :tutor => :tutor(Board(db, user, sheet_id))
-      :student => :student(ticks.own_problems(db, user, sheet_id))
+      :student => :student(
+        ticks.own_problems(db, user, sheet_id),
+        access.entry(db, user, sheet_id, user.id).attendance,
+      )
     },
   }
 }

@@ -1,5 +1,5 @@
 import icons { Icon }
-import ../../share/progress { Stage, Turn }
+import ../../share/progress { Attendance, Stage, Turn }
 import ../../src/standing { Outlook }
 
 pub view StageBadge(stage: Stage) {
@@ -7,6 +7,14 @@ pub view StageBadge(stage: Stage) {
     :open => <span class="badge primary">"Open"</span>
     :locked => <span class="badge warning"><Icon name={icons.lock}/>"Locked"</span>
     :finished => <span class="badge">"Finished"</span>
+  }
+}
+
+pub view AttendanceBadge(kind: Attendance) {
+  match kind {
+    :present => <span class="badge">"Present"</span>
+    :absent => <span class="badge danger">"Absent"</span>
+    :excused => <span class="badge warning">"Excused"</span>
   }
 }
 

@@ -24,3 +24,5 @@
 
 .marks { display: flex; flex-wrap: wrap; gap: 0.25rem }
 .outcome { min-width: 7.5rem; margin-inline-start: auto; text-align: end }
+.own-attendance { min-width: 4.5rem }
+.meaning { flex-basis: 100% }

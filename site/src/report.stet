@@ -1,18 +1,24 @@
-// One student's term so far. They and their tutor see the same thing.
+// One student's term so far. They and their tutor see the same figures.
+import ../../src/attendance { Shown }
 import ../../src/reports { Report, SheetResult }
 import ../../src/standing { Standing }
-import ./badges { OutlookBadge }
+import ./attendance_buttons { AttendanceButtons }
+import ./attendance_notice
+import ./badges { AttendanceBadge, OutlookBadge }
 import ./marks { MarkBox, MarkLegend }
 import ./sheet_row { SheetRow }
 
-pub view TermReport(shown: Report) {
+// The tutor's screen gives `student_id`, and gets buttons for that student's attendance.
+pub view TermReport(shown: Report, student_id: Text? = none) {
   <StandingBoard shown={shown}/>
   <h2>"Sheets"</h2>
   if shown.results.is_empty() {
     <p class="empty">"No sheet has been set yet."</p>
   } else {
     <ul class="list">
-      for item in shown.results.reversed() key item.sheet.id { <ResultRow item={item}/> }
+      for item in shown.results.reversed() key item.sheet.id {
+        <ResultRow item={item} student_id={student_id}/>
+      }
     </ul>
     <MarkLegend/>
   }
@@ -80,7 +86,7 @@ view TermBar(now: Standing, required: Int) {
   </div>
 }
 
-view ResultRow(item: SheetResult) {
+view ResultRow(item: SheetResult, student_id: Text?) {
   <SheetRow sheet={item.sheet}>
     <span class="marks">
       for (label, mark) in item.marks key label { <MarkBox label={label} mark={mark}/> }
@@ -90,9 +96,24 @@ view ResultRow(item: SheetResult) {
         "Ticks canceled"
       } else if item.sheet.stage is :open {
         "{item.ticked} of {item.sheet.problem_count} ticked"
+      } else if item.attendance is :excused {
+        "Not counted"
       } else {
         "{item.credited} of {item.sheet.problem_count} credited"
       }
     </span>
+    if student_id is some(id) {
+      <AttendanceButtons
+        shown={Shown { sheet_id: item.sheet.id, student_id: id, attendance: item.attendance }}
+        about={item.sheet.title}
+      />
+    } else {
+      <span class="own-attendance"><AttendanceBadge kind={item.attendance}/></span>
+    }
+    if item.attendance != :present {
+      <small class="muted meaning">
+        {attendance_notice.meaning(item.attendance, item.sheet.stage)}
+      </small>
+    }
   </SheetRow>
 }

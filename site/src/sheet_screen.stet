@@ -4,6 +4,7 @@ import widgets/tabs
 import ../../src/board { Board }
 import ../../src/sheets { ShownSheet }
 import ./attendance_list { AttendanceList }
+import ./attendance_notice { AttendanceNotice }
 import ./badges { StageBadge }
 import ./board_list { BoardList }
 import ./layout { BackLink, Shell }
@@ -32,7 +33,10 @@ view SheetScreen(sheet_id: Text) at "/sheets/{sheet_id}" in Shell {
   </header>
   match @page.side {
     :tutor(shown) => <TutorTabs sheet={@sheet} shown={shown}/>
-    :student(problems) => <TickList sheet_id={sheet_id} stage={@sheet.stage} problems={problems}/>
+    :student(problems, attendance) => {
+      <AttendanceNotice kind={attendance} stage={@sheet.stage}/>
+      <TickList sheet_id={sheet_id} stage={@sheet.stage} problems={problems}/>
+    }
   }
 }
 

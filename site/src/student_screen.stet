@@ -41,5 +41,5 @@ view StudentScreen(
       <button class="ghost" on.click={await remove()}>"Remove from the course"</button>
     }
   </header>
-  <TermReport shown={@page.report}/>
+  <TermReport shown={@page.report} student_id={student_id}/>
 }
