@@ -5,7 +5,6 @@ import ./account { signed_in }
 import ./class { Slot }
 import ./classroom { Classroom, tick, ticks_of }
 import ./main { play }
-import ./roster
 import ./sheets
 import ./ticks
 
@@ -140,6 +139,18 @@ test "only the tutor takes attendance, and only of the course's students" with s
     stranger = Shown { sheet_id: sheet, student_id: "mal", attendance: :present }
     expect room.tutor.send(Server.attendance.set(stranger, :absent)) fails e
       and e.kind is :not_found
+  })
+}
+
+test "a removed student's attendance can be corrected, and doesn't get them called" with scenarios {
+  play(() => {
+    (room, sheet, _, _) = ann_is_waiting()
+    room.mark(sheet, "ann", :absent)
+    shown = room.shown(sheet, "ann")
+    room.remove("ann")
+    room.tutor.send(Server.attendance.set(shown, :present))
+    expect room.lineup(sheet) == ["bo called", "", "bo called"]
+    expect credit_and_turns(room, "ann") == (2, 0)
   })
 }
 

@@ -25,7 +25,7 @@ test "only the tutor can download the results" with scenarios, test_tabs {
 }
 
 // Each student's row, from Credited on.
-fn rows_of(room: Classroom) -> List<Text> {
+pub fn rows_of(room: Classroom) -> List<Text> {
   lines = room.tutor.send(Server.gradebook.as_csv(room.id)).replace("\"", "").lines()
   lines[1..].map(line => line.split(',').list()[2..].join(","))
 }

@@ -1,8 +1,10 @@
 // Starts this build on data that an earlier release saved.
+import test_tabs { css }
 import server/scenarios { TestClient, anonymous, checkpoint, kill, start }
 import ./account { mailed_code, signed_in }
 import ./classroom { Classroom, analysis, problems_of, ticks_of }
 import ./courses
+import ./gradebook { rows_of }
 import ./main { play_on }
 import ./people { set_approved_by_admin }
 import ./reset
@@ -47,5 +49,38 @@ test "an earlier release's course keeps its ticks, unmarked, and its turns and c
     expect problems_of(ann, series)[0].is_changed
     rows = tess.send(Server.roster.list(room.id))
     expect rows.map(it => (it.standing.credited, it.turn_count)) == [(2, 2), (0, 1)]
+  })
+}
+
+// The last release that had no attendance wrote this. On Limits, which is finished, Ann held up and
+// Bo was unprepared. On Series, Ann is waiting twice and Bo has held up. Integrals is open. That
+// release gave Ann 3 credits and 3 turns, and Bo 1 and 2, and required 6 of each.
+const journal_before_attendance: [u8] = embed "../test/before_attendance/state.1"
+
+test "an earlier release's students are present, and an excuse outlasts a removal and a restart"
+    with scenarios, test_tabs {
+  play_on([("data/state.1", journal_before_attendance)], () => {
+    tess = returning("tess")
+    room = Classroom { tutor: copy tess, id: tess.send(Server.courses.mine())[0].course.id }
+    for name in ["ann", "bo"] {
+      expect room.report(name).results.all(it => it.attendance == :present)
+    }
+
+    expect rows_of(room) == ["3,6,no,3,50,0,0,1,2,0", "1,6,no,2,16,0,0,canceled,1,0"]
+
+    series = copy tess.send(Server.sheets.list(room.id))[1].id
+    room.mark(series, "ann", :excused)
+    room.remove("ann")
+    kill()
+    start([])
+    tess.send(Server.roster.set_removed(room.id, room.student_id("ann"), false))
+    expect rows_of(room)[0] == "1,5,no,1,33,0,1,1,excused,0"
+
+    room.remove("bo")
+    desk = tess.open_tab("/sheets/{series}")
+    expect desk.texts(css(".who strong")) == ["bo (removed)"] and not desk.screen().contains("@")
+    desk.click("Attendance")
+    expect desk.texts(css("tbody .name")) == ["ann"]
+    expect desk.is_visible("0 present · 0 absent · 1 excused")
   })
 }
