@@ -2,8 +2,9 @@ import calls { Edit, ExportCall }
 import server/access_test { Customer }
 import server/scenarios { TestClient, anonymous }
 import server/two_worlds
-import ../share/progress { Stage }
+import ../share/progress { Attendance, Stage }
 import ./account { joined, signed_in }
+import ./attendance { Shown }
 import ./class { Slot }
 import ./classroom { Classroom, sheet_of, tick }
 import ./main { play }
@@ -105,8 +106,45 @@ test "only the tutor can tell how Ann's presentation went" with scenarios {
   })
 }
 
+fn shown_present(slot: Slot) -> Shown {
+  Shown { sheet_id: slot.sheet_id, student_id: slot.student_id, attendance: :present }
+}
+
+// Bo may learn his own turns, so he didn't tick the problem that Ann is let off.
+test "only the tutor can tell whether Ann is present, absent or excused" with scenarios {
+  set_time_limit(10m)
+  (stage, first, second) = each(
+    (Stage.open, Attendance.present, Attendance.absent),
+    (:locked, :present, :absent),
+    (:finished, :absent, :excused),
+  )
+
+  two_worlds.run(play, worlds => {
+    room = Classroom()
+    (ann, bo, sheet) =
+      (room.enroll("ann"), enroll_outsider(room, "bo"), room.add_sheet("Limits", 2))
+    tick(ann, sheet, [1])
+    tick(bo, sheet, [2])
+    slot = room.slot(sheet, 1, "ann")
+    if stage != :open { room.lock(sheet) }
+    if stage == :finished { room.tutor.send(Server.class.finish(sheet)) }
+    outsiders = [bo, signed_in("admin")]
+    _ = worlds.secretly_either(
+      owner: ann,
+      outsiders: outsiders,
+      () => room.tutor.post_call(Server.attendance.set(shown_present(slot), first)),
+      () => room.tutor.post_call(Server.attendance.set(shown_present(slot), second)),
+    )
+
+    for outsider in outsiders {
+      for call in tutor_calls(slot) { expect outsider.send(call) fails _ }
+    }
+  })
+}
+
 fn tutor_calls(slot: Slot) -> List<ExportCall<()>> {
   [
+    Server.attendance.set(shown_present(slot), :absent),
     Server.class.call(slot),
     Server.class.record(slot, true),
     Server.class.undo(slot, true),
@@ -213,6 +251,10 @@ fn hold_classes(room: Classroom, student: TestClient, name: Str) {
   room.tutor.send(Server.class.finish(finished))
 
   tick(room.enroll("other-{name}"), locked, [1])
+  for wanted in [Attendance.absent, :excused, :present] {
+    room.mark(finished, "other-{name}", wanted)
+  }
+
   room.lock(locked)
   slot = room.slot(locked, 1, "student-{name}")
   room.tutor.send(Server.class.call(slot))
@@ -220,6 +262,4 @@ fn hold_classes(room: Classroom, student: TestClient, name: Str) {
     room.tutor.send(Server.class.record(slot, has_held_up))
     room.tutor.send(Server.class.undo(slot, has_held_up))
   }
-
-  room.mark(finished, "other-{name}", :excused)
 }
