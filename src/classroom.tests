@@ -79,7 +79,8 @@ pub fn tick(student: TestClient, sheet_id: Str, problem_ids: [Int], revision: Si
 }
 
 pub fn problems_of(student: TestClient, sheet_id: Str) -> List<OwnProblem> {
-  :student(problems, _) = student.send(Server.sheets.page(sheet_id)).side else panic("not a student")
+  :student(problems, _) =
+    student.send(Server.sheets.page(sheet_id)).side else panic("not a student")
   problems
 }
 

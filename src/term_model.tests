@@ -2,13 +2,14 @@
 // The model can't know how lots fall, so it checks each of the server's proposals and adopts it.
 import random
 import server/scenarios { TestClient }
-import ../share/progress { Stage, Turn }
+import ../share/progress { Attendance, Stage, Turn }
 import ../share/sheet_details { Problem }
+import ./attendance { Shown }
 import ./class { Slot }
-import ./classroom { Classroom, problems_of, sheet_of, tick }
+import ./classroom { Classroom, analysis, problems_of, sheet_of, tick }
 import ./enrolling
 import ./main { play }
-import ./roster
+import ./roster { RosterRow }
 import ./ticks
 
 const names: List<Text> = ["ann", "bo", "cy"]
@@ -32,6 +33,10 @@ type Action =
   | resume
   | remove
   | restore
+  | mark_present
+  | mark_absent
+  | mark_excused
+  | stale_mark
 
 // `sheet` and `student` are positions, and `problem` is an id.
 data Cell { sheet: Int, problem: Int, student: Int }
@@ -43,6 +48,7 @@ data Model {
   marked: Set<Cell> = Set(),
   turns: Map<Cell, Turn> = Map(),
   removed: Set<Int> = Set(),
+  marked_as: Map<(Int, Int), Attendance> = Map(),  // by sheet and student
 }
 
 // ## The model
@@ -55,7 +61,18 @@ fn Cell.shares_entry(self, other: Cell) -> Bool {
   @sheet == other.sheet and @student == other.student
 }
 
+fn Model.attendance(self, sheet: Int, student: Int) -> Attendance {
+  @marked_as.get((sheet, student)) else :present
+}
+
+table attendance_after(action: Action) -> Attendance {
+  :mark_absent  => :absent
+  :mark_excused => :excused
+  else          => :present
+}
+
 fn Model.is_credited(self, cell: Cell) -> Bool {
+  if @attendance(cell.sheet, cell.student) != :present { return false }
   sheet = @sheets[cell.sheet]
   is_canceled = @turns.any((other, turn) => other.shares_entry(cell) and turn == :unprepared)
   @ticks.has(cell) and sheet.stage != :open and sheet.left_out != cell.problem and not is_canceled
@@ -89,7 +106,11 @@ fn Model.accepts(self, action: Action, cell: Cell) -> Bool {
     :undo_unprepared => sheet.stage == :locked and @turns.get(cell) is some(:unprepared)
     :finish => sheet.stage == :locked
     :resume => sheet.stage == :finished
-    :remove | :restore => true
+    :remove | :restore | :mark_present => true
+    :mark_absent | :mark_excused => {
+      not @turns.any((other, turn) => other.shares_entry(cell) and turn != :called)
+    }
+    :stale_mark => false
   }
 }
 
@@ -122,13 +143,16 @@ fn Model.apply(edit self, action: Action, cell: Cell) {
       @sheets[cell.sheet].stage = :locked
     }
     :lock | :resume => @sheets[cell.sheet].stage = :locked
-    :call => {}
+    :call | :stale_mark => {}
     :held_up => @turns[cell] = :held_up
     :unprepared => @turns[cell] = :unprepared
     :undo_held_up | :undo_unprepared => _ = @turns.swap_remove(cell)
     :finish => @sheets[cell.sheet].stage = :finished
     :remove => _ = @removed.add(cell.student)
     :restore => _ = @removed.swap_remove(cell.student)
+    :mark_present | :mark_absent | :mark_excused => {
+      @marked_as[(cell.sheet, cell.student)] = attendance_after(action)
+    }
   }
 
   if action is :call | :undo_held_up | :undo_unprepared and @could_present(cell) {
@@ -164,6 +188,30 @@ fn Model.adopt_draw(edit self, proposals: [Cell]) {
       expect @turn_count(chosen.student) - 1 <= @turn_count(rival.student)
     }
   }
+}
+
+fn Model.check_standing(self, student: Int, row: RosterRow) {
+  var set = 0, locked = 0, excused = 0, absences = 0, excuses = 0
+  for at, sheet in @sheets {
+    size = problem_ids.count(id => sheet.left_out != id)
+    set += size
+    if sheet.stage == :open { continue }
+    if @attendance(at, student) == :absent { absences += 1 }
+    if @attendance(at, student) == :excused {
+      excuses += 1
+      excused += size
+    } else {
+      locked += size
+    }
+  }
+
+  total = max(analysis.planned_problems, set) - excused
+  var required = 0
+  while required * 100 < total * analysis.pass_percent { required += 1 }
+  credited = @ticks.count(it => it.student == student and @is_credited(it))
+  expect (row.standing.credited, row.turn_count) == (credited, @turn_count(student))
+  expect (row.standing.locked, row.standing.required) == (locked, some(required))
+  expect (row.absent_count, row.excused_count) == (absences, excuses)
 }
 
 // ## The server
@@ -231,6 +279,12 @@ fn Term.send(self, action: Action, cell: Cell) {
     :remove | :restore => {
       tutor.send(Server.roster.set_removed(@room.id, student_id, action == :remove))
     }
+    :mark_present | :mark_absent | :mark_excused | :stale_mark => {
+      saved = @room.report(names[cell.student]).results[cell.sheet].attendance
+      attendance = if action == :stale_mark { Attendance.all[(Int(saved) + 1) % 3] } else { saved }
+      shown = Shown { sheet_id, student_id, attendance }
+      tutor.send(Server.attendance.set(shown, attendance_after(action)))
+    }
   }
 }
 
@@ -272,9 +326,7 @@ fn Term.take_step(self, edit model: Model, action: Action, cell: Cell) {
   }
 
   for row in @room.tutor.send(Server.roster.list(@room.id)) {
-    student = @position_of(row.member.id)
-    credited = model.ticks.count(it => it.student == student and model.is_credited(it))
-    expect (row.standing.credited, row.turn_count) == (credited, model.turn_count(student))
+    model.check_standing(@position_of(row.member.id), row)
   }
 }
 
@@ -296,14 +348,23 @@ test "a term's refusals, proposals, verdicts, marks and credit agree with a plai
       }
 
       locking = if dice.below(2) == 0 { Action.lock } else { :finish_others_and_lock }
-      for action in [Action.reword, :tick, :stale_tick, :untick, :leave_out_problem, locking] {
+      away = if dice.below(2) == 0 { Action.mark_absent } else { :mark_excused }
+      for action in [
+        Action.reword,
+        away,
+        :tick,
+        :stale_tick,
+        :untick,
+        :leave_out_problem,
+        locking,
+      ] {
         if dice.below(3) > 0 {
           term.take_step(edit model, action, week[dice.below(week.size)])
         }
       }
 
       cells.extend(week)
-      for _ in 0..20 {
+      for _ in 0..25 {
         action = Action.all[dice.below(Action.all.size)]
         fitting = cells.filter(cell => model.accepts(action, cell))
         choices = if fitting.is_empty() or dice.below(4) == 0 { cells } else { fitting }

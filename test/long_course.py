@@ -82,6 +82,7 @@ def check_calls(tutor, sheet):
     student_id = tutor.send("roster/list", **course)[0]["member"]["id"]
     member = {**course, "student_id": student_id}
     slot = {"sheet_id": sheet["id"], "problem_id": 1, "student_id": student_id}
+    shown = {"sheet_id": sheet["id"], "student_id": student_id}
     calls = [
         ("sheets/list", course),
         ("sheets/page", {"sheet_id": sheet["id"]}),
@@ -92,6 +93,8 @@ def check_calls(tutor, sheet):
         ("gradebook/as_csv", course),
         ("class/record", {"slot": slot, "has_held_up": False}),
         ("class/undo", {"slot": slot, "has_held_up": False}),
+        ("attendance/set", {"shown": {**shown, "attendance": "present"}, "wanted": "excused"}),
+        ("attendance/set", {"shown": {**shown, "attendance": "excused"}, "wanted": "present"}),
         ("class/finish", {"sheet_id": sheet["id"]}),
         ("class/resume", {"sheet_id": sheet["id"]}),
         ("roster/set_removed", {**member, "is_removed": True}),

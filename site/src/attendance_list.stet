@@ -11,9 +11,12 @@ data Line { id: Text, name: Text, email: Text?, attendance: Attendance }
 Line is fields.Fields
 
 pub view AttendanceList(sheet_id: Text, shown: Board) {
-  live lines = shown.students.map(
-    it => Line { id: it.id, name: it.name, email: it.email, attendance: it.attendance }
-  )
+  live lines = shown.students.map(it => Line {
+    id: it.id,
+    name: it.name,
+    email: it.email,
+    attendance: it.attendance,
+  })
 
   live counts =
     Attendance.all.map(kind => "{@lines.count(line => line.attendance == kind)} {kind.name}")

@@ -7,7 +7,8 @@ pub fn meaning(kind: Attendance, stage: Stage) -> Text {
   match kind {
     :present => "{start} ticks earn credit, unless they're canceled."
     :absent => "{start} ticks earn nothing, and its problems still count as missed."
-    :excused => "{start} ticks earn nothing, and its problems come off the share and the term's total."
+    :excused =>
+      "{start} ticks earn nothing, and its problems come off the share and the term's total."
   }
 }
 

@@ -40,9 +40,9 @@ view SheetScreen(sheet_id: Text) at "/sheets/{sheet_id}" in Shell {
   }
 }
 
-table Tab  | label: Str {
-  problems | "Problems"
-  ticks    | "Who ticked what"
+table Tab    | label: Str {
+  problems   | "Problems"
+  ticks      | "Who ticked what"
   attendance | "Attendance"
 }
 
