@@ -3,13 +3,61 @@ import calls
 import server/backend { Tx, User }
 import ../share/progress { Attendance }
 import ./access
+import ./invariants
 import ./lineup { Lineup }
-import ./state { State }
+import ./rules { inside }
+import ./state { EntryKey, State }
+import ./verdicts
 
 // One student's attendance on one sheet, as the tutor's screen showed it.
 pub data Shown { sheet_id: Text, student_id: Text, attendance: Attendance }
 
+spec fn Shown.key(self) -> EntryKey { (@sheet_id, @student_id) }
+
 export mutation set(user: User, edit db: State, edit tx: Tx, shown: Shown, wanted: Attendance) {
+  claim if succeeds {
+    inside((old db).entries.row(shown.key())).attendance == shown.attendance
+  }
+
+  claim if succeeds { marks_only(shown.key(), wanted, old db, db) }
+
+  // Nobody who is away is waiting, has a verdict or earns credit.
+  claim if succeeds and wanted != :present {
+    inside(db.entries.row(shown.key())).turns.is_empty() and verdicts.credit(db, shown.key()) == 0
+  }
+
+  // Someone who is present again has the credit that their ticks earn, as if they'd never been
+  // away.
+  claim if succeeds and shown.attendance != :present and wanted == :present {
+    db.sheets.row(shown.sheet_id) is some(its_sheet)
+      and verdicts.excused(db, shown.key()) == 0
+      and (its_sheet.stage == :open
+        or verdicts.credit(db, shown.key())
+          == inside((old db).entries.row(shown.key())).count_ticked(its_sheet.details.problems))
+  }
+
+  // Nobody else's credit or term changes, and nor does theirs on another sheet.
+  claim if succeeds {
+    every key: EntryKey {
+      key == shown.key()
+        or (verdicts.credit(db, key) == verdicts.credit(old db, key)
+          and verdicts.excused(db, key) == verdicts.excused(old db, key))
+    }
+  }
+
+  claim if succeeds { others_keep_their_turns(shown.key(), old db, db) }
+  claim if succeeds { obeys_rules(old db, db, user) }
+
+  sheet = access.taught_sheet(db, user, shown.sheet_id)
+  save(edit db, user, shown, wanted)
+  if sheet.stage == :locked { fill_vacancies(edit db, user, shown.sheet_id, tx.new_id()) }
+  proof verdicts.other_credit_stays(old db, db, shown.key(), 0)
+}
+
+fn save(edit db: State, user: User, shown: Shown, wanted: Attendance) {
+  claim if succeeds { marks_only(shown.key(), wanted, old db, db) }
+  claim if succeeds { obeys_rules(old db, db, user) }
+
   sheet = access.taught_sheet(db, user, shown.sheet_id)
   _ = access.enrollment(db, user, sheet.course_id, shown.student_id)
   entry = access.entry(db, user, shown.sheet_id, shown.student_id)
@@ -24,10 +72,61 @@ export mutation set(user: User, edit db: State, edit tx: Tx, shown: Shown, wante
     )
   }
 
+  if sheet.stage == :open and entry.is_waiting() { panic("an open sheet has no presenters") }
   db.put_entry(shown.sheet_id, shown.student_id, entry.with_attendance(wanted))
-  if sheet.stage == :locked {
-    var lineup = Lineup.load(db, user, shown.sheet_id)
-    lineup.fill_vacancies(tx.new_id())
-    lineup.save(edit db, user)
+  proof invariants.removing_turns_is_safe(old db, db)
+}
+
+fn fill_vacancies(edit db: State, user: User, sheet_id: Str, seed: Str) {
+  proved require db.sheets.row(sheet_id)?.stage == :locked
+  claim if succeeds {
+    verdicts.are_unchanged(old db, db) and obeys_rules(old db, db, user)
   }
+
+  claim if succeeds { rules.differ_only_in_turns(old db, db, user.id) }
+  claim if succeeds {
+    every key: EntryKey { keeps_turns(key, old db, db) }
+  }
+
+  var lineup = Lineup.load(db, user, sheet_id)
+  lineup.fill_vacancies(seed)
+  lineup.save(edit db, user)
+}
+
+// That one entry has the attendance that was asked for. No other's changes, and nor does any sheet,
+// tick or verdict.
+spec fn marks_only(marked: EntryKey, wanted: Attendance, before: State, after: State) -> Bool {
+  identical(before.sheets, after.sheets)
+    and verdicts.are_unchanged(before, after)
+    and every key: EntryKey {
+      (was, now) = (inside(before.entries.row(key)), inside(after.entries.row(key)))
+      now.ticks == was.ticks
+        and identical(now.revisions, was.revisions)
+        and now.attendance == if key == marked { wanted } else { was.attendance }
+    }
+}
+
+spec fn others_keep_their_turns(marked: EntryKey, before: State, after: State) -> Bool {
+  every key: EntryKey { key == marked or keeps_turns(key, before, after) }
+}
+
+spec fn keeps_turns(key: EntryKey, before: State, after: State) -> Bool {
+  every problem_id: Int {
+    if inside(before.entries.row(key)).turns.get(problem_id) is some(turn) {
+      inside(after.entries.row(key)).turns.get(problem_id) == turn
+    }
+  }
+}
+
+// What the proofs in `State.rules` need to know.
+spec fn obeys_rules(before: State, after: State, user: User) -> Bool {
+  invariants.stays_valid(before, after)
+    and rules.new_turns_are_on_sheets(before, after)
+    and every key: EntryKey {
+      (was, now) = (before.entries.row(key), after.entries.row(key))
+      identical(was, now)
+        or (after.sheets.row(key.0) is some(sheet)
+          and before.is_tutor(sheet.course_id, user.id)
+          and (sheet.stage != :open or inside(was).turns == inside(now).turns))
+    }
 }

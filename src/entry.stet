@@ -33,7 +33,11 @@ pub fn Entry.is_waiting(self) -> Bool {
   includes(@turns, :called)
 }
 
-pub fn Entry.has_verdict(self) -> Bool { includes(@turns, :held_up) or @is_canceled() }
+pub fn Entry.has_verdict(self) -> Bool {
+  claim result == any problem_id: Int { @turns.get(problem_id) is some(:held_up | :unprepared) }
+
+  includes(@turns, :held_up) or @is_canceled()
+}
 
 pub fn Entry.count_ticked(self, problems: [Problem]) -> Int {
   problems.count(problem => @ticks.has(problem.id))
@@ -84,6 +88,7 @@ pub fn Entry.with_tick(self, problem_id: Int, is_ticked: Bool, revision: Size) -
 // Someone who isn't there is let off whatever they were waiting for.
 pub fn Entry.with_attendance(self, attendance: Attendance) -> Entry {
   proved require attendance == :present or not @has_verdict()
+  claim never panics
 
   Entry { ..self, attendance, turns: if attendance == :present { @turns } else { Map() } }
 }
@@ -96,7 +101,7 @@ pub fn Entry.with_turn(take self, problem_id: Int, turn: Turn) -> Entry {
   claim never panics
   claim result.turns.size
     == (old self).turns.size + if (old self).turns.has(problem_id) { 0 } else { 1 }
-  claim identical(result.ticks, (old self).ticks)
+  claim identical(result.ticks, (old self).ticks) and result.attendance == (old self).attendance
   claim every id: Int {
     result.turns.get(id) == if id == problem_id { some(turn) } else { (old self).turns.get(id) }
   }
@@ -108,7 +113,7 @@ pub fn Entry.with_turn(take self, problem_id: Int, turn: Turn) -> Entry {
 
 pub fn Entry.without_turns(take self, is_dropped: pure fn(Int, Turn) -> Bool) -> Entry {
   claim never panics
-  claim identical(result.ticks, (old self).ticks)
+  claim identical(result.ticks, (old self).ticks) and result.attendance == (old self).attendance
   claim every id: Int {
     result.turns.get(id)
       == if (old self).turns.get(id) is some(turn) and not is_dropped(id, turn) {

@@ -296,6 +296,7 @@ pub fn Lineup.call_back(edit self, problem_id: Int, student_id: Str) {
 
 fn Lineup.set_turn(edit self, problem_id: Int, student_id: Str, turn: Turn) {
   proved require @entries.get(student_id)?.ticks.has(problem_id) == true
+  proved require @entries.get(student_id)?.attendance == :present
   proved require if turn == :called { @has_no_turn(student_id, :unprepared) }
   proved require if turn == :unprepared { @has_no_turn(student_id, :called) }
   spec is_new = (old self).turn(problem_id, student_id) is none

@@ -8,12 +8,14 @@ spec fn Lineup.differs_only_in_turns(self, earlier: Lineup) -> Bool {
     and identical(@turns_elsewhere, earlier.turns_elsewhere)
     and every id: Text {
       identical(@entries.get(id)?.ticks, earlier.entries.get(id)?.ticks)
+        and @entries.get(id)?.attendance == earlier.entries.get(id)?.attendance
     }
 }
 
 pub spec fn Lineup.could_present(self, problem_id: Int, student_id: Text) -> Bool {
   @problem_ids.has(problem_id)
     and @enrolled.has(student_id)
+    and @entries.get(student_id)?.attendance == :present
     and @entries.get(student_id)?.ticks.has(problem_id) == true
     and @turn(problem_id, student_id) is none
     and @has_no_turn(student_id, :unprepared)
@@ -43,7 +45,7 @@ pub spec fn Lineup.follows(self, earlier: Lineup) -> Bool {
     }
 }
 
-// It has the saved sheet's problems, students and ticks.
+// It has the saved sheet's problems, students, ticks and attendance.
 pub spec fn Lineup.fits(self, db: State) -> Bool {
   db.sheets.row(@sheet_id) is some(sheet)
     and (every id: Int { @problem_ids.has(id) == sheet.details.has_problem(id) })
@@ -51,6 +53,7 @@ pub spec fn Lineup.fits(self, db: State) -> Bool {
     and every id: Text {
       if @entries.get(id) is some(entry) {
         identical(entry.ticks, rules.inside(db.entries.row((@sheet_id, id))).ticks)
+          and entry.attendance == rules.inside(db.entries.row((@sheet_id, id))).attendance
       } else {
         db.entries.row((@sheet_id, id)) is none
       }

@@ -51,6 +51,11 @@ pub fn Report.new(db: State, user: User, course_id: Str, student_id: Str) -> Rep
     result.standing.credited == listed.sum(((id, _)) => verdicts.credit(db, (id, student_id)))
   }
 
+  // What comes off their term is their own excused problems, and nobody else's.
+  claim if succeeds and access.sheets(db, user, course_id) returns listed {
+    result.standing.excused == listed.sum(((id, _)) => verdicts.excused(db, (id, student_id)))
+  }
+
   // Each of its lines has their credit on that sheet.
   claim if succeeds {
     every line in result.results {
@@ -64,6 +69,8 @@ pub fn Report.new(db: State, user: User, course_id: Str, student_id: Str) -> Rep
   for at, (sheet_id, sheet) in in_course {
     invariant weeks.sum(week => week.credited())
       == in_course[..at].sum(((id, _)) => verdicts.credit(db, (id, student_id)))
+    invariant weeks.sum(week => week.excused())
+      == in_course[..at].sum(((id, _)) => verdicts.excused(db, (id, student_id)))
 
     week = Week { sheet, entry: access.entry(db, user, sheet_id, student_id) }
     results.push(SheetResult(sheet_id, week))

@@ -136,6 +136,7 @@ pub spec fn differ_only_in_turns(before: State, after: State, tutor_id: Str) -> 
           inside(before.entries.row(key)).revisions,
           inside(after.entries.row(key)).revisions,
         )
+        and inside(before.entries.row(key)).attendance == inside(after.entries.row(key)).attendance
         and after.sheets.row(key.0) is some(sheet)
         and sheet.stage != :open
         and before.is_tutor(sheet.course_id, tutor_id)

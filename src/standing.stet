@@ -47,7 +47,7 @@ fn Week.locked(self) -> Int {
   if @sheet.stage == :open or @counts_as(:excused) { 0 } else { @sheet.details.problems.size }
 }
 
-fn Week.excused(self) -> Int {
+pub fn Week.excused(self) -> Int {
   if @counts_as(:excused) { @sheet.details.problems.size } else { 0 }
 }
 

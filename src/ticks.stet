@@ -6,7 +6,7 @@ import ../share/sheet_details { Problem }
 import ./access
 import ./invariants
 import ./rules
-import ./state { State }
+import ./state { EntryKey, State }
 
 // `is_changed` says that its text has changed since the student ticked or confirmed it.
 pub data OwnProblem {
@@ -65,7 +65,9 @@ export mutation set(
     }
   }
 
+  // What the proofs in `State.rules` need to know.
   claim if succeeds { invariants.stays_valid(old db, db) }
+  claim if succeeds { names_only_saved_texts(old db, db, (sheet_id, user.id)) }
 
   sheet = access.sheet_to_tick(db, user, sheet_id)
   if not sheet.details.has_problem(problem_id) {
@@ -89,4 +91,13 @@ spec fn has_tick(db: State, user: User, sheet_id: Str, problem_id: Int) -> Bool 
 spec fn is_marked(db: State, user: User, sheet_id: Str, problem_id: Int) -> Bool {
   db.sheets.row(sheet_id) is some(sheet)
     and rules.inside(db.entries.row((sheet_id, user.id))).is_changed(sheet, problem_id)
+}
+
+spec fn names_only_saved_texts(before: State, after: State, key: EntryKey) -> Bool {
+  after.sheets.row(key.0) is some(sheet) and every id: Int {
+    if rules.inside(after.entries.row(key)).revisions.get(id) is some(revision) {
+      revision == rules.inside(before.entries.row(key)).revision(id)
+        or revision <= sheet.revision(id)
+    }
+  }
 }

@@ -35,10 +35,19 @@ pub spec fn credit(db: State, key: EntryKey) -> Int {
   Week { sheet, entry: inside(db.entries.row(key)) }.credited()
 }
 
+// How many problems one sheet takes off one student's term.
+pub spec fn excused(db: State, key: EntryKey) -> Int {
+  sheet = db.sheets.row(key.0) else return 0
+  is_excused = sheet.stage != :open and inside(db.entries.row(key)).attendance == :excused
+  if is_excused { sheet.details.problems.size } else { 0 }
+}
+
 pub proof fn other_credit_stays(before: State, after: State, changed: EntryKey, problem_id: Int) {
   require identical(before.sheets, after.sheets)
   require every key: EntryKey {
     inside(before.entries.row(key)).ticks == inside(after.entries.row(key)).ticks
+      and (key == changed
+        or inside(before.entries.row(key)).attendance == inside(after.entries.row(key)).attendance)
   }
 
   require differ_only_at(before, after, changed, problem_id)
