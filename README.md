@@ -2,7 +2,7 @@
 
 A web app for math exercise classes. Students earn credit by ticking the problems that they could present, and the app chooses who has to make good on a tick.
 
-A tutor starts a course, gives out its code and sets a sheet each week. In class they lock the sheet, get a presenter for each problem, and record whether each held up. Students see their share of the problems and how many more they need. The tutor sees where everyone stands, and can download that as a spreadsheet.
+A tutor starts a course, gives out its code and sets a sheet each week. In class they take attendance, lock the sheet, get a presenter for each problem, and record whether each held up. Students see their share of the problems and how many more they need. An absence earns nothing, and an excused sheet doesn't count. The tutor sees where everyone stands, and can download that as a spreadsheet.
 
     stet run --watch    # serves it at http://127.0.0.1:8081, and needs Node 22.15 or later
     stet prove          # proves the claims
@@ -26,23 +26,25 @@ The proofs take the store's library on trust, and are about calls that return, s
 | A tick or an untick that's accepted is saved as it was asked for, and leaves the student's other ticks on that sheet alone | Proved of the mutation |
 | Each change to a problem's text gives it a new revision, and no other edit does, apart from taking it off. A tick or a confirmation is marked just if it names an older revision, and can't name a later one | Proved of the function that applies an edit, and of the tick, as far as the list that the student is sent. No mutation can change a text without raising its revision, lower one, or save a tick for a later one, which is proved too. That the page names the revision that it showed, the tutor's view of the marks and the course screen's notice are only tested |
 | Nobody ticks, confirms or unticks for someone else, though deleting an open sheet deletes its ticks | Proved for every mutation |
-| Only a course's tutor changes it and its sheets, removes or restores students, and calls or judges presenters. Nobody is called on an open sheet | Proved for every mutation |
-| Only the tutor sees other people's ticks | Proved of the one function that reads them, and the compiler checks that queries have no other way in. That nothing else gives a tick or a verdict away, such as a count or whether a student has an entry at all, is only tested: on open, locked and finished sheets, against a classmate and a removed student. A student's own turns do depend on what others ticked |
-| A presenter ticked that problem, and nobody is called once their ticks are canceled | Proved of every call and verdict, at the one function that makes a turn. Each entry is also checked as it's built, which covers any other code |
+| Only a course's tutor changes it and its sheets, removes or restores students, changes attendance, and calls or judges presenters. Nobody is called on an open sheet | Proved for every mutation |
+| Only the tutor sees other people's ticks and attendance | Proved of the one function that reads them, and the compiler checks that queries have no other way in. That nothing else gives a tick, a verdict or an absence away, such as a count or whether a student has an entry at all, is only tested: on open, locked and finished sheets, against a classmate, and a removed student for ticks or an admin for attendance. A student's own turns do depend on what others ticked, and on who came |
+| A presenter ticked that problem and is present, and nobody is called once their ticks are canceled | Proved of every call and verdict, at the one function that makes a turn. Each entry is also checked as it's built, which covers any other code |
+| A change of attendance is only accepted if the tutor's screen showed what was saved. It's saved as it was asked for, and leaves someone who is away with no turn and no credit on that sheet. It changes no tick or verdict, and nobody else's attendance, credit or excused problems, and takes no problem from anyone else | Proved of the mutation. That the page sends the attendance that it showed is only tested |
+| Someone who is marked present again has the credit that their ticks earn on that sheet, and none of it comes off their term | Proved of the mutation. That their required number is then what it was is only tested |
 | Nobody is called or judged for a problem that isn't on the sheet | Proved for every mutation. An earlier release could save such a turn, and NOTES.md says what becomes of it |
 | A problem has one presenter at a time, a removed student is never called, and nobody is left waiting in a finished class | Proved to stay true through every mutation. Data that another build saved is checked when the server starts |
 | A lock that's accepted locks its sheet and finishes the classes that it was given. It changes no other sheet's stage or turns, and no verdict | Proved of the mutation. Which classes the confirmation names, that they're finished before the draw, and that a refusal finishes nothing are only tested |
 | A draw fills each vacant problem that someone could present, and none of the others who could has fewer turns in the course, leaving that problem aside | Proved of the draw, of finding its candidates and counting their turns in the saved data, and of saving it. That there's a draw whenever a problem falls vacant, that no other lineup would be more even, how ties are settled, and that the choosing ends are only tested |
 | Being found unprepared takes that student's credit for that sheet to zero, and holding up leaves it alone. A verdict or its undoing changes no other sheet, no other verdict and nobody else's credit. An undo of "held up" never removes "unprepared", nor the reverse | Proved of the two mutations |
 | Only an undo removes or replaces a verdict | Proved of every other caller of the function that saves an entry, and the compiler checks that nothing else makes such a row. It wouldn't cover code that copied one saved row over another |
-| A locked sheet earns one credit for each ticked problem that's on it, or none if the student was found unprepared on it. A student's total is the sum over the course's sheets | Proved, from the saved data to a report's total and each of its lines. That no line is missing, and that a screen asks for the right student's report, are only tested |
-| The share is never overstated, "required" is the fewest problems that reach the pass mark, and "more needed" is exactly enough. Passed, on track, behind and out of reach are each given just when NOTES.md says | Proved of the sums. Giving them the course's settings and its counts of problems, and copying their answers to the roster and the spreadsheet, are only tested |
+| A locked sheet earns one credit for each ticked problem that's on it, or none if the student was absent, excused or found unprepared on it. A student's total is the sum over the course's sheets, and their excused problems are those on the locked sheets that they were excused from | Proved, from the saved data to a report's two totals and each line's credit. That no line is missing, and that a screen asks for the right student's report, are only tested |
+| The share is never overstated, "required" is the fewest problems that reach the pass mark, and "more needed" is exactly enough, all with excused problems left out. Passed, on track, behind, out of reach and not assessed are each given just when NOTES.md says. Nobody passes without being present on a locked sheet | Proved of the sums. Giving them the course's settings and its counts of problems, counting absences, and copying the answers to the roster and the spreadsheet are only tested |
 
-Everything else is only tested, including that an outsider can't see a course or join it without its code, which students are shown with an address, and that a valid request is accepted. src/term_model.tests plays drawn terms against a plain model of the rules, and compares every refusal, proposal, verdict, mark and total. src/fairness.tests compares draws with every possible lineup, and test/long_course.py times the built server on 300 sheets. src/upgrade.tests starts on data that an earlier release saved. Other tests run the real page and server for several people, with stale screens, races, lost replies and crashes.
+Everything else is only tested, including that an outsider can't see a course or join it without its code, which students are shown with an address or as removed, how formulas are typeset, and that a valid request is accepted. src/term_model.tests plays drawn terms against a plain model of the rules, and compares every refusal, proposal, verdict, mark, total and required number. src/fairness.tests compares draws with every possible lineup, and test/long_course.py times the built server on 300 sheets. src/upgrade.tests starts on data that two earlier releases saved. Other tests run the real page and server for several people, with stale screens, races, lost replies and crashes.
 
 ## Reading the code
 - src/state.stet has the saved data, src/rules.stet what every change has to obey, src/invariants.stet what's always true of the turns, and src/access.stet who may see what.
-- src/entry.stet is one student's ticks and turns, src/tally.stet counts turns, src/fairness.stet chooses presenters, src/lineup.stet applies that to a sheet, and src/standing.stet adds up credit.
+- src/entry.stet is one student's ticks, attendance and turns, src/attendance.stet changes their attendance, src/tally.stet counts turns, src/fairness.stet chooses presenters, src/lineup.stet applies that to a sheet, and src/standing.stet adds up credit.
 - src/lineup_specs.stet and src/verdicts.stet are only for the proofs.
 - The files that src/routes.stet lists export what the screens in site/src/ call. share/ has the types that both sides use.
 
