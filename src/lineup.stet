@@ -127,6 +127,8 @@ pub fn Lineup.save(self, edit db: State, user: User) {
       )
       prove rules.inside(db.entries.row((@sheet_id, student_id))).ticks
         == rules.inside((old db).entries.row((@sheet_id, student_id))).ticks
+      prove rules.inside(db.entries.row((@sheet_id, student_id))).attendance
+        == rules.inside((old db).entries.row((@sheet_id, student_id))).attendance
     }
   }
 }
