@@ -3,8 +3,8 @@
 ## Open questions
 The brief and the tickets are silent on these. Each says what the app does for now.
 
-- **Should there be a least number of problems that a student is assessed on?** There's none, so someone who is excused from all but one sheet can pass on that sheet alone.
-- **Should the tutor be warned when excusing someone costs them their pass?** They aren't. An excused sheet's ticks earn nothing, so a student who has just the 12 required of 20, with 4 of 4 on that sheet, is left with 8 of the 10 required. Marking them present again restores it.
+- **May a student be shown a figure that gives away their classmates' ticks?** The ticket asks for one beside every locked problem, but only the tutor may see other people's ticks. "12 of 12 ticked" tells a student what each classmate did, and so does "1 of 12" if the one is theirs, or any figure in a class of two. So there's no figure where all of the others ticked the problem, or none did. A student who knows that rule can tell that the others were all alike, though not which way, unless their own turns or the class itself tell them. Hiding that too would mean leaving out figures that give nothing away.
+- **Should a sheet keep its figures when a student is removed after it's locked?** It loses them until that student is let back in, since "9 of 12" turning into "8 of 11" shows what they ticked. So one student who leaves takes the figures off all the earlier sheets. It could go on showing "9 of 12" instead, but that would count someone who isn't in the class, and differ from the tutor's figure.
 
 ## Rules that always hold
 
@@ -12,7 +12,7 @@ The brief and the tickets are silent on these. Each says what the app does for n
 - **A visitor** can only join, sign in or reset a password.
 - **Anyone who is signed in** can join a course with its code. Without the code they learn nothing of a course.
 - **Only staff, admins and those who are approved** can start a course. Approval gives no view into anyone else's.
-- **A student** sees their course's sheets, and their own ticks, attendance, turns and standing. They tick and untick for themselves.
+- **A student** sees their course's sheets, their own ticks, attendance, turns and standing, and the figures below. They tick and untick for themselves.
 - **A tutor** sees everything in their own course. Only they change it, set and lock its sheets, take attendance, call presenters, record how each did, and remove students. They can't be a student in it.
 - **Staff and admins** look after accounts, and only they change approval. That gives them no view into any course.
 
@@ -22,6 +22,13 @@ The brief and the tickets are silent on these. Each says what the app does for n
 - A locked sheet is never unlocked, edited or deleted.
 - Only the tutor sees other people's ticks.
 - A tick is never shown as unchanged if its problem's text has changed since the one that its student ticked or confirmed. Only that student and their tutor see the mark, and it's fixed at locking.
+
+### Figures
+A figure, such as "9 of 12 ticked", tells a student how many of the class ticked a problem.
+- A figure that a student is shown is true. Both numbers count the course's current students, including that one, as the tutor's do.
+- No student is sent a figure for a sheet that's still open.
+- No figure tells a student whether a classmate ticked a problem while they could, by itself or beside one that the student saw earlier.
+- Figures change nobody's credit, turns or chance of being called.
 
 ### Attendance
 - Only a course's tutor changes attendance, and only they and that student see it.
@@ -58,7 +65,10 @@ The brief and the tickets are silent on these. Each says what the app does for n
 - A tick is marked "Changed since you ticked it" after any change to its problem's text, even one that's reversed, and if it was made or confirmed from a screen that showed an older text. Taking a problem off and putting it back counts as such a change. Nothing else about the sheet does. Ticks that were saved before marks came in start unmarked.
 - While the sheet is open, the student's course screen links to it, and they clear the mark by confirming the tick or by unticking. Confirming is ticking again, so it also restores a tick that they've removed on another device.
 - The tutor sees the mark, as "Changed since they ticked it", beside a presenter and in "Someone else". It affects neither credit nor the draw.
-- TeX between dollar signs is typeset, and `\$` is a plain dollar sign. That includes `pmatrix`, `bmatrix`, `vmatrix`, `cases`, `\overline`, `\pmod` and `\sqrt[n]`. A formula with a command that the app doesn't know, or a matrix with no matching `\end` or with a row spacing such as `\\[2pt]`, is shown as it was typed.
+- A student's sheet screen has a figure beside each problem of a locked or finished sheet, whether or not they ticked it. A tick counts even if it's marked, canceled or from someone who was away. Where there's no figure, nothing says why.
+- A student gets no figure for a problem unless, of the others who were in the class at locking, at least one ticked it and one didn't. They get none on a sheet while one of those others is removed, or someone else who was removed at locking is back. A course's only student gets every figure.
+- Someone who joins after a sheet is locked adds one to its figures' second number, and sees them too. For a sheet that was locked before figures came in, the class on the day of that upgrade stands for the class at locking.
+- TeX between dollar signs is typeset, and `\$` is a plain dollar sign. That includes `pmatrix`, `bmatrix`, `vmatrix`, `cases`, `\overline`, `\pmod`, `\sqrt[n]`, `\vdots` and `\ddots`. A formula with a command that the app doesn't know, or a matrix with no matching `\end` or with a row spacing such as `\\[2pt]`, is shown as it was typed.
 - Turns are counted within one course, and include those that a student is still waiting for. A draw gives out its problems together, so as to leave the turns as even as the ticks allow. Someone who is far behind may get several problems in one class. A tie goes to whoever is getting fewer in the same draw, and is then settled by lot.
 - Each sheet has its own draw, which a later one doesn't revisit. Removing a student redraws one sheet at a time, in the order of their classes.
 - Students see only their own turns. What they can infer from those, or from a projected screen, is accepted.
@@ -76,6 +86,8 @@ The brief and the tickets are silent on these. Each says what the app does for n
 - A turn that an earlier release saved for a problem that had been taken off the sheet stays, and still counts. If it's waiting, it can't be judged, and finishing the class clears it. If it has a verdict, only a direct call of `class/undo` removes that. Until then they can't be marked absent or excused, and their report shows a cancellation that their sheet's screen doesn't.
 - Credit counts from the moment of locking, so it can still be lost during that class. So does attendance: on an open sheet it changes no figure.
 - An absent student's ticks earn nothing, and the sheet's problems still count against them. An excused student's earn nothing either, but the sheet's problems come off both the locked problems that their share is out of and their own term total. Their screen says how many were excused.
+- There's no least number of problems that a student is assessed on, since the tutor decides whom to excuse.
+- There's no warning when excusing someone costs them a pass, since that pass rested on a class that they missed.
 - A student's share is out of the problems on locked sheets, including any from before they joined, and is rounded down.
 - A student's term total is the planned problems, or all that have been set if that's more, less those that were excused. The pass mark is a share of that, and is rounded up. So setting more problems than planned raises the number required, even for a student who was told "enough to pass". If the term ends with fewer than were planned, the tutor has to lower the plan. Nobody has to present in order to pass.
 - A student has passed once they have the required number of problems. Until then they're "on track" while their share is at least the pass mark, "behind" below it, and "out of reach" once all the remaining problems wouldn't be enough.
