@@ -21,6 +21,19 @@ test "a matrix has its rows between its own kind of bracket" with scenarios, tes
   })
 }
 
+test "a general matrix has dots across, down and along its diagonal" with scenarios, test_tabs {
+  play(() => {
+    tab = sheet_showing(
+      `$\begin{pmatrix}a&\cdots&b\\\vdots&\ddots&\vdots\\c&\cdots&d\end{pmatrix}$`
+    )
+
+    expect tab.texts(css("mo[stretchy=true]")) == ["(", ")"] and tab.count(css("mtr")) == 3
+    expect tab.texts(css("mtr:first-child mtd")) == ["a", "⋯", "b"]
+    expect tab.texts(css("mtr:nth-child(2) mtd")) == ["⋮", "⋱", "⋮"]
+    expect tab.texts(css("mtr:last-child mtd")) == ["c", "⋯", "d"]
+  })
+}
+
 test "cases are lines behind one brace, which start at the same place" with scenarios, test_tabs {
   play(() => {
     tab = sheet_showing(`$|x|=\begin{cases}x&x\ge0\\-x&x<0\end{cases}$`)

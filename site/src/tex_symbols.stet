@@ -5,7 +5,7 @@ const letters = """
   alpha=α beta=β gamma=γ delta=δ epsilon=ϵ varepsilon=ε zeta=ζ eta=η theta=θ iota=ι kappa=κ
   lambda=λ mu=μ nu=ν xi=ξ pi=π rho=ρ sigma=σ tau=τ phi=ϕ varphi=φ chi=χ psi=ψ omega=ω
   Gamma=Γ Delta=Δ Theta=Θ Lambda=Λ Pi=Π Sigma=Σ Phi=Φ Psi=Ψ Omega=Ω
-  infty=∞ emptyset=∅ partial=∂ nabla=∇ ell=ℓ aleph=ℵ dots=… ldots=… cdots=⋯
+  infty=∞ emptyset=∅ partial=∂ nabla=∇ ell=ℓ aleph=ℵ dots=… ldots=… cdots=⋯ vdots=⋮ ddots=⋱
   """
 
 const operators = """
