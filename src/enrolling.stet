@@ -28,6 +28,6 @@ export query invitation(user: User, db: State, typed_code: Text) -> Invitation {
 export mutation join(user: User, edit db: State, edit tx: Tx, typed_code: Text) -> Text {
   (course_id, _) = access.course_to_join(db, user, typed_code)
   email = tx.members.get(user.id)?.name else panic("every user has an account")
-  db.enrollments.put((course_id, user.id), Enrollment { email })
+  db.put_enrollment(course_id, user.id, Enrollment { email })
   course_id
 }

@@ -63,7 +63,7 @@ export mutation set_removed(
 
   var enrollment = access.enrollment(db, user, course_id, student_id)
   enrollment.is_removed = is_removed
-  db.enrollments.put((course_id, student_id), enrollment)
+  db.put_enrollment(course_id, student_id, enrollment)
 
   sheets = access.sheets(db, user, course_id)
   var turns = Tally(db, user, sheets)

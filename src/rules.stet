@@ -74,6 +74,20 @@ fn has_same_ticks(was: Entry, now: Entry) -> Bool {
   was.ticks == now.ticks and was.revisions == now.revisions
 }
 
+pub fn class_at_locking_is_fixed(before: State, after: State) -> Bool {
+  after.enrollments.all_changes(before.enrollments, ((course_id, student_id), _, _) => {
+    before.locked_sheet_ids(course_id).all(sheet_id => {
+      after.membership_at_locking(course_id, sheet_id, student_id)
+        == before.membership_at_locking(course_id, sheet_id, student_id)
+    })
+  })
+    and after.past_memberships.all_changes(before.past_memberships, ((sheet_id, student_id), was, now) => {
+      was is none and before.sheets.read(sheet_id, sheet => {
+        sheet.stage != :open and now == before.membership(sheet.course_id, student_id)
+      }) == true
+    })
+}
+
 // A revision never goes back, so a tick that it has left behind stays marked.
 pub fn each_text_has_its_own_revision(before: State, after: State) -> Bool {
   after.sheets.all_changes(before.sheets, (_, was, now) => {

@@ -38,6 +38,8 @@ pub EnrollmentIndexes is store.Indexes<(Text, Text), Enrollment> {
   }
 }
 
+pub type Membership = not_joined | enrolled | removed
+
 pub data Sheet {
   course_id: Text,
   details: SheetDetails,
@@ -72,10 +74,14 @@ pub fn Sheet.with_details(self, details: SheetDetails) -> Sheet {
   Sheet { ..self, details, revisions }
 }
 
-pub data SheetIndexes { course: store.Index<Text> }
+// Both are by course id. `locked` includes the sheets that are finished.
+pub data SheetIndexes { course: store.Index<Text>, locked: store.Index<Text> }
 
 pub SheetIndexes is store.Indexes<Text, Sheet> {
-  fn add_keys(edit self, _id: Text, sheet: Sheet) { @course.add(sheet.course_id) }
+  fn add_keys(edit self, _id: Text, sheet: Sheet) {
+    @course.add(sheet.course_id)
+    if sheet.stage != :open { @locked.add(sheet.course_id) }
+  }
 }
 
 pub type EntryKey = (Text, Text)  // a sheet's id and a student's
@@ -93,6 +99,10 @@ pub type State {
 
   // By sheet id and student id. Each is owned by its student, and `access.entry` reads it.
   pub entries: store.Table<(Text, Text), Private<Entry>> = store.Table(),
+
+  // By sheet id and student id. It only has those whose membership has changed since that sheet was
+  // locked, so read it with `membership_at_locking`.
+  pub past_memberships: store.Table<(Text, Text), Membership> = store.Table(),
 }
 
 pub State is store.Tables
@@ -108,6 +118,41 @@ pub fn State.is_student(self, course_id: Str, user_id: Str) -> Bool {
   claim result == (@enrollments.row((course_id, user_id))?.is_removed == false)
 
   @enrollments.get((course_id, user_id)) is some(enrollment) and not enrollment.is_removed
+}
+
+pub fn State.membership(self, course_id: Str, user_id: Str) -> Membership {
+  enrollment = @enrollments.get((course_id, user_id)) else return :not_joined
+  if enrollment.is_removed { :removed } else { :enrolled }
+}
+
+pub fn State.membership_at_locking(
+  self,
+  course_id: Str,
+  sheet_id: Str,
+  user_id: Str,
+) -> Membership {
+  @past_memberships.get((sheet_id, user_id)) else @membership(course_id, user_id)
+}
+
+pub fn State.locked_sheet_ids(self, course_id: Str) -> List<Text> {
+  @sheets.all_with_key(it => it.locked, course_id).keys()
+}
+
+// The course's locked sheets go on knowing what the student was when each was locked.
+pub fn State.put_enrollment(
+  edit self,
+  course_id: Str,
+  student_id: Str,
+  take enrollment: Enrollment,
+) {
+  was = @membership(course_id, student_id)
+  @enrollments.put((course_id, student_id), enrollment)
+  if @membership(course_id, student_id) == was { return }
+  for sheet_id in @locked_sheet_ids(course_id) {
+    if not @past_memberships.has((sheet_id, student_id)) {
+      @past_memberships.put((sheet_id, student_id), was)
+    }
+  }
 }
 
 // Whether they may start a course without being staff. A tutor who has no row started their course
@@ -164,7 +209,15 @@ pub State is saved_state.Stored {
   // nothing is saved. state.tests breaks each one on purpose.
   fn rules(before: State, after: State, edit tx: saved_state.Tx) {
     // A new table won't compile until it's listed here. Give it a rule in rules.stet.
-    State { names, approvals: _, courses: _, sheets: _, enrollments: _, entries: _ } = after
+    State {
+      names,
+      approvals: _,
+      courses: _,
+      sheets: _,
+      enrollments: _,
+      entries: _,
+      past_memberships: _,
+    } = after
 
     is_staff = tx.role >= Role.staff.rank()
     only_own_name = names.all_changes(before.names, (member_id, _, _) => member_id == tx.user_id)
@@ -223,6 +276,12 @@ pub State is saved_state.Stored {
       rules.locked_ticks_are_fixed(before, after),
     )
     proved require kept_locked_ticks
+
+    kept_locked_classes = tx.keeps_rule(
+      "who was in the class when a sheet was locked never changes",
+      rules.class_at_locking_is_fixed(before, after),
+    )
+    proved require kept_locked_classes
 
     kept_revisions = tx.keeps_rule(
       "a change to a problem's text raises its revision, and nothing lowers one",

@@ -73,7 +73,13 @@ test "only its tutor changes a course" {
 }
 
 fn enroll(edit db: State, student_id: Str, is_removed: Bool = false) {
-  db.enrollments.put(("course", student_id), Enrollment { email: "", is_removed })
+  db.put_enrollment("course", student_id, Enrollment { email: "", is_removed })
+}
+
+// The locked sheets remember them, so that it takes some other rule to stop this.
+fn drop_enrollment(edit db: State, student_id: Str) {
+  enroll(edit db, student_id, is_removed: db.is_student("course", student_id))
+  db.enrollments.remove(("course", student_id))
 }
 
 test "students join for themselves, and only the tutor removes or restores them" {
@@ -83,7 +89,7 @@ test "students join for themselves, and only the tutor removes or restores them"
   expect is_allowed("tess", db => enroll(edit db, "ann", is_removed: true))
   expect not is_allowed("bo", db => enroll(edit db, "ann", is_removed: true))
   expect not is_allowed("rex", db => enroll(edit db, "rex"))
-  expect not is_allowed("rex", db => db.enrollments.remove(("course", "rex")))
+  expect not is_allowed("rex", db => drop_enrollment(edit db, "rex"))
   readdressed = Enrollment { email: "new@example.com" }
   expect is_allowed("ann", db => db.enrollments.put(("course", "ann"), readdressed))
   expect not is_allowed(each("bo", "mal"), db => db.enrollments.put(("course", "ann"), readdressed))
@@ -120,6 +126,43 @@ test "ticks can't change after the sheet is locked" {
   student_id = each("ann", "bo")
   expect not is_allowed(student_id, db => db.put_entry("locked", student_id, Entry { ticks: [2] }))
   expect not is_allowed("ann", db => db.entries.remove(("locked", "ann")))
+}
+
+test "a locked sheet remembers its class, however often a student comes and goes" {
+  (id, was) = each(("ann", Membership.enrolled), ("rex", :removed), ("cy", :not_joined))
+  var db = sample_state()
+  db.sheets.insert("finished", Sheet { ..sheet_in("course"), stage: :finished })
+  for is_removed in [false, true, false, true] {
+    enroll(edit db, id, is_removed: is_removed)
+    for sheet_id in ["locked", "finished"] {
+      expect db.membership_at_locking("course", sheet_id, id) == was
+    }
+  }
+
+  _ = db.sheets.update("open", sheet => { sheet.stage = :locked })
+  enroll(edit db, id)
+  expect db.membership_at_locking("course", "open", id) == :removed
+}
+
+test "who was in the class when a sheet was locked never changes" {
+  (enrolled, removed) = (Enrollment { email: "" }, Enrollment { email: "", is_removed: true })
+  expect not is_allowed("cy", db => db.enrollments.put(("course", "cy"), enrolled))
+  expect not is_allowed("tess", db => db.enrollments.put(("course", "rex"), enrolled))
+  expect not is_allowed("tess", db => db.enrollments.put(("course", "ann"), removed))
+  expect not is_allowed("tess", db => db.past_memberships.put(("locked", "ann"), :removed))
+  expect not is_allowed("tess", db => db.past_memberships.put(("open", "ann"), :enrolled))
+
+  var before = sample_state()
+  enroll(edit before, "rex")
+  var after = copy before, tx = saved_state.fake_tx("tess", Moment.epoch())
+  if each(true, false) {
+    after.past_memberships.remove(("locked", "rex"))
+  } else {
+    after.past_memberships.put(("locked", "rex"), :enrolled)
+  }
+
+  saved_state.run_rules(before, after, edit tx)
+  expect tx.broken_rule is some(rule) and "{rule}".contains("who was in the class")
 }
 
 test "a change to a problem's text raises its revision, and nothing lowers one" {
@@ -228,7 +271,7 @@ test "a removed student is never called" {
   rex_called = Entry { ticks: [2] }.with_turn(2, :called)
   expect leaves_stray_call(db => db.put_entry("locked", "rex", rex_called))
   expect leaves_stray_call(db => enroll(edit db, "ann", is_removed: true))
-  expect leaves_stray_call(db => db.enrollments.remove(("course", "ann")))
+  expect leaves_stray_call(db => drop_enrollment(edit db, "ann"))
   expect not leaves_stray_call(db => enroll(edit db, "bo", is_removed: true))
 }
 
