@@ -14,13 +14,16 @@ import server/private_rows
 import server/saved_state
 import ./access
 import ./class
+import ./figures
 import ./people
 import ./routes
 import ./state { database }
 
-// Every query and mutation has to get a student's ticks from `access.entry`.
+// Every query and mutation has to get a student's ticks from `access.entry`, or else the class's
+// counts from `figures.for_student`.
 claim never uses private_rows.read_as except [
   access.entry,
+  figures.for_student,
   state.State.rules,
   state.State.invariants,
 ]

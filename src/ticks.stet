@@ -4,6 +4,7 @@ import server/backend { User }
 import ../share/progress { Turn }
 import ../share/sheet_details { Problem }
 import ./access
+import ./figures { Figure }
 import ./invariants
 import ./rules
 import ./state { EntryKey, State }
@@ -15,6 +16,7 @@ pub data OwnProblem {
   is_ticked: Bool,
   is_changed: Bool,
   turn: Turn?,
+  figure: Figure?,
 }
 
 pub fn own_problems(db: State, user: User, sheet_id: Str) -> List<OwnProblem> {
@@ -26,12 +28,14 @@ pub fn own_problems(db: State, user: User, sheet_id: Str) -> List<OwnProblem> {
 
   entry = access.entry(db, user, sheet_id, user.id)
   sheet = access.sheet(db, user, sheet_id)
+  shown_figures = figures.for_student(db, user, sheet_id)
   sheet.details.problems.map(problem => OwnProblem {
     problem,
     revision: sheet.revision(problem.id),
     is_ticked: entry.ticks.has(problem.id),
     is_changed: entry.is_changed(sheet, problem.id),
     turn: entry.turns.get(problem.id),
+    figure: shown_figures.get(problem.id),
   })
 }
 

@@ -15,6 +15,7 @@
 }
 
 .turn { position: absolute; inset-block-start: 1rem; inset-inline-end: 1rem }
+.class-ticks { grid-column: 2 }
 .changed { padding: 0.5rem 1rem 0.5rem 3.5rem }
 .tick input { width: 1.5rem; height: 1.5rem; margin: 0 }
 

@@ -72,6 +72,9 @@ view TickRow(sheet_id: Text, stage: Stage, own: OwnProblem) {
         on.change={Server.ticks.set(sheet_id, @id, checked, own.revision)}
       />
       <ProblemText problem={own.problem}/>
+      if own.figure is some(figure) {
+        <small class="class-ticks muted">"{figure.ticked} of {figure.class_size} ticked"</small>
+      }
       if own.turn is some(turn) { <span class="turn"><TurnBadge turn={turn}/></span> }
     </label>
     if @is_changed {
