@@ -84,3 +84,40 @@ test "an earlier release's students are present, and an excuse outlasts a remova
     expect desk.is_visible("0 present · 0 absent · 1 excused")
   })
 }
+
+// The last release that had no figures wrote this. Tess teaches s01 to s20. On Limits, which is
+// finished, the first thirteen ticked problem 1 and the first seven problem 2.
+const journal_before_figures: [u8] = embed "../test/before_figures/state.1"
+
+// What that release gave for it.
+fn spreadsheet_before_figures() -> Text {
+  heading = "\u{feff}Student,Email,Credited,Required,Has enough,Turns,Share,Absent,Excused,Limits"
+  rows = List.filled_by(20, i => {
+    (name, credited) = ("s{(i + 1).zero_pad(2)}", if i < 7 { 2 } else if i < 13 { 1 } else { 0 })
+    row = "{name},{name}@example.com,{credited},6,no,0,{credited * 50},0,0,{credited}"
+    "\"{row.replace(",", "\",\"")}\"\r\n"
+  })
+
+  "{heading}\r\n{rows.join("")}"
+}
+
+test "an earlier release's finished sheet has figures, which fit a phone"
+    with scenarios, test_tabs {
+  play_on([("data/state.1", journal_before_figures)], () => {
+    tess = returning("tess")
+    room = Classroom { tutor: copy tess, id: tess.send(Server.courses.mine())[0].course.id }
+    sheet = copy tess.send(Server.sheets.list(room.id))[0].id
+    student = returning("s10")
+    phone = student.open_tab("/sheets/{sheet}")
+    phone.resize(390, 800)
+    expect phone.texts(css(".class-ticks")) == ["13 of 20 ticked", "7 of 20 ticked"]
+    expect phone.bounding_boxes(css(".class-ticks"))
+      .all(it => it.x >= 0.0 and it.x + it.width <= 390.0)
+    expect not phone.overflows_horizontally(css("html"))
+    expect tess.send(Server.gradebook.as_csv(room.id)) == spreadsheet_before_figures()
+
+    // "12 of 19" would give away a tick on an old sheet too.
+    room.remove("s01")
+    expect problems_of(student, sheet).all(own => own.figure is none)
+  })
+}
