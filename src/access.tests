@@ -6,7 +6,7 @@ import ../share/progress { Attendance, Stage }
 import ./account { joined, signed_in }
 import ./attendance { Shown }
 import ./class { Slot }
-import ./classroom { Classroom, sheet_of, tick }
+import ./classroom { Classroom, problems_of, sheet_of, tick }
 import ./main { play }
 import ./people { invited, set_approved_by_admin }
 import ./roster
@@ -179,6 +179,58 @@ test "only the tutor can tell what Ann ticked, once the sheet is locked or finis
     for call in tutor_calls(room.slot(sheet, 1, "ann")) {
       expect bo.send(call) fails e and e.kind is :forbidden
     }
+  })
+}
+
+// Bo is shown a figure for problem 1, which Di ticks and Ed doesn't. The secret is whether it's Ann
+// or Cy who ticks it too. Bo reads it before and after the class changes.
+test "a figure doesn't tell Bo who ticked, even beside the one from before a removal or a return"
+    with scenarios {
+  set_time_limit(10m)
+  is_removed_at_locking = each(false, true)
+  two_worlds.run(play, worlds => {
+    room = Classroom()
+    (ann, cy, di, _) = (room.enroll("ann"), room.enroll("cy"), room.enroll("di"), room.enroll("ed"))
+    (bo, sheet) = (enroll_outsider(room, "bo"), room.add_sheet("Limits", 1))
+    tick(di, sheet, [1])
+    _ = worlds.secretly_either(
+      owner: room.tutor,
+      outsiders: [copy bo],
+      () => ann.post_call(Server.ticks.set(sheet, 1, true, 0)),
+      () => cy.post_call(Server.ticks.set(sheet, 1, true, 0)),
+    )
+
+    // With both away, the first figure is the same in each world.
+    if is_removed_at_locking {
+      for name in ["ann", "cy"] { room.remove(name) }
+    }
+
+    room.lock(sheet)
+    expect problems_of(bo, sheet)[0].figure is not none
+    room.tutor.send(
+      Server.roster.set_removed(room.id, room.student_id("ann"), not is_removed_at_locking)
+    )
+
+    _ = problems_of(bo, sheet)
+  })
+}
+
+test "a later arrival doesn't let Bo tell whether all of the others ticked, or none"
+    with scenarios {
+  set_time_limit(10m)
+  two_worlds.run(play, worlds => {
+    room = Classroom()
+    (ann, bo, sheet) =
+      (room.enroll("ann"), enroll_outsider(room, "bo"), room.add_sheet("Limits", 1))
+    _ = worlds.secretly(
+      owner: ann,
+      outsiders: [copy bo],
+      () => ann.post_call(Server.ticks.set(sheet, 1, true, 0)),
+    )
+
+    room.lock(sheet)
+    _ = room.enroll("zed")
+    _ = problems_of(bo, sheet)
   })
 }
 

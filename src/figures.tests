@@ -1,10 +1,13 @@
+import tasks
 import test_tabs { css }
 import server/scenarios { TestClient, becomes_true, kill, start }
+import ./account { joined }
 import ./class
 import ./classroom { Classroom, problems_of, tick }
 import ./main { play }
 import ./roster
 import ./ticks
+import ./enrolling
 
 const twelve: List<Text> = [
   "cy", "di", "ed", "flo", "gus", "ann", "hal", "ida", "jo", "kit", "lu", "bo",
@@ -156,5 +159,37 @@ test "a removal takes the figures off the sheets that were locked, until it's un
     room.restore("di")
     expect (sent_to(cy, first), sent_to(cy, second)) == ("3/5", "-")
     expect sent_to(students[1], second) == "3/5"
+  })
+}
+
+test "whichever of a lock, a tick, a join and a removal comes first, the figure is true"
+    with scenarios {
+  set_time_limit(2m)
+  play(() => {
+    (room, students, sheet) = class_of(5, [3])
+    racing = [
+      (copy room.tutor, room.lock_call(sheet)),
+      (copy students[3], Server.ticks.set(sheet, 1, true, 0)),
+      (copy room.tutor, Server.roster.set_removed(room.id, room.student_id("di"), true)),
+    ]
+
+    (zed, code) = (joined("zed"), room.code())
+    simulate(only: [], () => {
+      statuses = tasks.map_index(4, i => if i < racing.size {
+        racing[i].0.post_call(racing[i].1).status()
+      } else {
+        zed.post_call(Server.enrolling.join(code)).status()
+      })
+
+      expect [0, 2, 3].all(i => statuses[i] == 200) and statuses[1] < 500
+      ticked = if statuses[1] == 200 { 4 } else { 3 }
+
+      // There's a figure either without Di or with her, and never both.
+      without = sent_to(students[0], sheet)
+      room.restore("di")
+      with_her = sent_to(students[0], sheet)
+      expect (without, with_her) == ("{ticked - 1}/5", "-")
+        or (without, with_her) == ("-", "{ticked}/6")
+    })
   })
 }

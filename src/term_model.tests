@@ -40,7 +40,13 @@ type Action =
 
 // `sheet` and `student` are positions, and `problem` is an id.
 data Cell { sheet: Int, problem: Int, student: Int }
-data ModelSheet { stage: Stage = :open, left_out: Int? = none, reworded: Set<Int> = Set() }
+
+data ModelSheet {
+  stage: Stage = :open,
+  left_out: Int? = none,
+  reworded: Set<Int> = Set(),
+  removed_at_locking: Set<Int> = Set(),
+}
 
 data Model {
   sheets: List<ModelSheet> = List.filled(sheet_count, ModelSheet {}),
@@ -122,6 +128,7 @@ fn Model.change_text(edit self, cell: Cell) {
 }
 
 fn Model.apply(edit self, action: Action, cell: Cell) {
+  if action is :lock | :finish_others_and_lock { @sheets[cell.sheet].removed_at_locking = @removed }
   match action {
     :tick | :untick | :stale_tick => {
       if action == :untick { _ = @ticks.swap_remove(cell) } else { @ticks.add(cell) }
@@ -212,6 +219,23 @@ fn Model.check_standing(self, student: Int, row: RosterRow) {
   expect (row.standing.credited, row.turn_count) == (credited, @turn_count(student))
   expect (row.standing.locked, row.standing.required) == (locked, some(required))
   expect (row.absent_count, row.excused_count) == (absences, excuses)
+}
+
+// How many of the class ticked the problem and how many there are, if that student may be told.
+fn Model.figure(self, cell: Cell) -> (Int, Int)? {
+  sheet = @sheets[cell.sheet]
+  if sheet.stage == :open { return none }
+  var ticked = 0, unticked = 0, is_same_class = true
+  for student in 0..names.size {
+    if student == cell.student { continue }
+    if @removed.has(student) != sheet.removed_at_locking.has(student) { is_same_class = false }
+    if @removed.has(student) { continue }
+    if @ticks.has(Cell { ..cell, student }) { ticked += 1 } else { unticked += 1 }
+  }
+
+  others = ticked + unticked
+  if others > 0 and (ticked == 0 or unticked == 0 or not is_same_class) { return none }
+  (ticked + if @ticks.has(cell) { 1 } else { 0 }, others + 1)
 }
 
 // ## The server
@@ -328,12 +352,21 @@ fn Term.take_step(self, edit model: Model, action: Action, cell: Cell) {
   for row in @room.tutor.send(Server.roster.list(@room.id)) {
     model.check_standing(@position_of(row.member.id), row)
   }
+
+  for student, client in @students {
+    if model.removed.has(student) { continue }
+    for own in problems_of(client, @sheet_ids[cell.sheet]) {
+      expect own.figure.map(it => (it.ticked, it.class_size))
+        == model.figure(Cell { ..cell, problem: own.problem.id, student })
+    }
+  }
 }
 
 // A drawn list of steps seldom gets far into a class, so this draws a long one from a seed. Each
 // week begins with ticking. After that come any steps, on that sheet or an earlier one.
-test "a term's refusals, proposals, verdicts, marks and credit agree with a plain model" (seed: u64)
-    with scenarios {
+test "a term's refusals, proposals, verdicts, marks, figures and credit agree with a plain model" (
+  seed: u64,
+) with scenarios {
   set_time_limit(5m)
   play(() => {
     term = Term()
