@@ -77,7 +77,7 @@ def set_course(tutor, student):
     return sheet
 
 
-def check_calls(tutor, sheet):
+def check_calls(tutor, student, sheet):
     course = {"course_id": sheet["course_id"]}
     student_id = tutor.send("roster/list", **course)[0]["member"]["id"]
     member = {**course, "student_id": student_id}
@@ -112,11 +112,16 @@ def check_calls(tutor, sheet):
         finishing = [named[i]["id"] for i in range(SHEET_COUNT // 3)]
         return [tutor.seconds, seconds_for("class/lock", {"seen": newest, "finishing": finishing})]
 
+    def time_the_figures():
+        student.send("sheets/page", sheet_id=sheet["id"])
+        return student.seconds
+
     # Each round leaves the course as it was. The best of three leaves out a busy machine's pauses.
     rounds = [[seconds_for(*call) for call in calls] for _ in range(3)]
     locks = [time_a_lock() for _ in range(3)]
-    best = [min(times) for times in [*zip(*rounds), *zip(*locks)]]
-    exports = [export for export, _ in calls] + ["class/unfinished", "class/lock"]
+    figures = [time_the_figures() for _ in range(3)]
+    best = [min(times) for times in [*zip(*rounds), *zip(*locks), figures]]
+    exports = [export for export, _ in calls] + ["class/unfinished", "class/lock", "figures"]
     for export, seconds in zip(exports, best):
         print(f"{export}: {seconds:.3f} s, or {seconds / best[0]:.0f} listings")
     assert max(best) <= MAX_LISTINGS * best[0], f"a call took over {MAX_LISTINGS} listings"
@@ -136,7 +141,7 @@ with tempfile.TemporaryDirectory() as folder:
     try:
         wait_for(log, r"ready \d+")
         tutor, student = sign_in(log)
-        check_calls(tutor, set_course(tutor, student))
+        check_calls(tutor, student, set_course(tutor, student))
     finally:
         server.terminate()
         server.wait()
