@@ -10,12 +10,31 @@ pub data Figure { ticked: Int, class_size: Int }
 
 // Returns the figures that the user may see, by problem id.
 pub fn for_student(db: State, user: User, sheet_id: Str) -> Map<Int, Figure> {
+  claim if succeeds {
+    every problem_id: Int {
+      if result.get(problem_id) is some(figure) {
+        is_fit_to_send(db, user.id, sheet_id, problem_id, figure)
+      }
+    }
+  }
+
+  // A student is denied none that would give nothing away.
+  claim if succeeds
+      and db.sheets.row(sheet_id) is some(its_sheet)
+      and its_sheet.stage != :open
+      and db.is_student(its_sheet.course_id, user.id)
+      and not db.is_tutor(its_sheet.course_id, user.id) {
+    every problem in its_sheet.details.problems {
+      result.has(problem.id)
+        == gives_no_tick_away(db, user.id, its_sheet.course_id, sheet_id, problem.id)
+    }
+  }
+
   sheet = access.sheet(db, user, sheet_id)
   course_id = sheet.course_id
   if sheet.stage == :open or access.seat(db, user, course_id) != :student { return Map() }
 
-  ids = db.enrollments.keys_in(:under(course_id)).map(key => key.1)
-  members = ids.map(id => Member {
+  members = db.enrollments.keys_in(:under(course_id)).map(((_, id)) => Member {
     is_user: id == user.id,
     at_locking: db.membership_at_locking(course_id, sheet_id, id),
     is_enrolled: db.is_student(course_id, id),
@@ -23,7 +42,16 @@ pub fn for_student(db: State, user: User, sheet_id: Str) -> Map<Int, Figure> {
   })
 
   var figures = Map<Int, Figure>()
-  for problem in sheet.details.problems {
+  for at, problem in sheet.details.problems {
+    invariant every id: Int {
+      if figures.get(id) is some(figure) { is_fit_to_send(db, user.id, sheet_id, id, figure) }
+    }
+
+    invariant every done in sheet.details.problems[..at] {
+      if gives_no_tick_away(db, user.id, course_id, sheet_id, done.id) { figures.has(done.id) }
+    }
+
+    proof may_show_just_when_safe(db, user.id, course_id, sheet_id, members, problem.id)
     if not may_show(members, problem.id) { continue }
     figures[problem.id] = Figure {
       ticked: members.count(it => it.is_enrolled and it.ticks.has(problem.id)),
@@ -56,5 +84,92 @@ fn Member.has_left_or_returned(self) -> Bool {
     :not_joined => false
     :enrolled => not @is_enrolled
     :removed => @is_enrolled
+  }
+}
+
+// ## What the claims say
+
+pub spec fn is_fit_to_send(
+  db: State,
+  user_id: Str,
+  sheet_id: Str,
+  problem_id: Int,
+  figure: Figure,
+) -> Bool {
+  db.sheets.row(sheet_id) is some(sheet)
+    and sheet.stage != :open
+    and db.is_student(sheet.course_id, user_id)
+    and is_true(db, sheet.course_id, sheet_id, problem_id, figure)
+    and gives_no_tick_away(db, user_id, sheet.course_id, sheet_id, problem_id)
+}
+
+spec fn is_true(db: State, course_id: Str, sheet_id: Str, problem_id: Int, figure: Figure) -> Bool {
+  keys = db.enrollments.keys_in(:under(course_id))
+  figure.class_size == keys.count(key => db.is_student(course_id, key.1))
+    and figure.ticked == keys.count(
+      key => db.is_student(course_id, key.1) and has_tick(db, sheet_id, key.1, problem_id)
+    )
+}
+
+// Either the user is the only student, or the figure counts just those who were there at locking
+// and any newcomers. Then two of those differ, so anyone could have changed places with one of them
+// and left the figure as it is.
+spec fn gives_no_tick_away(
+  db: State,
+  user_id: Str,
+  course_id: Str,
+  sheet_id: Str,
+  problem_id: Int,
+) -> Bool {
+  keys = db.enrollments.keys_in(:under(course_id))
+  is_alone = every key in keys { key.1 == user_id or not db.is_student(course_id, key.1) }
+  is_same_class = every key in keys {
+    key.1 == user_id
+      or db.membership_at_locking(course_id, sheet_id, key.1) == :not_joined
+      or db.membership_at_locking(course_id, sheet_id, key.1) == db.membership(course_id, key.1)
+  }
+
+  two_differ = any one in keys {
+    any other in keys {
+      one.1 != user_id
+        and other.1 != user_id
+        and db.membership_at_locking(course_id, sheet_id, one.1) == :enrolled
+        and db.membership_at_locking(course_id, sheet_id, other.1) == :enrolled
+        and has_tick(db, sheet_id, one.1, problem_id)
+        and not has_tick(db, sheet_id, other.1, problem_id)
+    }
+  }
+
+  is_alone or (is_same_class and two_differ)
+}
+
+spec fn has_tick(db: State, sheet_id: Str, student_id: Str, problem_id: Int) -> Bool {
+  rules.inside(db.entries.row((sheet_id, student_id))).ticks.has(problem_id)
+}
+
+proof fn may_show_just_when_safe(
+  db: State,
+  user_id: Str,
+  course_id: Str,
+  sheet_id: Str,
+  members: [Member],
+  problem_id: Int,
+) {
+  spec keys = db.enrollments.keys_in(:under(course_id))
+
+  require members.size == keys.size
+  require every i in 0..keys.size {
+    members[i].is_user == (keys[i].1 == user_id)
+      and members[i].at_locking == db.membership_at_locking(course_id, sheet_id, keys[i].1)
+      and members[i].is_enrolled == db.is_student(course_id, keys[i].1)
+      and members[i].ticks.has(problem_id) == has_tick(db, sheet_id, keys[i].1, problem_id)
+  }
+
+  claim may_show(members, problem_id)
+    == gives_no_tick_away(db, user_id, course_id, sheet_id, problem_id)
+
+  prove every key in keys {
+    db.membership(course_id, key.1)
+      == if db.is_student(course_id, key.1) { Membership.enrolled } else { :removed }
   }
 }

@@ -81,11 +81,15 @@ pub fn class_at_locking_is_fixed(before: State, after: State) -> Bool {
         == before.membership_at_locking(course_id, sheet_id, student_id)
     })
   })
-    and after.past_memberships.all_changes(before.past_memberships, ((sheet_id, student_id), was, now) => {
-      was is none and before.sheets.read(sheet_id, sheet => {
-        sheet.stage != :open and now == before.membership(sheet.course_id, student_id)
-      }) == true
-    })
+    and after.past_memberships.all_changes(
+      before.past_memberships,
+      ((sheet_id, student_id), was, now) => {
+        was is none
+          and before.sheets.read(sheet_id, sheet => {
+            sheet.stage != :open and now == before.membership(sheet.course_id, student_id)
+          }) == true
+      },
+    )
 }
 
 // A revision never goes back, so a tick that it has left behind stays marked.

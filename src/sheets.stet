@@ -37,6 +37,10 @@ export query list(user: User, db: State, course_id: Text) -> List<ListedSheet> {
 }
 
 export query page(user: User, db: State, sheet_id: Text) -> SheetPage {
+  claim if succeeds and result.side is :student(problems, _) {
+    ticks.have_fit_figures(db, user, sheet_id, problems)
+  }
+
   sheet = access.sheet(db, user, sheet_id)
   SheetPage {
     sheet: ShownSheet(sheet_id, sheet),

@@ -121,6 +121,9 @@ pub fn State.is_student(self, course_id: Str, user_id: Str) -> Bool {
 }
 
 pub fn State.membership(self, course_id: Str, user_id: Str) -> Membership {
+  claim (result == :enrolled) == @is_student(course_id, user_id)
+  claim (result == :not_joined) == (@enrollments.row((course_id, user_id)) is none)
+
   enrollment = @enrollments.get((course_id, user_id)) else return :not_joined
   if enrollment.is_removed { :removed } else { :enrolled }
 }
@@ -135,6 +138,12 @@ pub fn State.membership_at_locking(
 }
 
 pub fn State.locked_sheet_ids(self, course_id: Str) -> List<Text> {
+  // The rules call this too, so only its own claim would notice if it missed one.
+  claim every id: Text {
+    result.has(id)
+      == (@sheets.row(id) is some(sheet) and sheet.course_id == course_id and sheet.stage != :open)
+  }
+
   @sheets.all_with_key(it => it.locked, course_id).keys()
 }
 
@@ -148,7 +157,17 @@ pub fn State.put_enrollment(
   was = @membership(course_id, student_id)
   @enrollments.put((course_id, student_id), enrollment)
   if @membership(course_id, student_id) == was { return }
-  for sheet_id in @locked_sheet_ids(course_id) {
+  sheet_ids = @locked_sheet_ids(course_id)
+  for at, sheet_id in sheet_ids {
+    invariant every key: (Text, Text) {
+      @past_memberships.row(key)
+        == if key.1 == student_id and sheet_ids[..at].has(key.0) {
+          some((old self).past_memberships.row(key) else was)
+        } else {
+          (old self).past_memberships.row(key)
+        }
+    }
+
     if not @past_memberships.has((sheet_id, student_id)) {
       @past_memberships.put((sheet_id, student_id), was)
     }

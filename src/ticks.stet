@@ -26,6 +26,8 @@ pub fn own_problems(db: State, user: User, sheet_id: Str) -> List<OwnProblem> {
     }
   }
 
+  claim if succeeds { have_fit_figures(db, user, sheet_id, result) }
+
   entry = access.entry(db, user, sheet_id, user.id)
   sheet = access.sheet(db, user, sheet_id)
   shown_figures = figures.for_student(db, user, sheet_id)
@@ -86,6 +88,14 @@ export mutation set(
   entry = access.entry(db, user, sheet_id, user.id)
   db.put_entry(sheet_id, user.id, entry.with_tick(problem_id, is_ticked, revision))
   proof invariants.removing_turns_is_safe(old db, db)
+}
+
+pub spec fn have_fit_figures(db: State, user: User, sheet_id: Str, problems: [OwnProblem]) -> Bool {
+  every own in problems {
+    if own.figure is some(figure) {
+      figures.is_fit_to_send(db, user.id, sheet_id, own.problem.id, figure)
+    }
+  }
 }
 
 spec fn has_tick(db: State, user: User, sheet_id: Str, problem_id: Int) -> Bool {
