@@ -27,7 +27,7 @@ The brief and the tickets are silent on these. Each says what the app does for n
 A figure, such as "9 of 12 ticked", tells a student how many of the class ticked a problem.
 - A figure that a student is shown is true. Both numbers count the course's current students, including that one, as the tutor's do.
 - No student is sent a figure for a sheet that's still open.
-- No figure tells a student whether a classmate ticked a problem while they could, by itself or beside one that the student saw earlier.
+- No figure tells a student whether a classmate ticked a problem, by itself or beside one that they saw earlier. That someone who joined after locking has no tick is no secret.
 - Figures change nobody's credit, turns or chance of being called.
 
 ### Attendance
@@ -67,7 +67,7 @@ A figure, such as "9 of 12 ticked", tells a student how many of the class ticked
 - The tutor sees the mark, as "Changed since they ticked it", beside a presenter and in "Someone else". It affects neither credit nor the draw.
 - A student's sheet screen has a figure beside each problem of a locked or finished sheet, whether or not they ticked it. A tick counts even if it's marked, canceled or from someone who was away. Where there's no figure, nothing says why.
 - A student gets no figure for a problem unless, of the others who were in the class at locking, at least one ticked it and one didn't. They get none on a sheet while one of those others is removed, or someone else who was removed at locking is back. A course's only student gets every figure.
-- Someone who joins after a sheet is locked adds one to its figures' second number, and sees them too. For a sheet that was locked before figures came in, the class on the day of that upgrade stands for the class at locking.
+- Someone who joins after a sheet is locked adds one to its figures' second number, and sees them too. For a sheet that was locked before figures came in, the class at that upgrade stands for the class at locking. So a student who knows who had joined in between could learn from such a sheet's figure that all of the rest ticked a problem.
 - TeX between dollar signs is typeset, and `\$` is a plain dollar sign. That includes `pmatrix`, `bmatrix`, `vmatrix`, `cases`, `\overline`, `\pmod`, `\sqrt[n]`, `\vdots` and `\ddots`. A formula with a command that the app doesn't know, or a matrix with no matching `\end` or with a row spacing such as `\\[2pt]`, is shown as it was typed.
 - Turns are counted within one course, and include those that a student is still waiting for. A draw gives out its problems together, so as to leave the turns as even as the ticks allow. Someone who is far behind may get several problems in one class. A tie goes to whoever is getting fewer in the same draw, and is then settled by lot.
 - Each sheet has its own draw, which a later one doesn't revisit. Removing a student redraws one sheet at a time, in the order of their classes.
@@ -84,7 +84,7 @@ A figure, such as "9 of 12 ticked", tells a student how many of the class ticked
 - Finishing a class lets off those who were still waiting. They keep their credit, and it isn't a turn. Resuming it proposes presenters again, and doesn't unlock the ticks.
 - If other classes of the course have someone waiting, a lock's confirmation names them. The tutor can finish them and lock, lock and leave them running, or cancel. Finishing comes before the new draw, covers only the classes that were named, and skips one that has been finished meanwhile. If the lock is refused, nothing is finished. The store refuses one that would finish over 64 MB of sheets, which is about 280 of the very longest.
 - A turn that an earlier release saved for a problem that had been taken off the sheet stays, and still counts. If it's waiting, it can't be judged, and finishing the class clears it. If it has a verdict, only a direct call of `class/undo` removes that. Until then they can't be marked absent or excused, and their report shows a cancellation that their sheet's screen doesn't.
-- Credit counts from the moment of locking, so it can still be lost during that class. So does attendance: on an open sheet it changes no figure.
+- Credit counts from the moment of locking, so it can still be lost during that class. So does attendance: on an open sheet it changes no total.
 - An absent student's ticks earn nothing, and the sheet's problems still count against them. An excused student's earn nothing either, but the sheet's problems come off both the locked problems that their share is out of and their own term total. Their screen says how many were excused.
 - There's no least number of problems that a student is assessed on, since the tutor decides whom to excuse.
 - There's no warning when excusing someone costs them a pass, since that pass rested on a class that they missed.

@@ -2,7 +2,7 @@
 
 A web app for math exercise classes. Students earn credit by ticking the problems that they could present, and the app chooses who has to make good on a tick.
 
-A tutor starts a course, gives out its code and sets a sheet each week. In class they take attendance, lock the sheet, get a presenter for each problem, and record whether each held up. Students see their share of the problems and how many more they need. An absence earns nothing, and an excused sheet doesn't count. The tutor sees where everyone stands, and can download that as a spreadsheet.
+A tutor starts a course, gives out its code and sets a sheet each week. In class they take attendance, lock the sheet, get a presenter for each problem, and record whether each held up. Students see their share of the problems and how many more they need. Once a sheet is locked they also see how many of the class ticked each problem, unless that figure would give a classmate's tick away. An absence earns nothing, and an excused sheet doesn't count. The tutor sees where everyone stands, and can download that as a spreadsheet.
 
     stet run --watch    # serves it at http://127.0.0.1:8081, and needs Node 22.15 or later
     stet prove          # proves the claims
@@ -27,7 +27,10 @@ The proofs take the store's library on trust, and are about calls that return, s
 | Each change to a problem's text gives it a new revision, and no other edit does, apart from taking it off. A tick or a confirmation is marked just if it names an older revision, and can't name a later one | Proved of the function that applies an edit, and of the tick, as far as the list that the student is sent. No mutation can change a text without raising its revision, lower one, or save a tick for a later one, which is proved too. That the page names the revision that it showed, the tutor's view of the marks and the course screen's notice are only tested |
 | Nobody ticks, confirms or unticks for someone else, though deleting an open sheet deletes its ticks | Proved for every mutation |
 | Only a course's tutor changes it and its sheets, removes or restores students, changes attendance, and calls or judges presenters. Nobody is called on an open sheet | Proved for every mutation |
-| Only the tutor sees other people's ticks and attendance | Proved of the one function that reads them, and the compiler checks that queries have no other way in. That nothing else gives a tick, a verdict or an absence away, such as a count or whether a student has an entry at all, is only tested: on open, locked and finished sheets, against a classmate, and a removed student for ticks or an admin for attendance. A student's own turns do depend on what others ticked, and on who came |
+| Only the tutor sees other people's ticks and attendance | Proved of the function that reads them, and the compiler checks that queries have no other way in, apart from the figures below. That nothing else gives a tick, a verdict or an absence away, such as another count or whether a student has an entry at all, is only tested: on open, locked and finished sheets, against a classmate, and a removed student for ticks or an admin for attendance. A student's own turns do depend on what others ticked, and on who came |
+| A figure such as "9 of 12 ticked" counts the course's current students and their ticks, credited or not. It goes only to a student of that course, and never for an open sheet | Proved, from the saved data to the sheet screen's query. That the page shows it as it was sent is only tested |
+| A figure is sent only if the student has no classmates, or if two who were in the class at locking differ on that problem and no classmate who had joined by then is now out instead of in, or the reverse | Proved, as far as that query. That every such figure is given is proved of the function that counts, and only tested from there. That this is enough to keep a classmate's tick secret, through a removal, a return or a later arrival, is only tested. NOTES.md says what a missing figure gives away |
+| Who was in the class when a sheet was locked never changes | Proved for every mutation. Earlier releases didn't save it, so their sheets go by the class at the upgrade |
 | A presenter ticked that problem and is present, and nobody is called once their ticks are canceled | Proved of every call and verdict, at the one function that makes a turn. Each entry is also checked as it's built, which covers any other code |
 | A change of attendance is only accepted if the tutor's screen showed what was saved. It's saved as it was asked for, and leaves someone who is away with no turn and no credit on that sheet. It changes no tick or verdict, and nobody else's attendance, credit or excused problems, and takes no problem from anyone else | Proved of the mutation. That the page sends the attendance that it showed is only tested |
 | Someone who is marked present again has the credit that their ticks earn on that sheet, and none of it comes off their term | Proved of the mutation. That their required number is then what it was is only tested |
@@ -40,11 +43,11 @@ The proofs take the store's library on trust, and are about calls that return, s
 | A locked sheet earns one credit for each ticked problem that's on it, or none if the student was absent, excused or found unprepared on it. A student's total is the sum over the course's sheets, and their excused problems are those on the locked sheets that they were excused from | Proved, from the saved data to a report's two totals and each line's credit. That no line is missing, and that a screen asks for the right student's report, are only tested |
 | The share is never overstated, "required" is the fewest problems that reach the pass mark, and "more needed" is exactly enough, all with excused problems left out. Passed, on track, behind, out of reach and not assessed are each given just when NOTES.md says. Nobody passes without being present on a locked sheet | Proved of the sums. Giving them the course's settings and its counts of problems, counting absences, and copying the answers to the roster and the spreadsheet are only tested |
 
-Everything else is only tested, including that an outsider can't see a course or join it without its code, which students are shown with an address or as removed, how formulas are typeset, and that a valid request is accepted. src/term_model.tests plays drawn terms against a plain model of the rules, and compares every refusal, proposal, verdict, mark, total and required number. src/fairness.tests compares draws with every possible lineup, and test/long_course.py times the built server on 300 sheets. src/upgrade.tests starts on data that two earlier releases saved. Other tests run the real page and server for several people, with stale screens, races, lost replies and crashes.
+Everything else is only tested, including that an outsider can't see a course or join it without its code, which students are shown with an address or as removed, how formulas are typeset, and that a valid request is accepted. src/term_model.tests plays drawn terms against a plain model of the rules, and compares every refusal, proposal, verdict, mark, figure, total and required number. src/fairness.tests compares draws with every possible lineup, and test/long_course.py times the built server on 300 sheets. src/upgrade.tests starts on data that three earlier releases saved. Other tests run the real page and server for several people, with stale screens, races, lost replies and crashes.
 
 ## Reading the code
 - src/state.stet has the saved data, src/rules.stet what every change has to obey, src/invariants.stet what's always true of the turns, and src/access.stet who may see what.
-- src/entry.stet is one student's ticks, attendance and turns, src/attendance.stet changes their attendance, src/tally.stet counts turns, src/fairness.stet chooses presenters, src/lineup.stet applies that to a sheet, and src/standing.stet adds up credit.
+- src/entry.stet is one student's ticks, attendance and turns, src/attendance.stet changes their attendance, src/tally.stet counts turns, src/fairness.stet chooses presenters, src/lineup.stet applies that to a sheet, src/standing.stet adds up credit, and src/figures.stet decides which of the class's counts a student sees.
 - src/lineup_specs.stet and src/verdicts.stet are only for the proofs.
 - The files that src/routes.stet lists export what the screens in site/src/ call. share/ has the types that both sides use.
 
