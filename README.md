@@ -29,7 +29,7 @@ The proofs take the store's library on trust, and are about calls that return, s
 | Only a course's tutor changes it and its sheets, removes or restores students, changes attendance, and calls or judges presenters. Nobody is called on an open sheet | Proved for every mutation |
 | Only the tutor sees other people's ticks and attendance | Proved of the function that reads them, and the compiler checks that queries have no other way in, apart from the figures below. That nothing else gives a tick, a verdict or an absence away, such as another count or whether a student has an entry at all, is only tested: on open, locked and finished sheets, against a classmate, and a removed student for ticks or an admin for attendance. A student's own turns do depend on what others ticked, and on who came |
 | A figure such as "9 of 12 ticked" counts the course's current students and their ticks, credited or not. It goes only to a student of that course, and never for an open sheet | Proved, from the saved data to the sheet screen's query. That the page shows it as it was sent is only tested |
-| A figure is sent only if the student has no classmates, or if two who were in the class at locking differ on that problem and no classmate who had joined by then is now out instead of in, or the reverse | Proved, as far as that query. That every such figure is given is proved of the function that counts, and only tested from there. That this is enough to keep a classmate's tick secret, through a removal, a return or a later arrival, is only tested. NOTES.md says what a missing figure gives away |
+| A figure is sent only if the student has no classmates, or if two who were in the class at locking differ on that problem. In that case each classmate who had joined by then is in the course just if they were at locking | Proved, as far as that query. That every such figure is given is proved of the function that counts, and only tested from there. That this is enough to keep a classmate's tick secret, through a removal, a return or a later arrival, is only tested. NOTES.md says what a missing figure gives away |
 | Who was in the class when a sheet was locked never changes | Proved for every mutation. Earlier releases didn't save it, so their sheets go by the class at the upgrade |
 | A presenter ticked that problem and is present, and nobody is called once their ticks are canceled | Proved of every call and verdict, at the one function that makes a turn. Each entry is also checked as it's built, which covers any other code |
 | A change of attendance is only accepted if the tutor's screen showed what was saved. It's saved as it was asked for, and leaves someone who is away with no turn and no credit on that sheet. It changes no tick or verdict, and nobody else's attendance, credit or excused problems, and takes no problem from anyone else | Proved of the mutation. That the page sends the attendance that it showed is only tested |
