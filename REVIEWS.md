@@ -37,3 +37,42 @@ Two more named gaps seem harmless. Guessing codes has no limit (5,000 tries took
 - **The draw:** 1,200 random sheets, in which six like students each got 755 to 802 turns.
 - **The page:** double presses on "Not here" and "Remove row", a presenter replaced under an open dialog, late and offline ticks, a tick that races the lock, a lost reply, an edit from two devices, a draft picked up the next day, a code typed with spaces, about 60 formulas, and a class of 40 on a phone.
 - **The proofs:** I read each rule in README.md against its claims. In a scratch copy I made `membership_at_locking` count late joiners as there at locking, which would let a figure give ticks away. The proofs of the figures, the rules, joining and removing still passed, so README.md now calls that part only tested.
+
+## 2027-01-08, second review, of 06270db
+
+The code is the same as above, so that review's bugs still stand. I looked where it didn't, and found three more: one in formulas, and two small ones in names. I found none in credit, the draw, access or accounts.
+
+### Bugs
+Each was seen in Chromium, against the built server.
+
+1. **Two displayed formulas on one line run together, and read as a different equation.**
+   - Input: the problem `Solve the system $$x+y=1$$ $$2x-y=3$$`.
+   - Right answer: two equations that can be told apart. In TeX, each `$$…$$` gets a line of its own. NOTES.md allows one other: the formulas as they were typed.
+   - What it did: the student's sheet reads "x + y = 1 2x − y = 3", where the gap between 1 and 2 is no wider than those around the signs. With no space typed between the two, it reads "x + y = 12x − y = 3". Likewise `$$f(x)=x^2$$ $$g(x)=x+1$$` reads "f(x) = x² g(x) = x + 1". It's right if the tutor types a line break between them.
+2. **Two students can be shown under the same name with no address.**
+   - Input: one student signs up as `Ann Lee`, and another as `Ann Lee` followed by a zero-width space (U+200B), pasted into the form. Both join the course and tick.
+   - Right answer: each is shown with her address, as NOTES.md says of students who share a name, ignoring extra spaces. The app itself takes that character for a space, since it refuses a name that has nothing else.
+   - What it did: the presenters, "Who ticked what" and Attendance all show "Ann Lee" twice, with no address. So the tutor can judge the wrong one, or mark her absent, and any student can bring that about on purpose.
+3. **A name that begins with a space is out of order.**
+   - Input: a student types ` Zoe Young` in the sign-up form, and joins Ann Lee's course.
+   - Right answer: Zoe comes after Ann. NOTES.md says that the Attendance tab is in name order.
+   - What it did: Zoe is first on Attendance, "Who ticked what" and Students, and the space doesn't show. Nobody can correct her name.
+
+### For the owner to decide
+I saw each of these. NOTES.md names the first three.
+
+1. **A late joiner gets nearly the whole sheet.** Twelve students tick everything on ten sheets of six, and Zed then joins and ticks all of the next. He's called for five of its six problems, and one slip cancels them all.
+2. **A sheet that the tutor forgets to lock gives credit for ticks made after its class.** A student ticks both problems five weeks after the class's date. The tutor locks and finishes it, and she has both credited. The tutor is shown nothing of when she ticked.
+3. **Two prices garble a problem.** `A ticket costs $5 and a book costs $12.` reads "A ticket costs 5andabookcosts12." The form says that TeX goes between dollar signs, but not that `\$` is a plain one.
+4. **Selecting a problem's text can remove its tick.** On an open sheet, a student triple-clicks a ticked problem's text to copy it. That selects it, and also unticks it and saves that. The box does clear, but if she misses that until locking, the credit is gone. Dragging and double-clicking leave the tick alone.
+5. **A student whose account is disabled is still in the class.** An admin disables someone who has ticked, and the tutor locks the sheet. They're called for both problems and credited, and nothing tells the tutor. Presumably they should be told, so that they can remove that student.
+6. **No screen changes a name.** A typo at sign-up goes into the results for good. The first admin is always "Admin", so that's the tutor's name in any course that they start as README.md suggests.
+7. **On a phone, "Who ticked what" can't tell long names apart.** At 390 pixels, Maria Fernanda Lopez and Maria Fernanda Ruiz are both "Maria Fernan…".
+8. **A problem loses its indentation.** Every line of a short Python function is shown flush left, which can change what it does.
+
+### What I tried
+- **Accounts:** an invitation from its mail to signing in, signing up with an invited or taken address, a wrong code, a short password, a change of password with another session open, disabling and enabling someone whose sheet is open, Back after signing out, and ADMIN_EMAIL set to a student's address.
+- **Forms:** two devices that add the same number, a removal against a rewording, a draft after a sign-out or after someone else's edit, and odd links, pass marks and plans.
+- **In class:** double clicks on the verdicts, Undo, "Someone else", Finish, Resume and the People buttons; the keyboard; attendance on a slow network; a tick while the server is down; and time zones from −11 to +14.
+- **Size:** 300 students and 14 sheets in the tutor's browser, where a lock and a verdict each took under 0.1 s. Scrolling and printing reached all 122 rows of Students and Attendance. I also looked at the tutor's screens at 360 pixels.
+- **Running it:** plain HTTP under a local name, nine tabs at once, a second server on the same data, and a data file cut in half. It refused to start in the last two, and said why. Over plain HTTP, calls stalled for up to 20 s with seven or more tabs all in view, but not when the others were hidden.
