@@ -1,10 +1,7 @@
 # Notes
 
 ## Open questions
-The brief and the tickets are silent on these. Each says what the app does for now.
-
-- **May a student be shown a figure that gives away their classmates' ticks?** The ticket asks for one beside every locked problem, but only the tutor may see other people's ticks. "12 of 12 ticked" tells a student what each classmate did, and so does "1 of 12" if the one is theirs, or any figure in a class of two. So there's no figure where all of the others ticked the problem, or none did. A student who knows that rule can tell that the others were all alike, though not which way, unless their own turns or the class itself tell them. Hiding that too would mean leaving out figures that give nothing away.
-- **Should a sheet keep its figures when a student is removed after it's locked?** It loses them until that student is let back in, since "9 of 12" turning into "8 of 11" shows what they ticked. So one student who leaves takes the figures off all the earlier sheets. It could go on showing "9 of 12" instead, but that would count someone who isn't in the class, and differ from the tutor's figure.
+There are none.
 
 ## Rules that always hold
 
@@ -66,7 +63,8 @@ A figure, such as "9 of 12 ticked", tells a student how many of the class ticked
 - While the sheet is open, the student's course screen links to it, and they clear the mark by confirming the tick or by unticking. Confirming is ticking again, so it also restores a tick that they've removed on another device.
 - The tutor sees the mark, as "Changed since they ticked it", beside a presenter and in "Someone else". It affects neither credit nor the draw.
 - A student's sheet screen has a figure beside each problem of a locked or finished sheet, whether or not they ticked it. A tick counts even if it's marked, canceled or from someone who was away. Where there's no figure, nothing says why.
-- A student gets no figure for a problem unless, of the others who were in the class at locking, at least one ticked it and one didn't. They get none on a sheet while one of those others is removed, or someone else who was removed at locking is back. A course's only student gets every figure.
+- A student gets no figure for a problem unless, of the others who were in the class at locking, at least one ticked it and one didn't. A course's only student gets every figure. What a student can infer from a missing figure is accepted: that the others were all alike, and which way if their own turns or the class tell them.
+- A sheet has no figures while someone who was in its class at locking is removed, since "9 of 12" turning into "8 of 11" shows what they ticked. Nor has it any for the others while someone who was removed at locking is back.
 - Someone who joins after a sheet is locked adds one to its figures' second number, and sees them too. For a sheet that was locked before figures came in, the class at that upgrade stands for the class at locking. So a student who knows who had joined in between could learn from such a sheet's figure that all of the rest ticked a problem.
 - TeX between dollar signs is typeset, and `\$` is a plain dollar sign. That includes `pmatrix`, `bmatrix`, `vmatrix`, `cases`, `\overline`, `\pmod`, `\sqrt[n]`, `\vdots` and `\ddots`. A formula with a command that the app doesn't know, or a matrix with no matching `\end` or with a row spacing such as `\\[2pt]`, is shown as it was typed.
 - Turns are counted within one course, and include those that a student is still waiting for. A draw gives out its problems together, so as to leave the turns as even as the ticks allow. Someone who is far behind may get several problems in one class. A tie goes to whoever is getting fewer in the same draw, and is then settled by lot.
