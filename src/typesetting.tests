@@ -1,6 +1,7 @@
 // Formulas, as a student's browser shows them.
 import test_tabs { BrowserTab, css }
 import server/scenarios
+import ../share/sheet_details { Statement }
 import ./classroom { Classroom }
 import ./main { play }
 
@@ -53,5 +54,41 @@ test "a bar, a modulus and a cube root are typeset, but not a matrix with no end
     expect tab.count(css(".overline > mi")) == 1
       and tab.has_text(css("math:nth-of-type(2)"), "(mod")
     expect tab.texts(css("mroot > :last-child")) == ["3"]
+  })
+}
+
+// ## Lines
+
+// Problem 1 has the first text, and so on.
+fn Classroom.add_problems(self, statements: [Statement]) -> Text {
+  sheet = @add_sheet("Algebra", statements.size)
+  for i, statement in statements { @reword(sheet, i + 1, statement) }
+  sheet
+}
+
+// The height of that problem's text, and where each of its formulas is in it, in whole pixels.
+fn layout_of(tab: BrowserTab, number: Int) -> (F64, List<(F64, F64)>) {
+  text = tab.bounding_boxes(css(".math-text"))[number - 1]
+  formulas = tab.bounding_boxes(css("math")).filter(box => box.overlaps(text))
+  (text.height.round(), formulas.map(box => ((box.x - text.x).round(), (box.y - text.y).round())))
+}
+
+test "two displayed equations have a line each, for a student and for the tutor"
+    with scenarios, test_tabs {
+  play(() => {
+    room = Classroom()
+    sheet = room.add_problems([
+      "Solve the system\n$x+y=1$\n$2x-y=3$\nfor $x$ and $y$.",
+      "Solve the system $$x+y=1$$ $$2x-y=3$$ for $x$ and $y$.",
+      "Solve the system $$x+y=1$$$$2x-y=3$$ for $x$ and $y$.",
+      "Solve the system\n$$x+y=1$$\n$$2x-y=3$$\nfor $x$ and $y$.",
+    ])
+
+    for tab in [room.enroll("ann"), room.tutor].map(it => it.open_tab("/sheets/{sheet}")) {
+      four_lines = layout_of(tab, 1)
+      [first, second, x, y] = four_lines.1 else panic("not four formulas")
+      expect first.1 < second.1 < x.1 and x.1 == y.1
+      for number in 2..=4 { expect layout_of(tab, number) == four_lines }
+    }
   })
 }
