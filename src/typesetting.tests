@@ -92,3 +92,43 @@ test "two displayed equations have a line each, for a student and for the tutor"
     }
   })
 }
+
+// `plainly` shows the same line with no double dollar signs.
+table Line | typed: Str     | plainly: Str      | is_displayed: Bool {
+  words    | "Solve it."    | "Solve it."       | false
+  sentence | "Let $x=1$ be" | "Let $x=1$ be"    | false
+  inline   | "$y=2$"        | "$y=2$"           | false
+  equation | "$$x+y=1$$"    | "$x+y=1$"         | true
+  spread   | "$$\nx=3\n$$"  | "$x=3$"           | true
+  unknown  | `$$\oint f$$`  | `\$\$\oint f\$\$` | true
+}
+
+table Gap   | typed: Str {
+  nothing   | ""
+  space     | " "
+  newline   | "\n"
+  indented  | " \r\n\t "
+  paragraph | "\n\n"
+}
+
+type Lines = List<(Line, Gap)> where it.size <= 8
+
+test "a displayed formula is on a line of its own, whatever is typed around it" (drawn: Lines)
+    with scenarios, test_tabs {
+  set_time_limit(5m)
+  var typed = "", plainly = ""
+  for i, (line, gap) in drawn {
+    is_beside_one = line.is_displayed or drawn.get(i + 1)?.0.is_displayed == true
+    typed.add("{line.typed}{if is_beside_one { gap.typed } else { "\n" }}")
+    plainly.add("{line.plainly}\n")
+  }
+
+  play(() => {
+    room = Classroom()
+    sheet = room.add_problems(["{typed}$z$ ends it.", "{plainly}$z$ ends it."])
+    tab = room.tutor.open_tab("/sheets/{sheet}")
+    expect layout_of(tab, 1) == layout_of(tab, 2)
+    expect tab.texts(css(".math-text")).map(it => it.replace(" ", "")) is [shown, meant]
+      and shown == meant
+  })
+}
