@@ -67,6 +67,7 @@ A figure, such as "9 of 12 ticked", tells a student how many of the class ticked
 - A sheet has no figures while someone who was in its class at locking is removed, since "9 of 12" turning into "8 of 11" shows what they ticked. Nor has it any for the others while someone who was removed at locking is back.
 - Someone who joins after a sheet is locked adds one to its figures' second number, and sees them too. For a sheet that was locked before figures came in, the class at that upgrade stands for the class at locking. So a student who knows who had joined in between could learn from such a sheet's figure that all of the rest ticked a problem.
 - TeX between dollar signs is typeset, and `\$` is a plain dollar sign. That includes `pmatrix`, `bmatrix`, `vmatrix`, `cases`, `\overline`, `\pmod`, `\sqrt[n]`, `\vdots` and `\ddots`. A formula with a command that the app doesn't know, or a matrix with no matching `\end` or with a row spacing such as `\\[2pt]`, is shown as it was typed.
+- A formula between double dollar signs has a line of its own, even if it's shown as it was typed. Spaces and line breaks beside it add no blank line, however many there are. One between single dollar signs stays in its sentence.
 - Turns are counted within one course, and include those that a student is still waiting for. A draw gives out its problems together, so as to leave the turns as even as the ticks allow. Someone who is far behind may get several problems in one class. A tie goes to whoever is getting fewer in the same draw, and is then settled by lot.
 - Each sheet has its own draw, which a later one doesn't revisit. Removing a student redraws one sheet at a time, in the order of their classes.
 - Students see only their own turns. What they can infer from those, or from a projected screen, is accepted.

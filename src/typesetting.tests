@@ -106,6 +106,7 @@ table Line | typed: Str     | plainly: Str      | is_displayed: Bool {
 table Gap   | typed: Str {
   nothing   | ""
   space     | " "
+  no_break  | "\u{a0}"
   newline   | "\n"
   indented  | " \r\n\t "
   paragraph | "\n\n"

@@ -7,6 +7,8 @@
   overflow-wrap: anywhere;
 }
 
+.displayed { display: block }
+
 /* Not every browser's `math` is a font that can stretch a bracket. */
 math { font-family: "STIX Two Math", "Cambria Math", "Latin Modern Math", "DejaVu Math TeX Gyre", math }
 .function { padding-inline: 0.15em }

@@ -1,15 +1,18 @@
 // Text with formulas in it, which the browser typesets as MathML.
-import ./tex { Formula }
+import ./tex { Formula, Piece }
 
 pub view MathText(text: Str) {
   <span class="math-text">
-    for i, piece in tex.pieces(text) key i {
-      match piece {
-        :prose(words) => "{words}"
-        :formula(formula) => <math><Math formula={formula}/></math>
-      }
-    }
+    for i, piece in tex.pieces(text) key i { <TextPiece piece={piece}/> }
   </span>
+}
+
+view TextPiece(piece: Piece) {
+  match piece {
+    :prose(words) => "{words}"
+    :formula(formula) => <math><Math formula={formula}/></math>
+    :displayed(inner) => <span class="displayed"><TextPiece piece={inner}/></span>
+  }
 }
 
 view Math(formula: Formula) {

@@ -1,5 +1,6 @@
 // Reads the TeX that's usual on a problem sheet. A formula that has anything else in it is left as
 // it was typed, so that a student never sees a problem with a part missing.
+import unicode
 import ./tex_symbols
 
 pub type Formula =
@@ -18,24 +19,30 @@ pub type Formula =
   | scripts(base: Formula, below: Formula, above: Formula)
   | grid(rows: List<List<Formula>>, is_centered: Bool)
 
-pub type Piece = prose(Text) | formula(Formula)
+// A `displayed` piece was between double dollar signs, and has a line of its own.
+pub type Piece = prose(Text) | formula(Formula) | displayed(Piece)
 
 // Splits a problem's text at its dollar signs. If one has no partner, it's all left as it was
 // typed.
 pub fn pieces(text: Str) -> List<Piece> {
   var found = List<Piece>(), rest = text
   loop {
-    (words, after_words) = cut_unescaped(rest, "$")
-    found.push(:prose(words.replace(`\$`, "$")))
-    opened = after_words else return found
-    (source, after_formula) = if opened.strip_prefix("$") is some(displayed) {
-      cut_unescaped(displayed, "$$")
+    (before, after_words) = cut_unescaped(rest, "$")
+    words = before.replace(`\$`, "$")
+    opened = after_words else return found + [Piece.prose(words)]
+    if opened.strip_prefix("$") is some(displayed) {
+      // It breaks the line by itself, so a break that's typed beside it would be a blank line.
+      (source, after_formula) = cut_unescaped(displayed, "$$")
+      after = after_formula else return [:prose(text)]
+      rest = unicode.split_prefix_where(after, char => char.is_space()).1
+      found.push(:prose(unicode.split_suffix_where(words, char => char.is_space()).0))
+      found.push(:displayed(read_formula(source, sign: "$$")))
     } else {
-      cut_unescaped(opened, "$")
+      (source, after_formula) = cut_unescaped(opened, "$")
+      rest = after_formula else return [:prose(text)]
+      found.push(:prose(words))
+      found.push(read_formula(source))
     }
-
-    rest = after_formula else return [:prose(text)]
-    found.push(read_formula(source))
   }
 }
 
@@ -52,9 +59,9 @@ fn cut_unescaped(text: Str, sign: Str) -> (Str, Str?) {
   (text, none)
 }
 
-fn read_formula(source: Str) -> Piece {
+fn read_formula(source: Str, sign: Str = "$") -> Piece {
   var reader = Reader { chars: source.chars.list() }
-  :formula(reader.row(until: "") catch _ { return :prose("${source}$") })
+  :formula(reader.row(until: "") catch _ { return :prose("{sign}{source}{sign}") })
 }
 
 type Unreadable {}

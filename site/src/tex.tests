@@ -1,7 +1,7 @@
 test "formulas are found between dollar signs" {
   expect pieces(`Let $x \le \pi$.`)
     == [:prose("Let "), :formula(:row([:letter("x"), :operator("≤"), :letter("π")])), :prose(".")]
-  expect pieces("$$x$$") == pieces("$x$")
+  expect pieces("$$x$$") == [:prose(""), :displayed(:formula(:letter("x"))), :prose("")]
 }
 
 test "scripts may come in either order, and each takes one symbol or one group" {
@@ -90,6 +90,7 @@ test "an escaped dollar sign is money, and two formulas may touch" {
 type Part = word | price | inline | displayed
 
 test "any mix of words, prices and formulas is read as it was meant" (parts: List<Part>) {
+  formula = Piece.formula(:row([:letter("x"), :words("$")]))
   var typed = "", words = "", meant = List<Piece>()
   for part in parts {
     match part {
@@ -101,10 +102,15 @@ test "any mix of words, prices and formulas is read as it was meant" (parts: Lis
         typed.add(`\$5`)
         words.add("$5")
       }
-      :inline | :displayed => {
-        typed.add(if part == :inline { `$x\$$` } else { `$$x\$$$` })
+      :inline => {
+        typed.add(`$x\$$`)
         meant.push(:prose(replace(edit words, "")))
-        meant.push(:formula(:row([:letter("x"), :words("$")])))
+        meant.push(formula)
+      }
+      :displayed => {
+        typed.add(`$$x\$$$`)
+        meant.push(:prose(replace(edit words, "").trim_end()))
+        meant.push(:displayed(formula))
       }
     }
   }
