@@ -133,3 +133,26 @@ test "a displayed formula is on a line of its own, whatever is typed around it" 
       and shown == meant
   })
 }
+
+// ## Signs
+
+test "a tilde is a space in a formula, and stays as it was typed outside one"
+    with scenarios, test_tabs {
+  play(() => {
+    room = Classroom()
+    sheet = room.add_problems([
+      `Is $\forall x~\exists y~(x<y)$ true in $\mathbb N$?`,
+      `$x \equiv 3~(\text{mod}~7)$`,
+      `$\text{for~all}~n$`,
+      `About ~5 pairs have $a\sim b$`,
+    ])
+
+    for tab in [room.enroll("ann"), room.tutor].map(it => it.open_tab("/sheets/{sheet}")) {
+      expect tab.texts(css("math")) == ["∀x ∃y (x<y)", "ℕ", "x≡3 (mod 7)", "for all n", "a∼b"]
+      expect tab.texts(css(".math-text"))[3] == "About ~5 pairs have a∼b"
+
+      // The five spaces, "mod" and "for all" all take up room.
+      expect tab.bounding_boxes(css("mtext")).count(box => box.width > 3.0) == 7
+    }
+  })
+}
