@@ -117,3 +117,83 @@ test "any mix of words, prices and formulas is read as it was meant" (parts: Lis
 
   expect pieces(typed) == meant + [Piece.prose(words)]
 }
+
+// ## Signs
+
+// What TeX shows for each among a formula's signs, and in \text. It's blank where TeX shows an
+// accent, drops the rest of the line or stops with an error.
+table Token   | typed: Str | in_math: Str | in_text: Str | is_known: Bool {
+  letter      | "x"        | "x"          | "x"          | true
+  digit       | "7"        | "7"          | "7"          | true
+  plus        | "+"        | "+"          | "+"          | true
+  star        | "*"        | "*"          | "*"          | false
+  tilde       | "~"        | " "          | " "          | true
+  thin_space  | `\,`       | " "          | " "          | true
+  word_space  | `\ `       | " "          | " "          | true
+  dollar      | `\$`       | "$"          | "$"          | true
+  percent     | `\%`       | "%"          | "%"          | true
+  hash        | `\#`       | "#"          | "#"          | true
+  left_brace  | `\{`       | `{`          | `{`          | true
+  right_brace | `\}`       | "}"          | "}"          | true
+  similar     | `\sim `    | "∼"          | ""           | false
+  group       | `{y}`      | "y"          | "y"          | false
+  power       | "y^2"      | "y2"         | ""           | false
+  index       | "y_2"      | "y2"         | ""           | false
+  inner_math  | "$y$z"     | ""           | "yz"         | false
+  accent      | `\~n`      | ""           | ""           | false
+  comment     | "%"        | ""           | ""           | false
+  parameter   | "#"        | ""           | ""           | false
+  column      | `{&}`      | ""           | ""           | false
+}
+
+// Somewhere that tokens can go, at the @.
+table Place | typed: Str                             | shown: Str | is_text: Bool {
+  alone     | "@"                                    | "@"        | false
+  text      | `\text{@}`                             | "@"        | true
+  name      | `\operatorname{@}`                     | "@"        | false
+  starred   | `\operatorname*{@}_n`                  | "@n"       | false
+  exponent  | `e^{@}`                                | "e@"       | false
+  fraction  | `\frac{@}{2}`                          | "@2"       | false
+  root      | `\sqrt[3]{@}`                          | "3@"       | false
+  bar       | `\overline{@}`                         | "@"        | false
+  modulus   | `\pmod{@}`                             | " (mod @)" | false
+  angled    | `\left<@\right>`                       | "⟨@⟩"      | false
+  cell      | `\begin{pmatrix}1&@\\3&4\end{pmatrix}` | "(1@34)"   | false
+  condition | `\begin{cases}1&\text{@}\end{cases}`   | `{1@`      | true
+}
+
+// Everything that a formula shows, in the order that it's typed, with any kind of space as " ".
+fn signs_of(formula: Formula) -> Text {
+  match formula {
+    :letter(sign)
+      | :digit(sign)
+      | :operator(sign)
+      | :bracket(sign)
+      | :function(sign)
+      | :words(sign) =>
+        sign.chars.list().map(char => if char.is_space() { " " } else { "{char}" }).join("")
+    :row(items) => items.map(signs_of).join("")
+    :root(inner) | :overline(inner) => signs_of(inner)
+    :nth_root(first, second) | :fraction(first, second) | :binomial(first, second) =>
+      signs_of(first) + signs_of(second)
+    :scripts(base, below, above) => signs_of(base) + signs_of(below) + signs_of(above)
+    :grid(rows, _) => rows.flat_map(cells => cells.map(signs_of)).join("")
+  }
+}
+
+fn check_signs(place: Place, tokens: [Token]) {
+  typed = "$${place.typed.replace("@", tokens.map(it => Text(it.typed)).join(""))} $$"
+  signs = tokens.map(it => Text(if place.is_text { it.in_text } else { it.in_math }))
+  [_, :displayed(piece), _] = pieces(typed) else panic("it isn't one formula")
+  if piece is :formula(formula) {
+    expect not signs.has("") and signs_of(formula) == place.shown.replace("@", signs.join(""))
+  } else {
+    expect piece == :prose(typed) and not tokens.all(it => it.is_known)
+  }
+}
+
+test "each token has TeX's signs wherever it is, or its formula is shown as it was typed" {
+  check_signs(each(Place.all), [each(Token.all)])
+}
+
+test "so has any run of tokens" (place: Place, tokens: List<Token>) { check_signs(place, tokens) }
