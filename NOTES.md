@@ -13,6 +13,9 @@ There are none.
 - **A tutor** sees everything in their own course. Only they change it, set and lock its sheets, take attendance, call presenters, record how each did, and remove students. They can't be a student in it.
 - **Staff and admins** look after accounts, and only they change approval. That gives them no view into any course.
 
+### Problems
+- A formula is shown either with the signs that TeX would show, or as it was typed. It never gains a sign or silently loses a part.
+
 ### Ticks
 - Nobody ticks or unticks for someone else, not even the tutor.
 - Ticks can't change after the sheet is locked.
@@ -67,6 +70,7 @@ A figure, such as "9 of 12 ticked", tells a student how many of the class ticked
 - A sheet has no figures while someone who was in its class at locking is removed, since "9 of 12" turning into "8 of 11" shows what they ticked. Nor has it any for the others while someone who was removed at locking is back.
 - Someone who joins after a sheet is locked adds one to its figures' second number, and sees them too. For a sheet that was locked before figures came in, the class at that upgrade stands for the class at locking. So a student who knows who had joined in between could learn from such a sheet's figure that all of the rest ticked a problem.
 - TeX between dollar signs is typeset, and `\$` is a plain dollar sign. That includes `pmatrix`, `bmatrix`, `vmatrix`, `cases`, `\overline`, `\pmod`, `\sqrt[n]`, `\vdots` and `\ddots`. A formula with a command that the app doesn't know, or a matrix with no matching `\end` or with a row spacing such as `\\[2pt]`, is shown as it was typed.
+- Anywhere in a formula `~` is a space, and outside one it stays as typed. `\%`, `\#`, `\&` and `\_` are those signs. A formula with a bare `%` or `#` is shown as it was typed, and so is one whose `\text` or `\operatorname` holds anything but plain characters, such signs and spaces.
 - A formula between double dollar signs has a line of its own, even if it's shown as it was typed. Spaces and line breaks beside it add no blank line, however many there are. One between single dollar signs stays in its sentence.
 - Turns are counted within one course, and include those that a student is still waiting for. A draw gives out its problems together, so as to leave the turns as even as the ticks allow. Someone who is far behind may get several problems in one class. A tie goes to whoever is getting fewer in the same draw, and is then settled by lot.
 - Each sheet has its own draw, which a later one doesn't revisit. Removing a student redraws one sheet at a time, in the order of their classes.

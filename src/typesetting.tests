@@ -149,7 +149,7 @@ test "a tilde is a space in a formula, and stays as it was typed outside one"
 
     for tab in [room.enroll("ann"), room.tutor].map(it => it.open_tab("/sheets/{sheet}")) {
       expect tab.texts(css("math")) == ["∀x ∃y (x<y)", "ℕ", "x≡3 (mod 7)", "for all n", "a∼b"]
-      expect tab.texts(css(".math-text"))[3] == "About ~5 pairs have a∼b"
+      expect tab.texts(css(".math-text"))[3] == "About ~5 pairs have a ∼ b"
 
       // The five spaces, "mod" and "for all" all take up room.
       expect tab.bounding_boxes(css("mtext")).count(box => box.width > 3.0) == 7

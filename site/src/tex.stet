@@ -32,13 +32,13 @@ pub fn pieces(text: Str) -> List<Piece> {
     opened = after_words else return found + [Piece.prose(words)]
     if opened.strip_prefix("$") is some(displayed) {
       // It breaks the line by itself, so a break that's typed beside it would be a blank line.
-      (source, after_formula) = cut_unescaped(displayed, "$$")
+      (source, after_formula) = cut_formula(displayed, "$$")
       after = after_formula else return [:prose(text)]
       rest = unicode.split_prefix_where(after, char => char.is_space()).1
       found.push(:prose(unicode.split_suffix_where(words, char => char.is_space()).0))
       found.push(:displayed(read_formula(source, sign: "$$")))
     } else {
-      (source, after_formula) = cut_unescaped(opened, "$")
+      (source, after_formula) = cut_formula(opened, "$")
       rest = after_formula else return [:prose(text)]
       found.push(:prose(words))
       found.push(read_formula(source))
@@ -59,10 +59,37 @@ fn cut_unescaped(text: Str, sign: Str) -> (Str, Str?) {
   (text, none)
 }
 
+// A dollar sign inside braces, as in \text{if $n$ is odd}, only ends a formula that has no other
+// end.
+fn cut_formula(text: Str, sign: Str) -> (Str, Str?) {
+  from text
+
+  var at = 0, depth = 0
+  while at < text.size {
+    if depth <= 0 and text.bytes[at..].starts_with(sign) {
+      return (text[..at], text[at + sign.size..])
+    }
+
+    if text[at] == '{' { depth += 1 }
+    if text[at] == '}' { depth -= 1 }
+    at += if text[at] == '\\' { 2 } else { 1 }
+  }
+
+  cut_unescaped(text, sign)
+}
+
 fn read_formula(source: Str, sign: Str = "$") -> Piece {
   var reader = Reader { chars: source.chars.list() }
   :formula(reader.row(until: "") catch _ { return :prose("{sign}{source}{sign}") })
 }
+
+// TeX never shows one of these as itself.
+fn is_special(char: Char) -> Bool {
+  char is '\\' | '{' | '}' | '$' | '&' | '#' | '^' | '_' | '%' | '~'
+}
+
+// MathML would drop an ordinary space at either end of a text.
+const space = "\u{a0}"
 
 type Unreadable {}
 type Reader { chars: List<Char>, position: Size = 0 }
@@ -125,7 +152,8 @@ fn Reader.atom(edit self) -> Formula {
   match first {
     '{' => @row(until: "}")
     '\\' => @command()
-    '}' | '_' | '^' | '&' => fail Unreadable {}
+    '~' => :words(space)
+    _ if is_special(first) => fail Unreadable {}
     '0'..='9' | '.' => :digit("{first}")
     '-' => :operator("−")
     '\'' => :operator("′")
@@ -146,8 +174,11 @@ fn Reader.command(edit self) -> Formula {
     "overline" => :overline(@atom())
     "pmod" => :row([:words("\u{2002}(mod\u{a0}"), @atom(), :words(")")])
     "begin" => @environment(@braced_text())
-    "text" => :words(@braced_text().replace(" ", "\u{a0}"))
-    "operatorname" => :function(@braced_text())
+    "text" => :words(@upright_text())
+    "operatorname" => {
+      _ = @eat("*")  // It only moves the scripts.
+      :function(@upright_text())
+    }
     "mathbb" => :letter(tex_symbols.number_set(@braced_text()) else fail Unreadable {})
     "left" => :row([@bracket(), @row(until: `\right`), @bracket()])
     else => tex_symbols.named(name) else fail Unreadable {}
@@ -174,8 +205,8 @@ fn Reader.grid_rows(edit self) -> List<List<Formula>> {
     if @eat("&") {
       cells.push(joined(replace(edit items, [])))
     } else if @eat(`\\`) {
-      // The length in \\[2pt] would be taken for part of the next row.
-      if @peek() == '[' { fail Unreadable {} }
+      // The length in \\[2pt], or the star in \\*, would be taken for part of the next row.
+      if @peek() is some('[' | '*') { fail Unreadable {} }
       cells.push(joined(replace(edit items, [])))
       rows.push(replace(edit cells, []))
     } else {
@@ -190,9 +221,31 @@ fn Reader.grid_rows(edit self) -> List<List<Formula>> {
 
 fn Reader.bracket(edit self) -> Formula {
   match @atom() {
+    :operator("<") => :bracket("⟨")
+    :operator(">") => :bracket("⟩")
     :operator(sign) | :words(sign) => :bracket(sign)
     else => fail Unreadable {}
   }
+}
+
+// Reads what follows \text or \operatorname.
+fn Reader.upright_text(edit self) -> Text {
+  if not @eat(`{`) { return @upright_sign() }
+  var text = ""
+  while @peek() != '}' { text.add(@upright_sign()) }
+  _ = @next()
+  text
+}
+
+fn Reader.upright_sign(edit self) -> Text {
+  first = @next()
+  if first == '~' or first.is_space() { return space }
+  if first == '\\' {
+    return tex_symbols.escaped("{@next()}") else fail Unreadable {}
+  }
+
+  if is_special(first) { fail Unreadable {} }
+  "{first}"
 }
 
 fn Reader.braced_text(edit self) -> Text {

@@ -56,6 +56,7 @@ test "a matrix that can't be read is shown as it was typed" {
     `\begin{array}1&2\end{array}`,
     `\begin{pmatrix}{1&2}\end{pmatrix}`,
     `\begin{pmatrix}1\\[2pt]2\end{pmatrix}`,
+    `\begin{pmatrix}1\\*2\end{pmatrix}`,
     `1\\2`,
     `1\end{pmatrix}`,
   )
@@ -133,6 +134,8 @@ table Token   | typed: Str | in_math: Str | in_text: Str | is_known: Bool {
   dollar      | `\$`       | "$"          | "$"          | true
   percent     | `\%`       | "%"          | "%"          | true
   hash        | `\#`       | "#"          | "#"          | true
+  ampersand   | `\&`       | "&"          | "&"          | true
+  underscore  | `\_`       | "_"          | "_"          | true
   left_brace  | `\{`       | `{`          | `{`          | true
   right_brace | `\}`       | "}"          | "}"          | true
   similar     | `\sim `    | "∼"          | ""           | false
@@ -197,3 +200,13 @@ test "each token has TeX's signs wherever it is, or its formula is shown as it w
 }
 
 test "so has any run of tokens" (place: Place, tokens: List<Token>) { check_signs(place, tokens) }
+
+test "a formula with others inside its text is all shown as it was typed" {
+  typed = `$1 \text{ if $m$ and $n$ are odd}$`
+  expect pieces(typed) == [:prose(""), :prose(typed), :prose("")]
+}
+
+test "a brace that's never closed doesn't stop the next formula from being typeset" {
+  expect pieces(`${x$ or $y$`)
+    == [:prose(""), :prose(`${x$`), :prose(" or "), :formula(:letter("y")), :prose("")]
+}

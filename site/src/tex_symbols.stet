@@ -30,9 +30,16 @@ pub fn named(name: Str) -> Formula? {
   if functions.words().list().has(name) { return :function(name) }
   match name {
     "|" => :words("‖")
-    "$" => :words("$")
-    "," | ";" | " " => :words("\u{2009}")
     "quad" => :words("\u{2003}")
+    else => :words(try escaped(name))
+  }
+}
+
+// The commands that work in \text too.
+pub fn escaped(name: Str) -> Text? {
+  match name {
+    "$" | "%" | "#" | "&" | "_" | `{` | "}" => Text(name)
+    "," | ";" | " " => "\u{2009}"
     else => none
   }
 }
