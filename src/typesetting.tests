@@ -1,5 +1,5 @@
 // Formulas, as a student's browser shows them.
-import test_tabs { BrowserTab, css }
+import test_tabs { BoundingBox, BrowserTab, css }
 import server/scenarios
 import ../share/sheet_details { Statement }
 import ./classroom { Classroom }
@@ -153,6 +153,49 @@ test "a tilde is a space in a formula, and stays as it was typed outside one"
 
       // The five spaces, "mod" and "for all" all take up room.
       expect tab.bounding_boxes(css("mtext")).count(box => box.width > 3.0) == 7
+    }
+  })
+}
+
+// ## Formulas that are too wide
+
+const more = "Scroll sideways for the whole formula"
+const cubes = `$1^3+2^3+3^3+4^3+5^3+6^3+7^3+\dots+n^3=(1+2+\dots+n)^2$`
+
+const wide_matrix =
+  `$\begin{pmatrix}101&102&103&104&105&106&107&108&109&110\\1&2&3&4&5&6&7&8&9&10\end{pmatrix}$`
+
+fn right_of(box: BoundingBox) -> F64 { box.x + box.width }
+
+// The screen has one text, with one formula.
+fn is_end_in_view(tab: BrowserTab) -> Bool {
+  right_of(tab.bounding_box(css("math > *"))) <= right_of(tab.bounding_box(css(".math-text"))) + 1.0
+}
+
+test "on a phone, a long formula says that there's more, and can be read to its end"
+    with scenarios, test_tabs {
+  statement = each("Prove that {cubes} holds.", "Find the rank of {wide_matrix}.")
+  play(() => {
+    phone = sheet_showing(statement)
+    phone.resize(390, 800)
+    expect not is_end_in_view(phone) and phone.has_text(css(".math-text"), more)
+    expect not phone.overflows_horizontally(css("html"))
+
+    start = phone.bounding_box(css(".math-text"))
+    formula = phone.bounding_box(css("math"))
+    y = formula.y + formula.height / 2.0 - start.y
+    for _ in 0..3 {
+      phone.finger_down(css(".math-text"), 250.0, y)
+      phone.finger_move(css(".math-text"), 10.0, y)
+      phone.finger_up()
+    }
+
+    expect is_end_in_view(phone) and not phone.is_checked("Problem 1")
+    if statement.contains("matrix") {
+      expect phone.count(css("mtr")) == 2 and phone.count(css("mtr:last-child mtd")) == 10
+      cells = phone.bounding_boxes(css("mtd"))
+      expect cells.count(it => it.y == cells[0].y) == 10
+        and cells.count(it => it.y == cells[10].y) == 10
     }
   })
 }
