@@ -1,6 +1,6 @@
 // Formulas, as a student's browser shows them.
 import test_tabs { BoundingBox, BrowserTab, css }
-import server/scenarios
+import server/scenarios { wait }
 import ../share/sheet_details { Statement }
 import ./classroom { Classroom }
 import ./main { play }
@@ -198,4 +198,44 @@ test "on a phone, a long formula says that there's more, and can be read to its 
         and cells.count(it => it.y == cells[10].y) == 10
     }
   })
+}
+
+type Screen = student | tutor | form
+type Terms = Int where 1 <= it <= 40
+type Width = Int where 320 <= it <= 1280
+
+test "a formula has the sign just while it doesn't fit, as its text and the window change" (
+  first: (Terms, Width),
+  second: (Terms, Width),
+  is_displayed: Bool,
+) with scenarios, test_tabs {
+  set_time_limit(5m)
+  screen = each(Screen.all)
+  play(() => {
+    room = Classroom()
+    sheet = room.add_problems(["$x+y=1$"])
+    viewer = if screen == :student { room.enroll("ann") } else { copy room.tutor }
+    tab = viewer.open_tab(if screen == :form { "/sheets/{sheet}/edit" } else { "/sheets/{sheet}" })
+    for (terms, width) in [(1, 390), (40, 390), first, second] {
+      tab.resize(width, 800)
+      check_sign(tab)
+
+      sign = if is_displayed { "$$" } else { "$" }
+      statement: Statement = "So {sign}{"x+".repeat(terms)}1{sign}."
+      if screen == :form {
+        tab.type("Text in row 1", statement)
+      } else {
+        room.reword(sheet, 1, statement)
+      }
+
+      wait(2s)
+      check_sign(tab)
+    }
+  })
+}
+
+fn check_sign(tab: BrowserTab) {
+  expect tab.has_text(css(".math-text"), more) == not is_end_in_view(tab)
+  expect right_of(tab.bounding_box(css(".math-text"))) <= right_of(tab.bounding_box(css("main")))
+  expect not tab.overflows_horizontally(css("html"))
 }
