@@ -72,6 +72,7 @@ A figure, such as "9 of 12 ticked", tells a student how many of the class ticked
 - TeX between dollar signs is typeset, and `\$` is a plain dollar sign. That includes `pmatrix`, `bmatrix`, `vmatrix`, `cases`, `\overline`, `\pmod`, `\sqrt[n]`, `\vdots` and `\ddots`. A formula with a command that the app doesn't know, or a matrix with no matching `\end` or with a row spacing such as `\\[2pt]`, is shown as it was typed.
 - Anywhere in a formula `~` is a space, and outside one it stays as typed. `\%`, `\#`, `\&` and `\_` are those signs. A formula with a bare `%` or `#` is shown as it was typed, and so is one whose `\text` or `\operatorname` holds anything but plain characters, such signs and spaces.
 - A formula between double dollar signs has a line of its own, even if it's shown as it was typed. Spaces and line breaks beside it add no blank line, however many there are. One between single dollar signs stays in its sentence.
+- A formula that's too wide for its text is framed and scrolls sideways by itself, and has "Scroll sideways for the whole formula" under it. One that fits has neither, and the page never scrolls sideways.
 - Turns are counted within one course, and include those that a student is still waiting for. A draw gives out its problems together, so as to leave the turns as even as the ticks allow. Someone who is far behind may get several problems in one class. A tie goes to whoever is getting fewer in the same draw, and is then settled by lot.
 - Each sheet has its own draw, which a later one doesn't revisit. Removing a student redraws one sheet at a time, in the order of their classes.
 - Students see only their own turns. What they can infer from those, or from a projected screen, is accepted.

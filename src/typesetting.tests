@@ -52,7 +52,7 @@ test "a bar, a modulus and a cube root are typeset, but not a matrix with no end
     tab = sheet_showing(`$\overline{z}$, $a\equiv b\pmod{n}$, $\sqrt[3]{n}$, ` + unended)
     expect tab.count(css("math")) == 3 and tab.has_text(css(".math-text"), unended)
     expect tab.count(css(".overline > mi")) == 1
-      and tab.has_text(css("math:nth-of-type(2)"), "(mod")
+      and tab.has_text(css(".formula:nth-of-type(2)"), "(mod")
     expect tab.texts(css("mroot > :last-child")) == ["3"]
   })
 }
@@ -178,6 +178,7 @@ test "on a phone, a long formula says that there's more, and can be read to its 
   play(() => {
     phone = sheet_showing(statement)
     phone.resize(390, 800)
+    wait(100ms)
     expect not is_end_in_view(phone) and phone.has_text(css(".math-text"), more)
     expect not phone.overflows_horizontally(css("html"))
 
@@ -200,28 +201,29 @@ test "on a phone, a long formula says that there's more, and can be read to its 
   })
 }
 
-type Screen = student | tutor | form
-type Terms = Int where 1 <= it <= 40
-type Width = Int where 320 <= it <= 1280
+test "on a phone, a formula that fits has no sign" with scenarios, test_tabs {
+  play(() => {
+    phone = sheet_showing("$x+y=1$")
+    phone.resize(390, 800)
+    wait(100ms)
+    expect is_end_in_view(phone) and not phone.has_text(css(".math-text"), more)
+  })
+}
 
-test "a formula has the sign just while it doesn't fit, as its text and the window change" (
-  first: (Terms, Width),
-  second: (Terms, Width),
-  is_displayed: Bool,
-) with scenarios, test_tabs {
+type Screen = student | tutor | form
+
+test "a formula has the sign just while it doesn't fit, as its text and the window change"
+    with scenarios, test_tabs {
   set_time_limit(5m)
-  screen = each(Screen.all)
+  (screen, sign) = (each(Screen.all), each("$", "$$"))
   play(() => {
     room = Classroom()
-    sheet = room.add_problems(["$x+y=1$"])
+    sheet = room.add_problems([""])
     viewer = if screen == :student { room.enroll("ann") } else { copy room.tutor }
     tab = viewer.open_tab(if screen == :form { "/sheets/{sheet}/edit" } else { "/sheets/{sheet}" })
-    for (terms, width) in [(1, 390), (40, 390), first, second] {
-      tab.resize(width, 800)
-      check_sign(tab)
-
-      sign = if is_displayed { "$$" } else { "$" }
-      statement: Statement = "So {sign}{"x+".repeat(terms)}1{sign}."
+    for terms in [1, 40, 2, 4, 5, 6, 7, 8, 9, 10, 11, 15, 20, 30] {
+      // It has no letters, since a test's browser only slants them while the test measures.
+      statement: Statement = "So {sign}{"1+".repeat(terms)}1{sign}."
       if screen == :form {
         tab.type("Text in row 1", statement)
       } else {
@@ -230,6 +232,11 @@ test "a formula has the sign just while it doesn't fit, as its text and the wind
 
       wait(2s)
       check_sign(tab)
+      for width in [320, 1280, 700, 390] {
+        tab.resize(width, 800)
+        wait(100ms)
+        check_sign(tab)
+      }
     }
   })
 }

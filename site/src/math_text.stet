@@ -1,4 +1,6 @@
 // Text with formulas in it, which the browser typesets as MathML.
+import browser
+import icons { Icon }
 import ./tex { Formula, Piece }
 
 pub view MathText(text: Str) {
@@ -10,10 +12,37 @@ pub view MathText(text: Str) {
 view TextPiece(piece: Piece) {
   match piece {
     :prose(words) => "{words}"
-    :formula(formula) => <math><Math formula={formula}/></math>
+    :formula(formula) => <Typeset formula={formula}/>
     :displayed(inner) => <span class="displayed"><TextPiece piece={inner}/></span>
   }
 }
+
+// A formula that's too wide scrolls by itself. It says so, since a phone shows no scrollbar.
+view Typeset(formula: Formula) {
+  var is_too_wide = false
+
+  fn watch_width(frame: HTMLElement) {
+    math = frame.query_selector("math") else panic("it's drawn with its frame")
+
+    // The sign resizes the frame, which the browser calls an error if it's done while it reports.
+    observer = ResizeObserver(_ => {
+      is_wider = width_of(math) > width_of(frame) + 0.5
+      _ = window.request_animation_frame(_ => @is_too_wide = is_wider)
+    })
+
+    observer.observe(frame)
+    observer.observe(math)
+  }
+
+  <span class="formula" class.too-wide={@is_too_wide} on.mount={watch_width(element)}>
+    <span class="scroller"><math><Math formula={formula}/></math></span>
+    if @is_too_wide {
+      <small class="more">"Scroll sideways for the whole formula"<Icon name={icons.chevrons_right}/></small>
+    }
+  </span>
+}
+
+fn width_of(element: Element) -> F64 { element.get_bounding_client_rect().width }
 
 view Math(formula: Formula) {
   match formula {
