@@ -1,7 +1,8 @@
 import calls { Edit, Seen }
 import tasks
-import test_tabs { css }
-import server/scenarios { kill, start, wait }
+import test_tabs { BrowserTab, css, role }
+import server/scenarios { TestClient, kill, start, wait }
+import ../share/sheet_details { Statement }
 import ./account { joined }
 import ./classroom { Classroom, sheet_of, tick, ticks_of }
 import ./main { play }
@@ -70,4 +71,50 @@ test "a tick that can't be saved is never counted, and goes back" with scenarios
     wait(1m)
     expect not tab.is_checked("Problem 1") and tab.screen().contains("can't be reached")
   })
+}
+
+// ## Reading a problem
+
+test "clicking or tapping a problem's text leaves its tick, and its heading and box change it"
+    with scenarios, test_tabs {
+  play(() => {
+    room = Classroom()
+    (ann, sheet) = (room.enroll("ann"), room.add_sheet("Limits", 2))
+    statements: [Statement] = ["Find the limit.", "Sum the series."]
+    for i, statement in statements { room.reword(sheet, i + 1, statement) }
+    tick(ann, sheet, [1], revision: 1)
+    tab = ann.open_tab("/sheets/{sheet}")
+    for statement in statements {
+      text = css(".math-text", text: statement)
+      for clicks in 1..=3 {
+        if clicks >= 2 { tab.double_click(text) }
+        if clicks != 2 { tab.click(text) }
+        check_ticks(tab, ann, sheet, [1])
+      }
+    }
+
+    tab.resize(390, 800)
+    for statement in statements {
+      tab.tap(css(".math-text", text: statement))
+      check_ticks(tab, ann, sheet, [1])
+    }
+
+    tab.reload()
+    check_ticks(tab, ann, sheet, [1])
+    tab.tap(css("strong", text: "Problem 2"))
+    check_ticks(tab, ann, sheet, [1, 2])
+    tab.tap(role(:checkbox, "Problem 1"))
+    check_ticks(tab, ann, sheet, [2])
+    tab.press_in(role(:checkbox, "Problem 1"), "space")
+    check_ticks(tab, ann, sheet, [1, 2])
+  })
+}
+
+// The sheet has two problems.
+fn check_ticks(tab: BrowserTab, student: TestClient, sheet_id: Str, ticked: [Int]) {
+  wait(2s)
+  expect ticks_of(student, sheet_id) == ticked
+  for id in 1..=2 {
+    expect tab.is_checked(role(:checkbox, "Problem {id}")) == ticked.has(id)
+  }
 }
