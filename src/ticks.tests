@@ -118,3 +118,63 @@ fn check_ticks(tab: BrowserTab, student: TestClient, sheet_id: Str, ticked: [Int
     expect tab.is_checked(role(:checkbox, "Problem {id}")) == ticked.has(id)
   }
 }
+
+type Gesture = click | double_click | right_click | select | tap | swipe
+
+// It begins at that point of the target.
+fn perform(tab: BrowserTab, gesture: Gesture, target: Str, x: F64, y: F64) {
+  tab.point_at(target, x, y)
+  match gesture {
+    :double_click => tab.double_click(target)
+    :right_click => tab.right_click(target)
+    :click | :select => {
+      tab.pointer_down()
+      if gesture == :select { tab.point_at(target, 100.0, -15.0) }
+      tab.pointer_up()
+    }
+    :tap | :swipe => {
+      tab.finger_down(target, x, y)
+      if gesture == :swipe { tab.finger_move(target, 100.0, y) }
+      tab.finger_up()
+    }
+  }
+}
+
+test "nothing that's done anywhere on a problem's text sends a tick" with scenarios, test_tabs {
+  set_time_limit(5m)
+  statement = each("Find the limit.", "Solve $$x+y=1$$ for $x$.", "${"1+".repeat(40)}1$")
+  play(() => {
+    room = Classroom()
+    (ann, sheet) = (room.enroll("ann"), room.add_sheet("Limits", 2))
+    room.reword(sheet, 1, statement)
+    tick(ann, sheet, [1], revision: 1)
+    tab = ann.open_tab("/sheets/{sheet}")
+    tab.resize(390, 800)
+    wait(1s)
+
+    // With no network, a change would still be on its way, even if a second one undid it.
+    tab.set_network(:offline, optional: true)
+    text = tab.bounding_box(css(".math-text"))
+    for gesture in Gesture.all {
+      for x in [2.0, text.width / 2.0, text.width - 2.0] {
+        for y in [2.0, text.height / 2.0, text.height - 2.0] {
+          perform(tab, gesture, css(".math-text"), x, y)
+          expect tab.texts(css(".tick-count")) == ["You've ticked 1 of 2."]
+        }
+      }
+    }
+  })
+}
+
+test "a problem's box and heading are big enough for a finger" with scenarios, test_tabs {
+  play(() => {
+    room = Classroom()
+    sheet = room.add_sheet("Limits", 2)
+    room.reword(sheet, 1, "Find the limit.")
+    phone = room.enroll("ann").open_tab("/sheets/{sheet}")
+    phone.resize(390, 800)
+    expect phone.bounding_boxes(css(".ticks label"))
+        .count(it => it.width >= 44.0 and it.height >= 44.0)
+      == 2
+  })
+}
