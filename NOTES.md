@@ -18,6 +18,7 @@ There are none.
 
 ### Ticks
 - Nobody ticks or unticks for someone else, not even the tutor.
+- Reading or copying a problem never changes a tick.
 - Ticks can't change after the sheet is locked.
 - A locked sheet is never unlocked, edited or deleted.
 - Only the tutor sees other people's ticks.
@@ -61,6 +62,7 @@ A figure, such as "9 of 12 ticked", tells a student how many of the class ticked
 - A sheet has 1 to 30 problems, which count equally. Students see it as soon as it's set.
 - A sheet that's half written stays on the tutor's device, for their account, until it's saved or discarded.
 - A sheet stays open until the tutor locks it, even after its date.
+- A student ticks by pressing a problem's box or the row that its heading is in, or by the keyboard. Clicking, tapping, selecting or scrolling its text does nothing to the tick.
 - While a sheet is open, a reworded or renumbered problem keeps its ticks, and a removed one's stop counting. Deleting the sheet deletes its ticks and attendance.
 - A tick is marked "Changed since you ticked it" after any change to its problem's text, even one that's reversed, and if it was made or confirmed from a screen that showed an older text. Taking a problem off and putting it back counts as such a change. Nothing else about the sheet does. Ticks that were saved before marks came in start unmarked.
 - While the sheet is open, the student's course screen links to it, and they clear the mark by confirming the tick or by unticking. Confirming is ticking again, so it also restores a tick that they've removed on another device.

@@ -1,2 +1,2 @@
-.problem { display: grid; min-width: 0; font-family: var(--font-heading) }
-strong { font-size: 1.15rem }
+.problem { display: grid; min-width: 0 }
+strong { font-family: var(--font-heading); font-size: 1.15rem }

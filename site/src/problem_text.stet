@@ -3,7 +3,9 @@ import ./math_text { MathText }
 
 pub view ProblemText(problem: Problem) {
   <span class="problem">
-    <strong>"Problem {problem.label}"</strong>
+    <ProblemHeading problem={problem}/>
     if not problem.statement.is_blank() { <MathText text={problem.statement}/> }
   </span>
 }
+
+pub view ProblemHeading(problem: Problem) { <strong>"Problem {problem.label}"</strong> }

@@ -1,9 +1,11 @@
 // A sheet as a student sees it.
+import browser
 import locale
 import ../../share/progress { Stage }
 import ../../src/ticks { OwnProblem }
 import ./badges { TurnBadge }
-import ./problem_text { ProblemText }
+import ./math_text { MathText }
+import ./problem_text { ProblemHeading }
 
 pub view TickList(sheet_id: Text, stage: Stage, problems: List<OwnProblem>) {
   live is_canceled = problems.any(own => own.turn is some(:unprepared))
@@ -63,20 +65,29 @@ view TickRow(sheet_id: Text, stage: Stage, own: OwnProblem) {
   }
 
   <div>
-    <label class="card tick" class.ticked={@is_ticked}>
-      <input
-        type="checkbox"
-        aria-label="Problem {own.problem.label}"
-        checked={@is_ticked}
-        disabled={stage != :open}
-        on.change={Server.ticks.set(sheet_id, @id, checked, own.revision)}
-      />
-      <ProblemText problem={own.problem}/>
+    <div class="card tick" class.ticked={@is_ticked}>
+      // The text stays outside the label, so that reading or copying it can't change the tick.
+      <label>
+        <input
+          type="checkbox"
+          aria-label="Problem {own.problem.label}"
+          checked={@is_ticked}
+          disabled={stage != :open}
+          on.change={Server.ticks.set(sheet_id, @id, checked, own.revision)}
+        />
+        <ProblemHeading problem={own.problem}/>
+      </label>
+      if not own.problem.statement.is_blank() {
+        // A phone gives a tap to the nearest thing that listens, which would be the label.
+        <div class="statement" on.mount={element.on_click(_ => {})}>
+          <MathText text={own.problem.statement}/>
+        </div>
+      }
       if own.figure is some(figure) {
         <small class="class-ticks muted">"{figure.ticked} of {figure.class_size} ticked"</small>
       }
       if own.turn is some(turn) { <span class="turn"><TurnBadge turn={turn}/></span> }
-    </label>
+    </div>
     if @is_changed {
       <div class="row changed">
         <span class="badge warning">"Changed since you ticked it"</span>
