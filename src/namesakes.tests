@@ -135,3 +135,35 @@ fn check_named_with(desk: BrowserTab, room: Classroom, sheet_id: Str, name: Str)
   expect desk.has_text(css("dialog"), address)
   desk.click("Go back")
 }
+
+// ## Characters that show nothing
+
+test "Ann Lees who differ only in what doesn't show have their addresses"
+    with scenarios, test_tabs {
+  play(() => {
+    room = Classroom()
+    sheet = room.add_sheet("Limits", 1)
+    names: [Str] = ["Ann Lee", "Ann Lee\u{200b}", "Ann L\u{2060}ee", "Ann Leeds"]
+    for i, name in names { tick(room.enroll("student{i}", shown_as: name), sheet, [1]) }
+    room.lock(sheet)
+    call_up(room, sheet, "student3")
+
+    desk = room.tutor.open_tab("/sheets/{sheet}")
+    for i in 0..3 { check_named_with(desk, room, sheet, "student{i}") }
+    for view in ["Who ticked what", "Attendance"] {
+      desk.click(view)
+      expect desk.texts(css("tbody .email")).sorted()
+        == List.filled_by(3, i => "student{i}@example.com")
+    }
+
+    expect not desk.received_text().contains("student3@")
+
+    room.remove("student1")
+    room.remove("student2")
+    wait(2s)
+    for view in ["Attendance", "Who ticked what", "Problems"] {
+      desk.click(view)
+      expect desk.screen().contains("Ann Lee") and not desk.screen().contains("@")
+    }
+  })
+}
