@@ -167,3 +167,62 @@ test "Ann Lees who differ only in what doesn't show have their addresses"
     }
   })
 }
+
+// One of each family.
+table Invisible    | typed: Str {
+  zero_width_space | "\u{200b}"
+  non_joiner       | "\u{200c}"
+  joiner           | "\u{200d}"
+  word_joiner      | "\u{2060}"
+  byte_order_mark  | "\u{feff}"
+  soft_hyphen      | "\u{ad}"
+  grapheme_joiner  | "\u{34f}"
+  direction_mark   | "\u{200f}"
+  reversal         | "\u{202e}"
+  isolate          | "\u{2067}"
+  invisible_times  | "\u{2062}"
+  variation        | "\u{fe0f}"
+  hangul_filler    | "\u{3164}"
+  tag              | "\u{e0041}"
+  annotation       | "\u{fff9}"
+  object           | "\u{fffc}"
+  control          | "\u{1}"
+  delete           | "\u{7f}"
+}
+
+type Insertions = List<(Invisible, u8)> where it.size <= 10
+
+fn with_inserted(name: Str, insertions: Insertions) -> Text {
+  var parts = name.chars.list().map(char => "{char}")
+  for (invisible, at) in insertions { parts.insert(Int(at) % (parts.size + 1), invisible.typed) }
+  parts.join("")
+}
+
+test "what shows nothing neither parts two names nor joins them, wherever it is" (
+  first: (Spelling, Insertions),
+  second: (Spelling, Insertions),
+) with scenarios {
+  play(() => {
+    room = Classroom()
+    sheet = room.add_sheet("Limits", 1)
+    for i, (spelling, insertions) in [first, second] {
+      _ = room.enroll("student{i}", shown_as: with_inserted(spelling.typed, insertions))
+    }
+
+    for student in room.board(sheet).students {
+      expect (student.email is not none) == (first.0.number == second.0.number)
+    }
+  })
+}
+
+// It would turn "eeL nnA" into another Ann Lee, or the address after a name back to front.
+test "a character that reverses text never reaches the sheet screen" with scenarios {
+  play(() => {
+    room = Classroom()
+    sheet = room.add_sheet("Limits", 1)
+    tick(room.enroll("mal", shown_as: "\u{2067}\u{202e}eeL nnA"), sheet, [1])
+    room.lock(sheet)
+    expect room.board(sheet).students[0].name == "eeL nnA"
+    expect room.lineup(sheet) == ["eeL nnA called"]
+  })
+}
