@@ -78,7 +78,8 @@ A figure, such as "9 of 12 ticked", tells a student how many of the class ticked
 - Turns are counted within one course, and include those that a student is still waiting for. A draw gives out its problems together, so as to leave the turns as even as the ticks allow. Someone who is far behind may get several problems in one class. A tie goes to whoever is getting fewer in the same draw, and is then settled by lot.
 - Each sheet has its own draw, which a later one doesn't revisit. Removing a student redraws one sheet at a time, in the order of their classes.
 - Students see only their own turns. What they can infer from those, or from a projected screen, is accepted.
-- Where current students of a course share a name, ignoring case and extra spaces, the tutor's sheet screen shows each one's address wherever it names them. It shows nobody else's, since it may be projected. A removed student who is still named there, beside a verdict, is labeled "removed" and gets no address.
+- Where current students of a course share a name, ignoring case, extra spaces and characters that show nothing, the tutor's sheet screen shows each one's address wherever it names them. It shows nobody else's, since it may be projected. A removed student who is still named there, beside a verdict, is labeled "removed" and gets no address.
+- That screen leaves out of a name any character that reorders text, such as U+202E, since it could disguise the name or garble the address.
 - The tutor can replace a proposed presenter with anyone else who is present and whose tick stands.
 - On each sheet, each student is present, absent or excused, and starts present. The tutor changes that at any stage, even for someone who joined later or ticked nothing, on the sheet's Attendance tab or the student's page. The tab lists and counts the current students, in name order. A removed student's can still be changed on their page.
 - "Not here", beside a waiting presenter, marks them absent. Someone who has a verdict on the sheet can't be marked absent or excused until it's undone, which in a finished class means resuming it first.

@@ -1,11 +1,11 @@
 // What the tutor sees of a sheet: who ticked each problem, and who presents it.
-import unicode
 import server/backend { User }
 import ../share/progress { Attendance, Mark, Turn }
 import ../share/sheet_details { Problem }
 import ./access
 import ./account
 import ./lineup { Lineup }
+import ./names
 import ./state { Sheet, State }
 
 // `turn_count` is for the whole course. The screen may be projected, so a student only has an
@@ -51,7 +51,7 @@ pub fn Board.new(db: State, user: User, sheet_id: Str) -> Board {
       entry = access.entry(db, user, sheet_id, id)
       StudentTicks {
         id,
-        name: account.name_of(db, id),
+        name: names.shown(account.name_of(db, id)),
         email: emails.get(id),
         marks: entry.marks(problems),
         ticked: entry.count_ticked(problems),
@@ -67,7 +67,7 @@ fn emails_of_namesakes(db: State, user: User, course_id: Str) -> Map<Text, Text>
   var by_name = Map<Text, List<(Text, Text)>>()
   for id, enrollment in access.enrollments(db, user, course_id) {
     if enrollment.is_removed { continue }
-    name = unicode.name_key(unicode.words(account.name_of(db, id)).join(" "))
+    name = names.key(account.name_of(db, id))
     by_name.get_or_insert(name, []).push((id, enrollment.email))
   }
 
@@ -103,7 +103,7 @@ fn BoardProblem.new(
 fn Student.new(db: State, lineup: Lineup, emails: Map<Text, Text>, id: Str) -> Student {
   Student {
     id,
-    name: account.name_of(db, id),
+    name: names.shown(account.name_of(db, id)),
     email: emails.get(id),
     turn_count: lineup.turn_count(id),
   }

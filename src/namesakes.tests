@@ -66,13 +66,14 @@ test "a removed Ann's verdict is labeled, so that it isn't taken for her namesak
 }
 
 // Spellings of one name have the same number.
-table Spelling | typed: Str          | number: Int {
-  plain        | "Åsa Lee"           | 1
-  capitals     | "åSA LEE"           | 1
-  spaced       | " Åsa \u{a0}\tLee " | 1
-  decomposed   | "A\u{30a}sa Lee"    | 1
-  run_together | "ÅsaLee"            | 2
-  unaccented   | "Asa Lee"           | 3
+table Spelling | typed: Str               | number: Int {
+  plain        | "Åsa Lee"                | 1
+  capitals     | "åSA LEE"                | 1
+  spaced       | " Åsa \u{a0}\tLee "      | 1
+  decomposed   | "A\u{30a}sa Lee"         | 1
+  braille      | "Åsa\u{2800}Lee\u{2800}" | 1
+  run_together | "ÅsaLee"                 | 2
+  unaccented   | "Asa Lee"                | 3
 }
 
 // Someone who has `failed_and_left` was found unprepared, so the screen still names them.
