@@ -121,3 +121,35 @@ test "an earlier release's finished sheet has figures, which fit a phone"
     expect problems_of(student, sheet).all(own => own.figure is none)
   })
 }
+
+// The last release that ran displayed formulas together wrote this. Ann is "Ann Lee", and Al is
+// that with a zero-width space after it. Both have ticked both problems of Algebra, which is open.
+const journal_before_invisible_names: [u8] = embed "../test/before_invisible_names/state.1"
+
+test "an earlier release's problems read rightly and its Ann Lees get addresses, with no tick changed"
+    with scenarios, test_tabs {
+  play_on([("data/state.1", journal_before_invisible_names)], () => {
+    tess = returning("tess")
+    course_id = copy tess.send(Server.courses.mine())[0].course.id
+    sheet = copy tess.send(Server.sheets.list(course_id))[0].id
+    students = [returning("ann"), returning("al")]
+    for student in students {
+      expect problems_of(student, sheet).map(own => (own.is_ticked, own.is_changed))
+        == [(true, false), (true, false)]
+    }
+
+    desk = tess.open_tab("/sheets/{sheet}")
+    for tab in [students[0].open_tab("/sheets/{sheet}"), copy desk] {
+      expect tab.texts(css("math")) == ["x+y=1", "2x−y=3", "∀x ∃y (x<y)", "ℕ"]
+      formulas = tab.bounding_boxes(css("math"))
+      expect formulas[0].y + formulas[0].height < formulas[1].y
+      expect not tab.screen().contains("Changed")
+    }
+
+    desk.click("Who ticked what")
+    expect desk.texts(css("tbody .email")).sorted() == ["al@example.com", "ann@example.com"]
+    desk.click("Edit")
+    expect desk.value("Text in row 1") == "Solve the system $$x+y=1$$ $$2x-y=3$$"
+    expect desk.value("Text in row 2") == `Is $\forall x~\exists y~(x<y)$ true in $\mathbb N$?`
+  })
+}
