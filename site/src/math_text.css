@@ -12,9 +12,9 @@
 /* Two fractions that touched would read as one. */
 .displayed math { margin-block: 0.2em }
 
-.formula { display: inline-block; max-width: 100% }
-
 .too-wide {
+  display: inline-block;
+  max-width: 100%;
   margin-block: 0.2rem;
   border: 1px solid var(--border);
   border-radius: var(--radius);

@@ -4,45 +4,56 @@ import icons { Icon }
 import ./tex { Formula, Piece }
 
 pub view MathText(text: Str) {
-  <span class="math-text">
-    for i, piece in tex.pieces(text) key i { <TextPiece piece={piece}/> }
-  </span>
-}
+  var too_wide = Set<Int>()  // those pieces' positions
 
-view TextPiece(piece: Piece) {
-  match piece {
-    :prose(words) => "{words}"
-    :formula(formula) => <Typeset formula={formula}/>
-    :displayed(inner) => <span class="displayed"><TextPiece piece={inner}/></span>
-  }
-}
+  // One observer serves all of a text's formulas, since a sheet may have thousands.
+  fn watch_width(element: HTMLElement) {
+    if element.query_selector("math") is none { return }
+    ResizeObserver(_ => {
+      found = too_wide_in(element)
 
-// A formula that's too wide scrolls by itself. It says so, since a phone shows no scrollbar.
-view Typeset(formula: Formula) {
-  var is_too_wide = false
-
-  fn watch_width(frame: HTMLElement) {
-    math = frame.query_selector("math") else panic("it's drawn with its frame")
-
-    // The sign resizes the frame, which the browser calls an error if it's done while it reports.
-    observer = ResizeObserver(_ => {
-      is_wider = width_of(math) > width_of(frame) + 0.5
-      _ = window.request_animation_frame(_ => @is_too_wide = is_wider)
-    })
-
-    observer.observe(frame)
-    observer.observe(math)
+      // The sign resizes the text, which the browser calls an error if it's done while it reports.
+      _ = window.request_animation_frame(_ => @too_wide = found)
+    }).observe(element)
   }
 
-  <span class="formula" class.too-wide={@is_too_wide} on.mount={watch_width(element)}>
-    <span class="scroller"><math><Math formula={formula}/></math></span>
-    if @is_too_wide {
-      <small class="more">"Scroll sideways for the whole formula"<Icon name={icons.chevrons_right}/></small>
+  <span class="math-text" key={text} on.mount={watch_width(element)}>
+    for i, piece in tex.pieces(text) key i {
+      <TextPiece piece={piece} position={i} is_too_wide={@too_wide.has(i)}/>
     }
   </span>
 }
 
-fn width_of(element: Element) -> F64 { element.get_bounding_client_rect().width }
+fn too_wide_in(text: Element) -> Set<Int> {
+  room = text.get_bounding_client_rect().width + 0.5
+  var found = Set<Int>()
+  for math in text.query_selector_all("math") {
+    if math.get_bounding_client_rect().width > room {
+      found.add(math.get_attribute("data-position")?.to_int() else panic("each has one"))
+    }
+  }
+
+  found
+}
+
+view TextPiece(piece: Piece, position: Int, is_too_wide: Bool) {
+  match piece {
+    :prose(words) => "{words}"
+    :displayed(inner) => <span class="displayed">
+      <TextPiece piece={inner} position={position} is_too_wide={is_too_wide}/>
+    </span>
+
+    // One that's too wide scrolls by itself. It says so, since a phone shows no scrollbar.
+    :formula(formula) => <span class="formula" class.too-wide={is_too_wide}>
+      <span class="scroller"><math data-position={position}><Math formula={formula}/></math></span>
+      if is_too_wide {
+        <small class="more">
+          "Scroll sideways for the whole formula"<Icon name={icons.chevrons_right}/>
+        </small>
+      }
+    </span>
+  }
+}
 
 view Math(formula: Formula) {
   match formula {
