@@ -82,17 +82,18 @@ These limits apply to every rule below:
 | Passed, on track, behind, out of reach and not assessed are each given just when NOTES.md says. Nobody passes without being present on a locked sheet | Proved of the arithmetic, as above |
 
 ### Everything else is only tested
-That includes the tutor's list of students, the spreadsheet, the counts of absences, that an outsider can't see a course or join it without its code, which students are shown with an address or as removed, and how formulas are typeset.
+That includes the tutor's list of students, the spreadsheet, the counts of absences, that an outsider can't see a course or join it without its code, which students are shown with an address or as removed, how formulas are typeset and laid out, and that reading or copying a problem leaves its tick alone. The page is only tested in Chromium and a simulated browser.
 
 - src/term_model.tests plays random terms against a plain model of the rules, and compares every refusal, proposal, verdict, mark, figure, total and required number.
 - src/fairness.tests compares draws with every possible lineup.
 - src/access.tests looks for leaks on open, locked and finished sheets. It tries a classmate, and also a removed student for ticks and an admin for attendance.
-- src/upgrade.tests starts on data that three earlier releases saved, and test/long_course.py times the built server on 300 sheets.
+- site/src/tex.tests tries TeX's special characters in each part of a formula, and src/typesetting.tests measures formulas on the screen, from a phone's width up.
+- src/upgrade.tests starts on data that four earlier releases saved, and test/long_course.py times the built server on 300 sheets.
 - Other tests run the real page and server for several people, with stale screens, races, lost replies and crashes.
 
 ## Reading the code
 - src/state.stet has the saved data, src/rules.stet what every change has to obey, src/invariants.stet what's always true of the turns, and src/access.stet who may see what.
-- src/entry.stet is one student's ticks, attendance and turns, src/attendance.stet changes their attendance, src/tally.stet counts turns, src/fairness.stet chooses presenters, src/lineup.stet applies that to a sheet, src/standing.stet adds up credit, and src/figures.stet decides which of the class's counts a student sees.
+- src/entry.stet is one student's ticks, attendance and turns, src/attendance.stet changes their attendance, src/tally.stet counts turns, src/fairness.stet chooses presenters, src/lineup.stet applies that to a sheet, src/standing.stet adds up credit, src/names.stet says which names are the same, and src/figures.stet decides which of the class's counts a student sees.
 - src/lineup_specs.stet and src/verdicts.stet are only for the proofs.
 - The files that src/routes.stet lists export what the screens in site/src/ call. share/ has the types that both sides use.
 
