@@ -71,7 +71,7 @@ A figure, such as "9 of 12 ticked", tells a student how many of the class ticked
 - A student gets no figure for a problem unless, of the others who were in the class at locking, at least one ticked it and one didn't. A course's only student gets every figure. What a student can infer from a missing figure is accepted: that the others were all alike, and which way if their own turns or the class tell them.
 - A sheet has no figures while someone who was in its class at locking is removed, since "9 of 12" turning into "8 of 11" shows what they ticked. Nor has it any for the others while someone who was removed at locking is back.
 - Someone who joins after a sheet is locked adds one to its figures' second number, and sees them too. For a sheet that was locked before figures came in, the class at that upgrade stands for the class at locking. So a student who knows who had joined in between could learn from such a sheet's figure that all of the rest ticked a problem.
-- TeX between dollar signs is typeset, and `\$` is a plain dollar sign. That includes `pmatrix`, `bmatrix`, `vmatrix`, `cases`, `\overline`, `\pmod`, `\sqrt[n]`, `\vdots` and `\ddots`. A formula with a command that the app doesn't know, or a matrix with no matching `\end` or with a row spacing such as `\\[2pt]`, is shown as it was typed.
+- TeX between dollar signs is typeset, and `\$` is a plain dollar sign. That includes `pmatrix`, `bmatrix`, `vmatrix`, `cases`, `\overline`, `\pmod`, `\sqrt[n]`, `\vdots` and `\ddots`. A formula with a command that the app doesn't know, or a matrix with no matching `\end` or with `\\*` or a row spacing such as `\\[2pt]`, is shown as it was typed.
 - Anywhere in a formula `~` is a space, and outside one it stays as typed. `\%`, `\#`, `\&` and `\_` are those signs. A formula with a bare `%` or `#` is shown as it was typed, and so is one whose `\text` or `\operatorname` holds anything but plain characters, such signs and spaces.
 - A formula between double dollar signs has a line of its own, even if it's shown as it was typed. Spaces and line breaks beside it add no blank line, however many there are. One between single dollar signs stays in its sentence.
 - A formula that's too wide for its text is framed and scrolls sideways by itself, and has "Scroll sideways for the whole formula" under it. One that fits has neither, and the page never scrolls sideways.
