@@ -14,9 +14,15 @@ Anyone may sign up and join a course by its code, but only staff, admins and the
 
 Sign in with those, and you can start a course yourself. To make someone else the first tutor, have them create an account, and press Approve beside their name under Your account, People. `stet run` prints their code in place of mail, as a built server does with SMTP=log. To be a student too, join from another browser. Staff and admins can't see into other people's courses, and any admin can demote or disable another.
 
-Students who share a name are shown with their addresses on the tutor's sheet screen. Case, extra spaces and characters that show nothing make no difference between two names. But letters of different alphabets that only look alike, such as a Latin A and a Cyrillic А, count as different, so two such names get no address.
-
 NOTES.md has the rules.
+
+## Limits that a tutor may meet
+- A student whose account has been disabled is still called and credited, and nothing tells the tutor. Remove them from the course as well.
+- No screen changes a name, so a typo at sign-up stays in the results. The first admin's name is always "Admin".
+- A name that begins with a space sorts first, and the space doesn't show.
+- Students who share a name are shown with their addresses on the tutor's sheet screen. But letters that only look alike, such as a Latin A and a Cyrillic А, count as different, so two such names get no address.
+- A phone cuts long names short in "Who ticked what", so two that begin alike can look the same there.
+- A problem loses its indentation, which matters if it has a program in it.
 
 ## What's proved, and what's only tested
 These limits apply to every rule below:
