@@ -60,3 +60,18 @@ test "a canceled sheet reads as excused once its verdict is undone and she's exc
     expect rows_of(room)[0] == "0,4,no,0,,0,1,excused"
   })
 }
+
+test "no name or title is taken for a formula, or splits its row" with scenarios, test_tabs {
+  play(() => {
+    room = Classroom()
+    room.set_pass_mark(60)
+    _ = (room.enroll("ann", shown_as: "=1+1"), room.enroll("al", shown_as: `Lee, "Al"`))
+    _ = room.add_sheet("=A1", 1)
+    desk = room.tutor.open_tab("/courses/{room.id}/students")
+    desk.click("Download results")
+    [heading, ann, al] = desk.downloads()[0].text().lines() else panic("not three rows")
+    expect heading.ends_with(`,"'=A1"`)
+    expect ann == `"'=1+1","ann@example.com","0","6","no","0","","0","0","0"`
+    expect al == `"Lee, ""Al""","al@example.com","0","6","no","0","","0","0","0"`
+  })
+}

@@ -1,5 +1,5 @@
-import calls { Edit }
-import test_tabs { css }
+import calls { Edit, Seen }
+import test_tabs { BrowserTab, css }
 import server/scenarios { TestClient, becomes_true, wait }
 import ../share/course_details { CourseDetails }
 import ../share/progress { Attendance }
@@ -156,5 +156,49 @@ test "a latecomer who is excused from every sheet ends up not assessed" with sce
     wait(2s)
     expect tab.texts(css(".figure")) == ["–", "–", "0"] and tab.is_visible("Not assessed")
     expect tab.count(css(".bar")) == 0 and tab.screen().contains("20 problems were excused")
+  })
+}
+
+// The pass mark is 60% of ten problems. Ann ticked all six of a sheet, which is finished. Returns
+// that sheet and her course screen.
+fn ann_has_enough() -> (Classroom, Text, BrowserTab) {
+  room = Classroom()
+  room.set_pass_mark(60)
+  (ann, sheet) = (room.enroll("ann"), room.add_sheet("Limits", 6))
+  tick(ann, sheet, [1, 2, 3, 4, 5, 6])
+  room.lock(sheet)
+  room.tutor.send(Server.class.finish(sheet))
+  tab = ann.open_tab("/courses/{room.id}")
+  expect tab.is_visible("Enough to pass")
+  (room, sheet, tab)
+}
+
+test "a sheet beyond the plan takes a pass away, until it's deleted" with scenarios, test_tabs {
+  play(() => {
+    (room, _, tab) = ann_has_enough()
+    extra = room.add_sheet("Series", 5, day: 9)
+    wait(2s)
+    expect tab.is_visible("On track") and tab.texts(css(".figure"))[1] == "1"
+    expect tab.is_visible("Passing takes 60%, which is 7 of the term's 11 problems.")
+
+    shown = room.tutor.send(Server.sheets.page(extra)).sheet
+    room.tutor.send(Server.sheets.delete(Seen.of(shown)))
+    wait(2s)
+    expect tab.is_visible("Enough to pass")
+  })
+}
+
+test "an excuse takes away a pass that rested on that sheet, until she's present again"
+    with scenarios, test_tabs {
+  play(() => {
+    (room, sheet, tab) = ann_has_enough()
+    room.mark(sheet, "ann", :excused)
+    wait(2s)
+    expect tab.is_visible("On track") and tab.texts(css(".figure"))[..2] == ["–", "3"]
+    expect tab.is_visible("Passing takes 60%, which is 3 of the term's 4 problems.")
+
+    room.mark(sheet, "ann", :present)
+    wait(2s)
+    expect tab.is_visible("Enough to pass") and tab.texts(css(".figure"))[0] == "100%"
   })
 }

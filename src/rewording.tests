@@ -8,6 +8,7 @@ import ./classroom { Classroom, problems_of, tick, ticks_of }
 import ./main { play }
 import ./roster
 import ./sheets
+import ./ticks
 import ../share/sheet_details { Problem, Statement }
 
 const mark = "Changed since you ticked it"
@@ -116,6 +117,26 @@ test "a slow tick is marked as soon as its screen shows the newer text" with sce
     expect tab.is_checked("Problem 1") and marked_rows(tab) == [1]
     wait(1m)  // by when the first try has arrived too
     expect marked_rows(tab) == [1]
+  })
+}
+
+test "a slow Confirm restores a tick that she has since removed on another device"
+    with scenarios, test_tabs {
+  play(() => {
+    room = Classroom()
+    (ann, sheet) = (room.enroll("ann"), room.add_sheet("Limits", 2))
+    tick(ann, sheet, [1])
+    room.reword(sheet, 1, "Find the limit.")
+    tab = ann.open_tab("/sheets/{sheet}")
+    expect marked_rows(tab) == [1]
+    tab.set_network(:late_request(5s))
+    tab.click("Confirm problem 1")
+
+    ann.send(Server.ticks.set(sheet, 1, false, 1))
+    expect ticks_of(ann, sheet).is_empty()
+    wait(1m)
+    expect ticks_of(ann, sheet) == [1] and not problems_of(ann, sheet)[0].is_changed
+    expect tab.is_checked("Problem 1") and marked_rows(tab).is_empty()
   })
 }
 

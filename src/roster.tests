@@ -1,9 +1,11 @@
 import test_tabs { BrowserTab, css }
 import server/scenarios { wait }
+import ./account { signed_in }
 import ./classroom { Classroom, tick, ticks_of }
 import ./courses
 import ./enrolling
 import ./main { play }
+import ./people
 import ./reports { midterm, three_weeks }
 import ./class
 import ./sheets
@@ -89,5 +91,39 @@ test "a removed student is shut out and replaced, and comes back with their tick
     expect desk.texts(css(".row-link")) == ["bo"] and desk.texts(css(".removed a")) == ["ann"]
     for target in ["ann", "Let back in"] { desk.click(target) }
     expect ticks_of(ann, locked) == [1, 2] and room.lineup(locked) == ["bo called", "ann called"]
+  })
+}
+
+test "a student whose account is disabled is called and credited, until he's removed"
+    with scenarios {
+  play(() => {
+    room = Classroom()
+    room.set_pass_mark(60)
+    sheet = room.add_sheet("Limits", 2)
+    tick(room.enroll("bo"), sheet, [1, 2])
+    signed_in("admin").send(Server.people.set_disabled(room.student_id("bo"), true))
+    room.lock(sheet)
+    expect room.lineup(sheet) == ["bo called", "bo called"]
+    expect room.report("bo").standing.credited == 2
+
+    room.remove("bo")
+    expect room.lineup(sheet) == ["", ""]
+  })
+}
+
+test "the list is searched by address or by name, in either case" with scenarios, test_tabs {
+  play(() => {
+    room = Classroom()
+    for (address, name) in [("ann", "Ann Lee"), ("ray7", "Bo Diaz"), ("cy", "Cy Young")] {
+      _ = room.enroll(address, shown_as: name)
+    }
+
+    desk = room.tutor.open_tab("/courses/{room.id}/students")
+    searches: List<(Text, List<Text>)> = [("ray7", ["Bo Diaz"]), ("LEE", ["Ann Lee"]), ("zzz", [])]
+    for (typed, listed) in searches {
+      desk.type("Search students", typed)
+      wait(1s)
+      expect desk.texts(css(".row-link")) == listed
+    }
   })
 }

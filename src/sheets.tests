@@ -97,6 +97,22 @@ test "two problems with one number are explained" with scenarios, test_tabs {
   })
 }
 
+test "a thirtieth problem is the last, and a link that isn't to the web saves nothing"
+    with scenarios, test_tabs {
+  play(() => {
+    room = Classroom()
+    id = room.add_sheet("Limits", 29)
+    desk = room.tutor.open_tab("/sheets/{id}/edit")
+    desk.click("Add a problem")
+    expect desk.value("Number in row 30") == "30" and desk.is_disabled("Add a problem")
+
+    desk.type("Link to the full sheet, if it's elsewhere", "ftp://example.com/a.pdf")
+    desk.click("Save")
+    expect desk.is_visible("Enter an address that begins with https://.")
+    expect room.tutor.send(Server.sheets.to_edit(id)) == sheet_of("Limits", 29)
+  })
+}
+
 test "a new sheet that's half written is still there after a reload" with scenarios, test_tabs {
   play(() => {
     room = Classroom()
