@@ -9,7 +9,6 @@ import ./class { Slot }
 import ./classroom { Classroom, problems_of, sheet_of, tick }
 import ./main { play }
 import ./people { invited, set_approved_by_admin }
-import ./roster
 import ./sheets
 import ./ticks
 
@@ -127,7 +126,7 @@ test "only the tutor can tell whether Ann is present, absent or excused" with sc
     tick(bo, sheet, [2])
     slot = room.slot(sheet, 1, "ann")
     if stage != :open { room.lock(sheet) }
-    if stage == :finished { room.tutor.send(Server.class.finish(sheet)) }
+    if stage == :finished { room.finish(sheet) }
     outsiders = [bo, signed_in("admin")]
     _ = worlds.secretly_either(
       owner: ann,
@@ -136,7 +135,9 @@ test "only the tutor can tell whether Ann is present, absent or excused" with sc
       () => room.tutor.post_call(Server.attendance.set(shown_present(slot), second)),
     )
 
+    change = Edit.of(sheet_of("Limits", 2), sheet_of("Limits", 1))
     for outsider in outsiders {
+      expect outsider.send(Server.sheets.update(sheet, change)) fails _
       for call in tutor_calls(slot) { expect outsider.send(call) fails _ }
     }
   })
@@ -175,7 +176,7 @@ test "only the tutor can tell what Ann ticked, once the sheet is locked or finis
     room.lock(sheet)
     expect room.lineup(sheet)[0] == "bo called"
     room.record(sheet, 2, "ann", has_held_up: true)
-    if stage == :finished { room.tutor.send(Server.class.finish(sheet)) }
+    if stage == :finished { room.finish(sheet) }
     for call in tutor_calls(room.slot(sheet, 1, "ann")) {
       expect bo.send(call) fails e and e.kind is :forbidden
     }
@@ -207,10 +208,7 @@ test "a figure doesn't tell Bo who ticked, even beside the one from before a rem
 
     room.lock(sheet)
     expect problems_of(bo, sheet)[0].figure is not none
-    room.tutor.send(
-      Server.roster.set_removed(room.id, room.student_id("ann"), not is_removed_at_locking)
-    )
-
+    if is_removed_at_locking { room.restore("ann") } else { room.remove("ann") }
     _ = problems_of(bo, sheet)
   })
 }
@@ -251,8 +249,8 @@ test "a removed student can't tell what Ann ticked, at any stage" with scenarios
 
     slot = room.slot(sheet, 1, "rex")
     if stage != :open { room.lock(sheet) }
-    if stage == :finished { room.tutor.send(Server.class.finish(sheet)) }
-    room.tutor.send(Server.roster.set_removed(room.id, slot.student_id, true))
+    if stage == :finished { room.finish(sheet) }
+    room.remove("rex")
     expect tick(rex, sheet, [1]) fails e and e.kind is :not_found
     for call in tutor_calls(slot) { expect rex.send(call) fails e and e.kind is :not_found }
   })
@@ -300,7 +298,7 @@ fn hold_classes(room: Classroom, student: TestClient, name: Str) {
   ) else panic("there are three")
   for sheet in [open, copy locked, copy finished] { tick(student, sheet, [1, 2]) }
   room.lock(finished)
-  room.tutor.send(Server.class.finish(finished))
+  room.finish(finished)
 
   tick(room.enroll("other-{name}"), locked, [1])
   for wanted in [Attendance.absent, :excused, :present] {

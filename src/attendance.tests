@@ -2,7 +2,7 @@ import calls { Seen }
 import tasks
 import server/scenarios { TestClient }
 import ./account { signed_in }
-import ./class { Slot }
+import ./class
 import ./classroom { Classroom, tick, ticks_of }
 import ./main { play }
 import ./sheets
@@ -31,8 +31,7 @@ test "an absent student can tick but isn't called, and displaces no one when she
     room.lock(sheet)
     expect room.lineup(sheet) == ["bo called", "bo called"]
     expect candidates(room, sheet) == [[], []]
-    slot = Slot { sheet_id: sheet, problem_id: 1, student_id: room.student_id("ann") }
-    expect room.tutor.send(Server.class.call(slot)) fails e and e.kind is :invalid
+    expect room.call(sheet, 1, "ann") fails e and e.kind is :invalid
     expect credit_and_turns(room, "ann") == (0, 0) and room.report("ann").standing.locked == 2
 
     room.mark(sheet, "ann", :present)
@@ -49,10 +48,7 @@ pub fn ann_is_waiting() -> (Classroom, Text, TestClient, TestClient) {
   tick(ann, sheet, [1, 2])
   tick(bo, sheet, [1, 3])
   room.lock(sheet)
-  if room.lineup(sheet)[0] != "ann called" {
-    room.tutor.send(Server.class.call(room.slot(sheet, 1, "ann")))
-  }
-
+  room.ensure_called(sheet, 1, "ann")
   (room, sheet, ann, bo)
 }
 
@@ -71,11 +67,11 @@ test "a presenter who isn't there is let off, and comes back to what has nobody"
 test "nobody is called in a finished class, and resuming it leaves out who is away" with scenarios {
   play(() => {
     (room, sheet, _, _) = ann_is_waiting()
-    room.tutor.send(Server.class.finish(sheet))
+    room.finish(sheet)
     for name in ["ann", "bo"] { room.mark(sheet, name, :excused) }
     room.mark(sheet, "bo", :present)
     expect room.lineup(sheet) == ["", "", ""]
-    room.tutor.send(Server.class.resume(sheet))
+    room.resume(sheet)
     expect room.lineup(sheet) == ["bo called", "", "bo called"]
   })
 }
@@ -92,12 +88,12 @@ test "someone with a verdict can't be marked away until it's undone" with scenar
     }
 
     expect room.lineup(sheet) == ["ann unprepared, bo called", "", "bo held_up"]
-    room.tutor.send(Server.class.undo(room.slot(sheet, 1, "ann"), false))
+    room.undo(sheet, 1, "ann", has_held_up: false)
     room.mark(sheet, "ann", :excused)
     expect room.lineup(sheet) == ["bo called", "", "bo held_up"]
     expect credit_and_turns(room, "ann") == (0, 0)
 
-    room.tutor.send(Server.class.finish(sheet))
+    room.finish(sheet)
     expect room.mark(sheet, "bo", :absent) fails e and e.message.contains("Resume the class")
   })
 }

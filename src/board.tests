@@ -4,7 +4,6 @@ import server/scenarios { becomes_true, wait }
 import ../share/progress { Turn }
 import ./classroom { Classroom, tick }
 import ./main { play }
-import ./class
 
 test "the tutor watches the ticks come in" with scenarios, test_tabs {
   play(() => {
@@ -111,7 +110,7 @@ test "an undo that arrives late doesn't take back a different verdict" with scen
     desk.click("Undo: ann, problem 1")
 
     // The tutor gives up on that screen, and corrects the verdict from her phone.
-    room.tutor.send(Server.class.undo(room.slot(sheet, 1, "ann"), true))
+    room.undo(sheet, 1, "ann", has_held_up: true)
     room.record(sheet, 1, "ann", has_held_up: false)
     wait(1m)
     expect room.lineup(sheet) == ["ann unprepared"]
@@ -145,9 +144,7 @@ test "no press that arrives late changes a verdict that its screen didn't show"
     desk.set_network(:late_request(20s))
     for target in targets { desk.click(target) }
 
-    if shown != :called {
-      room.tutor.send(Server.class.undo(room.slot(sheet, 1, "ann"), shown == :held_up))
-    }
+    if shown != :called { room.undo(sheet, 1, "ann", has_held_up: shown == :held_up) }
 
     room.record(sheet, 1, "ann", has_held_up: newer == :held_up)
     wait(1m)

@@ -3,7 +3,6 @@ import tasks
 import server/scenarios { TestClient }
 import ./classroom { Classroom, sheet_of, tick }
 import ./main { play }
-import ./roster
 import ./sheets
 import ./ticks
 
@@ -75,7 +74,7 @@ test "nobody is called or judged for a problem that was taken off the sheet" wit
       expect room.tutor.send(attempt) fails e and e.message == "That problem isn't on the sheet."
     }
 
-    report = room.tutor.send(Server.roster.student(room.id, slot.student_id)).report
+    report = room.report("ann")
     expect report.standing.credited == 1 and report.turn_count == 1
   })
 }
@@ -87,12 +86,7 @@ fn ann_at_the_board() -> (Classroom, Text, TestClient) {
   tick(ann, sheet, [1, 2, 3])
   tick(bo, sheet, [1, 2])
   room.lock(sheet)
-  for i, line in room.lineup(sheet) {
-    if line != "ann called" {
-      room.tutor.send(Server.class.call(room.slot(sheet, i + 1, "ann")))
-    }
-  }
-
+  for id in 1..=3 { room.ensure_called(sheet, id, "ann") }
   (room, sheet, ann)
 }
 
@@ -102,8 +96,7 @@ test "an unprepared student's problems pass to others, and they can't be called 
     (room, sheet, _) = ann_at_the_board()
     room.record(sheet, 1, "ann", has_held_up: false)
     expect room.lineup(sheet) == ["ann unprepared, bo called", "bo called", ""]
-    expect room.tutor.send(Server.class.call(room.slot(sheet, 3, "ann"))) fails e
-      and e.kind is :invalid
+    expect room.call(sheet, 3, "ann") fails e and e.kind is :invalid
   })
 }
 
@@ -123,9 +116,9 @@ test "a problem that has been presented isn't given to anyone again" with scenar
     (room, sheet, _) = ann_at_the_board()
     room.record(sheet, 1, "ann", has_held_up: false)
     room.record(sheet, 1, "bo", has_held_up: true)
-    room.tutor.send(Server.class.undo(room.slot(sheet, 1, "ann"), false))
+    room.undo(sheet, 1, "ann", has_held_up: false)
     expect room.lineup(sheet) == ["bo held_up", "bo called", "ann called"]
-    expect room.tutor.send(Server.class.call(room.slot(sheet, 1, "ann"))) fails e
+    expect room.call(sheet, 1, "ann") fails e
       and e.message == "That problem has already been presented."
   })
 }
@@ -171,13 +164,13 @@ test "a finished class takes no verdicts or ticks, and resuming it doesn't unloc
   play(() => {
     (room, sheet, ann) = ann_at_the_board()
     expect ann.send(Server.class.finish(sheet)) fails e and e.kind is :forbidden
-    room.tutor.send(Server.class.finish(sheet))
+    room.finish(sheet)
     expect room.record(sheet, 1, "ann", has_held_up: false) fails e
       and e.message.contains("finished")
     expect ann.send(Server.ticks.set(sheet, 1, false, 0)) fails e and e.message.contains("locked")
 
     expect ann.send(Server.class.resume(sheet)) fails e and e.kind is :forbidden
-    room.tutor.send(Server.class.resume(sheet))
+    room.resume(sheet)
     expect ann.send(Server.ticks.set(sheet, 1, false, 0)) fails e and e.message.contains("locked")
   })
 }
@@ -186,7 +179,7 @@ test "an open sheet can't be locked by finishing or resuming its class" with sce
   play(() => {
     room = Classroom()
     sheet = room.add_sheet("Limits", 1)
-    expect room.tutor.send(Server.class.finish(sheet)) fails e and e.kind is :invalid
-    expect room.tutor.send(Server.class.resume(sheet)) fails e and e.kind is :invalid
+    expect room.finish(sheet) fails e and e.kind is :invalid
+    expect room.resume(sheet) fails e and e.kind is :invalid
   })
 }

@@ -1,4 +1,5 @@
-// The class that most scenes begin with. Tess is its tutor.
+// The class that most scenes begin with. Tess is its tutor. A student's `name` is the start of
+// their address, whatever they're shown as.
 import calls { Edit, ExportCall, Seen }
 import time
 import server/scenarios { TestClient }
@@ -36,14 +37,30 @@ pub fn Classroom.set_pass_mark(self, pass_percent: PassPercent) {
   })))
 }
 
+// ## Students
+
 pub fn Classroom.code(self) -> Text { @tutor.send(Server.enrolling.code(@id)) }
 
-// `name` is the start of their address.
 pub fn Classroom.enroll(self, name: Str, shown_as: Str? = none) -> TestClient {
   student = joined(name, shown_as: shown_as)
   _ = student.send(Server.enrolling.join(@code()))
   student
 }
+
+pub fn Classroom.student_id(self, name: Str) -> Text {
+  members = @tutor.send(Server.roster.list(@id)).map(row => row.member)
+  members.first_where(it => it.email == "{name}@example.com")?.id else panic("not in the course")
+}
+
+pub fn Classroom.remove(self, name: Str) {
+  @tutor.send(Server.roster.set_removed(@id, @student_id(name), true))
+}
+
+pub fn Classroom.restore(self, name: Str) {
+  @tutor.send(Server.roster.set_removed(@id, @student_id(name), false))
+}
+
+// ## Sheets and ticks
 
 // Its class is on that day of March 2027, and its problems' ids and numbers count from 1.
 pub fn sheet_of(title: Str, problem_count: Int, day: Int = 2) -> SheetDetails {
@@ -57,6 +74,11 @@ pub fn sheet_of(title: Str, problem_count: Int, day: Int = 2) -> SheetDetails {
 // Returns the new sheet's id.
 pub fn Classroom.add_sheet(self, title: Str, problem_count: Int, day: Int = 2) -> Text {
   @tutor.send(Server.sheets.add(@id, sheet_of(title, problem_count, day: day)))
+}
+
+// They're in the order of their classes.
+pub fn Classroom.sheet_ids(self) -> List<Text> {
+  @tutor.send(Server.sheets.list(@id)).map(sheet => sheet.id)
 }
 
 pub fn Classroom.edit_sheet(self, sheet_id: Str, make_edit: fn(edit SheetDetails)) {
@@ -88,11 +110,17 @@ pub fn ticks_of(student: TestClient, sheet_id: Str) -> List<Int> {
   problems_of(student, sheet_id).filter(own => own.is_ticked).map(own => own.problem.id)
 }
 
+// ## In class
+
 pub fn Classroom.lock_call(self, sheet_id: Str, finishing: List<Text> = []) -> ExportCall<()> {
   Server.class.lock(Seen.of(@tutor.send(Server.sheets.page(sheet_id)).sheet), finishing)
 }
 
 pub fn Classroom.lock(self, sheet_id: Str) { @tutor.send(@lock_call(sheet_id)) }
+
+pub fn Classroom.finish(self, sheet_id: Str) { @tutor.send(Server.class.finish(sheet_id)) }
+
+pub fn Classroom.resume(self, sheet_id: Str) { @tutor.send(Server.class.resume(sheet_id)) }
 
 pub fn Classroom.board(self, sheet_id: Str) -> Board {
   :tutor(shown) = @tutor.send(Server.sheets.page(sheet_id)).side else panic("not the tutor")
@@ -106,28 +134,34 @@ pub fn Classroom.lineup(self, sheet_id: Str) -> List<Text> {
   })
 }
 
-// The student has to have ticked something on the sheet.
 pub fn Classroom.slot(self, sheet_id: Str, problem_id: Int, name: Str) -> Slot {
-  students = @board(sheet_id).problems.flat_map(problem => {
-    problem.candidates + problem.presenters.map(it => it.student)
+  Slot { sheet_id, problem_id, student_id: @student_id(name) }
+}
+
+pub fn Classroom.call(self, sheet_id: Str, problem_id: Int, name: Str) {
+  @tutor.send(Server.class.call(@slot(sheet_id, problem_id, name)))
+}
+
+// Calls the student for that problem, unless the draw did.
+pub fn Classroom.ensure_called(self, sheet_id: Str, problem_id: Int, name: Str) {
+  student_id = @student_id(name)
+  is_called = @board(sheet_id).problems.any(shown => {
+    shown.problem.id == problem_id
+      and shown.presenters.any(it => it.student.id == student_id and it.turn == :called)
   })
 
-  student_id = students.first_where(it => it.name == name)?.id else panic("not on the board")
-  Slot { sheet_id, problem_id, student_id }
-}
-
-pub fn Classroom.student_id(self, name: Str) -> Text {
-  members = @tutor.send(Server.roster.list(@id)).map(row => row.member)
-  members.first_where(it => it.email == "{name}@example.com")?.id else panic("not in the course")
-}
-
-pub fn Classroom.remove(self, name: Str) {
-  @tutor.send(Server.roster.set_removed(@id, @student_id(name), true))
+  if not is_called { @call(sheet_id, problem_id, name) }
 }
 
 pub fn Classroom.record(self, sheet_id: Str, problem_id: Int, name: Str, has_held_up: Bool) {
   @tutor.send(Server.class.record(@slot(sheet_id, problem_id, name), has_held_up))
 }
+
+pub fn Classroom.undo(self, sheet_id: Str, problem_id: Int, name: Str, has_held_up: Bool) {
+  @tutor.send(Server.class.undo(@slot(sheet_id, problem_id, name), has_held_up))
+}
+
+// ## Attendance and credit
 
 // What the tutor's screen would show now. The student mustn't have been removed.
 pub fn Classroom.shown(self, sheet_id: Str, name: Str) -> Shown {

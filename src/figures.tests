@@ -2,7 +2,6 @@ import tasks
 import test_tabs { css }
 import server/scenarios { TestClient, becomes_true, kill, start }
 import ./account { joined }
-import ./class
 import ./classroom { Classroom, problems_of, tick }
 import ./main { play }
 import ./roster
@@ -51,15 +50,12 @@ test "students see the figures once the sheet is locked, whatever becomes of the
     expected: List<Text> = ["9 of 12 ticked", "6 of 12 ticked", "4 of 12 ticked"]
     for student in ann_bo_and_cy { expect shown_to(student, sheet) == expected }
 
-    if room.lineup(sheet)[0] != "ann called" {
-      room.tutor.send(Server.class.call(room.slot(sheet, 1, "ann")))
-    }
-
+    room.ensure_called(sheet, 1, "ann")
     room.record(sheet, 1, "ann", has_held_up: false)
     room.mark(sheet, "cy", :absent)
     for student in ann_bo_and_cy { expect shown_to(student, sheet) == expected }
 
-    room.tutor.send(Server.class.finish(sheet))
+    room.finish(sheet)
     kill()
     start([])
     for student in ann_bo_and_cy { expect shown_to(student, sheet) == expected }
@@ -102,10 +98,6 @@ fn class_of(size: Int, counts: [Int]) -> (Classroom, List<TestClient>, Text) {
   sheet = room.add_sheet("Limits", counts.size)
   tick_in_order(students, sheet, counts)
   (room, students, sheet)
-}
-
-fn Classroom.restore(self, name: Str) {
-  @tutor.send(Server.roster.set_removed(@id, @student_id(name), false))
 }
 
 test "there's no figure where all of the others ticked the problem, or none did"

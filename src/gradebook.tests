@@ -1,11 +1,9 @@
 import test_tabs
 import server/scenarios
 import ./attendance { ann_is_waiting }
-import ./class
 import ./classroom { Classroom }
 import ./main { play }
 import ./reports { midterm, three_weeks }
-import ./sheets
 
 test "only the tutor can download the results" with scenarios, test_tabs {
   play(() => {
@@ -39,9 +37,7 @@ test "the spreadsheet has each student's share, and the locked sheets that they 
 
     _ = room.enroll("di")
     later = [4, 5].map(week => room.add_sheet("Week {week}", 4, day: week))
-    for sheet in room.tutor.send(Server.sheets.list(room.id)) {
-      room.mark(sheet.id, "di", :excused)
-    }
+    for sheet in room.sheet_ids() { room.mark(sheet, "di", :excused) }
 
     expect rows_of(room)[3] == "0,5,no,0,,0,3,excused,excused,excused,0,0"
     for sheet in later { room.lock(sheet) }
@@ -55,7 +51,7 @@ test "a canceled sheet reads as excused once its verdict is undone and she's exc
     (room, sheet, _, _) = ann_is_waiting()
     room.record(sheet, 1, "ann", has_held_up: false)
     expect rows_of(room)[0] == "0,6,no,1,0,0,0,canceled"
-    room.tutor.send(Server.class.undo(room.slot(sheet, 1, "ann"), false))
+    room.undo(sheet, 1, "ann", has_held_up: false)
     room.mark(sheet, "ann", :excused)
     expect rows_of(room)[0] == "0,4,no,0,,0,1,excused"
   })

@@ -19,6 +19,7 @@ type Step =
   | finish
   | resume
 
+const names: List<Text> = ["ann", "bo", "cy"]
 const ticked: List<List<Int>> = [[1, 2, 3], [1, 2], [1]]
 
 // Most generated steps are mistakes, as from a screen that's out of date.
@@ -28,21 +29,21 @@ test "whatever the tutor tries, it's done or explained, and the class still adds
   set_time_limit(2m)
   play(() => {
     room = Classroom()
-    students = ["ann", "bo", "cy"].map(name => room.enroll(name))
+    students = names.map(name => room.enroll(name))
     sheet_id = room.add_sheet("Limits", 3)
     for i, student in students { tick(student, sheet_id, ticked[i]) }
     room.lock(sheet_id)
-    ids = ["ann", "bo", "cy"].map(name => room.slot(sheet_id, 1, name).student_id)
+    ids = names.map(name => room.student_id(name))
 
     for (step, problem, student) in steps {
-      slot = Slot { sheet_id, problem_id: problem + 1, student_id: ids[student] }
+      slot = room.slot(sheet_id, problem + 1, names[student])
       take_step(room, step, slot) catch refusal { expect refusal.kind is :invalid }
       is_in_class = room.tutor.send(Server.sheets.page(sheet_id)).sheet.stage == :locked
       for shown in room.board(sheet_id).problems { check_problem(shown, ids, is_in_class) }
     }
 
     for i, student in students {
-      room.tutor.send(Server.roster.set_removed(room.id, ids[i], false))
+      room.restore(names[i])
       expect ticks_of(student, sheet_id) == ticked[i]
     }
   })

@@ -1,17 +1,8 @@
 // Students who share a name, on the tutor's sheet screen.
 import test_tabs { BrowserTab, css }
 import server/scenarios { wait }
-import ./class { Slot }
 import ./classroom { Classroom, tick }
 import ./main { play }
-import ./roster
-
-// Makes this student the presenter of problem 1, if the draw didn't.
-fn call_up(room: Classroom, sheet_id: Str, name: Str) {
-  student_id = room.student_id(name)
-  if room.board(sheet_id).problems[0].presenters.any(it => it.student.id == student_id) { return }
-  room.tutor.send(Server.class.call(Slot { sheet_id, problem_id: 1, student_id }))
-}
 
 test "two Anns are shown with their addresses, until one is removed" with scenarios, test_tabs {
   play(() => {
@@ -21,7 +12,7 @@ test "two Anns are shown with their addresses, until one is removed" with scenar
     tick(room.enroll("al", shown_as: "ann  lee"), sheet, [1])
     tick(room.enroll("bo", shown_as: "Bo"), sheet, [1])
     room.lock(sheet)
-    call_up(room, sheet, "ann")
+    room.ensure_called(sheet, 1, "ann")
 
     desk = room.tutor.open_tab("/sheets/{sheet}")
     expect desk.has_text(css(".who"), "ann@example.com")
@@ -48,10 +39,7 @@ test "a removed Ann's verdict is labeled, so that it isn't taken for her namesak
     sheet = room.add_sheet("Limits", 2)
     for i, name in ["ann", "al"] { tick(room.enroll(name, shown_as: "Ann"), sheet, [i + 1]) }
     room.lock(sheet)
-    for i, name in ["ann", "al"] {
-      slot = Slot { sheet_id: sheet, problem_id: i + 1, student_id: room.student_id(name) }
-      room.tutor.send(Server.class.record(slot, true))
-    }
+    for i, name in ["ann", "al"] { room.record(sheet, i + 1, name, has_held_up: true) }
 
     room.remove("al")
     desk = room.tutor.open_tab("/sheets/{sheet}")
@@ -59,7 +47,7 @@ test "a removed Ann's verdict is labeled, so that it isn't taken for her namesak
     expect desk.is_visible("Undo: Ann (removed), problem 2")
     expect not desk.received_text().contains("al@example.com")
 
-    room.tutor.send(Server.roster.set_removed(room.id, room.student_id("al"), false))
+    room.restore("al")
     wait(2s)
     expect desk.texts(css(".who strong")) == ["Ann <ann@example.com>", "Ann <al@example.com>"]
   })
@@ -97,9 +85,8 @@ test "just the current students who share a name get an address, wherever they'r
     room.lock(sheet)
     for i, (_, part) in drawn {
       if part == :failed_and_left {
-        call_up(room, sheet, "student{i}")
-        slot = Slot { sheet_id: sheet, problem_id: 1, student_id: room.student_id("student{i}") }
-        room.tutor.send(Server.class.record(slot, false))
+        room.ensure_called(sheet, 1, "student{i}")
+        room.record(sheet, 1, "student{i}", has_held_up: false)
       }
 
       if part is :left | :failed_and_left { room.remove("student{i}") }
@@ -125,7 +112,7 @@ fn check_named_with(desk: BrowserTab, room: Classroom, sheet_id: Str, name: Str)
     desk.click("Someone else for problem 1")
     expect desk.texts(css("[role=menuitem]")).count(item => item.contains(address)) == 1
     desk.press("escape")
-    call_up(room, sheet_id, name)
+    room.ensure_called(sheet_id, 1, name)
     wait(2s)
   }
 
@@ -147,7 +134,7 @@ test "Ann Lees who differ only in what doesn't show have their addresses"
     names: [Str] = ["Ann Lee", "Ann Lee\u{200b}", "Ann L\u{2060}ee", "Ann Leeds"]
     for i, name in names { tick(room.enroll("student{i}", shown_as: name), sheet, [1]) }
     room.lock(sheet)
-    call_up(room, sheet, "student3")
+    room.ensure_called(sheet, 1, "student3")
 
     desk = room.tutor.open_tab("/sheets/{sheet}")
     for i in 0..3 { check_named_with(desk, room, sheet, "student{i}") }

@@ -3,7 +3,6 @@ import test_tabs { BrowserTab, css }
 import server/scenarios { TestClient, becomes_true, wait }
 import ../share/course_details { CourseDetails }
 import ../share/progress { Attendance }
-import ./class
 import ./classroom { Classroom, tick }
 import ./main { play }
 import ./courses
@@ -19,7 +18,7 @@ pub fn midterm() -> (Classroom, TestClient, TestClient) {
   tick(ann, limits, [1, 2, 3])
   tick(bo, limits, [1, 2, 3])
   room.lock(limits)
-  room.tutor.send(Server.class.finish(limits))
+  room.finish(limits)
 
   series = room.add_sheet("Series", 3, day: 9)
   tick(ann, series, [1])
@@ -60,8 +59,8 @@ test "being found unprepared costs that sheet alone, and an undo gives it back"
     expect tab.name_of(css(".marks .mark-canceled")) == "Problem 3: canceled"
     expect tab.count(css(".marks .mark-ticked")) == 3
 
-    series = copy room.tutor.send(Server.sheets.list(room.id))[1].id
-    room.tutor.send(Server.class.undo(room.slot(series, 2, "bo"), false))
+    series = copy room.sheet_ids()[1]
+    room.undo(series, 2, "bo", has_held_up: false)
     expect becomes_true(2s, () => tab.texts(css(".figure"))[..2] == ["83%", "2"])
   })
 }
@@ -96,10 +95,10 @@ pub fn three_weeks() -> (Classroom, List<TestClient>) {
     sheet = room.add_sheet("Week {week}", 4, day: week)
     for student in students { tick(student, sheet, [1, 2, 3]) }
     room.lock(sheet)
-    room.tutor.send(Server.class.finish(sheet))
+    room.finish(sheet)
   }
 
-  second = copy room.tutor.send(Server.sheets.list(room.id))[1].id
+  second = copy room.sheet_ids()[1]
   room.mark(second, "ann", :absent)
   room.mark(second, "bo", :excused)
   expect room.lineup(second) == ["", "", "", ""]
@@ -134,9 +133,7 @@ test "a latecomer who is excused from every sheet ends up not assessed" with sce
     tab = room.enroll("di").open_tab("/courses/{room.id}")
     expect tab.is_visible("Out of reach")
 
-    for sheet in room.tutor.send(Server.sheets.list(room.id)) {
-      room.mark(sheet.id, "di", :excused)
-    }
+    for sheet in room.sheet_ids() { room.mark(sheet, "di", :excused) }
 
     fourth = room.add_sheet("Week 4", 4, day: 4)
     for wanted in [Attendance.present, :excused] {
@@ -167,7 +164,7 @@ fn ann_has_enough() -> (Classroom, Text, BrowserTab) {
   (ann, sheet) = (room.enroll("ann"), room.add_sheet("Limits", 6))
   tick(ann, sheet, [1, 2, 3, 4, 5, 6])
   room.lock(sheet)
-  room.tutor.send(Server.class.finish(sheet))
+  room.finish(sheet)
   tab = ann.open_tab("/courses/{room.id}")
   expect tab.is_visible("Enough to pass")
   (room, sheet, tab)

@@ -7,8 +7,6 @@ import ./enrolling
 import ./main { play }
 import ./people
 import ./reports { midterm, three_weeks }
-import ./class
-import ./sheets
 
 fn column(desk: BrowserTab, number: Int) -> List<Text> {
   desk.texts(css("tbody tr > :nth-child({number})"))
@@ -36,9 +34,7 @@ test "the list counts the locked sheets that each student missed" with scenarios
     (room, _) = three_weeks()
     _ = room.enroll("di")
     for week in 4..=5 { room.lock(room.add_sheet("Week {week}", 4, day: week)) }
-    for sheet in room.tutor.send(Server.sheets.list(room.id)) {
-      room.mark(sheet.id, "di", :excused)
-    }
+    for sheet in room.sheet_ids() { room.mark(sheet, "di", :excused) }
 
     room.mark(room.add_sheet("Still open", 1, day: 6), "cy", each(:absent, :excused))
 
@@ -48,7 +44,7 @@ test "the list counts the locked sheets that each student missed" with scenarios
     expect column(desk, 6) == ["1", "0", "0", "0"] and column(desk, 7) == ["0", "1", "0", "5"]
     expect column(desk, 4)[3] == "1" and column(desk, 8)[3] == "On track"
 
-    last = copy room.tutor.send(Server.sheets.list(room.id))[5].id
+    last = copy room.sheet_ids()[5]
     room.mark(last, "di", :excused)
     room.lock(last)
     wait(2s)
@@ -77,7 +73,7 @@ test "a removed student is shut out and replaced, and comes back with their tick
     tick(ann, locked, [1, 2])
     tick(bo, locked, [1])
     room.lock(locked)
-    room.tutor.send(Server.class.call(room.slot(locked, 1, "ann")))
+    room.call(locked, 1, "ann")
 
     desk = room.tutor.open_tab("/courses/{room.id}/students")
     for target in ["ann", "Remove from the course", "Remove them"] { desk.click(target) }

@@ -153,7 +153,7 @@ test "an interrupted sheet is saved as it was written, and its problems keep the
 
     wait(3s)
     desk.click(css("footer .primary"))
-    newest = copy room.tutor.send(Server.sheets.list(room.id)).reversed()[0].id
+    newest = copy room.sheet_ids().reversed()[0]
     saved = room.tutor.send(Server.sheets.to_edit(newest)).problems
     expect saved.map(it => "{it.label}. {it.statement}")
       == ["2. Find the limit.", "3. Sum the series."]

@@ -5,7 +5,7 @@ import server/scenarios { TestClient }
 import ../share/progress { Attendance, Stage, Turn }
 import ../share/sheet_details { Problem }
 import ./attendance { Shown }
-import ./class { Slot }
+import ./class
 import ./classroom { Classroom, analysis, problems_of, sheet_of, tick }
 import ./enrolling
 import ./main { play }
@@ -250,8 +250,7 @@ data Term {
 fn Term.new() -> Term {
   room = Classroom()
   students = names.map(name => room.enroll(name))
-  members = room.tutor.send(Server.roster.list(room.id)).map(row => row.member)
-  student_ids = members.sorted_by(member => member.name).map(member => member.id)
+  student_ids = names.map(name => room.student_id(name))
   sheet_ids = List.filled_by(sheet_count, _ => room.add_sheet("Limits", problem_ids.size))
 
   // Ann's turns and credit in another course mustn't count in this one.
@@ -264,8 +263,7 @@ fn Term.new() -> Term {
 }
 
 fn Term.send(self, action: Action, cell: Cell) {
-  (sheet_id, student_id) = (@sheet_ids[cell.sheet], @student_ids[cell.student])
-  slot = Slot { sheet_id, problem_id: cell.problem, student_id }
+  (sheet_id, name) = (@sheet_ids[cell.sheet], names[cell.student])
   tutor = @room.tutor
   match action {
     :tick | :untick => {
@@ -295,18 +293,19 @@ fn Term.send(self, action: Action, cell: Cell) {
       named = tutor.send(Server.class.unfinished(sheet_id)).map(it => it.id)
       tutor.send(@room.lock_call(sheet_id, named))
     }
-    :call => tutor.send(Server.class.call(slot))
-    :held_up | :unprepared => tutor.send(Server.class.record(slot, action == :held_up))
-    :undo_held_up | :undo_unprepared => tutor.send(Server.class.undo(slot, action == :undo_held_up))
-    :finish => tutor.send(Server.class.finish(sheet_id))
-    :resume => tutor.send(Server.class.resume(sheet_id))
-    :remove | :restore => {
-      tutor.send(Server.roster.set_removed(@room.id, student_id, action == :remove))
+    :call => @room.call(sheet_id, cell.problem, name)
+    :held_up | :unprepared => @room.record(sheet_id, cell.problem, name, action == :held_up)
+    :undo_held_up | :undo_unprepared => {
+      @room.undo(sheet_id, cell.problem, name, action == :undo_held_up)
     }
+    :finish => @room.finish(sheet_id)
+    :resume => @room.resume(sheet_id)
+    :remove => @room.remove(name)
+    :restore => @room.restore(name)
     :mark_present | :mark_absent | :mark_excused | :stale_mark => {
-      saved = @room.report(names[cell.student]).results[cell.sheet].attendance
+      saved = @room.report(name).results[cell.sheet].attendance
       attendance = if action == :stale_mark { Attendance.all[(Int(saved) + 1) % 3] } else { saved }
-      shown = Shown { sheet_id, student_id, attendance }
+      shown = Shown { sheet_id, student_id: @student_ids[cell.student], attendance }
       tutor.send(Server.attendance.set(shown, attendance_after(action)))
     }
   }

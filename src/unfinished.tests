@@ -93,7 +93,7 @@ test "a lock finishes only the classes that it named, and skips one that's finis
     ) else panic("there are four")
     desk = room.tutor.open_tab("/sheets/{sheet}")
     desk.click("Lock the sheet")
-    room.tutor.send(Server.class.finish(first))
+    room.finish(first)
     room.lock(third)
     wait(2s)
     expect desk.texts(css("dialog li")) == ["Sheet 1, Mar 1, 2027", "Sheet 2, Mar 2, 2027"]
@@ -162,8 +162,8 @@ fn sheet_with_fate(room: Classroom, ann: TestClient, fate: Fate, day: Int) -> Te
   if fate != :open { room.lock(sheet) }
   if fate is :half_presented | :presented { room.record(sheet, 1, "ann", has_held_up: true) }
   if fate == :presented { room.record(sheet, 2, "ann", has_held_up: true) }
-  if fate is :finished | :resumed { room.tutor.send(Server.class.finish(sheet)) }
-  if fate == :resumed { room.tutor.send(Server.class.resume(sheet)) }
+  if fate is :finished | :resumed { room.finish(sheet) }
+  if fate == :resumed { room.resume(sheet) }
   sheet
 }
 

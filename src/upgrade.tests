@@ -73,7 +73,7 @@ test "an earlier release's students are present, and an excuse outlasts a remova
     room.remove("ann")
     kill()
     start([])
-    tess.send(Server.roster.set_removed(room.id, room.student_id("ann"), false))
+    room.restore("ann")
     expect rows_of(room)[0] == "1,5,no,1,33,0,1,1,excused,0"
 
     room.remove("bo")
