@@ -5,16 +5,12 @@ import ./account { signed_in }
 import ./class
 import ./classroom { Classroom, tick, ticks_of }
 import ./main { play }
+import ./sample_classes { ann_is_waiting }
 import ./sheets
 import ./ticks
 
 fn candidates(room: Classroom, sheet_id: Str) -> List<List<Text>> {
   room.board(sheet_id).problems.map(problem => problem.candidates.map(it => it.name))
-}
-
-pub fn credit_and_turns(room: Classroom, name: Str) -> (Int, Int) {
-  report = room.report(name)
-  (report.standing.credited, report.turn_count)
 }
 
 test "an absent student can tick but isn't called, and displaces no one when she's back"
@@ -32,24 +28,13 @@ test "an absent student can tick but isn't called, and displaces no one when she
     expect room.lineup(sheet) == ["bo called", "bo called"]
     expect candidates(room, sheet) == [[], []]
     expect room.call(sheet, 1, "ann") fails e and e.kind is :invalid
-    expect credit_and_turns(room, "ann") == (0, 0) and room.report("ann").standing.locked == 2
+    expect room.credit_and_turns("ann") == (0, 0) and room.report("ann").standing.locked == 2
 
     room.mark(sheet, "ann", :present)
-    expect credit_and_turns(room, "ann") == (2, 0)
+    expect room.credit_and_turns("ann") == (2, 0)
     expect room.lineup(sheet) == ["bo called", "bo called"]
     expect candidates(room, sheet) == [["ann"], ["ann"]]
   })
-}
-
-// Ann is waiting for problems 1 and 2, and Bo for 3. He ticked 1 too.
-pub fn ann_is_waiting() -> (Classroom, Text, TestClient, TestClient) {
-  room = Classroom()
-  (ann, bo, sheet) = (room.enroll("ann"), room.enroll("bo"), room.add_sheet("Limits", 3))
-  tick(ann, sheet, [1, 2])
-  tick(bo, sheet, [1, 3])
-  room.lock(sheet)
-  room.ensure_called(sheet, 1, "ann")
-  (room, sheet, ann, bo)
 }
 
 test "a presenter who isn't there is let off, and comes back to what has nobody" with scenarios {
@@ -57,9 +42,9 @@ test "a presenter who isn't there is let off, and comes back to what has nobody"
     (room, sheet, _, _) = ann_is_waiting()
     room.mark(sheet, "ann", each(:absent, :excused))
     expect room.lineup(sheet) == ["bo called", "", "bo called"]
-    expect credit_and_turns(room, "ann") == (0, 0)
+    expect room.credit_and_turns("ann") == (0, 0)
     room.mark(sheet, "ann", :present)
-    expect credit_and_turns(room, "ann") == (2, 1)
+    expect room.credit_and_turns("ann") == (2, 1)
     expect room.lineup(sheet) == ["bo called", "ann called", "bo called"]
   })
 }
@@ -91,7 +76,7 @@ test "someone with a verdict can't be marked away until it's undone" with scenar
     room.undo(sheet, 1, "ann", has_held_up: false)
     room.mark(sheet, "ann", :excused)
     expect room.lineup(sheet) == ["bo called", "", "bo held_up"]
-    expect credit_and_turns(room, "ann") == (0, 0)
+    expect room.credit_and_turns("ann") == (0, 0)
 
     room.finish(sheet)
     expect room.mark(sheet, "bo", :absent) fails e and e.message.contains("Resume the class")
@@ -146,7 +131,7 @@ test "a removed student's attendance can be corrected, and doesn't get them call
     room.remove("ann")
     room.tutor.send(Server.attendance.set(shown, :present))
     expect room.lineup(sheet) == ["bo called", "", "bo called"]
-    expect credit_and_turns(room, "ann") == (2, 0)
+    expect room.credit_and_turns("ann") == (2, 0)
   })
 }
 

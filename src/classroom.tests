@@ -12,6 +12,7 @@ import ./board { Board }
 import ./class { Slot }
 import ./courses
 import ./enrolling
+import ./gradebook
 import ./people { approved }
 import ./reports { Report }
 import ./roster
@@ -176,4 +177,15 @@ pub fn Classroom.mark(self, sheet_id: Str, name: Str, wanted: Attendance) {
 
 pub fn Classroom.report(self, name: Str) -> Report {
   @tutor.send(Server.roster.student(@id, @student_id(name))).report
+}
+
+pub fn Classroom.credit_and_turns(self, name: Str) -> (Int, Int) {
+  report = @report(name)
+  (report.standing.credited, report.turn_count)
+}
+
+// Each student's row, from Credited on.
+pub fn Classroom.spreadsheet_rows(self) -> List<Text> {
+  lines = @tutor.send(Server.gradebook.as_csv(@id)).replace("\"", "").lines()
+  lines[1..].map(line => line.split(',').list()[2..].join(","))
 }

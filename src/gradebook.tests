@@ -1,9 +1,8 @@
 import test_tabs
 import server/scenarios
-import ./attendance { ann_is_waiting }
 import ./classroom { Classroom }
 import ./main { play }
-import ./reports { midterm, three_weeks }
+import ./sample_classes { ann_is_waiting, midterm, three_weeks }
 
 test "only the tutor can download the results" with scenarios, test_tabs {
   play(() => {
@@ -22,26 +21,20 @@ test "only the tutor can download the results" with scenarios, test_tabs {
   })
 }
 
-// Each student's row, from Credited on.
-pub fn rows_of(room: Classroom) -> List<Text> {
-  lines = room.tutor.send(Server.gradebook.as_csv(room.id)).replace("\"", "").lines()
-  lines[1..].map(line => line.split(',').list()[2..].join(","))
-}
-
 test "the spreadsheet has each student's share, and the locked sheets that they missed"
     with scenarios {
   play(() => {
     (room, _) = three_weeks()
-    expect rows_of(room)
+    expect room.spreadsheet_rows()
       == ["6,12,no,0,50,1,0,3,absent,3", "6,10,no,0,75,0,1,3,excused,3", "9,12,no,0,75,0,0,3,3,3"]
 
     _ = room.enroll("di")
     later = [4, 5].map(week => room.add_sheet("Week {week}", 4, day: week))
     for sheet in room.sheet_ids() { room.mark(sheet, "di", :excused) }
 
-    expect rows_of(room)[3] == "0,5,no,0,,0,3,excused,excused,excused,0,0"
+    expect room.spreadsheet_rows()[3] == "0,5,no,0,,0,3,excused,excused,excused,0,0"
     for sheet in later { room.lock(sheet) }
-    expect rows_of(room)[3] == "0,,no,0,,0,5,excused,excused,excused,excused,excused"
+    expect room.spreadsheet_rows()[3] == "0,,no,0,,0,5,excused,excused,excused,excused,excused"
   })
 }
 
@@ -50,10 +43,10 @@ test "a canceled sheet reads as excused once its verdict is undone and she's exc
   play(() => {
     (room, sheet, _, _) = ann_is_waiting()
     room.record(sheet, 1, "ann", has_held_up: false)
-    expect rows_of(room)[0] == "0,6,no,1,0,0,0,canceled"
+    expect room.spreadsheet_rows()[0] == "0,6,no,1,0,0,0,canceled"
     room.undo(sheet, 1, "ann", has_held_up: false)
     room.mark(sheet, "ann", :excused)
-    expect rows_of(room)[0] == "0,4,no,0,,0,1,excused"
+    expect room.spreadsheet_rows()[0] == "0,4,no,0,,0,1,excused"
   })
 }
 

@@ -2,10 +2,9 @@
 import test_tabs { BrowserTab, css }
 import server/scenarios { wait }
 import ../share/progress { Attendance }
-import ./attendance { ann_is_waiting, credit_and_turns }
 import ./classroom { Classroom, ticks_of }
 import ./main { play }
-import ./reports { three_weeks }
+import ./sample_classes { ann_is_waiting, three_weeks }
 
 fn pressed(desk: BrowserTab) -> List<Text> { desk.texts(css(".attendance [aria-pressed=true]")) }
 
@@ -55,13 +54,13 @@ test "Not here passes on a presenter's problems, and she can still arrive"
     desk = room.tutor.open_tab("/sheets/{sheet}")
     desk.click("Not here: ann, problem 1")
     expect room.lineup(sheet) == ["bo called", "", "bo called"]
-    expect credit_and_turns(room, "ann") == (0, 0)
+    expect room.credit_and_turns("ann") == (0, 0)
 
     desk.click("Attendance")
     expect pressed(desk) == ["Absent", "Present"]
     for target in ["Present: ann", "Problems"] { desk.click(target) }
     expect desk.texts(css(".who strong")) == ["bo", "ann", "bo"]
-    expect credit_and_turns(room, "ann") == (2, 1)
+    expect room.credit_and_turns("ann") == (2, 1)
   })
 }
 

@@ -6,7 +6,7 @@ import ./courses
 import ./enrolling
 import ./main { play }
 import ./people
-import ./reports { midterm, three_weeks }
+import ./sample_classes { midterm, three_weeks }
 
 fn column(desk: BrowserTab, number: Int) -> List<Text> {
   desk.texts(css("tbody tr > :nth-child({number})"))

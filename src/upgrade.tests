@@ -4,7 +4,7 @@ import server/scenarios { TestClient, anonymous, checkpoint, kill, start }
 import ./account { mailed_code, signed_in }
 import ./classroom { Classroom, analysis, problems_of, ticks_of }
 import ./courses
-import ./gradebook { rows_of }
+import ./gradebook
 import ./main { play_on }
 import ./people { set_approved_by_admin }
 import ./reset
@@ -66,7 +66,7 @@ test "an earlier release's students are present, and an excuse outlasts a remova
       expect room.report(name).results.all(it => it.attendance == :present)
     }
 
-    expect rows_of(room) == ["3,6,no,3,50,0,0,1,2,0", "1,6,no,2,16,0,0,canceled,1,0"]
+    expect room.spreadsheet_rows() == ["3,6,no,3,50,0,0,1,2,0", "1,6,no,2,16,0,0,canceled,1,0"]
 
     series = copy tess.send(Server.sheets.list(room.id))[1].id
     room.mark(series, "ann", :excused)
@@ -74,7 +74,7 @@ test "an earlier release's students are present, and an excuse outlasts a remova
     kill()
     start([])
     room.restore("ann")
-    expect rows_of(room)[0] == "1,5,no,1,33,0,1,1,excused,0"
+    expect room.spreadsheet_rows()[0] == "1,5,no,1,33,0,1,1,excused,0"
 
     room.remove("bo")
     desk = tess.open_tab("/sheets/{series}")
