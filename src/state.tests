@@ -21,13 +21,17 @@ fn sample_state() -> State {
   db
 }
 
-// Returns whether the rules let `user_id` make this edit to the sample.
-fn is_allowed(user_id: Str, role: Int = 0, make_edit: fn(edit State)) -> Bool {
-  before = sample_state()
+// Returns the name of the rule that stops `user_id` from making this edit, if one does.
+fn broken_rule(before: State, user_id: Str, role: Int = 0, make_edit: fn(edit State)) -> Text? {
   var after = copy before, tx = saved_state.fake_tx(user_id, Moment.epoch(), role)
   make_edit(edit after)
   saved_state.run_rules(before, after, edit tx)
-  tx.broken_rule is none  // It's an Error, whose text() is the rule's message, or else its name.
+  tx.broken_rule.map(rule => "{rule}")
+}
+
+// Returns whether the rules let `user_id` make this edit to the sample.
+fn is_allowed(user_id: Str, role: Int = 0, make_edit: fn(edit State)) -> Bool {
+  broken_rule(sample_state(), user_id, role, make_edit) is none
 }
 
 test "only staff can set someone else's name" {
@@ -154,15 +158,12 @@ test "who was in the class when a sheet was locked never changes" {
 
   var before = sample_state()
   enroll(edit before, "rex")
-  var after = copy before, tx = saved_state.fake_tx("tess", Moment.epoch())
-  if each(true, false) {
-    after.past_memberships.remove(("locked", "rex"))
-  } else {
-    after.past_memberships.put(("locked", "rex"), :enrolled)
+  for broken in [
+    broken_rule(before, "tess", db => db.past_memberships.remove(("locked", "rex"))),
+    broken_rule(before, "tess", db => db.past_memberships.put(("locked", "rex"), :enrolled)),
+  ] {
+    expect broken is some(rule) and rule.contains("who was in the class")
   }
-
-  saved_state.run_rules(before, after, edit tx)
-  expect tx.broken_rule is some(rule) and "{rule}".contains("who was in the class")
 }
 
 test "a change to a problem's text raises its revision, and nothing lowers one" {
@@ -187,10 +188,7 @@ fn is_allowed_once_reworded(user_id: Str, make_edit: fn(edit State)) -> Bool {
     _ = before.sheets.update(id, sheet => { sheet.revisions[1] = 1 })
   }
 
-  var after = copy before, tx = saved_state.fake_tx(user_id, Moment.epoch())
-  make_edit(edit after)
-  saved_state.run_rules(before, after, edit tx)
-  tx.broken_rule is none
+  broken_rule(before, user_id, make_edit) is none
 }
 
 fn confirm(edit db: State, sheet_id: Str, revision: Size) {
@@ -220,10 +218,8 @@ test "only a course's tutor changes attendance" {
 test "a student can't clear an absence by dropping their entry" {
   var before = sample_state()
   before.put_entry("open", "bo", Entry { attendance: :absent })
-  var after = copy before, tx = saved_state.fake_tx("bo", Moment.epoch())
-  after.entries.remove(("open", "bo"))
-  saved_state.run_rules(before, after, edit tx)
-  expect tx.broken_rule is some(rule) and "{rule}".contains("attendance")
+  broken = broken_rule(before, "bo", db => db.entries.remove(("open", "bo")))
+  expect broken is some(rule) and rule.contains("attendance")
 }
 
 fn called_entry() -> Entry { Entry { ticks: [1] }.with_turn(1, :called) }
@@ -236,20 +232,18 @@ test "only the tutor calls or judges a presenter, and only on a locked sheet" {
 
 test "a turn is for a problem that's on the sheet" {
   var before = sample_state()
-  before.put_entry("locked", "ann", Entry { ticks: [1, 4] })
-  var after = copy before, tx = saved_state.fake_tx("tess", Moment.epoch())
-  after.put_entry("locked", "ann", Entry { ticks: [1, 4] }.with_turn(4, :called))
-  saved_state.run_rules(before, after, edit tx)
-  expect tx.broken_rule is some(rule) and "{rule}".contains("on the sheet")
+  ticked = Entry { ticks: [1, 4] }
+  before.put_entry("locked", "ann", ticked)
+  called = ticked.with_turn(4, :called)
+  broken = broken_rule(before, "tess", db => db.put_entry("locked", "ann", called))
+  expect broken is some(rule) and rule.contains("on the sheet")
 }
 
 test "a problem has one presenter at a time" {
   var before = sample_state()
   before.put_entry("locked", "bo", Entry { ticks: [1] }.with_turn(1, each(:called, :held_up)))
-  var after = copy before, tx = saved_state.fake_tx("tess", Moment.epoch())
-  after.put_entry("locked", "ann", called_entry())
-  saved_state.run_rules(before, after, edit tx)
-  expect tx.broken_rule is some(rule) and "{rule}".contains("one presenter at a time")
+  broken = broken_rule(before, "tess", db => db.put_entry("locked", "ann", called_entry()))
+  expect broken is some(rule) and rule.contains("one presenter at a time")
 }
 
 // Returns whether Tess is stopped from making this edit while Ann is waiting to present.
@@ -259,11 +253,8 @@ fn leaves_stray_call(make_edit: fn(edit State)) -> Bool {
   before.put_entry("finished", "ann", Entry { ticks: [1] })
   before.put_entry("locked", "ann", called_entry())
   before.put_entry("locked", "rex", Entry { ticks: [2] })
-  var after = copy before, tx = saved_state.fake_tx("tess", Moment.epoch())
-  make_edit(edit after)
-  saved_state.run_rules(before, after, edit tx)
-  rule = tx.broken_rule else return false
-  expect "{rule}".contains("nobody waits")
+  rule = broken_rule(before, "tess", make_edit) else return false
+  expect rule.contains("nobody waits")
   true
 }
 
@@ -306,8 +297,6 @@ test "a turn that an earlier release saved for a removed problem blocks nothing"
 
   var before = sample_state()
   before.put_entry("locked", "bo", stale)
-  var after = copy before, tx = saved_state.fake_tx("tess", Moment.epoch())
-  after.put_entry("locked", "bo", stale.with_turn(2, :called))
-  saved_state.run_rules(before, after, edit tx)
-  expect tx.broken_rule is none
+  called = stale.with_turn(2, :called)
+  expect broken_rule(before, "tess", db => db.put_entry("locked", "bo", called)) is none
 }

@@ -23,6 +23,13 @@ fn returning(name: Str) -> TestClient {
   signed_in(name)
 }
 
+// Each of these releases saved one course, which Tess teaches.
+fn saved_classroom() -> Classroom {
+  tutor = returning("tess")
+  id = copy tutor.send(Server.courses.mine())[0].course.id
+  Classroom { tutor, id }
+}
+
 test "an earlier release's tutors are approved, until that's withdrawn" with scenarios {
   play_on([("data/state.1", journal)], () => {
     (tess, ann, _) = (returning("tess"), returning("ann"), returning("admin"))
@@ -39,15 +46,13 @@ test "an earlier release's tutors are approved, until that's withdrawn" with sce
 test "an earlier release's course keeps its ticks, unmarked, and its turns and credit"
     with scenarios {
   play_on([("data/state.1", journal)], () => {
-    (tess, ann) = (returning("tess"), returning("ann"))
-    room = Classroom { tutor: copy tess, id: tess.send(Server.courses.mine())[0].course.id }
-    [limits, series] =
-      tess.send(Server.sheets.list(room.id)).map(it => it.id) else panic("it has two")
+    (room, ann) = (saved_classroom(), returning("ann"))
+    [limits, series] = room.sheet_ids() else panic("it has two")
     expect room.lineup(limits) == ["ann held_up", "ann called", "bo unprepared"]
     expect ticks_of(ann, series) == [1] and not problems_of(ann, series)[0].is_changed
     room.reword(series, 1, "Sum the series.")
     expect problems_of(ann, series)[0].is_changed
-    rows = tess.send(Server.roster.list(room.id))
+    rows = room.tutor.send(Server.roster.list(room.id))
     expect rows.map(it => (it.standing.credited, it.turn_count)) == [(2, 2), (0, 1)]
   })
 }
@@ -60,15 +65,14 @@ const journal_before_attendance: [u8] = embed "../test/before_attendance/state.1
 test "an earlier release's students are present, and an excuse outlasts a removal and a restart"
     with scenarios, test_tabs {
   play_on([("data/state.1", journal_before_attendance)], () => {
-    tess = returning("tess")
-    room = Classroom { tutor: copy tess, id: tess.send(Server.courses.mine())[0].course.id }
+    room = saved_classroom()
     for name in ["ann", "bo"] {
       expect room.report(name).results.all(it => it.attendance == :present)
     }
 
     expect room.spreadsheet_rows() == ["3,6,no,3,50,0,0,1,2,0", "1,6,no,2,16,0,0,canceled,1,0"]
 
-    series = copy tess.send(Server.sheets.list(room.id))[1].id
+    series = copy room.sheet_ids()[1]
     room.mark(series, "ann", :excused)
     room.remove("ann")
     kill()
@@ -77,7 +81,7 @@ test "an earlier release's students are present, and an excuse outlasts a remova
     expect room.spreadsheet_rows()[0] == "1,5,no,1,33,0,1,1,excused,0"
 
     room.remove("bo")
-    desk = tess.open_tab("/sheets/{series}")
+    desk = room.tutor.open_tab("/sheets/{series}")
     expect desk.texts(css(".who strong")) == ["bo (removed)"] and not desk.screen().contains("@")
     desk.click("Attendance")
     expect desk.texts(css("tbody .name")) == ["ann"]
@@ -104,9 +108,8 @@ fn spreadsheet_before_figures() -> Text {
 test "an earlier release's finished sheet has figures, which fit a phone"
     with scenarios, test_tabs {
   play_on([("data/state.1", journal_before_figures)], () => {
-    tess = returning("tess")
-    room = Classroom { tutor: copy tess, id: tess.send(Server.courses.mine())[0].course.id }
-    sheet = copy tess.send(Server.sheets.list(room.id))[0].id
+    room = saved_classroom()
+    sheet = copy room.sheet_ids()[0]
     student = returning("s10")
     phone = student.open_tab("/sheets/{sheet}")
     phone.resize(390, 800)
@@ -114,7 +117,7 @@ test "an earlier release's finished sheet has figures, which fit a phone"
     expect phone.bounding_boxes(css(".class-ticks"))
       .all(it => it.x >= 0.0 and it.x + it.width <= 390.0)
     expect not phone.overflows_horizontally(css("html"))
-    expect tess.send(Server.gradebook.as_csv(room.id)) == spreadsheet_before_figures()
+    expect room.tutor.send(Server.gradebook.as_csv(room.id)) == spreadsheet_before_figures()
 
     // "12 of 19" would give away a tick on an old sheet too.
     room.remove("s01")
@@ -129,16 +132,15 @@ const journal_before_invisible_names: [u8] = embed "../test/before_invisible_nam
 test "an earlier release's problems read rightly and its Ann Lees get addresses, with no tick changed"
     with scenarios, test_tabs {
   play_on([("data/state.1", journal_before_invisible_names)], () => {
-    tess = returning("tess")
-    course_id = copy tess.send(Server.courses.mine())[0].course.id
-    sheet = copy tess.send(Server.sheets.list(course_id))[0].id
+    room = saved_classroom()
+    sheet = copy room.sheet_ids()[0]
     students = [returning("ann"), returning("al")]
     for student in students {
       expect problems_of(student, sheet).map(own => (own.is_ticked, own.is_changed))
         == [(true, false), (true, false)]
     }
 
-    desk = tess.open_tab("/sheets/{sheet}")
+    desk = room.tutor.open_tab("/sheets/{sheet}")
     for tab in [students[0].open_tab("/sheets/{sheet}"), copy desk] {
       expect tab.texts(css("math")) == ["x+y=1", "2x−y=3", "∀x ∃y (x<y)", "ℕ"]
       formulas = tab.bounding_boxes(css("math"))
