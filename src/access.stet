@@ -1,5 +1,9 @@
 // Who may see and do what. Queries and mutations get their rows from these functions, and don't
 // test the user themselves.
+//
+// The one exception is `figures.for_student`. It asks here whether the user is a student, but then
+// reads the whole class's enrollments and ticks itself, since no function here may hand those to a
+// student. It gives out only counts.
 import calls
 import server/backend { User }
 import server/private_rows
@@ -161,9 +165,7 @@ pub fn entry(db: State, user: User, sheet_id: Str, student_id: Str) -> Entry {
     == (student_id == user.id
       or (db.sheets.row(sheet_id) is some(its_sheet)
         and db.courses.row(its_sheet.course_id)?.tutor_id == user.id))
-  claim if succeeds {
-    identical(result, rules.inside(db.entries.row((sheet_id, student_id))))
-  }
+  claim if succeeds { identical(result, db.entry((sheet_id, student_id))) }
 
   if student_id != user.id and not db.is_tutor_for_sheet(sheet_id, user.id) {
     fail calls.forbidden("Only the tutor sees other people's ticks.")
@@ -178,7 +180,7 @@ pub fn entries(db: State, user: User, sheet_id: Str) -> Map<Text, Entry> {
   claim if succeeds {
     every id: Text {
       if result.get(id) is some(found) {
-        identical(found, rules.inside(db.entries.row((sheet_id, id))))
+        identical(found, db.entry((sheet_id, id)))
       } else {
         db.entries.row((sheet_id, id)) is none
       }

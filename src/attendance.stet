@@ -5,7 +5,7 @@ import ../share/progress { Attendance }
 import ./access
 import ./invariants
 import ./lineup { Lineup }
-import ./rules { inside }
+import ./rules
 import ./state { EntryKey, State }
 import ./verdicts
 
@@ -15,15 +15,13 @@ pub data Shown { sheet_id: Text, student_id: Text, attendance: Attendance }
 spec fn Shown.key(self) -> EntryKey { (@sheet_id, @student_id) }
 
 export mutation set(user: User, edit db: State, edit tx: Tx, shown: Shown, wanted: Attendance) {
-  claim if succeeds {
-    inside((old db).entries.row(shown.key())).attendance == shown.attendance
-  }
+  claim if succeeds { (old db).entry(shown.key()).attendance == shown.attendance }
 
   claim if succeeds { marks_only(shown.key(), wanted, old db, db) }
 
   // Nobody who is away is waiting, has a verdict or earns credit.
   claim if succeeds and wanted != :present {
-    inside(db.entries.row(shown.key())).turns.is_empty() and verdicts.credit(db, shown.key()) == 0
+    db.entry(shown.key()).turns.is_empty() and verdicts.credit(db, shown.key()) == 0
   }
 
   // Someone who is present again has the credit that their ticks earn, as if they'd never been
@@ -33,7 +31,7 @@ export mutation set(user: User, edit db: State, edit tx: Tx, shown: Shown, wante
       and verdicts.excused(db, shown.key()) == 0
       and (its_sheet.stage == :open
         or verdicts.credit(db, shown.key())
-          == inside((old db).entries.row(shown.key())).count_ticked(its_sheet.details.problems))
+          == (old db).entry(shown.key()).count_ticked(its_sheet.details.problems))
   }
 
   // Nobody else's credit or term changes, and nor does theirs on another sheet.
@@ -99,7 +97,7 @@ spec fn marks_only(marked: EntryKey, wanted: Attendance, before: State, after: S
   identical(before.sheets, after.sheets)
     and verdicts.are_unchanged(before, after)
     and every key: EntryKey {
-      (was, now) = (inside(before.entries.row(key)), inside(after.entries.row(key)))
+      (was, now) = (before.entry(key), after.entry(key))
       now.ticks == was.ticks
         and identical(now.revisions, was.revisions)
         and now.attendance == if key == marked { wanted } else { was.attendance }
@@ -112,8 +110,8 @@ spec fn others_keep_their_turns(marked: EntryKey, before: State, after: State) -
 
 spec fn keeps_turns(key: EntryKey, before: State, after: State) -> Bool {
   every problem_id: Int {
-    if inside(before.entries.row(key)).turns.get(problem_id) is some(turn) {
-      inside(after.entries.row(key)).turns.get(problem_id) == turn
+    if before.entry(key).turns.get(problem_id) is some(turn) {
+      after.entry(key).turns.get(problem_id) == turn
     }
   }
 }
@@ -123,10 +121,9 @@ spec fn obeys_rules(before: State, after: State, user: User) -> Bool {
   invariants.stays_valid(before, after)
     and rules.new_turns_are_on_sheets(before, after)
     and every key: EntryKey {
-      (was, now) = (before.entries.row(key), after.entries.row(key))
-      identical(was, now)
+      identical(before.entries.row(key), after.entries.row(key))
         or (after.sheets.row(key.0) is some(sheet)
           and before.is_tutor(sheet.course_id, user.id)
-          and (sheet.stage != :open or inside(was).turns == inside(now).turns))
+          and (sheet.stage != :open or before.entry(key).turns == after.entry(key).turns))
     }
 }

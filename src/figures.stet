@@ -38,7 +38,7 @@ pub fn for_student(db: State, user: User, sheet_id: Str) -> Map<Int, Figure> {
     is_user: id == user.id,
     at_locking: db.membership_at_locking(course_id, sheet_id, id),
     is_enrolled: db.is_student(course_id, id),
-    ticks: rules.inside(db.entries.get((sheet_id, id))).ticks,
+    ticks: db.entry_ignoring_privacy((sheet_id, id)).ticks,
   })
 
   var figures = Map<Int, Figure>()
@@ -144,7 +144,7 @@ spec fn gives_no_tick_away(
 }
 
 spec fn has_tick(db: State, sheet_id: Str, student_id: Str, problem_id: Int) -> Bool {
-  rules.inside(db.entries.row((sheet_id, student_id))).ticks.has(problem_id)
+  db.entry((sheet_id, student_id)).ticks.has(problem_id)
 }
 
 proof fn may_show_just_when_safe(

@@ -1,6 +1,6 @@
 // What's true of the saved turns between any two changes. The specs say it of all the rows, and the
 // other functions test it of those that a change touched.
-import ./rules { inside }
+import ./rules
 import ./state { EntryKey, State }
 
 pub spec fn is_valid(db: State) -> Bool {
@@ -17,8 +17,8 @@ pub spec fn stays_valid(before: State, after: State) -> Bool {
 pub proof fn removing_turns_is_safe(before: State, after: State) {
   require identical(before.sheets, after.sheets), identical(before.enrollments, after.enrollments)
   require every key: EntryKey, problem_id: Int {
-    if inside(after.entries.row(key)).turns.get(problem_id) is some(turn) {
-      inside(before.entries.row(key)).turns.get(problem_id) == turn
+    if after.entry(key).turns.get(problem_id) is some(turn) {
+      before.entry(key).turns.get(problem_id) == turn
     }
   }
 
@@ -40,8 +40,8 @@ pub spec fn has_one_presenter_each(db: State) -> Bool {
 spec fn clash(db: State, one: EntryKey, other: EntryKey, problem_id: Int) -> Bool {
   one != other
     and one.0 == other.0
-    and inside(db.entries.row(one)).turns.get(problem_id) is some(:called | :held_up)
-    and inside(db.entries.row(other)).turns.get(problem_id) is some(:called | :held_up)
+    and db.entry(one).turns.get(problem_id) is some(:called | :held_up)
+    and db.entry(other).turns.get(problem_id) is some(:called | :held_up)
 }
 
 pub fn one_presenter_each(before: State, after: State) -> Bool {
@@ -53,10 +53,10 @@ fn presents_alone(db: State, key: EntryKey) -> Bool {
     every other: EntryKey, problem_id: Int { not clash(db, key, other, problem_id) }
   }
 
-  inside(db.entries.get(key)).turns.all((problem_id, turn) => {
+  db.entry_ignoring_privacy(key).turns.all((problem_id, turn) => {
     turn == :unprepared or db.entries.keys_in(:under(key.0)).all(other => {
       other == key
-        or inside(db.entries.get(other)).turns.get(problem_id) is none | some(:unprepared)
+        or db.entry_ignoring_privacy(other).turns.get(problem_id) is none | some(:unprepared)
     })
   })
 }
@@ -69,7 +69,7 @@ pub spec fn has_no_stray_calls(db: State) -> Bool {
 
 pub spec fn is_in_order(db: State, key: EntryKey) -> Bool {
   every problem_id: Int {
-    if inside(db.entries.row(key)).turns.get(problem_id) is some(:called) {
+    if db.entry(key).turns.get(problem_id) is some(:called) {
       db.sheets.row(key.0) is some(sheet)
         and sheet.stage == :locked
         and db.enrollments.row((sheet.course_id, key.1))?.is_removed == false
@@ -89,7 +89,7 @@ pub fn no_stray_calls(before: State, after: State) -> Bool {
 fn is_entry_in_order(db: State, key: EntryKey) -> Bool {
   claim result == is_in_order(db, key)
 
-  if not inside(db.entries.get(key)).is_waiting() { return true }
+  if not db.entry_ignoring_privacy(key).is_waiting() { return true }
   sheet = db.sheets.get(key.0) else return false
   sheet.stage == :locked and db.is_student(sheet.course_id, key.1)
 }

@@ -84,7 +84,7 @@ pub fn Lineup.save(self, edit db: State, user: User) {
   proved require @fits(db)
   proved require every problem: Int, student: Text {
     if @turn(problem, student) is some(turn) and not @problem_ids.has(problem) {
-      rules.inside(db.entries.row((@sheet_id, student))).turns.get(problem) == turn
+      db.entry((@sheet_id, student)).turns.get(problem) == turn
     }
   }
 
@@ -112,7 +112,7 @@ pub fn Lineup.save(self, edit db: State, user: User) {
     invariant rules.differ_only_on_sheet(old db, db, @sheet_id)
     invariant every id: Text {
       if @entries.get(id) is some(done) and not _rest.has(id) {
-        rules.inside(db.entries.row((@sheet_id, id))).turns == done.turns
+        db.entry((@sheet_id, id)).turns == done.turns
       } else {
         identical(db.entries.row((@sheet_id, id)), (old db).entries.row((@sheet_id, id)))
       }
@@ -122,13 +122,12 @@ pub fn Lineup.save(self, edit db: State, user: User) {
     if saved.turns != entry.turns {
       db.put_entry(@sheet_id, student_id, Entry { ..saved, turns: entry.turns })
       prove identical(
-        rules.inside(db.entries.row((@sheet_id, student_id))).revisions,
-        rules.inside((old db).entries.row((@sheet_id, student_id))).revisions,
+        db.entry((@sheet_id, student_id)).revisions,
+        (old db).entry((@sheet_id, student_id)).revisions,
       )
-      prove rules.inside(db.entries.row((@sheet_id, student_id))).ticks
-        == rules.inside((old db).entries.row((@sheet_id, student_id))).ticks
-      prove rules.inside(db.entries.row((@sheet_id, student_id))).attendance
-        == rules.inside((old db).entries.row((@sheet_id, student_id))).attendance
+      prove db.entry((@sheet_id, student_id)).ticks == (old db).entry((@sheet_id, student_id)).ticks
+      prove db.entry((@sheet_id, student_id)).attendance
+        == (old db).entry((@sheet_id, student_id)).attendance
     }
   }
 }

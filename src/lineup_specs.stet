@@ -52,8 +52,8 @@ pub spec fn Lineup.fits(self, db: State) -> Bool {
     and (every id: Text { @enrolled.has(id) == db.is_student(sheet.course_id, id) })
     and every id: Text {
       if @entries.get(id) is some(entry) {
-        identical(entry.ticks, rules.inside(db.entries.row((@sheet_id, id))).ticks)
-          and entry.attendance == rules.inside(db.entries.row((@sheet_id, id))).attendance
+        identical(entry.ticks, db.entry((@sheet_id, id)).ticks)
+          and entry.attendance == db.entry((@sheet_id, id)).attendance
       } else {
         db.entries.row((@sheet_id, id)) is none
       }
@@ -62,7 +62,7 @@ pub spec fn Lineup.fits(self, db: State) -> Bool {
 
 pub spec fn Lineup.has_turns_of(self, db: State) -> Bool {
   every problem: Int, student: Text {
-    @turn(problem, student) == rules.inside(db.entries.row((@sheet_id, student))).turns.get(problem)
+    @turn(problem, student) == db.entry((@sheet_id, student)).turns.get(problem)
   }
 }
 

@@ -20,7 +20,7 @@ import ./routes
 import ./state { database }
 
 // Every query and mutation has to get a student's ticks from `access.entry`, or else the class's
-// counts from `figures.for_student`.
+// counts from `figures.for_student`. This also covers whatever calls `state.ignoring_privacy`.
 claim never uses private_rows.read_as except [
   access.entry,
   figures.for_student,

@@ -1,7 +1,6 @@
 import calls { Edit, Seen }
 import test_tabs { BrowserTab, css }
 import server/scenarios { TestClient, becomes_true, wait }
-import ../share/course_details { CourseDetails }
 import ../share/progress { Attendance }
 import ./classroom { Classroom, tick }
 import ./main { play }

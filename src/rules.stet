@@ -1,6 +1,5 @@
 // The rules that `State.rules` holds every change to. Each compares the State before a change with
 // the State after it, and `user_id` is whoever made it.
-import server/private_rows { Private }
 import ./entry { Entry }
 import ./state { EntryKey, State }
 
@@ -43,11 +42,11 @@ pub fn only_tutor_changes_sheets(before: State, after: State, user_id: Str) -> B
 }
 
 pub fn students_tick_for_themselves(before: State, after: State, user_id: Str) -> Bool {
-  after.entries.all_changes(before.entries, ((sheet_id, student_id), was, now) => {
+  all_entry_changes(before, after, ((sheet_id, student_id), was, now) => {
     // A deleted sheet's ticks go with it.
-    sheet = after.sheets.get(sheet_id) else return now is none
+    sheet = after.sheets.get(sheet_id) else return not after.entries.has((sheet_id, student_id))
     is_own = student_id == user_id and before.is_student(sheet.course_id, user_id)
-    is_own or has_same_ticks(inside(was), inside(now))
+    is_own or has_same_ticks(was, now)
   })
 }
 
@@ -64,8 +63,8 @@ pub fn locked_sheets_are_fixed(before: State, after: State) -> Bool {
 }
 
 pub fn locked_ticks_are_fixed(before: State, after: State) -> Bool {
-  after.entries.all_changes(before.entries, ((sheet_id, _), was, now) => {
-    before.sheets.get(sheet_id)?.stage == :open or has_same_ticks(inside(was), inside(now))
+  all_entry_changes(before, after, ((sheet_id, _), was, now) => {
+    before.sheets.get(sheet_id)?.stage == :open or has_same_ticks(was, now)
   })
 }
 
@@ -108,40 +107,50 @@ pub fn each_text_has_its_own_revision(before: State, after: State) -> Bool {
 }
 
 pub fn ticks_are_for_saved_texts(before: State, after: State) -> Bool {
-  after.entries.all_changes(before.entries, ((sheet_id, _), was, now) => {
-    sheet = after.sheets.get(sheet_id) else return now is none
-    (earlier, later) = (inside(was), inside(now))
-    earlier.revisions == later.revisions
-      or later.revisions.all(
-        (id, revision) => revision == earlier.revision(id) or revision <= sheet.revision(id)
+  all_entry_changes(before, after, ((sheet_id, student_id), was, now) => {
+    sheet = after.sheets.get(sheet_id) else return not after.entries.has((sheet_id, student_id))
+    was.revisions == now.revisions
+      or now.revisions.all(
+        (id, revision) => revision == was.revision(id) or revision <= sheet.revision(id)
       )
   })
 }
 
 pub fn only_tutor_changes_attendance(before: State, after: State, user_id: Str) -> Bool {
-  after.entries.all_changes(before.entries, ((sheet_id, _), was, now) => {
+  all_entry_changes(before, after, ((sheet_id, student_id), was, now) => {
     // A deleted sheet's attendance goes with it.
-    sheet = after.sheets.get(sheet_id) else return now is none
-    inside(was).attendance == inside(now).attendance or before.is_tutor(sheet.course_id, user_id)
+    sheet = after.sheets.get(sheet_id) else return not after.entries.has((sheet_id, student_id))
+    was.attendance == now.attendance or before.is_tutor(sheet.course_id, user_id)
   })
 }
 
 pub fn only_tutor_changes_turns(before: State, after: State, user_id: Str) -> Bool {
-  after.entries.all_changes(before.entries, ((sheet_id, _), was, now) => {
-    sheet = after.sheets.get(sheet_id) else return now is none
+  all_entry_changes(before, after, ((sheet_id, student_id), was, now) => {
+    sheet = after.sheets.get(sheet_id) else return not after.entries.has((sheet_id, student_id))
     may_change = sheet.stage != :open and before.is_tutor(sheet.course_id, user_id)
-    may_change or inside(was).turns == inside(now).turns
+    may_change or was.turns == now.turns
   })
 }
 
 // This looks only at the turns that change, since an earlier release could save one that breaks it.
 pub fn turns_are_on_the_sheet(before: State, after: State) -> Bool {
-  after.entries.all_changes(before.entries, ((sheet_id, _), was, now) => {
-    earlier = inside(was)
-    inside(now).turns.all((problem_id, turn) => {
-      earlier.turns.get(problem_id) == turn
+  all_entry_changes(before, after, ((sheet_id, _), was, now) => {
+    now.turns.all((problem_id, turn) => {
+      was.turns.get(problem_id) == turn
         or (after.sheets.get(sheet_id) is some(sheet) and sheet.details.has_problem(problem_id))
     })
+  })
+}
+
+// Tests each entry that changed, whoever owns it. One that was added or removed counts as empty on
+// the other side.
+fn all_entry_changes(
+  before: State,
+  after: State,
+  is_allowed: pure fn(EntryKey, Entry, Entry) -> Bool,
+) -> Bool {
+  after.entries.all_changes(before.entries, (key, was, now) => {
+    is_allowed(key, state.ignoring_privacy(was), state.ignoring_privacy(now))
   })
 }
 
@@ -149,12 +158,9 @@ pub fn turns_are_on_the_sheet(before: State, after: State) -> Bool {
 pub spec fn differ_only_in_turns(before: State, after: State, tutor_id: Str) -> Bool {
   every key: (Text, Text) {
     if not identical(before.entries.row(key), after.entries.row(key)) {
-      inside(before.entries.row(key)).ticks == inside(after.entries.row(key)).ticks
-        and identical(
-          inside(before.entries.row(key)).revisions,
-          inside(after.entries.row(key)).revisions,
-        )
-        and inside(before.entries.row(key)).attendance == inside(after.entries.row(key)).attendance
+      before.entry(key).ticks == after.entry(key).ticks
+        and identical(before.entry(key).revisions, after.entry(key).revisions)
+        and before.entry(key).attendance == after.entry(key).attendance
         and after.sheets.row(key.0) is some(sheet)
         and sheet.stage != :open
         and before.is_tutor(sheet.course_id, tutor_id)
@@ -170,15 +176,9 @@ pub spec fn differ_only_on_sheet(before: State, after: State, sheet_id: Str) -> 
 
 pub spec fn new_turns_are_on_sheets(before: State, after: State) -> Bool {
   every key: EntryKey, problem_id: Int {
-    if inside(after.entries.row(key)).turns.get(problem_id) is some(turn)
-        and inside(before.entries.row(key)).turns.get(problem_id) != turn {
+    if after.entry(key).turns.get(problem_id) is some(turn)
+        and before.entry(key).turns.get(problem_id) != turn {
       after.sheets.row(key.0) is some(sheet) and sheet.details.has_problem(problem_id)
     }
   }
-}
-
-// A missing row counts as an empty one.
-pub fn inside(row: Private<Entry>?) -> Entry {
-  stored = row else return Entry {}
-  stored.read(private_rows.read_as(stored.owner)) else panic("a row's owner can read it")
 }

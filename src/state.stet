@@ -191,6 +191,20 @@ pub fn State.is_tutor_for_sheet(self, sheet_id: Str, user_id: Str) -> Bool {
   @sheets.get(sheet_id) is some(sheet) and @is_tutor(sheet.course_id, user_id)
 }
 
+// How a claim speaks of a saved entry. It never runs, so it gives nothing away.
+pub spec fn State.entry(self, key: EntryKey) -> Entry { ignoring_privacy(@entries.row(key)) }
+
+// These two read anyone's private ticks, without asking who wants them. So main.stet lists the code
+// that may use them, and all other code calls `access.entry`. A missing row counts as an empty one.
+pub fn State.entry_ignoring_privacy(self, key: EntryKey) -> Entry {
+  ignoring_privacy(@entries.get(key))
+}
+
+pub fn ignoring_privacy(row: Private<Entry>?) -> Entry {
+  stored = row else return Entry {}
+  stored.read(private_rows.read_as(stored.owner)) else panic("a row's owner can read it")
+}
+
 pub fn State.put_entry(edit self, sheet_id: Str, student_id: Str, take entry: Entry) {
   // It can't remove or replace a verdict.
   proved require every problem_id: Int {

@@ -44,7 +44,7 @@ pub spec fn total(db: State, sheets: [(Text, Sheet)], student_id: Text) -> Int {
 }
 
 pub spec fn saved_turns(db: State, sheet_id: Text, student_id: Text) -> Int {
-  rules.inside(db.entries.row((sheet_id, student_id))).turns.size
+  db.entry((sheet_id, student_id)).turns.size
 }
 
 pub proof fn one_sheet_changed(

@@ -99,19 +99,18 @@ pub spec fn have_fit_figures(db: State, user: User, sheet_id: Str, problems: [Ow
 }
 
 spec fn has_tick(db: State, user: User, sheet_id: Str, problem_id: Int) -> Bool {
-  rules.inside(db.entries.row((sheet_id, user.id))).ticks.has(problem_id)
+  db.entry((sheet_id, user.id)).ticks.has(problem_id)
 }
 
 spec fn is_marked(db: State, user: User, sheet_id: Str, problem_id: Int) -> Bool {
   db.sheets.row(sheet_id) is some(sheet)
-    and rules.inside(db.entries.row((sheet_id, user.id))).is_changed(sheet, problem_id)
+    and db.entry((sheet_id, user.id)).is_changed(sheet, problem_id)
 }
 
 spec fn names_only_saved_texts(before: State, after: State, key: EntryKey) -> Bool {
   after.sheets.row(key.0) is some(sheet) and every id: Int {
-    if rules.inside(after.entries.row(key)).revisions.get(id) is some(revision) {
-      revision == rules.inside(before.entries.row(key)).revision(id)
-        or revision <= sheet.revision(id)
+    if after.entry(key).revisions.get(id) is some(revision) {
+      revision == before.entry(key).revision(id) or revision <= sheet.revision(id)
     }
   }
 }

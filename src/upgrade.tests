@@ -9,7 +9,6 @@ import ./main { play_on }
 import ./people { set_approved_by_admin }
 import ./reset
 import ./roster
-import ./sheets
 
 // The last release that had no approvals wrote this. Tess teaches Ann and Bo. On Limits, which is
 // locked, Ann has held up and is waiting again, and Bo was unprepared. Ann has a tick on Series.

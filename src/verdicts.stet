@@ -1,6 +1,6 @@
 // The words in which claims say what a change does to the verdicts, and so to credit.
 import ../share/progress { Turn }
-import ./rules { inside }
+import ./rules
 import ./standing { Week }
 import ./state { EntryKey, State }
 
@@ -10,7 +10,7 @@ pub spec fn verdict_of(turn: Turn?) -> Turn? {
 }
 
 pub spec fn saved(db: State, key: EntryKey, problem_id: Int) -> Turn? {
-  verdict_of(inside(db.entries.row(key)).turns.get(problem_id))
+  verdict_of(db.entry(key).turns.get(problem_id))
 }
 
 pub spec fn are_unchanged(before: State, after: State) -> Bool {
@@ -32,22 +32,21 @@ pub spec fn differ_only_at(
 // What one student earns on one sheet.
 pub spec fn credit(db: State, key: EntryKey) -> Int {
   sheet = db.sheets.row(key.0) else return 0
-  Week { sheet, entry: inside(db.entries.row(key)) }.credited()
+  Week { sheet, entry: db.entry(key) }.credited()
 }
 
 // How many problems one sheet takes off one student's term.
 pub spec fn excused(db: State, key: EntryKey) -> Int {
   sheet = db.sheets.row(key.0) else return 0
-  is_excused = sheet.stage != :open and inside(db.entries.row(key)).attendance == :excused
+  is_excused = sheet.stage != :open and db.entry(key).attendance == :excused
   if is_excused { sheet.details.problems.size } else { 0 }
 }
 
 pub proof fn other_credit_stays(before: State, after: State, changed: EntryKey, problem_id: Int) {
   require identical(before.sheets, after.sheets)
   require every key: EntryKey {
-    inside(before.entries.row(key)).ticks == inside(after.entries.row(key)).ticks
-      and (key == changed
-        or inside(before.entries.row(key)).attendance == inside(after.entries.row(key)).attendance)
+    before.entry(key).ticks == after.entry(key).ticks
+      and (key == changed or before.entry(key).attendance == after.entry(key).attendance)
   }
 
   require differ_only_at(before, after, changed, problem_id)
