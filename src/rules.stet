@@ -156,7 +156,7 @@ fn all_entry_changes(
 
 // What the proofs of those rules need to know about a change of presenters.
 pub spec fn differ_only_in_turns(before: State, after: State, tutor_id: Str) -> Bool {
-  every key: (Text, Text) {
+  every key: EntryKey {
     if not identical(before.entries.row(key), after.entries.row(key)) {
       before.entry(key).ticks == after.entry(key).ticks
         and identical(before.entry(key).revisions, after.entry(key).revisions)

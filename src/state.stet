@@ -17,6 +17,9 @@ import ./verdicts
 pub type UserName = Text
   where not it.is_blank() and it.char_count() <= 100, "Enter a name of up to 100 characters."
 
+pub type EnrollmentKey = (Text, Text)  // a course's id and a student's
+pub type EntryKey = (Text, Text)       // a sheet's id and a student's
+
 pub data Course { tutor_id: Text, join_code: Text, details: CourseDetails }
 pub data CourseIndexes { tutor: store.Index<Text>, join_code: store.Index<Text> }
 
@@ -32,8 +35,8 @@ pub CourseIndexes is store.Indexes<Text, Course> {
 pub data Enrollment { email: Text, is_removed: Bool = false }
 pub data EnrollmentIndexes { student: store.Index<Text> }
 
-pub EnrollmentIndexes is store.Indexes<(Text, Text), Enrollment> {
-  fn add_keys(edit self, key: (Text, Text), enrollment: Enrollment) {
+pub EnrollmentIndexes is store.Indexes<EnrollmentKey, Enrollment> {
+  fn add_keys(edit self, key: EnrollmentKey, enrollment: Enrollment) {
     if not enrollment.is_removed { @student.add(key.1) }
   }
 }
@@ -84,25 +87,21 @@ pub SheetIndexes is store.Indexes<Text, Sheet> {
   }
 }
 
-pub type EntryKey = (Text, Text)  // a sheet's id and a student's
-
 pub type State {
   // By user id. Show these to others, and not email addresses.
   pub names: store.Table<Text, UserName> = store.Table(),
   pub approvals: store.Table<Text, Bool> = store.Table(),  // by user id, and read by `is_approved`
   pub courses: store.Table<Text, Course, store.InMemory, CourseIndexes> = store.Table(),
   pub sheets: store.Table<Text, Sheet, store.InMemory, SheetIndexes> = store.Table(),
-
-  // By course id and student id.
-  pub enrollments: store.Table<(Text, Text), Enrollment, store.InMemory, EnrollmentIndexes> =
+  pub enrollments: store.Table<EnrollmentKey, Enrollment, store.InMemory, EnrollmentIndexes> =
     store.Table(),
 
-  // By sheet id and student id. Each is owned by its student, and `access.entry` reads it.
-  pub entries: store.Table<(Text, Text), Private<Entry>> = store.Table(),
+  // Each is owned by its student, and `access.entry` reads it.
+  pub entries: store.Table<EntryKey, Private<Entry>> = store.Table(),
 
-  // By sheet id and student id. It only has those whose membership has changed since that sheet was
-  // locked, so read it with `membership_at_locking`.
-  pub past_memberships: store.Table<(Text, Text), Membership> = store.Table(),
+  // This only has the students whose membership has changed since that sheet was locked, so read it
+  // with `membership_at_locking`.
+  pub past_memberships: store.Table<EntryKey, Membership> = store.Table(),
 }
 
 pub State is store.Tables
@@ -159,7 +158,7 @@ pub fn State.put_enrollment(
   if @membership(course_id, student_id) == was { return }
   sheet_ids = @locked_sheet_ids(course_id)
   for at, sheet_id in sheet_ids {
-    invariant every key: (Text, Text) {
+    invariant every key: EntryKey {
       @past_memberships.row(key)
         == if key.1 == student_id and sheet_ids[..at].has(key.0) {
           some((old self).past_memberships.row(key) else was)
@@ -256,6 +255,9 @@ pub State is saved_state.Stored {
     only_own_name = names.all_changes(before.names, (member_id, _, _) => member_id == tx.user_id)
     tx.guard_rule("only staff can set someone else's name", only_own_name or is_staff)
 
+    // Each rule below takes two statements. `keeps_rule` guards the change as it runs. The line
+    // after it never runs, but has `stet prove` show that no route or job can break the rule. Each
+    // rule has its own, so that a proof which fails points to that rule.
     kept_starting = tx.keeps_rule(
       "only staff, and those whom they've approved, start a course",
       rules.only_approved_start_courses(before, after, is_staff),
@@ -346,7 +348,8 @@ pub State is saved_state.Stored {
     )
     proved require kept_on_sheet
 
-    // No change needs the guards below to stop it.
+    // No change breaks what `State.invariants` guards, if the rows were valid before it. The `if`
+    // leaves out the tests that break a rule on purpose.
     if not tx.skips_proof {
       proved require invariants.stays_valid(before, after)
     }
