@@ -3,6 +3,7 @@ import calls
 import server/backend { Tx, User }
 import ../share/progress { Attendance }
 import ./access
+import ./credit
 import ./invariants
 import ./lineup { Lineup }
 import ./rules
@@ -21,16 +22,16 @@ export mutation set(user: User, edit db: State, edit tx: Tx, shown: Shown, wante
 
   // Nobody who is away is waiting, has a verdict or earns credit.
   claim if succeeds and wanted != :present {
-    db.entry(shown.key()).turns.is_empty() and verdicts.credit(db, shown.key()) == 0
+    db.entry(shown.key()).turns.is_empty() and credit.earned(db, shown.key()) == 0
   }
 
   // Someone who is present again has the credit that their ticks earn, as if they'd never been
   // away.
   claim if succeeds and shown.attendance != :present and wanted == :present {
     db.sheets.row(shown.sheet_id) is some(its_sheet)
-      and verdicts.excused(db, shown.key()) == 0
+      and credit.excused(db, shown.key()) == 0
       and (its_sheet.stage == :open
-        or verdicts.credit(db, shown.key())
+        or credit.earned(db, shown.key())
           == (old db).entry(shown.key()).count_ticked(its_sheet.details.problems))
   }
 
@@ -38,8 +39,8 @@ export mutation set(user: User, edit db: State, edit tx: Tx, shown: Shown, wante
   claim if succeeds {
     every key: EntryKey {
       key == shown.key()
-        or (verdicts.credit(db, key) == verdicts.credit(old db, key)
-          and verdicts.excused(db, key) == verdicts.excused(old db, key))
+        or (credit.earned(db, key) == credit.earned(old db, key)
+          and credit.excused(db, key) == credit.excused(old db, key))
     }
   }
 
@@ -49,7 +50,7 @@ export mutation set(user: User, edit db: State, edit tx: Tx, shown: Shown, wante
   sheet = access.taught_sheet(db, user, shown.sheet_id)
   save(edit db, user, shown, wanted)
   if sheet.stage == :locked { fill_vacancies(edit db, user, shown.sheet_id, tx.new_id()) }
-  proof verdicts.other_credit_stays(old db, db, shown.key(), 0)
+  proof credit.stays_elsewhere(old db, db, shown.key())
 }
 
 fn save(edit db: State, user: User, shown: Shown, wanted: Attendance) {

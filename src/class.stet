@@ -3,6 +3,7 @@ import calls { Seen }
 import server/backend { Tx, User }
 import ../share/progress { Stage, Turn }
 import ./access
+import ./credit
 import ./invariants
 import ./lineup { Lineup }
 import ./rules
@@ -22,7 +23,7 @@ spec fn affects_only(slot: Slot, before: State, after: State) -> Bool {
     and rules.differ_only_on_sheet(before, after, slot.sheet_id)
     and verdicts.differ_only_at(before, after, slot.key(), slot.problem_id)
     and every key: EntryKey {
-      if key != slot.key() { verdicts.credit(after, key) == verdicts.credit(before, key) }
+      if key != slot.key() { credit.earned(after, key) == credit.earned(before, key) }
     }
 }
 
@@ -136,8 +137,8 @@ export mutation record(user: User, edit db: State, edit tx: Tx, slot: Slot, has_
   spec verdict = if has_held_up { Turn.held_up } else { Turn.unprepared }
   claim if succeeds { verdicts.saved(db, slot.key(), slot.problem_id) == verdict }
   claim if succeeds {
-    verdicts.credit(db, slot.key())
-      == if has_held_up { verdicts.credit(old db, slot.key()) } else { 0 }
+    credit.earned(db, slot.key())
+      == if has_held_up { credit.earned(old db, slot.key()) } else { 0 }
   }
 
   claim if succeeds { affects_only(slot, old db, db) }
@@ -152,7 +153,7 @@ export mutation record(user: User, edit db: State, edit tx: Tx, slot: Slot, has_
   lineup.record(slot.problem_id, slot.student_id, has_held_up)
   lineup.fill_vacancies(tx.new_id())
   lineup.save(edit db, user)
-  proof verdicts.other_credit_stays(old db, db, slot.key(), slot.problem_id)
+  proof credit.stays_elsewhere(old db, db, slot.key())
 }
 
 // `has_held_up` is the verdict that the tutor saw, so a late call can't take back a different one.
@@ -169,7 +170,7 @@ export mutation undo(user: User, edit db: State, edit tx: Tx, slot: Slot, has_he
   _ = access.sheet_in_class(db, user, slot.sheet_id)
   take_back_verdict(edit db, user, slot, has_held_up)
   call_back(edit db, user, slot, tx.new_id())
-  proof verdicts.other_credit_stays(old db, db, slot.key(), slot.problem_id)
+  proof credit.stays_elsewhere(old db, db, slot.key())
 }
 
 fn take_back_verdict(edit db: State, user: User, slot: Slot, has_held_up: Bool) {

@@ -2,10 +2,10 @@
 import server/backend { User }
 import ../share/progress { Attendance, Mark }
 import ./access
+import ./credit
 import ./sheets { ListedSheet }
 import ./standing { Standing, Week }
 import ./state { State }
-import ./verdicts
 
 pub data SheetResult {
   sheet: ListedSheet,
@@ -48,18 +48,18 @@ export query overview(user: User, db: State, course_id: Text) -> Overview {
 pub fn Report.new(db: State, user: User, course_id: Str, student_id: Str) -> Report {
   // It adds up that student's own credit on each of the course's sheets.
   claim if succeeds and access.sheets(db, user, course_id) returns listed {
-    result.standing.credited == listed.sum(((id, _)) => verdicts.credit(db, (id, student_id)))
+    result.standing.credited == listed.sum(((id, _)) => credit.earned(db, (id, student_id)))
   }
 
   // What comes off their term is their own excused problems, and nobody else's.
   claim if succeeds and access.sheets(db, user, course_id) returns listed {
-    result.standing.excused == listed.sum(((id, _)) => verdicts.excused(db, (id, student_id)))
+    result.standing.excused == listed.sum(((id, _)) => credit.excused(db, (id, student_id)))
   }
 
   // Each of its lines has their credit on that sheet.
   claim if succeeds {
     every line in result.results {
-      line.credited == verdicts.credit(db, (line.sheet.id, student_id))
+      line.credited == credit.earned(db, (line.sheet.id, student_id))
     }
   }
 
@@ -68,9 +68,9 @@ pub fn Report.new(db: State, user: User, course_id: Str, student_id: Str) -> Rep
   in_course = access.sheets(db, user, course_id)
   for at, (sheet_id, sheet) in in_course {
     invariant weeks.sum(week => week.credited())
-      == in_course[..at].sum(((id, _)) => verdicts.credit(db, (id, student_id)))
+      == in_course[..at].sum(((id, _)) => credit.earned(db, (id, student_id)))
     invariant weeks.sum(week => week.excused())
-      == in_course[..at].sum(((id, _)) => verdicts.excused(db, (id, student_id)))
+      == in_course[..at].sum(((id, _)) => credit.excused(db, (id, student_id)))
 
     week = Week { sheet, entry: access.entry(db, user, sheet_id, student_id) }
     results.push(SheetResult(sheet_id, week))
