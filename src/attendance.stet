@@ -3,10 +3,10 @@ import calls
 import server/backend { Tx, User }
 import ../share/progress { Attendance }
 import ./access
+import ./changes
 import ./credit
 import ./invariants
 import ./lineup { Lineup }
-import ./rules
 import ./state { EntryKey, State }
 import ./verdicts
 
@@ -44,8 +44,12 @@ export mutation set(user: User, edit db: State, edit tx: Tx, shown: Shown, wante
     }
   }
 
-  claim if succeeds { others_keep_their_turns(shown.key(), old db, db) }
-  claim if succeeds { obeys_rules(old db, db, user) }
+  // Everyone else keeps their turns.
+  claim if succeeds {
+    every key: EntryKey { key == shown.key() or changes.keep_turns_of(old db, db, key) }
+  }
+
+  claim if succeeds { changes.are_to_taught_entries(old db, db, user.id) }
 
   sheet = access.taught_sheet(db, user, shown.sheet_id)
   save(edit db, user, shown, wanted)
@@ -55,7 +59,7 @@ export mutation set(user: User, edit db: State, edit tx: Tx, shown: Shown, wante
 
 fn save(edit db: State, user: User, shown: Shown, wanted: Attendance) {
   claim if succeeds { marks_only(shown.key(), wanted, old db, db) }
-  claim if succeeds { obeys_rules(old db, db, user) }
+  claim if succeeds { changes.are_to_taught_entries(old db, db, user.id) }
 
   sheet = access.taught_sheet(db, user, shown.sheet_id)
   _ = access.enrollment(db, user, sheet.course_id, shown.student_id)
@@ -79,12 +83,12 @@ fn save(edit db: State, user: User, shown: Shown, wanted: Attendance) {
 fn fill_vacancies(edit db: State, user: User, sheet_id: Str, seed: Str) {
   proved require db.sheets.row(sheet_id)?.stage == :locked
   claim if succeeds {
-    verdicts.are_unchanged(old db, db) and obeys_rules(old db, db, user)
+    verdicts.are_unchanged(old db, db) and changes.are_to_taught_entries(old db, db, user.id)
   }
 
-  claim if succeeds { rules.differ_only_in_turns(old db, db, user.id) }
+  claim if succeeds { changes.are_only_to_turns(old db, db, user.id) }
   claim if succeeds {
-    every key: EntryKey { keeps_turns(key, old db, db) }
+    every key: EntryKey { changes.keep_turns_of(old db, db, key) }
   }
 
   var lineup = Lineup.load(db, user, sheet_id)
@@ -102,29 +106,5 @@ spec fn marks_only(marked: EntryKey, wanted: Attendance, before: State, after: S
       now.ticks == was.ticks
         and identical(now.revisions, was.revisions)
         and now.attendance == if key == marked { wanted } else { was.attendance }
-    }
-}
-
-spec fn others_keep_their_turns(marked: EntryKey, before: State, after: State) -> Bool {
-  every key: EntryKey { key == marked or keeps_turns(key, before, after) }
-}
-
-spec fn keeps_turns(key: EntryKey, before: State, after: State) -> Bool {
-  every problem_id: Int {
-    if before.entry(key).turns.get(problem_id) is some(turn) {
-      after.entry(key).turns.get(problem_id) == turn
-    }
-  }
-}
-
-// What the proofs in `State.rules` need to know.
-spec fn obeys_rules(before: State, after: State, user: User) -> Bool {
-  invariants.stays_valid(before, after)
-    and rules.new_turns_are_on_sheets(before, after)
-    and every key: EntryKey {
-      identical(before.entries.row(key), after.entries.row(key))
-        or (after.sheets.row(key.0) is some(sheet)
-          and before.is_tutor(sheet.course_id, user.id)
-          and (sheet.stage != :open or before.entry(key).turns == after.entry(key).turns))
     }
 }

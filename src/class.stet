@@ -3,10 +3,10 @@ import calls { Seen }
 import server/backend { Tx, User }
 import ../share/progress { Stage, Turn }
 import ./access
+import ./changes
 import ./credit
 import ./invariants
 import ./lineup { Lineup }
-import ./rules
 import ./sheets { ListedSheet, ShownSheet }
 import ./state { EntryKey, Sheet, State }
 import ./tally { Tally }
@@ -20,7 +20,7 @@ spec fn Slot.key(self) -> EntryKey { (@sheet_id, @student_id) }
 // Other sheets are just as they were, and so are all the other verdicts and everyone else's credit.
 spec fn affects_only(slot: Slot, before: State, after: State) -> Bool {
   identical(before.sheets, after.sheets)
-    and rules.differ_only_on_sheet(before, after, slot.sheet_id)
+    and changes.are_only_on_sheet(before, after, slot.sheet_id)
     and verdicts.differ_only_at(before, after, slot.key(), slot.problem_id)
     and every key: EntryKey {
       if key != slot.key() { credit.earned(after, key) == credit.earned(before, key) }
@@ -50,14 +50,14 @@ export mutation lock(
       if finishing.has(id) {
         db.sheets.row(id)?.stage == :finished
       } else {
-        id == seen.value.id or is_untouched(old db, db, id)
+        id == seen.value.id or changes.leave_sheet_alone(old db, db, id)
       }
     }
   }
 
   claim if succeeds { db.sheets.row(seen.value.id)?.stage == :locked }
   claim if succeeds { verdicts.are_unchanged(old db, db) }
-  claim if succeeds { obeys_rules_on_each(old db, db, user) }
+  claim if succeeds { changes.are_to_stages_and_lineups(old db, db, user.id) }
 
   sheet_id = seen.value.id
   sheet = access.sheet_to_change(db, user, sheet_id)
@@ -69,7 +69,7 @@ export mutation lock(
 // This skips any class that has been finished meanwhile.
 fn finish_each(edit db: State, user: User, course_id: Str, sheet_ids: Set<Text>) {
   claim if succeeds {
-    obeys_rules_on_each(old db, db, user) and verdicts.are_unchanged(old db, db)
+    changes.are_to_stages_and_lineups(old db, db, user.id) and verdicts.are_unchanged(old db, db)
   }
 
   claim if succeeds {
@@ -77,18 +77,19 @@ fn finish_each(edit db: State, user: User, course_id: Str, sheet_ids: Set<Text>)
       if sheet_ids.has(id) {
         db.sheets.row(id)?.stage == :finished and (old db).sheets.row(id)?.stage != :open
       } else {
-        is_untouched(old db, db, id)
+        changes.leave_sheet_alone(old db, db, id)
       }
     }
   }
 
   for id in sheet_ids {
-    invariant obeys_rules_on_each(old db, db, user) and verdicts.are_unchanged(old db, db)
+    invariant changes.are_to_stages_and_lineups(old db, db, user.id)
+      and verdicts.are_unchanged(old db, db)
     invariant every other: Text {
       if sheet_ids.has(other) and not _rest.has(other) {
         db.sheets.row(other)?.stage == :finished and (old db).sheets.row(other)?.stage != :open
       } else {
-        is_untouched(old db, db, other)
+        changes.leave_sheet_alone(old db, db, other)
       }
     }
 
@@ -100,8 +101,8 @@ fn finish_each(edit db: State, user: User, course_id: Str, sheet_ids: Set<Text>)
 
 fn begin(edit db: State, user: User, sheet_id: Str, seed: Str) {
   claim if succeeds { verdicts.are_unchanged(old db, db) }
-  claim if succeeds { obeys_rules(old db, db, user, sheet_id) }
-  claim if succeeds { has_new_stage(old db, db, sheet_id, :locked) }
+  claim if succeeds { changes.are_to_one_lineup(old db, db, user.id, sheet_id) }
+  claim if succeeds { changes.set_one_stage(old db, db, sheet_id, :locked) }
 
   var sheet = access.taught_sheet(db, user, sheet_id)
   sheet.stage = :locked
@@ -114,7 +115,9 @@ fn begin(edit db: State, user: User, sheet_id: Str, seed: Str) {
 
 // Calls a student of the tutor's choosing, in place of the one who was proposed.
 export mutation call(user: User, edit db: State, slot: Slot) {
-  claim if succeeds { obeys_rules(old db, db, user, slot.sheet_id) }
+  claim if succeeds {
+    changes.are_to_one_lineup(old db, db, user.id, slot.sheet_id)
+  }
 
   var lineup = lineup_in_class(db, user, slot.sheet_id)
   check_on_sheet(lineup, slot.problem_id)
@@ -137,12 +140,13 @@ export mutation record(user: User, edit db: State, edit tx: Tx, slot: Slot, has_
   spec verdict = if has_held_up { Turn.held_up } else { Turn.unprepared }
   claim if succeeds { verdicts.saved(db, slot.key(), slot.problem_id) == verdict }
   claim if succeeds {
-    credit.earned(db, slot.key())
-      == if has_held_up { credit.earned(old db, slot.key()) } else { 0 }
+    credit.earned(db, slot.key()) == if has_held_up { credit.earned(old db, slot.key()) } else { 0 }
   }
 
   claim if succeeds { affects_only(slot, old db, db) }
-  claim if succeeds { obeys_rules(old db, db, user, slot.sheet_id) }
+  claim if succeeds {
+    changes.are_to_one_lineup(old db, db, user.id, slot.sheet_id)
+  }
 
   var lineup = lineup_in_class(db, user, slot.sheet_id)
   check_on_sheet(lineup, slot.problem_id)
@@ -165,7 +169,9 @@ export mutation undo(user: User, edit db: State, edit tx: Tx, slot: Slot, has_he
 
   claim if succeeds { verdicts.saved(db, slot.key(), slot.problem_id) is none }
   claim if succeeds { affects_only(slot, old db, db) }
-  claim if succeeds { obeys_rules(old db, db, user, slot.sheet_id) }
+  claim if succeeds {
+    changes.are_to_one_lineup(old db, db, user.id, slot.sheet_id)
+  }
 
   _ = access.sheet_in_class(db, user, slot.sheet_id)
   take_back_verdict(edit db, user, slot, has_held_up)
@@ -182,7 +188,9 @@ fn take_back_verdict(edit db: State, user: User, slot: Slot, has_held_up: Bool) 
     verdicts.differ_only_at(old db, db, slot.key(), slot.problem_id)
   }
 
-  claim if succeeds { obeys_rules(old db, db, user, slot.sheet_id) }
+  claim if succeeds {
+    changes.are_to_one_lineup(old db, db, user.id, slot.sheet_id)
+  }
 
   entry = access.entry(db, user, slot.sheet_id, slot.student_id)
   turn = entry.turns.get(slot.problem_id)
@@ -201,7 +209,9 @@ fn take_back_verdict(edit db: State, user: User, slot: Slot, has_held_up: Bool) 
 
 fn call_back(edit db: State, user: User, slot: Slot, seed: Str) {
   claim if succeeds { verdicts.are_unchanged(old db, db) }
-  claim if succeeds { obeys_rules(old db, db, user, slot.sheet_id) }
+  claim if succeeds {
+    changes.are_to_one_lineup(old db, db, user.id, slot.sheet_id)
+  }
 
   var lineup = lineup_in_class(db, user, slot.sheet_id)
   lineup.call_back(slot.problem_id, slot.student_id)
@@ -214,8 +224,8 @@ export mutation finish(user: User, edit db: State, sheet_id: Text) { end(edit db
 // Those who weren't reached keep their credit, and it doesn't count as a turn.
 fn end(edit db: State, user: User, sheet_id: Text) {
   claim if succeeds { verdicts.are_unchanged(old db, db) }
-  claim if succeeds { obeys_rules(old db, db, user, sheet_id) }
-  claim if succeeds { has_new_stage(old db, db, sheet_id, :finished) }
+  claim if succeeds { changes.are_to_one_lineup(old db, db, user.id, sheet_id) }
+  claim if succeeds { changes.set_one_stage(old db, db, sheet_id, :finished) }
 
   var sheet = access.sheet_in_class(db, user, sheet_id)
   sheet.stage = :finished
@@ -245,41 +255,4 @@ fn check_on_sheet(lineup: Lineup, problem_id: Int) {
   if not lineup.problem_ids.has(problem_id) {
     fail calls.invalid("That problem isn't on the sheet.")
   }
-}
-
-// What the proofs in `State.rules` need to know about a change to one sheet's presenters.
-spec fn obeys_rules(before: State, after: State, user: User, sheet_id: Str) -> Bool {
-  rules.differ_only_on_sheet(before, after, sheet_id)
-    and rules.differ_only_in_turns(before, after, user.id)
-    and rules.new_turns_are_on_sheets(before, after)
-    and invariants.stays_valid(before, after)
-}
-
-spec fn is_untouched(before: State, after: State, sheet_id: Text) -> Bool {
-  identical(before.sheets.row(sheet_id), after.sheets.row(sheet_id)) and every student_id: Text {
-    identical(before.entries.row((sheet_id, student_id)), after.entries.row((sheet_id, student_id)))
-  }
-}
-
-spec fn has_new_stage(before: State, after: State, sheet_id: Text, stage: Stage) -> Bool {
-  before.sheets.row(sheet_id) is some(earlier)
-    and identical(after.sheets.row(sheet_id), some(Sheet { ..earlier, stage }))
-    and every id: Text {
-      id == sheet_id or identical(after.sheets.row(id), before.sheets.row(id))
-    }
-}
-
-// The same as `obeys_rules`, for locking or finishing any number of the user's sheets.
-spec fn obeys_rules_on_each(before: State, after: State, user: User) -> Bool {
-  rules.differ_only_in_turns(before, after, user.id)
-    and rules.new_turns_are_on_sheets(before, after)
-    and invariants.stays_valid(before, after)
-    and every id: Text {
-      identical(after.sheets.row(id), before.sheets.row(id))
-        or (before.sheets.row(id) is some(earlier)
-          and after.sheets.row(id) is some(later)
-          and before.is_tutor(earlier.course_id, user.id)
-          and later.stage != :open
-          and identical(later, Sheet { ..earlier, stage: later.stage }))
-    }
 }

@@ -1,6 +1,6 @@
 // What's true of the saved turns between any two changes. The specs say it of all the rows, and the
 // other functions test it of those that a change touched.
-import ./rules
+import ./changes
 import ./state { EntryKey, State }
 
 pub spec fn is_valid(db: State) -> Bool {
@@ -22,7 +22,7 @@ pub proof fn removing_turns_is_safe(before: State, after: State) {
     }
   }
 
-  claim stays_valid(before, after) and rules.new_turns_are_on_sheets(before, after)
+  claim stays_valid(before, after) and changes.give_no_turn_off_sheet(before, after)
 }
 
 pub fn are_all_rows_valid(db: State) -> Bool {

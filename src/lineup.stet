@@ -7,10 +7,10 @@ import sha256
 import server/backend { User }
 import ../share/progress { Turn }
 import ./access
+import ./changes
 import ./entry { Entry }
 import ./fairness
 import ./invariants
-import ./rules
 import ./state { State }
 import ./tally { Tally }
 import ./verdicts
@@ -94,11 +94,11 @@ pub fn Lineup.save(self, edit db: State, user: User) {
     }
   }
 
-  claim rules.differ_only_in_turns(old db, db, user.id)
-  claim rules.differ_only_on_sheet(old db, db, @sheet_id)
+  claim changes.are_only_to_turns(old db, db, user.id)
+  claim changes.are_only_on_sheet(old db, db, @sheet_id)
   claim if succeeds { @has_turns_of(db) }
   claim if succeeds { @has_counts_of(db) }
-  claim if succeeds { rules.new_turns_are_on_sheets(old db, db) }
+  claim if succeeds { changes.give_no_turn_off_sheet(old db, db) }
   claim if succeeds and invariants.has_one_presenter_each(old db) and @has_one_presenter_each() {
     invariants.has_one_presenter_each(db)
   }
@@ -108,8 +108,8 @@ pub fn Lineup.save(self, edit db: State, user: User) {
   }
 
   for student_id, entry in @entries {
-    invariant rules.differ_only_in_turns(old db, db, user.id)
-    invariant rules.differ_only_on_sheet(old db, db, @sheet_id)
+    invariant changes.are_only_to_turns(old db, db, user.id)
+    invariant changes.are_only_on_sheet(old db, db, @sheet_id)
     invariant every id: Text {
       if @entries.get(id) is some(done) and not _rest.has(id) {
         db.entry((@sheet_id, id)).turns == done.turns

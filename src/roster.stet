@@ -2,10 +2,10 @@
 import server/backend { Tx, User }
 import ./access
 import ./account
+import ./changes
 import ./invariants
 import ./lineup { Lineup }
 import ./reports { Report }
-import ./rules
 import ./standing { Standing }
 import ./state { EntryKey, Sheet, State }
 import ./tally { Tally }
@@ -59,7 +59,7 @@ export mutation set_removed(
   is_removed: Bool,
 ) {
   claim if succeeds { invariants.stays_valid(old db, db) }
-  claim if succeeds { rules.new_turns_are_on_sheets(old db, db) }
+  claim if succeeds { changes.give_no_turn_off_sheet(old db, db) }
 
   var enrollment = access.enrollment(db, user, course_id, student_id)
   enrollment.is_removed = is_removed
@@ -102,9 +102,9 @@ fn redraw(
   proved require turns.counts(db, sheets)
   claim if succeeds { turns.counts(db, sheets) }
 
-  claim rules.differ_only_in_turns(old db, db, user.id)
-  claim rules.differ_only_on_sheet(old db, db, sheet_id)
-  claim if succeeds { rules.new_turns_are_on_sheets(old db, db) }
+  claim changes.are_only_to_turns(old db, db, user.id)
+  claim changes.are_only_on_sheet(old db, db, sheet_id)
+  claim if succeeds { changes.give_no_turn_off_sheet(old db, db) }
   claim if succeeds and invariants.has_one_presenter_each(old db) {
     invariants.has_one_presenter_each(db)
   }

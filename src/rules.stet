@@ -153,32 +153,3 @@ fn all_entry_changes(
     is_allowed(key, state.ignoring_privacy(was), state.ignoring_privacy(now))
   })
 }
-
-// What the proofs of those rules need to know about a change of presenters.
-pub spec fn differ_only_in_turns(before: State, after: State, tutor_id: Str) -> Bool {
-  every key: EntryKey {
-    if not identical(before.entries.row(key), after.entries.row(key)) {
-      before.entry(key).ticks == after.entry(key).ticks
-        and identical(before.entry(key).revisions, after.entry(key).revisions)
-        and before.entry(key).attendance == after.entry(key).attendance
-        and after.sheets.row(key.0) is some(sheet)
-        and sheet.stage != :open
-        and before.is_tutor(sheet.course_id, tutor_id)
-    }
-  }
-}
-
-pub spec fn differ_only_on_sheet(before: State, after: State, sheet_id: Str) -> Bool {
-  every key: EntryKey {
-    key.0 == sheet_id or identical(before.entries.row(key), after.entries.row(key))
-  }
-}
-
-pub spec fn new_turns_are_on_sheets(before: State, after: State) -> Bool {
-  every key: EntryKey, problem_id: Int {
-    if after.entry(key).turns.get(problem_id) is some(turn)
-        and before.entry(key).turns.get(problem_id) != turn {
-      after.sheets.row(key.0) is some(sheet) and sheet.details.has_problem(problem_id)
-    }
-  }
-}

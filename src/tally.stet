@@ -2,8 +2,8 @@
 // that locking two sheets in a row doesn't call the same people twice.
 import server/backend { User }
 import ./access
+import ./changes
 import ./entry { Entry }
-import ./rules
 import ./state { Sheet, State }
 
 pub type Tally { by_student: Map<Text, Int> = Map() }
@@ -54,7 +54,7 @@ pub proof fn one_sheet_changed(
   sheet_id: Text,
 ) {
   require sheets.all_distinct(listed => listed.0),
-    rules.differ_only_on_sheet(before, after, sheet_id)
+    changes.are_only_on_sheet(before, after, sheet_id)
 
   spec is_listed = any listed in sheets { listed.0 == sheet_id }
   claim every id: Text {
