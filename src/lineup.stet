@@ -57,16 +57,26 @@ pub fn Lineup.load_with(db: State, user: User, sheet_id: Str, in_course: Tally) 
 
   claim if succeeds { result.has_counts_of(db) }
 
+  var lineup = Lineup.load_alone(db, user, sheet_id)
+  lineup.turns_elsewhere = in_course
+  lineup.turns_elsewhere.add(lineup.entries, sign: -1)
+  lineup
+}
+
+// This counts no turns on the course's other sheets, so it only suits a change that draws nobody.
+pub fn Lineup.load_alone(db: State, user: User, sheet_id: Str) -> Lineup {
+  claim if succeeds and invariants.has_one_presenter_each(db) { result.has_one_presenter_each() }
+  claim if succeeds {
+    result.sheet_id == sheet_id and result.fits(db) and result.has_turns_of(db)
+  }
+
   sheet = access.taught_sheet(db, user, sheet_id)
-  entries = access.entries(db, user, sheet_id)
-  var turns_elsewhere = in_course
-  turns_elsewhere.add(entries, sign: -1)
   Lineup {
     sheet_id,
     problem_ids: sheet.details.problems.map(problem => problem.id),
-    entries,
+    entries: access.entries(db, user, sheet_id),
     enrolled: access.student_ids(db, user, sheet.course_id),
-    turns_elsewhere,
+    turns_elsewhere: Tally.empty(),
   }
 }
 

@@ -8,10 +8,12 @@ import ./state { Sheet, State }
 
 pub type Tally { by_student: Map<Text, Int> = Map() }
 
+pub fn Tally.empty() -> Tally { Tally {} }
+
 pub fn Tally.new(db: State, user: User, sheets: [(Text, Sheet)]) -> Tally {
   claim if succeeds { result.counts(db, sheets) }
 
-  var tally = Tally {}
+  var tally = Tally.empty()
   for (sheet_id, _) in sheets { tally.add(access.entries(db, user, sheet_id)) }
   tally
 }
