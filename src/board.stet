@@ -1,4 +1,6 @@
 // What the tutor sees of a sheet: who ticked each problem, and who presents it.
+import fields
+import format { Flat }
 import server/backend { User }
 import ../share/progress { Attendance, Mark, Turn }
 import ../share/sheet_details { Problem }
@@ -6,17 +8,13 @@ import ./access
 import ./account
 import ./lineup { Lineup }
 import ./names
-import ./state { Sheet, State }
+import ./state { Enrollment, Sheet, State }
 
 // `turn_count` is for the whole course. The screen may be projected, so a student only has an
 // `email` here if it takes that to tell them from another.
-pub data Student {
-  key id: Text,
-  name: Text,
-  email: Text?,
-  turn_count: Int,
-  is_removed: Bool = false,
-}
+pub data Student { key id: Text, name: Text, email: Text?, turn_count: Int, is_removed: Bool }
+
+pub Student is fields.Fields  // so that the page's tables can sort by name
 
 pub data Presenter { student: Student, turn: Turn }
 
@@ -31,9 +29,7 @@ pub data BoardProblem {
 }
 
 pub data StudentTicks {
-  id: Text,
-  name: Text,
-  email: Text?,
+  student: Flat<Student>,  // Callers find its fields beside the others in the JSON.
   marks: List<(Text, Mark)>,
   ticked: Int,
   attendance: Attendance,
@@ -44,28 +40,47 @@ pub data Board { students: List<StudentTicks>, problems: List<BoardProblem> }
 pub fn Board.new(db: State, user: User, sheet_id: Str) -> Board {
   sheet = access.taught_sheet(db, user, sheet_id)
   problems = sheet.details.problems
-  emails = emails_of_namesakes(db, user, sheet.course_id)
   lineup = Lineup.load(db, user, sheet_id)
+  students = students_by_id(db, lineup, access.enrollments(db, user, sheet.course_id))
   Board {
     students: lineup.enrolled.map(id => {
       entry = access.entry(db, user, sheet_id, id)
       StudentTicks {
-        id,
-        name: names.shown(account.name_of(db, id)),
-        email: emails.get(id),
+        student: Flat(students[id]),
         marks: entry.marks(problems),
         ticked: entry.count_ticked(problems),
         attendance: entry.attendance,
       }
     }),
-    problems: problems.map(problem => BoardProblem(db, lineup, emails, sheet, problem)),
+    problems: problems.map(problem => BoardProblem(lineup, students, sheet, problem)),
   }
 }
 
+// This includes those who have been removed, since they may still have a verdict.
+fn students_by_id(
+  db: State,
+  lineup: Lineup,
+  enrollments: Map<Text, Enrollment>,
+) -> Map<Text, Student> {
+  emails = emails_of_namesakes(db, enrollments)
+  var students = Map<Text, Student>()
+  for id, enrollment in enrollments {
+    students[id] = Student {
+      id,
+      name: names.shown(account.name_of(db, id)),
+      email: emails.get(id),
+      turn_count: lineup.turn_count(id),
+      is_removed: enrollment.is_removed,
+    }
+  }
+
+  students
+}
+
 // The addresses of the current students who share a name with another, by student id.
-fn emails_of_namesakes(db: State, user: User, course_id: Str) -> Map<Text, Text> {
+fn emails_of_namesakes(db: State, enrollments: Map<Text, Enrollment>) -> Map<Text, Text> {
   var by_name = Map<Text, List<(Text, Text)>>()
-  for id, enrollment in access.enrollments(db, user, course_id) {
+  for id, enrollment in enrollments {
     if enrollment.is_removed { continue }
     name = names.key(account.name_of(db, id))
     by_name.get_or_insert(name, []).push((id, enrollment.email))
@@ -76,20 +91,18 @@ fn emails_of_namesakes(db: State, user: User, course_id: Str) -> Map<Text, Text>
 }
 
 fn BoardProblem.new(
-  db: State,
   lineup: Lineup,
-  emails: Map<Text, Text>,
+  students: Map<Text, Student>,
   sheet: Sheet,
   problem: Problem,
 ) -> BoardProblem {
   var presenters = List<Presenter>()
   for id, entry in lineup.entries {
     turn = entry.turns.get(problem.id) else continue
-    student = Student { ..Student(db, lineup, emails, id), is_removed: not lineup.enrolled.has(id) }
-    presenters.push(Presenter { student, turn })
+    presenters.push(Presenter { student: students[id], turn })
   }
 
-  candidates = lineup.candidates(problem.id).map(id => Student(db, lineup, emails, id))
+  candidates = lineup.candidates(problem.id).map(id => students[id])
   BoardProblem {
     problem,
     tick_count: lineup.enrolled.count(id => lineup.entries.get(id)?.ticks.has(problem.id) == true),
@@ -97,14 +110,5 @@ fn BoardProblem.new(
     candidates: candidates.sorted_by(student => (student.turn_count, student.name[..])),
     changed_for: lineup.entries.keys()
       .filter(id => lineup.entries.get(id)?.is_changed(sheet, problem.id) == true),
-  }
-}
-
-fn Student.new(db: State, lineup: Lineup, emails: Map<Text, Text>, id: Str) -> Student {
-  Student {
-    id,
-    name: names.shown(account.name_of(db, id)),
-    email: emails.get(id),
-    turn_count: lineup.turn_count(id),
   }
 }

@@ -167,8 +167,8 @@ pub fn Classroom.undo(self, sheet_id: Str, problem_id: Int, name: Str, has_held_
 // What the tutor's screen would show now. The student mustn't have been removed.
 pub fn Classroom.shown(self, sheet_id: Str, name: Str) -> Shown {
   student_id = @student_id(name)
-  student = @board(sheet_id).students.first_where(it => it.id == student_id) else panic("removed")
-  Shown { sheet_id, student_id, attendance: student.attendance }
+  row = @board(sheet_id).students.first_where(it => it.student.value.id == student_id)
+  Shown { sheet_id, student_id, attendance: row?.attendance else panic("removed") }
 }
 
 pub fn Classroom.mark(self, sheet_id: Str, name: Str, wanted: Attendance) {

@@ -197,8 +197,8 @@ test "what shows nothing neither parts two names nor joins them, wherever it is"
       _ = room.enroll("student{i}", shown_as: with_inserted(spelling.typed, insertions))
     }
 
-    for student in room.board(sheet).students {
-      expect (student.email is not none) == (first.0.number == second.0.number)
+    for row in room.board(sheet).students {
+      expect (row.student.value.email is not none) == (first.0.number == second.0.number)
     }
   })
 }
@@ -210,7 +210,7 @@ test "a character that reverses text never reaches the sheet screen" with scenar
     sheet = room.add_sheet("Limits", 1)
     tick(room.enroll("mal", shown_as: "\u{2067}\u{202e}eeL nnA"), sheet, [1])
     room.lock(sheet)
-    expect room.board(sheet).students[0].name == "eeL nnA"
+    expect room.board(sheet).students[0].student.value.name == "eeL nnA"
     expect room.lineup(sheet) == ["eeL nnA called"]
   })
 }

@@ -1,3 +1,3 @@
-/* Two names, or two namesakes' addresses, may differ only at the end. */
-.name, .email { white-space: normal; overflow-wrap: anywhere }
-.email { margin-bottom: 0.25rem }
+/* Two names may differ only at the end. */
+.roll :global(.name) { white-space: normal; overflow-wrap: anywhere }
+.roll :global(.email) { margin-bottom: 0.25rem }

@@ -4,11 +4,12 @@ import icons { Icon }
 import widgets/dialog
 import widgets/menus
 import ../../src/attendance { Shown }
-import ../../src/board { Board, BoardProblem, Presenter, Student }
+import ../../src/board { Board, BoardProblem, Presenter }
 import ../../src/class { Slot }
 import ../../src/sheets { ShownSheet }
 import ./badges { TurnBadge }
 import ./problem_text { ProblemText }
+import ./student_name { full_name }
 
 pub view BoardList(sheet: ShownSheet, shown: Board) {
   <ul class="board">
@@ -132,9 +133,4 @@ view CandidateMenu(slot: Slot, item: BoardProblem) {
 
 view ChangedBadge() {
   <span class="badge warning changed">"Changed since they ticked it"</span>
-}
-
-fn full_name(student: Student) -> Text {
-  if student.is_removed { return "{student.name} (removed)" }
-  if student.email is some(email) { "{student.name} <{email}>" } else { student.name }
 }

@@ -1,11 +1,12 @@
 // Who ticked what, with a row for each student and a column for each problem.
 import fields
 import extra/data_table { Column }
-import ../../src/board { Board, BoardProblem }
+import ../../src/board { Board, BoardProblem, Student }
 import ./marks { MarkBox, MarkLegend }
+import ./student_name { StudentName }
 
 // The table sorts by these fields.
-data Line { id: Text, name: Text, email: Text?, ticked: Int }
+data Line { student: Student, ticked: Int }
 
 Line is fields.Fields
 
@@ -13,13 +14,13 @@ const problem_width = 52
 
 pub view TickGrid(shown: Board) {
   live lines =
-    shown.students.map(it => Line { id: it.id, name: it.name, email: it.email, ticked: it.ticked })
-  live marks = Map.of(shown.students, it => (it.id, it.marks))
+    shown.students.map(it => Line { student: it.student.value, ticked: it.ticked })
+  live marks = Map.of(shown.students, it => (it.student.value.id, it.marks))
   live table = data_table.table(
     @lines,
-    line => line.id,
+    line => line.student.id,
     columns(shown.problems),
-    default_sort: "name",
+    default_sort: "student.name",
     is_paged: false,
   )
 
@@ -33,14 +34,13 @@ pub view TickGrid(shown: Board) {
   >
     view cell(line, field) {
       if field.to_int() is some(position) {
-        if @marks.get(line.id)?.get(position) is some((label, mark)) {
+        if @marks.get(line.student.id)?.get(position) is some((label, mark)) {
           <MarkBox label={label} mark={mark}/>
         }
+      } else if field == "student.name" {
+        <StudentName student={line.student}/>
       } else {
         "{@table.cell_text(line, field)}"
-        if field == "name" and line.email is some(email) {
-          <small class="muted email">{email}</small>
-        }
       }
     }
   </data_table.Table>
@@ -49,7 +49,7 @@ pub view TickGrid(shown: Board) {
 
 // A problem's column is named by the problem's position.
 fn columns(problems: [BoardProblem]) -> List<Column> {
-  var all: List<Column> = [data_table.column("name", "Student")]
+  var all: List<Column> = [data_table.column("student.name", "Student")]
   for position, item in problems {
     all.push(
       data_table.column(
