@@ -9,5 +9,5 @@ pub type Attendance = present | absent | excused
 // A turn at the board.
 pub type Turn = called | held_up | unprepared
 
-// What became of a tick, as a screen sums it up.
-pub type Mark = blank | ticked | called | held_up | unprepared | canceled
+// What became of a tick, as a screen sums it up in one small square.
+pub type Square = blank | ticked | called | held_up | unprepared | canceled

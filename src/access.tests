@@ -302,7 +302,7 @@ fn hold_classes(room: Classroom, student: TestClient, name: Str) {
 
   tick(room.enroll("other-{name}"), locked, [1])
   for wanted in [Attendance.absent, :excused, :present] {
-    room.mark(finished, "other-{name}", wanted)
+    room.set_attendance(finished, "other-{name}", wanted)
   }
 
   room.lock(locked)

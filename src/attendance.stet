@@ -18,7 +18,7 @@ spec fn Shown.key(self) -> EntryKey { (@sheet_id, @student_id) }
 export mutation set(user: User, edit db: State, edit tx: Tx, shown: Shown, wanted: Attendance) {
   claim if succeeds { (old db).entry(shown.key()).attendance == shown.attendance }
 
-  claim if succeeds { marks_only(shown.key(), wanted, old db, db) }
+  claim if succeeds { sets_one_attendance(shown.key(), wanted, old db, db) }
 
   // Nobody who is away is waiting, has a verdict or earns credit.
   claim if succeeds and wanted != :present {
@@ -58,7 +58,7 @@ export mutation set(user: User, edit db: State, edit tx: Tx, shown: Shown, wante
 }
 
 fn save(edit db: State, user: User, shown: Shown, wanted: Attendance) {
-  claim if succeeds { marks_only(shown.key(), wanted, old db, db) }
+  claim if succeeds { sets_one_attendance(shown.key(), wanted, old db, db) }
   claim if succeeds { changes.are_to_taught_entries(old db, db, user.id) }
 
   sheet = access.taught_sheet(db, user, shown.sheet_id)
@@ -98,13 +98,18 @@ fn fill_vacancies(edit db: State, user: User, sheet_id: Str, seed: Str) {
 
 // That one entry has the attendance that was asked for. No other's changes, and nor does any sheet,
 // tick or verdict.
-spec fn marks_only(marked: EntryKey, wanted: Attendance, before: State, after: State) -> Bool {
+spec fn sets_one_attendance(
+  chosen: EntryKey,
+  wanted: Attendance,
+  before: State,
+  after: State,
+) -> Bool {
   identical(before.sheets, after.sheets)
     and verdicts.are_unchanged(before, after)
     and every key: EntryKey {
       (was, now) = (before.entry(key), after.entry(key))
       now.ticks == was.ticks
         and identical(now.revisions, was.revisions)
-        and now.attendance == if key == marked { wanted } else { was.attendance }
+        and now.attendance == if key == chosen { wanted } else { was.attendance }
     }
 }

@@ -19,7 +19,7 @@ test "an absent student can tick but isn't called, and displaces no one when she
     room = Classroom()
     (ann, bo, sheet) = (room.enroll("ann"), room.enroll("bo"), room.add_sheet("Limits", 2))
     for student in [copy ann, bo] { tick(student, sheet, [1, 2]) }
-    room.mark(sheet, "ann", :absent)
+    room.set_attendance(sheet, "ann", :absent)
     ann.send(Server.ticks.set(sheet, 1, false, 0))
     expect ticks_of(ann, sheet) == [2]
     tick(ann, sheet, [1])
@@ -30,7 +30,7 @@ test "an absent student can tick but isn't called, and displaces no one when she
     expect room.call(sheet, 1, "ann") fails e and e.kind is :invalid
     expect room.credit_and_turns("ann") == (0, 0) and room.report("ann").standing.locked == 2
 
-    room.mark(sheet, "ann", :present)
+    room.set_attendance(sheet, "ann", :present)
     expect room.credit_and_turns("ann") == (2, 0)
     expect room.lineup(sheet) == ["bo called", "bo called"]
     expect candidates(room, sheet) == [["ann"], ["ann"]]
@@ -40,10 +40,10 @@ test "an absent student can tick but isn't called, and displaces no one when she
 test "a presenter who isn't there is let off, and comes back to what has nobody" with scenarios {
   play(() => {
     (room, sheet, _, _) = ann_is_waiting()
-    room.mark(sheet, "ann", each(:absent, :excused))
+    room.set_attendance(sheet, "ann", each(:absent, :excused))
     expect room.lineup(sheet) == ["bo called", "", "bo called"]
     expect room.credit_and_turns("ann") == (0, 0)
-    room.mark(sheet, "ann", :present)
+    room.set_attendance(sheet, "ann", :present)
     expect room.credit_and_turns("ann") == (2, 1)
     expect room.lineup(sheet) == ["bo called", "ann called", "bo called"]
   })
@@ -53,8 +53,8 @@ test "nobody is called in a finished class, and resuming it leaves out who is aw
   play(() => {
     (room, sheet, _, _) = ann_is_waiting()
     room.finish(sheet)
-    for name in ["ann", "bo"] { room.mark(sheet, name, :excused) }
-    room.mark(sheet, "bo", :present)
+    for name in ["ann", "bo"] { room.set_attendance(sheet, name, :excused) }
+    room.set_attendance(sheet, "bo", :present)
     expect room.lineup(sheet) == ["", "", ""]
     room.resume(sheet)
     expect room.lineup(sheet) == ["bo called", "", "bo called"]
@@ -68,18 +68,20 @@ test "someone with a verdict can't be marked away until it's undone" with scenar
     room.record(sheet, 3, "bo", has_held_up: true)
     for name in ["ann", "bo"] {
       for wanted in [Attendance.absent, :excused] {
-        expect room.mark(sheet, name, wanted) fails e and e.message.contains("Undo it before")
+        expect room.set_attendance(sheet, name, wanted) fails e
+          and e.message.contains("Undo it before")
       }
     }
 
     expect room.lineup(sheet) == ["ann unprepared, bo called", "", "bo held_up"]
     room.undo(sheet, 1, "ann", has_held_up: false)
-    room.mark(sheet, "ann", :excused)
+    room.set_attendance(sheet, "ann", :excused)
     expect room.lineup(sheet) == ["bo called", "", "bo held_up"]
     expect room.credit_and_turns("ann") == (0, 0)
 
     room.finish(sheet)
-    expect room.mark(sheet, "bo", :absent) fails e and e.message.contains("Resume the class")
+    expect room.set_attendance(sheet, "bo", :absent) fails e
+      and e.message.contains("Resume the class")
   })
 }
 
@@ -89,7 +91,7 @@ test "a change is accepted just if the screen showed the attendance that's saved
     for saved in Attendance.all {
       for attendance in Attendance.all {
         for wanted in Attendance.all {
-          room.mark(sheet, "ann", saved)
+          room.set_attendance(sheet, "ann", saved)
           call = Server.attendance.set(Shown { ..room.shown(sheet, "ann"), attendance }, wanted)
           expect (room.tutor.post_call(call).status() == 200) == (attendance == saved)
           expect room.shown(sheet, "ann").attendance
@@ -103,7 +105,7 @@ test "a change is accepted just if the screen showed the attendance that's saved
 test "only the tutor takes attendance, and only of the course's students" with scenarios {
   play(() => {
     (room, sheet, ann, bo) = ann_is_waiting()
-    room.mark(sheet, "ann", :excused)
+    room.set_attendance(sheet, "ann", :excused)
     shown = room.shown(sheet, "ann")
 
     // A wrong guess gets the same answer as the right one.
@@ -126,7 +128,7 @@ test "only the tutor takes attendance, and only of the course's students" with s
 test "a removed student's attendance can be corrected, and doesn't get them called" with scenarios {
   play(() => {
     (room, sheet, _, _) = ann_is_waiting()
-    room.mark(sheet, "ann", :absent)
+    room.set_attendance(sheet, "ann", :absent)
     shown = room.shown(sheet, "ann")
     room.remove("ann")
     room.tutor.send(Server.attendance.set(shown, :present))
@@ -139,7 +141,7 @@ test "a sheet that has attendance can be deleted, and then takes no more" with s
   play(() => {
     room = Classroom()
     (ann, sheet) = (room.enroll("ann"), room.add_sheet("Limits", 1))
-    room.mark(sheet, "ann", :excused)
+    room.set_attendance(sheet, "ann", :excused)
     late = Server.attendance.set(room.shown(sheet, "ann"), :absent)
     room.tutor.send(Server.sheets.delete(Seen.of(ann.send(Server.sheets.page(sheet)).sheet)))
     expect room.tutor.send(late) fails e and e.kind is :not_found

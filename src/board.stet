@@ -1,8 +1,9 @@
 // What the tutor sees of a sheet: who ticked each problem, and who presents it.
 import fields
 import format { Flat }
+import json { Json }
 import server/backend { User }
-import ../share/progress { Attendance, Mark, Turn }
+import ../share/progress { Attendance, Square, Turn }
 import ../share/sheet_details { Problem }
 import ./access
 import ./account
@@ -30,10 +31,12 @@ pub data BoardProblem {
 
 pub data StudentTicks {
   student: Flat<Student>,  // Callers find its fields beside the others in the JSON.
-  marks: List<(Text, Mark)>,
+  squares: List<(Text, Square)>,
   ticked: Int,
   attendance: Attendance,
 }
+
+pub StudentTicks is Json { squares as "marks" }  // the name that callers know
 
 pub data Board { students: List<StudentTicks>, problems: List<BoardProblem> }
 
@@ -47,7 +50,7 @@ pub fn Board.new(db: State, user: User, sheet_id: Str) -> Board {
       entry = access.entry(db, user, sheet_id, id)
       StudentTicks {
         student: Flat(students[id]),
-        marks: entry.marks(problems),
+        squares: entry.squares(problems),
         ticked: entry.count_ticked(problems),
         attendance: entry.attendance,
       }

@@ -20,8 +20,8 @@ test "the tutor watches the ticks come in" with scenarios, test_tabs {
     desk.click("Who ticked what")
     expect desk.texts(css("tbody tr > :first-child")) == ["ann", "bo", "cy"]
     expect desk.texts(css("tbody tr > :nth-child(5)")) == ["2", "1", "0"]
-    expect desk.name_of(in_row("ann", css(":nth-child(4) > .mark"))) == "Problem 3: ticked"
-    expect desk.name_of(in_row("bo", css(":nth-child(4) > .mark"))) == "Problem 3: not ticked"
+    expect desk.name_of(in_row("ann", css(":nth-child(4) > .square"))) == "Problem 3: ticked"
+    expect desk.name_of(in_row("bo", css(":nth-child(4) > .square"))) == "Problem 3: not ticked"
   })
 }
 

@@ -171,7 +171,7 @@ pub fn Classroom.shown(self, sheet_id: Str, name: Str) -> Shown {
   Shown { sheet_id, student_id, attendance: row?.attendance else panic("removed") }
 }
 
-pub fn Classroom.mark(self, sheet_id: Str, name: Str, wanted: Attendance) {
+pub fn Classroom.set_attendance(self, sheet_id: Str, name: Str, wanted: Attendance) {
   @tutor.send(Server.attendance.set(@shown(sheet_id, name), wanted))
 }
 

@@ -1,6 +1,6 @@
 // One student's part in one sheet: what they ticked, whether they came, and their turns at the
 // board.
-import ../share/progress { Attendance, Mark, Turn }
+import ../share/progress { Attendance, Square, Turn }
 import ../share/sheet_details { Problem }
 import ./state { Sheet }
 
@@ -57,14 +57,14 @@ pub fn Entry.may_be_called(self, problem_id: Int) -> Bool {
     and not @is_canceled()
 }
 
-// Each problem's label, and its mark.
-pub fn Entry.marks(self, problems: [Problem]) -> List<(Text, Mark)> {
+// Each problem's label, and its square.
+pub fn Entry.squares(self, problems: [Problem]) -> List<(Text, Square)> {
   problems.map(
-    it => (Text(it.label), mark_for(@ticks.has(it.id), @turns.get(it.id), @is_canceled()))
+    it => (Text(it.label), square_for(@ticks.has(it.id), @turns.get(it.id), @is_canceled()))
   )
 }
 
-table mark_for(is_ticked: Bool, turn: Turn?, is_canceled: Bool) -> Mark {
+table square_for(is_ticked: Bool, turn: Turn?, is_canceled: Bool) -> Square {
   false | _                 | _     => :blank
   true  | some(:unprepared) | _     => :unprepared
   true  | _                 | true  => :canceled

@@ -52,7 +52,7 @@ test "students see the figures once the sheet is locked, whatever becomes of the
 
     room.ensure_called(sheet, 1, "ann")
     room.record(sheet, 1, "ann", has_held_up: false)
-    room.mark(sheet, "cy", :absent)
+    room.set_attendance(sheet, "cy", :absent)
     for student in ann_bo_and_cy { expect shown_to(student, sheet) == expected }
 
     room.finish(sheet)

@@ -30,7 +30,7 @@ test "the spreadsheet has each student's share, and the locked sheets that they 
 
     _ = room.enroll("di")
     later = [4, 5].map(week => room.add_sheet("Week {week}", 4, day: week))
-    for sheet in room.sheet_ids() { room.mark(sheet, "di", :excused) }
+    for sheet in room.sheet_ids() { room.set_attendance(sheet, "di", :excused) }
 
     expect room.spreadsheet_rows()[3] == "0,5,no,0,,0,3,excused,excused,excused,0,0"
     for sheet in later { room.lock(sheet) }
@@ -45,7 +45,7 @@ test "a canceled sheet reads as excused once its verdict is undone and she's exc
     room.record(sheet, 1, "ann", has_held_up: false)
     expect room.spreadsheet_rows()[0] == "0,6,no,1,0,0,0,canceled"
     room.undo(sheet, 1, "ann", has_held_up: false)
-    room.mark(sheet, "ann", :excused)
+    room.set_attendance(sheet, "ann", :excused)
     expect room.spreadsheet_rows()[0] == "0,4,no,0,,0,1,excused"
   })
 }

@@ -1,6 +1,7 @@
 // A student's term so far, and the first screen of a course.
+import json { Json }
 import server/backend { User }
-import ../share/progress { Attendance, Mark }
+import ../share/progress { Attendance, Square }
 import ./access
 import ./credit
 import ./sheets { ListedSheet }
@@ -9,13 +10,15 @@ import ./state { State }
 
 pub data SheetResult {
   sheet: ListedSheet,
-  marks: List<(Text, Mark)>,  // each with its problem's label
+  squares: List<(Text, Square)>,  // each with its problem's label
   ticked: Int,
   credited: Int,
   is_canceled: Bool,
   has_changed_tick: Bool,
   attendance: Attendance,
 }
+
+pub SheetResult is Json { squares as "marks" }  // the name that callers know
 
 pub data Report {
   pass_percent: Int,
@@ -90,7 +93,7 @@ pub fn Report.new(db: State, user: User, course_id: Str, student_id: Str) -> Rep
 fn SheetResult.new(sheet_id: Str, week: Week) -> SheetResult {
   SheetResult {
     sheet: ListedSheet(sheet_id, week.sheet),
-    marks: week.entry.marks(week.sheet.details.problems),
+    squares: week.entry.squares(week.sheet.details.problems),
     ticked: week.ticked(),
     credited: week.credited(),
     is_canceled: week.entry.is_canceled(),

@@ -30,9 +30,9 @@ test "being found unprepared costs that sheet alone, and an undo gives it back"
     expect tab.texts(css(".figure")) == ["50%", "4", "1"] and tab.is_visible("Behind")
     expect tab.is_visible("with 4 still to come") and tab.is_visible("3 missed")
     expect tab.texts(css(".outcome")) == ["0 of 2 ticked", "Ticks canceled", "3 of 3 credited"]
-    expect tab.name_of(css(".marks .mark-unprepared")) == "Problem 2: unprepared"
-    expect tab.name_of(css(".marks .mark-canceled")) == "Problem 3: canceled"
-    expect tab.count(css(".marks .mark-ticked")) == 3
+    expect tab.name_of(css(".squares .square-unprepared")) == "Problem 2: unprepared"
+    expect tab.name_of(css(".squares .square-canceled")) == "Problem 3: canceled"
+    expect tab.count(css(".squares .square-ticked")) == 3
 
     series = copy room.sheet_ids()[1]
     room.undo(series, 2, "bo", has_held_up: false)
@@ -87,11 +87,11 @@ test "a latecomer who is excused from every sheet ends up not assessed" with sce
     tab = room.enroll("di").open_tab("/courses/{room.id}")
     expect tab.is_visible("Out of reach")
 
-    for sheet in room.sheet_ids() { room.mark(sheet, "di", :excused) }
+    for sheet in room.sheet_ids() { room.set_attendance(sheet, "di", :excused) }
 
     fourth = room.add_sheet("Week 4", 4, day: 4)
     for wanted in [Attendance.present, :excused] {
-      room.mark(fourth, "di", wanted)
+      room.set_attendance(fourth, "di", wanted)
       wait(2s)
       expect tab.texts(css(".figure")) == ["–", "5", "0"] and tab.is_visible("On track")
       expect tab.screen().contains("5 of the term's 8 problems")
@@ -103,7 +103,7 @@ test "a latecomer who is excused from every sheet ends up not assessed" with sce
 
     fifth = room.add_sheet("Week 5", 4, day: 5)
     room.lock(fifth)
-    room.mark(fifth, "di", :excused)
+    room.set_attendance(fifth, "di", :excused)
     wait(2s)
     expect tab.texts(css(".figure")) == ["–", "–", "0"] and tab.is_visible("Not assessed")
     expect tab.count(css(".bar")) == 0 and tab.screen().contains("20 problems were excused")
@@ -143,12 +143,12 @@ test "an excuse takes away a pass that rested on that sheet, until she's present
     with scenarios, test_tabs {
   play(() => {
     (room, sheet, tab) = ann_has_enough()
-    room.mark(sheet, "ann", :excused)
+    room.set_attendance(sheet, "ann", :excused)
     wait(2s)
     expect tab.is_visible("On track") and tab.texts(css(".figure"))[..2] == ["–", "3"]
     expect tab.is_visible("Passing takes 60%, which is 3 of the term's 4 problems.")
 
-    room.mark(sheet, "ann", :present)
+    room.set_attendance(sheet, "ann", :present)
     wait(2s)
     expect tab.is_visible("Enough to pass") and tab.texts(css(".figure"))[0] == "100%"
   })

@@ -11,11 +11,11 @@ import ./sheets
 import ./ticks
 import ../share/sheet_details { Problem, Statement }
 
-const mark = "Changed since you ticked it"
+const changed_badge = "Changed since you ticked it"
 
-// The positions of the rows that have the mark, counting from 1.
-fn marked_rows(tab: BrowserTab) -> List<Int> {
-  [1, 2].filter(row => tab.has_text(css(".ticks > :nth-child({row})"), mark))
+// The positions of the rows that have that badge, counting from 1.
+fn changed_rows(tab: BrowserTab) -> List<Int> {
+  [1, 2].filter(row => tab.has_text(css(".ticks > :nth-child({row})"), changed_badge))
 }
 
 test "a tick on a reworded problem is marked, until it's confirmed or the sheet is locked"
@@ -36,19 +36,19 @@ test "a tick on a reworded problem is marked, until it's confirmed or the sheet 
     tick(cy, sheet, [1], revision: 1)
 
     tabs = [ann, bo, cy].map(student => student.open_tab("/sheets/{sheet}"))
-    expect tabs.map(tab => marked_rows(tab)) == [[1], [1], []]
+    expect tabs.map(tab => changed_rows(tab)) == [[1], [1], []]
     homes = [ann, bo, cy].map(student => student.open_tab("/courses/{room.id}"))
     expect homes.map(tab => tab.texts(css(".alert a"))) == [["Limits"], ["Limits"], []]
     expect homes[0].attribute(css(".alert a"), "href") == "/sheets/{sheet}"
 
     tabs[1].click("Confirm problem 1")
     wait(2s)
-    expect marked_rows(tabs[1]).is_empty() and tabs[1].is_checked("Problem 1")
+    expect changed_rows(tabs[1]).is_empty() and tabs[1].is_checked("Problem 1")
     expect homes.map(tab => tab.count(css(".alert"))) == [1, 0, 0]
 
     room.lock(sheet)
     wait(2s)
-    expect tabs.map(tab => marked_rows(tab)) == [[1], [], []]
+    expect tabs.map(tab => changed_rows(tab)) == [[1], [], []]
     expect not tabs[0].is_visible("Confirm problem 1") and homes[0].count(css(".alert")) == 0
     expect tick(ann, sheet, [1], revision: 1) fails e and e.message.contains("locked")
     expect room.board(sheet).problems.map(it => it.changed_for) == [[room.student_id("ann")], []]
@@ -91,17 +91,17 @@ test "a tick from a screen that showed the older text is marked, and so is each 
     room.reword(sheet, 1, "Find the limit.")
     tab.set_network(:ok)
     wait(1m)
-    expect ticks_of(ann, sheet) == [1] and marked_rows(tab) == [1]
+    expect ticks_of(ann, sheet) == [1] and changed_rows(tab) == [1]
 
     expect tab.is_visible("Find the limit.")
     tab.click("Confirm problem 1")
     wait(2s)
-    expect marked_rows(tab).is_empty()
+    expect changed_rows(tab).is_empty()
     room.reword(sheet, 1, "Sum the series.")
     kill()
     start([])
     tab.reload()
-    expect marked_rows(tab) == [1]
+    expect changed_rows(tab) == [1]
   })
 }
 
@@ -114,9 +114,9 @@ test "a slow tick is marked as soon as its screen shows the newer text" with sce
     tab.click("Problem 1")
     room.reword(sheet, 1, "Find the limit.")
     expect becomes_true(1m, () => tab.is_visible("Find the limit."))
-    expect tab.is_checked("Problem 1") and marked_rows(tab) == [1]
+    expect tab.is_checked("Problem 1") and changed_rows(tab) == [1]
     wait(1m)  // by when the first try has arrived too
-    expect marked_rows(tab) == [1]
+    expect changed_rows(tab) == [1]
   })
 }
 
@@ -128,7 +128,7 @@ test "a slow Confirm restores a tick that she has since removed on another devic
     tick(ann, sheet, [1])
     room.reword(sheet, 1, "Find the limit.")
     tab = ann.open_tab("/sheets/{sheet}")
-    expect marked_rows(tab) == [1]
+    expect changed_rows(tab) == [1]
     tab.set_network(:late_request(5s))
     tab.click("Confirm problem 1")
 
@@ -136,7 +136,7 @@ test "a slow Confirm restores a tick that she has since removed on another devic
     expect ticks_of(ann, sheet).is_empty()
     wait(1m)
     expect ticks_of(ann, sheet) == [1] and not problems_of(ann, sheet)[0].is_changed
-    expect tab.is_checked("Problem 1") and marked_rows(tab).is_empty()
+    expect tab.is_checked("Problem 1") and changed_rows(tab).is_empty()
   })
 }
 
@@ -219,13 +219,13 @@ test "a tick is marked just if its text has changed since the student's screen s
     room = Classroom()
     (ann, sheet) = (room.enroll("ann"), room.add_sheet("Limits", 2))
     (tab, home) = (ann.open_tab("/sheets/{sheet}"), ann.open_tab("/courses/{room.id}"))
-    var dice = random.new(seed), ticked = Set<Int>(), marked = Set<Int>()
+    var dice = random.new(seed), ticked = Set<Int>(), changed = Set<Int>()
     var shown = room.tutor.send(Server.sheets.to_edit(sheet)).problems
     for _ in 0..15 {
       if dice.below(2) == 0 {
         pressed = copy shown[dice.below(2)]
         tab.set_network(:late_request(1s))
-        if marked.swap_remove(pressed.id) and dice.below(3) > 0 {
+        if changed.swap_remove(pressed.id) and dice.below(3) > 0 {
           tab.click("Confirm problem {pressed.label}")
         } else {
           tab.click("Problem {pressed.label}")
@@ -237,7 +237,7 @@ test "a tick is marked just if its text has changed since the student's screen s
       statement: Statement = if dice.below(2) == 0 { "Find the limit." } else { "find the limit. " }
       if make_change(room, sheet, Change.all[dice.below(Change.all.size)], id, statement)
           and ticked.has(id) {
-        marked.add(id)
+        changed.add(id)
       }
 
       tab.set_network(:ok)
@@ -247,8 +247,8 @@ test "a tick is marked just if its text has changed since the student's screen s
         expect tab.is_checked("Problem {problem.label}") == ticked.has(problem.id)
       }
 
-      expect marked_rows(tab) == [1, 2].filter(row => marked.has(shown[row - 1].id))
-      expect home.count(css(".alert a")) == min(1, marked.size)
+      expect changed_rows(tab) == [1, 2].filter(row => changed.has(shown[row - 1].id))
+      expect home.count(css(".alert a")) == min(1, changed.size)
     }
   })
 }

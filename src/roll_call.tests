@@ -21,7 +21,7 @@ test "the Attendance tab lists the current students by name, and counts each kin
       _ = room.enroll("student{i}", shown_as: name)
     }
 
-    room.mark(sheet, "student4", :absent)
+    room.set_attendance(sheet, "student4", :absent)
     room.remove("student4")
     wait(2s)
     for target in ["Absent: bo", "Excused: Zoe", "Absent: Cy", "Absent: Ann", "Present: Ann"] {
@@ -89,7 +89,7 @@ test "Not here, on a screen that hasn't caught up, leaves an excused student exc
     (room, sheet, _, _) = ann_is_waiting()
     laptop = room.tutor.open_tab("/sheets/{sheet}")
     laptop.set_network(:late_request(20s))
-    room.mark(sheet, "ann", :excused)
+    room.set_attendance(sheet, "ann", :excused)
     laptop.click("Not here: ann, problem 1")
     wait(1m)
     expect laptop.screen().contains("They've been marked excused since, so nothing was saved.")
@@ -119,7 +119,7 @@ test "a student sees her own attendance on a sheet, and can tick it while it's o
   play(() => {
     room = Classroom()
     (ann, sheet) = (room.enroll("ann"), room.add_sheet("Limits", 2))
-    room.mark(sheet, "ann", kind)
+    room.set_attendance(sheet, "ann", kind)
     tab = ann.open_tab("/sheets/{sheet}")
     notice = css(".attendance-notice")
     expect tab.texts(notice)

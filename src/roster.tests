@@ -34,9 +34,9 @@ test "the list counts the locked sheets that each student missed" with scenarios
     (room, _) = three_weeks()
     _ = room.enroll("di")
     for week in 4..=5 { room.lock(room.add_sheet("Week {week}", 4, day: week)) }
-    for sheet in room.sheet_ids() { room.mark(sheet, "di", :excused) }
+    for sheet in room.sheet_ids() { room.set_attendance(sheet, "di", :excused) }
 
-    room.mark(room.add_sheet("Still open", 1, day: 6), "cy", each(:absent, :excused))
+    room.set_attendance(room.add_sheet("Still open", 1, day: 6), "cy", each(:absent, :excused))
 
     // That sheet is one more than was planned, and gives Di a term again.
     desk = room.tutor.open_tab("/courses/{room.id}/students")
@@ -45,7 +45,7 @@ test "the list counts the locked sheets that each student missed" with scenarios
     expect column(desk, 4)[3] == "1" and column(desk, 8)[3] == "On track"
 
     last = copy room.sheet_ids()[5]
-    room.mark(last, "di", :excused)
+    room.set_attendance(last, "di", :excused)
     room.lock(last)
     wait(2s)
     expect column(desk, 4)[3] == "–" and column(desk, 8)[3] == "Not assessed"

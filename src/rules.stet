@@ -91,7 +91,7 @@ pub fn class_at_locking_is_fixed(before: State, after: State) -> Bool {
     )
 }
 
-// A revision never goes back, so a tick that it has left behind stays marked.
+// A revision never goes back, so a tick that it has left behind goes on showing as changed.
 pub fn each_text_has_its_own_revision(before: State, after: State) -> Bool {
   after.sheets.all_changes(before.sheets, (_, was, now) => {
     earlier = was else return true

@@ -55,8 +55,8 @@ pub fn three_weeks() -> (Classroom, List<TestClient>) {
   }
 
   second = copy room.sheet_ids()[1]
-  room.mark(second, "ann", :absent)
-  room.mark(second, "bo", :excused)
+  room.set_attendance(second, "ann", :absent)
+  room.set_attendance(second, "bo", :excused)
   expect room.lineup(second) == ["", "", "", ""]
   (room, students)
 }

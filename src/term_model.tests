@@ -33,10 +33,10 @@ type Action =
   | resume
   | remove
   | restore
-  | mark_present
-  | mark_absent
-  | mark_excused
-  | stale_mark
+  | set_present
+  | set_absent
+  | set_excused
+  | stale_attendance
 
 // `sheet` and `student` are positions, and `problem` is an id.
 data Cell { sheet: Int, problem: Int, student: Int }
@@ -51,10 +51,10 @@ data ModelSheet {
 data Model {
   sheets: List<ModelSheet> = List.filled(sheet_count, ModelSheet {}),
   ticks: Set<Cell> = Set(),
-  marked: Set<Cell> = Set(),
+  changed_ticks: Set<Cell> = Set(),
   turns: Map<Cell, Turn> = Map(),
   removed: Set<Int> = Set(),
-  marked_as: Map<(Int, Int), Attendance> = Map(),  // by sheet and student
+  attendances: Map<(Int, Int), Attendance> = Map(),  // by sheet and student
 }
 
 // ## The model
@@ -68,13 +68,13 @@ fn Cell.shares_entry(self, other: Cell) -> Bool {
 }
 
 fn Model.attendance(self, sheet: Int, student: Int) -> Attendance {
-  @marked_as.get((sheet, student)) else :present
+  @attendances.get((sheet, student)) else :present
 }
 
 table attendance_after(action: Action) -> Attendance {
-  :mark_absent  => :absent
-  :mark_excused => :excused
-  else          => :present
+  :set_absent  => :absent
+  :set_excused => :excused
+  else         => :present
 }
 
 fn Model.is_credited(self, cell: Cell) -> Bool {
@@ -112,18 +112,18 @@ fn Model.accepts(self, action: Action, cell: Cell) -> Bool {
     :undo_unprepared => sheet.stage == :locked and @turns.get(cell) is some(:unprepared)
     :finish => sheet.stage == :locked
     :resume => sheet.stage == :finished
-    :remove | :restore | :mark_present => true
-    :mark_absent | :mark_excused => {
+    :remove | :restore | :set_present => true
+    :set_absent | :set_excused => {
       not @turns.any((other, turn) => other.shares_entry(cell) and turn != :called)
     }
-    :stale_mark => false
+    :stale_attendance => false
   }
 }
 
 fn Model.change_text(edit self, cell: Cell) {
   @sheets[cell.sheet].reworded.add(cell.problem)
   for other in @ticks {
-    if other.shares_problem(cell) { @marked.add(other) }
+    if other.shares_problem(cell) { @changed_ticks.add(other) }
   }
 }
 
@@ -132,9 +132,9 @@ fn Model.apply(edit self, action: Action, cell: Cell) {
   match action {
     :tick | :untick | :stale_tick => {
       if action == :untick { _ = @ticks.swap_remove(cell) } else { @ticks.add(cell) }
-      _ = @marked.swap_remove(cell)
+      _ = @changed_ticks.swap_remove(cell)
       if action == :stale_tick and @sheets[cell.sheet].reworded.has(cell.problem) {
-        @marked.add(cell)
+        @changed_ticks.add(cell)
       }
     }
     :reword => @change_text(cell)
@@ -150,15 +150,15 @@ fn Model.apply(edit self, action: Action, cell: Cell) {
       @sheets[cell.sheet].stage = :locked
     }
     :lock | :resume => @sheets[cell.sheet].stage = :locked
-    :call | :stale_mark => {}
+    :call | :stale_attendance => {}
     :held_up => @turns[cell] = :held_up
     :unprepared => @turns[cell] = :unprepared
     :undo_held_up | :undo_unprepared => _ = @turns.swap_remove(cell)
     :finish => @sheets[cell.sheet].stage = :finished
     :remove => _ = @removed.add(cell.student)
     :restore => _ = @removed.swap_remove(cell.student)
-    :mark_present | :mark_absent | :mark_excused => {
-      @marked_as[(cell.sheet, cell.student)] = attendance_after(action)
+    :set_present | :set_absent | :set_excused => {
+      @attendances[(cell.sheet, cell.student)] = attendance_after(action)
     }
   }
 
@@ -302,9 +302,14 @@ fn Term.send(self, action: Action, cell: Cell) {
     :resume => @room.resume(sheet_id)
     :remove => @room.remove(name)
     :restore => @room.restore(name)
-    :mark_present | :mark_absent | :mark_excused | :stale_mark => {
+    :set_present | :set_absent | :set_excused | :stale_attendance => {
       saved = @room.report(name).results[cell.sheet].attendance
-      attendance = if action == :stale_mark { Attendance.all[(Int(saved) + 1) % 3] } else { saved }
+      attendance = if action == :stale_attendance {
+        Attendance.all[(Int(saved) + 1) % 3]
+      } else {
+        saved
+      }
+
       shown = Shown { sheet_id, student_id: @student_ids[cell.student], attendance }
       tutor.send(Server.attendance.set(shown, attendance_after(action)))
     }
@@ -343,8 +348,8 @@ fn Term.take_step(self, edit model: Model, action: Action, cell: Cell) {
   model.adopt_proposals(@shown_turns())
   for shown in @room.board(@sheet_ids[cell.sheet]).problems {
     for student, id in @student_ids {
-      is_marked = model.marked.has(Cell { ..cell, problem: shown.problem.id, student })
-      expect shown.changed_for.has(id) == is_marked
+      is_changed = model.changed_ticks.has(Cell { ..cell, problem: shown.problem.id, student })
+      expect shown.changed_for.has(id) == is_changed
     }
   }
 
@@ -363,7 +368,7 @@ fn Term.take_step(self, edit model: Model, action: Action, cell: Cell) {
 
 // A drawn list of steps seldom gets far into a class, so this draws a long one from a seed. Each
 // week begins with ticking. After that come any steps, on that sheet or an earlier one.
-test "a term's refusals, proposals, verdicts, marks, figures and credit agree with a plain model" (
+test "a term's refusals, proposals, verdicts, changed ticks, figures and credit match a plain model" (
   seed: u64,
 ) with scenarios {
   set_time_limit(5m)
@@ -380,7 +385,7 @@ test "a term's refusals, proposals, verdicts, marks, figures and credit agree wi
       }
 
       locking = if dice.below(2) == 0 { Action.lock } else { :finish_others_and_lock }
-      away = if dice.below(2) == 0 { Action.mark_absent } else { :mark_excused }
+      away = if dice.below(2) == 0 { Action.set_absent } else { :set_excused }
       for action in [
         Action.reword,
         away,

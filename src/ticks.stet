@@ -22,7 +22,7 @@ pub data OwnProblem {
 pub fn own_problems(db: State, user: User, sheet_id: Str) -> List<OwnProblem> {
   claim if succeeds {
     every own in result {
-      own.is_changed == is_marked(db, user, sheet_id, own.problem.id)
+      own.is_changed == has_changed_tick(db, user, sheet_id, own.problem.id)
     }
   }
 
@@ -59,14 +59,14 @@ export mutation set(
     }
   }
 
-  // The tick is marked just if their screen showed an older text, and their other marks stay.
+  // The tick counts as changed just if their screen showed an older text, and no other is affected.
   claim if succeeds and db.sheets.row(sheet_id) is some(its_sheet) {
     every id: Int {
-      is_marked(db, user, sheet_id, id)
+      has_changed_tick(db, user, sheet_id, id)
         == if id == problem_id {
           is_ticked and revision < its_sheet.revision(id)
         } else {
-          is_marked(old db, user, sheet_id, id)
+          has_changed_tick(old db, user, sheet_id, id)
         }
     }
   }
@@ -80,7 +80,7 @@ export mutation set(
     fail calls.invalid("That problem is no longer on the sheet.")
   }
 
-  // Otherwise a later change could bring the text up to that revision, and clear the mark.
+  // Otherwise a later edit could bring the text up to that revision, and pass for the one ticked.
   if revision > sheet.revision(problem_id) {
     fail calls.invalid("That problem's text isn't the one that's saved. Reload the page.")
   }
@@ -102,7 +102,7 @@ spec fn has_tick(db: State, user: User, sheet_id: Str, problem_id: Int) -> Bool 
   db.entry((sheet_id, user.id)).ticks.has(problem_id)
 }
 
-spec fn is_marked(db: State, user: User, sheet_id: Str, problem_id: Int) -> Bool {
+spec fn has_changed_tick(db: State, user: User, sheet_id: Str, problem_id: Int) -> Bool {
   db.sheets.row(sheet_id) is some(sheet)
     and db.entry((sheet_id, user.id)).is_changed(sheet, problem_id)
 }

@@ -72,7 +72,7 @@ test "an earlier release's students are present, and an excuse outlasts a remova
     expect room.spreadsheet_rows() == ["3,6,no,3,50,0,0,1,2,0", "1,6,no,2,16,0,0,canceled,1,0"]
 
     series = copy room.sheet_ids()[1]
-    room.mark(series, "ann", :excused)
+    room.set_attendance(series, "ann", :excused)
     room.remove("ann")
     kill()
     start([])

@@ -65,7 +65,7 @@ view PresenterRow(sheet: ShownSheet, item: BoardProblem, presenter: Presenter) {
   }
 
   // Whoever is shown waiting is shown as present.
-  fn mark_absent() {
+  fn set_absent() {
     shown = Shown { sheet_id: sheet.id, student_id: @student.id, attendance: :present }
     await Server.attendance.set(shown, :absent)
   }
@@ -91,7 +91,7 @@ view PresenterRow(sheet: ShownSheet, item: BoardProblem, presenter: Presenter) {
         <button aria-label="Unprepared: {@about}" on.click={await record_unprepared()}>
           <Icon name={icons.x} class="danger"/>"Unprepared"
         </button>
-        <button class="ghost" aria-label="Not here: {@about}" on.click={await mark_absent()}>
+        <button class="ghost" aria-label="Not here: {@about}" on.click={await set_absent()}>
           <Icon name={icons.user_x}/>"Not here"
         </button>
         <CandidateMenu slot={@slot} item={item}/>

@@ -22,7 +22,7 @@
 .pass-line { position: absolute; inset-block: -0.4rem; width: 2px; background: var(--chalk) }
 .pass-line span { position: absolute; bottom: 100%; translate: -50%; white-space: nowrap }
 
-.marks { display: flex; flex-wrap: wrap; gap: 0.25rem }
+.squares { display: flex; flex-wrap: wrap; gap: 0.25rem }
 .outcome { min-width: 7.5rem; margin-inline-start: auto; text-align: end }
 .own-attendance { min-width: 4.5rem }
 .meaning { flex-basis: 100% }

@@ -5,8 +5,8 @@ import ../../src/standing { Standing }
 import ./attendance_buttons { AttendanceButtons }
 import ./attendance_notice
 import ./badges { AttendanceBadge, OutlookBadge }
-import ./marks { MarkBox, MarkLegend }
 import ./sheet_row { SheetRow }
+import ./squares { ProblemSquare, SquareLegend }
 
 // The tutor's screen gives `student_id`, and gets buttons for that student's attendance.
 pub view TermReport(shown: Report, student_id: Text? = none) {
@@ -20,7 +20,7 @@ pub view TermReport(shown: Report, student_id: Text? = none) {
         <ResultRow item={item} student_id={student_id}/>
       }
     </ul>
-    <MarkLegend/>
+    <SquareLegend/>
   }
 }
 
@@ -88,8 +88,8 @@ view TermBar(now: Standing, required: Int) {
 
 view ResultRow(item: SheetResult, student_id: Text?) {
   <SheetRow sheet={item.sheet}>
-    <span class="marks">
-      for (label, mark) in item.marks key label { <MarkBox label={label} mark={mark}/> }
+    <span class="squares">
+      for (label, square) in item.squares key label { <ProblemSquare label={label} square={square}/> }
     </span>
     <span class="outcome" class.danger={item.is_canceled}>
       if item.is_canceled {

@@ -2,7 +2,7 @@
 import fields
 import extra/data_table { Column }
 import ../../src/board { Board, BoardProblem, Student }
-import ./marks { MarkBox, MarkLegend }
+import ./squares { ProblemSquare, SquareLegend }
 import ./student_name { StudentName }
 
 // The table sorts by these fields.
@@ -15,7 +15,7 @@ const problem_width = 52
 pub view TickGrid(shown: Board) {
   live lines =
     shown.students.map(it => Line { student: it.student.value, ticked: it.ticked })
-  live marks = Map.of(shown.students, it => (it.student.value.id, it.marks))
+  live squares = Map.of(shown.students, it => (it.student.value.id, it.squares))
   live table = data_table.table(
     @lines,
     line => line.student.id,
@@ -34,8 +34,8 @@ pub view TickGrid(shown: Board) {
   >
     view cell(line, field) {
       if field.to_int() is some(position) {
-        if @marks.get(line.student.id)?.get(position) is some((label, mark)) {
-          <MarkBox label={label} mark={mark}/>
+        if @squares.get(line.student.id)?.get(position) is some((label, square)) {
+          <ProblemSquare label={label} square={square}/>
         }
       } else if field == "student.name" {
         <StudentName student={line.student}/>
@@ -44,7 +44,7 @@ pub view TickGrid(shown: Board) {
       }
     }
   </data_table.Table>
-  <MarkLegend/>
+  <SquareLegend/>
 }
 
 // A problem's column is named by the problem's position.

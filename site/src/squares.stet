@@ -1,8 +1,8 @@
 // The small squares that show what became of a student's tick.
 import icons { Icon }
-import ../../share/progress { Mark }
+import ../../share/progress { Square }
 
-table describe(mark: Mark) -> Str {
+table describe(square: Square) -> Str {
   :blank      => "not ticked"
   :ticked     => "ticked"
   :called     => "called to the board"
@@ -11,21 +11,21 @@ table describe(mark: Mark) -> Str {
   :canceled   => "canceled"
 }
 
-pub view MarkBox(label: Str, mark: Mark) {
-  <Square mark={mark} role="img" aria-label="Problem {label}: {describe(mark)}"/>
+pub view ProblemSquare(label: Str, square: Square) {
+  <Box square={square} role="img" aria-label="Problem {label}: {describe(square)}"/>
 }
 
-pub view MarkLegend() {
+pub view SquareLegend() {
   <p class="legend muted" aria-hidden="true">
-    for mark in Mark.all if mark != :blank {
-      <span><Square mark={mark}/>{describe(mark)}</span>
+    for square in Square.all if square != :blank {
+      <span><Box square={square}/>{describe(square)}</span>
     }
   </p>
 }
 
-view Square(mark: Mark, ...span) {
-  <span class="mark mark-{mark.name}" ...>
-    match mark {
+view Box(square: Square, ...span) {
+  <span class="square square-{square.name}" ...>
+    match square {
       :blank => {}
       :ticked => <Icon name={icons.check}/>
       :called => <Icon name={icons.presentation}/>
