@@ -4,7 +4,7 @@ import server/scenarios { TestClient, anonymous }
 import server/two_worlds
 import ../share/progress { Attendance, Stage }
 import ./account { joined, signed_in }
-import ./attendance { Shown }
+import ./attendance { ShownAttendance }
 import ./class { Slot }
 import ./classroom { Classroom, problems_of, sheet_of, tick }
 import ./main { play }
@@ -105,8 +105,8 @@ test "only the tutor can tell how Ann's presentation went" with scenarios {
   })
 }
 
-fn shown_present(slot: Slot) -> Shown {
-  Shown { sheet_id: slot.sheet_id, student_id: slot.student_id, attendance: :present }
+fn shown_present(slot: Slot) -> ShownAttendance {
+  ShownAttendance { sheet_id: slot.sheet_id, student_id: slot.student_id, attendance: :present }
 }
 
 // Bo may learn his own turns, so he didn't tick the problem that Ann is let off.

@@ -11,11 +11,17 @@ import ./state { EntryKey, State }
 import ./verdicts
 
 // One student's attendance on one sheet, as the tutor's screen showed it.
-pub data Shown { sheet_id: Text, student_id: Text, attendance: Attendance }
+pub data ShownAttendance { sheet_id: Text, student_id: Text, attendance: Attendance }
 
-spec fn Shown.key(self) -> EntryKey { (@sheet_id, @student_id) }
+spec fn ShownAttendance.key(self) -> EntryKey { (@sheet_id, @student_id) }
 
-export mutation set(user: User, edit db: State, edit tx: Tx, shown: Shown, wanted: Attendance) {
+export mutation set(
+  user: User,
+  edit db: State,
+  edit tx: Tx,
+  shown: ShownAttendance,
+  wanted: Attendance,
+) {
   claim if succeeds { (old db).entry(shown.key()).attendance == shown.attendance }
 
   claim if succeeds { sets_one_attendance(shown.key(), wanted, old db, db) }
@@ -57,7 +63,7 @@ export mutation set(user: User, edit db: State, edit tx: Tx, shown: Shown, wante
   proof credit.stays_elsewhere(old db, db, shown.key())
 }
 
-fn save(edit db: State, user: User, shown: Shown, wanted: Attendance) {
+fn save(edit db: State, user: User, shown: ShownAttendance, wanted: Attendance) {
   claim if succeeds { sets_one_attendance(shown.key(), wanted, old db, db) }
   claim if succeeds { changes.are_to_taught_entries(old db, db, user.id) }
 

@@ -92,9 +92,12 @@ test "a change is accepted just if the screen showed the attendance that's saved
       for attendance in Attendance.all {
         for wanted in Attendance.all {
           room.set_attendance(sheet, "ann", saved)
-          call = Server.attendance.set(Shown { ..room.shown(sheet, "ann"), attendance }, wanted)
+          call = Server.attendance.set(
+            ShownAttendance { ..room.shown_attendance(sheet, "ann"), attendance },
+            wanted,
+          )
           expect (room.tutor.post_call(call).status() == 200) == (attendance == saved)
-          expect room.shown(sheet, "ann").attendance
+          expect room.shown_attendance(sheet, "ann").attendance
             == if attendance == saved { wanted } else { saved }
         }
       }
@@ -106,11 +109,11 @@ test "only the tutor takes attendance, and only of the course's students" with s
   play(() => {
     (room, sheet, ann, bo) = ann_is_waiting()
     room.set_attendance(sheet, "ann", :excused)
-    shown = room.shown(sheet, "ann")
+    shown = room.shown_attendance(sheet, "ann")
 
     // A wrong guess gets the same answer as the right one.
     for attendance in Attendance.all {
-      call = Server.attendance.set(Shown { ..shown, attendance }, :present)
+      call = Server.attendance.set(ShownAttendance { ..shown, attendance }, :present)
       for student in [copy ann, copy bo] {
         expect student.send(call) fails e and e.kind is :forbidden
       }
@@ -118,8 +121,8 @@ test "only the tutor takes attendance, and only of the course's students" with s
       expect signed_in("admin").send(call) fails e and e.kind is :not_found
     }
 
-    expect room.shown(sheet, "ann").attendance == :excused
-    stranger = Shown { sheet_id: sheet, student_id: "mal", attendance: :present }
+    expect room.shown_attendance(sheet, "ann").attendance == :excused
+    stranger = ShownAttendance { sheet_id: sheet, student_id: "mal", attendance: :present }
     expect room.tutor.send(Server.attendance.set(stranger, :absent)) fails e
       and e.kind is :not_found
   })
@@ -129,7 +132,7 @@ test "a removed student's attendance can be corrected, and doesn't get them call
   play(() => {
     (room, sheet, _, _) = ann_is_waiting()
     room.set_attendance(sheet, "ann", :absent)
-    shown = room.shown(sheet, "ann")
+    shown = room.shown_attendance(sheet, "ann")
     room.remove("ann")
     room.tutor.send(Server.attendance.set(shown, :present))
     expect room.lineup(sheet) == ["bo called", "", "bo called"]
@@ -142,7 +145,7 @@ test "a sheet that has attendance can be deleted, and then takes no more" with s
     room = Classroom()
     (ann, sheet) = (room.enroll("ann"), room.add_sheet("Limits", 1))
     room.set_attendance(sheet, "ann", :excused)
-    late = Server.attendance.set(room.shown(sheet, "ann"), :absent)
+    late = Server.attendance.set(room.shown_attendance(sheet, "ann"), :absent)
     room.tutor.send(Server.sheets.delete(Seen.of(ann.send(Server.sheets.page(sheet)).sheet)))
     expect room.tutor.send(late) fails e and e.kind is :not_found
   })
@@ -153,8 +156,8 @@ test "of an absence, an excuse and a verdict that are sent at once, just one is 
   play(() => {
     (room, sheet, _, _) = ann_is_waiting()
     racing = [
-      Server.attendance.set(room.shown(sheet, "ann"), :absent),
-      Server.attendance.set(room.shown(sheet, "ann"), :excused),
+      Server.attendance.set(room.shown_attendance(sheet, "ann"), :absent),
+      Server.attendance.set(room.shown_attendance(sheet, "ann"), :excused),
       Server.class.record(room.slot(sheet, 2, "ann"), true),
     ]
 
@@ -162,7 +165,8 @@ test "of an absence, an excuse and a verdict that are sent at once, just one is 
       statuses = tasks.map_index(3, i => room.tutor.post_call(racing[i]).status())
       expect statuses.count(status => status == 200) == 1 and statuses.all(status => status < 500)
       winner = statuses.find(200) else panic("one was saved")
-      expect room.shown(sheet, "ann").attendance == [Attendance.absent, :excused, :present][winner]
+      expect room.shown_attendance(sheet, "ann").attendance
+        == [Attendance.absent, :excused, :present][winner]
       expect room.lineup(sheet)[1] == if winner == 2 { "ann held_up" } else { "" }
     })
   })
@@ -171,7 +175,7 @@ test "of an absence, an excuse and a verdict that are sent at once, just one is 
 test "an absence and its draw are saved together, even if the server crashes" with scenarios {
   play(() => {
     (room, sheet, _, _) = ann_is_waiting()
-    absence = Server.attendance.set(room.shown(sheet, "ann"), :absent)
+    absence = Server.attendance.set(room.shown_attendance(sheet, "ann"), :absent)
     same_call = room.tutor.with_header("idempotency-key", "absence")
     _ = simulate(() => same_call.post_call(absence))
     same_call.send(absence)

@@ -7,7 +7,7 @@ import ../share/course_details { CourseDetails, PassPercent }
 import ../share/progress { Attendance }
 import ../share/sheet_details { Problem, SheetDetails, Statement }
 import ./account { joined }
-import ./attendance { Shown }
+import ./attendance { ShownAttendance }
 import ./board { Board }
 import ./class { Slot }
 import ./courses
@@ -165,14 +165,14 @@ pub fn Classroom.undo(self, sheet_id: Str, problem_id: Int, name: Str, has_held_
 // ## Attendance and credit
 
 // What the tutor's screen would show now. The student mustn't have been removed.
-pub fn Classroom.shown(self, sheet_id: Str, name: Str) -> Shown {
+pub fn Classroom.shown_attendance(self, sheet_id: Str, name: Str) -> ShownAttendance {
   student_id = @student_id(name)
   row = @board(sheet_id).students.first_where(it => it.student.value.id == student_id)
-  Shown { sheet_id, student_id, attendance: row?.attendance else panic("removed") }
+  ShownAttendance { sheet_id, student_id, attendance: row?.attendance else panic("removed") }
 }
 
 pub fn Classroom.set_attendance(self, sheet_id: Str, name: Str, wanted: Attendance) {
-  @tutor.send(Server.attendance.set(@shown(sheet_id, name), wanted))
+  @tutor.send(Server.attendance.set(@shown_attendance(sheet_id, name), wanted))
 }
 
 pub fn Classroom.report(self, name: Str) -> Report {

@@ -6,7 +6,7 @@ import ./account
 import ./join_code
 import ./state { Enrollment, State }
 
-pub data Invitation { details: CourseDetails, tutor_name: Text }
+pub data CourseInvitation { details: CourseDetails, tutor_name: Text }
 
 export query code(user: User, db: State, course_id: Text) -> Text {
   access.taught_course(db, user, course_id).join_code
@@ -19,9 +19,9 @@ export mutation replace_code(user: User, edit db: State, edit tx: Tx, course_id:
   db.courses.put(course_id, course)
 }
 
-export query invitation(user: User, db: State, typed_code: Text) -> Invitation {
+export query invitation(user: User, db: State, typed_code: Text) -> CourseInvitation {
   (_, course) = access.course_to_join(db, user, typed_code)
-  Invitation { details: course.details, tutor_name: account.name_of(db, course.tutor_id) }
+  CourseInvitation { details: course.details, tutor_name: account.name_of(db, course.tutor_id) }
 }
 
 // Returns the course's id. Joining again changes nothing.

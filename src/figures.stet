@@ -34,7 +34,7 @@ pub fn for_student(db: State, user: User, sheet_id: Str) -> Map<Int, Figure> {
   course_id = sheet.course_id
   if sheet.stage == :open or access.seat(db, user, course_id) != :student { return Map() }
 
-  members = db.enrollments.keys_in(:under(course_id)).map(((_, id)) => Member {
+  enrollees = db.enrollments.keys_in(:under(course_id)).map(((_, id)) => Enrollee {
     is_user: id == user.id,
     at_locking: db.membership_at_locking(course_id, sheet_id, id),
     is_enrolled: db.is_student(course_id, id),
@@ -51,11 +51,11 @@ pub fn for_student(db: State, user: User, sheet_id: Str) -> Map<Int, Figure> {
       if gives_no_tick_away(db, user.id, course_id, sheet_id, done.id) { figures.has(done.id) }
     }
 
-    proof may_show_just_when_safe(db, user.id, course_id, sheet_id, members, problem.id)
-    if not may_show(members, problem.id) { continue }
+    proof may_show_just_when_safe(db, user.id, course_id, sheet_id, enrollees, problem.id)
+    if not may_show(enrollees, problem.id) { continue }
     figures[problem.id] = Figure {
-      ticked: members.count(it => it.is_enrolled and it.ticks.has(problem.id)),
-      class_size: members.count(it => it.is_enrolled),
+      ticked: enrollees.count(it => it.is_enrolled and it.ticks.has(problem.id)),
+      class_size: enrollees.count(it => it.is_enrolled),
     }
   }
 
@@ -63,23 +63,23 @@ pub fn for_student(db: State, user: User, sheet_id: Str) -> Map<Int, Figure> {
 }
 
 // Someone who has joined the course, even if they've since been removed.
-data Member { is_user: Bool, at_locking: Membership, is_enrolled: Bool, ticks: List<Int> }
+data Enrollee { is_user: Bool, at_locking: Membership, is_enrolled: Bool, ticks: List<Int> }
 
-fn may_show(members: [Member], problem_id: Int) -> Bool {
-  if members.all(it => it.is_user or not it.is_enrolled) { return true }
+fn may_show(enrollees: [Enrollee], problem_id: Int) -> Bool {
+  if enrollees.all(it => it.is_user or not it.is_enrolled) { return true }
 
   // Beside the figure from before, it would show what that student ticked.
-  if members.any(it => not it.is_user and it.has_left_or_returned()) { return false }
+  if enrollees.any(it => not it.is_user and it.has_left_or_returned()) { return false }
 
   // If the others were all alike, it would show what each of them did. Anyone who joined later is
   // known to have no tick, so they hide nothing.
-  members.any(it => it.was_classmate() and it.ticks.has(problem_id))
-    and members.any(it => it.was_classmate() and not it.ticks.has(problem_id))
+  enrollees.any(it => it.was_classmate() and it.ticks.has(problem_id))
+    and enrollees.any(it => it.was_classmate() and not it.ticks.has(problem_id))
 }
 
-fn Member.was_classmate(self) -> Bool { not @is_user and @at_locking == :enrolled }
+fn Enrollee.was_classmate(self) -> Bool { not @is_user and @at_locking == :enrolled }
 
-fn Member.has_left_or_returned(self) -> Bool {
+fn Enrollee.has_left_or_returned(self) -> Bool {
   match @at_locking {
     :not_joined => false
     :enrolled => not @is_enrolled
@@ -152,20 +152,20 @@ proof fn may_show_just_when_safe(
   user_id: Str,
   course_id: Str,
   sheet_id: Str,
-  members: [Member],
+  enrollees: [Enrollee],
   problem_id: Int,
 ) {
   spec keys = db.enrollments.keys_in(:under(course_id))
 
-  require members.size == keys.size
+  require enrollees.size == keys.size
   require every i in 0..keys.size {
-    members[i].is_user == (keys[i].1 == user_id)
-      and members[i].at_locking == db.membership_at_locking(course_id, sheet_id, keys[i].1)
-      and members[i].is_enrolled == db.is_student(course_id, keys[i].1)
-      and members[i].ticks.has(problem_id) == has_tick(db, sheet_id, keys[i].1, problem_id)
+    enrollees[i].is_user == (keys[i].1 == user_id)
+      and enrollees[i].at_locking == db.membership_at_locking(course_id, sheet_id, keys[i].1)
+      and enrollees[i].is_enrolled == db.is_student(course_id, keys[i].1)
+      and enrollees[i].ticks.has(problem_id) == has_tick(db, sheet_id, keys[i].1, problem_id)
   }
 
-  claim may_show(members, problem_id)
+  claim may_show(enrollees, problem_id)
     == gives_no_tick_away(db, user_id, course_id, sheet_id, problem_id)
 
   prove every key in keys {

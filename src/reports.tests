@@ -10,7 +10,7 @@ test "a student sees their share, and how many more they need" with scenarios, t
   play(() => {
     (room, ann, _) = midterm()
     tab = ann.open_tab("/courses/{room.id}")
-    expect tab.texts(css(".figures dd"))
+    expect tab.texts(css(".key-numbers dd"))
       == ["66%", "4 of 6 on locked sheets", "3", "with 4 still to come", "1"]
     expect tab.is_visible("On track")
       and tab.is_visible("Passing takes 62%, which is 7 of the term's 10 problems.")
@@ -27,7 +27,7 @@ test "being found unprepared costs that sheet alone, and an undo gives it back"
   play(() => {
     (room, _, bo) = midterm()
     tab = bo.open_tab("/courses/{room.id}")
-    expect tab.texts(css(".figure")) == ["50%", "4", "1"] and tab.is_visible("Behind")
+    expect tab.texts(css(".key-number")) == ["50%", "4", "1"] and tab.is_visible("Behind")
     expect tab.is_visible("with 4 still to come") and tab.is_visible("3 missed")
     expect tab.texts(css(".outcome")) == ["0 of 2 ticked", "Ticks canceled", "3 of 3 credited"]
     expect tab.name_of(css(".squares .square-unprepared")) == "Problem 2: unprepared"
@@ -36,7 +36,7 @@ test "being found unprepared costs that sheet alone, and an undo gives it back"
 
     series = copy room.sheet_ids()[1]
     room.undo(series, 2, "bo", has_held_up: false)
-    expect becomes_true(2s, () => tab.texts(css(".figure"))[..2] == ["83%", "2"])
+    expect becomes_true(2s, () => tab.texts(css(".key-number"))[..2] == ["83%", "2"])
   })
 }
 
@@ -44,7 +44,7 @@ test "before any sheet is locked, a student has no share yet" with scenarios, te
   play(() => {
     room = Classroom()
     tab = room.enroll("ann").open_tab("/courses/{room.id}")
-    expect tab.texts(css(".figure")) == ["–", "6", "0"]
+    expect tab.texts(css(".key-number")) == ["–", "6", "0"]
       and tab.is_visible("No sheet has been set yet.")
   })
 }
@@ -64,11 +64,11 @@ test "an absence counts against a student, and an excuse shortens their term"
   play(() => {
     (room, students) = three_weeks()
     [ann, bo, cy] = students.map(it => it.open_tab("/courses/{room.id}")) else panic("not three")
-    expect ann.texts(css(".figures dd"))
+    expect ann.texts(css(".key-numbers dd"))
       == ["50%", "6 of 12 on locked sheets", "6", "with 8 still to come", "0"]
     expect ann.is_visible("Behind") and ann.screen().contains("12 of the term's 20 problems")
 
-    expect bo.texts(css(".figures dd"))
+    expect bo.texts(css(".key-numbers dd"))
       == ["75%", "6 of 8 on locked sheets", "4", "with 8 still to come", "0"]
     expect bo.is_visible("On track") and bo.screen().contains("10 of the term's 16 problems")
     expect bo.is_visible("4 problems were excused, and left out of these figures.")
@@ -76,7 +76,7 @@ test "an absence counts against a student, and an excuse shortens their term"
       expect bo.attribute(css(part), "style") is some(style) and style.contains(length)
     }
 
-    expect cy.texts(css(".figures dd"))[1..3] == ["9 of 12 on locked sheets", "3"]
+    expect cy.texts(css(".key-numbers dd"))[1..3] == ["9 of 12 on locked sheets", "3"]
     expect cy.screen().contains("12 of the term's 20") and not cy.screen().contains("excused")
   })
 }
@@ -93,19 +93,19 @@ test "a latecomer who is excused from every sheet ends up not assessed" with sce
     for wanted in [Attendance.present, :excused] {
       room.set_attendance(fourth, "di", wanted)
       wait(2s)
-      expect tab.texts(css(".figure")) == ["–", "5", "0"] and tab.is_visible("On track")
+      expect tab.texts(css(".key-number")) == ["–", "5", "0"] and tab.is_visible("On track")
       expect tab.screen().contains("5 of the term's 8 problems")
     }
 
     room.lock(fourth)
     wait(2s)
-    expect tab.texts(css(".figure"))[1] == "3" and tab.screen().contains("3 of the term's 4")
+    expect tab.texts(css(".key-number"))[1] == "3" and tab.screen().contains("3 of the term's 4")
 
     fifth = room.add_sheet("Week 5", 4, day: 5)
     room.lock(fifth)
     room.set_attendance(fifth, "di", :excused)
     wait(2s)
-    expect tab.texts(css(".figure")) == ["–", "–", "0"] and tab.is_visible("Not assessed")
+    expect tab.texts(css(".key-number")) == ["–", "–", "0"] and tab.is_visible("Not assessed")
     expect tab.count(css(".bar")) == 0 and tab.screen().contains("20 problems were excused")
   })
 }
@@ -129,7 +129,7 @@ test "a sheet beyond the plan takes a pass away, until it's deleted" with scenar
     (room, _, tab) = ann_has_enough()
     extra = room.add_sheet("Series", 5, day: 9)
     wait(2s)
-    expect tab.is_visible("On track") and tab.texts(css(".figure"))[1] == "1"
+    expect tab.is_visible("On track") and tab.texts(css(".key-number"))[1] == "1"
     expect tab.is_visible("Passing takes 60%, which is 7 of the term's 11 problems.")
 
     shown = room.tutor.send(Server.sheets.page(extra)).sheet
@@ -145,11 +145,11 @@ test "an excuse takes away a pass that rested on that sheet, until she's present
     (room, sheet, tab) = ann_has_enough()
     room.set_attendance(sheet, "ann", :excused)
     wait(2s)
-    expect tab.is_visible("On track") and tab.texts(css(".figure"))[..2] == ["–", "3"]
+    expect tab.is_visible("On track") and tab.texts(css(".key-number"))[..2] == ["–", "3"]
     expect tab.is_visible("Passing takes 60%, which is 3 of the term's 4 problems.")
 
     room.set_attendance(sheet, "ann", :present)
     wait(2s)
-    expect tab.is_visible("Enough to pass") and tab.texts(css(".figure"))[0] == "100%"
+    expect tab.is_visible("Enough to pass") and tab.texts(css(".key-number"))[0] == "100%"
   })
 }

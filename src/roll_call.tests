@@ -43,7 +43,8 @@ test "namesakes on the Attendance tab are told apart by their addresses" with sc
     desk = room.tutor.open_tab("/sheets/{sheet}")
     for target in ["Attendance", "Absent: Ann <al@example.com>"] { desk.click(target) }
     expect desk.texts(css("tbody .email")).sorted() == ["al@example.com", "ann@example.com"]
-    expect ["ann", "al"].map(name => room.shown(sheet, name).attendance) == [:present, :absent]
+    expect ["ann", "al"].map(name => room.shown_attendance(sheet, name).attendance)
+      == [:present, :absent]
   })
 }
 
@@ -79,7 +80,8 @@ test "a double click or tap on Not here doesn't catch the student who takes over
     }
 
     wait(2s)
-    expect ["ann", "bo"].map(name => room.shown(sheet, name).attendance) == [:absent, :present]
+    expect ["ann", "bo"].map(name => room.shown_attendance(sheet, name).attendance)
+      == [:absent, :present]
   })
 }
 
@@ -93,7 +95,7 @@ test "Not here, on a screen that hasn't caught up, leaves an excused student exc
     laptop.click("Not here: ann, problem 1")
     wait(1m)
     expect laptop.screen().contains("They've been marked excused since, so nothing was saved.")
-    expect room.shown(sheet, "ann").attendance == :excused
+    expect room.shown_attendance(sheet, "ann").attendance == :excused
   })
 }
 
@@ -156,7 +158,7 @@ test "the tutor corrects attendance from a student's page, on a phone" with scen
     expect pressed(phone) == ["Present", "Present", "Absent", "Present"]
     for target in ["Excused: Week 1", "Present: Week 2", "Absent: Week 4"] { phone.click(target) }
     expect pressed(phone) == ["Absent", "Present", "Present", "Excused"]
-    expect phone.texts(css(".figure")) == ["75%", "4", "0"]
+    expect phone.texts(css(".key-number")) == ["75%", "4", "0"]
   })
 }
 
@@ -182,6 +184,6 @@ test "the tutor takes a large class's attendance on a phone" with scenarios, tes
     phone.click("Attendance")
     expect fits_a_phone(phone, ".attendance button")
     phone.click("Excused: zoe")
-    expect room.shown(sheet, "zoe").attendance == :excused
+    expect room.shown_attendance(sheet, "zoe").attendance == :excused
   })
 }

@@ -25,7 +25,7 @@ test "the tutor sees where everyone stands, and opens one student's term"
     expect column(desk, 8) == ["On track", "Behind", "Out of reach"]
 
     desk.click("bo")
-    expect desk.is_visible("bo@example.com") and desk.texts(css(".figure")) == ["50%", "4", "1"]
+    expect desk.is_visible("bo@example.com") and desk.texts(css(".key-number")) == ["50%", "4", "1"]
   })
 }
 

@@ -58,7 +58,7 @@ fn week_as(attendance: Attendance, stage: Stage) -> Week {
   Week { ..week_of(stage, []), entry: Entry { ticks: [1, 2, 3], attendance } }
 }
 
-test "attendance on an open sheet changes no figure" {
+test "attendance on an open sheet changes no total" {
   expect Standing(analysis, [week_as(each(:absent, :excused), :open)])
     == Standing(analysis, [week_as(:present, :open)])
 }

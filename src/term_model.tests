@@ -4,7 +4,7 @@ import random
 import server/scenarios { TestClient }
 import ../share/progress { Attendance, Stage, Turn }
 import ../share/sheet_details { Problem }
-import ./attendance { Shown }
+import ./attendance { ShownAttendance }
 import ./class
 import ./classroom { Classroom, analysis, problems_of, sheet_of, tick }
 import ./enrolling
@@ -310,7 +310,7 @@ fn Term.send(self, action: Action, cell: Cell) {
         saved
       }
 
-      shown = Shown { sheet_id, student_id: @student_ids[cell.student], attendance }
+      shown = ShownAttendance { sheet_id, student_id: @student_ids[cell.student], attendance }
       tutor.send(Server.attendance.set(shown, attendance_after(action)))
     }
   }

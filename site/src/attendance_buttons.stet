@@ -1,6 +1,6 @@
 // How the tutor changes one student's attendance on one sheet.
 import ../../share/progress { Attendance }
-import ../../src/attendance { Shown }
+import ../../src/attendance { ShownAttendance }
 
 pub table attendance_label(kind: Attendance) -> Str {
   :present => "Present"
@@ -9,7 +9,7 @@ pub table attendance_label(kind: Attendance) -> Str {
 }
 
 // `about` names the student or the sheet, whichever tells these buttons from their neighbors.
-pub view AttendanceButtons(shown: Shown, about: Str) {
+pub view AttendanceButtons(shown: ShownAttendance, about: Str) {
   <div class="segmented attendance" role="group" aria-label="Attendance: {about}">
     for kind in Attendance.all {
       <button

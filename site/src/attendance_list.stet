@@ -2,7 +2,7 @@
 import fields
 import extra/data_table
 import ../../share/progress { Attendance }
-import ../../src/attendance { Shown }
+import ../../src/attendance { ShownAttendance }
 import ../../src/board { Board, Student }
 import ./attendance_buttons { AttendanceButtons }
 import ./student_name { StudentName, full_name }
@@ -37,7 +37,7 @@ pub view AttendanceList(sheet_id: Text, shown: Board) {
         <StudentName student={line.student}/>
       } else {
         <AttendanceButtons
-          shown={Shown { sheet_id, student_id: line.student.id, attendance: line.attendance }}
+          shown={ShownAttendance { sheet_id, student_id: line.student.id, attendance: line.attendance }}
           about={full_name(line.student)}
         />
       }

@@ -3,7 +3,7 @@ import avatar { Avatar }
 import icons { Icon }
 import widgets/dialog
 import widgets/menus
-import ../../src/attendance { Shown }
+import ../../src/attendance { ShownAttendance }
 import ../../src/board { Board, BoardProblem, Presenter }
 import ../../src/class { Slot }
 import ../../src/sheets { ShownSheet }
@@ -66,7 +66,7 @@ view PresenterRow(sheet: ShownSheet, item: BoardProblem, presenter: Presenter) {
 
   // Whoever is shown waiting is shown as present.
   fn set_absent() {
-    shown = Shown { sheet_id: sheet.id, student_id: @student.id, attendance: :present }
+    shown = ShownAttendance { sheet_id: sheet.id, student_id: @student.id, attendance: :present }
     await Server.attendance.set(shown, :absent)
   }
 

@@ -1,7 +1,11 @@
-.figures { display: grid; grid-template-columns: repeat(3, 1fr); gap: 0 1rem; margin: 0 }
-.figures > div { display: grid; grid-row: span 3; grid-template-rows: subgrid }
-.figures dt, .figures dd { margin: 0; color: var(--chalk-dim) }
-.figures .figure { color: var(--chalk); font: clamp(2rem, 7vw, 3.25rem) / 1.2 var(--font-heading) }
+.key-numbers { display: grid; grid-template-columns: repeat(3, 1fr); gap: 0 1rem; margin: 0 }
+.key-numbers > div { display: grid; grid-row: span 3; grid-template-rows: subgrid }
+.key-numbers dt, .key-numbers dd { margin: 0; color: var(--chalk-dim) }
+
+.key-numbers .key-number {
+  color: var(--chalk);
+  font: clamp(2rem, 7vw, 3.25rem) / 1.2 var(--font-heading);
+}
 
 .bar {
   position: relative;

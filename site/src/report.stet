@@ -1,5 +1,5 @@
-// One student's term so far. They and their tutor see the same figures.
-import ../../src/attendance { Shown }
+// One student's term so far. They and their tutor see the same numbers.
+import ../../src/attendance { ShownAttendance }
 import ../../src/reports { Report, SheetResult }
 import ../../src/standing { Standing }
 import ./attendance_buttons { AttendanceButtons }
@@ -28,24 +28,24 @@ view StandingBoard(shown: Report) {
   live now = shown.standing
 
   <div class="chalkboard dark stack">
-    <dl class="figures">
+    <dl class="key-numbers">
       <div>
         <dt>"Credited so far"</dt>
-        <dd class="figure">
+        <dd class="key-number">
           if @now.percent is some(percent) { "{percent}%" } else { "–" }
         </dd>
         <dd>"{@now.credited} of {@now.locked} on locked sheets"</dd>
       </div>
       <div>
         <dt>"More needed to pass"</dt>
-        <dd class="figure">
+        <dd class="key-number">
           if @now.still_needed is some(more) { "{more}" } else { "–" }
         </dd>
         <dd>"with {@now.term_total - @now.locked} still to come"</dd>
       </div>
       <div>
         <dt>"Turns at the board"</dt>
-        <dd class="figure">"{shown.turn_count}"</dd>
+        <dd class="key-number">"{shown.turn_count}"</dd>
       </div>
     </dl>
     if @now.required is some(required) { <TermBar now={@now} required={required}/> }
@@ -104,7 +104,7 @@ view ResultRow(item: SheetResult, student_id: Text?) {
     </span>
     if student_id is some(id) {
       <AttendanceButtons
-        shown={Shown { sheet_id: item.sheet.id, student_id: id, attendance: item.attendance }}
+        shown={ShownAttendance { sheet_id: item.sheet.id, student_id: id, attendance: item.attendance }}
         about={item.sheet.title}
       />
     } else {

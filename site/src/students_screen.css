@@ -1,2 +1,2 @@
-/* The figures leave little room for a name or an address. */
+/* The numbers leave little room for a name or an address. */
 .row-link, .email { white-space: normal; overflow-wrap: anywhere }
