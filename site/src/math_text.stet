@@ -1,7 +1,8 @@
 // Text with formulas in it, which the browser typesets as MathML.
 import browser
 import icons { Icon }
-import ./tex { Formula, Piece }
+import ./pieces { Reading }
+import ./tex { Formula }
 
 pub view MathText(text: Str) {
   var too_wide = Set<Int>()  // those pieces' positions
@@ -18,8 +19,15 @@ pub view MathText(text: Str) {
   }
 
   <span class="math-text" key={text} on.mount={watch_width(element)}>
-    for i, piece in tex.pieces(text) key i {
-      <TextPiece piece={piece} position={i} is_too_wide={@too_wide.has(i)}/>
+    for i, piece in pieces.split(text) key i {
+      match piece {
+        :prose(words) => "{words}"
+        :inline(reading) =>
+          <ShownFormula reading={reading} position={i} is_too_wide={@too_wide.has(i)}/>
+        :displayed(reading) => <span class="displayed">
+          <ShownFormula reading={reading} position={i} is_too_wide={@too_wide.has(i)}/>
+        </span>
+      }
     }
   </span>
 }
@@ -36,15 +44,12 @@ fn too_wide_in(text: Element) -> Set<Int> {
   found
 }
 
-view TextPiece(piece: Piece, position: Int, is_too_wide: Bool) {
-  match piece {
-    :prose(words) => "{words}"
-    :displayed(inner) => <span class="displayed">
-      <TextPiece piece={inner} position={position} is_too_wide={is_too_wide}/>
-    </span>
+view ShownFormula(reading: Reading, position: Int, is_too_wide: Bool) {
+  match reading {
+    :as_typed(source) => "{source}"
 
     // One that's too wide scrolls by itself. It says so, since a phone shows no scrollbar.
-    :formula(formula) => <span class="formula" class.too-wide={is_too_wide}>
+    :typeset(formula) => <span class="formula" class.too-wide={is_too_wide}>
       <span class="scroller"><math data-position={position}><Math formula={formula}/></math></span>
       if is_too_wide {
         <small class="more">

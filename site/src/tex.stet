@@ -1,6 +1,4 @@
-// Reads the TeX that's usual on a problem sheet. A formula that has anything else in it is left as
-// it was typed, so that a student never sees a problem with a part missing.
-import unicode
+// Reads one formula, in the TeX that's usual on a problem sheet.
 import ./tex_symbols
 
 pub type Formula =
@@ -19,68 +17,11 @@ pub type Formula =
   | scripts(base: Formula, below: Formula, above: Formula)
   | grid(rows: List<List<Formula>>, is_centered: Bool)
 
-// A `displayed` piece was between double dollar signs, and has a line of its own.
-pub type Piece = prose(Text) | formula(Formula) | displayed(Piece)
-
-// Splits a problem's text at its dollar signs. If one has no partner, it's all left as it was
-// typed.
-pub fn pieces(text: Str) -> List<Piece> {
-  var found = List<Piece>(), rest = text
-  loop {
-    (before, after_words) = cut_unescaped(rest, "$")
-    words = before.replace(`\$`, "$")
-    opened = after_words else return found + [Piece.prose(words)]
-    if opened.strip_prefix("$") is some(displayed) {
-      // It breaks the line by itself, so a break that's typed beside it would be a blank line.
-      (source, after_formula) = cut_formula(displayed, "$$")
-      after = after_formula else return [:prose(text)]
-      rest = unicode.split_prefix_where(after, char => char.is_space()).1
-      found.push(:prose(unicode.split_suffix_where(words, char => char.is_space()).0))
-      found.push(:displayed(read_formula(source, sign: "$$")))
-    } else {
-      (source, after_formula) = cut_formula(opened, "$")
-      rest = after_formula else return [:prose(text)]
-      found.push(:prose(words))
-      found.push(read_formula(source))
-    }
-  }
-}
-
-// Like `cut_text`, but passes over whatever follows a backslash.
-fn cut_unescaped(text: Str, sign: Str) -> (Str, Str?) {
-  from text
-
-  var at = 0
-  while at < text.size {
-    if text.bytes[at..].starts_with(sign) { return (text[..at], text[at + sign.size..]) }
-    at += if text[at] == '\\' { 2 } else { 1 }
-  }
-
-  (text, none)
-}
-
-// A dollar sign inside braces, as in \text{if $n$ is odd}, only ends a formula that has no other
-// end.
-fn cut_formula(text: Str, sign: Str) -> (Str, Str?) {
-  from text
-
-  var at = 0, depth = 0
-  while at < text.size {
-    if depth <= 0 and text.bytes[at..].starts_with(sign) {
-      return (text[..at], text[at + sign.size..])
-    }
-
-    if text[at] == '{' { depth += 1 }
-    if text[at] == '}' { depth -= 1 }
-    at += if text[at] == '\\' { 2 } else { 1 }
-  }
-
-  cut_unescaped(text, sign)
-}
-
-fn read_formula(source: Str, sign: Str = "$") -> Piece {
+// Returns none if the formula has anything that this can't read, so that a student never sees a
+// problem with a part missing.
+pub fn read(source: Str) -> Formula? {
   var reader = Reader { chars: source.chars.list() }
-  :formula(reader.row(until: "") catch _ { return :prose("{sign}{source}{sign}") })
+  reader.row(until: "") catch _ { return none }
 }
 
 // TeX never shows one of these as itself.

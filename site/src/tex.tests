@@ -1,38 +1,33 @@
-test "formulas are found between dollar signs" {
-  expect pieces(`Let $x \le \pi$.`)
-    == [:prose("Let "), :formula(:row([:letter("x"), :operator("≤"), :letter("π")])), :prose(".")]
-  expect pieces("$$x$$") == [:prose(""), :displayed(:formula(:letter("x"))), :prose("")]
-}
+import ./pieces
 
 test "scripts may come in either order, and each takes one symbol or one group" {
   scripted = Formula.scripts(:letter("a"), :letter("n"), :digit("2"))
-  expect read_formula(each("a_n^2", "a^2_n", `a _{n} ^{2}`)) == :formula(scripted)
-  expect read_formula("a_n^23") == :formula(:row([scripted, :digit("3")]))
+  expect read(each("a_n^2", "a^2_n", `a _{n} ^{2}`)) == some(scripted)
+  expect read("a_n^23") == some(:row([scripted, :digit("3")]))
 }
 
 test "a command's arguments stay in order" {
-  expect read_formula(`\frac1{\sqrt2}`) == :formula(:fraction(:digit("1"), :root(:digit("2"))))
-  expect read_formula(`\binom nk`) == :formula(:binomial(:letter("n"), :letter("k")))
-  expect read_formula(each(`\mathbb{R}`, `\mathbb R`)) == :formula(:letter("ℝ"))
+  expect read(`\frac1{\sqrt2}`) == some(:fraction(:digit("1"), :root(:digit("2"))))
+  expect read(`\binom nk`) == some(:binomial(:letter("n"), :letter("k")))
+  expect read(each(`\mathbb{R}`, `\mathbb R`)) == some(:letter("ℝ"))
 }
 
 test "a script after a pair of growing brackets is on the whole pair" {
   pair = Formula.row([:bracket("("), :operator("→"), :bracket(")")])
-  expect read_formula(`\left(\rightarrow\right)^n`)
-    == :formula(:scripts(pair, :row([]), :letter("n")))
+  expect read(`\left(\rightarrow\right)^n`) == some(:scripts(pair, :row([]), :letter("n")))
 }
 
 test "a bar, a modulus and a root's index each take one symbol or one group" {
   (n, z) = (Formula.letter("n"), Formula.letter("z"))
-  expect read_formula(each(`\overline{z}n`, `\overline zn`)) == :formula(:row([:overline(z), n]))
-  expect read_formula(`\sqrt[3]{n}`) == :formula(:nth_root(:digit("3"), n))
-  expect read_formula(`\sqrt[nz]n`) == :formula(:nth_root(:row([n, z]), n))
-  expect read_formula(`\pmod{n}`) is :formula(:row([_, modulus, _])) and modulus == n
+  expect read(each(`\overline{z}n`, `\overline zn`)) == some(:row([:overline(z), n]))
+  expect read(`\sqrt[3]{n}`) == some(:nth_root(:digit("3"), n))
+  expect read(`\sqrt[nz]n`) == some(:nth_root(:row([n, z]), n))
+  expect read(`\pmod{n}`) is some(:row([_, modulus, _])) and modulus == n
 }
 
 // Returns each row's cells. A cell's text is its letter, or else blank.
 fn letters_in(source: Str) -> List<List<Text>> {
-  :formula(:row([_, :grid(rows, _), ..])) = read_formula(source) else panic("not a matrix")
+  some(:row([_, :grid(rows, _), ..])) = read(source) else panic("not a matrix")
   rows.map(cells => cells.map(cell => if cell is :letter(symbol) { symbol } else { "" }))
 }
 
@@ -45,7 +40,12 @@ test "a matrix keeps its rows and columns, however it's spaced" {
 test "a matrix may have empty cells, short rows, a power and another matrix inside it" {
   expect letters_in(`\begin{pmatrix}&a\\b\\c&\end{pmatrix}`) == [["", "a"], ["b"], ["c", ""]]
   expect letters_in(`\begin{bmatrix}a&\begin{vmatrix}b\\c\end{vmatrix}\end{bmatrix}`) == [["a", ""]]
-  expect read_formula(`\begin{pmatrix}a\end{pmatrix}^n`) is :formula(:scripts(:row(_), _, _))
+  expect read(`\begin{pmatrix}a\end{pmatrix}^n`) is some(:scripts(:row(_), _, _))
+}
+
+fn is_shown_as_typed(source: Str) -> Bool {
+  typed: Text = "${source}$"
+  pieces.split(typed) == [:prose(""), :inline(:as_typed(typed)), :prose("")]
 }
 
 test "a matrix that can't be read is shown as it was typed" {
@@ -61,16 +61,14 @@ test "a matrix that can't be read is shown as it was typed" {
     `1\end{pmatrix}`,
   )
 
-  expect read_formula(source) == :prose("${source}$")
+  expect is_shown_as_typed(source)
 }
 
 test "what can't be read is shown as it was typed" {
   too_deep = "{"\{".repeat(100)}x{"}".repeat(100)}"
   for source in [`\oint f`, `\frac{1}`, `x^`, `x^2^3`, `{x`, `x}`, `\sqrt[3{x}`, too_deep[..]] {
-    expect read_formula(source) == :prose("${source}$")
+    expect is_shown_as_typed(source)
   }
-
-  expect pieces("It costs $5.") == [:prose("It costs $5.")]
 }
 
 test "no mix of TeX's parts makes it panic" (choices: List<u8>) {
@@ -79,44 +77,7 @@ test "no mix of TeX's parts makes it panic" (choices: List<u8>) {
     `&`, `\\`, `\begin`, `\begin{cases}`, `\end{cases}`, `\overline`, `\pmod`,
   ]
 
-  _ = read_formula(choices.map(choice => Text(parts[Int(choice) % parts.size])).join(""))
-}
-
-test "an escaped dollar sign is money, and two formulas may touch" {
-  (x, y) = (Piece.formula(:letter("x")), Piece.formula(:letter("y")))
-  expect pieces(`Bet \$5 on $x$ to win \$20.`) == [:prose("Bet $5 on "), x, :prose(" to win $20.")]
-  expect pieces("$x$$y$ or $x$$y$").has(:prose(" or "))
-}
-
-type Part = word | price | inline | displayed
-
-test "any mix of words, prices and formulas is read as it was meant" (parts: List<Part>) {
-  formula = Piece.formula(:row([:letter("x"), :words("$")]))
-  var typed = "", words = "", meant = List<Piece>()
-  for part in parts {
-    match part {
-      :word => {
-        typed.add("café ")
-        words.add("café ")
-      }
-      :price => {
-        typed.add(`\$5`)
-        words.add("$5")
-      }
-      :inline => {
-        typed.add(`$x\$$`)
-        meant.push(:prose(replace(edit words, "")))
-        meant.push(formula)
-      }
-      :displayed => {
-        typed.add(`$$x\$$$`)
-        meant.push(:prose(replace(edit words, "").trim_end()))
-        meant.push(:displayed(formula))
-      }
-    }
-  }
-
-  expect pieces(typed) == meant + [Piece.prose(words)]
+  _ = read(choices.map(choice => Text(parts[Int(choice) % parts.size])).join(""))
 }
 
 // ## Signs
@@ -187,11 +148,11 @@ fn signs_of(formula: Formula) -> Text {
 fn check_signs(place: Place, tokens: [Token]) {
   typed = "$${place.typed.replace("@", tokens.map(it => Text(it.typed)).join(""))} $$"
   signs = tokens.map(it => Text(if place.is_text { it.in_text } else { it.in_math }))
-  [_, :displayed(piece), _] = pieces(typed) else panic("it isn't one formula")
-  if piece is :formula(formula) {
+  [_, :displayed(reading), _] = pieces.split(typed) else panic("it isn't one formula")
+  if reading is :typeset(formula) {
     expect not signs.has("") and signs_of(formula) == place.shown.replace("@", signs.join(""))
   } else {
-    expect piece == :prose(typed) and not tokens.all(it => it.is_known)
+    expect reading == :as_typed(typed) and not tokens.all(it => it.is_known)
   }
 }
 
@@ -200,13 +161,3 @@ test "each token has TeX's signs wherever it is, or its formula is shown as it w
 }
 
 test "so has any run of tokens" (place: Place, tokens: List<Token>) { check_signs(place, tokens) }
-
-test "a formula with others inside its text is all shown as it was typed" {
-  typed = `$1 \text{ if $m$ and $n$ are odd}$`
-  expect pieces(typed) == [:prose(""), :prose(typed), :prose("")]
-}
-
-test "a brace that's never closed doesn't stop the next formula from being typeset" {
-  expect pieces(`${x$ or $y$`)
-    == [:prose(""), :prose(`${x$`), :prose(" or "), :formula(:letter("y")), :prose("")]
-}
