@@ -98,6 +98,8 @@ export mutation finish(user: User, edit db: State, sheet_id: Text) {
   var lineup = Lineup.load_alone(db, user, sheet_id)
   lineup.stand_down((_, _) => true)
   lineup.save(edit db, user)
+  prove if invariants.is_valid(old db) { invariants.has_one_presenter_each(db) }
+  prove if invariants.is_valid(old db) { invariants.has_no_stray_calls(db) }
 }
 
 export mutation resume(user: User, edit db: State, edit tx: Tx, sheet_id: Text) {
@@ -121,4 +123,6 @@ fn lock_and_draw(edit db: State, user: User, sheet_id: Str, seed: Str) {
   var lineup = Lineup.load(db, user, sheet_id)
   lineup.fill_vacancies(seed)
   lineup.save(edit db, user)
+  prove if invariants.is_valid(old db) { invariants.has_one_presenter_each(db) }
+  prove if invariants.is_valid(old db) { invariants.has_no_stray_calls(db) }
 }
