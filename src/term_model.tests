@@ -368,7 +368,7 @@ fn Term.take_step(self, edit model: Model, action: Action, cell: Cell) {
 
 // A drawn list of steps seldom gets far into a class, so this draws a long one from a seed. Each
 // week begins with ticking. After that come any steps, on that sheet or an earlier one.
-test "a term's refusals, proposals, verdicts, changed ticks, figures and credit match a plain model" (
+test "a term's refusals, proposals, verdicts, changed ticks, figures and credit match a model" (
   seed: u64,
 ) with scenarios {
   set_time_limit(5m)

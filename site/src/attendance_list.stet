@@ -12,7 +12,8 @@ data Line { student: Student, attendance: Attendance }
 Line is fields.Fields
 
 pub view AttendanceList(sheet_id: Text, shown: Board) {
-  live lines = shown.students.map(it => Line { student: it.student.value, attendance: it.attendance })
+  live lines =
+    shown.students.map(it => Line { student: it.student.value, attendance: it.attendance })
 
   live counts =
     Attendance.all.map(kind => "{@lines.count(line => line.attendance == kind)} {kind.name}")
@@ -21,8 +22,13 @@ pub view AttendanceList(sheet_id: Text, shown: Board) {
     data_table.column("student.name", "Student"),
     data_table.actions_column("Attendance", width: 250),
   ]
-  live table =
-    data_table.table(@lines, line => line.student.id, @columns, default_sort: "student.name", is_paged: false)
+  live table = data_table.table(
+    @lines,
+    line => line.student.id,
+    @columns,
+    default_sort: "student.name",
+    is_paged: false,
+  )
 
   <p class="counts" role="status">{@counts.join(" · ")}</p>
   <data_table.Table
@@ -37,7 +43,11 @@ pub view AttendanceList(sheet_id: Text, shown: Board) {
         <StudentName student={line.student}/>
       } else {
         <AttendanceButtons
-          shown={ShownAttendance { sheet_id, student_id: line.student.id, attendance: line.attendance }}
+          shown={ShownAttendance {
+            sheet_id,
+            student_id: line.student.id,
+            attendance: line.attendance,
+          }}
           about={full_name(line.student)}
         />
       }

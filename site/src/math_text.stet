@@ -22,8 +22,11 @@ pub view MathText(text: Str) {
     for i, piece in pieces.split(text) key i {
       match piece {
         :prose(words) => "{words}"
-        :inline(reading) =>
-          <ShownFormula reading={reading} position={i} is_too_wide={@too_wide.has(i)}/>
+        :inline(reading) => <ShownFormula
+          reading={reading}
+          position={i}
+          is_too_wide={@too_wide.has(i)}
+        />
         :displayed(reading) => <span class="displayed">
           <ShownFormula reading={reading} position={i} is_too_wide={@too_wide.has(i)}/>
         </span>

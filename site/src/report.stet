@@ -89,7 +89,9 @@ view TermBar(now: Standing, required: Int) {
 view ResultRow(item: SheetResult, student_id: Text?) {
   <SheetRow sheet={item.sheet}>
     <span class="squares">
-      for (label, square) in item.squares key label { <ProblemSquare label={label} square={square}/> }
+      for (label, square) in item.squares key label {
+        <ProblemSquare label={label} square={square}/>
+      }
     </span>
     <span class="outcome" class.danger={item.is_canceled}>
       if item.is_canceled {
@@ -104,7 +106,11 @@ view ResultRow(item: SheetResult, student_id: Text?) {
     </span>
     if student_id is some(id) {
       <AttendanceButtons
-        shown={ShownAttendance { sheet_id: item.sheet.id, student_id: id, attendance: item.attendance }}
+        shown={ShownAttendance {
+          sheet_id: item.sheet.id,
+          student_id: id,
+          attendance: item.attendance,
+        }}
         about={item.sheet.title}
       />
     } else {

@@ -13,8 +13,7 @@ Line is fields.Fields
 const problem_width = 52
 
 pub view TickGrid(shown: Board) {
-  live lines =
-    shown.students.map(it => Line { student: it.student.value, ticked: it.ticked })
+  live lines = shown.students.map(it => Line { student: it.student.value, ticked: it.ticked })
   live squares = Map.of(shown.students, it => (it.student.value.id, it.squares))
   live table = data_table.table(
     @lines,
