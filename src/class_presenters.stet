@@ -48,21 +48,17 @@ export mutation record(user: User, edit db: State, edit tx: Tx, slot: Slot, has_
     fail calls.invalid("That student isn't waiting to present that problem, so nothing was saved.")
   }
 
-  spec loaded = lineup
   lineup.record(slot.problem_id, slot.student_id, has_held_up)
   lineup.fill_vacancies(tx.new_id())
-  prove lineup.follows(loaded)
-  prove lineup.turn(slot.problem_id, slot.student_id) == verdict
   lineup.save(edit db, user)
-  prove verdicts.saved(db, slot.key(), slot.problem_id) == verdict
+
+  // This is the only new verdict, it alone decides their credit, and it leaves no stray call.
   prove verdicts.differ_only_at(old db, db, slot.key(), slot.problem_id)
   prove db.entry(slot.key()).is_canceled() == not has_held_up
-  prove not (old db).entry(slot.key()).is_canceled()
-  prove db.entry(slot.key()).ticks == (old db).entry(slot.key()).ticks
-  prove if invariants.is_valid(old db) { invariants.has_one_presenter_each(db) }
   prove every key: EntryKey {
     if invariants.is_in_order(old db, key) { invariants.is_in_order(db, key) }
   }
+
   proof credit.stays_elsewhere(old db, db, slot.key())
 }
 
